@@ -1,0 +1,30 @@
+// A, B and C form a triangle whose longest side is A to C. X and Y are on an island.
+fn triangle() -> RoadMap {
+  var map = RoadMap()
+  for (one, other, minutes) in [("A", "B", 30), ("C", "B", 40), ("A", "C", 71), ("X", "Y", 5)] {
+    _ = map.join(one, other, minutes, 0)
+  }
+
+  map
+}
+
+// The places that the quickest route reaches, in order.
+fn places_on_the_way(from: Str, to: Str) -> Text? {
+  map = triangle()
+  routes = map.routes(try map.find_place(from), [try map.find_place(to)])
+  route = try routes[0]
+  route.map(road => map.places[map.roads[road].to]).join(" ")
+}
+
+test "a route is the quickest way, in either direction" {
+  expect places_on_the_way("A", "C") == "B C"
+  expect places_on_the_way("C", "A") == "B A"
+  expect places_on_the_way("A", "A") == ""
+  expect places_on_the_way("A", "Y") is none
+}
+
+test "two places are joined only once" {
+  var map = triangle()
+  expect not map.join("B", "A", 10, 0)
+  expect map.roads.size == 8
+}

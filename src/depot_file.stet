@@ -1,0 +1,70 @@
+// The JSON file that a depot writes. These types check each entry by itself, and depot.stet checks
+// how the entries fit together.
+import json { Json }
+import ./clock { Minutes, PositiveMinutes, Time }
+
+pub data DepotFile {
+  limits: Limits,
+  roads: List<RoadEntry>,
+  yards: List<YardEntry>,
+  jams: List<JamEntry> = [],
+  outbound: List<LoadEntry>,
+  inbound: List<LoadEntry>,
+}
+
+pub type Name = Text where is_name(it), "can't be blank, or have control characters"
+
+fn is_name(text: Str) -> Bool {
+  not text.is_blank() and not text.char_list().any(c => c.is_unsafe_to_print())
+}
+
+// The depot's own driving and rest limits.
+pub data Limits {
+  driving_before_break: PositiveMinutes,
+  break_minutes: PositiveMinutes,
+  driving_per_shift: PositiveMinutes,
+  shift: PositiveMinutes,  // from start to end, with breaks, waits and the swap
+  rest: PositiveMinutes,   // between two shifts
+} where rest >= break_minutes, "a rest can't be shorter than a break"
+
+pub data RoadEntry { from: Name, to: Name, minutes: PositiveMinutes, spread: Minutes = 0 }
+  where from != to, "a road has to join two different places"
+
+// `swap` is how long it takes to hitch up the partner's trailer.
+pub data YardEntry { place: Name, swap: Minutes }
+
+pub type Percent = Decimal(2) where 0 <= it <= 100
+
+// A delay pattern. Each pair gives the least and the most that a night can draw.
+pub data JamEntry {
+  name: Name,
+  along: List<Name>,
+  both_ways: Bool = false,
+  percent: Percent,
+  starts: (Time, Time),
+  lasts: (Minutes, Minutes),
+  delay: (Minutes, Minutes),
+}
+  where along.size >= 2, "`along` needs at least two places",
+    starts.0.minute <= starts.1.minute, "`starts` needs the earlier time first",
+    lasts.0 <= lasts.1, "`lasts` needs the smaller number first",
+    delay.0 <= delay.1, "`delay` needs the smaller number first"
+
+// A load, and the driver who sets out with it. `from` is that driver's home.
+pub data LoadEntry {
+  load: Name,
+  driver: Name,
+  from: Name,
+  to: Name,
+  leaves: Time,
+  due: Time,
+  home_by: Time,
+}
+  where from != to, "a load has to go to another place",
+    due.minute > leaves.minute and home_by.minute > leaves.minute,
+    "`due` and `home_by` have to be after `leaves` (1 pm on the next day is 37:00)"
+
+pub DepotFile is Json
+pub Limits is Json { break_minutes as "break" }
+
+pub fn parse(source: [u8]) -> DepotFile { json.decode_strict<DepotFile>(source) }

@@ -1,0 +1,36 @@
+const example: [u8] = embed "../examples/tomei.json"
+
+// What the reader says once part of the example has been replaced.
+fn complaint(part: Str, replacement: Str) -> Text {
+  _ = parse(example.replace(part, replacement)) catch e { return "{e.path}: {e.reason}" }
+  "none"
+}
+
+test "the example is read" {
+  file = parse(example)
+  expect file.limits.break_minutes == 30 and file.roads.size == 18 and file.yards.size == 4
+  expect file.jams[4].percent == 2.5 and file.jams[4].delay == (60, 420)
+  expect file.inbound[0].due == Time { minute: 18 * 60 + 30 }
+}
+
+test "a bad entry is refused, with its place in the file" {
+  expect complaint(`"break": 30`, `"break": 0`) == "limits.break: must be 1 to 6000"
+  expect complaint(`"rest": 540`, `"rest": 20`) == "limits: a rest can't be shorter than a break"
+  expect complaint(`"spread": 10`, `"sprad": 10`).ends_with("Did you mean spread?")
+  expect complaint(`"to": "Tokyo", "minutes"`, `"to": "Tsukuba", "minutes"`)
+    == "roads[0]: a road has to join two different places"
+  expect complaint(`"percent": 45`, `"percent": 101`) == "jams[0].percent: must be 0 to 100"
+  expect complaint(`["Tokyo", "Ebina"]`, `["Tokyo"]`)
+    == "jams[0]: `along` needs at least two places"
+  expect complaint(`["18:30", "20:30"]`, `["02:00", "20:30"]`)
+    == "jams[0]: `starts` needs the earlier time first"
+  expect complaint("[60, 150]", "[150, 60]") == "jams[0]: `lasts` needs the smaller number first"
+  expect complaint("[10, 40]", "[40, 10]") == "jams[0]: `delay` needs the smaller number first"
+  expect complaint(`"Sato"`, each(`"Sa\nto"`, `" "`))
+    == "outbound[0].driver: can't be blank, or have control characters"
+  expect complaint(`"18:30", "due"`, `"6.30", "due"`)
+    == "outbound[3].leaves: must be a time from 00:00 to 99:59"
+  expect complaint(`"due": "04:30"`, `"due": "13:00"`).ends_with("(1 pm on the next day is 37:00)")
+  expect complaint(`"Tokyo", "to": "Osaka"`, `"Tokyo", "to": "Tokyo"`)
+    == "outbound[0]: a load has to go to another place"
+}

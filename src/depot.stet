@@ -1,0 +1,175 @@
+// A depot whose entries fit together, with its names looked up and its routes worked out.
+import ./clock { Minutes }
+import ./depot_file { DepotFile, JamEntry, Limits, LoadEntry }
+import ./roads { PlaceId, RoadId, RoadMap, Route }
+
+// Positions in a Depot's lists.
+pub type LoadId = Size
+pub type YardId = Size
+pub type JamId = Size
+
+// A place where a route can start or end. `number` is its row and column in the table of routes.
+pub data Site { place: PlaceId, number: Size }
+
+pub data Load {
+  name: Text,
+  driver: Text,
+  home: Site,  // where the load and its driver start
+  to: Site,
+  leaves: Minutes,
+  due: Minutes,
+  home_by: Minutes,
+}
+
+pub data Yard { site: Site, swap: Minutes }
+
+pub type Depot {
+  pub readonly limits: Limits,
+  pub readonly map: RoadMap,
+  pub readonly yards: List<Yard>,
+  pub readonly jams: List<JamEntry>,
+  pub readonly jams_by_road: List<List<JamId>>,
+  pub readonly loads: List<Load>,  // the outbound ones, and then the inbound ones
+  pub readonly outbound_count: Size,
+  routes: List<List<Route>>,
+}
+
+// Something that's wrong in a depot's file.
+pub data Mistake { message: Text }
+
+pub fn Depot.read(source: [u8]) -> Depot {
+  file = depot_file.parse(source) catch e {
+    fail Mistake { message: if e.path.is_empty() { "{e.reason}" } else { "{e.path}: {e.reason}" } }
+  }
+
+  Depot(file)
+}
+
+pub fn Depot.new(file: DepotFile) -> Depot {
+  entries = file.outbound + file.inbound
+  refuse_repeats("load", entries.map(entry => entry.load))
+  refuse_repeats("driver", entries.map(entry => entry.driver))
+  refuse_repeats("yard", file.yards.map(yard => yard.place))
+  refuse_repeats("jam", file.jams.map(jam => jam.name))
+
+  map = build_map(file)
+  var sites = Sites {}, yards = List<Yard>(), loads = List<Load>()
+  for yard in file.yards {
+    if yard.swap > file.limits.shift {
+      fail Mistake { message: "a swap at {yard.place} takes longer than a whole shift" }
+    }
+
+    yards.push(Yard { site: sites.add(map, yard.place), swap: yard.swap })
+  }
+
+  for entry in entries { loads.push(build_load(entry, map, edit sites)) }
+
+  Depot {
+    limits: file.limits,
+    yards,
+    jams: file.jams,
+    jams_by_road: group_by_road(file.jams, map),
+    loads,
+    outbound_count: file.outbound.size,
+    routes: sites.routes(map),
+    map,
+  }
+}
+
+pub fn Depot.route(self, from: Site, to: Site) -> [RoadId] { @routes[from.number][to.number] }
+
+pub fn Depot.place_name(self, place: PlaceId) -> Str { @map.places[place] }
+
+pub fn Depot.yard_name(self, yard: YardId) -> Str { @place_name(@yards[yard].site.place) }
+
+fn refuse_repeats(kind: Str, names: [Text]) {
+  var seen = Set<Text>()
+  for name in names {
+    if seen.has(name) {
+      fail Mistake { message: "the {kind} {name} is listed twice" }
+    }
+
+    seen.add(name)
+  }
+}
+
+// A driver only leaves a stop when the next one is in reach. So a rested driver has to be able to
+// drive every road once its jams have cleared, or would wait for ever.
+fn build_map(file: DepotFile) -> RoadMap {
+  limits = file.limits
+  reach = min(limits.driving_before_break, min(limits.driving_per_shift, limits.shift))
+  var map = RoadMap()
+  for road in file.roads {
+    name = "the road between {road.from} and {road.to}"
+    longest = road.minutes + road.spread
+    if longest > reach {
+      fail Mistake {
+        message: "{name} can take {longest} minutes, but a driver has to stop after {reach}: add a stop along it",
+      }
+    }
+
+    if not map.join(road.from, road.to, road.minutes, road.spread) {
+      fail Mistake { message: "{name} is listed twice" }
+    }
+  }
+
+  map
+}
+
+fn build_load(entry: LoadEntry, map: RoadMap, edit sites: Sites) -> Load {
+  Load {
+    name: entry.load,
+    driver: entry.driver,
+    home: sites.add(map, entry.from),
+    to: sites.add(map, entry.to),
+    leaves: entry.leaves.minute,
+    due: entry.due.minute,
+    home_by: entry.home_by.minute,
+  }
+}
+
+fn group_by_road(jams: [JamEntry], map: RoadMap) -> List<List<JamId>> {
+  var by_road = List.filled(map.roads.size, List<JamId>())
+  for id, jam in jams {
+    for i in 1..jam.along.size {
+      by_road[road_between(map, jam.along[i - 1], jam.along[i])].push(id)
+      if jam.both_ways {
+        by_road[road_between(map, jam.along[i], jam.along[i - 1])].push(id)
+      }
+    }
+  }
+
+  by_road
+}
+
+fn place_named(map: RoadMap, name: Str) -> PlaceId {
+  map.find_place(name) else fail Mistake { message: "{name} isn't on any road" }
+}
+
+fn road_between(map: RoadMap, from: Str, to: Str) -> RoadId {
+  map.find_road(place_named(map, from), place_named(map, to))
+    else fail Mistake { message: "a jam goes from {from} to {to}, but no single road joins them" }
+}
+
+// The places that loads and yards have named so far.
+type Sites { numbers: Map<PlaceId, Size> = Map() }
+
+fn Sites.add(edit self, map: RoadMap, name: Str) -> Site {
+  place = place_named(map, name)
+  next = @numbers.size
+  Site { place, number: @numbers.get_or_insert(place, next) }
+}
+
+fn Sites.routes(self, map: RoadMap) -> List<List<Route>> {
+  places = @numbers.keys()
+  places.map(start => {
+    var row = List<Route>()
+    for i, route in map.routes(start, places) {
+      row.push(route else fail Mistake {
+        message: "no roads lead from {map.places[start]} to {map.places[places[i]]}",
+      })
+    }
+
+    row
+  })
+}

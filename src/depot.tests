@@ -1,0 +1,52 @@
+const example: [u8] = embed "../examples/tomei.json"
+
+// What's wrong with the example once part of it has been replaced.
+fn mistake(part: Str, replacement: Str) -> Text {
+  _ = Depot.read(example.replace(part, replacement)) catch e { return e.message }
+  "none"
+}
+
+test "loads have routes" {
+  depot = Depot.read(example)
+  paper = depot.loads[2]
+  expect depot.outbound_count == 4 and depot.loads.size == 8
+  expect depot.route(paper.home, depot.yards[0].site)
+      .map(road => Text(depot.place_name(depot.map.roads[road].to)))
+      .join(" ")
+    == "Ebina Ashigara Shimizu"
+}
+
+test "a jam is on the roads that it's along, and only goes both ways if it says so" {
+  depot = Depot.read(example)
+  expect depot.jams_by_road[road_between(depot.map, "Tokyo", "Ebina")] == [0]
+  expect depot.jams_by_road[road_between(depot.map, "Ebina", "Tokyo")].is_empty()
+  expect depot.jams_by_road[road_between(depot.map, "Hamamatsu", "Kakegawa")] == [2]
+  expect depot.jams_by_road.sum(jams => jams.size) == 1 + 2 + 4 + 1 + 4
+}
+
+test "entries that don't fit together are refused" {
+  expect mistake(`"sake"`, `"tires"`) == "the load tires is listed twice"
+  expect mistake(`"Ito"`, `"Sato"`) == "the driver Sato is listed twice"
+  expect mistake(`"place": "Okazaki"`, `"place": "Shimizu"`) == "the yard Shimizu is listed twice"
+  expect mistake("Snow on the pass", "Night roadworks") == "the jam Night roadworks is listed twice"
+  expect mistake(`"Tsukuba", "to": "Tokyo"`, `"Ebina", "to": "Tokyo"`)
+    == "the road between Tokyo and Ebina is listed twice"
+  expect mistake(`"place": "Okazaki"`, `"place": "Nara"`) == "Nara isn't on any road"
+  expect mistake(`["Tokyo", "Ebina"]`, `["Tokyo", "Kobe"]`)
+    == "a jam goes from Tokyo to Kobe, but no single road joins them"
+  expect mistake(`"Tsukuba", "to": "Tokyo"`, `"Tsukuba", "to": "Mito"`)
+    == "no roads lead from Shimizu to Tsukuba"
+  expect mistake(`"break": 30`, `"break": 0`) == "limits.break: must be 1 to 6000"
+}
+
+test "a road or a swap may use up a limit, but not pass it" {
+  expect mistake(`"minutes": 55`, `"minutes": 230`) == "none"
+  expect mistake(`"minutes": 55`, `"minutes": 231`).starts_with(
+    "the road between Tsukuba and Tokyo can take 241 minutes, but a driver has to stop after 240"
+  )
+  expect mistake(`"driving_per_shift": 540`, `"driving_per_shift": 71`).contains("stop after 71")
+  expect mistake(`"shift": 780`, `"shift": 71`).contains("stop after 71")
+  expect mistake(`"swap": 25`, `"swap": 780`) == "none"
+  expect mistake(`"swap": 25`, `"swap": 781`)
+    == "a swap at Kakegawa takes longer than a whole shift"
+}

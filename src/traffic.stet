@@ -1,0 +1,80 @@
+// Draws each night's traffic. A draw depends on the seed, the night's number and the name of the
+// road or jam, and on nothing else. So every plan meets the same traffic, even in another run with
+// other loads, other yards or more nights.
+import fnv
+import splitmix
+import ./clock { Minutes, max_minutes }
+import ./depot { Depot }
+import ./depot_file { JamEntry }
+import ./roads { RoadId }
+
+// A jam as it happens on one night.
+pub data Jam { start: Minutes, lasts: Minutes, delay: Minutes }
+
+// The minutes that the jam costs a truck that enters one of its roads at `now`. Nobody is held
+// once the jam is over, so a delay that's as long as the jam closes the road.
+pub fn Jam.delay_at(self, now: Size) -> Minutes {
+  end = @start + @lasts
+  if @start <= now < end { min(@delay, end - now) } else { 0 }
+}
+
+pub type Night {
+  pub readonly clear: List<Minutes>,  // for each road, tonight's time without jams
+  pub readonly jams: List<Jam?>,      // for each of the depot's patterns
+}
+
+// How long a road takes a truck that enters it at `now`. Where jams overlap, the worst one counts.
+pub fn Night.road_minutes(self, depot: Depot, road: RoadId, now: Size) -> Int {
+  var worst: Minutes = 0
+  for id in depot.jams_by_road[road] {
+    if @jams[id] is some(jam) { worst = max(worst, jam.delay_at(now)) }
+  }
+
+  @clear[road] + worst
+}
+
+data RoadPattern { key: u64, least: Minutes, most: Minutes }
+data JamPattern { key: u64, entry: JamEntry }
+
+pub type Traffic { seed: u64, roads: List<RoadPattern>, jams: List<JamPattern> }
+
+pub fn Traffic.new(depot: Depot, seed: u64) -> Traffic {
+  Traffic {
+    seed,
+    // A name has no control characters, so a road's key is never made from a jam's name.
+    roads: depot.map.roads.map(road => RoadPattern {
+      key: fnv.hash_64("{depot.place_name(road.from)}\n{depot.place_name(road.to)}"),
+      least: road.minutes,
+      most: road.minutes + road.spread,
+    }),
+    jams: depot.jams.map(entry => JamPattern { key: fnv.hash_64(entry.name), entry }),
+  }
+}
+
+pub fn Traffic.night(self, number: Size) -> Night {
+  night_key = splitmix.mix(splitmix.mix(@seed) +% u64(number) *% splitmix.increment)
+  Night {
+    clear: @roads.map(road => {
+      var dice = night_key ^ road.key
+      roll(edit dice, road.least, road.most)
+    }),
+    jams: @jams.map(jam => draw_jam(jam.entry, night_key ^ jam.key)),
+  }
+}
+
+fn draw_jam(entry: JamEntry, key: u64) -> Jam? {
+  var dice = key
+  hundredths_of_a_percent = Int(splitmix.next(edit dice).mul_high(100 * 100))
+  if hundredths_of_a_percent >= entry.percent.units { return none }
+
+  start = roll(edit dice, entry.starts.0.minute, entry.starts.1.minute)
+  lasts = roll(edit dice, entry.lasts.0, entry.lasts.1)
+  Jam { start, lasts, delay: roll(edit dice, entry.delay.0, entry.delay.1) }
+}
+
+// Every number from `least` to `most` is equally likely.
+fn roll(edit dice: u64, least: Minutes, most: Minutes) -> Minutes {
+  require least <= most
+
+  least + Int(splitmix.next(edit dice).mul_high(u64(most - least + 1)))
+}

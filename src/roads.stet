@@ -62,6 +62,8 @@ pub fn RoadMap.join(
 pub fn RoadMap.routes(self, start: PlaceId, ends: [PlaceId]) -> List<Route?> {
   network = graph.Network.from_edges(@places.size, @roads.map(road => (road.from, road.to)))
     else panic("roads only join the map's own places")
+
+  // allow(slow-guard): the list that it checks has one item.
   paths = network.shortest_paths([start], @roads.map(road => u32(road.minutes)))
   ends.map(end => paths.path(end).map(path => path.edges.map(edge => RoadId(edge))))
 }

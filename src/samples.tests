@@ -1,0 +1,88 @@
+// Small, awkward depots for other modules' tests. Limits are tight and jams are frequent, and times
+// come in a few sizes, so that a driver often meets a limit to the minute.
+import random { Rng }
+import ./clock { Time }
+import ./depot { Depot }
+import ./depot_file { DepotFile, JamEntry, Limits, LoadEntry, Percent, RoadEntry, YardEntry }
+import ./trip { Relay, Trip }
+
+// Every time is at most 20 units, so a unit of 300 minutes reaches the largest that a file allows.
+pub fn any_depot(seed: u64, unit: Int) -> Depot {
+  var rng = random.new(seed)
+  place_count = rng.between(2, 8)
+  break_minutes = rng.between(1, 4) * unit
+  limits = Limits {
+    driving_before_break: rng.between(4, 10) * unit,
+    break_minutes,
+    driving_per_shift: rng.between(4, 20) * unit,
+    shift: rng.between(4, 20) * unit,
+    rest: break_minutes + rng.between(0, 16) * unit,
+  }
+
+  // Each place hangs off one of the two before it, so there are long routes and side roads.
+  var roads = List<RoadEntry>()
+  for to in 1..place_count {
+    roads.push(RoadEntry {
+      from: "P{rng.between(max(to - 2, 0), to - 1)}",
+      to: "P{to}",
+      minutes: rng.between(1, 3) * unit,
+      spread: rng.between(0, 1) * unit,
+    })
+  }
+
+  var yards = List<YardEntry>()
+  for place in 0..place_count {
+    if rng.chance(0.4) {
+      yards.push(YardEntry { place: "P{place}", swap: rng.below(3) * unit })
+    }
+  }
+
+  jams = List.filled_by(rng.below(6), i => any_jam(edit rng, i, roads, unit))
+  outbound = List.filled_by(rng.below(4), i => any_load(edit rng, "out{i}", place_count, unit))
+  inbound = List.filled_by(rng.below(4), i => any_load(edit rng, "in{i}", place_count, unit))
+  Depot(DepotFile { limits, roads, yards, jams, outbound, inbound })
+}
+
+fn any_jam(edit rng: Rng, number: Int, roads: [RoadEntry], unit: Int) -> JamEntry {
+  road = roads[rng.below(roads.size)]
+  starts = any_range(edit rng, unit)
+  JamEntry {
+    name: "jam{number}",
+    along: [road.from, road.to],
+    both_ways: rng.chance(0.5),
+    percent: Percent.units(rng.between(1, 4) * 2500),
+    starts: (Time { minute: starts.0 }, Time { minute: starts.1 }),
+    lasts: any_range(edit rng, unit),
+    delay: any_range(edit rng, unit),
+  }
+}
+
+fn any_range(edit rng: Rng, unit: Int) -> (Int, Int) {
+  least = rng.between(0, 10)
+  (least * unit, rng.between(least, 20) * unit)
+}
+
+fn any_load(edit rng: Rng, name: Str, place_count: Int, unit: Int) -> LoadEntry {
+  from = rng.below(place_count)
+  leaves = rng.below(10)
+  LoadEntry {
+    load: name,
+    driver: "driver of {name}",
+    from: "P{from}",
+    to: "P{(from + rng.between(1, place_count - 1)) % place_count}",
+    leaves: Time { minute: leaves * unit },
+    due: Time { minute: rng.between(leaves + 1, 20) * unit },
+    home_by: Time { minute: rng.between(leaves + 1, 20) * unit },
+  }
+}
+
+pub fn every_trip(depot: Depot) -> List<Trip> {
+  var trips = List.filled_by(depot.loads.size, load => Trip.alone(load))
+  for outbound in 0..depot.outbound_count {
+    for inbound in depot.outbound_count..depot.loads.size {
+      for yard in 0..depot.yards.size { trips.push(:relay(Relay { outbound, inbound, yard })) }
+    }
+  }
+
+  trips
+}

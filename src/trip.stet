@@ -1,5 +1,5 @@
 // The ways to move a load, and how one of them ends on a night.
-import ./depot { LoadId, YardId }
+import ./depot { Depot, LoadId, YardId }
 
 // Two drivers leave their own trailers in a yard. Each delivers the other's, and then drives home.
 pub data Relay { outbound: LoadId, inbound: LoadId, yard: YardId }
@@ -9,3 +9,10 @@ pub type Trip = alone(LoadId) | relay(Relay)
 
 // What became of a load, and of the driver who set out with it.
 pub data Outcome { load_arrives: Size, driver_home: Size, is_stranded: Bool }
+
+// Drivers can meet in any yard but one where either load is bound, since that load has no second
+// half to hand over.
+pub fn Relay.is_possible(self, depot: Depot) -> Bool {
+  yard = depot.yards[@yard].site
+  yard != depot.loads[@outbound].to and yard != depot.loads[@inbound].to
+}

@@ -1,0 +1,38 @@
+// Finds the loads and yards that a command line names.
+import ./depot { Depot, LoadId }
+import ./trip { Relay, Trip }
+
+pub data BadRequest { message: Text }
+
+fn load(depot: Depot, name: Str) -> LoadId {
+  depot.loads.find_where(each => each.name == name)
+    else fail BadRequest { message: "there's no load named {name}" }
+}
+
+// Takes two loads in either order, and returns the outbound one first.
+pub fn pair(depot: Depot, one: Str, other: Str) -> (LoadId, LoadId) {
+  a = load(depot, one)
+  b = load(depot, other)
+  if not min(a, b) < depot.outbound_count <= max(a, b) {
+    fail BadRequest { message: "a relay needs one outbound load and one inbound load" }
+  }
+
+  (min(a, b), max(a, b))
+}
+
+// Takes one load, or two loads and a yard.
+pub fn named_trip(depot: Depot, names: [Text]) -> Trip {
+  if names is [name] { return :alone(load(depot, name)) }
+  [one, other, yard_name] = names
+    else fail BadRequest { message: "name one load, or two loads and a yard" }
+
+  (outbound, inbound) = pair(depot, one, other)
+  yard = depot.yards.find_where(each => depot.place_name(each.site.place) == yard_name)
+    else fail BadRequest { message: "there's no yard at {yard_name}" }
+  relay = Relay { outbound, inbound, yard }
+  if not relay.is_possible(depot) {
+    fail BadRequest { message: "{yard_name} is where one of those loads is bound" }
+  }
+
+  :relay(relay)
+}

@@ -1,0 +1,51 @@
+// Adds up what happens to trips over many nights, with the plain version.
+import ./depot { Depot, Load }
+import ./plain
+import ./traffic { Night, Traffic }
+import ./trip { Outcome, Trip }
+
+// For one load, and the driver who sets out with it.
+pub data Tally {
+  // How many nights each thing went wrong.
+  stranded: Size = 0,
+  home_late: Size = 0,
+  load_late: Size = 0,
+  // Sums of the minutes from leaving until getting home, and until the load arrives.
+  driver_minutes: Size = 0,
+  load_minutes: Size = 0,
+  // The latest that the driver got home, and the first night on which that happened.
+  latest_home: Size = 0,
+  worst_night: Size = 0,
+}
+
+// A tally for each of a trip's loads. A driver who goes alone leaves the second one empty.
+pub type Tallies = [Tally; 2]
+
+pub fn Tally.add(edit self, load: Load, night_number: Size, outcome: Outcome) {
+  @stranded += Int(outcome.is_stranded)
+  @home_late += Int(outcome.driver_home > load.home_by)
+  @load_late += Int(outcome.load_arrives > load.due)
+  @driver_minutes += outcome.driver_home - load.leaves
+  @load_minutes += outcome.load_arrives - load.leaves
+  if outcome.driver_home > @latest_home {
+    @latest_home = outcome.driver_home
+    @worst_night = night_number
+  }
+}
+
+pub fn add_night(edit tallies: Tallies, depot: Depot, trip: Trip, night: Night, number: Size) {
+  for i, story in plain.play(depot, night, trip) {
+    tallies[i].add(depot.loads[story.load], number, story.outcome)
+  }
+}
+
+// Plays every trip on the same nights, which are numbered from 1.
+pub fn play_all(depot: Depot, traffic: Traffic, trips: [Trip], nights: Size) -> List<Tallies> {
+  var all = List.filled(trips.size, [Tally {}; 2])
+  for number in 1..=nights {
+    night = traffic.night(number)
+    for i, trip in trips { add_night(edit all[i], depot, trip, night, number) }
+  }
+
+  all
+}

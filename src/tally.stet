@@ -27,8 +27,12 @@ pub fn Tally.add(edit self, load: Load, night_number: Size, outcome: Outcome) {
   @load_late += Int(outcome.load_arrives > load.due)
   @driver_minutes += outcome.driver_home - load.leaves
   @load_minutes += outcome.load_arrives - load.leaves
-  if outcome.driver_home > @latest_home {
-    @latest_home = outcome.driver_home
+  @note_home(outcome.driver_home, night_number)
+}
+
+pub fn Tally.note_home(edit self, minute: Size, night_number: Size) {
+  if minute > @latest_home {
+    @latest_home = minute
     @worst_night = night_number
   }
 }

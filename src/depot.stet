@@ -1,6 +1,6 @@
 // A depot whose entries fit together, with its names looked up and its routes worked out.
 import ./clock { Minutes }
-import ./depot_file { DepotFile, JamEntry, Limits, LoadEntry }
+import ./depot_file { DepotFile, JamEntry, Limits, LoadEntry, Penalties }
 import ./roads { PlaceId, RoadId, RoadMap, Route }
 
 // Positions in a Depot's lists.
@@ -25,6 +25,7 @@ pub data Yard { site: Site, swap: Minutes }
 
 pub type Depot {
   pub readonly limits: Limits,
+  pub readonly penalties: Penalties,
   pub readonly map: RoadMap,
   pub readonly yards: List<Yard>,
   pub readonly jams: List<JamEntry>,
@@ -66,6 +67,7 @@ pub fn Depot.new(file: DepotFile) -> Depot {
 
   Depot {
     limits: file.limits,
+    penalties: file.penalties,
     yards,
     jams: file.jams,
     jams_by_road: group_by_road(file.jams, map),

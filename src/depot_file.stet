@@ -10,6 +10,7 @@ pub data DepotFile {
   jams: List<JamEntry> = [],
   outbound: List<LoadEntry>,
   inbound: List<LoadEntry>,
+  penalties: Penalties = Penalties {},
 }
 
 pub type Name = Text where is_name(it), "can't be blank, or have control characters"
@@ -63,6 +64,15 @@ pub data LoadEntry {
   where from != to, "a load has to go to another place",
     due.minute > leaves.minute and home_by.minute > leaves.minute,
     "`due` and `home_by` have to be after `leaves` (1 pm on the next day is 37:00)"
+
+// What each mishap costs, where a minute of a driver's time away from home costs one point.
+pub data Penalties {
+  stranded: Penalty = 10_000,
+  home_late: Penalty = 3000,
+  load_late: Penalty = 1000,
+}
+
+pub type Penalty = Int where 0 <= it <= 1_000_000
 
 pub DepotFile is Json
 pub Limits is Json { break_minutes as "break" }

@@ -6,7 +6,10 @@ import ./depot { Depot, Mistake }
 import ./lookup { BadRequest }
 import ./plain
 import ./replay
+import ./report
 import ./traffic { Traffic }
+import ./trial { Nights, Trial }
+import ./trip { Trip }
 
 // Tests where relay drivers should swap trailers, against many nights of traffic.
 data Options {
@@ -15,19 +18,32 @@ data Options {
 }
 
 type Command =
+  | compare(depot: cli.File, load: Text, partner: Text, Sweep)  // rank every yard for two loads
   | replay(depot: cli.File, names: List<Text>, Replay)  // tell one night of LOAD, or LOAD LOAD YARD
 
-data Replay {
-  night: NightNumber = 1,  // which night
+data Sweep {
+  nights: Nights = 10_000,  // how many nights to play
+  plain: Bool,              // play one night at a time, for the same answers
 }
 
-type NightNumber = Int where 1 <= it <= 1_000_000_000
+data Replay {
+  night: Nights = 1,  // which night
+}
 
 Options is cli.Cli { command as "COMMAND" }
+Sweep is cli.Cli { nights as "-n --nights" }
 Replay is cli.Cli
 
 fn run(options: Options) -> Text {
   match options.command {
+    :compare(file, load, partner, sweep) => {
+      depot = Depot.read(io.read(file.path()))
+      (outbound, inbound) = lookup.pair(depot, load, partner)
+      trial = Trial { seed: options.seed, nights: sweep.nights, is_plain: sweep.plain }
+      relays = trial.run(depot, trip.relays(depot, outbound, inbound))
+      alone = trial.run(depot, [Trip.alone(outbound), Trip.alone(inbound)])
+      report.comparison(depot, trial, relays.sorted_by(rated => rated.points) + alone)
+    }
     :replay(file, names, choice) => {
       depot = Depot.read(io.read(file.path()))
       night = Traffic(depot, options.seed).night(choice.night)
@@ -38,7 +54,7 @@ fn run(options: Options) -> Text {
 
 fn main() -> u8 {
   options = cli.read<Options>("relay") catch e { return cli.report(e) }
-  report = run(options) catch e {
+  output = run(options) catch e {
     return match e {
       Mistake(mistake) => io.report(1, "relay: {system.unquoted_line(mistake.message)}")
       BadRequest(request) => io.report(2, "relay: {system.unquoted_line(request.message)}")
@@ -46,6 +62,6 @@ fn main() -> u8 {
     }
   }
 
-  io.with_stdout(add => add(report)) catch e { return io.report(3, "relay: output was lost: {e}") }
+  io.with_stdout(add => add(output)) catch e { return io.report(3, "relay: output was lost: {e}") }
   0
 }

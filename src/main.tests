@@ -2,6 +2,7 @@
 import server/scenarios { CommandResult, run_command }
 
 const example: Str = embed "../examples/tomei.json"
+const compare_report: Str = embed "../test/expected/compare.txt"
 const replay_report: Str = embed "../test/expected/replay.txt"
 
 fn with_tool(scene: fn()) {
@@ -19,6 +20,13 @@ fn with_tool(scene: fn()) {
 
 fn refusal(exit_code: u8, message: Str) -> CommandResult {
   CommandResult { exit_code, stderr: "relay: {message}\n" }
+}
+
+test "compare ranks the yards, with either version" with scenarios {
+  with_tool(() => {
+    expect run_command("compare depot medicine parcels -n 200 {each("", "--plain")}")
+      == CommandResult { stdout: compare_report }
+  })
 }
 
 test "replay tells one night" with scenarios {

@@ -7,6 +7,13 @@ pub data Relay { outbound: LoadId, inbound: LoadId, yard: YardId }
 // A driver without a partner takes the load all the way, and then drives home.
 pub type Trip = alone(LoadId) | relay(Relay)
 
+pub fn Trip.loads(self) -> List<LoadId> {
+  match self {
+    :alone(load) => [load]
+    :relay(relay) => [relay.outbound, relay.inbound]
+  }
+}
+
 // What became of a load, and of the driver who set out with it.
 pub data Outcome { load_arrives: Size, driver_home: Size, is_stranded: Bool }
 
@@ -15,4 +22,12 @@ pub data Outcome { load_arrives: Size, driver_home: Size, is_stranded: Bool }
 pub fn Relay.is_possible(self, depot: Depot) -> Bool {
   yard = depot.yards[@yard].site
   yard != depot.loads[@outbound].to and yard != depot.loads[@inbound].to
+}
+
+// Every relay that the two loads could make, in the order of the yards.
+pub fn relays(depot: Depot, outbound: LoadId, inbound: LoadId) -> List<Trip> {
+  List
+    .filled_by(depot.yards.size, yard => Relay { outbound, inbound, yard })
+    .filter(relay => relay.is_possible(depot))
+    .map(relay => Trip.relay(relay))
 }

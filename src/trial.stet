@@ -1,0 +1,49 @@
+// Tries trips on the same nights, and gives each one points. Fewer are better.
+import ./depot { Depot }
+import ./depot_file { Penalties }
+import ./sweep
+import ./tally { Tallies }
+import ./traffic { Traffic }
+import ./trip { Trip }
+
+pub type Nights = Int where 1 <= it <= 1_000_000_000
+
+pub data Trial { seed: u64, nights: Nights, is_plain: Bool = false }
+
+pub data Rated { trip: Trip, tallies: Tallies, points: Size }
+
+pub fn Trial.run(self, depot: Depot, trips: [Trip]) -> List<Rated> {
+  traffic = Traffic(depot, @seed)
+  all = if @is_plain {
+    tally.play_all(depot, traffic, trips, @nights)
+  } else {
+    sweep.play_all(depot, traffic, trips, @nights)
+  }
+
+  List.filled_by(trips.size, i => Rated {
+    trip: trips[i],
+    tallies: all[i],
+    points: points(all[i], depot.penalties, @nights),
+  })
+}
+
+// The points of an average night.
+fn points(tallies: Tallies, penalties: Penalties, nights: Nights) -> Size {
+  total = tallies.sum(each => {
+    each.driver_minutes
+      + each.stranded * penalties.stranded
+      + each.home_late * penalties.home_late
+      + each.load_late * penalties.load_late
+  })
+
+  average(total, nights)
+}
+
+// Rounds to the nearest whole number.
+pub fn average(total: Size, nights: Nights) -> Size { (total + nights / 2) / nights }
+
+test "points are the drivers' minutes and the penalties, for each night" {
+  first = tally.Tally { stranded: 1, home_late: 2, driver_minutes: 5000, load_minutes: 7777 }
+  second = tally.Tally { load_late: 5, driver_minutes: 4005 }
+  expect points([first, second], Penalties {}, 10) == 1000 + 600 + 500 + 500 + 401
+}

@@ -5,6 +5,7 @@ import system
 import ./depot { Depot, Mistake }
 import ./lookup { BadRequest }
 import ./plain
+import ./planner
 import ./replay
 import ./report
 import ./traffic { Traffic }
@@ -18,6 +19,7 @@ data Options {
 }
 
 type Command =
+  | plan(depot: cli.File, Sweep)  // propose pairings and yards
   | compare(depot: cli.File, load: Text, partner: Text, Sweep)  // rank every yard for two loads
   | replay(depot: cli.File, names: List<Text>, Replay)  // tell one night of LOAD, or LOAD LOAD YARD
 
@@ -36,6 +38,12 @@ Replay is cli.Cli
 
 fn run(options: Options) -> Text {
   match options.command {
+    :plan(file, sweep) => {
+      depot = Depot.read(io.read(file.path()))
+      trial = Trial { seed: options.seed, nights: sweep.nights, is_plain: sweep.plain }
+      rated = trial.run(depot, planner.candidates(depot))
+      report.plan(depot, trial, planner.choose(depot, rated), tried: rated.size)
+    }
     :compare(file, load, partner, sweep) => {
       depot = Depot.read(io.read(file.path()))
       (outbound, inbound) = lookup.pair(depot, load, partner)

@@ -2,8 +2,16 @@
 import server/scenarios { CommandResult, run_command }
 
 const example: Str = embed "../examples/tomei.json"
+const plan_report: Str = embed "../test/expected/plan.txt"
 const compare_report: Str = embed "../test/expected/compare.txt"
 const replay_report: Str = embed "../test/expected/replay.txt"
+
+// The example, with nothing in one of its lists.
+fn emptied(list: Str) -> Text {
+  (before, rest) = example.cut_text("\"{list}\": [")
+  (_, after) = (rest else panic("the list is in the example")).cut_text("]")
+  "{before}\"{list}\": []{after else panic("the list ends")}"
+}
 
 fn with_tool(scene: fn()) {
   scenarios.run(
@@ -11,6 +19,15 @@ fn with_tool(scene: fn()) {
     autostart: false,
     files: [
       ("depot", example),
+      ("no_yards", emptied("yards")),
+      ("no_inbound", emptied("inbound")),
+      (
+        "careless",
+        example.replace(
+          `"yards"`,
+          `"penalties": { "stranded": 0, "home_late": 0, "load_late": 0 }, "yards"`,
+        ),
+      ),
       ("cut", example[..200]),
       ("bound", example.replace(`"place": "Okazaki"`, `"place": "Osaka"`)),
     ],
@@ -20,6 +37,32 @@ fn with_tool(scene: fn()) {
 
 fn refusal(exit_code: u8, message: Str) -> CommandResult {
   CommandResult { exit_code, stderr: "relay: {message}\n" }
+}
+
+test "plan proposes pairings and yards, with either version" with scenarios {
+  with_tool(() => {
+    expect run_command("plan depot -n 100 {each("", "--plain")}")
+      == CommandResult { stdout: plan_report }
+  })
+}
+
+test "the seed and the penalties are heeded" with scenarios {
+  with_tool(() => {
+    expect run_command("plan depot -n 100 --seed 2").stdout.lines()[3] != plan_report.lines()[3]
+    expect run_command("plan careless -n 100").stdout.lines()[3] != plan_report.lines()[3]
+  })
+}
+
+test "drivers who can't meet anyone go alone" with scenarios {
+  with_tool(() => {
+    expect run_command("plan no_yards -n 1").stdout.lines()[0]
+      == "0 relays and 8 drivers alone, from 8 trips tried on 1 night (seed 1)"
+    expect run_command("plan no_inbound -n 1").stdout.starts_with("0 relays and 4 drivers alone")
+  })
+}
+
+test "there has to be a night" with scenarios {
+  with_tool(() => { expect run_command("plan depot -n 0").exit_code == 2 })
 }
 
 test "compare ranks the yards, with either version" with scenarios {

@@ -4,13 +4,22 @@ import ./clock { show }
 import ./depot { Depot, Load }
 import ./trial { Nights, Rated, Trial, average }
 
+pub fn plan(depot: Depot, trial: Trial, trips: [Rated], tried: Size) -> Text {
+  alone = trips.count(rated => rated.trip is :alone(_))
+  relays = (trips.size - alone).with_noun("relay")
+  loners = alone.with_noun("driver")
+  choices = tried.with_noun("trip")
+  "{relays} and {loners} alone, from {choices} tried {nights_played(trial)}\n\n"
+    + trips_table(depot, trial.nights, trips)
+}
+
 pub fn comparison(depot: Depot, trial: Trial, trips: [Rated]) -> Text {
   "Yards from best to worst, and then going alone, {nights_played(trial)}\n\n"
     + trips_table(depot, trial.nights, trips)
 }
 
 fn nights_played(trial: Trial) -> Text {
-  "on {trial.nights.with_commas()} {if trial.nights == 1 { "night" } else { "nights" }} (seed {trial.seed})"
+  "on {trial.nights.with_noun("night")} (seed {trial.seed})"
 }
 
 table Column | title: Str       | align: unicode.Align {

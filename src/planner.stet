@@ -1,0 +1,65 @@
+// Chooses who meets whom, and where, for the fewest points in all.
+import graph
+import ./depot { Depot }
+import ./trial { Rated }
+import ./trip { Trip }
+
+// Each load alone, in order, and then every possible relay.
+pub fn candidates(depot: Depot) -> List<Trip> {
+  var trips = List.filled_by(depot.loads.size, load => Trip.alone(load))
+  for outbound in 0..depot.outbound_count {
+    for inbound in depot.outbound_count..depot.loads.size {
+      trips.append(trip.relays(depot, outbound, inbound))
+    }
+  }
+
+  trips
+}
+
+// Takes the rated candidates, in their order. Returns the chosen relays, and then the loads that go
+// alone.
+pub fn choose(depot: Depot, rated: [Rated]) -> List<Rated> {
+  claim moves_each_load_once(result, depot.loads.size)
+
+  var plan = best_relays(depot, rated)
+  paired = Set.of(plan.flat_map(relay => relay.trip.loads()))
+  for load in 0..depot.loads.size {
+    if not paired.has(load) { plan.push(rated[load]) }
+  }
+
+  if not moves_each_load_once(plan, depot.loads.size) { panic("a plan lost or repeated a load") }
+  plan
+}
+
+fn moves_each_load_once(plan: [Rated], load_count: Size) -> Bool {
+  plan.flat_map(each => each.trip.loads()).sorted() == List.filled_by(load_count, load => load)
+}
+
+// A pair's best relay so far, and the points that it saves on both drivers going alone.
+data Saving { points: Size = 0, candidate: Size? = none }
+
+// Trips don't affect each other. So each pair takes its best yard, and choosing the pairs is an
+// assignment problem, which is solved exactly.
+fn best_relays(depot: Depot, rated: [Rated]) -> List<Rated> {
+  rows = depot.outbound_count
+  columns = depot.loads.size - rows
+  var savings = List.filled(rows * columns, Saving {})
+  for candidate, each in rated {
+    :relay(relay) = each.trip else continue
+    points = rated[relay.outbound].points + rated[relay.inbound].points - each.points
+    edit best = savings[relay.outbound * columns + (relay.inbound - rows)]
+    if points > best.points { best = Saving { points, candidate } }
+  }
+
+  most = savings.map(saving => saving.points).max() else return []
+  costs = savings.map(saving => u32(most - saving.points))
+  var relays = List<Rated>()
+  for row, assigned in graph.min_cost_assignment(rows, columns, costs) {
+    column = assigned else continue
+    if savings[row * columns + column].candidate is some(candidate) {
+      relays.push(rated[candidate])
+    }
+  }
+
+  relays
+}

@@ -1,0 +1,48 @@
+import random
+import ./samples
+import ./tally { Tally }
+
+// The fewest points that move all the loads in `left`, by trying every way.
+fn fewest_points(rated: [Rated], left: [Size]) -> Int {
+  first = left.first() else return 0
+  options = rated.filter(each => {
+    each.trip.loads().has(first) and each.trip.loads().all(load => left.has(load))
+  })
+
+  options
+      .map(each => {
+        each.points + fewest_points(rated, left.filter(load => not each.trip.loads().has(load)))
+      })
+      .min()
+    else panic("a load can always go alone")
+}
+
+fn rate(trip: Trip, points: Size) -> Rated { Rated { trip, tallies: [Tally {}; 2], points } }
+
+test "no other plan has fewer points" (seed: u64, has_ties: Bool) {
+  depot = samples.any_depot(seed, unit: 1)
+  var rng = random.new(seed)
+  rated = candidates(depot).map(trip => {
+    rate(trip, rng.below(if has_ties { 3 } else { 1000 }) * trip.loads().size)
+  })
+
+  plan = choose(depot, rated)
+  loads = List.filled_by(depot.loads.size, load => Size(load))
+  expect plan.all(each => rated.has(each))
+  expect plan.sum(each => each.points) == fewest_points(rated, loads)
+}
+
+test "every trip is a candidate, unless its yard is where one of its loads is bound" (seed: u64) {
+  depot = samples.any_depot(seed, unit: 1)
+  expect candidates(depot) == samples.every_trip(depot).filter(trip => {
+    :relay(relay) = trip else return true
+    trip.loads().all(load => depot.loads[load].to.place != depot.yards[relay.yard].site.place)
+  })
+}
+
+test "the last check finds a load that's lost, repeated or unknown" {
+  relay = rate(:relay(trip.Relay { outbound: 0, inbound: 2, yard: 0 }), 0)
+  expect moves_each_load_once([relay, rate(:alone(1), 0)], 3)
+  expect not moves_each_load_once([relay], 3)
+  expect not moves_each_load_once([relay, rate(:alone(each(0, 2, 3)), 0)], 3)
+}

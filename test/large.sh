@@ -1,0 +1,23 @@
+#!/bin/sh
+# Runs the built program at full size, where the real vector instructions and threads are used.
+set -eu
+here=$(dirname "$0")
+
+# The two versions print the same plan for 1,000 relays on 5,000 nights.
+python3 "$here/large_depot.py" 10 > medium.json
+"$PROGRAM" plan medium.json --nights 5000 > lanes
+"$PROGRAM" plan medium.json --nights 5000 --plain > plain
+diff plain lanes
+
+# They also agree on every yard of a pair, good or bad, and so does a run on one core.
+"$PROGRAM" compare medium.json out3 in7 --plain > plain
+STET_CORES=1 "$PROGRAM" compare medium.json out3 in7 > lanes
+diff plain lanes
+
+# 200 loads make 100,000 relays. Each driver is in the plan once.
+python3 "$here/large_depot.py" 100 > large.json
+"$PROGRAM" plan large.json --nights 5000 > plan
+grep -q 'from 100,200 trips tried on 5,000 nights' plan
+grep -oE '(out|in)[0-9]+-driver' plan > drivers
+test "$(wc -l < drivers)" -eq 200
+test "$(sort -u drivers | wc -l)" -eq 200

@@ -1,11 +1,11 @@
 // The vector version of plain.stet: any trip on a block of 32 nights.
 import ./depot { Depot, Load, Site, Yard }
-import ./lanes { DriverRows, Row, TrafficRows, width }
+import ./lanes { DriverRows, Mask, Row, TrafficRows, width }
 import ./traffic { Night, Traffic }
 import ./trip { Trip }
 
 // An Outcome in each lane.
-pub data OutcomeRows { load_arrives: Row, driver_home: Row, stranded: Row }
+pub data OutcomeRows { load_arrives: Row, driver_home: Row, stranded: Mask }
 
 pub type Block {
   pub readonly first_night: Size,
@@ -90,5 +90,5 @@ inline fn Block.finish(
 }
 
 pub fn blank_outcomes() -> [OutcomeRows; 2] {
-  [OutcomeRows { load_arrives: [0; width], driver_home: [0; width], stranded: [0; width] }; 2]
+  [OutcomeRows { load_arrives: [0; width], driver_home: [0; width], stranded: 0 }; 2]
 }

@@ -12,6 +12,15 @@ import ./traffic { Night }
 pub const width = 32
 pub type Row = [i16; width]
 
+// A bit for each lane.
+pub type Mask = u32
+
+pub inline fn bit(lane: Int, is_set: Bool) -> Mask {
+  if is_set { Mask(1) << lane } else { 0 }
+}
+
+pub inline fn has_lane(mask: Mask, lane: Int) -> Bool { ((mask >> lane) & 1) != 0 }
+
 // About two weeks. Only an absurd trip gets that far, and it's left to the plain version.
 const horizon = 20_000
 
@@ -60,7 +69,7 @@ pub data DriverRows {
   until_break: Row,
   driving_left: Row,
   shift_left: Row,
-  stranded: Row,  // 0 or 1
+  stranded: Mask,
 }
 
 pub inline fn DriverRows.new(limits: Limits, leaves: i16) -> DriverRows {
@@ -69,7 +78,7 @@ pub inline fn DriverRows.new(limits: Limits, leaves: i16) -> DriverRows {
     until_break: [i16(limits.driving_before_break); width],
     driving_left: [i16(limits.driving_per_shift); width],
     shift_left: [i16(limits.shift); width],
-    stranded: [0; width],
+    stranded: 0,
   }
 }
 
@@ -85,20 +94,16 @@ pub inline fn DriverRows.drive(
     road = traffic.roads[id]
     loop {
       minutes = road.minutes(@now)
-      var held: Row = [0; width], any_held: i16 = 0
-      for k in 0..width {
-        reach = min(@until_break[k], min(@driving_left[k], @shift_left[k]))
-        held[k] = if minutes[k] > reach { 1 } else { 0 }
-        any_held |= held[k]
-      }
+      var held: Mask = 0
+      for k in 0..width { held |= bit(k, minutes[k] > @reach(k)) }
 
       // The lanes leave together. One that could go already is unchanged by the others' stops.
-      if any_held == 0 {
+      if held == 0 {
         @spend(minutes)
         break
       }
 
-      if not @stop(limits, held, minutes, road.clear, road.from != home) { return false }
+      if not @stop(limits, minutes, road.clear, road.from != home) { return false }
     }
   }
 
@@ -118,6 +123,10 @@ inline fn RoadRows.minutes(self, now: Row) -> Row {
   minutes
 }
 
+inline fn DriverRows.reach(self, k: Int) -> i16 {
+  min(@until_break[k], min(@driving_left[k], @shift_left[k]))
+}
+
 inline fn DriverRows.spend(edit self, minutes: Row) {
   for k in 0..width {
     @now[k] +%= minutes[k]
@@ -131,49 +140,47 @@ inline fn DriverRows.spend(edit self, minutes: Row) {
 inline fn DriverRows.stop(
   edit self,
   limits: Limits,
-  held: Row,
   minutes: Row,
   clear: Row,
   is_away: Bool,
 ) -> Bool {
   break_minutes = i16(limits.break_minutes)
-  var rests: Row = [0; width], any_rests: i16 = 0
+  var rests: Mask = 0
   for k in 0..width {
     needed = max(minutes[k], break_minutes +% clear[k])
     is_spent = (clear[k] > @driving_left[k]) | (needed > @shift_left[k])
-    rests[k] = if is_spent { held[k] } else { 0 }
-    any_rests |= rests[k]
+    is_held = minutes[k] > @reach(k)
+    rests |= bit(k, is_held & is_spent)
 
-    pause = if held[k] > rests[k] { break_minutes } else { 0 }
+    pause = if is_held & (not is_spent) { break_minutes } else { 0 }
     @now[k] +%= pause
     @shift_left[k] -%= pause
-    @until_break[k] = if held[k] != 0 { i16(limits.driving_before_break) } else { @until_break[k] }
+    @until_break[k] = if is_held { i16(limits.driving_before_break) } else { @until_break[k] }
   }
 
-  any_rests == 0 or @rest(limits, rests, [0; width], is_away)
+  rests == 0 or @rest(limits, rests, [0; width], is_away)
 }
 
 // Ends the shift in each lane that `rests` marks. Returns false if one passes the horizon.
 inline fn DriverRows.rest(
   edit self,
   limits: Limits,
-  rests: Row,
+  rests: Mask,
   not_before: Row,
   is_away: Bool,
 ) -> Bool {
-  away: i16 = if is_away { 1 } else { 0 }
-  var any_past: i16 = 0
+  if is_away { @stranded |= rests }
+  var past: Mask = 0
   for k in 0..width {
-    is_resting = rests[k] != 0
+    is_resting = has_lane(rests, k)
     @now[k] = if is_resting { max(@now[k] +% i16(limits.rest), not_before[k]) } else { @now[k] }
     @until_break[k] = if is_resting { i16(limits.driving_before_break) } else { @until_break[k] }
     @driving_left[k] = if is_resting { i16(limits.driving_per_shift) } else { @driving_left[k] }
     @shift_left[k] = if is_resting { i16(limits.shift) } else { @shift_left[k] }
-    @stranded[k] |= rests[k] & away
-    any_past |= if @now[k] > horizon { 1 } else { 0 }
+    past |= bit(k, @now[k] > horizon)
   }
 
-  any_past == 0
+  past == 0
 }
 
 // Waits for the partner's trailer and hitches it up. Returns false as `drive` does.
@@ -184,20 +191,20 @@ pub inline fn DriverRows.collect(
   swap: i16,
   is_away: Bool,
 ) -> Bool {
-  var rests: Row = [0; width], any_rests: i16 = 0
+  var rests: Mask = 0
   for k in 0..width {
     gap = max(dropped[k] -% @now[k], 0)
-    rests[k] = if gap +% swap > @shift_left[k] { 1 } else { 0 }
-    any_rests |= rests[k]
+    is_too_long = gap +% swap > @shift_left[k]
+    rests |= bit(k, is_too_long)
 
-    wait = if rests[k] != 0 { 0 } else { gap }
+    wait = if is_too_long { 0 } else { gap }
     is_break = wait >= i16(limits.break_minutes)
     @now[k] +%= wait
     @shift_left[k] -%= wait
     @until_break[k] = if is_break { i16(limits.driving_before_break) } else { @until_break[k] }
   }
 
-  if any_rests != 0 and not @rest(limits, rests, dropped, is_away) { return false }
+  if rests != 0 and not @rest(limits, rests, dropped, is_away) { return false }
   for k in 0..width {
     @now[k] +%= swap
     @shift_left[k] -%= swap

@@ -2,14 +2,18 @@
 import graph
 import ./depot { Depot }
 import ./trial { Rated }
-import ./trip { Trip }
+import ./trip { Relay, Trip }
 
-// Each load alone, in order, and then every possible relay.
+// Each load alone, in order, and then every possible relay. Those go yard by yard, since the
+// sweep's branches are easier to predict when one trip is much like the last.
 pub fn candidates(depot: Depot) -> List<Trip> {
   var trips = List.filled_by(depot.loads.size, load => Trip.alone(load))
-  for outbound in 0..depot.outbound_count {
-    for inbound in depot.outbound_count..depot.loads.size {
-      trips.append(trip.relays(depot, outbound, inbound))
+  for yard in 0..depot.yards.size {
+    for outbound in 0..depot.outbound_count {
+      for inbound in depot.outbound_count..depot.loads.size {
+        relay = Relay { outbound, inbound, yard }
+        if relay.is_possible(depot) { trips.push(:relay(relay)) }
+      }
     }
   }
 

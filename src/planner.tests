@@ -34,14 +34,17 @@ test "no other plan has fewer points" (seed: u64, has_ties: Bool) {
 
 test "every trip is a candidate, unless its yard is where one of its loads is bound" (seed: u64) {
   depot = samples.any_depot(seed, unit: 1)
-  expect candidates(depot) == samples.every_trip(depot).filter(trip => {
+  possible = samples.every_trip(depot).filter(trip => {
     :relay(relay) = trip else return true
     trip.loads().all(load => depot.loads[load].to.place != depot.yards[relay.yard].site.place)
   })
+
+  expect candidates(depot)
+    == possible.sorted_by(trip => if trip is :relay(relay) { relay.yard } else { -1 })
 }
 
 test "the last check finds a load that's lost, repeated or unknown" {
-  relay = rate(:relay(trip.Relay { outbound: 0, inbound: 2, yard: 0 }), 0)
+  relay = rate(:relay(Relay { outbound: 0, inbound: 2, yard: 0 }), 0)
   expect moves_each_load_once([relay, rate(:alone(1), 0)], 3)
   expect not moves_each_load_once([relay], 3)
   expect not moves_each_load_once([relay, rate(:alone(each(0, 2, 3)), 0)], 3)

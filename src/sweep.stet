@@ -2,7 +2,7 @@
 import parallel
 import ./block { Block, OutcomeRows, blank_outcomes }
 import ./depot { Depot, Load }
-import ./lanes { width }
+import ./lanes { Mask, bit, width }
 import ./tally { Tallies, Tally }
 import ./traffic { Traffic }
 import ./trip { Trip }
@@ -67,27 +67,27 @@ inline fn add_rows(
 ) {
   home_by = i16(load.home_by)
   due = i16(load.due)
-  var stranded: u32 = 0, home_late: u32 = 0, load_late: u32 = 0, is_later: u32 = 0
+  latest = i16(min(total.latest_home, i16.max_value()))
+  var counted: Mask = 0, home_late: Mask = 0, load_late: Mask = 0, later: Mask = 0
   var home_sum: i32 = 0, arrival_sum: i32 = 0
-  latest = i16(min(total.latest_home, 32767))
-  count = i16(used)
   for k in 0..width {
-    home: i16 = if i16(k) < count { rows.driver_home[k] } else { 0 }
-    arrives: i16 = if i16(k) < count { rows.load_arrives[k] } else { 0 }
-    stranded |= if (i16(k) < count) & (rows.stranded[k] != 0) { u32(1) << k } else { 0 }
-    home_late |= if home > home_by { u32(1) << k } else { 0 }
-    load_late |= if arrives > due { u32(1) << k } else { 0 }
-    is_later |= if home > latest { u32(1) << k } else { 0 }
+    is_counted = i16(k) < i16(used)
+    home: i16 = if is_counted { rows.driver_home[k] } else { 0 }
+    arrives: i16 = if is_counted { rows.load_arrives[k] } else { 0 }
+    counted |= bit(k, is_counted)
+    home_late |= bit(k, home > home_by)
+    load_late |= bit(k, arrives > due)
+    later |= bit(k, home > latest)
     home_sum +%= i32(home)
     arrival_sum +%= i32(arrives)
   }
 
-  total.stranded += stranded.count_ones()
+  total.stranded += (rows.stranded & counted).count_ones()
   total.home_late += home_late.count_ones()
   total.load_late += load_late.count_ones()
   total.driver_minutes += home_sum - used * load.leaves
   total.load_minutes += arrival_sum - used * load.leaves
-  if is_later != 0 {
+  if later != 0 {
     for k in 0..used { total.note_home(rows.driver_home[k], first_night + k) }
   }
 }

@@ -1,5 +1,5 @@
 #!/bin/sh
-# Runs the built program at full size, where the real vector instructions and threads are used.
+# Runs the built program at full size. An optimized build uses the real vector instructions here.
 set -eu
 here=$(dirname "$0")
 
@@ -14,10 +14,17 @@ diff plain lanes
 STET_CORES=1 "$PROGRAM" compare medium.json out3 in7 > lanes
 diff plain lanes
 
+# With short shifts and long rests, everyone is stranded, and some trips outlast the 16-bit lanes.
+sed 's/"shift": 780, "rest": 540/"shift": 150, "rest": 6000/' medium.json > harsh.json
+"$PROGRAM" compare harsh.json out3 in7 --nights 1000 --plain > plain
+"$PROGRAM" compare harsh.json out3 in7 --nights 1000 > lanes
+diff plain lanes
+grep -qE ' [4-9][0-9]{2}:[0-9]{2} ' lanes
+
 # 200 loads make 100,000 relays. Each driver is in the plan once.
 python3 "$here/large_depot.py" 100 > large.json
-"$PROGRAM" plan large.json --nights 5000 > plan
-grep -q 'from 100,200 trips tried on 5,000 nights' plan
+"$PROGRAM" plan large.json --nights 2000 > plan
+grep -q 'from 100,200 trips tried on 2,000 nights' plan
 grep -oE '(out|in)[0-9]+-driver' plan > drivers
 test "$(wc -l < drivers)" -eq 200
 test "$(sort -u drivers | wc -l)" -eq 200

@@ -14,8 +14,26 @@ pub data Custody { holder: Holder, from: Size, until: Size? }
 // The night of one load, and of the driver who set out with it.
 pub data Story { load: LoadId, outcome: Outcome, diary: List<Entry>, trailer: List<Custody> }
 
+spec fn Custody.covers(self, minute: Int) -> Bool {
+  @from <= minute and if @until is some(until) { minute < until } else { true }
+}
+
+// Exactly one driver or yard has the trailer at that minute.
+spec fn Story.has_one_holder(self, minute: Int) -> Bool {
+  @trailer.count(custody => custody.covers(minute)) == 1
+}
+
+spec fn Story.is_hauled_by(self, driver: LoadId, minute: Int) -> Bool {
+  @trailer.any(custody => custody.holder == :driver(driver) and custody.covers(minute))
+}
+
 // Returns a story for each of the trip's loads, with the outbound one first.
 pub fn play(depot: Depot, night: Night, trip: Trip) -> List<Story> {
+  claim result.size == if trip is :alone(_) { 1 } else { 2 }
+  claim every story in result {
+    every minute: Size { story.has_one_holder(minute) }
+  }
+
   match trip {
     :alone(load) => [play_alone(depot, night, load)]
     :relay(relay) => {
@@ -26,6 +44,8 @@ pub fn play(depot: Depot, night: Night, trip: Trip) -> List<Story> {
 }
 
 fn play_alone(depot: Depot, night: Night, id: LoadId) -> Story {
+  claim every minute: Size { result.has_one_holder(minute) }
+
   load = depot.loads[id]
   var driver = Driver(depot, load)
   driver.drive_to(depot, night, load.to)
@@ -45,6 +65,16 @@ fn play_alone(depot: Depot, night: Night, id: LoadId) -> Story {
 }
 
 fn play_relay(depot: Depot, night: Night, relay: Relay) -> (Story, Story) {
+  require relay.outbound != relay.inbound
+  claim every minute: Size {
+    result.0.has_one_holder(minute) and result.1.has_one_holder(minute)
+  }
+
+  // Nobody hauls both trailers at once.
+  claim every driver: LoadId, minute: Size {
+    not (result.0.is_hauled_by(driver, minute) and result.1.is_hauled_by(driver, minute))
+  }
+
   yard = depot.yards[relay.yard].site
   var outbound = Driver(depot, depot.loads[relay.outbound])
   var inbound = Driver(depot, depot.loads[relay.inbound])
@@ -71,6 +101,9 @@ fn finish(
   other_load: LoadId,
   partner_drops: Size,
 ) -> Half {
+  claim result.load == own_load and result.drops == (old arrived).now()
+  claim max(result.drops, partner_drops) <= result.hitches <= result.delivers
+
   var driver = arrived
   drops = driver.now()
   driver.collect(partner_drops, depot.yards[relay.yard].swap)

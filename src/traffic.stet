@@ -18,6 +18,13 @@ pub fn Jam.delay_at(self, now: Size) -> Minutes {
   if @start <= now < end { min(@delay, end - now) } else { 0 }
 }
 
+// Leaving later never gets a truck through a jam sooner. A driver relies on that in giving up on a
+// shift.
+pub proof fn nobody_overtakes(jam: Jam, earlier: Size, later: Size) {
+  require earlier <= later
+  claim earlier + jam.delay_at(earlier) <= later + jam.delay_at(later)
+}
+
 pub type Night {
   pub readonly clear: List<Minutes>,  // for each road, tonight's time without jams
   pub readonly jams: List<Jam?>,      // for each of the depot's patterns

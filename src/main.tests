@@ -80,6 +80,15 @@ test "replay tells one night" with scenarios {
   })
 }
 
+test "the worst night in a report can be replayed" with scenarios {
+  with_tool(() => {
+    snowy = run_command("replay depot parcels medicine Hamamatsu --night 7606").stdout
+    expect snowy.contains("Watanabe is stranded, and gets home at 44:01")
+    expect snowy.count("at Tsuchiyama") == 1
+    expect snowy.contains("waits at Tsuchiyama for the road to clear")
+  })
+}
+
 test "names that don't make a trip are refused" with scenarios {
   with_tool(() => {
     expect run_command("replay depot rice") == refusal(2, "there's no load named rice")

@@ -31,8 +31,16 @@ fn driver_section(depot: Depot, night: Night, story: Story) -> Text {
   stranded = if story.outcome.is_stranded { "is stranded, and " } else { "" }
   section(
     "{load.driver} {stranded}gets home {arrival(story.outcome.driver_home, load.home_by)}",
-    story.diary.map(entry => [span(entry.from, entry.until), activity(depot, night, entry)]),
+    join_stops(story.diary)
+      .map(entry => [span(entry.from, entry.until), activity(depot, night, entry)]),
   )
+}
+
+// A driver who waits out a jam takes one break after another. Those are told as one.
+fn join_stops(diary: [Entry]) -> List<Entry> {
+  diary
+    .chunks_by(entry => entry.activity)
+    .map(run => Entry { ..run[0], until: run[run.size - 1].until })
 }
 
 fn activity(depot: Depot, night: Night, entry: Entry) -> Text {
@@ -42,6 +50,9 @@ fn activity(depot: Depot, night: Night, entry: Entry) -> Text {
       drive = "drives from {place} to {depot.place_name(depot.map.roads[road].to)}"
       delay = entry.until - entry.from - night.clear[road]
       if delay > 0 { "{drive}, {delay} min in a jam" } else { drive }
+    }
+    :take_break if entry.until - entry.from > depot.limits.break_minutes => {
+      "waits at {place} for the road to clear"
     }
     :take_break => "takes a break at {place}"
     :rest => "ends the shift, and rests at {place}"

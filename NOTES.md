@@ -13,3 +13,16 @@
 4. All times match the plain version exactly.
 5. Every load is in the plan exactly once, and so is its driver.
 6. A risk is never shown as 0% if it happened on any night.
+
+## Other rules
+- A shift starts at `leaves`, with the trailer hitched and the driver fully rested. Nobody leaves later to shorten a wait.
+- Dropping or delivering a trailer takes no time. Hitching the partner's takes the yard's `swap`, which counts toward the shift, but as neither driving nor a break.
+- A driver who can't reach the next stop takes a break if the road might still fit in the shift, and otherwise ends the shift at once.
+- A driver enters a jammed road as soon as the next stop is in reach, even if waiting longer would save driving time. Time in a jam is driving.
+- A driver never gives up on a partner. If the wait and the swap won't fit in the shift, the rest starts on arrival, and lasts at least until the partner's trailer is there. A wait that does fit counts toward the shift, however long it is.
+- Arriving on the very minute of `due` or `home_by` is on time.
+- A yard has room for any number of trailers. Two loads can't meet in a yard where either is bound.
+- Each place can have one yard, each driver one load, and each pair of places one road. Roads have to connect all the yards and the loads' ends.
+- Points are rounded to a whole number before plans are compared. Of two yards that tie, the one listed first wins, and a relay that only ties with going alone isn't proposed.
+- Renaming a place or a jam draws new traffic for it.
+- Lengths of time go up to 6,000 minutes, and penalties up to 1,000,000 points. A run has at most a billion nights.

@@ -28,3 +28,10 @@ grep -q 'from 100,200 trips tried on 2,000 nights' plan
 grep -oE '(out|in)[0-9]+-driver' plan > drivers
 test "$(wc -l < drivers)" -eq 200
 test "$(sort -u drivers | wc -l)" -eq 200
+
+# The load that the speed is tuned on. The checksum is of the plan that came from playing every trip
+# on every night, so it also pins how ties between plans are broken.
+python3 "$here/trunk_depot.py" 150 > trunk.json
+"$PROGRAM" plan trunk.json > plan
+grep -q 'from 225,300 trips tried on 10,000 nights' plan
+test "$(cksum < plan)" = "3491445335 30337"

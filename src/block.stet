@@ -1,11 +1,11 @@
-// The vector version of plain.stet: any trip on a block of 32 nights.
+// The vector version of plain.stet: any trip on a block of 64 nights.
 import ./depot { Depot, Load, Site, Yard }
-import ./lanes { DriverRows, Mask, Row, TrafficRows, width }
+import ./lanes { DriverRows, Row, TrafficRows, width }
 import ./traffic { Night, Traffic }
 import ./trip { Trip }
 
 // An Outcome in each lane.
-pub data OutcomeRows { load_arrives: Row, driver_home: Row, stranded: Mask }
+pub data OutcomeRows { load_arrives: Row, driver_home: Row, stranded: Row }
 
 pub type Block {
   pub readonly first_night: Size,
@@ -27,7 +27,7 @@ simd fn drive_to_yards(depot: Depot, traffic: TrafficRows) -> List<DriverRows?> 
   at_yards.reserve(depot.loads.size * depot.yards.size)
   for load in depot.loads {
     for yard in depot.yards {
-      var driver = DriverRows(depot.limits, i16(load.leaves))
+      var driver = DriverRows(depot.limits, u16(load.leaves))
       route = depot.route(load.home, yard.site)
       fits = driver.drive(depot.limits, traffic, route, load.home.place)
       at_yards.push(if fits { driver } else { none })
@@ -43,7 +43,7 @@ pub simd fn Block.play(self, depot: Depot, trip: Trip, edit outcomes: [OutcomeRo
   match trip {
     :alone(id) => {
       load = depot.loads[id]
-      var driver = DriverRows(depot.limits, i16(load.leaves))
+      var driver = DriverRows(depot.limits, u16(load.leaves))
       @finish(depot, edit driver, load.home, load.to, load.home, edit outcomes, 0, 0)
     }
     :relay(relay) => {
@@ -55,7 +55,7 @@ pub simd fn Block.play(self, depot: Depot, trip: Trip, edit outcomes: [OutcomeRo
         partner = @at_yards[ids[other] * depot.yards.size + relay.yard] else return false
         home = depot.loads[ids[own]].home
         to = depot.loads[ids[other]].to
-        if not driver.collect(depot.limits, partner.now, i16(yard.swap), yard.site != home) {
+        if not driver.collect(depot.limits, partner.now, u16(yard.swap), u16(yard.site != home)) {
           return false
         }
 
@@ -90,5 +90,5 @@ inline fn Block.finish(
 }
 
 pub fn blank_outcomes() -> [OutcomeRows; 2] {
-  [OutcomeRows { load_arrives: [0; width], driver_home: [0; width], stranded: 0 }; 2]
+  [OutcomeRows { load_arrives: [0; width], driver_home: [0; width], stranded: [0; width] }; 2]
 }

@@ -20,7 +20,7 @@ fn compare_with_plain(depot: Depot, seed: u64) -> Int {
         expect story.outcome == Outcome {
           load_arrives: rows[i].load_arrives[k],
           driver_home: rows[i].driver_home[k],
-          is_stranded: lanes.has_lane(rows[i].stranded, k),
+          is_stranded: rows[i].stranded[k] == 1,
         }
       }
     }

@@ -1,25 +1,32 @@
-// The vector version of driver.stet: one driver on 32 nights at once, a night in each lane.
+// The vector version of driver.stet: one driver on 64 nights at once, a night in each lane.
 //
 // Times are 16-bit, and the arithmetic uses the wrapping operators only to leave out overflow
 // guards. Nothing does wrap. Every length of time in a depot is at most 6,000 minutes, and play
-// stops as soon as a shift starts after `horizon`. So a driver's time is at most 26,000, the end of
-// a rest at most 32,000, and a road's time or a jam's end at most 12,000.
+// stops as soon as a driver passes `horizon` at a stop. So a shift ends by 26,000, the rest after
+// it by 32,000, and no deadline or sum is more than 12,000 past that.
+import masks
 import ./depot { Depot }
 import ./depot_file { Limits }
 import ./roads { PlaceId, RoadId }
 import ./traffic { Night }
 
-pub const width = 32
-pub type Row = [i16; width]
+// A row fills two of the widest registers, so one half is worked on while the other waits.
+pub const width = 64
+pub type Lane = Int where 0 <= it < width
+pub type Row = [u16; width]
 
-// A bit for each lane.
-pub type Mask = u32
-
-pub inline fn bit(lane: Int, is_set: Bool) -> Mask {
-  if is_set { Mask(1) << lane } else { 0 }
+pub inline fn count_lanes(is_counted: fn(Lane) -> Bool) -> Size {
+  masks.bitmask_x64(is_counted).count_ones()
 }
 
-pub inline fn has_lane(mask: Mask, lane: Int) -> Bool { ((mask >> lane) & 1) != 0 }
+inline fn any_lane(is_so: fn(Lane) -> Bool) -> Bool { masks.bitmask_x64(is_so) != 0 }
+
+// The sum is of 64 numbers of 16 bits, so it can't wrap.
+pub inline fn sum_lanes(row: Row) -> Size {
+  var sum: u32 = 0
+  for k in 0..width { sum +%= u32(row[k]) }
+  sum
+}
 
 // About two weeks. Only an absurd trip gets that far, and it's left to the plain version.
 const horizon = 20_000
@@ -39,7 +46,7 @@ pub fn TrafficRows.new(depot: Depot, nights: [Night]) -> TrafficRows {
   TrafficRows {
     roads: List.filled_by(depot.map.roads.size, road => {
       var clear: Row = [0; width]
-      for k in 0..width { clear[k] = i16(nights[k].clear[road]) }
+      for k in 0..width { clear[k] = u16(nights[k].clear[road]) }
       RoadRows {
         clear,
         from: depot.map.roads[road].from,
@@ -55,30 +62,32 @@ fn jam_rows(nights: [Night], id: Size) -> JamRows? {
   var rows = JamRows { start: [0; width], end: [0; width], delay: [0; width] }
   for k, night in nights {
     jam = night.jams[id] else continue
-    rows.start[k] = i16(jam.start)
-    rows.end[k] = i16(jam.start + jam.lasts)
-    rows.delay[k] = i16(jam.delay)
+    rows.start[k] = u16(jam.start)
+    rows.end[k] = u16(jam.start + jam.lasts)
+    rows.delay[k] = u16(jam.delay)
   }
 
   rows
 }
 
-// Each limit is kept as the minutes that are left of it.
+// Each limit is kept as the minute at which a driver who never stopped would reach it. So driving
+// changes nothing but `now`.
 pub data DriverRows {
   now: Row,
-  until_break: Row,
-  driving_left: Row,
-  shift_left: Row,
-  stranded: Mask,
+  stop_by: Row,   // the earliest of the next break and the two below
+  drive_by: Row,  // the end of the shift's driving
+  shift_by: Row,
+  stranded: Row,  // 1 or 0
 }
 
-pub inline fn DriverRows.new(limits: Limits, leaves: i16) -> DriverRows {
+pub inline fn DriverRows.new(limits: Limits, leaves: u16) -> DriverRows {
+  reach = min(limits.driving_before_break, min(limits.driving_per_shift, limits.shift))
   DriverRows {
     now: [leaves; width],
-    until_break: [i16(limits.driving_before_break); width],
-    driving_left: [i16(limits.driving_per_shift); width],
-    shift_left: [i16(limits.shift); width],
-    stranded: 0,
+    stop_by: [leaves +% u16(reach); width],
+    drive_by: [leaves +% u16(limits.driving_per_shift); width],
+    shift_by: [leaves +% u16(limits.shift); width],
+    stranded: [0; width],
   }
 }
 
@@ -93,94 +102,60 @@ pub inline fn DriverRows.drive(
   for id in route {
     road = traffic.roads[id]
     loop {
-      minutes = road.minutes(@now)
-      var held: Mask = 0
-      for k in 0..width { held |= bit(k, minutes[k] > @reach(k)) }
+      arrives = road.arrival(@now)
 
       // The lanes leave together. One that could go already is unchanged by the others' stops.
-      if held == 0 {
-        @spend(minutes)
+      if not any_lane(k => arrives[k] > @stop_by[k]) {
+        @now = arrives
         break
       }
 
-      if not @stop(limits, minutes, road.clear, road.from != home) { return false }
+      @stop(limits, arrives, road.clear, u16(road.from != home))
+      if @is_past_horizon() { return false }
     }
   }
 
   true
 }
 
-inline fn RoadRows.minutes(self, now: Row) -> Row {
-  var minutes: Row = [0; width]
+inline fn DriverRows.is_past_horizon(self) -> Bool { any_lane(k => @now[k] > horizon) }
+
+// When a truck that enters the road at `now` gets to its end.
+inline fn RoadRows.arrival(self, now: Row) -> Row {
+  var arrives = now
   for jam in @jams {
     for k in 0..width {
-      delay = if now[k] >= jam.start[k] { min(jam.delay[k], jam.end[k] -% now[k]) } else { 0 }
-      minutes[k] = max(minutes[k], delay)  // This also drops the negative delay of a past jam.
+      freed = min(now[k] +% jam.delay[k], jam.end[k])
+      arrives[k] = if now[k] >= jam.start[k] { max(arrives[k], freed) } else { arrives[k] }
     }
   }
 
-  for k in 0..width { minutes[k] +%= @clear[k] }
-  minutes
+  for k in 0..width { arrives[k] +%= @clear[k] }
+  arrives
 }
 
-inline fn DriverRows.reach(self, k: Int) -> i16 {
-  min(@until_break[k], min(@driving_left[k], @shift_left[k]))
-}
-
-inline fn DriverRows.spend(edit self, minutes: Row) {
+// Each lane that can't arrive in time takes a break, or a rest if a break would be no use.
+inline fn DriverRows.stop(edit self, limits: Limits, arrives: Row, clear: Row, away: u16) {
+  break_minutes = u16(limits.break_minutes)
   for k in 0..width {
-    @now[k] +%= minutes[k]
-    @until_break[k] -%= minutes[k]
-    @driving_left[k] -%= minutes[k]
-    @shift_left[k] -%= minutes[k]
+    is_held = arrives[k] > @stop_by[k]
+    soonest = @now[k] +% clear[k]
+    is_spent = (soonest > @drive_by[k]) | (max(arrives[k], soonest +% break_minutes) > @shift_by[k])
+    rests = is_held & is_spent
+
+    paused = if is_held { @now[k] +% break_minutes } else { @now[k] }
+    now = if rests { @now[k] +% u16(limits.rest) } else { paused }
+    put_off = if is_held { @drive_by[k] +% break_minutes } else { @drive_by[k] }
+    drive_by = if rests { now +% u16(limits.driving_per_shift) } else { put_off }
+    shift_by = if rests { now +% u16(limits.shift) } else { @shift_by[k] }
+    stop_by = min(now +% u16(limits.driving_before_break), min(drive_by, shift_by))
+
+    @now[k] = now
+    @stop_by[k] = if is_held { stop_by } else { @stop_by[k] }
+    @drive_by[k] = drive_by
+    @shift_by[k] = shift_by
+    @stranded[k] = if rests { @stranded[k] | away } else { @stranded[k] }
   }
-}
-
-// Each lane that's held takes a break, or a rest if a break would be no use.
-inline fn DriverRows.stop(
-  edit self,
-  limits: Limits,
-  minutes: Row,
-  clear: Row,
-  is_away: Bool,
-) -> Bool {
-  break_minutes = i16(limits.break_minutes)
-  var rests: Mask = 0
-  for k in 0..width {
-    needed = max(minutes[k], break_minutes +% clear[k])
-    is_spent = (clear[k] > @driving_left[k]) | (needed > @shift_left[k])
-    is_held = minutes[k] > @reach(k)
-    rests |= bit(k, is_held & is_spent)
-
-    pause = if is_held & (not is_spent) { break_minutes } else { 0 }
-    @now[k] +%= pause
-    @shift_left[k] -%= pause
-    @until_break[k] = if is_held { i16(limits.driving_before_break) } else { @until_break[k] }
-  }
-
-  rests == 0 or @rest(limits, rests, [0; width], is_away)
-}
-
-// Ends the shift in each lane that `rests` marks. Returns false if one passes the horizon.
-inline fn DriverRows.rest(
-  edit self,
-  limits: Limits,
-  rests: Mask,
-  not_before: Row,
-  is_away: Bool,
-) -> Bool {
-  if is_away { @stranded |= rests }
-  var past: Mask = 0
-  for k in 0..width {
-    is_resting = has_lane(rests, k)
-    @now[k] = if is_resting { max(@now[k] +% i16(limits.rest), not_before[k]) } else { @now[k] }
-    @until_break[k] = if is_resting { i16(limits.driving_before_break) } else { @until_break[k] }
-    @driving_left[k] = if is_resting { i16(limits.driving_per_shift) } else { @driving_left[k] }
-    @shift_left[k] = if is_resting { i16(limits.shift) } else { @shift_left[k] }
-    past |= bit(k, @now[k] > horizon)
-  }
-
-  past == 0
 }
 
 // Waits for the partner's trailer and hitches it up. Returns false as `drive` does.
@@ -188,27 +163,28 @@ pub inline fn DriverRows.collect(
   edit self,
   limits: Limits,
   dropped: Row,
-  swap: i16,
-  is_away: Bool,
+  swap: u16,
+  away: u16,
 ) -> Bool {
-  var rests: Mask = 0
   for k in 0..width {
-    gap = max(dropped[k] -% @now[k], 0)
-    is_too_long = gap +% swap > @shift_left[k]
-    rests |= bit(k, is_too_long)
+    met = max(@now[k], dropped[k])
+    rests = met +% swap > @shift_by[k]
+    hitches = if rests { max(@now[k] +% u16(limits.rest), met) } else { met }
+    now = hitches +% swap
+    idle = now -% @now[k]
 
-    wait = if is_too_long { 0 } else { gap }
-    is_break = wait >= i16(limits.break_minutes)
-    @now[k] +%= wait
-    @shift_left[k] -%= wait
-    @until_break[k] = if is_break { i16(limits.driving_before_break) } else { @until_break[k] }
+    // A rest is at least as long as a break.
+    had_break = hitches -% @now[k] >= u16(limits.break_minutes)
+    break_by = if had_break { now +% u16(limits.driving_before_break) } else { @stop_by[k] +% idle }
+    drive_by = if rests { now +% u16(limits.driving_per_shift) } else { @drive_by[k] +% idle }
+    shift_by = if rests { hitches +% u16(limits.shift) } else { @shift_by[k] }
+
+    @now[k] = now
+    @stop_by[k] = min(break_by, min(drive_by, shift_by))
+    @drive_by[k] = drive_by
+    @shift_by[k] = shift_by
+    @stranded[k] = if rests { @stranded[k] | away } else { @stranded[k] }
   }
 
-  if rests != 0 and not @rest(limits, rests, dropped, is_away) { return false }
-  for k in 0..width {
-    @now[k] +%= swap
-    @shift_left[k] -%= swap
-  }
-
-  true
+  not @is_past_horizon()
 }

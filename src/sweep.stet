@@ -2,13 +2,13 @@
 import parallel
 import ./block { Block, OutcomeRows, blank_outcomes }
 import ./depot { Depot, Load }
-import ./lanes { Mask, bit, width }
+import ./lanes { Row, count_lanes, sum_lanes, width }
 import ./tally { Tallies, Tally }
 import ./traffic { Traffic }
 import ./trip { Trip }
 
 // Only a batch of nights is kept at a time, so memory doesn't grow with their number.
-const batch_nights = 16 * width
+const batch_nights = 8 * width
 
 // One core takes this many trips through a block, while the block's traffic is in its cache.
 const chunk_trips = 128
@@ -57,7 +57,6 @@ simd fn add_block(
   }
 }
 
-// The sums are of 32 numbers of 16 bits, so they can't wrap.
 inline fn add_rows(
   edit total: Tally,
   load: Load,
@@ -65,29 +64,28 @@ inline fn add_rows(
   first_night: Size,
   used: Size,
 ) {
-  home_by = i16(load.home_by)
-  due = i16(load.due)
-  latest = i16(min(total.latest_home, i16.max_value()))
-  var counted: Mask = 0, home_late: Mask = 0, load_late: Mask = 0, later: Mask = 0
-  var home_sum: i32 = 0, arrival_sum: i32 = 0
-  for k in 0..width {
-    is_counted = i16(k) < i16(used)
-    home: i16 = if is_counted { rows.driver_home[k] } else { 0 }
-    arrives: i16 = if is_counted { rows.load_arrives[k] } else { 0 }
-    counted |= bit(k, is_counted)
-    home_late |= bit(k, home > home_by)
-    load_late |= bit(k, arrives > due)
-    later |= bit(k, home > latest)
-    home_sum +%= i32(home)
-    arrival_sum +%= i32(arrives)
-  }
+  home = first_lanes(rows.driver_home, used)
+  arrives = first_lanes(rows.load_arrives, used)
+  stranded = first_lanes(rows.stranded, used)
+  total.stranded += count_lanes(k => stranded[k] != 0)
+  total.home_late += count_lanes(k => home[k] > u16(load.home_by))
+  total.load_late += count_lanes(k => arrives[k] > u16(load.due))
+  total.driver_minutes += sum_lanes(home) - used * load.leaves
+  total.load_minutes += sum_lanes(arrives) - used * load.leaves
 
-  total.stranded += (rows.stranded & counted).count_ones()
-  total.home_late += home_late.count_ones()
-  total.load_late += load_late.count_ones()
-  total.driver_minutes += home_sum - used * load.leaves
-  total.load_minutes += arrival_sum - used * load.leaves
-  if later != 0 {
+  latest = u16(min(total.latest_home, u16.max_value()))
+  if count_lanes(k => home[k] > latest) > 0 {
     for k in 0..used { total.note_home(rows.driver_home[k], first_night + k) }
   }
+}
+
+// The row with zeros after its first `count` lanes.
+inline fn first_lanes(row: Row, count: Size) -> Row {
+  end = u16(count)
+  var kept = row
+  for k in 0..width {
+    kept[k] = if u16(k) < end { row[k] } else { 0 }
+  }
+
+  kept
 }

@@ -1,58 +1,75 @@
-// The vector version of plain.stet: any trip on a block of 64 nights.
-import ./depot { Depot, Load, Site, Yard }
-import ./lanes { DriverRows, Row, TrafficRows, width }
-import ./traffic { Night, Traffic }
+// The vector version of plain.stet: a lineup's trips on a block of 64 nights.
+import ./depot { Depot, Site }
+import ./lanes { DriverRows, NightNumbers, Row, TrafficRows, width }
+import ./lineup { Lineup }
+import ./traffic { Traffic }
 import ./trip { Trip }
 
 // An Outcome in each lane.
 pub data OutcomeRows { load_arrives: Row, driver_home: Row, stranded: Row }
 
 pub type Block {
-  pub readonly first_night: Size,
-  pub readonly nights: List<Night>,
-  traffic: TrafficRows,
-  // Each load's driver on reaching each yard. That doesn't depend on the partner, so it's played
-  // once for all pairings. It's none for a driver who passed the horizon.
-  at_yards: List<DriverRows?>,
+  pub readonly traffic: TrafficRows,
+  // The driver at the end of each of the lineup's legs, or none for one who passed the horizon.
+  pub readonly arrived: List<DriverRows?>,
 }
 
-pub fn Block.new(depot: Depot, traffic: Traffic, first_night: Size) -> Block {
-  nights = List.filled_by(width, k => traffic.night(first_night + k))
-  rows = TrafficRows(depot, nights)
-  Block { first_night, at_yards: drive_to_yards(depot, rows), nights, traffic: rows }
+pub fn Block.new(depot: Depot, traffic: Traffic, lineup: Lineup, nights: NightNumbers) -> Block {
+  rows = TrafficRows(depot, traffic, nights)
+  Block { arrived: drive_first_legs(depot, rows, lineup), traffic: rows }
 }
 
-simd fn drive_to_yards(depot: Depot, traffic: TrafficRows) -> List<DriverRows?> {
-  var at_yards = List<DriverRows?>()
-  at_yards.reserve(depot.loads.size * depot.yards.size)
-  for load in depot.loads {
-    for yard in depot.yards {
-      var driver = DriverRows(depot.limits, u16(load.leaves))
-      route = depot.route(load.home, yard.site)
-      fits = driver.drive(depot.limits, traffic, route, load.home.place)
-      at_yards.push(if fits { driver } else { none })
+simd fn drive_first_legs(depot: Depot, traffic: TrafficRows, lineup: Lineup) -> List<DriverRows?> {
+  var arrived = List<DriverRows?>()
+  arrived.reserve(lineup.legs.size)
+
+  // The driver at each stop along the way so far, so that the next leg can branch off it.
+  var trail = List<DriverRows>()
+  for i, leg in lineup.legs {
+    load = depot.loads[leg.load]
+    if i == 0 or lineup.legs[i - 1].load != leg.load {
+      trail.clear()
+      trail.push(DriverRows(depot.limits, u16(load.leaves)))
     }
+
+    route = depot.route(load.home, leg.end)
+    if leg.shared < route.size and leg.shared < trail.size {
+      trail.truncate(leg.shared + 1)
+      var driver = trail[leg.shared]
+      for road in route[leg.shared..] {
+        if not driver.drive_road(depot.limits, traffic, road, load.home.place) { break }
+        trail.push(driver)
+      }
+    }
+
+    arrived.push(if route.size < trail.size { trail[route.size] } else { none })
   }
 
-  at_yards
+  arrived
 }
 
 // Fills in a row of outcomes for each of the trip's loads. Returns false if the trip passes the
 // horizon on one of the nights.
-pub simd fn Block.play(self, depot: Depot, trip: Trip, edit outcomes: [OutcomeRows; 2]) -> Bool {
+pub inline fn Block.play(
+  self,
+  depot: Depot,
+  lineup: Lineup,
+  trip: Trip,
+  edit outcomes: [OutcomeRows; 2],
+) -> Bool {
   match trip {
     :alone(id) => {
       load = depot.loads[id]
-      var driver = DriverRows(depot.limits, u16(load.leaves))
-      @finish(depot, edit driver, load.home, load.to, load.home, edit outcomes, 0, 0)
+      var driver = @arrived[lineup.leg_alone(id)] else return false
+      @finish(depot, edit driver, load.to, load.to, load.home, edit outcomes, 0, 0)
     }
     :relay(relay) => {
       yard = depot.yards[relay.yard]
       ids = [relay.outbound, relay.inbound]
       for own in 0..2 {
         other = 1 - own
-        var driver = @at_yards[ids[own] * depot.yards.size + relay.yard] else return false
-        partner = @at_yards[ids[other] * depot.yards.size + relay.yard] else return false
+        var driver = @arrived[lineup.leg_to_yard(ids[own], relay.yard)] else return false
+        partner = @arrived[lineup.leg_to_yard(ids[other], relay.yard)] else return false
         home = depot.loads[ids[own]].home
         to = depot.loads[ids[other]].to
         if not driver.collect(depot.limits, partner.now, u16(yard.swap), u16(yard.site != home)) {

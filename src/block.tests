@@ -7,16 +7,22 @@ const example: [u8] = embed "../examples/tomei.json"
 // Compares every time in every lane with the plain version. Returns how many trips passed the
 // horizon, and so had nothing to compare.
 fn compare_with_plain(depot: Depot, seed: u64) -> Int {
-  block = Block(depot, Traffic(depot, seed), first_night: 1)
+  traffic = Traffic(depot, seed)
+  trips = samples.every_trip(depot)
+  lineup = Lineup.of(depot, trips)
+  var numbers: NightNumbers = [0; width]
+  for k in 0..width { numbers[k] = k + 1 }
+
+  block = Block(depot, traffic, lineup, numbers)
   var rows = blank_outcomes(), past_horizon = 0
-  for trip in samples.every_trip(depot) {
-    if not block.play(depot, trip, edit rows) {
+  for trip in trips {
+    if not block.play(depot, lineup, trip, edit rows) {
       past_horizon += 1
       continue
     }
 
     for k in 0..width {
-      for i, story in plain.play(depot, block.nights[k], trip) {
+      for i, story in plain.play(depot, traffic.night(numbers[k]), trip) {
         expect story.outcome == Outcome {
           load_arrives: rows[i].load_arrives[k],
           driver_home: rows[i].driver_home[k],

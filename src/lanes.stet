@@ -4,16 +4,18 @@
 // guards. Nothing does wrap. Every length of time in a depot is at most 6,000 minutes, and play
 // stops as soon as a driver passes `horizon` at a stop. So a shift ends by 26,000, the rest after
 // it by 32,000, and no deadline or sum is more than 12,000 past that.
+import arrays
 import masks
 import ./depot { Depot }
 import ./depot_file { Limits }
 import ./roads { PlaceId, RoadId }
-import ./traffic { Night }
+import ./traffic { NightKey, Traffic }
 
 // A row fills two of the widest registers, so one half is worked on while the other waits.
 pub const width = 64
 pub type Lane = Int where 0 <= it < width
 pub type Row = [u16; width]
+pub type NightNumbers = [Size; width]
 
 pub inline fn count_lanes(is_counted: fn(Lane) -> Bool) -> Size {
   masks.bitmask_x64(is_counted).count_ones()
@@ -39,35 +41,30 @@ data RoadRows { clear: Row, from: PlaceId, jams: List<JamRows> }
 // The traffic of `width` nights, turned so that each number is a row.
 pub type TrafficRows { roads: List<RoadRows> }
 
-pub fn TrafficRows.new(depot: Depot, nights: [Night]) -> TrafficRows {
-  require nights.size == width
-
-  jams = List.filled_by(depot.jams.size, id => jam_rows(nights, id))
+pub fn TrafficRows.new(depot: Depot, traffic: Traffic, nights: NightNumbers) -> TrafficRows {
+  keys = arrays.map(nights, number => traffic.night_key(number))
+  jams = List.filled_by(depot.jams.size, id => jam_rows(traffic, keys, id))
   TrafficRows {
-    roads: List.filled_by(depot.map.roads.size, road => {
-      var clear: Row = [0; width]
-      for k in 0..width { clear[k] = u16(nights[k].clear[road]) }
-      RoadRows {
-        clear,
-        from: depot.map.roads[road].from,
-        jams: depot.jams_by_road[road].filter_map(id => jams[id]),
-      }
+    roads: List.filled_by(depot.map.roads.size, road => RoadRows {
+      clear: arrays.map(keys, key => u16(traffic.clear(key, road))),
+      from: depot.map.roads[road].from,
+      jams: depot.jams_by_road[road].filter_map(id => jams[id]),
     }),
   }
 }
 
 // Returns none if the jam happens on none of the nights.
-fn jam_rows(nights: [Night], id: Size) -> JamRows? {
-  if nights.all(night => night.jams[id] is none) { return none }
-  var rows = JamRows { start: [0; width], end: [0; width], delay: [0; width] }
-  for k, night in nights {
-    jam = night.jams[id] else continue
+fn jam_rows(traffic: Traffic, keys: [NightKey; width], id: Size) -> JamRows? {
+  var rows = JamRows { start: [0; width], end: [0; width], delay: [0; width] }, happens = false
+  for k, key in keys {
+    jam = traffic.jam(key, id) else continue
     rows.start[k] = u16(jam.start)
     rows.end[k] = u16(jam.start + jam.lasts)
     rows.delay[k] = u16(jam.delay)
+    happens = true
   }
 
-  rows
+  if happens { rows } else { none }
 }
 
 // Each limit is kept as the minute at which a driver who never stopped would reach it. So driving
@@ -99,23 +96,33 @@ pub inline fn DriverRows.drive(
   route: [RoadId],
   home: PlaceId,
 ) -> Bool {
-  for id in route {
-    road = traffic.roads[id]
-    loop {
-      arrives = road.arrival(@now)
-
-      // The lanes leave together. One that could go already is unchanged by the others' stops.
-      if not any_lane(k => arrives[k] > @stop_by[k]) {
-        @now = arrives
-        break
-      }
-
-      @stop(limits, arrives, road.clear, u16(road.from != home))
-      if @is_past_horizon() { return false }
-    }
+  for road in route {
+    if not @drive_road(limits, traffic, road, home) { return false }
   }
 
   true
+}
+
+pub inline fn DriverRows.drive_road(
+  edit self,
+  limits: Limits,
+  traffic: TrafficRows,
+  id: RoadId,
+  home: PlaceId,
+) -> Bool {
+  road = traffic.roads[id]
+  loop {
+    arrives = road.arrival(@now)
+
+    // The lanes leave together. One that could go already is unchanged by the others' stops.
+    if not any_lane(k => arrives[k] > @stop_by[k]) {
+      @now = arrives
+      return true
+    }
+
+    @stop(limits, arrives, road.clear, u16(road.from != home))
+    if @is_past_horizon() { return false }
+  }
 }
 
 inline fn DriverRows.is_past_horizon(self) -> Bool { any_lane(k => @now[k] > horizon) }

@@ -3,6 +3,7 @@ import parallel
 import ./block { Block, OutcomeRows, blank_outcomes }
 import ./depot { Depot, Load }
 import ./lanes { Row, count_lanes, sum_lanes, width }
+import ./lineup { Lineup }
 import ./tally { Tallies, Tally }
 import ./traffic { Traffic }
 import ./trip { Trip }
@@ -15,12 +16,19 @@ const chunk_trips = 128
 
 pub fn play_all(depot: Depot, traffic: Traffic, trips: [Trip], nights: Size) -> List<Tallies> {
   var all = List.filled(trips.size, [Tally {}; 2])
+  lineup = Lineup.of(depot, trips)
   for done in 0..nights by batch_nights {
     block_count = min(nights - done, batch_nights).ceil_div(width)
-    blocks = parallel.filled_by(block_count, i => Block(depot, traffic, done + i * width + 1))
+    blocks = parallel.filled_by(block_count, i => {
+      var numbers: lanes.NightNumbers = [0; width]
+      for k in 0..width { numbers[k] = done + i * width + k + 1 }
+      Block(depot, traffic, lineup, numbers)
+    })
+
     all.parallel_chunks(chunk_trips, (start, edit chunk) => {
-      for block in blocks {
-        add_block(edit chunk, depot, trips[start..start + chunk.size], block, last_night: nights)
+      part = trips[start..start + chunk.size]
+      for i, block in blocks {
+        add_block(edit chunk, depot, traffic, lineup, part, block, done + i * width + 1, nights)
       }
     })
   }
@@ -31,27 +39,30 @@ pub fn play_all(depot: Depot, traffic: Traffic, trips: [Trip], nights: Size) -> 
 simd fn add_block(
   edit all: [Tallies],
   depot: Depot,
+  traffic: Traffic,
+  lineup: Lineup,
   trips: [Trip],
   block: Block,
+  first_night: Size,
   last_night: Size,
 ) {
   // The last block may run past the last night. Those lanes are played, but not counted.
-  used = min(last_night - block.first_night + 1, width)
+  used = min(last_night - first_night + 1, width)
   var rows = blank_outcomes()
   for i, trip in trips {
-    if not block.play(depot, trip, edit rows) {
+    if not block.play(depot, lineup, trip, edit rows) {
       for k in 0..used {
-        tally.add_night(edit all[i], depot, trip, block.nights[k], block.first_night + k)
+        tally.add_night(edit all[i], depot, trip, traffic.night(first_night + k), first_night + k)
       }
 
       continue
     }
 
     match trip {
-      :alone(load) => add_rows(edit all[i][0], depot.loads[load], rows[0], block.first_night, used)
+      :alone(load) => add_rows(edit all[i][0], depot.loads[load], rows[0], first_night, used)
       :relay(relay) => {
-        add_rows(edit all[i][0], depot.loads[relay.outbound], rows[0], block.first_night, used)
-        add_rows(edit all[i][1], depot.loads[relay.inbound], rows[1], block.first_night, used)
+        add_rows(edit all[i][0], depot.loads[relay.outbound], rows[0], first_night, used)
+        add_rows(edit all[i][1], depot.loads[relay.inbound], rows[1], first_night, used)
       }
     }
   }

@@ -4,7 +4,7 @@
 import fnv
 import splitmix
 import ./clock { Minutes, max_minutes }
-import ./depot { Depot }
+import ./depot { Depot, JamId }
 import ./depot_file { JamEntry }
 import ./roads { RoadId }
 
@@ -59,17 +59,31 @@ pub fn Traffic.new(depot: Depot, seed: u64) -> Traffic {
 }
 
 pub fn Traffic.night(self, number: Size) -> Night {
-  night_key = splitmix.mix(splitmix.mix(@seed) +% u64(number) *% splitmix.increment)
+  key = @night_key(number)
   Night {
-    clear: @roads.map(road => {
-      var dice = night_key ^ road.key
-      roll(edit dice, road.least, road.most)
-    }),
-    jams: @jams.map(jam => draw_jam(jam.entry, night_key ^ jam.key)),
+    clear: List.filled_by(@roads.size, road => @clear(key, road)),
+    jams: List.filled_by(@jams.size, id => @jam(key, id)),
   }
 }
 
-fn draw_jam(entry: JamEntry, key: u64) -> Jam? {
+// What all of one night's draws start from.
+pub type NightKey = u64
+
+pub inline fn Traffic.night_key(self, number: Size) -> NightKey {
+  splitmix.mix(splitmix.mix(@seed) +% u64(number) *% splitmix.increment)
+}
+
+pub inline fn Traffic.clear(self, night: NightKey, id: RoadId) -> Minutes {
+  road = @roads[id]
+  var dice = night ^ road.key
+  roll(edit dice, road.least, road.most)
+}
+
+pub inline fn Traffic.jam(self, night: NightKey, id: JamId) -> Jam? {
+  draw_jam(@jams[id].entry, night ^ @jams[id].key)
+}
+
+inline fn draw_jam(entry: JamEntry, key: u64) -> Jam? {
   var dice = key
   hundredths_of_a_percent = Int(splitmix.next(edit dice).mul_high(100 * 100))
   if hundredths_of_a_percent >= entry.percent.units { return none }

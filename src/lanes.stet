@@ -23,6 +23,17 @@ pub inline fn count_lanes(is_counted: fn(Lane) -> Bool) -> Size {
 
 inline fn any_lane(is_so: fn(Lane) -> Bool) -> Bool { masks.bitmask_x64(is_so) != 0 }
 
+// The row with zeros after its first `count` lanes.
+pub inline fn first_lanes(row: Row, count: Size) -> Row {
+  end = u16(count)
+  var kept = row
+  for k in 0..width {
+    kept[k] = if u16(k) < end { row[k] } else { 0 }
+  }
+
+  kept
+}
+
 // The sum is of 64 numbers of 16 bits, so it can't wrap.
 pub inline fn sum_lanes(row: Row) -> Size {
   var sum: u32 = 0

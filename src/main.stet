@@ -1,5 +1,6 @@
 // The command line. Only this module reads or prints anything.
 import cli
+import cores
 import io
 import system
 import ./depot { Depot, Mistake }
@@ -36,18 +37,22 @@ Options is cli.Cli { command as "COMMAND" }
 Sweep is cli.Cli { nights as "-n --nights" }
 Replay is cli.Cli
 
+fn Sweep.trial(self, seed: u64) -> Trial {
+  Trial { seed, nights: @nights, cores: cores.count(), is_plain: @plain }
+}
+
 fn run(options: Options) -> Text {
   match options.command {
     :plan(file, sweep) => {
       depot = Depot.read(io.read(file.path()))
-      trial = Trial { seed: options.seed, nights: sweep.nights, is_plain: sweep.plain }
+      trial = sweep.trial(options.seed)
       rated = trial.run(depot, planner.candidates(depot))
       report.plan(depot, trial, planner.choose(depot, rated), tried: rated.size)
     }
     :compare(file, load, partner, sweep) => {
       depot = Depot.read(io.read(file.path()))
       (outbound, inbound) = lookup.pair(depot, load, partner)
-      trial = Trial { seed: options.seed, nights: sweep.nights, is_plain: sweep.plain }
+      trial = sweep.trial(options.seed)
       relays = trial.run(depot, trip.relays(depot, outbound, inbound))
       alone = trial.run(depot, [Trip.alone(outbound), Trip.alone(inbound)])
       report.comparison(depot, trial, relays.sorted_by(rated => rated.points) + alone)

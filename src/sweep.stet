@@ -1,39 +1,39 @@
 // The vector version of tally.stet, on all cores.
+import masks
 import parallel
 import ./block { Block, OutcomeRows, blank_outcomes }
 import ./depot { Depot, Load }
-import ./lanes { Row, count_lanes, sum_lanes, width }
+import ./lanes { count_lanes, first_lanes, sum_lanes, width }
 import ./lineup { Lineup }
+import ./nights { BlockNights, Cores, NightSet }
 import ./tally { Tallies, Tally }
-import ./traffic { Traffic }
+import ./traffic { Night, Traffic }
 import ./trip { Trip }
 
-// Only a batch of nights is kept at a time, so memory doesn't grow with their number.
-const batch_nights = 8 * width
+// Every core has tallies and first legs of its own, so a lineup has at most this many trips.
+const chunk_trips = 2048
 
-// One core takes this many trips through a block, while the block's traffic is in its cache.
-const chunk_trips = 128
-
-pub fn play_all(depot: Depot, traffic: Traffic, trips: [Trip], nights: Size) -> List<Tallies> {
-  var all = List.filled(trips.size, [Tally {}; 2])
-  lineup = Lineup.of(depot, trips)
-  for done in 0..nights by batch_nights {
-    block_count = min(nights - done, batch_nights).ceil_div(width)
-    blocks = parallel.filled_by(block_count, i => {
-      var numbers: lanes.NightNumbers = [0; width]
-      for k in 0..width { numbers[k] = done + i * width + k + 1 }
-      Block(depot, traffic, lineup, numbers)
+pub fn play_all(
+  depot: Depot,
+  traffic: Traffic,
+  trips: [Trip],
+  nights: NightSet,
+  cores: Cores,
+  chunk_size: Size = chunk_trips,
+) -> List<Tallies> {
+  parallel
+    .map(trips.chunks(chunk_size).list(), chunk => {
+      lineup = Lineup.of(depot, chunk)
+      nights.fold(
+        cores,
+        List.filled(chunk.size, [Tally {}; 2]),
+        (edit all, block) => add_block(edit all, depot, traffic, lineup, chunk, block),
+        (edit all, take more) => {
+          for i, tallies in more { tally.join(edit all[i], tallies) }
+        },
+      )
     })
-
-    all.parallel_chunks(chunk_trips, (start, edit chunk) => {
-      part = trips[start..start + chunk.size]
-      for i, block in blocks {
-        add_block(edit chunk, depot, traffic, lineup, part, block, done + i * width + 1, nights)
-      }
-    })
-  }
-
-  all
+    .flatten()
 }
 
 simd fn add_block(
@@ -42,61 +42,50 @@ simd fn add_block(
   traffic: Traffic,
   lineup: Lineup,
   trips: [Trip],
-  block: Block,
-  first_night: Size,
-  last_night: Size,
+  nights: BlockNights,
 ) {
-  // The last block may run past the last night. Those lanes are played, but not counted.
-  used = min(last_night - first_night + 1, width)
-  var rows = blank_outcomes()
+  block = Block(depot, traffic, lineup, nights.numbers)
+  var rows = blank_outcomes(), plain_nights = List<Night>()
   for i, trip in trips {
     if not block.play(depot, lineup, trip, edit rows) {
-      for k in 0..used {
-        tally.add_night(edit all[i], depot, trip, traffic.night(first_night + k), first_night + k)
+      if plain_nights.is_empty() {
+        plain_nights = nights.numbers[..nights.used].map(number => traffic.night(number))
+      }
+
+      for k, night in plain_nights {
+        tally.add_night(edit all[i], depot, trip, night, nights.numbers[k])
       }
 
       continue
     }
 
     match trip {
-      :alone(load) => add_rows(edit all[i][0], depot.loads[load], rows[0], first_night, used)
+      :alone(load) => add_rows(edit all[i][0], depot.loads[load], rows[0], nights)
       :relay(relay) => {
-        add_rows(edit all[i][0], depot.loads[relay.outbound], rows[0], first_night, used)
-        add_rows(edit all[i][1], depot.loads[relay.inbound], rows[1], first_night, used)
+        add_rows(edit all[i][0], depot.loads[relay.outbound], rows[0], nights)
+        add_rows(edit all[i][1], depot.loads[relay.inbound], rows[1], nights)
       }
     }
   }
 }
 
-inline fn add_rows(
-  edit total: Tally,
-  load: Load,
-  rows: OutcomeRows,
-  first_night: Size,
-  used: Size,
-) {
-  home = first_lanes(rows.driver_home, used)
-  arrives = first_lanes(rows.load_arrives, used)
-  stranded = first_lanes(rows.stranded, used)
+inline fn add_rows(edit total: Tally, load: Load, rows: OutcomeRows, nights: BlockNights) {
+  home = first_lanes(rows.driver_home, nights.used)
+  arrives = first_lanes(rows.load_arrives, nights.used)
+  stranded = first_lanes(rows.stranded, nights.used)
   total.stranded += count_lanes(k => stranded[k] != 0)
   total.home_late += count_lanes(k => home[k] > u16(load.home_by))
   total.load_late += count_lanes(k => arrives[k] > u16(load.due))
-  total.driver_minutes += sum_lanes(home) - used * load.leaves
-  total.load_minutes += sum_lanes(arrives) - used * load.leaves
+  total.driver_minutes += sum_lanes(home) - nights.used * load.leaves
+  total.load_minutes += sum_lanes(arrives) - nights.used * load.leaves
 
-  latest = u16(min(total.latest_home, u16.max_value()))
-  if count_lanes(k => home[k] > latest) > 0 {
-    for k in 0..used { total.note_home(rows.driver_home[k], first_night + k) }
+  record = u16(min(total.latest_home, u16.max_value()))
+  if count_lanes(k => home[k] >= record) == 0 { return }
+  var latest: u16 = 0
+  for k in 0..width { latest = max(latest, home[k]) }
+  var worst = masks.bitmask_x64(k => home[k] == latest)
+  while worst != 0 {
+    total.note_home(latest, nights.numbers[masks.first_set_bit(worst)])
+    worst = masks.clear_first_set_bit(worst)
   }
-}
-
-// The row with zeros after its first `count` lanes.
-inline fn first_lanes(row: Row, count: Size) -> Row {
-  end = u16(count)
-  var kept = row
-  for k in 0..width {
-    kept[k] = if u16(k) < end { row[k] } else { 0 }
-  }
-
-  kept
 }

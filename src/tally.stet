@@ -30,10 +30,24 @@ pub fn Tally.add(edit self, load: Load, night_number: Size, outcome: Outcome) {
   @note_home(outcome.driver_home, night_number)
 }
 
+// The nights may come in any order.
 pub fn Tally.note_home(edit self, minute: Size, night_number: Size) {
-  if minute > @latest_home {
+  if minute > @latest_home or (minute == @latest_home and night_number < @worst_night) {
     @latest_home = minute
     @worst_night = night_number
+  }
+}
+
+// Adds in a trip's tallies from other nights.
+pub fn join(edit tallies: Tallies, more: Tallies) {
+  for i, other in more {
+    edit total = tallies[i]
+    total.stranded += other.stranded
+    total.home_late += other.home_late
+    total.load_late += other.load_late
+    total.driver_minutes += other.driver_minutes
+    total.load_minutes += other.load_minutes
+    total.note_home(other.latest_home, other.worst_night)
   }
 }
 

@@ -1,6 +1,7 @@
 // Tries trips on the same nights, and gives each one points. Fewer are better.
 import ./depot { Depot }
 import ./depot_file { Penalties }
+import ./nights { Cores }
 import ./sweep
 import ./tally { Tallies }
 import ./traffic { Traffic }
@@ -8,7 +9,7 @@ import ./trip { Trip }
 
 pub type Nights = Int where 1 <= it <= 1_000_000_000
 
-pub data Trial { seed: u64, nights: Nights, is_plain: Bool = false }
+pub data Trial { seed: u64, nights: Nights, cores: Cores, is_plain: Bool = false }
 
 pub data Rated { trip: Trip, tallies: Tallies, points: Size }
 
@@ -17,7 +18,7 @@ pub fn Trial.run(self, depot: Depot, trips: [Trip]) -> List<Rated> {
   all = if @is_plain {
     tally.play_all(depot, traffic, trips, @nights)
   } else {
-    sweep.play_all(depot, traffic, trips, @nights)
+    sweep.play_all(depot, traffic, trips, :range(1, @nights), @cores)
   }
 
   List.filled_by(trips.size, i => Rated {

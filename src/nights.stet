@@ -1,0 +1,50 @@
+// Sets of nights, and sharing out their blocks among the cores.
+import parallel
+import ./lanes { NightNumbers, width }
+
+pub type Cores = Int where it >= 1
+
+pub type NightSet = range(first: Size, count: Size) | listed(List<u32>)
+
+pub fn NightSet.count(self) -> Size {
+  match self {
+    :range(_, count) => count
+    :listed(numbers) => numbers.size
+  }
+}
+
+fn NightSet.number(self, position: Size) -> Size {
+  match self {
+    :range(first, _) => first + position
+    :listed(numbers) => numbers[position]
+  }
+}
+
+// A block's nights. Lanes after the first `used` repeat the last night, and aren't to be counted.
+pub data BlockNights { numbers: NightNumbers, used: Size }
+
+pub fn NightSet.block(self, index: Size) -> BlockNights {
+  first = index * width
+  used = min(@count() - first, width)
+  var numbers: NightNumbers = [0; width]
+  for k in 0..width { numbers[k] = @number(first + min(k, used - 1)) }
+  BlockNights { numbers, used }
+}
+
+// Adds up something over all the blocks, which come in no particular order. Each core has its own
+// sum, and holds one block at a time, so memory doesn't grow with the number of nights.
+pub inline fn NightSet.fold<T: Owned + Copy>(
+  self,
+  cores: Cores,
+  zero: T,
+  add: pure fn(edit T, BlockNights),
+  join: pure fn(edit T, take T),
+) -> T {
+  blocks = @count().ceil_div(width)
+  parts = blocks.clamp(1, cores)
+
+  // Dealing the blocks out in turn gives each core the same mix of hard and easy nights.
+  parallel.fold(parts, parts, zero, (edit sum, part) => {
+    for index in part..blocks by parts { add(edit sum, @block(index)) }
+  }, join)
+}

@@ -72,6 +72,17 @@ pub data Penalties {
   load_late: Penalty = 1000,
 }
 
+// The points for some minutes away from home, and some counts of mishaps.
+pub inline fn Penalties.points(
+  self,
+  minutes: Size,
+  stranded: Size,
+  home_late: Size,
+  load_late: Size,
+) -> Size {
+  minutes + stranded * @stranded + home_late * @home_late + load_late * @load_late
+}
+
 pub type Penalty = Int where 0 <= it <= 1_000_000
 
 pub DepotFile is Json

@@ -21,6 +21,11 @@ pub inline fn count_lanes(is_counted: fn(Lane) -> Bool) -> Size {
   masks.bitmask_x64(is_counted).count_ones()
 }
 
+// Counts among the first `used` lanes only.
+pub inline fn count_first(used: Size, is_counted: fn(Lane) -> Bool) -> Size {
+  (masks.bitmask_x64(is_counted) & (u64.max_value() >> (width - used))).count_ones()
+}
+
 inline fn any_lane(is_so: fn(Lane) -> Bool) -> Bool { masks.bitmask_x64(is_so) != 0 }
 
 // The row with zeros after its first `count` lanes.
@@ -63,6 +68,8 @@ pub fn TrafficRows.new(depot: Depot, traffic: Traffic, nights: NightNumbers) -> 
     }),
   }
 }
+
+pub inline fn TrafficRows.clear(self, road: RoadId) -> Row { @roads[road].clear }
 
 // Returns none if the jam happens on none of the nights.
 fn jam_rows(traffic: Traffic, keys: [NightKey; width], id: Size) -> JamRows? {

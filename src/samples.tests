@@ -86,3 +86,9 @@ pub fn every_trip(depot: Depot) -> List<Trip> {
 
   trips
 }
+
+pub fn possible_relays(depot: Depot) -> List<Relay> {
+  every_trip(depot).filter_map(trip => {
+    if trip is :relay(relay) and relay.is_possible(depot) { relay } else { none }
+  })
+}

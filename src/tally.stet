@@ -1,5 +1,6 @@
 // Adds up what happens to trips over many nights, with the plain version.
 import ./depot { Depot, Load }
+import ./depot_file { Penalties }
 import ./plain
 import ./traffic { Night, Traffic }
 import ./trip { Outcome, Trip }
@@ -49,6 +50,13 @@ pub fn join(edit tallies: Tallies, more: Tallies) {
     total.load_minutes += other.load_minutes
     total.note_home(other.latest_home, other.worst_night)
   }
+}
+
+// The sum of a trip's points over all its nights.
+pub fn total_points(tallies: Tallies, penalties: Penalties) -> Size {
+  tallies.sum(each => {
+    penalties.points(each.driver_minutes, each.stranded, each.home_late, each.load_late)
+  })
 }
 
 pub fn add_night(edit tallies: Tallies, depot: Depot, trip: Trip, night: Night, number: Size) {

@@ -30,14 +30,7 @@ pub fn Trial.run(self, depot: Depot, trips: [Trip]) -> List<Rated> {
 
 // The points of an average night.
 fn points(tallies: Tallies, penalties: Penalties, nights: Nights) -> Size {
-  total = tallies.sum(each => {
-    each.driver_minutes
-      + each.stranded * penalties.stranded
-      + each.home_late * penalties.home_late
-      + each.load_late * penalties.load_late
-  })
-
-  average(total, nights)
+  average(tally.total_points(tallies, penalties), nights)
 }
 
 // Rounds to the nearest whole number.

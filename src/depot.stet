@@ -80,6 +80,11 @@ pub fn Depot.new(file: DepotFile) -> Depot {
 
 pub fn Depot.route(self, from: Site, to: Site) -> [RoadId] { @routes[from.number][to.number] }
 
+// Each route's minutes on empty roads, by the numbers of its two sites.
+pub fn Depot.shortest_minutes(self) -> List<List<Size>> {
+  @routes.map(row => row.map(route => Size(route.sum(road => @map.roads[road].minutes))))
+}
+
 pub fn Depot.place_name(self, place: PlaceId) -> Str { @map.places[place] }
 
 pub fn Depot.yard_name(self, yard: YardId) -> Str { @place_name(@yards[yard].site.place) }

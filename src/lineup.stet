@@ -30,6 +30,12 @@ pub fn Lineup.of(depot: Depot, trips: [Trip]) -> Lineup {
   Lineup(depot, is_needed)
 }
 
+// Its legs go load by load, and then yard by yard.
+pub fn Lineup.to_every_yard(depot: Depot) -> Lineup {
+  yards = depot.yards.size
+  Lineup(depot, List.filled_by(depot.loads.size * (yards + 1), i => i % (yards + 1) < yards))
+}
+
 fn Lineup.new(depot: Depot, is_needed: [Bool]) -> Lineup {
   ends_per_load = depot.yards.size + 1
   var legs = List<Leg>(), positions = List.filled(is_needed.size, u32.max_value())

@@ -5,12 +5,13 @@ import io
 import system
 import ./depot { Depot, Mistake }
 import ./lookup { BadRequest }
+import ./nights { Nights }
 import ./plain
 import ./planner
 import ./replay
 import ./report
 import ./traffic { Traffic }
-import ./trial { Nights, Trial }
+import ./trial { Trial }
 import ./trip { Trip }
 
 // Tests where relay drivers should swap trailers, against many nights of traffic.

@@ -2,6 +2,11 @@
 import parallel
 import ./lanes { NightNumbers, width }
 
+pub type Nights = Int where 1 <= it <= 1_000_000_000
+
+// Rounds to the nearest whole number.
+pub fn average(total: Size, nights: Nights) -> Size { (total + nights / 2) / nights }
+
 pub type Cores = Int where it >= 1
 
 pub type NightSet = range(first: Size, count: Size) | listed(List<u32>)

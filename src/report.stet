@@ -2,7 +2,8 @@
 import unicode
 import ./clock { show }
 import ./depot { Depot, Load }
-import ./trial { Nights, Rated, Trial, average }
+import ./nights { Nights, average }
+import ./trial { Rated, Trial }
 
 pub fn plan(depot: Depot, trial: Trial, trips: [Rated], tried: Size) -> Text {
   alone = trips.count(rated => rated.trip is :alone(_))

@@ -1,13 +1,11 @@
 // Tries trips on the same nights, and gives each one points. Fewer are better.
 import ./depot { Depot }
 import ./depot_file { Penalties }
-import ./nights { Cores }
+import ./nights { Cores, Nights, average }
 import ./sweep
 import ./tally { Tallies }
 import ./traffic { Traffic }
 import ./trip { Trip }
-
-pub type Nights = Int where 1 <= it <= 1_000_000_000
 
 pub data Trial { seed: u64, nights: Nights, cores: Cores, is_plain: Bool = false }
 
@@ -32,9 +30,6 @@ pub fn Trial.run(self, depot: Depot, trips: [Trip]) -> List<Rated> {
 fn points(tallies: Tallies, penalties: Penalties, nights: Nights) -> Size {
   average(tally.total_points(tallies, penalties), nights)
 }
-
-// Rounds to the nearest whole number.
-pub fn average(total: Size, nights: Nights) -> Size { (total + nights / 2) / nights }
 
 test "points are the drivers' minutes and the penalties, for each night" {
   first = tally.Tally { stranded: 1, home_late: 2, driver_minutes: 5000, load_minutes: 7777 }

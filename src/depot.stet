@@ -78,6 +78,8 @@ pub fn Depot.new(file: DepotFile) -> Depot {
   }
 }
 
+pub fn Depot.inbound_count(self) -> Size { @loads.size - @outbound_count }
+
 pub fn Depot.route(self, from: Site, to: Site) -> [RoadId] { @routes[from.number][to.number] }
 
 // Each route's minutes on empty roads, by the numbers of its two sites.

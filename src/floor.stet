@@ -8,32 +8,38 @@ import ./block { Block }
 import ./clock
 import ./depot { Depot, Site }
 import ./depot_file { Limits }
-import ./lanes { DriverRows, Row, TrafficRows, count_first, first_lanes, sum_lanes, width }
+import ./lanes {
+  DriverRows, Mask, Row, TrafficRows, first_lanes, first_lanes_mask, lanes_where, sum_lanes, width,
+}
 import ./lineup { Lineup }
 import ./nights { Cores, NightSet }
 import ./traffic { Traffic }
 import ./trip { Relay, Trip }
 
-// The soonest that the driver can have driven `clear` more minutes, and 1 where that takes a rest.
-pub data Soonest { time: Row, rests: Row }
+// The soonest that the driver can have driven `clear` more minutes, and where that takes a rest.
+pub data Soonest { time: Row, rests: Mask }
 
 // The driver has to be within the horizon, and `clear` at most 12,000, so that nothing wraps.
 pub inline fn soonest(limits: Limits, driver: DriverRows, clear: Row) -> Soonest {
   break_minutes = u16(limits.break_minutes)
-  var least = Soonest { time: [0; width], rests: [0; width] }
+  var end = clear, time = clear
   for k in 0..width {
-    end = driver.now[k] +% clear[k]
-    stopped = if end > driver.stop_by[k] { end +% break_minutes } else { end }
-    stops_twice = end > driver.stop_by[k] +% u16(limits.driving_before_break)
-    time = if stops_twice { stopped +% break_minutes } else { stopped }
-
-    // A rest takes the place of one of the breaks.
-    rests = (end > driver.drive_by[k]) | (time > driver.shift_by[k])
-    least.time[k] = if rests { time +% u16(limits.rest - limits.break_minutes) } else { time }
-    least.rests[k] = if rests { 1 } else { 0 }
+    end[k] +%= driver.now[k]
+    stopped = if end[k] > driver.stop_by[k] { end[k] +% break_minutes } else { end[k] }
+    stops_twice = end[k] > driver.stop_by[k] +% u16(limits.driving_before_break)
+    time[k] = if stops_twice { stopped +% break_minutes } else { stopped }
   }
 
-  least
+  // A rest takes the place of one of the breaks.
+  longer = u16(limits.rest - limits.break_minutes)
+  var rests: Mask = 0
+  for k in 0..width {
+    is_resting = (end[k] > driver.drive_by[k]) | (time[k] > driver.shift_by[k])
+    time[k] = if is_resting { time[k] +% longer } else { time[k] }
+    rests |= if is_resting { Mask(1) << k } else { 0 }
+  }
+
+  Soonest { time, rests }
 }
 
 // A route's minutes without its jams. Counting only the first 6,000 still gives a floor.
@@ -160,10 +166,11 @@ inline fn half_floor(depot: Depot, block: Block, clear: [Row], half: Half, used:
   delivers = soonest(depot.limits, driver, delivery)
   home = soonest(depot.limits, driver, whole_way)
 
-  away = u16(half.is_rest_away)
-  stranded = count_first(used, k => (driver.stranded[k] | (home.rests[k] & away)) != 0)
-  home_late = count_first(used, k => home.time[k] > half.home_by)
-  load_late = count_first(used, k => delivers.time[k] > half.due)
+  counted = first_lanes_mask(used)
+  rests_away = if half.is_rest_away { home.rests } else { 0 }
+  stranded = ((lanes_where(k => driver.stranded[k] != 0) | rests_away) & counted).count_ones()
+  home_late = (lanes_where(k => home.time[k] > half.home_by) & counted).count_ones()
+  load_late = (lanes_where(k => delivers.time[k] > half.due) & counted).count_ones()
   minutes = sum_lanes(first_lanes(home.time, used)) - used * half.leaves
   depot.penalties.points(minutes, stranded, home_late, load_late)
 }

@@ -21,10 +21,12 @@ pub inline fn count_lanes(is_counted: fn(Lane) -> Bool) -> Size {
   masks.bitmask_x64(is_counted).count_ones()
 }
 
-// Counts among the first `used` lanes only.
-pub inline fn count_first(used: Size, is_counted: fn(Lane) -> Bool) -> Size {
-  (masks.bitmask_x64(is_counted) & (u64.max_value() >> (width - used))).count_ones()
-}
+// A bit for each lane.
+pub type Mask = u64
+
+pub inline fn lanes_where(is_so: fn(Lane) -> Bool) -> Mask { masks.bitmask_x64(is_so) }
+
+pub inline fn first_lanes_mask(count: Size) -> Mask { Mask.max_value() >> (width - count) }
 
 inline fn any_lane(is_so: fn(Lane) -> Bool) -> Bool { masks.bitmask_x64(is_so) != 0 }
 

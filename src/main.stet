@@ -47,8 +47,8 @@ fn run(options: Options) -> Text {
     :plan(file, sweep) => {
       depot = Depot.read(io.read(file.path()))
       trial = sweep.trial(options.seed)
-      rated = trial.run(depot, planner.candidates(depot))
-      report.plan(depot, trial, planner.choose(depot, rated), tried: rated.size)
+      rated = planner.rate_candidates(depot, trial)
+      report.plan(depot, trial, planner.choose(depot, rated), tried: planner.candidate_count(depot))
     }
     :compare(file, load, partner, sweep) => {
       depot = Depot.read(io.read(file.path()))

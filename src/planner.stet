@@ -1,7 +1,8 @@
 // Chooses who meets whom, and where, for the fewest points in all.
 import graph
 import ./depot { Depot }
-import ./trial { Rated }
+import ./search
+import ./trial { Rated, Trial }
 import ./trip { Relay, Trip }
 
 // Each load alone, in order, and then every possible relay. Those go yard by yard, since the
@@ -20,7 +21,28 @@ pub fn candidates(depot: Depot) -> List<Trip> {
   trips
 }
 
-// Takes the rated candidates, in their order. Returns the chosen relays, and then the loads that go
+// How many `candidates` there are, without listing them.
+pub fn candidate_count(depot: Depot) -> Size {
+  depot.loads.size + depot.yards.sum(yard => {
+    outbound = depot.loads[..depot.outbound_count].count(load => load.to != yard.site)
+    outbound * depot.loads[depot.outbound_count..].count(load => load.to != yard.site)
+  })
+}
+
+// A search goes through the nights several times. With up to this many candidates for each load,
+// it's quicker to play them all.
+const few_for_each_load = 16
+
+// Rates all the candidates, or just those that have a say in the plan.
+pub fn rate_candidates(depot: Depot, trial: Trial) -> List<Rated> {
+  if trial.is_plain or candidate_count(depot) <= few_for_each_load * depot.loads.size {
+    trial.run(depot, candidates(depot))
+  } else {
+    search.shortlist(depot, trial)
+  }
+}
+
+// Takes what `rate_candidates` returns. Returns the chosen relays, and then the loads that go
 // alone.
 pub fn choose(depot: Depot, rated: [Rated]) -> List<Rated> {
   claim moves_each_load_once(result, depot.loads.size)

@@ -39,6 +39,7 @@ test "every trip is a candidate, unless its yard is where one of its loads is bo
     trip.loads().all(load => depot.loads[load].to.place != depot.yards[relay.yard].site.place)
   })
 
+  expect candidate_count(depot) == possible.size
   expect candidates(depot)
     == possible.sorted_by(trip => if trip is :relay(relay) { relay.yard } else { -1 })
 }

@@ -5,7 +5,7 @@ import ./block { Block }
 import ./depot { Depot, LoadId, Site, YardId }
 import ./depot_file { Limits }
 import ./floor { clear_minutes, passes_home, soonest }
-import ./lanes { Row, count_first, first_lanes, sum_lanes, width }
+import ./lanes { Row, first_lanes, first_lanes_mask, lanes_where, sum_lanes, width }
 import ./lineup { Lineup }
 import ./nights { Cores, NightSet, Nights, average }
 import ./traffic { Traffic }
@@ -88,6 +88,7 @@ simd fn Counts.add_block(
   used: Size,
 ) {
   limits = depot.limits
+  counted = first_lanes_mask(used)
   var deliveries = List<Row>(), ways_home = List<Row>()
   for id, load in depot.loads {
     ends = destinations.sites[1 - side_of(depot, id)]
@@ -121,18 +122,18 @@ simd fn Counts.add_block(
       }
 
       driver.refresh(limits)
+      stranded = lanes_where(k => driver.stranded[k] != 0)
       for end, way_home in ways_home {
         var whole_way = copy deliveries[yard_id * ends.size + end]
         for k in 0..width { whole_way[k] +%= way_home[k] }
         home = soonest(limits, driver, whole_way)
 
         at = stop * destinations.most + end
-        away = u16(is_rest_away[at])
+        rests_away = if is_rest_away[at] { home.rests } else { 0 }
+        late = lanes_where(k => home.time[k] > u16(load.home_by))
         edit mishaps = @mishaps[at]
-        mishaps.stranded += u32(
-          count_first(used, k => (driver.stranded[k] | (home.rests[k] & away)) != 0)
-        )
-        mishaps.home_late += u32(count_first(used, k => home.time[k] > u16(load.home_by)))
+        mishaps.stranded += u32(((stranded | rests_away) & counted).count_ones())
+        mishaps.home_late += u32((late & counted).count_ones())
       }
     }
   }

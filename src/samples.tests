@@ -7,7 +7,7 @@ import ./depot_file { DepotFile, JamEntry, Limits, LoadEntry, Percent, RoadEntry
 import ./trip { Relay, Trip }
 
 // Every time is at most 20 units, so a unit of 300 minutes reaches the largest that a file allows.
-pub fn any_depot(seed: u64, unit: Int) -> Depot {
+pub fn any_depot(seed: u64, unit: Int, most_loads: Size = 3) -> Depot {
   var rng = random.new(seed)
   place_count = rng.between(2, 8)
   break_minutes = rng.between(1, 4) * unit
@@ -38,8 +38,10 @@ pub fn any_depot(seed: u64, unit: Int) -> Depot {
   }
 
   jams = List.filled_by(rng.below(6), i => any_jam(edit rng, i, roads, unit))
-  outbound = List.filled_by(rng.below(4), i => any_load(edit rng, "out{i}", place_count, unit))
-  inbound = List.filled_by(rng.below(4), i => any_load(edit rng, "in{i}", place_count, unit))
+  outbound =
+    List.filled_by(rng.below(most_loads + 1), i => any_load(edit rng, "out{i}", place_count, unit))
+  inbound =
+    List.filled_by(rng.below(most_loads + 1), i => any_load(edit rng, "in{i}", place_count, unit))
   Depot(DepotFile { limits, roads, yards, jams, outbound, inbound })
 }
 

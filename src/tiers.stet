@@ -14,7 +14,7 @@ const most_sorted = 1 << 18
 const tier_ends = [1, 2, 4, 8, 13, 20, 29, 40]
 
 // A tier is a whole number of these, which keeps the lanes and a few cores busy.
-const step_nights = 4 * lanes.width
+pub const step_nights = 4 * lanes.width
 
 pub fn sort_nights(
   depot: Depot,

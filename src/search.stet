@@ -1,0 +1,246 @@
+// Finds the few relays that have a say in the plan, without playing all the others to the end.
+//
+// A relay has no say if its points are above its pair's ceiling (assignment.stet). So each relay
+// has a floor, which is raised step by step for as long as it's under the ceiling:
+//  1. Every relay starts with a rough floor (rough.stet).
+//  2. It's opened, and gets a closer floor for each tier of nights (floor.stet).
+//  3. It's played a tier at a time, and its real points take the place of each tier's floor.
+//
+// The ceilings depend on the points, so they're worked out from guesses, and again after each
+// round. The search ends when every relay is either played out or above its ceiling. So a poor
+// guess costs time, but can't change the plan.
+import ./assignment
+import ./depot { Depot }
+import ./floor
+import ./nights { NightSet, average }
+import ./rough { RoughFloors }
+import ./sweep
+import ./tally { Tallies, Tally }
+import ./tiers
+import ./traffic { Traffic }
+import ./trial { Rated, Trial }
+import ./trip { Relay, Trip }
+
+// The points of an average night.
+type Points = u32
+
+// In place of the rough floor of a relay that's been opened, or isn't possible.
+const taken = Points.max_value()
+
+// About this many relays are played first, to learn how far their floors fall short.
+const sample_size = 48
+
+// A relay goes by its pair of loads, in the order of the assignment's costs, and its yard.
+data Slot { pair: u32, yard: u32 }
+
+data Opened {
+  slot: Slot,
+  rough: Points,
+  least: Points,  // the floor so far, which is exact once every tier has been played
+  tiers_played: u32 = 0,
+  tallies: u32 = 0,  // a position in Search.tallies, once a tier has been played
+}
+
+// The sums of how far each step's floor fell short, for the relays that have been played out.
+data Gaps { count: Size = 0, rough: Int = 0, before_tier: List<Int> }
+
+type Search {
+  depot: read Depot,
+  trial: Trial,
+  traffic: Traffic,
+  tiers: List<NightSet>,
+  alone: List<Rated>,
+  rough: List<Points>,  // pair by pair, and then yard by yard
+  opened: List<Opened> = [],
+  // For each opened relay and tier, the floor of that tier and the later ones. Once the tier has
+  // been played, it's the whole floor that the relay had before.
+  floors: List<Points> = [],
+  tallies: List<Tallies> = [],
+  gaps: Gaps,
+}
+
+// Returns each load alone, and then the relays that were played out, in the order of the
+// candidates.
+pub fn shortlist(depot: Depot, trial: Trial, tier_step: Size = tiers.step_nights) -> List<Rated> {
+  var search = Search(depot, trial, tier_step)
+  search.play_sample()
+
+  // Low guesses waste no play, but take many rounds. So they start low, and grow.
+  var percent = 50
+  loop {
+    var ceilings = search.ceilings(percent)
+    unopened = search.unopened_under(ceilings)
+    if unopened.is_empty() and search.opened.all(each => not search.is_due(each, ceilings)) {
+      return search.alone + search.played_out()
+    }
+
+    search.open(unopened)
+    for tier in 0..search.tiers.size {
+      ceilings = search.ceilings(percent)
+      search.play(tier, ceilings)
+    }
+
+    percent = min(3 * percent, 1 << 30)
+  }
+}
+
+fn Slot.relay(self, depot: Depot) -> Relay {
+  Relay {
+    outbound: @pair / depot.inbound_count(),
+    inbound: depot.outbound_count + @pair % depot.inbound_count(),
+    yard: @yard,
+  }
+}
+
+fn Search.new(depot: Depot, trial: Trial, tier_step: Size) -> Search {
+  traffic = Traffic(depot, trial.seed)
+  floors = RoughFloors(depot, traffic, trial.nights, trial.cores)
+  var rough = List.filled(depot.outbound_count * depot.inbound_count() * depot.yards.size, taken)
+  rough.parallel_chunks(max(depot.yards.size, 1), (start, edit pair) => {
+    first = Slot { pair: u32(start / pair.size), yard: 0 }.relay(depot)
+    for yard in 0..pair.size {
+      relay = Relay { ..first, yard }
+      if relay.is_possible(depot) { pair[yard] = Points(floors.of(depot, relay)) }
+    }
+  })
+
+  sorted = tiers.sort_nights(depot, traffic, trial.nights, tier_step)
+  Search {
+    depot,
+    trial,
+    traffic,
+    gaps: Gaps { before_tier: List.filled(sorted.size, 0) },
+    tiers: sorted,
+    alone: trial.run(depot, List.filled_by(depot.loads.size, load => Trip.alone(load))),
+    rough,
+  }
+}
+
+// Plays out some of the relays that look best by their rough floors.
+fn Search.play_sample(edit self) {
+  ceilings = @ceilings(percent: 0)
+  best = @unopened_under(ceilings)
+  @open(best.chunks(max(best.size / sample_size, 1)).map(run => run[0]))
+
+  no_ceilings = ceilings.map(_ => Int.max_value())
+  for tier in 0..@tiers.size { @play(tier, no_ceilings) }
+}
+
+// Each pair's ceiling, if each floor falls short by `percent` of the usual gap.
+fn Search.ceilings(self, percent: Size) -> List<Int> {
+  rough_guess = @gaps.guess(@gaps.rough, percent)
+  guesses = @gaps.before_tier.map(sum => @gaps.guess(sum, percent)) + [0]
+  rows = @depot.outbound_count
+  columns = @depot.inbound_count()
+  var costs = List.filled_by(rows * columns, pair => {
+    (@rough.chunk(pair, @depot.yards.size).min() else taken) + rough_guess
+  })
+
+  for each in @opened {
+    edit cost = costs[each.slot.pair]
+    cost = min(cost, each.least + guesses[each.tiers_played])
+  }
+
+  // As in the planner, a pair costs its points less those of going alone, or nothing if that's
+  // more.
+  @with_alone_points(edit costs, (cost, alone) => min(cost - alone, 0))
+  var ceilings = assignment.ceilings(rows, columns, costs)
+  @with_alone_points(edit ceilings, (ceiling, alone) => ceiling + alone)
+  ceilings
+}
+
+// The 1 lets a guess grow with `percent`, even where no gap has been seen.
+fn Gaps.guess(self, sum: Int, percent: Size) -> Int { (sum / max(@count, 1) + 1) * percent / 100 }
+
+inline fn Search.with_alone_points(self, edit pairs: [Int], change: fn(Int, Int) -> Int) {
+  rows = @depot.outbound_count
+  columns = @depot.inbound_count()
+  for row in 0..rows {
+    for column, edit pair in pairs.chunk(row, columns) {
+      pair = change(pair, @alone[row].points + @alone[rows + column].points)
+    }
+  }
+}
+
+fn Search.unopened_under(self, ceilings: [Int]) -> List<Slot> {
+  var slots = List<Slot>()
+  for pair, ceiling in ceilings {
+    for yard, points in @rough.chunk(pair, @depot.yards.size) {
+      if points <= ceiling and points != taken {
+        slots.push(Slot { pair: u32(pair), yard: u32(yard) })
+      }
+    }
+  }
+
+  slots
+}
+
+fn Search.is_due(self, each: Opened, ceilings: [Int]) -> Bool {
+  each.tiers_played < @tiers.size and each.least <= ceilings[each.slot.pair]
+}
+
+fn Search.open(edit self, take slots: List<Slot>) {
+  if slots.is_empty() { return }
+
+  // A sweep's branches are easier to predict when one trip is much like the last.
+  slots.sort_by_int(slot => slot.yard)
+  relays = slots.map(slot => slot.relay(@depot))
+  by_tier = floor.floors(@depot, @traffic, relays, @tiers, @trial.cores)
+  for i, slot in slots {
+    var left = by_tier.sum(sums => sums[i])
+    rough = replace(edit @rough[slot.pair * @depot.yards.size + slot.yard], taken)
+    @opened.push(Opened { slot, rough, least: Points(left / @trial.nights) })
+    for sums in by_tier {
+      @floors.push(Points(left / @trial.nights))
+      left -= sums[i]
+    }
+  }
+}
+
+// Plays one tier for the relays that have come to it, and aren't above their ceilings.
+fn Search.play(edit self, tier: Size, ceilings: [Int]) {
+  var due = List<Size>()
+  for id, each in @opened {
+    if each.tiers_played == tier and @is_due(each, ceilings) { due.push(id) }
+  }
+
+  trips = due.map(id => Trip.relay(@opened[id].slot.relay(@depot)))
+  for i, tallies in sweep.play_all(@depot, @traffic, trips, @tiers[tier], @trial.cores) {
+    @add_tier(due[i], tallies)
+  }
+}
+
+fn Search.add_tier(edit self, id: Size, tallies: Tallies) {
+  edit each = @opened[id]
+  if each.tiers_played == 0 {
+    each.tallies = u32(@tallies.size)
+    @tallies.push([Tally {}; 2])
+  }
+
+  tally.join(edit @tallies[each.tallies], tallies)
+  played = average(tally.total_points(@tallies[each.tallies], @depot.penalties), @trial.nights)
+
+  edit floors = @floors.chunk(id, @tiers.size)
+  floors[each.tiers_played] = each.least
+  each.tiers_played += 1
+  if each.tiers_played < @tiers.size {
+    each.least = Points(played + floors[each.tiers_played])
+    return
+  }
+
+  each.least = Points(played)
+  @gaps.count += 1
+  @gaps.rough += played - each.rough
+  for tier, before in floors { @gaps.before_tier[tier] += played - before }
+}
+
+fn Search.played_out(self) -> List<Rated> {
+  @opened
+    .filter(each => each.tiers_played == @tiers.size)
+    .sorted_by(each => (each.slot.yard, each.slot.pair))
+    .map(each => Rated {
+      trip: :relay(each.slot.relay(@depot)),
+      tallies: @tallies[each.tallies],
+      points: each.least,
+    })
+}

@@ -1,0 +1,56 @@
+import random
+import ./clock { Time }
+import ./depot_file { DepotFile, LoadEntry, Penalties }
+import ./planner
+import ./samples
+
+const example: [u8] = embed "../examples/tomei.json"
+
+// Returns how many trips were played out.
+fn expect_same_plan(depot: Depot, trial: Trial) -> Size {
+  all = trial.run(depot, planner.candidates(depot))
+  some_of_them = shortlist(depot, trial, tier_step: 4)
+  expect all.filter(rated => some_of_them.has(rated)) == some_of_them
+  expect planner.choose(depot, some_of_them) == planner.choose(depot, all)
+  some_of_them.size
+}
+
+// The example's roads and jams, with other loads. They leave on the hour, so some are twins and
+// tie.
+fn busy_depot(seed: u64, outbound: Size, inbound: Size, penalties: Penalties) -> Depot {
+  file = depot_file.parse(example)
+  var rng = random.new(seed)
+  Depot(DepotFile {
+    ..file,
+    outbound: List.filled_by(outbound, i => load_like(file.outbound, "out{i}", edit rng)),
+    inbound: List.filled_by(inbound, i => load_like(file.inbound, "in{i}", edit rng)),
+    penalties,
+  })
+}
+
+fn load_like(models: [LoadEntry], name: Str, edit rng: random.Rng) -> LoadEntry {
+  model = models[rng.below(models.size)]
+  leaves = Time { minute: model.leaves.minute + 60 * rng.between(-1, 1) }
+  LoadEntry { ..model, load: name, driver: name, to: models[rng.below(models.size)].to, leaves }
+}
+
+test "awkward depots get the plan that playing every trip gives" (seed: u64, nights: u8) {
+  depot = samples.any_depot(seed, unit: [1, 5, 300][Int(seed % 3)], most_loads: 7)
+  _ = expect_same_plan(depot, Trial { seed, nights: 1 + nights % 20, cores: 2 })
+}
+
+test "busy depots do too, whatever the penalties" (seed: u64, outbound: u8, inbound: u8) {
+  penalties = [
+    Penalties {},
+    Penalties { stranded: 0, home_late: 0, load_late: 0 },
+    Penalties { stranded: 5, home_late: 1_000_000, load_late: 1_000_000 },
+  ][Int(seed % 3)]
+  depot = busy_depot(seed, outbound % 14, inbound % 14, penalties)
+  _ = expect_same_plan(depot, Trial { seed, nights: 24, cores: 2 })
+}
+
+test "few of a large depot's relays are played out" {
+  depot = busy_depot(1, 30, 30, Penalties {})
+  played = expect_same_plan(depot, Trial { seed: 1, nights: 64, cores: 2 })
+  expect 5 * played < planner.candidate_count(depot)
+}

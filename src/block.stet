@@ -1,51 +1,66 @@
 // The vector version of plain.stet: a lineup's trips on a block of 64 nights.
+import parallel
 import ./depot { Depot, Site }
-import ./lanes { DriverRows, NightNumbers, Row, TrafficRows, width }
+import ./lanes { DriverRows, NightNumbers, Row, width }
 import ./lineup { Lineup }
+import ./nights { BlockNights, NightSet }
 import ./traffic { Traffic }
+import ./traffic_rows { TrafficRows }
 import ./trip { Trip }
 
 // An Outcome in each lane.
 pub data OutcomeRows { load_arrives: Row, driver_home: Row, stranded: Row }
 
+// A core reuses one of these for all its blocks.
 pub type Block {
   pub readonly traffic: TrafficRows,
-  // The driver at the end of each of the lineup's legs, or none for one who passed the horizon.
-  pub readonly arrived: List<DriverRows?>,
+  // The driver at the end of each of the lineup's legs, unless the driver passed the horizon.
+  pub readonly arrived: List<DriverRows>,
+  pub readonly is_past_horizon: List<Bool>,
+  // A driver at each stop along the way so far, so that the next leg can branch off it.
+  trail: List<DriverRows>,
 }
 
-pub fn Block.new(depot: Depot, traffic: Traffic, lineup: Lineup, nights: NightNumbers) -> Block {
-  rows = TrafficRows(depot, traffic, nights)
-  Block { arrived: drive_first_legs(depot, rows, lineup), traffic: rows }
+pub fn Block.new(depot: Depot, lineup: Lineup) -> Block {
+  Block {
+    traffic: TrafficRows(depot),
+    arrived: List.filled(lineup.legs.size, DriverRows.blank()),
+    is_past_horizon: List.filled(lineup.legs.size, false),
+    trail: List.filled(lineup.most_roads + 1, DriverRows.blank()),
+  }
 }
 
-simd fn drive_first_legs(depot: Depot, traffic: TrafficRows, lineup: Lineup) -> List<DriverRows?> {
-  var arrived = List<DriverRows?>()
-  arrived.reserve(lineup.legs.size)
-
-  // The driver at each stop along the way so far, so that the next leg can branch off it.
-  var trail = List<DriverRows>()
+// Draws the nights' traffic, and drives the first legs.
+pub simd fn Block.start(
+  edit self,
+  depot: Depot,
+  traffic: Traffic,
+  lineup: Lineup,
+  nights: NightNumbers,
+) {
+  @traffic.draw(depot, traffic, nights)
+  var driven: Size = 0
   for i, leg in lineup.legs {
     load = depot.loads[leg.load]
     if i == 0 or lineup.legs[i - 1].load != leg.load {
-      trail.clear()
-      trail.push(DriverRows(depot.limits, u16(load.leaves)))
+      @trail[0].set(DriverRows(depot.limits, u16(load.leaves)))
+      driven = 0
     }
 
     route = depot.route(load.home, leg.end)
-    if leg.shared < route.size and leg.shared < trail.size {
-      trail.truncate(leg.shared + 1)
-      var driver = trail[leg.shared]
-      for road in route[leg.shared..] {
-        if not driver.drive_road(depot.limits, traffic, road, load.home.place) { break }
-        trail.push(driver)
+    if leg.shared < route.size and leg.shared <= driven {
+      driven = leg.shared
+      var driver = @trail[driven].loaded()
+      for road in route[driven..] {
+        if not driver.drive_road(depot.limits, @traffic, road, load.home.place) { break }
+        driven += 1
+        @trail[driven].set(driver)
       }
     }
 
-    arrived.push(if route.size < trail.size { trail[route.size] } else { none })
+    @is_past_horizon[i] = route.size > driven
+    @arrived[i].set(@trail[route.size])
   }
-
-  arrived
 }
 
 // Fills in a row of outcomes for each of the trip's loads. Returns false if the trip passes the
@@ -60,16 +75,20 @@ pub inline fn Block.play(
   match trip {
     :alone(id) => {
       load = depot.loads[id]
-      var driver = @arrived[lineup.leg_alone(id)] else return false
+      leg = lineup.leg_alone(id)
+      if @is_past_horizon[leg] { return false }
+      var driver = @arrived[leg].loaded()
       @finish(depot, edit driver, load.to, load.to, load.home, edit outcomes, 0, 0)
     }
     :relay(relay) => {
       yard = depot.yards[relay.yard]
       ids = [relay.outbound, relay.inbound]
+      legs = [lineup.leg_to_yard(ids[0], relay.yard), lineup.leg_to_yard(ids[1], relay.yard)]
+      if @is_past_horizon[legs[0]] or @is_past_horizon[legs[1]] { return false }
       for own in 0..2 {
         other = 1 - own
-        var driver = @arrived[lineup.leg_to_yard(ids[own], relay.yard)] else return false
-        partner = @arrived[lineup.leg_to_yard(ids[other], relay.yard)] else return false
+        var driver = @arrived[legs[own]].loaded()
+        partner = @arrived[legs[other]]
         home = depot.loads[ids[own]].home
         to = depot.loads[ids[other]].to
         if not driver.collect(depot.limits, partner.now, u16(yard.swap), u16(yard.site != home)) {
@@ -108,4 +127,32 @@ inline fn Block.finish(
 
 pub fn blank_outcomes() -> [OutcomeRows; 2] {
   [OutcomeRows { load_arrives: [0; width], driver_home: [0; width], stranded: [0; width] }; 2]
+}
+
+pub type Cores = Int where it >= 1
+
+// Adds up something over all the nights' blocks, which come in no particular order. Each core has
+// its own sum, and holds one block at a time, so memory doesn't grow with the number of nights.
+pub inline fn fold<T: Owned + Copy>(
+  depot: Depot,
+  traffic: Traffic,
+  lineup: Lineup,
+  nights: NightSet,
+  cores: Cores,
+  zero: T,
+  add: pure fn(edit T, Block, BlockNights),
+  join: pure fn(edit T, take T),
+) -> T {
+  blocks = nights.count().ceil_div(width)
+  parts = blocks.clamp(1, cores)
+  parallel.fold(parts, parts, zero, (edit sum, part) => {
+    var block = Block(depot, lineup)
+
+    // Dealing the blocks out in turn gives each core the same mix of hard and easy nights.
+    for index in part..blocks by parts {
+      block_nights = nights.block(index)
+      block.start(depot, traffic, lineup, block_nights.numbers)
+      add(edit sum, block, block_nights)
+    }
+  }, join)
 }

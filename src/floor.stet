@@ -4,16 +4,17 @@
 // and the driver makes only the stops that no traffic could spare. The floor is put together from
 // the soonest possible times, since real times don't simply grow with the traffic: a driver who
 // leaves later may miss a jam, or turn a wait into a break.
-import ./block { Block }
+import ./block { Block, Cores }
 import ./clock
 import ./depot { Depot, Site }
 import ./depot_file { Limits }
 import ./lanes {
-  DriverRows, Mask, Row, TrafficRows, first_lanes, first_lanes_mask, lanes_where, sum_lanes, width,
+  DriverRows, Mask, Row, first_lanes, first_lanes_mask, lanes_where, sum_lanes, width,
 }
 import ./lineup { Lineup }
-import ./nights { Cores, NightSet }
+import ./nights { NightSet }
 import ./traffic { Traffic }
+import ./traffic_rows { TrafficRows }
 import ./trip { Relay, Trip }
 
 // The soonest that the driver can have driven `clear` more minutes, and where that takes a rest.
@@ -46,7 +47,7 @@ pub inline fn soonest(limits: Limits, driver: DriverRows, clear: Row) -> Soonest
 pub inline fn clear_minutes(depot: Depot, traffic: TrafficRows, from: Site, to: Site) -> Row {
   var sum: Row = [0; width]
   for road in depot.route(from, to) {
-    clear = traffic.clear(road)
+    clear = traffic.clear[road]
     for k in 0..width { sum[k] = min(sum[k] +% clear[k], u16(clock.max_minutes)) }
   }
 
@@ -125,11 +126,14 @@ pub fn floors(
   }
 
   sets.map(
-    set => set.fold(
+    set => block.fold(
+      depot,
+      traffic,
+      lineup,
+      set,
       cores,
       List<Size>.filled(relays.size, 0),
-      (edit sums, nights) => {
-        block = Block(depot, traffic, lineup, nights.numbers)
+      (edit sums, block, nights) => {
         add_block(edit sums, depot, block, routes.ends, halves, nights.used)
       },
       (edit sums, take more) => {
@@ -156,8 +160,9 @@ simd fn add_block(
 
 // Nothing is known of a driver who passes the horizon, so the floor is then 0.
 inline fn half_floor(depot: Depot, block: Block, clear: [Row], half: Half, used: Size) -> Size {
-  var driver = block.arrived[half.leg] else return 0
-  partner = block.arrived[half.partner_leg] else return 0
+  if block.is_past_horizon[half.leg] or block.is_past_horizon[half.partner_leg] { return 0 }
+  var driver = block.arrived[half.leg].loaded()
+  partner = block.arrived[half.partner_leg]
   if not driver.collect(depot.limits, partner.now, half.swap, u16(half.is_yard_away)) { return 0 }
 
   delivery = clear[half.delivery]

@@ -4,12 +4,10 @@
 // guards. Nothing does wrap. Every length of time in a depot is at most 6,000 minutes, and play
 // stops as soon as a driver passes `horizon` at a stop. So a shift ends by 26,000, the rest after
 // it by 32,000, and no deadline or sum is more than 12,000 past that.
-import arrays
 import masks
-import ./depot { Depot }
 import ./depot_file { Limits }
 import ./roads { PlaceId, RoadId }
-import ./traffic { NightKey, Traffic }
+import ./traffic_rows { TrafficRows }
 
 // A row fills two of the widest registers, so one half is worked on while the other waits.
 pub const width = 64
@@ -28,7 +26,7 @@ pub inline fn lanes_where(is_so: fn(Lane) -> Bool) -> Mask { masks.bitmask_x64(i
 
 pub inline fn first_lanes_mask(count: Size) -> Mask { Mask.max_value() >> (width - count) }
 
-inline fn any_lane(is_so: fn(Lane) -> Bool) -> Bool { masks.bitmask_x64(is_so) != 0 }
+pub inline fn any_lane(is_so: fn(Lane) -> Bool) -> Bool { masks.bitmask_x64(is_so) != 0 }
 
 // The row with zeros after its first `count` lanes.
 pub inline fn first_lanes(row: Row, count: Size) -> Row {
@@ -51,42 +49,6 @@ pub inline fn sum_lanes(row: Row) -> Size {
 // About two weeks. Only an absurd trip gets that far, and it's left to the plain version.
 const horizon = 20_000
 
-// A night without the jam has zeros in its lane.
-data JamRows { start: Row, end: Row, delay: Row }
-
-data RoadRows { clear: Row, from: PlaceId, jams: List<JamRows> }
-
-// The traffic of `width` nights, turned so that each number is a row.
-pub type TrafficRows { roads: List<RoadRows> }
-
-pub fn TrafficRows.new(depot: Depot, traffic: Traffic, nights: NightNumbers) -> TrafficRows {
-  keys = arrays.map(nights, number => traffic.night_key(number))
-  jams = List.filled_by(depot.jams.size, id => jam_rows(traffic, keys, id))
-  TrafficRows {
-    roads: List.filled_by(depot.map.roads.size, road => RoadRows {
-      clear: arrays.map(keys, key => u16(traffic.clear(key, road))),
-      from: depot.map.roads[road].from,
-      jams: depot.jams_by_road[road].filter_map(id => jams[id]),
-    }),
-  }
-}
-
-pub inline fn TrafficRows.clear(self, road: RoadId) -> Row { @roads[road].clear }
-
-// Returns none if the jam happens on none of the nights.
-fn jam_rows(traffic: Traffic, keys: [NightKey; width], id: Size) -> JamRows? {
-  var rows = JamRows { start: [0; width], end: [0; width], delay: [0; width] }, happens = false
-  for k, key in keys {
-    jam = traffic.jam(key, id) else continue
-    rows.start[k] = u16(jam.start)
-    rows.end[k] = u16(jam.start + jam.lasts)
-    rows.delay[k] = u16(jam.delay)
-    happens = true
-  }
-
-  if happens { rows } else { none }
-}
-
 // Each limit is kept as the minute at which a driver who never stopped would reach it. So driving
 // changes nothing but `now`.
 pub data DriverRows {
@@ -106,6 +68,26 @@ pub inline fn DriverRows.new(limits: Limits, leaves: u16) -> DriverRows {
     shift_by: [leaves +% u16(limits.shift); width],
     stranded: [0; width],
   }
+}
+
+// Assigning a whole record goes through memory, and would keep a driver out of the registers.
+pub inline fn DriverRows.set(edit self, other: DriverRows) {
+  for k in 0..width { @now[k] = other.now[k] }
+  for k in 0..width { @stop_by[k] = other.stop_by[k] }
+  for k in 0..width { @drive_by[k] = other.drive_by[k] }
+  for k in 0..width { @shift_by[k] = other.shift_by[k] }
+  for k in 0..width { @stranded[k] = other.stranded[k] }
+}
+
+pub inline fn DriverRows.blank() -> DriverRows {
+  zeros: Row = [0; width]
+  DriverRows { now: zeros, stop_by: zeros, drive_by: zeros, shift_by: zeros, stranded: zeros }
+}
+
+pub inline fn DriverRows.loaded(self) -> DriverRows {
+  var driver = DriverRows.blank()
+  driver.set(self)
+  driver
 }
 
 // Returns false if a lane has passed the horizon. The rows are then of no use.
@@ -130,7 +112,7 @@ pub inline fn DriverRows.drive_road(
   id: RoadId,
   home: PlaceId,
 ) -> Bool {
-  road = traffic.roads[id]
+  road = traffic.road(id)
   loop {
     arrives = road.arrival(@now)
 
@@ -154,20 +136,6 @@ pub inline fn DriverRows.refresh(edit self, limits: Limits) {
 }
 
 inline fn DriverRows.is_past_horizon(self) -> Bool { any_lane(k => @now[k] > horizon) }
-
-// When a truck that enters the road at `now` gets to its end.
-inline fn RoadRows.arrival(self, now: Row) -> Row {
-  var arrives = now
-  for jam in @jams {
-    for k in 0..width {
-      freed = min(now[k] +% jam.delay[k], jam.end[k])
-      arrives[k] = if now[k] >= jam.start[k] { max(arrives[k], freed) } else { arrives[k] }
-    }
-  }
-
-  for k in 0..width { arrives[k] +%= @clear[k] }
-  arrives
-}
 
 // Each lane that can't arrive in time takes a break, or a rest if a break would be no use.
 inline fn DriverRows.stop(edit self, limits: Limits, arrives: Row, clear: Row, away: u16) {

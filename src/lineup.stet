@@ -10,6 +10,7 @@ pub data Leg { load: LoadId, end: Site, shared: Size }
 
 pub type Lineup {
   pub readonly legs: List<Leg>,  // load by load
+  pub readonly most_roads: Size,
   ends_per_load: Size,
   positions: List<u32>,  // in `legs`, for each load at each yard and then at its own end
 }
@@ -39,6 +40,7 @@ pub fn Lineup.to_every_yard(depot: Depot) -> Lineup {
 fn Lineup.new(depot: Depot, is_needed: [Bool]) -> Lineup {
   ends_per_load = depot.yards.size + 1
   var legs = List<Leg>(), positions = List.filled(is_needed.size, u32.max_value())
+  var most_roads: Size = 0
   for id, load in depot.loads {
     var farthest = load.home
     for column in 0..ends_per_load {
@@ -47,13 +49,14 @@ fn Lineup.new(depot: Depot, is_needed: [Bool]) -> Lineup {
       route = depot.route(load.home, end)
       shared = common_start(route, depot.route(load.home, farthest))
       if shared < route.size { farthest = end }
+      most_roads = max(most_roads, route.size)
 
       positions[id * ends_per_load + column] = u32(legs.size)
       legs.push(Leg { load: id, end, shared })
     }
   }
 
-  Lineup { legs, ends_per_load, positions }
+  Lineup { legs, most_roads, ends_per_load, positions }
 }
 
 fn common_start(one: [RoadId], other: [RoadId]) -> Size {

@@ -1,13 +1,10 @@
-// Sets of nights, and sharing out their blocks among the cores.
-import parallel
+// Sets of nights.
 import ./lanes { NightNumbers, width }
 
 pub type Nights = Int where 1 <= it <= 1_000_000_000
 
 // Rounds to the nearest whole number.
 pub fn average(total: Size, nights: Nights) -> Size { (total + nights / 2) / nights }
-
-pub type Cores = Int where it >= 1
 
 pub type NightSet = range(first: Size, count: Size) | listed(List<u32>)
 
@@ -34,22 +31,4 @@ pub fn NightSet.block(self, index: Size) -> BlockNights {
   var numbers: NightNumbers = [0; width]
   for k in 0..width { numbers[k] = @number(first + min(k, used - 1)) }
   BlockNights { numbers, used }
-}
-
-// Adds up something over all the blocks, which come in no particular order. Each core has its own
-// sum, and holds one block at a time, so memory doesn't grow with the number of nights.
-pub inline fn NightSet.fold<T: Owned + Copy>(
-  self,
-  cores: Cores,
-  zero: T,
-  add: pure fn(edit T, BlockNights),
-  join: pure fn(edit T, take T),
-) -> T {
-  blocks = @count().ceil_div(width)
-  parts = blocks.clamp(1, cores)
-
-  // Dealing the blocks out in turn gives each core the same mix of hard and easy nights.
-  parallel.fold(parts, parts, zero, (edit sum, part) => {
-    for index in part..blocks by parts { add(edit sum, @block(index)) }
-  }, join)
 }

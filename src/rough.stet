@@ -1,13 +1,13 @@
 // Rough floors under the points of all the relays at once. They're lower than floor.stet's, but the
 // nights are gone through only once for each driver, yard and destination, and not for each
 // partner.
-import ./block { Block }
+import ./block { Block, Cores }
 import ./depot { Depot, LoadId, Site, YardId }
 import ./depot_file { Limits }
 import ./floor { clear_minutes, passes_home, soonest }
 import ./lanes { Row, first_lanes, first_lanes_mask, lanes_where, sum_lanes, width }
 import ./lineup { Lineup }
-import ./nights { Cores, NightSet, Nights, average }
+import ./nights { Nights, average }
 import ./traffic { Traffic }
 import ./trip { Relay }
 
@@ -63,14 +63,17 @@ pub fn RoughFloors.new(
     not passes_home(depot, yard.site, to, depot.loads[load].home)
   })
 
-  counts = NightSet.range(1, nights).fold(
+  counts = block.fold(
+    depot,
+    traffic,
+    lineup,
+    :range(1, nights),
     cores,
     Counts {
       arrivals: List.filled(stops, Arrivals {}),
       mishaps: List.filled(is_rest_away.size, Mishaps {}),
     },
-    (edit sum, block_nights) => {
-      block = Block(depot, traffic, lineup, block_nights.numbers)
+    (edit sum, block, block_nights) => {
       sum.add_block(depot, destinations, is_rest_away, block, block_nights.used)
     },
     (edit sum, take more) => sum.join(more),
@@ -108,11 +111,12 @@ simd fn Counts.add_block(
 
     for yard_id, yard in depot.yards {
       stop = id * depot.yards.size + yard_id
-      var driver = block.arrived[stop] else {
+      if block.is_past_horizon[stop] {
         @arrivals[stop].earliest = 0
         continue
       }
 
+      var driver = block.arrived[stop].loaded()
       @arrivals[stop].add(driver.now, used)
 
       // No partner could be better than one who's there already, and yet gives the driver a break.

@@ -1,11 +1,11 @@
 // The vector version of tally.stet, on all cores.
 import masks
 import parallel
-import ./block { Block, OutcomeRows, blank_outcomes }
+import ./block { Block, Cores, OutcomeRows, blank_outcomes }
 import ./depot { Depot, Load }
 import ./lanes { count_lanes, first_lanes, sum_lanes, width }
 import ./lineup { Lineup }
-import ./nights { BlockNights, Cores, NightSet }
+import ./nights { BlockNights, NightSet }
 import ./tally { Tallies, Tally }
 import ./traffic { Night, Traffic }
 import ./trip { Trip }
@@ -24,10 +24,22 @@ pub fn play_all(
   parallel
     .map(trips.chunks(chunk_size).list(), chunk => {
       lineup = Lineup.of(depot, chunk)
-      nights.fold(
+      block.fold(
+        depot,
+        traffic,
+        lineup,
+        nights,
         cores,
         List.filled(chunk.size, [Tally {}; 2]),
-        (edit all, block) => add_block(edit all, depot, traffic, lineup, chunk, block),
+        (edit all, block, numbers) => add_block(
+          edit all,
+          depot,
+          traffic,
+          lineup,
+          chunk,
+          block,
+          numbers,
+        ),
         (edit all, take more) => {
           for i, tallies in more { tally.join(edit all[i], tallies) }
         },
@@ -42,9 +54,9 @@ simd fn add_block(
   traffic: Traffic,
   lineup: Lineup,
   trips: [Trip],
+  block: Block,
   nights: BlockNights,
 ) {
-  block = Block(depot, traffic, lineup, nights.numbers)
   var rows = blank_outcomes(), plain_nights = List<Night>()
   for i, trip in trips {
     if not block.play(depot, lineup, trip, edit rows) {

@@ -40,10 +40,14 @@ pub fn Night.road_minutes(self, depot: Depot, road: RoadId, now: Size) -> Int {
   @clear[road] + worst
 }
 
-data RoadPattern { key: u64, least: Minutes, most: Minutes }
-data JamPattern { key: u64, entry: JamEntry }
+pub data RoadPattern { key: u64, least: Minutes, most: Minutes }
+pub data JamPattern { key: u64, entry: JamEntry }
 
-pub type Traffic { seed: u64, roads: List<RoadPattern>, jams: List<JamPattern> }
+pub type Traffic {
+  seed: u64,
+  pub readonly roads: List<RoadPattern>,
+  pub readonly jams: List<JamPattern>,
+}
 
 pub fn Traffic.new(depot: Depot, seed: u64) -> Traffic {
   Traffic {

@@ -1,7 +1,8 @@
 // Tries trips on the same nights, and gives each one points. Fewer are better.
+import ./block { Cores }
 import ./depot { Depot }
 import ./depot_file { Penalties }
-import ./nights { Cores, Nights, average }
+import ./nights { Nights, average }
 import ./sweep
 import ./tally { Tallies }
 import ./traffic { Traffic }

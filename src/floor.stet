@@ -1,6 +1,6 @@
 // Floors under a relay's points, for a small part of the cost of playing it.
 //
-// The first legs and the swap are played exactly. After that the roads are taken to have no jams,
+// The first legs are played exactly. After that the roads are taken to have no jams,
 // and the driver makes only the stops that no traffic could spare. The floor is put together from
 // the soonest possible times, since real times don't simply grow with the traffic: a driver who
 // leaves later may miss a jam, or turn a wait into a break.
@@ -16,32 +16,6 @@ import ./nights { NightSet }
 import ./traffic { Traffic }
 import ./traffic_rows { TrafficRows }
 import ./trip { Relay, Trip }
-
-// The soonest that the driver can have driven `clear` more minutes, and where that takes a rest.
-pub data Soonest { time: Row, rests: Mask }
-
-// The driver has to be within the horizon, and `clear` at most 12,000, so that nothing wraps.
-pub inline fn soonest(limits: Limits, driver: DriverRows, clear: Row) -> Soonest {
-  break_minutes = u16(limits.break_minutes)
-  var end = clear, time = clear
-  for k in 0..width {
-    end[k] +%= driver.now[k]
-    stopped = if end[k] > driver.stop_by[k] { end[k] +% break_minutes } else { end[k] }
-    stops_twice = end[k] > driver.stop_by[k] +% u16(limits.driving_before_break)
-    time[k] = if stops_twice { stopped +% break_minutes } else { stopped }
-  }
-
-  // A rest takes the place of one of the breaks.
-  longer = u16(limits.rest - limits.break_minutes)
-  var rests: Mask = 0
-  for k in 0..width {
-    is_resting = (end[k] > driver.drive_by[k]) | (time[k] > driver.shift_by[k])
-    time[k] = if is_resting { time[k] +% longer } else { time[k] }
-    rests |= if is_resting { Mask(1) << k } else { 0 }
-  }
-
-  Soonest { time, rests }
-}
 
 // A route's minutes without its jams. Counting only the first 6,000 still gives a floor.
 pub inline fn clear_minutes(depot: Depot, traffic: TrafficRows, from: Site, to: Site) -> Row {
@@ -59,17 +33,15 @@ pub fn passes_home(depot: Depot, yard: Site, to: Site, home: Site) -> Bool {
   depot.route(yard, to).any(road => depot.map.roads[road].from == home.place)
 }
 
-// One driver's part in a relay. The first four are positions in the legs and the routes.
+// One driver's part in a relay. The first three are positions in the legs and the routes.
 data Half {
   leg: u32,
-  partner_leg: u32,
   delivery: u32,
   way_home: u32,
   swap: u16,
   leaves: u16,
   home_by: u16,
   due: u16,  // for the partner's load
-  is_yard_away: Bool,
   is_rest_away: Bool,
 }
 
@@ -96,14 +68,12 @@ fn Half.new(
   yard = depot.yards[yard_id]
   Half {
     leg: u32(lineup.leg_to_yard(own_id, yard_id)),
-    partner_leg: u32(lineup.leg_to_yard(other_id, yard_id)),
     delivery: routes.add(depot, yard.site, other.to),
     way_home: routes.add(depot, other.to, own.home),
     swap: u16(yard.swap),
     leaves: u16(own.leaves),
     home_by: u16(own.home_by),
     due: u16(other.due),
-    is_yard_away: yard.site != own.home,
     is_rest_away: not passes_home(depot, yard.site, other.to, own.home),
   }
 }
@@ -153,29 +123,79 @@ simd fn add_block(
 ) {
   var clear = List<Row>()
   for (from, to) in routes { clear.push(clear_minutes(depot, block.traffic, from, to)) }
+
+  counted = first_lanes_mask(used)
   for i, halves in relays {
-    for half in halves { sums[i] += half_floor(depot, block, clear, half, used) }
+    // Nothing is known of a driver who passes the horizon, so the floor is then 0.
+    if block.is_past_horizon[halves[0].leg] or block.is_past_horizon[halves[1].leg] { continue }
+    var minutes: Row = [0; width], stranded = 0, home_late = 0, load_late = 0
+    for own in 0..2 {
+      half = halves[own]
+      driver = block.arrived[half.leg]
+      dropped = block.arrived[halves[1 - own].leg].now
+      least = soonest(
+        depot.limits,
+        driver,
+        dropped,
+        half.swap,
+        clear[half.delivery],
+        clear[half.way_home],
+      )
+
+      rests_away = if half.is_rest_away { least.rests } else { 0 }
+      stranded += ((lanes_where(k => driver.stranded[k] != 0) | rests_away) & counted).count_ones()
+      home_late += (lanes_where(k => least.home[k] > half.home_by) & counted).count_ones()
+      load_late += (lanes_where(k => least.delivers[k] > half.due) & counted).count_ones()
+
+      // Both drivers' minutes share a row, so each counts only as far as half of 16 bits.
+      for k in 0..width {
+        minutes[k] +%= min(least.home[k] -% half.leaves, u16.max_value() / 2)
+      }
+    }
+
+    sums[i] += depot.penalties.points(
+      sum_lanes(first_lanes(minutes, used)),
+      stranded,
+      home_late,
+      load_late,
+    )
   }
 }
 
-// Nothing is known of a driver who passes the horizon, so the floor is then 0.
-inline fn half_floor(depot: Depot, block: Block, clear: [Row], half: Half, used: Size) -> Size {
-  if block.is_past_horizon[half.leg] or block.is_past_horizon[half.partner_leg] { return 0 }
-  var driver = block.arrived[half.leg].loaded()
-  partner = block.arrived[half.partner_leg]
-  if not driver.collect(depot.limits, partner.now, half.swap, u16(half.is_yard_away)) { return 0 }
+// The soonest that a driver can deliver and get home, and the lanes where that takes a rest.
+data Soonest { delivers: Row, home: Row, rests: Mask }
 
-  delivery = clear[half.delivery]
-  var whole_way = clear[half.way_home]
-  for k in 0..width { whole_way[k] +%= delivery[k] }
-  delivers = soonest(depot.limits, driver, delivery)
-  home = soonest(depot.limits, driver, whole_way)
+// Nothing wraps, since a first leg ends by 26,000, and at most five lengths of time are added.
+inline fn soonest(
+  limits: Limits,
+  driver: DriverRows,
+  dropped: Row,
+  swap: u16,
+  delivery: Row,
+  way_home: Row,
+) -> Soonest {
+  break_minutes = u16(limits.break_minutes)
+  stretch = u16(limits.driving_before_break)
+  var delivers: Row = [0; width], home: Row = [0; width], rests: Mask = 0
+  for k in 0..width {
+    arrived = driver.now[k]
+    leaves = max(arrived, dropped[k]) +% swap
+    is_fresh = (dropped[k] >= arrived +% break_minutes) | (leaves > driver.shift_by[k])
+    until_break = if is_fresh { stretch } else { driver.stop_by[k] -% arrived }
+    driving_left = driver.drive_by[k] -% arrived
+    rested = arrived +% (swap +% u16(limits.rest))
 
-  counted = first_lanes_mask(used)
-  rests_away = if half.is_rest_away { home.rests } else { 0 }
-  stranded = ((lanes_where(k => driver.stranded[k] != 0) | rests_away) & counted).count_ones()
-  home_late = (lanes_where(k => home.time[k] > half.home_by) & counted).count_ones()
-  load_late = (lanes_where(k => delivers.time[k] > half.due) & counted).count_ones()
-  minutes = sum_lanes(first_lanes(home.time, used)) - used * half.leaves
-  depot.penalties.points(minutes, stranded, home_late, load_late)
+    first = delivery[k]
+    within_shift = if first > until_break { leaves +% break_minutes } else { leaves }
+    delivers[k] = first +% if first > driving_left { rested } else { within_shift }
+
+    whole = first +% way_home[k]
+    once = if whole > until_break { leaves +% break_minutes } else { leaves }
+    unrested = whole +% if whole > until_break +% stretch { once +% break_minutes } else { once }
+    is_resting = (whole > driving_left) | (unrested > driver.shift_by[k])
+    home[k] = if is_resting { max(rested, leaves) +% whole } else { unrested }
+    rests |= if is_resting { Mask(1) << k } else { 0 }
+  }
+
+  Soonest { delivers, home, rests }
 }

@@ -127,14 +127,6 @@ pub inline fn DriverRows.drive_road(
   }
 }
 
-// Gives the driver a break that takes no time.
-pub inline fn DriverRows.refresh(edit self, limits: Limits) {
-  for k in 0..width {
-    break_by = @now[k] +% u16(limits.driving_before_break)
-    @stop_by[k] = min(break_by, min(@drive_by[k], @shift_by[k]))
-  }
-}
-
 inline fn DriverRows.is_past_horizon(self) -> Bool { any_lane(k => @now[k] > horizon) }
 
 // Each lane that can't arrive in time takes a break, or a rest if a break would be no use.

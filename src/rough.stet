@@ -4,7 +4,7 @@
 import ./block { Block, Cores }
 import ./depot { Depot, LoadId, Site, YardId }
 import ./depot_file { Limits }
-import ./floor { clear_minutes, passes_home, soonest }
+import ./floor { clear_minutes, passes_home }
 import ./lanes { Row, first_lanes, first_lanes_mask, lanes_where, sum_lanes, width }
 import ./lineup { Lineup }
 import ./nights { Nights, average }
@@ -116,31 +116,43 @@ simd fn Counts.add_block(
         continue
       }
 
-      var driver = block.arrived[stop].loaded()
+      driver = block.arrived[stop]
       @arrivals[stop].add(driver.now, used)
 
-      // No partner could be better than one who's there already, and yet gives the driver a break.
-      arrived = driver.now
-      if not driver.collect(limits, arrived, u16(yard.swap), u16(yard.site != load.home)) {
-        continue
+      // The most that the driver can drive from here without a rest, and without being late.
+      var unrested: Row = [0; width], on_time: Row = [0; width]
+      for k in 0..width {
+        leaves = driver.now[k] +% u16(yard.swap)
+        in_shift = most_driving(limits, leaves, driver.shift_by[k])
+        unrested[k] = min(driver.drive_by[k] -% driver.now[k], in_shift)
+        after_rest = minutes_between(leaves +% u16(limits.rest), u16(load.home_by))
+        on_time[k] =
+          max(min(unrested[k], most_driving(limits, leaves, u16(load.home_by))), after_rest)
       }
 
-      driver.refresh(limits)
-      stranded = lanes_where(k => driver.stranded[k] != 0)
+      stranded = lanes_where(k => driver.stranded[k] != 0) & counted
+      first = stop * destinations.most
       for end, way_home in ways_home {
         var whole_way = copy deliveries[yard_id * ends.size + end]
         for k in 0..width { whole_way[k] +%= way_home[k] }
-        home = soonest(limits, driver, whole_way)
-
-        at = stop * destinations.most + end
-        rests_away = if is_rest_away[at] { home.rests } else { 0 }
-        late = lanes_where(k => home.time[k] > u16(load.home_by))
-        edit mishaps = @mishaps[at]
-        mishaps.stranded += u32(((stranded | rests_away) & counted).count_ones())
-        mishaps.home_late += u32((late & counted).count_ones())
+        rests_away = lanes_where(k => whole_way[k] > unrested[k])
+          & if is_rest_away[first + end] { counted } else { 0 }
+        late = lanes_where(k => whole_way[k] > on_time[k]) & counted
+        edit mishaps = @mishaps[first + end]
+        mishaps.stranded += u32((stranded | rests_away).count_ones())
+        mishaps.home_late += u32(late.count_ones())
       }
     }
   }
+}
+
+inline fn minutes_between(from: u16, until: u16) -> u16 { max(from, until) -% from }
+
+// The most that a driver can drive between two times, even one who has just had a break.
+inline fn most_driving(limits: Limits, from: u16, until: u16) -> u16 {
+  minutes = minutes_between(from, until)
+  with_break = minutes_between(u16(limits.break_minutes), minutes)
+  max(min(minutes, u16(limits.driving_before_break)), with_break)
 }
 
 inline fn Arrivals.add(edit self, now: Row, used: Size) {

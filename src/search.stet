@@ -28,7 +28,13 @@ type Points = u32
 const taken = Points.max_value()
 
 // About this many relays are played first, to learn how far their floors fall short.
-const sample_size = 48
+const sample_size = 16
+
+// Within a round, the ceilings are worked out again after this many nights' play for each pair.
+// That keeps them to a small part of the time. Opening a relay is `floor_speedup` times as quick as
+// play.
+const nights_between_ceilings = 40
+const floor_speedup = 16
 
 // A relay goes by its pair of loads, in the order of the assignment's costs, and its yard.
 data Slot { pair: u32, yard: u32 }
@@ -66,7 +72,7 @@ pub fn shortlist(depot: Depot, trial: Trial, tier_step: Size = tiers.step_nights
   search.play_sample()
 
   // Low guesses waste no play, but take many rounds. So they start low, and grow.
-  var percent = 50
+  var percent = 60
   loop {
     var ceilings = search.ceilings(percent)
     unopened = search.unopened_under(ceilings)
@@ -74,10 +80,15 @@ pub fn shortlist(depot: Depot, trial: Trial, tier_step: Size = tiers.step_nights
       return search.alone + search.played_out()
     }
 
+    var nights_played = unopened.size * trial.nights / floor_speedup
     search.open(unopened)
     for tier in 0..search.tiers.size {
-      ceilings = search.ceilings(percent)
-      search.play(tier, ceilings)
+      if nights_played > ceilings.size * nights_between_ceilings {
+        ceilings = search.ceilings(percent)
+        nights_played = 0
+      }
+
+      nights_played += search.play(tier, ceilings) * search.tiers[tier].count()
     }
 
     percent = min(3 * percent, 1 << 30)
@@ -123,7 +134,7 @@ fn Search.play_sample(edit self) {
   @open(best.chunks(max(best.size / sample_size, 1)).map(run => run[0]))
 
   no_ceilings = ceilings.map(_ => Int.max_value())
-  for tier in 0..@tiers.size { @play(tier, no_ceilings) }
+  for tier in 0..@tiers.size { _ = @play(tier, no_ceilings) }
 }
 
 // Each pair's ceiling, if each floor falls short by `percent` of the usual gap.
@@ -197,8 +208,9 @@ fn Search.open(edit self, take slots: List<Slot>) {
   }
 }
 
-// Plays one tier for the relays that have come to it, and aren't above their ceilings.
-fn Search.play(edit self, tier: Size, ceilings: [Int]) {
+// Plays one tier for the relays that have come to it, and aren't above their ceilings. Returns how
+// many there were.
+fn Search.play(edit self, tier: Size, ceilings: [Int]) -> Size {
   var due = List<Size>()
   for id, each in @opened {
     if each.tiers_played == tier and @is_due(each, ceilings) { due.push(id) }
@@ -208,6 +220,8 @@ fn Search.play(edit self, tier: Size, ceilings: [Int]) {
   for i, tallies in sweep.play_all(@depot, @traffic, trips, @tiers[tier], @trial.cores) {
     @add_tier(due[i], tallies)
   }
+
+  due.size
 }
 
 fn Search.add_tier(edit self, id: Size, tallies: Tallies) {

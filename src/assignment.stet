@@ -11,37 +11,68 @@ pub fn ceilings(rows: Size, columns: Size, costs: [Int]) -> List<Int> {
   require costs.size == rows * columns
 
   // The library works along the shorter side too.
-  if rows <= columns { return add_rows(rows, columns, costs) }
-  transposed(columns, rows, add_rows(columns, rows, transposed(rows, columns, costs)))
-}
-
-fn transposed(rows: Size, columns: Size, items: [Int]) -> List<Int> {
-  var turned = List<Int>()
-  for column in 0..columns {
-    for row in 0..rows { turned.push(items[row * columns + column]) }
+  (lines, length) = (min(rows, columns), max(rows, columns))
+  (line_step, item_step) = if rows <= columns { (columns, 1) } else { (1, columns) }
+  groups = length.ceil_div(group_size)
+  var grouped = List.filled(lines * groups, [far; group_size])
+  for line in 0..lines {
+    for i in 0..length {
+      grouped[line * groups + i / group_size][i % group_size] =
+        costs[line * line_step + i * item_step]
+    }
   }
 
-  turned
+  highest = add_rows(lines, groups, grouped)
+  var found = List.filled(costs.size, 0)
+  for line in 0..lines {
+    for i in 0..length {
+      found[line * line_step + i * item_step] =
+        highest[line * groups + i / group_size][i % group_size]
+    }
+  }
+
+  found
 }
 
-const far = Int.max_value()
+// Columns are worked on a vector at a time. Those that fill out the last one cost `far`.
+const group_size = 8
+type Group = [Int; group_size]
+
+// Far more than any real cost. Prices and distances stay within a few times the spread of the real
+// costs, so the wrapping operators below only leave out overflow guards.
+const far = 1 << 60
 
 // A column that the search for a free one has gone through, and the row that it then went on to.
 data Step { column: Size, row: Size, distance: Int }
 
-simd fn add_rows(rows: Size, columns: Size, costs: [Int]) -> List<Int> {
-  var highest = List.filled(costs.size, Int.min_value())
-  var row_prices = List.filled(rows, 0), column_prices = List.filled(columns, 0)
-  var row_in = List<Size?>.filled(columns, none), column_of = List<Size>.filled(rows, 0)
-  var search = Search.new(columns), steps = List<Step>()
+// What's known of a group of columns. One that the search has gone through has `far` as both its
+// distance and its floor, so it's never picked again.
+data Columns { price: Group, distance: Group, floor: Group, reached_from: Group }
+
+simd fn add_rows(rows: Size, groups: Size, costs: [Group]) -> List<Group> {
+  zeros: Group = [0; group_size]
+  var highest = List.filled(costs.size, [-far; group_size])
+  var columns = List.filled(groups, Columns {
+    price: zeros,
+    distance: zeros,
+    floor: zeros,
+    reached_from: zeros,
+  })
+
+  var row_prices = List.filled(rows, 0), steps = List<Step>()
+  var row_in = List<Size?>.filled(groups * group_size, none), column_of = List<Size>.filled(rows, 0)
   for added in 0..rows {
+    for edit group in columns {
+      group.distance = [far; group_size]
+      group.floor = [-far; group_size]
+    }
+
     // Dijkstra's algorithm finds the cheapest chain of moves that ends in a free column.
-    search.restart()
     steps.clear()
     var row = added, column: Size = 0, distance = 0
     loop {
       (column, distance) =
-        search.extend(row, distance - row_prices[row], costs.chunk(row, columns), column_prices)
+        extend(edit columns, row, distance - row_prices[row], costs.chunk(row, groups))
       row = row_in[column] else break
       steps.push(Step { column, row, distance })
     }
@@ -49,17 +80,17 @@ simd fn add_rows(rows: Size, columns: Size, costs: [Int]) -> List<Int> {
     row_prices[added] = distance
     for step in steps {
       row_prices[step.row] += distance - step.distance
-      column_prices[step.column] -= distance - step.distance
+      columns[step.column / group_size].price[step.column % group_size] -= distance - step.distance
     }
 
     // A column's price only falls, so only these rows can have reached new ceilings.
-    raise(edit highest.chunk(added, columns), distance, column_prices)
+    raise(edit highest.chunk(added, groups), distance, columns)
     for step in steps {
-      raise(edit highest.chunk(step.row, columns), row_prices[step.row], column_prices)
+      raise(edit highest.chunk(step.row, groups), row_prices[step.row], columns)
     }
 
     loop {
-      moved = search.reached_from[column]
+      moved = columns[column / group_size].reached_from[column % group_size]
       row_in[column] = moved
       column = replace(edit column_of[moved], column)
       if moved == added { break }
@@ -69,47 +100,46 @@ simd fn add_rows(rows: Size, columns: Size, costs: [Int]) -> List<Int> {
   highest
 }
 
-inline fn raise(edit highest: [Int], row_price: Int, column_prices: [Int]) {
-  require highest.size == column_prices.size
+inline fn raise(edit highest: [Group], row_price: Int, columns: [Columns]) {
+  require highest.size == columns.size
 
-  for j in 0..highest.size { highest[j] = max(highest[j], row_price + column_prices[j]) }
-}
-
-// A column that's been gone through has `far` as both its distance and its floor, so it's never
-// picked again.
-type Search { distances: List<Int>, floors: List<Int>, reached_from: List<Int> }
-
-fn Search.new(columns: Size) -> Search {
-  zeros = List.filled(columns, 0)
-  Search { distances: zeros, floors: zeros, reached_from: zeros }
-}
-
-inline fn Search.restart(edit self) {
-  @distances.fill(far)
-  @floors.fill(Int.min_value())
+  for i, group in columns {
+    for k in 0..group_size {
+      highest[i][k] = max(highest[i][k], row_price +% group.price[k])
+    }
+  }
 }
 
 // Tries each move from one more row. Returns the nearest column that's left, and its distance.
-inline fn Search.extend(
-  edit self,
-  row: Size,
-  start: Int,
-  costs: [Int],
-  column_prices: [Int],
-) -> (Size, Int) {
-  require costs.size == column_prices.size, costs.size == @distances.size
-  require costs.size == @floors.size, costs.size == @reached_from.size
+inline fn extend(edit columns: [Columns], row: Size, start: Int, costs: [Group]) -> (Size, Int) {
+  require costs.size == columns.size
 
-  var nearest = far
-  for j in 0..costs.size {
-    distance = max(start + costs[j] - column_prices[j], @floors[j])
-    @reached_from[j] = if distance < @distances[j] { row } else { @reached_from[j] }
-    @distances[j] = min(distance, @distances[j])
-    nearest = min(nearest, @distances[j])
+  var nearest: Group = [far; group_size], nearest_group: Group = [0; group_size]
+  for i, edit group in columns {
+    for k in 0..group_size {
+      through_row = max(start +% costs[i][k] -% group.price[k], group.floor[k])
+      distance = min(through_row, group.distance[k])
+      group.reached_from[k] = if through_row < group.distance[k] {
+        row
+      } else {
+        group.reached_from[k]
+      }
+
+      group.distance[k] = distance
+      nearest_group[k] = if distance < nearest[k] { i } else { nearest_group[k] }
+      nearest[k] = min(nearest[k], distance)
+    }
   }
 
-  column = @distances.find(nearest) else panic("there are at least as many columns as rows")
-  @distances[column] = far
-  @floors[column] = far
-  (column, nearest)
+  var least = far, column = far
+  for k in 0..group_size { least = min(least, nearest[k]) }
+  for k in 0..group_size {
+    column =
+      min(column, if nearest[k] == least { nearest_group[k] *% group_size +% k } else { far })
+  }
+
+  edit group = columns[column / group_size]
+  group.distance[column % group_size] = far
+  group.floor[column % group_size] = far
+  (column, least)
 }

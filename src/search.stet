@@ -56,7 +56,8 @@ type Search {
   traffic: Traffic,
   tiers: List<NightSet>,
   alone: List<Rated>,
-  rough: List<Points>,  // pair by pair, and then yard by yard
+  rough: List<Points>,         // pair by pair, and then yard by yard
+  lowest_rough: List<Points>,  // for each pair
   opened: List<Opened> = [],
   // For each opened relay and tier, the floor of that tier and the later ones. Once the tier has
   // been played, it's the whole floor that the relay had before.
@@ -106,7 +107,8 @@ fn Slot.relay(self, depot: Depot) -> Relay {
 fn Search.new(depot: Depot, trial: Trial, tier_step: Size) -> Search {
   traffic = Traffic(depot, trial.seed)
   floors = RoughFloors(depot, traffic, trial.nights, trial.cores)
-  var rough = List.filled(depot.outbound_count * depot.inbound_count() * depot.yards.size, taken)
+  pairs = depot.outbound_count * depot.inbound_count()
+  var rough = List.filled(pairs * depot.yards.size, taken)
   rough.parallel_chunks(max(depot.yards.size, 1), (start, edit pair) => {
     first = Slot { pair: u32(start / pair.size), yard: 0 }.relay(depot)
     for yard in 0..pair.size {
@@ -123,8 +125,13 @@ fn Search.new(depot: Depot, trial: Trial, tier_step: Size) -> Search {
     gaps: Gaps { before_tier: List.filled(sorted.size, 0) },
     tiers: sorted,
     alone: trial.run(depot, List.filled_by(depot.loads.size, load => Trip.alone(load))),
+    lowest_rough: List.filled_by(pairs, pair => lowest(rough, pair, depot)),
     rough,
   }
+}
+
+fn lowest(rough: [Points], pair: Size, depot: Depot) -> Points {
+  rough.chunk(pair, depot.yards.size).min() else taken
 }
 
 // Plays out some of the relays that look best by their rough floors.
@@ -143,10 +150,7 @@ fn Search.ceilings(self, percent: Size) -> List<Int> {
   guesses = @gaps.before_tier.map(sum => @gaps.guess(sum, percent)) + [0]
   rows = @depot.outbound_count
   columns = @depot.inbound_count()
-  var costs = List.filled_by(rows * columns, pair => {
-    (@rough.chunk(pair, @depot.yards.size).min() else taken) + rough_guess
-  })
-
+  var costs = @lowest_rough.map(points => points + rough_guess)
   for each in @opened {
     edit cost = costs[each.slot.pair]
     cost = min(cost, each.least + guesses[each.tiers_played])
@@ -176,6 +180,7 @@ inline fn Search.with_alone_points(self, edit pairs: [Int], change: fn(Int, Int)
 fn Search.unopened_under(self, ceilings: [Int]) -> List<Slot> {
   var slots = List<Slot>()
   for pair, ceiling in ceilings {
+    if @lowest_rough[pair] > ceiling { continue }
     for yard, points in @rough.chunk(pair, @depot.yards.size) {
       if points <= ceiling and points != taken {
         slots.push(Slot { pair: u32(pair), yard: u32(yard) })
@@ -200,6 +205,7 @@ fn Search.open(edit self, take slots: List<Slot>) {
   for i, slot in slots {
     var left = by_tier.sum(sums => sums[i])
     rough = replace(edit @rough[slot.pair * @depot.yards.size + slot.yard], taken)
+    @lowest_rough[slot.pair] = lowest(@rough, slot.pair, @depot)
     @opened.push(Opened { slot, rough, least: Points(left / @trial.nights) })
     for sums in by_tier {
       @floors.push(Points(left / @trial.nights))

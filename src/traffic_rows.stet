@@ -6,18 +6,18 @@ import ./lanes { NightNumbers, Row, any_lane, width }
 import ./roads { PlaceId, RoadId }
 import ./traffic { JamPattern, NightKey, Traffic }
 
-// A night without the jam has zeros in its lane.
+// A night without the jam has no delay in its lane.
 pub data JamRows { start: Row, end: Row, delay: Row }
 
-// Where a road starts, and its part of `jam_ids`.
-data RoadFacts { from: PlaceId, first_jam: u32, jams_end: u32 }
+// Where a road starts, and its part of `layers`.
+data RoadFacts { from: PlaceId, first_layer: u32, layers_end: u32 }
 
 // The rows are in lists of their own, so that none lies across two cache lines.
 pub type TrafficRows {
   pub readonly clear: List<Row>,
-  jams: List<JamRows>,
+  jams: List<JamRows>,  // for each of the depot's patterns
   roads: List<RoadFacts> = [],
-  jam_ids: List<u32> = [],  // road by road, of the jams that happen on any of the nights
+  layers: List<JamRows> = [],  // the jams again, road by road
 }
 
 pub fn TrafficRows.new(depot: Depot) -> TrafficRows {
@@ -42,21 +42,38 @@ pub simd fn TrafficRows.draw(edit self, depot: Depot, traffic: Traffic, nights: 
   for id, jam in traffic.jams { happens.push(draw_jam(edit @jams[id], keys, jam)) }
 
   @roads.clear()
-  @jam_ids.clear()
+  @layers.clear()
   for id, road in depot.map.roads {
-    first_jam = u32(@jam_ids.size)
+    first_layer = u32(@layers.size)
     for jam in depot.jams_by_road[id] {
-      if happens[jam] { @jam_ids.push(u32(jam)) }
+      if happens[jam] { add_to_layers(edit @layers, first_layer, @jams[jam]) }
     }
 
-    @roads.push(RoadFacts { from: road.from, first_jam, jams_end: u32(@jam_ids.size) })
+    @roads.push(RoadFacts { from: road.from, first_layer, layers_end: u32(@layers.size) })
   }
 }
 
-pub type NightKeys = [NightKey; width]
+// A road's jams seldom happen on the same night. So each lane of the jam goes in the first of the
+// road's layers where that lane is free, and there are fewer layers to drive through than jams.
+inline fn add_to_layers(edit layers: List<JamRows>, first: Size, jam: JamRows) {
+  var waiting = copy jam.delay
+  for edit layer in layers[first..] {
+    for k in 0..width {
+      is_free = layer.delay[k] == 0
+      layer.start[k] = if is_free { jam.start[k] } else { layer.start[k] }
+      layer.end[k] = if is_free { jam.end[k] } else { layer.end[k] }
+      layer.delay[k] = if is_free { waiting[k] } else { layer.delay[k] }
+      waiting[k] = if is_free { 0 } else { waiting[k] }
+    }
+  }
+
+  if any_lane(k => waiting[k] != 0) { layers.push(JamRows { ..jam, delay: waiting }) }
+}
+
+type NightKeys = [NightKey; width]
 
 // Returns false, and leaves the rows as they were, if the jam happens on none of the nights.
-pub inline fn draw_jam(edit rows: JamRows, keys: NightKeys, jam: JamPattern) -> Bool {
+inline fn draw_jam(edit rows: JamRows, keys: NightKeys, jam: JamPattern) -> Bool {
   entry = jam.entry
   var chance: Row = [0; width]
   for k in 0..width { chance[k] = below(keys[k] ^ jam.key, 1, 100 * 100) }
@@ -99,19 +116,17 @@ test "a throw is scaled as the plain version does it" (dice: u64, count: u16) {
 }
 
 // A road on these nights.
-pub data RoadRows { from: PlaceId, clear: read Row, jam_ids: [u32], jams: [JamRows] }
+pub data RoadRows { from: PlaceId, clear: read Row, jams: [JamRows] }
 
 pub inline fn TrafficRows.road(self, id: RoadId) -> RoadRows {
   road = @roads[id]
-  jam_ids = @jam_ids[road.first_jam..road.jams_end]
-  RoadRows { from: road.from, clear: @clear[id], jam_ids, jams: @jams }
+  RoadRows { from: road.from, clear: @clear[id], jams: @layers[road.first_layer..road.layers_end] }
 }
 
 // When a truck that enters the road at `now` gets to its end.
 pub inline fn RoadRows.arrival(self, now: Row) -> Row {
   var arrives = now
-  for id in @jam_ids {
-    jam = @jams[id]
+  for jam in @jams {
     for k in 0..width {
       freed = min(now[k] +% jam.delay[k], jam.end[k])
       arrives[k] = if now[k] >= jam.start[k] { max(arrives[k], freed) } else { arrives[k] }

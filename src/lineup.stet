@@ -31,10 +31,12 @@ pub fn Lineup.of(depot: Depot, trips: [Trip]) -> Lineup {
   Lineup(depot, is_needed)
 }
 
-// Its legs go load by load, and then yard by yard.
-pub fn Lineup.to_every_yard(depot: Depot) -> Lineup {
-  yards = depot.yards.size
-  Lineup(depot, List.filled_by(depot.loads.size * (yards + 1), i => i % (yards + 1) < yards))
+// For any trip of the drivers of some loads in a row.
+pub fn Lineup.every_leg(depot: Depot, first: LoadId, count: Size) -> Lineup {
+  ends_per_load = depot.yards.size + 1
+  var is_needed = List.filled(depot.loads.size * ends_per_load, false)
+  is_needed[first * ends_per_load..(first + count) * ends_per_load].fill(true)
+  Lineup(depot, is_needed)
 }
 
 fn Lineup.new(depot: Depot, is_needed: [Bool]) -> Lineup {

@@ -2,14 +2,16 @@
 // nights are gone through only once for each driver, yard and destination, and not for each
 // partner.
 import ./block { Block, Cores }
-import ./depot { Depot, LoadId, Site, YardId }
+import ./depot { Depot, Load, LoadId, Site, YardId }
 import ./depot_file { Limits }
 import ./floor { clear_minutes, passes_home }
-import ./lanes { Row, first_lanes, first_lanes_mask, lanes_where, sum_lanes, width }
+import ./lanes { DriverRows, Row, first_lanes, first_lanes_mask, lanes_where, sum_lanes, width }
 import ./lineup { Lineup }
 import ./nights { Nights, average }
+import ./sweep
+import ./tally { Tallies, Tally }
 import ./traffic { Traffic }
-import ./trip { Relay }
+import ./trip { Relay, Trip }
 
 // When a driver gets to a yard. A night that passes the horizon counts as minute 0.
 data Arrivals { sum: Size = 0, earliest: Size = u16.max_value() }
@@ -17,33 +19,32 @@ data Arrivals { sum: Size = 0, earliest: Size = u16.max_value() }
 // How many nights go wrong for a driver, whoever brings the trailer and whenever it comes.
 data Mishaps { stranded: u32 = 0, home_late: u32 = 0 }
 
-// For each load and yard, and in `mishaps` for each destination too.
-data Counts { arrivals: List<Arrivals>, mishaps: List<Mishaps> }
+// For each of a side's loads, then each yard, and in `mishaps` each destination too.
+data Counts { arrivals: List<Arrivals>, mishaps: List<Mishaps>, alone: List<Tallies> }
 
-// The places where the outbound loads are bound, and then those where the inbound ones are.
-type Destinations {
-  sites: [List<Site>; 2],
-  most: Size,             // of either kind
-  positions: List<Size>,  // of each load's, in its list
+// The outbound loads or the inbound ones. They're gone through in turn, which halves the first legs
+// that a core has to hold.
+type Side {
+  first_load: LoadId,
+  loads: [Load],
+  destinations: List<Site>,  // of the other side's loads
+  positions: List<Size>,     // in `destinations`, for each of those loads
 }
 
-fn side_of(depot: Depot, load: LoadId) -> Size { Int(load >= depot.outbound_count) }
-
-fn Destinations.new(depot: Depot) -> Destinations {
-  var sites = [List<Site>(), List<Site>()], positions = List<Size>()
-  for id, load in depot.loads {
-    edit known = sites[side_of(depot, id)]
-    positions.push(known.find(load.to) else known.size)
-    known.push_unique(load.to)
+fn Side.new(first_load: LoadId, loads: [Load], partners: [Load]) -> Side {
+  var destinations = List<Site>(), positions = List<Size>()
+  for load in partners {
+    positions.push(destinations.find(load.to) else destinations.size)
+    destinations.push_unique(load.to)
   }
 
-  Destinations { most: max(sites[0].size, sites[1].size), sites, positions }
+  Side { first_load, loads, destinations, positions }
 }
 
 pub type RoughFloors {
   nights: Nights,
-  destinations: Destinations,
-  counts: Counts,
+  sides: [Side; 2],
+  counts: [Counts; 2],
   shortest: List<List<Size>>,  // between any two sites, on empty roads
 }
 
@@ -53,102 +54,128 @@ pub fn RoughFloors.new(
   nights: Nights,
   cores: Cores,
 ) -> RoughFloors {
-  destinations = Destinations(depot)
-  lineup = Lineup.to_every_yard(depot)
-  stops = depot.loads.size * depot.yards.size
-  is_rest_away = List.filled_by(stops * destinations.most, i => {
-    load = i / destinations.most / depot.yards.size
-    yard = depot.yards[i / destinations.most % depot.yards.size]
-    to = destinations.sites[1 - side_of(depot, load)].get(i % destinations.most) else return false
-    not passes_home(depot, yard.site, to, depot.loads[load].home)
-  })
+  outbound = depot.loads[..depot.outbound_count]
+  inbound = depot.loads[depot.outbound_count..]
+  sides = [Side(0, outbound, inbound), Side(outbound.size, inbound, outbound)]
+  RoughFloors {
+    nights,
+    counts: [
+      sides[0].count(depot, traffic, nights, cores),
+      sides[1].count(depot, traffic, nights, cores),
+    ],
+    sides,
+    shortest: depot.shortest_minutes(),
+  }
+}
 
-  counts = block.fold(
+// Each load's tallies for going alone. They're played along the way, since a driver who goes alone
+// usually passes the yards.
+pub fn RoughFloors.alone(self) -> List<Tallies> { @counts[0].alone + @counts[1].alone }
+
+fn Side.count(self, depot: Depot, traffic: Traffic, nights: Nights, cores: Cores) -> Counts {
+  lineup = Lineup.every_leg(depot, @first_load, @loads.size)
+  alone = List.filled_by(@loads.size, i => Trip.alone(@first_load + i))
+  var is_rest_away = List<Bool>()
+  for load in @loads {
+    for yard in depot.yards {
+      for to in @destinations {
+        is_rest_away.push(not passes_home(depot, yard.site, to, load.home))
+      }
+    }
+  }
+
+  zero = Counts {
+    arrivals: List.filled(@loads.size * depot.yards.size, Arrivals {}),
+    mishaps: List.filled(is_rest_away.size, Mishaps {}),
+    alone: List.filled(@loads.size, [Tally {}; 2]),
+  }
+
+  block.fold(
     depot,
     traffic,
     lineup,
     :range(1, nights),
     cores,
-    Counts {
-      arrivals: List.filled(stops, Arrivals {}),
-      mishaps: List.filled(is_rest_away.size, Mishaps {}),
-    },
+    zero,
     (edit sum, block, block_nights) => {
-      sum.add_block(depot, destinations, is_rest_away, block, block_nights.used)
+      sum.add_block(depot, self, lineup, is_rest_away, block, block_nights.used)
+      sweep.add_block(edit sum.alone, depot, traffic, lineup, alone, block, block_nights)
     },
     (edit sum, take more) => sum.join(more),
   )
-
-  RoughFloors { nights, destinations, counts, shortest: depot.shortest_minutes() }
 }
 
 simd fn Counts.add_block(
   edit self,
   depot: Depot,
-  destinations: Destinations,
+  side: Side,
+  lineup: Lineup,
   is_rest_away: [Bool],
   block: Block,
   used: Size,
 ) {
-  limits = depot.limits
   counted = first_lanes_mask(used)
-  var deliveries = List<Row>(), ways_home = List<Row>()
-  for id, load in depot.loads {
-    ends = destinations.sites[1 - side_of(depot, id)]
-    if id == 0 or id == depot.outbound_count {
-      deliveries.clear()
-      for yard in depot.yards {
-        for to in ends {
-          deliveries.push(clear_minutes(depot, block.traffic, yard.site, to))
-        }
-      }
+  ends = side.destinations.size
+  var deliveries = List<Row>(), ways_home = List<Row>.filled(ends, [0; width])
+  for yard in depot.yards {
+    for to in side.destinations {
+      deliveries.push(clear_minutes(depot, block.traffic, yard.site, to))
     }
+  }
 
-    ways_home.clear()
-    for to in ends {
-      ways_home.push(clear_minutes(depot, block.traffic, to, load.home))
+  for i, load in side.loads {
+    for end, to in side.destinations {
+      ways_home[end] = clear_minutes(depot, block.traffic, to, load.home)
     }
 
     for yard_id, yard in depot.yards {
-      stop = id * depot.yards.size + yard_id
-      if block.is_past_horizon[stop] {
+      stop = i * depot.yards.size + yard_id
+      leg = lineup.leg_to_yard(side.first_load + i, yard_id)
+      if block.is_past_horizon[leg] {
         @arrivals[stop].earliest = 0
         continue
       }
 
-      driver = block.arrived[stop]
+      driver = block.arrived[leg]
       @arrivals[stop].add(driver.now, used)
-
-      // The most that the driver can drive from here without a rest, and without being late.
-      var unrested: Row = [0; width], on_time: Row = [0; width]
-      for k in 0..width {
-        leaves = driver.now[k] +% u16(yard.swap)
-        in_shift = most_driving(limits, leaves, driver.shift_by[k])
-        unrested[k] = min(driver.drive_by[k] -% driver.now[k], in_shift)
-        after_rest = minutes_between(leaves +% u16(limits.rest), u16(load.home_by))
-        on_time[k] =
-          max(min(unrested[k], most_driving(limits, leaves, u16(load.home_by))), after_rest)
-      }
-
+      most = Leeway(depot.limits, driver, u16(yard.swap), u16(load.home_by))
       stranded = lanes_where(k => driver.stranded[k] != 0) & counted
-      first = stop * destinations.most
-      for end, way_home in ways_home {
-        var whole_way = copy deliveries[yard_id * ends.size + end]
-        for k in 0..width { whole_way[k] +%= way_home[k] }
-        rests_away = lanes_where(k => whole_way[k] > unrested[k])
-          & if is_rest_away[first + end] { counted } else { 0 }
-        late = lanes_where(k => whole_way[k] > on_time[k]) & counted
-        edit mishaps = @mishaps[first + end]
-        mishaps.stranded += u32((stranded | rests_away).count_ones())
+      from_yard = deliveries.chunk(yard_id, ends)
+      is_away = is_rest_away.chunk(stop, ends)
+      for end, edit mishaps in @mishaps.chunk(stop, ends) {
+        var whole_way = copy from_yard[end]
+        for k in 0..width { whole_way[k] +%= ways_home[end][k] }
+        rests = lanes_where(k => whole_way[k] > most.unrested[k]) & counted
+        late = lanes_where(k => whole_way[k] > most.on_time[k]) & counted
+        mishaps.stranded += u32(
+          (if is_away[end] { stranded | rests } else { stranded }).count_ones()
+        )
         mishaps.home_late += u32(late.count_ones())
       }
     }
   }
 }
 
+// The most that a driver can drive on from a yard without a rest, and without getting home late.
+data Leeway { unrested: Row, on_time: Row }
+
+// No partner could be better than one who's there already, and yet gives the driver a break.
+inline fn Leeway.new(limits: Limits, driver: DriverRows, swap: u16, home_by: u16) -> Leeway {
+  var unrested: Row = [0; width], on_time: Row = [0; width]
+  for k in 0..width {
+    leaves = driver.now[k] +% swap
+    in_shift = most_driving(limits, leaves, driver.shift_by[k])
+    unrested[k] = min(driver.drive_by[k] -% driver.now[k], in_shift)
+    after_rest = minutes_between(leaves +% u16(limits.rest), home_by)
+    on_time[k] = max(min(unrested[k], most_driving(limits, leaves, home_by)), after_rest)
+  }
+
+  Leeway { unrested, on_time }
+}
+
 inline fn minutes_between(from: u16, until: u16) -> u16 { max(from, until) -% from }
 
-// The most that a driver can drive between two times, even one who has just had a break.
+// The most that a driver who has just had a break can drive between two times.
 inline fn most_driving(limits: Limits, from: u16, until: u16) -> u16 {
   minutes = minutes_between(from, until)
   with_break = minutes_between(u16(limits.break_minutes), minutes)
@@ -172,29 +199,33 @@ fn Counts.join(edit self, more: Counts) {
     @mishaps[i].stranded += other.stranded
     @mishaps[i].home_late += other.home_late
   }
+
+  for i, other in more.alone { tally.join(edit @alone[i], other) }
 }
 
 // A floor under the relay's points on an average night.
 pub fn RoughFloors.of(self, depot: Depot, relay: Relay) -> Size {
-  total = @half(depot, relay.outbound, relay.inbound, relay.yard)
-    + @half(depot, relay.inbound, relay.outbound, relay.yard)
-  average(total, @nights)
+  positions: [Size; 2] = [relay.outbound, relay.inbound - depot.outbound_count]
+  average(@half(depot, 0, positions, relay.yard) + @half(depot, 1, positions, relay.yard), @nights)
 }
 
+// The part of one side's driver. `positions` are those of the two loads in their sides.
 inline fn RoughFloors.half(
   self,
   depot: Depot,
-  own_id: LoadId,
-  other_id: LoadId,
+  side: Size,
+  positions: [Size; 2],
   yard_id: YardId,
 ) -> Size {
-  own = depot.loads[own_id]
-  other = depot.loads[other_id]
+  (own_position, other_position) = (positions[side], positions[1 - side])
+  own = @sides[side].loads[own_position]
+  other = @sides[1 - side].loads[other_position]
   yard = depot.yards[yard_id]
-  stop = own_id * depot.yards.size + yard_id
-  arrivals = @counts.arrivals[stop]
-  partner = @counts.arrivals[other_id * depot.yards.size + yard_id]
-  mishaps = @counts.mishaps[stop * @destinations.most + @destinations.positions[other_id]]
+  stop = own_position * depot.yards.size + yard_id
+  arrivals = @counts[side].arrivals[stop]
+  partner = @counts[1 - side].arrivals[other_position * depot.yards.size + yard_id]
+  end = @sides[side].positions[other_position]
+  mishaps = @counts[side].mishaps[stop * @sides[side].destinations.size + end]
 
   driving = @shortest[yard.site.number][other.to.number]
   delivery = yard.swap + with_break(depot.limits, driving)

@@ -1,5 +1,4 @@
 import ./samples
-import ./tally
 
 const example: [u8] = embed "../examples/tomei.json"
 
@@ -7,6 +6,8 @@ const example: [u8] = embed "../examples/tomei.json"
 fn floors_and_points(depot: Depot, seed: u64, nights: Nights) -> List<(Size, Size)> {
   traffic = Traffic(depot, seed)
   floors = RoughFloors(depot, traffic, nights, cores: 2)
+  alone = List.filled_by(depot.loads.size, load => Trip.alone(load))
+  expect floors.alone() == tally.play_all(depot, traffic, alone, nights)
   samples.possible_relays(depot).map(relay => {
     tallies = tally.play_all(depot, traffic, [:relay(relay)], nights)[0]
     (floors.of(depot, relay), average(tally.total_points(tallies, depot.penalties), nights))

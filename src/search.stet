@@ -117,6 +117,7 @@ fn Search.new(depot: Depot, trial: Trial, tier_step: Size) -> Search {
     }
   })
 
+  alone = floors.alone()
   sorted = tiers.sort_nights(depot, traffic, trial.nights, tier_step)
   Search {
     depot,
@@ -124,7 +125,7 @@ fn Search.new(depot: Depot, trial: Trial, tier_step: Size) -> Search {
     traffic,
     gaps: Gaps { before_tier: List.filled(sorted.size, 0) },
     tiers: sorted,
-    alone: trial.run(depot, List.filled_by(depot.loads.size, load => Trip.alone(load))),
+    alone: List.filled_by(alone.size, load => trial.rate(depot, :alone(load), alone[load])),
     lowest_rough: List.filled_by(pairs, pair => lowest(rough, pair, depot)),
     rough,
   }

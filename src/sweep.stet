@@ -48,7 +48,7 @@ pub fn play_all(
     .flatten()
 }
 
-simd fn add_block(
+pub simd fn add_block(
   edit all: [Tallies],
   depot: Depot,
   traffic: Traffic,

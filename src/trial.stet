@@ -20,11 +20,11 @@ pub fn Trial.run(self, depot: Depot, trips: [Trip]) -> List<Rated> {
     sweep.play_all(depot, traffic, trips, :range(1, @nights), @cores)
   }
 
-  List.filled_by(trips.size, i => Rated {
-    trip: trips[i],
-    tallies: all[i],
-    points: points(all[i], depot.penalties, @nights),
-  })
+  List.filled_by(trips.size, i => @rate(depot, trips[i], all[i]))
+}
+
+pub fn Trial.rate(self, depot: Depot, trip: Trip, tallies: Tallies) -> Rated {
+  Rated { trip, tallies, points: points(tallies, depot.penalties, @nights) }
 }
 
 // The points of an average night.

@@ -1,9 +1,7 @@
 // The vector version of plain.stet: a lineup's trips on a block of 64 nights.
-import parallel
 import ./depot { Depot, Site }
 import ./lanes { DriverRows, NightNumbers, Row, width }
 import ./lineup { Lineup }
-import ./nights { BlockNights, NightSet }
 import ./traffic { Traffic }
 import ./traffic_rows { TrafficRows }
 import ./trip { Trip }
@@ -21,13 +19,11 @@ pub type Block {
   trail: List<DriverRows>,
 }
 
-pub fn Block.new(depot: Depot, lineup: Lineup) -> Block {
-  Block {
-    traffic: TrafficRows(depot),
-    arrived: List.filled(lineup.legs.size, DriverRows.blank()),
-    is_past_horizon: List.filled(lineup.legs.size, false),
-    trail: List.filled(lineup.most_roads + 1, DriverRows.blank()),
-  }
+pub fn Block.new(depot: Depot) -> Block {
+  // Room that's never used takes no memory, whereas a list that has moved leaves a hole.
+  var arrived = List<DriverRows>()
+  arrived.reserve(depot.loads.size * (depot.yards.size + 1))
+  Block { traffic: TrafficRows(depot), arrived, is_past_horizon: [], trail: [] }
 }
 
 // Draws the nights' traffic, and drives the first legs.
@@ -39,6 +35,10 @@ pub simd fn Block.start(
   nights: NightNumbers,
 ) {
   @traffic.draw(depot, traffic, nights)
+  @arrived.grow_to(lineup.legs.size, DriverRows.blank())
+  @is_past_horizon.grow_to(lineup.legs.size, false)
+  @trail.grow_to(lineup.most_roads + 1, DriverRows.blank())
+
   var driven: Size = 0
   for i, leg in lineup.legs {
     load = depot.loads[leg.load]
@@ -127,32 +127,4 @@ inline fn Block.finish(
 
 pub fn blank_outcomes() -> [OutcomeRows; 2] {
   [OutcomeRows { load_arrives: [0; width], driver_home: [0; width], stranded: [0; width] }; 2]
-}
-
-pub type Cores = Int where it >= 1
-
-// Adds up something over all the nights' blocks, which come in no particular order. Each core has
-// its own sum, and holds one block at a time, so memory doesn't grow with the number of nights.
-pub inline fn fold<T: Owned + Copy>(
-  depot: Depot,
-  traffic: Traffic,
-  lineup: Lineup,
-  nights: NightSet,
-  cores: Cores,
-  zero: T,
-  add: pure fn(edit T, Block, BlockNights),
-  join: pure fn(edit T, take T),
-) -> T {
-  blocks = nights.count().ceil_div(width)
-  parts = blocks.clamp(1, cores)
-  parallel.fold(parts, parts, zero, (edit sum, part) => {
-    var block = Block(depot, lineup)
-
-    // Dealing the blocks out in turn gives each core the same mix of hard and easy nights.
-    for index in part..blocks by parts {
-      block_nights = nights.block(index)
-      block.start(depot, traffic, lineup, block_nights.numbers)
-      add(edit sum, block, block_nights)
-    }
-  }, join)
 }

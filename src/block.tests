@@ -13,7 +13,7 @@ fn compare_with_plain(depot: Depot, seed: u64) -> Int {
   var numbers: NightNumbers = [0; width]
   for k in 0..width { numbers[k] = k + 1 }
 
-  var block = Block(depot, lineup)
+  var block = Block(depot)
   block.start(depot, traffic, lineup, numbers)
   var rows = blank_outcomes(), past_horizon = 0
   for trip in trips {

@@ -4,7 +4,7 @@
 // and the driver makes only the stops that no traffic could spare. The floor is put together from
 // the soonest possible times, since real times don't simply grow with the traffic: a driver who
 // leaves later may miss a jam, or turn a wait into a break.
-import ./block { Block, Cores }
+import ./block { Block }
 import ./clock
 import ./depot { Depot, Site }
 import ./depot_file { Limits }
@@ -13,7 +13,7 @@ import ./lanes {
 }
 import ./lineup { Lineup }
 import ./nights { NightSet }
-import ./traffic { Traffic }
+import ./sweeper { Sweeper }
 import ./traffic_rows { TrafficRows }
 import ./trip { Relay, Trip }
 
@@ -79,15 +79,11 @@ fn Half.new(
 }
 
 // For each set of nights, a floor under the sum of each relay's points on them.
-pub fn floors(
-  depot: Depot,
-  traffic: Traffic,
-  relays: [Relay],
-  sets: [NightSet],
-  cores: Cores,
-) -> List<List<Size>> {
+pub fn floors(edit sweeper: Sweeper, relays: [Relay], sets: [NightSet]) -> List<List<Size>> {
+  depot = sweeper.depot
   lineup = Lineup.of(depot, relays.map(relay => Trip.relay(relay)))
   var routes = Routes {}, halves = List<[Half; 2]>()
+  halves.reserve(relays.size)
   for relay in relays {
     halves.push([
       Half(depot, lineup, edit routes, relay.outbound, relay.inbound, relay.yard),
@@ -96,17 +92,14 @@ pub fn floors(
   }
 
   sets.map(
-    set => block.fold(
-      depot,
-      traffic,
+    set => sweeper.fold(
       lineup,
       set,
-      cores,
       List<Size>.filled(relays.size, 0),
-      (edit sums, block, nights) => {
+      (edit sums, _, block, nights) => {
         add_block(edit sums, depot, block, routes.ends, halves, nights.used)
       },
-      (edit sums, take more) => {
+      (edit sums, more) => {
         for i, sum in more { sums[i] += sum }
       },
     )
@@ -122,6 +115,7 @@ simd fn add_block(
   used: Size,
 ) {
   var clear = List<Row>()
+  clear.reserve(routes.size)
   for (from, to) in routes { clear.push(clear_minutes(depot, block.traffic, from, to)) }
 
   counted = first_lanes_mask(used)

@@ -5,10 +5,10 @@ const example: [u8] = embed "../examples/tomei.json"
 
 // Each possible relay's floor and true points, on some nights.
 fn floors_and_points(depot: Depot, seed: u64, nights: Size) -> List<(Size, Size)> {
-  traffic = Traffic(depot, seed)
   relays = samples.possible_relays(depot)
-  least = floors(depot, traffic, relays, [:range(1, nights)], cores: 2)[0]
-  played = tally.play_all(depot, traffic, relays.map(relay => Trip.relay(relay)), nights)
+  var sweeper = Sweeper(depot, seed, cores: 2)
+  least = floors(edit sweeper, relays, [:range(1, nights)])[0]
+  played = tally.play_all(depot, sweeper.traffic, relays.map(relay => Trip.relay(relay)), nights)
   List.filled_by(relays.size, i => (least[i], tally.total_points(played[i], depot.penalties)))
 }
 

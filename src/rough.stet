@@ -1,7 +1,7 @@
 // Rough floors under the points of all the relays at once. They're lower than floor.stet's, but the
 // nights are gone through only once for each driver, yard and destination, and not for each
 // partner.
-import ./block { Block, Cores }
+import ./block { Block }
 import ./depot { Depot, Load, LoadId, Site, YardId }
 import ./depot_file { Limits }
 import ./floor { clear_minutes, passes_home }
@@ -9,8 +9,8 @@ import ./lanes { DriverRows, Row, first_lanes, first_lanes_mask, lanes_where, su
 import ./lineup { Lineup }
 import ./nights { Nights, average }
 import ./sweep
+import ./sweeper { Sweeper }
 import ./tally { Tallies, Tally }
-import ./traffic { Traffic }
 import ./trip { Relay, Trip }
 
 // When a driver gets to a yard. A night that passes the horizon counts as minute 0.
@@ -48,20 +48,15 @@ pub type RoughFloors {
   shortest: List<List<Size>>,  // between any two sites, on empty roads
 }
 
-pub fn RoughFloors.new(
-  depot: Depot,
-  traffic: Traffic,
-  nights: Nights,
-  cores: Cores,
-) -> RoughFloors {
+pub fn RoughFloors.new(depot: Depot, edit sweeper: Sweeper, nights: Nights) -> RoughFloors {
   outbound = depot.loads[..depot.outbound_count]
   inbound = depot.loads[depot.outbound_count..]
   sides = [Side(0, outbound, inbound), Side(outbound.size, inbound, outbound)]
   RoughFloors {
     nights,
     counts: [
-      sides[0].count(depot, traffic, nights, cores),
-      sides[1].count(depot, traffic, nights, cores),
+      sides[0].count(depot, edit sweeper, nights),
+      sides[1].count(depot, edit sweeper, nights),
     ],
     sides,
     shortest: depot.shortest_minutes(),
@@ -72,7 +67,7 @@ pub fn RoughFloors.new(
 // usually passes the yards.
 pub fn RoughFloors.alone(self) -> List<Tallies> { @counts[0].alone + @counts[1].alone }
 
-fn Side.count(self, depot: Depot, traffic: Traffic, nights: Nights, cores: Cores) -> Counts {
+fn Side.count(self, depot: Depot, edit sweeper: Sweeper, nights: Nights) -> Counts {
   lineup = Lineup.every_leg(depot, @first_load, @loads.size)
   alone = List.filled_by(@loads.size, i => Trip.alone(@first_load + i))
   var is_rest_away = List<Bool>()
@@ -90,18 +85,15 @@ fn Side.count(self, depot: Depot, traffic: Traffic, nights: Nights, cores: Cores
     alone: List.filled(@loads.size, [Tally {}; 2]),
   }
 
-  block.fold(
-    depot,
-    traffic,
+  sweeper.fold(
     lineup,
     :range(1, nights),
-    cores,
     zero,
-    (edit sum, block, block_nights) => {
+    (edit sum, traffic, block, block_nights) => {
       sum.add_block(depot, self, lineup, is_rest_away, block, block_nights.used)
       sweep.add_block(edit sum.alone, depot, traffic, lineup, alone, block, block_nights)
     },
-    (edit sum, take more) => sum.join(more),
+    (edit sum, more) => sum.join(more),
   )
 }
 

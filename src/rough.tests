@@ -4,8 +4,9 @@ const example: [u8] = embed "../examples/tomei.json"
 
 // Each possible relay's rough floor and true points, on an average night.
 fn floors_and_points(depot: Depot, seed: u64, nights: Nights) -> List<(Size, Size)> {
-  traffic = Traffic(depot, seed)
-  floors = RoughFloors(depot, traffic, nights, cores: 2)
+  var sweeper = Sweeper(depot, seed, cores: 2)
+  floors = RoughFloors(depot, edit sweeper, nights)
+  traffic = sweeper.traffic
   alone = List.filled_by(depot.loads.size, load => Trip.alone(load))
   expect floors.alone() == tally.play_all(depot, traffic, alone, nights)
   samples.possible_relays(depot).map(relay => {

@@ -15,9 +15,9 @@ import ./floor
 import ./nights { NightSet, average }
 import ./rough { RoughFloors }
 import ./sweep
+import ./sweeper { Sweeper }
 import ./tally { Tallies, Tally }
 import ./tiers
-import ./traffic { Traffic }
 import ./trial { Rated, Trial }
 import ./trip { Relay, Trip }
 
@@ -53,7 +53,7 @@ data Gaps { count: Size = 0, rough: Int = 0, before_tier: List<Int> }
 type Search {
   depot: read Depot,
   trial: Trial,
-  traffic: Traffic,
+  sweeper: Sweeper,
   tiers: List<NightSet>,
   alone: List<Rated>,
   rough: List<Points>,         // pair by pair, and then yard by yard
@@ -105,8 +105,8 @@ fn Slot.relay(self, depot: Depot) -> Relay {
 }
 
 fn Search.new(depot: Depot, trial: Trial, tier_step: Size) -> Search {
-  traffic = Traffic(depot, trial.seed)
-  floors = RoughFloors(depot, traffic, trial.nights, trial.cores)
+  var sweeper = Sweeper(depot, trial.seed, trial.cores)
+  floors = RoughFloors(depot, edit sweeper, trial.nights)
   pairs = depot.outbound_count * depot.inbound_count()
   var rough = List.filled(pairs * depot.yards.size, taken)
   rough.parallel_chunks(max(depot.yards.size, 1), (start, edit pair) => {
@@ -118,11 +118,11 @@ fn Search.new(depot: Depot, trial: Trial, tier_step: Size) -> Search {
   })
 
   alone = floors.alone()
-  sorted = tiers.sort_nights(depot, traffic, trial.nights, tier_step)
+  sorted = tiers.sort_nights(depot, sweeper.traffic, trial.nights, tier_step)
   Search {
     depot,
     trial,
-    traffic,
+    sweeper,
     gaps: Gaps { before_tier: List.filled(sorted.size, 0) },
     tiers: sorted,
     alone: List.filled_by(alone.size, load => trial.rate(depot, :alone(load), alone[load])),
@@ -202,7 +202,7 @@ fn Search.open(edit self, take slots: List<Slot>) {
   // A sweep's branches are easier to predict when one trip is much like the last.
   slots.sort_by_int(slot => slot.yard)
   relays = slots.map(slot => slot.relay(@depot))
-  by_tier = floor.floors(@depot, @traffic, relays, @tiers, @trial.cores)
+  by_tier = floor.floors(edit @sweeper, relays, @tiers)
   for i, slot in slots {
     var left = by_tier.sum(sums => sums[i])
     rough = replace(edit @rough[slot.pair * @depot.yards.size + slot.yard], taken)
@@ -224,7 +224,7 @@ fn Search.play(edit self, tier: Size, ceilings: [Int]) -> Size {
   }
 
   trips = due.map(id => Trip.relay(@opened[id].slot.relay(@depot)))
-  for i, tallies in sweep.play_all(@depot, @traffic, trips, @tiers[tier], @trial.cores) {
+  for i, tallies in sweep.play_all(edit @sweeper, trips, @tiers[tier]) {
     @add_tier(due[i], tallies)
   }
 

@@ -1,11 +1,11 @@
 // The vector version of tally.stet, on all cores.
 import masks
-import parallel
-import ./block { Block, Cores, OutcomeRows, blank_outcomes }
+import ./block { Block, OutcomeRows, blank_outcomes }
 import ./depot { Depot, Load }
 import ./lanes { count_lanes, first_lanes, sum_lanes, width }
 import ./lineup { Lineup }
 import ./nights { BlockNights, NightSet }
+import ./sweeper { Sweeper }
 import ./tally { Tallies, Tally }
 import ./traffic { Night, Traffic }
 import ./trip { Trip }
@@ -14,38 +14,31 @@ import ./trip { Trip }
 const chunk_trips = 2048
 
 pub fn play_all(
-  depot: Depot,
-  traffic: Traffic,
+  edit sweeper: Sweeper,
   trips: [Trip],
   nights: NightSet,
-  cores: Cores,
   chunk_size: Size = chunk_trips,
 ) -> List<Tallies> {
-  parallel
-    .map(trips.chunks(chunk_size).list(), chunk => {
-      lineup = Lineup.of(depot, chunk)
-      block.fold(
-        depot,
-        traffic,
+  depot = sweeper.depot
+  var played = List<Tallies>()
+  for chunk in trips.chunks(chunk_size) {
+    lineup = Lineup.of(depot, chunk)
+    played.append(
+      sweeper.fold(
         lineup,
         nights,
-        cores,
         List.filled(chunk.size, [Tally {}; 2]),
-        (edit all, block, numbers) => add_block(
-          edit all,
-          depot,
-          traffic,
-          lineup,
-          chunk,
-          block,
-          numbers,
-        ),
-        (edit all, take more) => {
+        (edit all, traffic, block, numbers) => {
+          add_block(edit all, depot, traffic, lineup, chunk, block, numbers)
+        },
+        (edit all, more) => {
           for i, tallies in more { tally.join(edit all[i], tallies) }
         },
       )
-    })
-    .flatten()
+    )
+  }
+
+  played
 }
 
 pub simd fn add_block(

@@ -5,7 +5,8 @@ const example: [u8] = embed "../examples/tomei.json"
 
 fn expect_plain_tallies(depot: Depot, seed: u64, trips: [Trip], nights: Size) {
   traffic = Traffic(depot, seed)
-  expect play_all(depot, traffic, trips, :range(1, nights), cores: 3, chunk_size: 128)
+  var sweeper = Sweeper(depot, seed, cores: 3)
+  expect play_all(edit sweeper, trips, :range(1, nights), chunk_size: 128)
     == tally.play_all(depot, traffic, trips, nights)
 }
 
@@ -32,6 +33,7 @@ test "the order of the nights makes no difference, even to the worst of them" (s
   trips = samples.every_trip(depot)
   var numbers = List.filled_by(150, i => u32(i + 1)), rng = random.new(seed)
   rng.shuffle(edit numbers)
-  expect play_all(depot, traffic, trips, :listed(numbers), cores: 2)
+  var sweeper = Sweeper(depot, seed, cores: 2)
+  expect play_all(edit sweeper, trips, :listed(numbers))
     == tally.play_all(depot, traffic, trips, 150)
 }

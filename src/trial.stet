@@ -1,9 +1,9 @@
 // Tries trips on the same nights, and gives each one points. Fewer are better.
-import ./block { Cores }
 import ./depot { Depot }
 import ./depot_file { Penalties }
 import ./nights { Nights, average }
 import ./sweep
+import ./sweeper { Cores, Sweeper }
 import ./tally { Tallies }
 import ./traffic { Traffic }
 import ./trip { Trip }
@@ -13,11 +13,11 @@ pub data Trial { seed: u64, nights: Nights, cores: Cores, is_plain: Bool = false
 pub data Rated { trip: Trip, tallies: Tallies, points: Size }
 
 pub fn Trial.run(self, depot: Depot, trips: [Trip]) -> List<Rated> {
-  traffic = Traffic(depot, @seed)
   all = if @is_plain {
-    tally.play_all(depot, traffic, trips, @nights)
+    tally.play_all(depot, Traffic(depot, @seed), trips, @nights)
   } else {
-    sweep.play_all(depot, traffic, trips, :range(1, @nights), @cores)
+    var sweeper = Sweeper(depot, @seed, @cores)
+    sweep.play_all(edit sweeper, trips, :range(1, @nights))
   }
 
   List.filled_by(trips.size, i => @rate(depot, trips[i], all[i]))

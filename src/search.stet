@@ -30,6 +30,9 @@ const taken = Points.max_value()
 // About this many relays are played first, to learn how far their floors fall short.
 const sample_size = 16
 
+// Opening takes more memory for each relay than is kept afterward.
+const most_opened_at_once = 16_384
+
 // Within a round, the ceilings are worked out again after this many nights' play for each pair.
 // That keeps them to a small part of the time. Opening a relay is `floor_speedup` times as quick as
 // play.
@@ -197,10 +200,12 @@ fn Search.is_due(self, each: Opened, ceilings: [Int]) -> Bool {
 }
 
 fn Search.open(edit self, take slots: List<Slot>) {
-  if slots.is_empty() { return }
-
   // A sweep's branches are easier to predict when one trip is much like the last.
   slots.sort_by_int(slot => slot.yard)
+  for chunk in slots.chunks(most_opened_at_once) { @open_chunk(chunk) }
+}
+
+fn Search.open_chunk(edit self, slots: [Slot]) {
   relays = slots.map(slot => slot.relay(@depot))
   by_tier = floor.floors(edit @sweeper, relays, @tiers)
   for i, slot in slots {
@@ -223,9 +228,11 @@ fn Search.play(edit self, tier: Size, ceilings: [Int]) -> Size {
     if each.tiers_played == tier and @is_due(each, ceilings) { due.push(id) }
   }
 
-  trips = due.map(id => Trip.relay(@opened[id].slot.relay(@depot)))
-  for i, tallies in sweep.play_all(edit @sweeper, trips, @tiers[tier]) {
-    @add_tier(due[i], tallies)
+  for ids in due.chunks(sweep.chunk_trips) {
+    trips = ids.map(id => Trip.relay(@opened[id].slot.relay(@depot)))
+    for i, tallies in sweep.play_all(edit @sweeper, trips, @tiers[tier]) {
+      @add_tier(ids[i], tallies)
+    }
   }
 
   due.size

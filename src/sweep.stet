@@ -11,7 +11,7 @@ import ./traffic { Night, Traffic }
 import ./trip { Trip }
 
 // Every core has tallies and first legs of its own, so a lineup has at most this many trips.
-const chunk_trips = 2048
+pub const chunk_trips = 2048
 
 pub fn play_all(
   edit sweeper: Sweeper,

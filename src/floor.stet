@@ -1,9 +1,8 @@
 // Floors under a relay's points, for a small part of the cost of playing it.
 //
-// The first legs are played exactly. After that the roads are taken to have no jams,
-// and the driver makes only the stops that no traffic could spare. The floor is put together from
-// the soonest possible times, since real times don't simply grow with the traffic: a driver who
-// leaves later may miss a jam, or turn a wait into a break.
+// The first legs are played exactly. After that the roads are taken to have no jams, and the driver
+// makes only the stops that no traffic could spare. Simply playing on clear roads wouldn't give a
+// floor, since a delay can help: it may move a break to where it saves a second one.
 import ./block { Block }
 import ./clock
 import ./depot { Depot, Site }

@@ -15,18 +15,16 @@ pub type Lane = Int where 0 <= it < width
 pub type Row = [u16; width]
 pub type NightNumbers = [Size; width]
 
-pub inline fn count_lanes(is_counted: fn(Lane) -> Bool) -> Size {
-  masks.bitmask_x64(is_counted).count_ones()
-}
-
 // A bit for each lane.
 pub type Mask = u64
 
 pub inline fn lanes_where(is_so: fn(Lane) -> Bool) -> Mask { masks.bitmask_x64(is_so) }
 
-pub inline fn first_lanes_mask(count: Size) -> Mask { Mask.max_value() >> (width - count) }
+pub inline fn any_lane(is_so: fn(Lane) -> Bool) -> Bool { lanes_where(is_so) != 0 }
 
-pub inline fn any_lane(is_so: fn(Lane) -> Bool) -> Bool { masks.bitmask_x64(is_so) != 0 }
+pub inline fn count_lanes(is_so: fn(Lane) -> Bool) -> Size { lanes_where(is_so).count_ones() }
+
+pub inline fn first_lanes_mask(count: Size) -> Mask { Mask.max_value() >> (width - count) }
 
 // The row with zeros after its first `count` lanes.
 pub inline fn first_lanes(row: Row, count: Size) -> Row {
@@ -84,6 +82,7 @@ pub inline fn DriverRows.blank() -> DriverRows {
   DriverRows { now: zeros, stop_by: zeros, drive_by: zeros, shift_by: zeros, stranded: zeros }
 }
 
+// A copy that can stay in the registers.
 pub inline fn DriverRows.loaded(self) -> DriverRows {
   var driver = DriverRows.blank()
   driver.set(self)

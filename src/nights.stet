@@ -1,4 +1,4 @@
-// Sets of nights.
+// Numbers and sets of nights, and cutting a set into blocks.
 import ./lanes { NightNumbers, width }
 
 pub type Nights = Int where 1 <= it <= 1_000_000_000

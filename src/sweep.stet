@@ -2,7 +2,7 @@
 import masks
 import ./block { Block, OutcomeRows, blank_outcomes }
 import ./depot { Depot, Load }
-import ./lanes { count_lanes, first_lanes, sum_lanes, width }
+import ./lanes { any_lane, count_lanes, first_lanes, lanes_where, sum_lanes, width }
 import ./lineup { Lineup }
 import ./nights { BlockNights, NightSet }
 import ./sweeper { Sweeper }
@@ -85,10 +85,10 @@ inline fn add_rows(edit total: Tally, load: Load, rows: OutcomeRows, nights: Blo
   total.load_minutes += sum_lanes(arrives) - nights.used * load.leaves
 
   record = u16(min(total.latest_home, u16.max_value()))
-  if count_lanes(k => home[k] >= record) == 0 { return }
+  if not any_lane(k => home[k] >= record) { return }
   var latest: u16 = 0
   for k in 0..width { latest = max(latest, home[k]) }
-  var worst = masks.bitmask_x64(k => home[k] == latest)
+  var worst = lanes_where(k => home[k] == latest)
   while worst != 0 {
     total.note_home(latest, nights.numbers[masks.first_set_bit(worst)])
     worst = masks.clear_first_set_bit(worst)

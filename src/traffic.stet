@@ -63,10 +63,13 @@ pub fn Traffic.new(depot: Depot, seed: u64) -> Traffic {
 }
 
 pub fn Traffic.night(self, number: Size) -> Night {
-  key = @night_key(number)
+  night_key = @night_key(number)
   Night {
-    clear: List.filled_by(@roads.size, road => @clear(key, road)),
-    jams: List.filled_by(@jams.size, id => @jam(key, id)),
+    clear: @roads.map(road => {
+      var dice = night_key ^ road.key
+      roll(edit dice, road.least, road.most)
+    }),
+    jams: @jams.map(jam => draw_jam(jam.entry, night_key ^ jam.key)),
   }
 }
 
@@ -75,12 +78,6 @@ pub type NightKey = u64
 
 pub inline fn Traffic.night_key(self, number: Size) -> NightKey {
   splitmix.mix(splitmix.mix(@seed) +% u64(number) *% splitmix.increment)
-}
-
-pub inline fn Traffic.clear(self, night: NightKey, id: RoadId) -> Minutes {
-  road = @roads[id]
-  var dice = night ^ road.key
-  roll(edit dice, road.least, road.most)
 }
 
 pub inline fn Traffic.jam(self, night: NightKey, id: JamId) -> Jam? {

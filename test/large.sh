@@ -3,7 +3,8 @@
 set -eu
 here=$(dirname "$0")
 
-# The two versions print the same plan for 1,000 relays on 5,000 nights.
+# The two versions print the same plan for 1,000 relays on 5,000 nights, though only the plain one
+# plays them all.
 python3 "$here/large_depot.py" 10 > medium.json
 "$PROGRAM" plan medium.json --nights 5000 > lanes
 "$PROGRAM" plan medium.json --nights 5000 --plain > plain
@@ -20,6 +21,9 @@ sed 's/"shift": 780, "rest": 540/"shift": 150, "rest": 6000/' medium.json > hars
 "$PROGRAM" compare harsh.json out3 in7 --nights 1000 > lanes
 diff plain lanes
 grep -qE ' [4-9][0-9]{2}:[0-9]{2} ' lanes
+"$PROGRAM" plan harsh.json --nights 300 --plain > plain
+"$PROGRAM" plan harsh.json --nights 300 > lanes
+diff plain lanes
 
 # 200 loads make 100,000 relays. Each driver is in the plan once.
 python3 "$here/large_depot.py" 100 > large.json
@@ -35,3 +39,7 @@ python3 "$here/trunk_depot.py" 150 > trunk.json
 "$PROGRAM" plan trunk.json > plan
 grep -q 'from 225,300 trips tried on 10,000 nights' plan
 test "$(cksum < plan)" = "3491445335 30337"
+
+# The number of cores changes how the nights are shared out, and nothing else.
+STET_CORES=3 "$PROGRAM" plan trunk.json > three_cores
+diff plan three_cores

@@ -1,6 +1,6 @@
 # relay: where drivers swap trailers
 
-In relay trucking, two drivers meet halfway, trade trailers and each go home. `relay` plays every pairing of a depot's loads, at every yard, on thousands of nights of traffic. It proposes a plan, with each driver's chance of being stranded and each load's chance of being late.
+In relay trucking, two drivers meet halfway, trade trailers and each go home. `relay` tries every pairing of a depot's loads, at every yard, on thousands of nights of traffic. It proposes a plan, with each driver's chance of being stranded and each load's chance of being late.
 
     stet build -o tmp/relay
     tmp/relay plan examples/tomei.json
@@ -46,13 +46,21 @@ It's JSON, like [examples/tomei.json](examples/tomei.json), and lengths of time 
 A driver only leaves a stop if the next one is within every limit, so breaks fall at the last reachable stop. The first driver at a yard waits for the other, and a wait that's as long as a break counts as one. [NOTES.md](NOTES.md) has the finer rules.
 
 ## Speed
-Each of 32 SIMD lanes plays one night, in 16-bit minutes. A trip that runs for weeks, and so might not fit in them, is played by the plain version. These times are for 10,000 nights with 40 roads, 40 jams and 10 yards (test/large_depot.py), on a processor with AVX-512.
+Each of 64 SIMD lanes plays one night, in 16-bit minutes. A trip that runs for weeks, and so might not fit in them, is played by the plain version.
 
-| Loads | Relays tried | 4 cores | 1 core | `--plain`, which also keeps each driver's diary |
-|-:|-:|-:|-:|-:|
-| 20 | 1,000 | 0.08 s | 0.21 s | 11 s |
-| 200 | 100,000 | 4.5 s, 38 MB | | |
-| 600 | 900,000 | 41 s, 254 MB | | |
+On a large depot, `plan` doesn't play every relay to the end. It puts a floor under each one's points, plays the promising ones on the worst nights first, and drops a relay once its floor shows that it can't affect the plan (src/search.stet). Nothing is estimated: the plan and its figures are those that playing everything gives, as `--plain` does, even where plans tie. The count of trips tried includes those that were dropped.
+
+These times are for 10,000 nights with 40 jams and 10 yards, on a processor with AVX-512. With only AVX2, the third takes twice as long.
+
+| Depot | Relays | 4 cores | 1 core | Memory |
+|-|-:|-:|-:|-:|
+| examples/tomei.json | 64 | 0.002 s | 0.003 s | 3 MB |
+| `test/large_depot.py 10` | 1,000 | 0.01 s | 0.02 s | 4 MB |
+| `test/trunk_depot.py 150` | 225,000 | 0.10 s | 0.27 s | 14 MB |
+| `test/trunk_depot.py 300` | 900,000 | 0.25 s | 0.76 s | 28 MB |
+| `test/large_depot.py 100` | 100,000 | 0.22 s | 0.71 s | 18 MB |
+
+Fewer relays can be dropped where many are nearly as good as each other, or where drivers pass their own homes on the way to deliver, as in the last row. `--plain`, which also keeps each driver's diary, takes 7 s on the second.
 
 ## What's proved, and what's tested
 **Proved,** of the plain version (src/plain.stet, src/driver.stet and src/shift.stet):
@@ -65,6 +73,7 @@ It's also proved that leaving later never gets a truck through a jam sooner, and
 
 **Only tested:**
 - The SIMD version's times match the plain version's exactly, lane by lane on generated depots, and in the built program's reports. That's what carries the proved rules over to `plan` and `compare`.
+- Dropping relays never changes the plan. On generated depots, no floor is above the true points, and the plan is the one that playing every relay gives.
 - Competing plans face identical traffic, even in separate runs with other loads, yards or limits.
 - No other plan has fewer points, by comparison with trying every plan on small depots.
 - Generated nights keep the rules at every minute, as judged by an independent inspector (src/audit.tests).

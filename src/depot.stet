@@ -1,7 +1,7 @@
 // A depot whose entries fit together, with its names looked up and its routes worked out.
 import ./clock { Minutes }
 import ./depot_file { DepotFile, JamEntry, Limits, LoadEntry, Penalties }
-import ./roads { PlaceId, RoadId, RoadMap, Route }
+import ./roads { PlaceId, RoadId, RoadMap, Route, leads }
 
 // Positions in a Depot's lists.
 pub type LoadId = Size
@@ -32,8 +32,12 @@ pub type Depot {
   pub readonly jams_by_road: List<List<JamId>>,
   pub readonly loads: List<Load>,  // the outbound ones, and then the inbound ones
   pub readonly outbound_count: Size,
+  sites: Sites,
   routes: List<List<Route>>,
 }
+  claim every yard in @yards { @sites.has(yard.site) and yard.swap <= @limits.shift }
+  claim every load in @loads { @sites.has(load.home) and @sites.has(load.to) }
+  claim @sites.are_joined_by(@routes, @map)
 
 // Something that's wrong in a depot's file.
 pub data Mistake { message: Text }
@@ -74,13 +78,28 @@ pub fn Depot.new(file: DepotFile) -> Depot {
     loads,
     outbound_count: file.outbound.size,
     routes: sites.routes(map),
+    sites,
     map,
   }
 }
 
 pub fn Depot.inbound_count(self) -> Size { @loads.size - @outbound_count }
 
-pub fn Depot.route(self, from: Site, to: Site) -> [RoadId] { @routes[from.number][to.number] }
+pub spec fn Depot.has_site(self, site: Site) -> Bool { @sites.has(site) }
+
+// `route` for claims, which need an answer for any two sites.
+pub spec fn Depot.way(self, from: Site, to: Site) -> [RoadId] {
+  claim if @has_site(from) and @has_site(to) { leads(@map.roads, result, from.place, to.place) }
+
+  row = @routes.get(from.number) else return []
+  row.get(to.number) else []
+}
+
+pub fn Depot.route(self, from: Site, to: Site) -> [RoadId] {
+  claim result == @way(from, to)
+
+  @routes[from.number][to.number]
+}
 
 // Each route's minutes on empty roads, by the numbers of its two sites.
 pub fn Depot.shortest_minutes(self) -> List<List<Size>> {
@@ -161,24 +180,42 @@ fn road_between(map: RoadMap, from: Str, to: Str) -> RoadId {
 }
 
 // The places that loads and yards have named so far.
-type Sites { numbers: Map<PlaceId, Size> = Map() }
+type Sites { places: List<PlaceId> = [] }
+
+spec fn Sites.has(self, site: Site) -> Bool { @places.get(site.number) == site.place }
+
+spec fn Sites.are_joined_by(self, routes: [List<Route>], map: RoadMap) -> Bool {
+  routes.size == @places.size
+    and every from, row in routes { @are_reached_by(row, @places[from], map) }
+}
+
+spec fn Sites.are_reached_by(self, routes: [Route], start: PlaceId, map: RoadMap) -> Bool {
+  routes.size == @places.size
+    and every to, route in routes { leads(map.roads, route, start, @places[to]) }
+}
 
 fn Sites.add(edit self, map: RoadMap, name: Str) -> Site {
   place = place_named(map, name)
-  next = @numbers.size
-  Site { place, number: @numbers.get_or_insert(place, next) }
+  if @places.find(place) is some(number) { return Site { place, number } }
+  @places.push(place)
+  Site { place, number: @places.size - 1 }
 }
 
 fn Sites.routes(self, map: RoadMap) -> List<List<Route>> {
-  places = @numbers.keys()
-  places.map(start => {
-    var row = List<Route>()
-    for i, route in map.routes(start, places) {
-      row.push(route else fail Mistake {
-        message: "no roads lead from {map.places[start]} to {map.places[places[i]]}",
-      })
-    }
+  claim if succeeds { @are_joined_by(result, map) }
 
-    row
-  })
+  @places.map(start => @routes_from(start, map))
+}
+
+fn Sites.routes_from(self, start: PlaceId, map: RoadMap) -> List<Route> {
+  claim if succeeds { @are_reached_by(result, start, map) }
+
+  var row = List<Route>()
+  for i, route in map.routes(start, @places) {
+    row.push(route else fail Mistake {
+      message: "no roads lead from {map.places[start]} to {map.places[@places[i]]}",
+    })
+  }
+
+  row
 }

@@ -17,6 +17,29 @@ pub data Road {
 // The roads to drive, in order.
 pub type Route = List<RoadId>
 
+// Each road starts where the one before it ended, and the route only gets to `end` as it finishes.
+pub spec fn leads(roads: [Road], route: [RoadId], start: PlaceId, end: PlaceId) -> Bool {
+  id = route.first() else return start == end
+  roads.get(id) is some(road)
+    and road.from == start
+    and start != end
+    and leads(roads, route[1..], road.to, end)
+}
+
+fn is_route(roads: [Road], route: [RoadId], start: PlaceId, end: PlaceId) -> Bool {
+  claim result == leads(roads, route, start, end)
+
+  var place = start
+  for i, id in route {
+    invariant leads(roads, route[i..], place, end) == leads(roads, route, start, end)
+
+    if roads[id].from != place or place == end { return false }
+    place = roads[id].to
+  }
+
+  place == end
+}
+
 pub type RoadMap {
   pub readonly places: List<Text> = [],
   pub readonly roads: List<Road> = [],
@@ -60,10 +83,21 @@ pub fn RoadMap.join(
 
 // The quickest route on empty roads from `start` to each of `ends`, or none where there's no way.
 pub fn RoadMap.routes(self, start: PlaceId, ends: [PlaceId]) -> List<Route?> {
+  claim result.size == ends.size
+  claim every i, found in result {
+    if found is some(route) { leads(@roads, route, start, ends[i]) }
+  }
+
   network = graph.Network.from_edges(@places.size, @roads.map(road => (road.from, road.to)))
     else panic("roads only join the map's own places")
 
   // allow(slow-guard): the list that it checks has one item.
   paths = network.shortest_paths([start], @roads.map(road => u32(road.minutes)))
-  ends.map(end => paths.path(end).map(path => path.edges.map(edge => RoadId(edge))))
+  ends.map(end => {
+    route = (try paths.path(end)).edges.map(edge => RoadId(edge))
+
+    // The library doesn't claim that a path's edges join up.
+    if not is_route(@roads, route, start, end) { panic("a route doesn't lead to its end") }
+    route
+  })
 }

@@ -28,3 +28,13 @@ test "two places are joined only once" {
   expect not map.join("B", "A", 10, 0)
   expect map.roads.size == 8
 }
+
+test "the check of a route finds a gap, a wrong end, and a way past the end" {
+  roads = triangle().roads
+  (a, b, c) = (0, 1, 2)
+  (a_to_b, c_to_b, b_to_c) = (0, 2, 3)
+  expect is_route(roads, [a_to_b, b_to_c], a, c)
+  expect not is_route(roads, [b_to_c], a, c)
+  expect not is_route(roads, [a_to_b], a, c)
+  expect not is_route(roads, [a_to_b, b_to_c, c_to_b], a, b)
+}

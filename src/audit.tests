@@ -1,7 +1,7 @@
 // An inspector, who reads what the plain version says happened and checks it minute by minute. It's
 // written from the spec's rules, and doesn't use the code that applies them.
 import ./depot { Depot, Load }
-import ./driver { Entry }
+import ./diary { Entry }
 import ./plain { Holder, Story }
 import ./roads { PlaceId, RoadId }
 import ./samples

@@ -1,54 +1,83 @@
 // One driver on one night, who keeps a diary. These are the rules that lanes.stet has to match.
 import ./depot { Depot, Load, Site }
-import ./roads { PlaceId, RoadId }
+import ./diary { Activity, Entry, inspect, is_at }
+import ./roads { PlaceId, RoadId, leads }
 import ./shift { Shift }
 import ./traffic { Night }
 
-pub type Activity = drive(RoadId) | take_break | rest | wait | hitch
-
-// `place` is where the activity began.
-pub data Entry { from: Size, until: Size, place: PlaceId, activity: Activity }
-
 pub type Driver {
-  home: Site,
-  site: Site,
+  pub readonly depot: read Depot,
+  pub readonly night: read Night,
+  pub readonly load: read Load,  // the one that the driver set out with
+  pub readonly place: PlaceId,
   pub readonly shift: Shift,
   pub readonly is_stranded: Bool = false,
   pub readonly diary: List<Entry> = [],
 }
+  claim @shift.limits == @depot.limits
+  // The diary passes its inspection, and the driver's place and clock are what it makes them.
+  claim inspect(@depot, @night, @load, @diary) is some(found)
+    and found.now == @shift.now
+    and found.place == @place
+    and found.on_duty == @shift.now - @shift.started
+    and found.driven == @shift.driven
+    and found.driven_since_break == @shift.driven_since_break
+    and found.is_stranded == @is_stranded
+  claim every method { @follows(old self) }
 
-pub fn Driver.new(depot: Depot, load: Load) -> Driver {
-  Driver { home: load.home, site: load.home, shift: Shift(depot.limits, load.leaves) }
+// This is the same driver, later on the same night.
+pub spec fn Driver.follows(self, earlier: Driver) -> Bool {
+  identical(@depot, earlier.depot)
+    and identical(@night, earlier.night)
+    and @load == earlier.load
+    and @shift.now >= earlier.shift.now
+    and earlier.diary.is_prefix_of(@diary)
+}
+
+pub spec fn Driver.was_at(self, minute: Int, place: PlaceId) -> Bool {
+  is_at(@depot, @night, @load, @diary, minute, place)
+}
+
+pub fn Driver.new(depot: Depot, night: Night, load: Load) -> Driver {
+  Driver { depot, night, load, place: load.home.place, shift: Shift(depot.limits, load.leaves) }
 }
 
 pub fn Driver.now(self) -> Size { @shift.now }
 
-pub fn Driver.drive_to(edit self, depot: Depot, night: Night, end: Site) {
-  claim @now() >= (old self).now()
+pub fn Driver.drive(edit self, from: Site, to: Site) {
+  proved require @place == from.place, @depot.has_site(from), @depot.has_site(to)
+  claim @place == to.place
 
-  for road in depot.route(@site, end) { @drive_road(depot, night, road) }
-  @site = end
+  depot = @depot
+  route = depot.route(from, to)
+  for i, road in route {
+    invariant leads(@depot.map.roads, route[i..], @place, to.place)
+
+    @drive_road(road)
+  }
 }
 
 // Stays at this stop until the next one is in reach, so a break is always at the last reachable
-// stop. Nothing here knows when the load is due.
-fn Driver.drive_road(edit self, depot: Depot, night: Night, road: RoadId) {
-  claim @now() >= (old self).now()
+// stop. Nothing here looks at when the load is due.
+fn Driver.drive_road(edit self, id: RoadId) {
+  proved require @depot.map.roads.get(id) is some(road) and road.from == @place
+  claim @place == @depot.map.roads[id].to
 
-  stop = depot.map.roads[road].from
   loop {
     from = @now()
-    minutes = night.road_minutes(depot, road, from)
+    minutes = @night.road_minutes(@depot, id, from)
     if @shift.can_drive(minutes) {
       @shift.drive(minutes)
-      return @note(from, stop, :drive(road))
+      note(edit @diary, from, @shift.now, @place, :drive(id))
+      @place = @depot.map.roads[id].to
+      return
     }
 
-    if @shift.is_break_worthwhile(minutes, night.clear[road]) {
+    if @shift.is_break_worthwhile(minutes, @night.clear[id]) {
       @shift.pause(@shift.limits.break_minutes)
-      @note(from, stop, :take_break)
+      note(edit @diary, from, @shift.now, @place, :take_break)
     } else {
-      @rest(stop, not_before: from)
+      @rest(not_before: from)
     }
   }
 }
@@ -63,23 +92,23 @@ pub fn Driver.collect(edit self, dropped: Size, swap: Size) {
   wait = max(dropped - arrived, 0)
   if @shift.has_time_for(wait + swap) {
     @shift.pause(wait)
-    @note(arrived, @site.place, :wait)
+    note(edit @diary, arrived, @shift.now, @place, :wait)
   } else {
-    @rest(@site.place, not_before: dropped)
+    @rest(not_before: dropped)
   }
 
   from = @now()
   @shift.work(swap)
-  @note(from, @site.place, :hitch)
+  note(edit @diary, from, @shift.now, @place, :hitch)
 }
 
-fn Driver.rest(edit self, place: PlaceId, not_before: Size) {
+fn Driver.rest(edit self, not_before: Size) {
   from = @now()
   @shift.rest(not_before)
-  @note(from, place, :rest)
-  if place != @home.place { @is_stranded = true }
+  note(edit @diary, from, @shift.now, @place, :rest)
+  if @place != @load.home.place { @is_stranded = true }
 }
 
-fn Driver.note(edit self, from: Size, place: PlaceId, activity: Activity) {
-  if @now() > from { @diary.push(Entry { from, until: @now(), place, activity }) }
+fn note(edit diary: List<Entry>, from: Size, until: Size, place: PlaceId, activity: Activity) {
+  if until > from { diary.push(Entry { from, until, place, activity }) }
 }

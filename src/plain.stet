@@ -1,6 +1,7 @@
 // The plain version: one trip on one night, with everything that happened.
-import ./depot { Depot, LoadId }
-import ./driver { Driver, Entry }
+import ./depot { Depot, LoadId, Site, Yard }
+import ./diary { Entry, inspect, is_at, was_at }
+import ./driver { Driver }
 import ./roads { PlaceId }
 import ./traffic { Night }
 import ./trip { Outcome, Relay, Trip }
@@ -27,9 +28,47 @@ spec fn Story.is_hauled_by(self, driver: LoadId, minute: Int) -> Bool {
   @trailer.any(custody => custody.holder == :driver(driver) and custody.covers(minute))
 }
 
+// The diary passes its inspection, and ends at home just as the outcome says.
+spec fn Story.keeps_the_rules(self, depot: Depot, night: Night) -> Bool {
+  depot.loads.get(@load) is some(load)
+    and inspect(depot, night, load, @diary) is some(found)
+    and found.place == load.home.place
+    and found.now == @outcome.driver_home
+    and found.is_stranded == @outcome.is_stranded
+}
+
+// The trailer starts at home, and is left where it's bound when the outcome says.
+spec fn Story.is_delivered(self, depot: Depot) -> Bool {
+  depot.loads.get(@load) is some(load)
+    and @trailer.first()?.holder == Holder.yard(load.home.place)
+    and @trailer.last()
+      == Custody { holder: :yard(load.to.place), from: @outcome.load_arrives, until: none }
+}
+
+// The trailer only passes between a yard and a driver who is there at that minute.
+spec fn Story.changes_hands_in_person(self, depot: Depot, night: Night, stories: [Story]) -> Bool {
+  every i in 1..@trailer.size {
+    match (@trailer[i - 1].holder, @trailer[i].holder) {
+      (:yard(place), :driver(id)) | (:driver(id), :yard(place)) => any story in stories {
+        story.load == id and story.has_driver_at(depot, night, @trailer[i].from, place)
+      }
+      else => false
+    }
+  }
+}
+
+spec fn Story.has_driver_at(self, depot: Depot, night: Night, minute: Int, place: PlaceId) -> Bool {
+  depot.loads.get(@load) is some(load) and is_at(depot, night, load, @diary, minute, place)
+}
+
 // Returns a story for each of the trip's loads, with the outbound one first.
 pub fn play(depot: Depot, night: Night, trip: Trip) -> List<Story> {
-  claim result.size == if trip is :alone(_) { 1 } else { 2 }
+  claim result.map(story => story.load) == trip.loads()
+  claim every story in result {
+    story.keeps_the_rules(depot, night) and story.is_delivered(depot)
+  }
+
+  claim every story in result { story.changes_hands_in_person(depot, night, result) }
   claim every story in result {
     every minute: Size { story.has_one_holder(minute) }
   }
@@ -44,13 +83,18 @@ pub fn play(depot: Depot, night: Night, trip: Trip) -> List<Story> {
 }
 
 fn play_alone(depot: Depot, night: Night, id: LoadId) -> Story {
+  claim result.load == id and result.keeps_the_rules(depot, night) and result.is_delivered(depot)
+  claim result.changes_hands_in_person(depot, night, [result])
   claim every minute: Size { result.has_one_holder(minute) }
 
   load = depot.loads[id]
-  var driver = Driver(depot, load)
-  driver.drive_to(depot, night, load.to)
+  var driver = Driver(depot, night, load)
+  driver.drive(load.home, load.to)
   load_arrives = driver.now()
-  driver.drive_to(depot, night, load.home)
+  spec on_delivery = driver.diary
+  driver.drive(load.to, load.home)
+  proof was_at(depot, night, load, [], driver.diary)
+  proof was_at(depot, night, load, on_delivery, driver.diary)
 
   Story {
     load: id,
@@ -66,6 +110,11 @@ fn play_alone(depot: Depot, night: Night, id: LoadId) -> Story {
 
 fn play_relay(depot: Depot, night: Night, relay: Relay) -> (Story, Story) {
   require relay.outbound != relay.inbound
+  claim result.0.load == relay.outbound and result.1.load == relay.inbound
+  claim result.0.keeps_the_rules(depot, night) and result.0.is_delivered(depot)
+  claim result.1.keeps_the_rules(depot, night) and result.1.is_delivered(depot)
+  claim result.0.changes_hands_in_person(depot, night, [result.0, result.1])
+  claim result.1.changes_hands_in_person(depot, night, [result.0, result.1])
   claim every minute: Size {
     result.0.has_one_holder(minute) and result.1.has_one_holder(minute)
   }
@@ -75,16 +124,16 @@ fn play_relay(depot: Depot, night: Night, relay: Relay) -> (Story, Story) {
     not (result.0.is_hauled_by(driver, minute) and result.1.is_hauled_by(driver, minute))
   }
 
-  yard = depot.yards[relay.yard].site
-  var outbound = Driver(depot, depot.loads[relay.outbound])
-  var inbound = Driver(depot, depot.loads[relay.inbound])
-  outbound.drive_to(depot, night, yard)
-  inbound.drive_to(depot, night, yard)
+  yard = depot.yards[relay.yard]
+  var outbound = Driver(depot, night, depot.loads[relay.outbound])
+  var inbound = Driver(depot, night, depot.loads[relay.inbound])
+  outbound.drive(outbound.load.home, yard.site)
+  inbound.drive(inbound.load.home, yard.site)
 
   outbound_drops = outbound.now()
   inbound_drops = inbound.now()
-  first = finish(depot, night, relay, outbound, relay.outbound, relay.inbound, inbound_drops)
-  second = finish(depot, night, relay, inbound, relay.inbound, relay.outbound, outbound_drops)
+  first = finish(outbound, relay.outbound, yard, depot.loads[relay.inbound].to, inbound_drops)
+  second = finish(inbound, relay.inbound, yard, depot.loads[relay.outbound].to, outbound_drops)
   (tell(depot, relay, first, second), tell(depot, relay, second, first))
 }
 
@@ -93,24 +142,39 @@ data Half { load: LoadId, driver: Driver, drops: Size, hitches: Size, delivers: 
 
 // Takes a driver who has just reached the yard through the rest of the night.
 fn finish(
-  depot: Depot,
-  night: Night,
-  relay: Relay,
   take arrived: Driver,
   own_load: LoadId,
-  other_load: LoadId,
+  yard: Yard,
+  to: Site,
   partner_drops: Size,
 ) -> Half {
+  proved require arrived.place == yard.site.place
+  proved require every site in [yard.site, to, arrived.load.home] { arrived.depot.has_site(site) }
   claim result.load == own_load and result.drops == (old arrived).now()
+  claim result.driver.follows(old arrived) and result.driver.place == old arrived.load.home.place
   claim max(result.drops, partner_drops) <= result.hitches <= result.delivers
+  claim result.driver.was_at(result.drops, yard.site.place)
+  claim result.driver.was_at(result.hitches, yard.site.place)
+  claim result.driver.was_at(result.delivers, to.place)
+  claim result.driver.was_at(old arrived.load.leaves, old arrived.load.home.place)
 
   var driver = arrived
   drops = driver.now()
-  driver.collect(partner_drops, depot.yards[relay.yard].swap)
+  spec on_arrival = driver.diary
+  driver.collect(partner_drops, yard.swap)
   hitches = driver.now()
-  driver.drive_to(depot, night, depot.loads[other_load].to)
+  spec on_hitching = driver.diary
+  driver.drive(yard.site, to)
   delivers = driver.now()
-  driver.drive_to(depot, night, depot.loads[own_load].home)
+  spec on_delivery = driver.diary
+  driver.drive(to, driver.load.home)
+  proof {
+    was_at(driver.depot, driver.night, driver.load, [], driver.diary)
+    was_at(driver.depot, driver.night, driver.load, on_arrival, driver.diary)
+    was_at(driver.depot, driver.night, driver.load, on_hitching, driver.diary)
+    was_at(driver.depot, driver.night, driver.load, on_delivery, driver.diary)
+  }
+
   Half { load: own_load, driver, drops, hitches, delivers }
 }
 

@@ -2,7 +2,7 @@
 import unicode
 import ./clock { show }
 import ./depot { Depot }
-import ./driver { Entry }
+import ./diary { Entry }
 import ./plain { Custody, Story }
 import ./traffic { Night }
 

@@ -3,7 +3,7 @@
 // other loads, other yards or more nights.
 import fnv
 import splitmix
-import ./clock { Minutes, max_minutes }
+import ./clock { Minutes, PositiveMinutes, max_minutes }
 import ./depot { Depot, JamId }
 import ./depot_file { JamEntry }
 import ./roads { RoadId }
@@ -14,8 +14,15 @@ pub data Jam { start: Minutes, lasts: Minutes, delay: Minutes }
 // The minutes that the jam costs a truck that enters one of its roads at `now`. Nobody is held
 // once the jam is over, so a delay that's as long as the jam closes the road.
 pub fn Jam.delay_at(self, now: Size) -> Minutes {
+  claim result == @true_delay(now)
+
   end = @start + @lasts
   if @start <= now < end { min(@delay, end - now) } else { 0 }
+}
+
+// A truck that finds the jam there is held until its delay is up, or the jam is over.
+pub spec fn Jam.true_delay(self, now: Int) -> Int {
+  if now < @start { 0 } else { max(min(now + @delay, @start + @lasts) - now, 0) }
 }
 
 // Leaving later never gets a truck through a jam sooner. A driver relies on that in giving up on a
@@ -26,12 +33,31 @@ pub proof fn nobody_overtakes(jam: Jam, earlier: Size, later: Size) {
 }
 
 pub type Night {
-  pub readonly clear: List<Minutes>,  // for each road, tonight's time without jams
-  pub readonly jams: List<Jam?>,      // for each of the depot's patterns
+  pub readonly clear: List<PositiveMinutes>,  // for each road, tonight's time without jams
+  pub readonly jams: List<Jam?>,              // for each of the depot's patterns
 }
 
-// How long a road takes a truck that enters it at `now`. Where jams overlap, the worst one counts.
+// Where jams overlap, the worst one counts.
+pub spec fn Night.worst_delay(self, jams: [JamId], now: Int) -> Int {
+  claim 0 <= result <= max_minutes
+
+  id = jams.last() else return 0
+  others = @worst_delay(jams[..jams.size - 1], now)
+  if id < @jams.size and @jams[id] is some(jam) { max(others, jam.true_delay(now)) } else { others }
+}
+
+pub spec fn Night.clear_minutes(self, road: RoadId) -> Int {
+  if road < @clear.size { @clear[road] } else { 0 }
+}
+
+// How long a road takes a truck that enters it at `now`.
+pub spec fn Night.true_minutes(self, depot: Depot, road: RoadId, now: Int) -> Int {
+  @clear_minutes(road) + @worst_delay(depot.jams_by_road.get(road) else [], now)
+}
+
 pub fn Night.road_minutes(self, depot: Depot, road: RoadId, now: Size) -> Int {
+  claim result == @true_minutes(depot, road, now) and result > 0
+
   var worst: Minutes = 0
   for id in depot.jams_by_road[road] {
     if @jams[id] is some(jam) { worst = max(worst, jam.delay_at(now)) }
@@ -40,7 +66,7 @@ pub fn Night.road_minutes(self, depot: Depot, road: RoadId, now: Size) -> Int {
   @clear[road] + worst
 }
 
-pub data RoadPattern { key: u64, least: Minutes, most: Minutes }
+pub data RoadPattern { key: u64, least: PositiveMinutes, most: Minutes } where least <= most
 pub data JamPattern { key: u64, entry: JamEntry }
 
 pub type Traffic {

@@ -1,6 +1,7 @@
 // One driver on one night, who keeps a diary. These are the rules that lanes.stet has to match.
 import ./depot { Depot, Load, Site }
 import ./diary { Activity, Entry, inspect, is_at }
+import ./model { State }
 import ./roads { PlaceId, RoadId, leads }
 import ./shift { Shift }
 import ./traffic { Night }
@@ -38,6 +39,14 @@ pub spec fn Driver.was_at(self, minute: Int, place: PlaceId) -> Bool {
   is_at(@depot, @night, @load, @diary, minute, place)
 }
 
+pub spec fn Driver.state(self) -> State {
+  break_by = @shift.now + @depot.limits.driving_before_break - @shift.driven_since_break
+  drive_by = @shift.now + @depot.limits.driving_per_shift - @shift.driven
+  shift_by = @shift.started + @depot.limits.shift
+  stop_by = min(break_by, min(drive_by, shift_by))
+  State { now: @shift.now, stop_by, drive_by, shift_by, is_stranded: @is_stranded }
+}
+
 pub fn Driver.new(depot: Depot, night: Night, load: Load) -> Driver {
   Driver { depot, night, load, place: load.home.place, shift: Shift(depot.limits, load.leaves) }
 }
@@ -47,11 +56,13 @@ pub fn Driver.now(self) -> Size { @shift.now }
 pub fn Driver.drive(edit self, from: Site, to: Site) {
   proved require @place == from.place, @depot.has_site(from), @depot.has_site(to)
   claim @place == to.place
+  claim (old self).state().drive(@depot, @night, @depot.way(from, to), @load.home.place) == @state()
 
   depot = @depot
   route = depot.route(from, to)
   for i, road in route {
     invariant leads(@depot.map.roads, route[i..], @place, to.place)
+    invariant (old self).state().drive(@depot, @night, route[..i], @load.home.place) == @state()
 
     @drive_road(road)
   }
@@ -62,8 +73,12 @@ pub fn Driver.drive(edit self, from: Site, to: Site) {
 fn Driver.drive_road(edit self, id: RoadId) {
   proved require @depot.map.roads.get(id) is some(road) and road.from == @place
   claim @place == @depot.map.roads[id].to
+  claim (old self).state().drive_road(@depot, @night, id, @load.home.place) == @state()
 
+  spec whole = @state().drive_road(@depot, @night, id, @load.home.place)
   loop {
+    invariant @state().drive_road(@depot, @night, id, @load.home.place) == whole
+
     from = @now()
     minutes = @night.road_minutes(@depot, id, from)
     if @shift.can_drive(minutes) {
@@ -87,6 +102,8 @@ fn Driver.drive_road(edit self, id: RoadId) {
 pub fn Driver.collect(edit self, dropped: Size, swap: Size) {
   require swap <= @shift.limits.shift
   claim @now() >= max((old self).now(), dropped) + swap
+  claim @state()
+    == (old self).state().collect(@depot.limits, dropped, swap, @place != @load.home.place)
 
   arrived = @now()
   wait = max(dropped - arrived, 0)

@@ -2,6 +2,7 @@
 import ./depot { Depot, LoadId, Site, Yard }
 import ./diary { Entry, inspect, is_at, was_at }
 import ./driver { Driver }
+import ./model { Ending, is_outcome }
 import ./roads { PlaceId }
 import ./traffic { Night }
 import ./trip { Outcome, Relay, Trip }
@@ -64,6 +65,7 @@ spec fn Story.has_driver_at(self, depot: Depot, night: Night, minute: Int, place
 // Returns a story for each of the trip's loads, with the outbound one first.
 pub fn play(depot: Depot, night: Night, trip: Trip) -> List<Story> {
   claim result.map(story => story.load) == trip.loads()
+  claim every i, story in result { is_outcome(depot, night, trip, i, story.outcome) }
   claim every story in result {
     story.keeps_the_rules(depot, night) and story.is_delivered(depot)
   }
@@ -85,6 +87,7 @@ pub fn play(depot: Depot, night: Night, trip: Trip) -> List<Story> {
 fn play_alone(depot: Depot, night: Night, id: LoadId) -> Story {
   claim result.load == id and result.keeps_the_rules(depot, night) and result.is_delivered(depot)
   claim result.changes_hands_in_person(depot, night, [result])
+  claim is_outcome(depot, night, :alone(id), 0, result.outcome)
   claim every minute: Size { result.has_one_holder(minute) }
 
   load = depot.loads[id]
@@ -111,6 +114,8 @@ fn play_alone(depot: Depot, night: Night, id: LoadId) -> Story {
 fn play_relay(depot: Depot, night: Night, relay: Relay) -> (Story, Story) {
   require relay.outbound != relay.inbound
   claim result.0.load == relay.outbound and result.1.load == relay.inbound
+  claim is_outcome(depot, night, :relay(relay), 0, result.0.outcome)
+  claim is_outcome(depot, night, :relay(relay), 1, result.1.outcome)
   claim result.0.keeps_the_rules(depot, night) and result.0.is_delivered(depot)
   claim result.1.keeps_the_rules(depot, night) and result.1.is_delivered(depot)
   claim result.0.changes_hands_in_person(depot, night, [result.0, result.1])
@@ -140,6 +145,10 @@ fn play_relay(depot: Depot, night: Night, relay: Relay) -> (Story, Story) {
 // One driver's half of a relay. The driver drops `load`, and hitches and delivers the partner's.
 data Half { load: LoadId, driver: Driver, drops: Size, hitches: Size, delivers: Size }
 
+spec fn Half.ending(self) -> Ending {
+  Ending { delivers: @delivers, home: @driver.now(), is_stranded: @driver.is_stranded }
+}
+
 // Takes a driver who has just reached the yard through the rest of the night.
 fn finish(
   take arrived: Driver,
@@ -157,6 +166,15 @@ fn finish(
   claim result.driver.was_at(result.hitches, yard.site.place)
   claim result.driver.was_at(result.delivers, to.place)
   claim result.driver.was_at(old arrived.load.leaves, old arrived.load.home.place)
+  claim (old arrived).state()
+      .collect(
+        result.driver.depot.limits,
+        partner_drops,
+        yard.swap,
+        yard.site.place != result.driver.place,
+      )
+      .finish(result.driver.depot, result.driver.night, yard.site, to, result.driver.load.home)
+    == result.ending()
 
   var driver = arrived
   drops = driver.now()

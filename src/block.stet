@@ -34,6 +34,8 @@ pub simd fn Block.start(
   lineup: Lineup,
   nights: NightNumbers,
 ) {
+  proved require traffic.is_for(depot)
+
   @traffic.draw(depot, traffic, nights)
   @arrived.grow_to(lineup.legs.size, DriverRows.blank())
   @is_past_horizon.grow_to(lineup.legs.size, false)

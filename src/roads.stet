@@ -1,6 +1,6 @@
 // The road map: named places where a truck can stop, and the roads between them.
 import graph
-import ./clock { Minutes, PositiveMinutes }
+import ./clock { Minutes, PositiveMinutes, max_minutes }
 
 // Positions in a RoadMap's lists.
 pub type PlaceId = Size
@@ -12,7 +12,7 @@ pub data Road {
   to: PlaceId,
   minutes: PositiveMinutes,  // on an empty road
   spread: Minutes,           // the most that ordinary traffic adds
-}
+} where minutes + spread <= max_minutes
 
 // The roads to drive, in order.
 pub type Route = List<RoadId>
@@ -46,6 +46,8 @@ pub type RoadMap {
   place_ids: Map<Text, PlaceId> = Map(),
   road_ids: Map<(PlaceId, PlaceId), RoadId> = Map(),
 }
+  claim every _, place in @place_ids { place < @places.size }
+  claim every road in @roads { road.from < @places.size and road.to < @places.size }
 
 pub fn RoadMap.new() -> RoadMap { RoadMap {} }
 

@@ -15,6 +15,7 @@ pub type Sweeper {
   pub readonly traffic: Traffic,
   blocks: List<Block>,
 }
+  claim @traffic.is_for(@depot)
 
 pub fn Sweeper.new(depot: Depot, seed: u64, cores: Cores) -> Sweeper {
   Sweeper { depot, traffic: Traffic(depot, seed), blocks: List.filled_by(cores, _ => Block(depot)) }

@@ -44,7 +44,7 @@ fn night_hardness(depot: Depot, traffic: Traffic, number: Size) -> Int {
   key = traffic.night_key(number)
   var hardness = 0
   for id in 0..depot.jams.size {
-    if traffic.jam(key, id) is some(jam) { hardness += min(jam.delay, 120) * jam.lasts }
+    if traffic.jams[id].draw(key) is some(jam) { hardness += min(jam.delay, 120) * jam.lasts }
   }
 
   hardness

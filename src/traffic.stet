@@ -75,7 +75,14 @@ pub type Traffic {
   pub readonly jams: List<JamPattern>,
 }
 
+pub spec fn Traffic.is_for(self, depot: Depot) -> Bool {
+  @roads.size == depot.map.roads.size
+    and every id, road in @roads { road.least == depot.map.roads[id].minutes }
+}
+
 pub fn Traffic.new(depot: Depot, seed: u64) -> Traffic {
+  claim result.is_for(depot)
+
   Traffic {
     seed,
     // A name has no control characters, so a road's key is never made from a jam's name.
@@ -89,14 +96,20 @@ pub fn Traffic.new(depot: Depot, seed: u64) -> Traffic {
 }
 
 pub fn Traffic.night(self, number: Size) -> Night {
-  night_key = @night_key(number)
-  Night {
-    clear: @roads.map(road => {
-      var dice = night_key ^ road.key
-      roll(edit dice, road.least, road.most)
-    }),
-    jams: @jams.map(jam => draw_jam(jam.entry, night_key ^ jam.key)),
-  }
+  claim never panics
+  claim terminates
+  claim result.clear.size == @roads.size and result.jams.size == @jams.size
+  claim every id, road in @roads { result.clear[id] == road.draw(@night_key(number)) }
+  claim every id, jam in @jams { result.jams[id] == jam.draw(@night_key(number)) }
+
+  key = @night_key(number)
+  Night { clear: @roads.map(road => road.draw(key)), jams: @jams.map(jam => jam.draw(key)) }
+}
+
+// A depot's loads, yards, limits and penalties have no effect on its traffic.
+pub proof fn plans_face_identical_traffic(one: Depot, other: Depot, seed: u64, number: Size) {
+  require identical(one.map, other.map), identical(one.jams, other.jams)
+  claim Traffic(one, seed).night(number) == Traffic(other, seed).night(number)
 }
 
 // What all of one night's draws start from.
@@ -106,12 +119,16 @@ pub inline fn Traffic.night_key(self, number: Size) -> NightKey {
   splitmix.mix(splitmix.mix(@seed) +% u64(number) *% splitmix.increment)
 }
 
-pub inline fn Traffic.jam(self, night: NightKey, id: JamId) -> Jam? {
-  draw_jam(@jams[id].entry, night ^ @jams[id].key)
+pub fn RoadPattern.draw(self, night: NightKey) -> PositiveMinutes {
+  claim @least <= result <= @most
+
+  var dice = night ^ @key
+  roll(edit dice, @least, @most)
 }
 
-inline fn draw_jam(entry: JamEntry, key: u64) -> Jam? {
-  var dice = key
+pub inline fn JamPattern.draw(self, night: NightKey) -> Jam? {
+  entry = @entry
+  var dice = night ^ @key
   hundredths_of_a_percent = Int(splitmix.next(edit dice).mul_high(100 * 100))
   if hundredths_of_a_percent >= entry.percent.units { return none }
 
@@ -123,6 +140,7 @@ inline fn draw_jam(entry: JamEntry, key: u64) -> Jam? {
 // Every number from `least` to `most` is equally likely.
 fn roll(edit dice: u64, least: Minutes, most: Minutes) -> Minutes {
   require least <= most
+  claim least <= result <= most
 
   least + Int(splitmix.next(edit dice).mul_high(u64(most - least + 1)))
 }

@@ -54,7 +54,7 @@ pub simd fn Block.start(
       driven = leg.shared
       var driver = @trail[driven].loaded()
       for road in route[driven..] {
-        if not driver.drive_road(depot.limits, @traffic, road, load.home.place) { break }
+        if not driver.drive_road(depot, @traffic, road, load.home.place) { break }
         driven += 1
         @trail[driven].set(driver)
       }
@@ -119,9 +119,9 @@ inline fn Block.finish(
   own: Size,
   hauled: Size,
 ) -> Bool {
-  if not driver.drive(depot.limits, @traffic, depot.route(from, to), home.place) { return false }
+  if not driver.drive(depot, @traffic, depot.route(from, to), home.place) { return false }
   outcomes[hauled].load_arrives = driver.now
-  if not driver.drive(depot.limits, @traffic, depot.route(to, home), home.place) { return false }
+  if not driver.drive(depot, @traffic, depot.route(to, home), home.place) { return false }
   outcomes[own].driver_home = driver.now
   outcomes[own].stranded = driver.stranded
   true

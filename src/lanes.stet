@@ -1,11 +1,15 @@
 // The vector version of driver.stet: one driver on 64 nights at once, a night in each lane.
 //
 // Times are 16-bit, and the arithmetic uses the wrapping operators only to leave out overflow
-// guards. Nothing does wrap. Every length of time in a depot is at most 6,000 minutes, and play
+// guards. Every length of time in a depot is at most 6,000 minutes, and play
 // stops as soon as a driver passes `horizon` at a stop. So a shift ends by 26,000, the rest after
-// it by 32,000, and no deadline or sum is more than 12,000 past that.
+// it by 32,000, and no deadline or sum is more than 12,000 past that. The claims say that each
+// lane has the model's exact times.
 import masks
+import ./clock { max_minutes }
+import ./depot { Depot }
 import ./depot_file { Limits }
+import ./model { State, new_shift }
 import ./roads { PlaceId, RoadId }
 import ./traffic_rows { TrafficRows }
 
@@ -20,7 +24,11 @@ pub type Mask = u64
 
 pub inline fn lanes_where(is_so: fn(Lane) -> Bool) -> Mask { masks.bitmask_x64(is_so) }
 
-pub inline fn any_lane(is_so: fn(Lane) -> Bool) -> Bool { lanes_where(is_so) != 0 }
+pub inline fn any_lane(is_so: fn(Lane) -> Bool) -> Bool {
+  claim result == any k in 0..width { is_so(k) }
+
+  lanes_where(is_so) != 0
+}
 
 pub inline fn count_lanes(is_so: fn(Lane) -> Bool) -> Size { lanes_where(is_so).count_ones() }
 
@@ -57,7 +65,28 @@ pub data DriverRows {
   stranded: Row,  // 1 or 0
 }
 
+pub spec fn DriverRows.state(self, k: Lane) -> State {
+  State {
+    now: @now[k],
+    stop_by: @stop_by[k],
+    drive_by: @drive_by[k],
+    shift_by: @shift_by[k],
+    is_stranded: @stranded[k] != 0,
+  }
+}
+
+// Every lane is within its limits, in a shift that began by the horizon. That's why nothing wraps.
+pub spec fn DriverRows.is_in_range(self, limits: Limits) -> Bool {
+  every k in 0..width {
+    @state(k).is_within(limits) and @shift_by[k] <= horizon + max_minutes
+  }
+}
+
 pub inline fn DriverRows.new(limits: Limits, leaves: u16) -> DriverRows {
+  proved require leaves <= horizon
+  claim result.is_in_range(limits)
+  claim every k in 0..width { result.state(k) == new_shift(limits, leaves, false) }
+
   reach = min(limits.driving_before_break, min(limits.driving_per_shift, limits.shift))
   DriverRows {
     now: [leaves; width],
@@ -70,6 +99,8 @@ pub inline fn DriverRows.new(limits: Limits, leaves: u16) -> DriverRows {
 
 // Assigning a whole record goes through memory, and would keep a driver out of the registers.
 pub inline fn DriverRows.set(edit self, other: DriverRows) {
+  claim self == other
+
   for k in 0..width { @now[k] = other.now[k] }
   for k in 0..width { @stop_by[k] = other.stop_by[k] }
   for k in 0..width { @drive_by[k] = other.drive_by[k] }
@@ -92,13 +123,24 @@ pub inline fn DriverRows.loaded(self) -> DriverRows {
 // Returns false if a lane has passed the horizon. The rows are then of no use.
 pub inline fn DriverRows.drive(
   edit self,
-  limits: Limits,
+  depot: Depot,
   traffic: TrafficRows,
   route: [RoadId],
   home: PlaceId,
 ) -> Bool {
-  for road in route {
-    if not @drive_road(limits, traffic, road, home) { return false }
+  proved require traffic.is_drawn(depot), @is_in_range(depot.limits)
+  claim if result {
+    @is_in_range(depot.limits) and every k in 0..width {
+      (old self).state(k).drive(depot, traffic.nights[k], route, home) == @state(k)
+    }
+  }
+
+  for i, road in route {
+    invariant @is_in_range(depot.limits) and every k in 0..width {
+      (old self).state(k).drive(depot, traffic.nights[k], route[..i], home) == @state(k)
+    }
+
+    if not @drive_road(depot, traffic, road, home) { return false }
   }
 
   true
@@ -106,13 +148,26 @@ pub inline fn DriverRows.drive(
 
 pub inline fn DriverRows.drive_road(
   edit self,
-  limits: Limits,
+  depot: Depot,
   traffic: TrafficRows,
   id: RoadId,
   home: PlaceId,
 ) -> Bool {
+  proved require traffic.is_drawn(depot), @is_in_range(depot.limits)
+  claim if result {
+    @is_in_range(depot.limits) and every k in 0..width {
+      (old self).state(k).drive_road(depot, traffic.nights[k], id, home) == @state(k)
+    }
+  }
+
   road = traffic.road(id)
+  prove road.shows(depot, traffic.nights, id)
   loop {
+    invariant @is_in_range(depot.limits) and every k in 0..width {
+      @state(k).drive_road(depot, traffic.nights[k], id, home)
+        == (old self).state(k).drive_road(depot, traffic.nights[k], id, home)
+    }
+
     arrives = road.arrival(@now)
 
     // The lanes leave together. One that could go already is unchanged by the others' stops.
@@ -121,7 +176,7 @@ pub inline fn DriverRows.drive_road(
       return true
     }
 
-    @stop(limits, arrives, road.clear, u16(road.from != home))
+    @stop(depot.limits, arrives, road.clear, u16(road.from != home))
     if @is_past_horizon() { return false }
   }
 }
@@ -130,6 +185,13 @@ inline fn DriverRows.is_past_horizon(self) -> Bool { any_lane(k => @now[k] > hor
 
 // Each lane that can't arrive in time takes a break, or a rest if a break would be no use.
 inline fn DriverRows.stop(edit self, limits: Limits, arrives: Row, clear: Row, away: u16) {
+  proved require @is_in_range(limits), every k in 0..width { clear[k] <= max_minutes }
+  claim every k in 0..width {
+    before = (old self).state(k)
+    is_held = arrives[k] > before.stop_by
+    @state(k) == if is_held { before.stop(limits, arrives[k], clear[k], away != 0) } else { before }
+  }
+
   break_minutes = u16(limits.break_minutes)
   for k in 0..width {
     is_held = arrives[k] > @stop_by[k]
@@ -160,7 +222,19 @@ pub inline fn DriverRows.collect(
   swap: u16,
   away: u16,
 ) -> Bool {
+  proved require @is_in_range(limits), swap <= limits.shift
+  proved require every k in 0..width { dropped[k] <= horizon + max_minutes }
+  claim if result { @is_in_range(limits) }
+  claim every k in 0..width {
+    @state(k) == (old self).state(k).collect(limits, dropped[k], swap, away != 0)
+  }
+
   for k in 0..width {
+    invariant every j in 0..width {
+      before = (old self).state(j)
+      @state(j) == if j < k { before.collect(limits, dropped[j], swap, away != 0) } else { before }
+    }
+
     met = max(@now[k], dropped[k])
     rests = met +% swap > @shift_by[k]
     hitches = if rests { max(@now[k] +% u16(limits.rest), met) } else { met }

@@ -15,6 +15,12 @@ pub spec data State {
   is_stranded: Bool,
 }
 
+pub spec fn State.is_within(self, limits: Limits) -> Bool {
+  @now <= @stop_by <= min(@now + limits.driving_before_break, min(@drive_by, @shift_by))
+    and @drive_by <= @now + limits.driving_per_shift
+    and @shift_by <= @now + limits.shift
+}
+
 pub spec fn new_shift(limits: Limits, now: Int, is_stranded: Bool) -> State {
   drive_by = now + limits.driving_per_shift
   shift_by = now + limits.shift

@@ -45,6 +45,8 @@ pub type TrafficRows {
 pub spec fn TrafficRows.is_drawn(self, depot: Depot) -> Bool {
   opaque
 
+  claim if result { @nights.size == width }
+
   @nights.size == width
     and @roads.size == depot.map.roads.size
     and @clear.size >= @roads.size
@@ -296,14 +298,12 @@ pub inline fn TrafficRows.road(self, id: RoadId) -> RoadRows {
 
 // When a truck that enters the road at `now` gets to its end.
 pub inline fn RoadRows.arrival(self, now: Row) -> Row {
-  spec fits = @is_in_range() and every k in 0..width { now[k] + 2 * max_minutes <= u16.max_value() }
-  claim if fits {
-    every k in 0..width { result[k] == now[k] + @true_minutes(k, now[k]) }
-  }
+  proved require @is_in_range(), every k in 0..width { now[k] + 2 * max_minutes <= u16.max_value() }
+  claim every k in 0..width { result[k] == now[k] + @true_minutes(k, now[k]) }
 
   var arrives = now
   for i, jam in @jams {
-    invariant not fits or every k in 0..width {
+    invariant every k in 0..width {
       arrives[k] == now[k] + worst_delay(@jams[..i], k, now[k])
         and arrives[k] <= now[k] + max_minutes
     }

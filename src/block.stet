@@ -1,13 +1,24 @@
 // The vector version of plain.stet: a lineup's trips on a block of 64 nights.
-import ./depot { Depot, Site }
-import ./lanes { DriverRows, NightNumbers, Row, width }
-import ./lineup { Lineup }
-import ./traffic { Traffic }
+import ./depot { Depot, Load, LoadId, Site }
+import ./lanes { DriverRows, Lane, NightNumbers, Row, width }
+import ./lineup { Leg, Lineup, are_branches, way_before }
+import ./model { Ending }
+import ./plain
+import ./roads { RoadId }
+import ./traffic { Night, Traffic }
 import ./traffic_rows { TrafficRows }
-import ./trip { Trip }
+import ./trip { Outcome, Relay, Trip }
 
 // An Outcome in each lane.
 pub data OutcomeRows { load_arrives: Row, driver_home: Row, stranded: Row }
+
+pub spec fn OutcomeRows.lane(self, k: Lane) -> Outcome {
+  Outcome {
+    load_arrives: @load_arrives[k],
+    driver_home: @driver_home[k],
+    is_stranded: @stranded[k] != 0,
+  }
+}
 
 // A core reuses one of these for all its blocks.
 pub type Block {
@@ -17,6 +28,27 @@ pub type Block {
   pub readonly is_past_horizon: List<Bool>,
   // A driver at each stop along the way so far, so that the next leg can branch off it.
   trail: List<DriverRows>,
+}
+
+// The traffic has been drawn, and the lineup's legs driven through it.
+pub spec fn Block.is_started(self, depot: Depot, lineup: Lineup) -> Bool {
+  lineup.is_for(depot)
+    and @traffic.is_drawn(depot)
+    and @arrived.size == lineup.legs.size
+    and @is_past_horizon.size == lineup.legs.size
+    and every i, leg in lineup.legs {
+      @is_past_horizon[i] or has_arrived(@arrived[i], depot, @traffic.nights, leg)
+    }
+}
+
+spec fn has_arrived(driver: DriverRows, depot: Depot, nights: [Night], leg: Leg) -> Bool {
+  depot.loads.get(leg.load) is some(load)
+    and has_driven(driver, depot, nights, load, depot.way(load.home, leg.end))
+}
+
+pub spec fn Block.plays(self, traffic: Traffic, numbers: NightNumbers) -> Bool {
+  @traffic.nights.size == width
+    and every k in 0..width { @traffic.nights[k] == traffic.night(numbers[k]) }
 }
 
 pub fn Block.new(depot: Depot) -> Block {
@@ -34,35 +66,133 @@ pub simd fn Block.start(
   lineup: Lineup,
   nights: NightNumbers,
 ) {
-  proved require traffic.is_for(depot)
+  proved require traffic.is_for(depot), lineup.is_for(depot)
+  claim @is_started(depot, lineup), @plays(traffic, nights)
 
   @traffic.draw(depot, traffic, nights)
-  @arrived.grow_to(lineup.legs.size, DriverRows.blank())
-  @is_past_horizon.grow_to(lineup.legs.size, false)
+  resize(edit @arrived, lineup.legs.size, DriverRows.blank())
+  resize(edit @is_past_horizon, lineup.legs.size, false)
   @trail.grow_to(lineup.most_roads + 1, DriverRows.blank())
 
+  prove are_branches(depot, lineup.legs)
   var driven: Size = 0
   for i, leg in lineup.legs {
+    invariant every done in 0..i {
+      @is_past_horizon[done]
+        or has_arrived(@arrived[done], depot, @traffic.nights, lineup.legs[done])
+    }
+
+    invariant if lineup.legs.get(i - 1) is some(last) {
+      depot.loads.get(last.load) is some(load)
+        and is_trail(@trail, driven, depot, @traffic.nights, load, last.leaves_off_on)
+    }
+
     load = depot.loads[leg.load]
     if i == 0 or lineup.legs[i - 1].load != leg.load {
-      @trail[0].set(DriverRows(depot.limits, u16(load.leaves)))
+      start_trail(edit @trail, depot, @traffic, load)
       driven = 0
     }
 
     route = depot.route(load.home, leg.end)
+    spec way = way_before(lineup.legs, i, leg.load)
+    prove leg.branches_off(depot, way)
+    proof branch(@trail, driven, depot, @traffic.nights, load, way, route, leg.shared)
     if leg.shared < route.size and leg.shared <= driven {
-      driven = leg.shared
-      var driver = @trail[driven].loaded()
-      for road in route[driven..] {
-        if not driver.drive_road(depot, @traffic, road, load.home.place) { break }
-        driven += 1
-        @trail[driven].set(driver)
-      }
+      driven = extend_trail(edit @trail, leg.shared, depot, @traffic, load, route)
+    }
+
+    prove if route.size <= driven {
+      route.size < @trail.size
+        and has_driven(@trail[route.size], depot, @traffic.nights, load, route)
     }
 
     @is_past_horizon[i] = route.size > driven
     @arrived[i].set(@trail[route.size])
   }
+}
+
+inline fn resize<T: Plain>(edit items: List<T>, size: Size, blank: T) {
+  items.truncate(size)
+  items.grow_to(size, blank)
+}
+
+// In each lane, the driver has set out with the load and driven those roads.
+spec fn has_driven(
+  driver: DriverRows,
+  depot: Depot,
+  nights: [Night],
+  load: Load,
+  route: [RoadId],
+) -> Bool {
+  opaque
+
+  nights.size == width and driver.is_in_range(depot.limits) and every k in 0..width {
+    model.set_out(depot, nights[k], load, route) == driver.state(k)
+  }
+}
+
+// The trail has the driver at home, and after each of the way's first `driven` roads.
+spec fn is_trail(
+  trail: [DriverRows],
+  driven: Size,
+  depot: Depot,
+  nights: [Night],
+  load: Load,
+  way: [RoadId],
+) -> Bool {
+  driven < trail.size
+    and driven <= way.size
+    and every stop in 0..driven + 1 { has_driven(trail[stop], depot, nights, load, way[..stop]) }
+}
+
+proof fn branch(
+  trail: [DriverRows],
+  driven: Size,
+  depot: Depot,
+  nights: [Night],
+  load: Load,
+  way: [RoadId],
+  route: [RoadId],
+  shared: Size,
+) {
+  require is_trail(trail, driven, depot, nights, load, way)
+  require shared <= min(route.size, way.size) and route[..shared] == way[..shared]
+  claim is_trail(trail, min(driven, shared), depot, nights, load, route)
+
+  prove every stop in 0..shared + 1 { route[..stop] == way[..stop] }
+}
+
+inline fn start_trail(edit trail: [DriverRows], depot: Depot, _traffic: TrafficRows, load: Load) {
+  proved require _traffic.is_drawn(depot)
+  claim is_trail(trail, 0, depot, _traffic.nights, load, [])
+
+  trail[0].set(DriverRows(depot.limits, u16(load.leaves)))
+}
+
+// Drives on from the route's first `from` roads. Returns how many have then been driven, which is
+// all of them unless the driver passes the horizon.
+inline fn extend_trail(
+  edit trail: [DriverRows],
+  from: Size,
+  depot: Depot,
+  traffic: TrafficRows,
+  load: Load,
+  route: [RoadId],
+) -> Size {
+  proved require traffic.is_drawn(depot), is_trail(trail, from, depot, traffic.nights, load, route)
+  claim is_trail(trail, result, depot, traffic.nights, load, route)
+
+  var driver = trail[from].loaded()
+  for driven in from..route.size {
+    invariant is_trail(trail, driven, depot, traffic.nights, load, route)
+    invariant has_driven(driver, depot, traffic.nights, load, route[..driven])
+
+    if not driver.drive_road(depot, traffic, route[driven], load.home.place) { return driven }
+    prove has_driven(driver, depot, traffic.nights, load, route[..driven + 1])
+    trail[driven + 1].set(driver)
+  }
+
+  route.size
 }
 
 // Fills in a row of outcomes for each of the trip's loads. Returns false if the trip passes the
@@ -74,36 +204,103 @@ pub inline fn Block.play(
   trip: Trip,
   edit outcomes: [OutcomeRows; 2],
 ) -> Bool {
-  match trip {
-    :alone(id) => {
-      load = depot.loads[id]
-      leg = lineup.leg_alone(id)
-      if @is_past_horizon[leg] { return false }
-      var driver = @arrived[leg].loaded()
-      @finish(depot, edit driver, load.to, load.to, load.home, edit outcomes, 0, 0)
-    }
-    :relay(relay) => {
-      yard = depot.yards[relay.yard]
-      ids = [relay.outbound, relay.inbound]
-      legs = [lineup.leg_to_yard(ids[0], relay.yard), lineup.leg_to_yard(ids[1], relay.yard)]
-      if @is_past_horizon[legs[0]] or @is_past_horizon[legs[1]] { return false }
-      for own in 0..2 {
-        other = 1 - own
-        var driver = @arrived[legs[own]].loaded()
-        partner = @arrived[legs[other]]
-        home = depot.loads[ids[own]].home
-        to = depot.loads[ids[other]].to
-        if not driver.collect(depot.limits, partner.now, u16(yard.swap), u16(yard.site != home)) {
-          return false
-        }
+  proved require @is_started(depot, lineup)
 
-        if not @finish(depot, edit driver, yard.site, to, home, edit outcomes, own, other) {
-          return false
-        }
+  // All times match the plain version exactly.
+  claim if result {
+    every k in 0..width {
+      if plain.play(depot, @traffic.nights[k], trip) returns stories {
+        every i, story in stories { i < 2 and outcomes[i].lane(k) == story.outcome }
       }
-
-      true
     }
+  }
+
+  match trip {
+    :alone(id) => @play_alone(depot, lineup, id, edit outcomes)
+    :relay(relay) => @play_relay(depot, lineup, relay, edit outcomes)
+  }
+}
+
+inline fn Block.play_alone(
+  self,
+  depot: Depot,
+  lineup: Lineup,
+  id: LoadId,
+  edit outcomes: [OutcomeRows; 2],
+) -> Bool {
+  proved require @is_started(depot, lineup)
+  claim if result {
+    every k in 0..width {
+      model.is_outcome(depot, @traffic.nights[k], :alone(id), 0, outcomes[0].lane(k))
+    }
+  }
+
+  load = depot.loads[id]
+  leg = lineup.leg_alone(id)
+  if @is_past_horizon[leg] { return false }
+  var driver = @arrived[leg].loaded()
+  prove has_driven(driver, depot, @traffic.nights, load, depot.way(load.home, load.to))
+  prove depot.way(load.to, load.to).is_empty()
+  @finish(depot, edit driver, load.to, load.to, load.home, edit outcomes, 0, 0)
+}
+
+inline fn Block.play_relay(
+  self,
+  depot: Depot,
+  lineup: Lineup,
+  relay: Relay,
+  edit outcomes: [OutcomeRows; 2],
+) -> Bool {
+  proved require @is_started(depot, lineup)
+  claim if result {
+    every k in 0..width {
+      every i in 0..2 {
+        model.is_outcome(depot, @traffic.nights[k], :relay(relay), i, outcomes[i].lane(k))
+      }
+    }
+  }
+
+  yard = depot.yards[relay.yard]
+  ids = [relay.outbound, relay.inbound]
+  legs = [lineup.leg_to_yard(ids[0], relay.yard), lineup.leg_to_yard(ids[1], relay.yard)]
+  if @is_past_horizon[legs[0]] or @is_past_horizon[legs[1]] { return false }
+  for own in 0..2 {
+    invariant every done in 0..own {
+      every k in 0..width {
+        model.ending(depot, @traffic.nights[k], :relay(relay), done)
+          == ending(outcomes, done, 1 - done, k)
+      }
+    }
+
+    other = 1 - own
+    var driver = @arrived[legs[own]].loaded()
+    partner = @arrived[legs[other]]
+    load = depot.loads[ids[own]]
+    hauled = depot.loads[ids[other]]
+    prove has_driven(driver, depot, @traffic.nights, load, depot.way(load.home, yard.site))
+    prove has_driven(partner, depot, @traffic.nights, hauled, depot.way(hauled.home, yard.site))
+
+    away = u16(yard.site.place != load.home.place)
+    if not driver.collect(depot.limits, partner.now, u16(yard.swap), away) { return false }
+    if not @finish(depot, edit driver, yard.site, hauled.to, load.home, edit outcomes, own, other) {
+      return false
+    }
+
+    prove every k in 0..width {
+      model.half(depot, @traffic.nights[k], load, hauled, yard) == ending(outcomes, own, other, k)
+    }
+  }
+
+  true
+}
+
+spec fn ending(outcomes: [OutcomeRows; 2], own: Int, hauled: Int, k: Lane) -> Ending {
+  require 0 <= own < 2, 0 <= hauled < 2
+
+  Ending {
+    delivers: outcomes[hauled].load_arrives[k],
+    home: outcomes[own].driver_home[k],
+    is_stranded: outcomes[own].stranded[k] != 0,
   }
 }
 
@@ -119,6 +316,18 @@ inline fn Block.finish(
   own: Size,
   hauled: Size,
 ) -> Bool {
+  proved require @traffic.is_drawn(depot), driver.is_in_range(depot.limits), own < 2, hauled < 2
+  claim if result {
+    every k in 0..width {
+      (old driver).state(k).finish(depot, @traffic.nights[k], from, to, home)
+        == ending(outcomes, own, hauled, k)
+    }
+  }
+
+  claim every k in 0..width {
+    ending(outcomes, 1 - own, 1 - hauled, k) == ending(old outcomes, 1 - own, 1 - hauled, k)
+  }
+
   if not driver.drive(depot, @traffic, depot.route(from, to), home.place) { return false }
   outcomes[hauled].load_arrives = driver.now
   if not driver.drive(depot, @traffic, depot.route(to, home), home.place) { return false }

@@ -6,7 +6,20 @@ import ./trip { Trip }
 
 // A driver's way from home to a yard, or to the load's own end. Its first `shared` roads are also
 // the first of the way that the same driver's earlier legs have left off on.
-pub data Leg { load: LoadId, end: Site, shared: Size }
+pub data Leg { load: LoadId, end: Site, shared: Size, leaves_off_on: ProofOnly<List<RoadId>> }
+
+// The way that the driver of leg `i` has left off on before it.
+pub spec fn way_before(legs: [Leg], i: Int, load: LoadId) -> [RoadId] {
+  if legs.get(i - 1) is some(last) and last.load == load { last.leaves_off_on } else { [] }
+}
+
+pub spec fn Leg.branches_off(self, depot: Depot, way: [RoadId]) -> Bool {
+  load = depot.loads.get(@load) else return false
+  route = depot.way(load.home, @end)
+  @shared <= min(route.size, way.size)
+    and route[..@shared] == way[..@shared]
+    and @leaves_off_on == if @shared < route.size { route } else { way }
+}
 
 pub type Lineup {
   pub readonly legs: List<Leg>,  // load by load
@@ -15,7 +28,38 @@ pub type Lineup {
   positions: List<u32>,  // in `legs`, for each load at each yard and then at its own end
 }
 
+pub spec fn Lineup.is_for(self, depot: Depot) -> Bool {
+  opaque
+
+  @ends_per_load == depot.yards.size + 1
+    and are_branches(depot, @legs)
+    and are_positions(depot, @legs, @positions)
+}
+
+pub spec fn are_branches(depot: Depot, legs: [Leg]) -> Bool {
+  every i, leg in legs { leg.branches_off(depot, way_before(legs, i, leg.load)) }
+}
+
+spec fn are_positions(depot: Depot, legs: [Leg], positions: [u32]) -> Bool {
+  legs.size <= no_leg and every i, position in positions {
+    position == no_leg or (legs.get(position) is some(leg) and leg.belongs_at(depot, i))
+  }
+}
+
+spec fn Leg.belongs_at(self, depot: Depot, i: Int) -> Bool {
+  column = i - @load * (depot.yards.size + 1)
+  if column == depot.yards.size {
+    depot.loads.get(@load)?.to == @end
+  } else {
+    depot.yards.get(column)?.site == @end
+  }
+}
+
+const no_leg = u32.max_value()
+
 pub fn Lineup.of(depot: Depot, trips: [Trip]) -> Lineup {
+  claim result.is_for(depot)
+
   ends_per_load = depot.yards.size + 1
   var is_needed = List.filled(depot.loads.size * ends_per_load, false)
   for trip in trips {
@@ -33,6 +77,8 @@ pub fn Lineup.of(depot: Depot, trips: [Trip]) -> Lineup {
 
 // For any trip of the drivers of some loads in a row.
 pub fn Lineup.every_leg(depot: Depot, first: LoadId, count: Size) -> Lineup {
+  claim result.is_for(depot)
+
   ends_per_load = depot.yards.size + 1
   var is_needed = List.filled(depot.loads.size * ends_per_load, false)
   is_needed[first * ends_per_load..(first + count) * ends_per_load].fill(true)
@@ -40,21 +86,29 @@ pub fn Lineup.every_leg(depot: Depot, first: LoadId, count: Size) -> Lineup {
 }
 
 fn Lineup.new(depot: Depot, is_needed: [Bool]) -> Lineup {
+  claim result.is_for(depot)
+
   ends_per_load = depot.yards.size + 1
-  var legs = List<Leg>(), positions = List.filled(is_needed.size, u32.max_value())
+  var legs = List<Leg>(), positions = List.filled(is_needed.size, no_leg)
   var most_roads: Size = 0
   for id, load in depot.loads {
-    var farthest = load.home
+    invariant are_branches(depot, legs), are_positions(depot, legs, positions)
+    invariant every leg in legs { leg.load < id }
+
+    var way: [RoadId] = []
     for column in 0..ends_per_load {
+      invariant are_branches(depot, legs), are_positions(depot, legs, positions)
+      invariant way == way_before(legs, legs.size, id), every leg in legs { leg.load <= id }
+
       if not is_needed[id * ends_per_load + column] { continue }
       end = if column < depot.yards.size { depot.yards[column].site } else { load.to }
       route = depot.route(load.home, end)
-      shared = common_start(route, depot.route(load.home, farthest))
-      if shared < route.size { farthest = end }
+      shared = common_start(route, way)
+      if shared < route.size { way = route }
       most_roads = max(most_roads, route.size)
 
-      positions[id * ends_per_load + column] = u32(legs.size)
-      legs.push(Leg { load: id, end, shared })
+      legs.push(Leg { load: id, end, shared, leaves_off_on: proof_only(way) })
+      positions[id * ends_per_load + column] = u32(legs.size) - 1
     }
   }
 
@@ -62,6 +116,8 @@ fn Lineup.new(depot: Depot, is_needed: [Bool]) -> Lineup {
 }
 
 fn common_start(one: [RoadId], other: [RoadId]) -> Size {
+  claim result <= min(one.size, other.size) and one[..result] == other[..result]
+
   var count: Size = 0
   while count < one.size and count < other.size and one[count] == other[count] { count += 1 }
   count
@@ -71,9 +127,21 @@ expect common_start([4, 2, 7], [4, 2, 8, 7]) == 2 and common_start([4, 2], [4]) 
 
 // These give a position in `legs`, for a trip that's in the lineup.
 pub inline fn Lineup.leg_to_yard(self, load: LoadId, yard: YardId) -> Size {
+  claim every depot: Depot {
+    if @is_for(depot) and yard < depot.yards.size and @legs.get(result) is some(leg) {
+      leg.load == load and leg.end == depot.yards[yard].site
+    }
+  }
+
   @positions[load * @ends_per_load + yard]
 }
 
 pub inline fn Lineup.leg_alone(self, load: LoadId) -> Size {
+  claim every depot: Depot {
+    if @is_for(depot) and @legs.get(result) is some(leg) {
+      leg.load == load and leg.end == depot.loads.get(load)?.to
+    }
+  }
+
   @positions[(load + 1) * @ends_per_load - 1]
 }

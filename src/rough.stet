@@ -49,6 +49,8 @@ pub type RoughFloors {
 }
 
 pub fn RoughFloors.new(depot: Depot, edit sweeper: Sweeper, nights: Nights) -> RoughFloors {
+  proved require identical(depot, sweeper.depot)
+
   outbound = depot.loads[..depot.outbound_count]
   inbound = depot.loads[depot.outbound_count..]
   sides = [Side(0, outbound, inbound), Side(outbound.size, inbound, outbound)]
@@ -68,6 +70,8 @@ pub fn RoughFloors.new(depot: Depot, edit sweeper: Sweeper, nights: Nights) -> R
 pub fn RoughFloors.alone(self) -> List<Tallies> { @counts[0].alone + @counts[1].alone }
 
 fn Side.count(self, depot: Depot, edit sweeper: Sweeper, nights: Nights) -> Counts {
+  proved require identical(depot, sweeper.depot)
+
   lineup = Lineup.every_leg(depot, @first_load, @loads.size)
   alone = List.filled_by(@loads.size, i => Trip.alone(@first_load + i))
   var is_rest_away = List<Bool>()

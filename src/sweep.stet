@@ -50,6 +50,8 @@ pub simd fn add_block(
   block: Block,
   nights: BlockNights,
 ) {
+  proved require block.is_started(depot, lineup), block.plays(traffic, nights.numbers)
+
   var rows = blank_outcomes(), plain_nights = List<Night>()
   for i, trip in trips {
     if not block.play(depot, lineup, trip, edit rows) {

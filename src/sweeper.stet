@@ -30,6 +30,8 @@ pub inline fn Sweeper.fold<T: Owned + Copy>(
   add: pure fn(edit T, Traffic, Block, BlockNights),
   join: fn(edit T, T),
 ) -> T {
+  proved require lineup.is_for(@depot)
+
   block_count = nights.count().ceil_div(width)
   parts = block_count.clamp(1, @blocks.size)
   var sums = List.filled(parts, zero)

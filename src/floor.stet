@@ -8,10 +8,13 @@ import ./clock
 import ./depot { Depot, Site }
 import ./depot_file { Limits }
 import ./lanes {
-  DriverRows, Mask, Row, first_lanes, first_lanes_mask, lanes_where, sum_lanes, width,
+  DriverRows, Lane, Mask, Row, are_minutes, first_lanes, first_lanes_mask, lanes_where, sum_lanes,
+  width,
 }
 import ./lineup { Lineup }
+import ./model { Ending }
 import ./nights { NightSet }
+import ./stops { Prospect, clear_total, stays_away }
 import ./sweeper { Sweeper }
 import ./traffic_rows { TrafficRows }
 import ./trip { Relay, Trip }
@@ -29,7 +32,10 @@ pub inline fn clear_minutes(depot: Depot, traffic: TrafficRows, from: Site, to: 
 
 // Whether a driver's way on from a yard leads past home, where a rest wouldn't be a stranding.
 pub fn passes_home(depot: Depot, yard: Site, to: Site, home: Site) -> Bool {
-  depot.route(yard, to).any(road => depot.map.roads[road].from == home.place)
+  claim result == not stays_away(depot, yard, to, home)
+
+  yard.place == home.place
+    or depot.route(yard, to).any(road => depot.map.roads[road].from == home.place)
 }
 
 // One driver's part in a relay. The first three are positions in the legs and the routes.
@@ -158,6 +164,35 @@ simd fn add_block(
 // The soonest that a driver can deliver and get home, and the lanes where that takes a rest.
 data Soonest { delivers: Row, home: Row, rests: Mask }
 
+// None of the first `count` lanes could end any better.
+spec fn Soonest.is_under(
+  self,
+  limits: Limits,
+  driver: DriverRows,
+  dropped: Row,
+  swap: u16,
+  delivery: Row,
+  way_home: Row,
+  count: Int,
+) -> Bool {
+  every k: Lane, is_rest_away: Bool, end: Ending {
+    prospect = Prospect {
+      arrived: driver.state(k),
+      dropped: dropped[k],
+      swap,
+      is_rest_away,
+      delivery: delivery[k],
+      way_home: way_home[k],
+    }
+
+    k >= count
+      or not prospect.allows(limits, end)
+      or (@delivers[k] <= end.delivers
+        and driver.now[k] <= @home[k] <= end.home
+        and (end.is_stranded or not (is_rest_away and has_bit(@rests, k))))
+  }
+}
+
 // Nothing wraps, since a first leg ends by 26,000, and at most five lengths of time are added.
 inline fn soonest(
   limits: Limits,
@@ -167,10 +202,23 @@ inline fn soonest(
   delivery: Row,
   way_home: Row,
 ) -> Soonest {
+  spec fits = driver.is_in_range(limits)
+    and are_minutes(delivery)
+    and are_minutes(way_home)
+    and swap <= limits.shift
+    and lanes.are_arrivals(dropped)
+  claim not fits or result.is_under(limits, driver, dropped, swap, delivery, way_home, width)
+
   break_minutes = u16(limits.break_minutes)
   stretch = u16(limits.driving_before_break)
   var delivers: Row = [0; width], home: Row = [0; width], rests: Mask = 0
   for k in 0..width {
+    invariant not fits
+      or Soonest { delivers, home, rests }.is_under(
+        limits, driver, dropped, swap, delivery, way_home, k,
+      )
+    invariant every later in k..width { not has_bit(rests, later) }
+
     arrived = driver.now[k]
     leaves = max(arrived, dropped[k]) +% swap
     is_fresh = (dropped[k] >= arrived +% break_minutes) | (leaves > driver.shift_by[k])
@@ -187,7 +235,11 @@ inline fn soonest(
     unrested = whole +% if whole > until_break +% stretch { once +% break_minutes } else { once }
     is_resting = (whole > driving_left) | (unrested > driver.shift_by[k])
     home[k] = if is_resting { max(rested, leaves) +% whole } else { unrested }
+    spec before = rests
     rests |= if is_resting { Mask(1) << k } else { 0 }
+    prove every j in 0..width {
+      has_bit(rests, j) == if j == k { is_resting } else { has_bit(before, j) }
+    }
   }
 
   Soonest { delivers, home, rests }

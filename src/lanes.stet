@@ -19,6 +19,10 @@ pub type Lane = Int where 0 <= it < width
 pub type Row = [u16; width]
 pub type NightNumbers = [Size; width]
 
+pub spec fn are_minutes(row: Row) -> Bool {
+  every k in 0..width { row[k] <= max_minutes }
+}
+
 // A bit for each lane.
 pub type Mask = u64
 
@@ -54,6 +58,10 @@ pub inline fn sum_lanes(row: Row) -> Size {
 
 // About two weeks. Only an absurd trip gets that far, and it's left to the plain version.
 const horizon = 20_000
+
+pub spec fn are_arrivals(row: Row) -> Bool {
+  every k in 0..width { row[k] <= horizon + max_minutes }
+}
 
 // Each limit is kept as the minute at which a driver who never stopped would reach it. So driving
 // changes nothing but `now`.
@@ -223,7 +231,7 @@ pub inline fn DriverRows.collect(
   away: u16,
 ) -> Bool {
   proved require @is_in_range(limits), swap <= limits.shift
-  proved require every k in 0..width { dropped[k] <= horizon + max_minutes }
+  proved require are_arrivals(dropped)
   claim if result { @is_in_range(limits) }
   claim every k in 0..width {
     @state(k) == (old self).state(k).collect(limits, dropped[k], swap, away != 0)

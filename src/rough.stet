@@ -5,9 +5,13 @@ import ./block { Block }
 import ./depot { Depot, Load, LoadId, Site, YardId }
 import ./depot_file { Limits }
 import ./floor { clear_minutes, passes_home }
-import ./lanes { DriverRows, Row, first_lanes, first_lanes_mask, lanes_where, sum_lanes, width }
+import ./lanes {
+  DriverRows, Lane, Row, first_lanes, first_lanes_mask, lanes_where, sum_lanes, width,
+}
 import ./lineup { Lineup }
+import ./model { Ending }
 import ./nights { Nights, average }
+import ./stops { Prospect }
 import ./sweep
 import ./sweeper { Sweeper }
 import ./tally { Tallies, Tally }
@@ -157,6 +161,18 @@ data Leeway { unrested: Row, on_time: Row }
 
 // No partner could be better than one who's there already, and yet gives the driver a break.
 inline fn Leeway.new(limits: Limits, driver: DriverRows, swap: u16, home_by: u16) -> Leeway {
+  claim every k: Lane, prospect: Prospect, end: Ending {
+    is_this_driver = prospect.arrived == driver.state(k) and prospect.swap == swap
+    if driver.is_in_range(limits)
+        and swap <= limits.shift
+        and is_this_driver
+        and prospect.allows(limits, end) {
+      whole_way = prospect.delivery + prospect.way_home
+      (whole_way <= result.unrested[k] or end.is_stranded or not prospect.is_rest_away)
+        and (whole_way <= result.on_time[k] or end.home > home_by)
+    }
+  }
+
   var unrested: Row = [0; width], on_time: Row = [0; width]
   for k in 0..width {
     leaves = driver.now[k] +% swap

@@ -2,7 +2,7 @@
 import splitmix
 import ./clock { Minutes, max_minutes }
 import ./depot { Depot, JamId }
-import ./lanes { Lane, NightNumbers, Row, any_lane, width }
+import ./lanes { Lane, NightNumbers, Row, any_lane, are_minutes, width }
 import ./roads { PlaceId, RoadId }
 import ./traffic { Jam, JamPattern, Night, NightKey, RoadPattern, Traffic }
 
@@ -23,10 +23,6 @@ spec fn worst_delay(layers: [JamRows], k: Lane, now: Int) -> Int {
 
   last = layers.last() else return 0
   max(worst_delay(layers[..layers.size - 1], k, now), last.true_delay(k, now))
-}
-
-spec fn are_minutes(row: Row) -> Bool {
-  every k in 0..width { row[k] <= max_minutes }
 }
 
 // Where a road starts, and its part of `layers`.

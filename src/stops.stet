@@ -1,0 +1,194 @@
+// The stops that no traffic could spare a driver. Both kinds of floor rest on these, so a change to
+// the driving rules that would put a floor too high breaks a proof here.
+import ./depot { Depot, Load, Site, Yard }
+import ./depot_file { Limits }
+import ./model { Ending, State }
+import ./roads { PlaceId, Road, RoadId, leads }
+import ./traffic { Night }
+
+// Whether there's room for that much driving by `minute`, with the breaks and the rest it takes.
+pub spec fn could_drive(
+  limits: Limits,
+  from: State,
+  driving: Int,
+  minute: Int,
+  may_rest: Bool,
+) -> Bool {
+  nonstop = from.now + driving
+  idle = minute - nonstop
+  idle >= 0
+    and (nonstop <= from.stop_by or idle >= limits.break_minutes)
+    and (nonstop <= from.stop_by + limits.driving_before_break or idle >= 2 * limits.break_minutes)
+    and ((nonstop <= from.drive_by and minute <= from.shift_by)
+      or (may_rest and idle >= limits.rest))
+}
+
+// What's known of a driver who has just reached a yard. The last two minutes may be too low.
+pub spec data Prospect {
+  arrived: State,
+  dropped: Int,
+  swap: Int,
+  is_rest_away: Bool,
+  delivery: Int,
+  way_home: Int,
+}
+
+pub spec fn Prospect.allows(self, limits: Limits, end: Ending) -> Bool {
+  hitched = @arrived.collect(limits, @dropped, @swap, @is_rest_away)
+  could_drive(limits, hitched, @delivery, end.delivers, may_rest: true)
+    and could_drive(
+      limits,
+      hitched,
+      @delivery + @way_home,
+      end.home,
+      end.is_stranded or not @is_rest_away,
+    )
+    and (end.is_stranded or not hitched.is_stranded)
+}
+
+pub spec fn clear_total(night: Night, route: [RoadId]) -> Int {
+  claim result >= 0
+
+  route.sum(road => night.clear_minutes(road))
+}
+
+pub spec fn avoids(roads: [Road], route: [RoadId], place: PlaceId) -> Bool {
+  every id in route { roads.get(id)?.from != place }
+}
+
+// Any rest on the way from the yard to the load's end would be away from home.
+pub spec fn stays_away(depot: Depot, yard: Site, to: Site, home: Site) -> Bool {
+  yard.place != home.place and avoids(depot.map.roads, depot.way(yard, to), home.place)
+}
+
+pub spec fn Prospect.is_of(
+  self,
+  depot: Depot,
+  night: Night,
+  own: Load,
+  other: Load,
+  yard: Yard,
+) -> Bool {
+  model.first_leg(depot, night, own, yard.site) == @arrived
+    and model.first_leg(depot, night, other, yard.site)?.now == @dropped
+    and @swap == yard.swap
+    and (not @is_rest_away or stays_away(depot, yard.site, other.to, own.home))
+    and @delivery <= clear_total(night, depot.way(yard.site, other.to))
+    and @way_home <= clear_total(night, depot.way(other.to, own.home))
+}
+
+pub proof fn no_stop_is_spared(
+  depot: Depot,
+  night: Night,
+  own: Load,
+  other: Load,
+  yard: Yard,
+  prospect: Prospect,
+) {
+  require depot.has_site(other.to), depot.has_site(own.home), yard.swap <= depot.limits.shift
+  require prospect.is_of(depot, night, own, other, yard)
+  claim prospect.arrived.is_within(depot.limits) and prospect.arrived.now >= own.leaves
+  claim if model.half(depot, night, own, other, yard) is some(end) {
+    prospect.allows(depot.limits, end)
+  }
+
+  (limits, home) = (depot.limits, own.home.place)
+  rested = model.new_shift(limits, own.leaves, false)
+  along_route(depot, night, depot.way(own.home, yard.site), home, rested, rested, 0, false)
+
+  is_away = prospect.is_rest_away
+  hitched = prospect.arrived.collect(limits, prospect.dropped, yard.swap, yard.site.place != home)
+  (delivery, way_home) = (depot.way(yard.site, other.to), depot.way(other.to, own.home))
+  along_route(depot, night, delivery, home, hitched, hitched, 0, is_away)
+  if hitched.drive(depot, night, delivery, home) is some(delivered) {
+    end_comes_last(depot.map.roads, way_home, other.to.place, home)
+    along_route(
+      depot,
+      night,
+      way_home,
+      home,
+      hitched,
+      delivered,
+      clear_total(night, delivery),
+      is_away,
+    )
+  }
+}
+
+proof fn end_comes_last(roads: [Road], route: [RoadId], start: PlaceId, end: PlaceId) {
+  require leads(roads, route, start, end)
+  claim avoids(roads, route, end)
+
+  if route.first() is some(id) { end_comes_last(roads, route[1..], roads[id].to, end) }
+}
+
+// What stays true of a driver who has done at least that much driving since `start`.
+spec fn has_come(limits: Limits, start: State, state: State, driving: Int, is_away: Bool) -> Bool {
+  idle = state.now - start.now - driving
+  put_off = state.stop_by - start.stop_by - idle
+  is_same_shift = state.shift_by == start.shift_by and state.drive_by <= start.drive_by + idle
+  state.is_within(limits)
+    and idle >= 0
+    and (put_off <= 0 or idle >= limits.break_minutes)
+    and (put_off <= limits.driving_before_break or idle >= 2 * limits.break_minutes)
+    and (is_same_shift or (idle >= limits.rest and (state.is_stranded or not is_away)))
+    and (state.is_stranded or not start.is_stranded)
+}
+
+proof fn along_route(
+  depot: Depot,
+  night: Night,
+  route: [RoadId],
+  home: PlaceId,
+  start: State,
+  state: State,
+  driving: Int,
+  is_away: Bool,
+) {
+  require has_come(depot.limits, start, state, driving, is_away)
+  require not is_away or avoids(depot.map.roads, route, home)
+  claim if state.drive(depot, night, route, home) is some(end) {
+    has_come(depot.limits, start, end, driving + clear_total(night, route), is_away)
+  }
+
+  if route.last() is some(id) {
+    earlier = route[..route.size - 1]
+    along_route(depot, night, earlier, home, start, state, driving, is_away)
+    if state.drive(depot, night, earlier, home) is some(before) {
+      along_road(
+        depot,
+        night,
+        id,
+        home,
+        start,
+        before,
+        driving + clear_total(night, earlier),
+        is_away,
+      )
+    }
+  }
+}
+
+proof fn along_road(
+  depot: Depot,
+  night: Night,
+  id: RoadId,
+  home: PlaceId,
+  start: State,
+  state: State,
+  driving: Int,
+  is_away: Bool,
+) {
+  require has_come(depot.limits, start, state, driving, is_away)
+  require not is_away or depot.map.roads.get(id)?.from != home
+  decreases max(model.end_of_time + 1 - state.now, 0)
+  claim if state.drive_road(depot, night, id, home) is some(end) {
+    has_come(depot.limits, start, end, driving + night.clear_minutes(id), is_away)
+  }
+
+  arrives = state.now + night.true_minutes(depot, id, state.now)
+  if depot.map.roads.get(id) is some(road) and state.now <= model.end_of_time {
+    stopped = state.stop(depot.limits, arrives, night.clear_minutes(id), road.from != home)
+    along_road(depot, night, id, home, start, stopped, driving, is_away)
+  }
+}

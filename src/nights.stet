@@ -6,6 +6,16 @@ pub type Nights = Int where 1 <= it <= 1_000_000_000
 // Rounds to the nearest whole number.
 pub fn average(total: Size, nights: Nights) -> Size { (total + nights / 2) / nights }
 
+const last_number = 1 << 56
+
+pub spec fn numbered(first: Size, count: Int) -> [Size] {
+  claim result.size == max(count, 0)
+  claim every i, number in result { number == min(first + i, last_number) }
+
+  if count <= 0 { return [] }
+  numbered(first, count - 1) + [Size(min(first + count - 1, last_number))]
+}
+
 pub type NightSet = range(first: Size, count: Size) | listed(List<u32>)
 
 pub fn NightSet.count(self) -> Size {

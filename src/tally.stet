@@ -1,6 +1,8 @@
 // Adds up what happens to trips over many nights, with the plain version.
 import ./depot { Depot, Load }
 import ./depot_file { Penalties }
+import ./duty { Duty, Played }
+import ./nights { numbered }
 import ./plain
 import ./traffic { Night, Traffic }
 import ./trip { Outcome, Trip }
@@ -22,7 +24,85 @@ pub data Tally {
 // A tally for each of a trip's loads. A driver who goes alone leaves the second one empty.
 pub type Tallies = [Tally; 2]
 
+// The tally has the model's figures for those nights. `hauler` is whoever delivers the load.
+pub spec fn Tally.is_of(self, driver: Duty, hauler: Duty, numbers: [Size]) -> Bool {
+  opaque
+
+  @stranded == driver.stranded(numbers)
+    and @home_late == driver.home_late(numbers)
+    and @load_late == hauler.load_late(numbers)
+    and @driver_minutes == driver.driver_minutes(numbers)
+    and @load_minutes == hauler.load_minutes(numbers)
+    and @has_worst_of(driver, numbers)
+}
+
+pub spec fn Tally.has_worst_of(self, driver: Duty, numbers: [Size]) -> Bool {
+  is_blank = @latest_home == 0 and @worst_night == 0
+  (is_blank or (numbers.has(@worst_night) and driver.ending(@worst_night).home == @latest_home))
+    and not @is_beaten_by(0, 0)
+    and every number in numbers { not @is_beaten_by(driver.ending(number).home, number) }
+}
+
+pub spec fn Tally.is_beaten_by(self, minute: Int, number: Size) -> Bool {
+  minute > @latest_home or (minute == @latest_home and number < @worst_night)
+}
+
+pub spec fn are_true(
+  tallies: Tallies,
+  depot: Depot,
+  traffic: Traffic,
+  trip: Trip,
+  numbers: [Size],
+) -> Bool {
+  opaque
+
+  first = Duty.of(depot, traffic, trip, 0) else return tallies == [Tally {}; 2]
+  second = Duty.of(depot, traffic, trip, 1) else return false
+  tallies[0].is_of(first, second, numbers)
+    and if trip is :alone(_) {
+      tallies[1] == Tally {}
+    } else {
+      tallies[1].is_of(second, first, numbers)
+    }
+}
+
+pub spec fn are_all_true(
+  all: [Tallies],
+  depot: Depot,
+  traffic: Traffic,
+  trips: [Trip],
+  numbers: [Size],
+) -> Bool {
+  all.size == trips.size
+    and every i, trip in trips { are_true(all[i], depot, traffic, trip, numbers) }
+}
+
+// So two versions whose tallies are both true agree.
+pub proof fn only_one_is_true(
+  one: Tallies,
+  other: Tallies,
+  depot: Depot,
+  traffic: Traffic,
+  trip: Trip,
+  numbers: [Size],
+) {
+  require are_true(one, depot, traffic, trip, numbers),
+    are_true(other, depot, traffic, trip, numbers)
+  claim one == other
+}
+
 pub fn Tally.add(edit self, load: Load, night_number: Size, outcome: Outcome) {
+  claim every driver: Duty, hauler: Duty, earlier: Played {
+    is_true = driver.own == load
+      and hauler.hauled == load
+      and outcome.driver_home == driver.ending(night_number).home
+      and outcome.is_stranded == driver.ending(night_number).is_stranded
+      and outcome.load_arrives == hauler.ending(night_number).delivers
+    if is_true and (old self).is_of(driver, hauler, earlier.numbers) {
+      @is_of(driver, hauler, earlier.numbers + [night_number])
+    }
+  }
+
   @stranded += Int(outcome.is_stranded)
   @home_late += Int(outcome.driver_home > load.home_by)
   @load_late += Int(outcome.load_arrives > load.due)
@@ -41,15 +121,31 @@ pub fn Tally.note_home(edit self, minute: Size, night_number: Size) {
 
 // Adds in a trip's tallies from other nights.
 pub fn join(edit tallies: Tallies, more: Tallies) {
-  for i, other in more {
-    edit total = tallies[i]
-    total.stranded += other.stranded
-    total.home_late += other.home_late
-    total.load_late += other.load_late
-    total.driver_minutes += other.driver_minutes
-    total.load_minutes += other.load_minutes
-    total.note_home(other.latest_home, other.worst_night)
+  claim every depot: Depot, traffic: Traffic, trip: Trip, earlier: Played, later: Played {
+    if are_true(old tallies, depot, traffic, trip, earlier.numbers)
+        and are_true(more, depot, traffic, trip, later.numbers) {
+      are_true(tallies, depot, traffic, trip, earlier.numbers + later.numbers)
+    }
   }
+
+  tallies[0].join(more[0])
+  tallies[1].join(more[1])
+}
+
+fn Tally.join(edit self, other: Tally) {
+  claim every driver: Duty, hauler: Duty, earlier: Played, later: Played {
+    if (old self).is_of(driver, hauler, earlier.numbers)
+        and other.is_of(driver, hauler, later.numbers) {
+      @is_of(driver, hauler, earlier.numbers + later.numbers)
+    }
+  }
+
+  @stranded += other.stranded
+  @home_late += other.home_late
+  @load_late += other.load_late
+  @driver_minutes += other.driver_minutes
+  @load_minutes += other.load_minutes
+  @note_home(other.latest_home, other.worst_night)
 }
 
 // The sum of a trip's points over all its nights.
@@ -60,17 +156,39 @@ pub fn total_points(tallies: Tallies, penalties: Penalties) -> Size {
 }
 
 pub fn add_night(edit tallies: Tallies, depot: Depot, trip: Trip, night: Night, number: Size) {
-  for i, story in plain.play(depot, night, trip) {
-    tallies[i].add(depot.loads[story.load], number, story.outcome)
+  claim every traffic: Traffic, earlier: Played {
+    if night == traffic.night(number)
+        and are_true(old tallies, depot, traffic, trip, earlier.numbers) {
+      are_true(tallies, depot, traffic, trip, earlier.numbers + [number])
+    }
+  }
+
+  stories = plain.play(depot, night, trip)
+  prove stories.size == trip.loads().size,
+    every i, story in stories { story.load == trip.loads()[i] }
+  tallies[0].add(depot.loads[stories[0].load], number, stories[0].outcome)
+  if stories.get(1) is some(story) {
+    tallies[1].add(depot.loads[story.load], number, story.outcome)
   }
 }
 
 // Plays every trip on the same nights, which are numbered from 1.
 pub fn play_all(depot: Depot, traffic: Traffic, trips: [Trip], nights: Size) -> List<Tallies> {
+  claim are_all_true(result, depot, traffic, trips, numbered(1, nights))
+
   var all = List.filled(trips.size, [Tally {}; 2])
-  for number in 1..=nights {
+  for done in 0..nights {
+    invariant are_all_true(all, depot, traffic, trips, numbered(1, done))
+
+    number = done + 1
     night = traffic.night(number)
-    for i, trip in trips { add_night(edit all[i], depot, trip, night, number) }
+    for i, trip in trips {
+      invariant all.size == trips.size and every j, each in trips {
+        are_true(all[j], depot, traffic, each, numbered(1, if j < i { number } else { done }))
+      }
+
+      add_night(edit all[i], depot, trip, night, number)
+    }
   }
 
   all

@@ -1,0 +1,60 @@
+// What the model's times come to over many nights. Like the model, this is only for claims.
+import ./depot { Depot, Load, Yard }
+import ./model { Ending }
+import ./traffic { Traffic }
+import ./trip { Trip }
+
+// Lets a claim speak of every list of nights, however long.
+pub spec data Played { numbers: List<Size> }
+
+// One driver's part in a trip. A driver who goes alone has no yard, and hauls their own load.
+pub spec data Duty { depot: Depot, traffic: Traffic, own: Load, hauled: Load, yard: Yard? }
+
+// For the driver of the trip's first load, or of its second.
+pub spec fn Duty.of(depot: Depot, traffic: Traffic, trip: Trip, which: Int) -> Duty? {
+  match trip {
+    :alone(id) => {
+      own = try depot.loads.get(id)
+      Duty { depot, traffic, own, hauled: own, yard: none }
+    }
+    :relay(relay) => {
+      own = try depot.loads.get(if which == 0 { relay.outbound } else { relay.inbound })
+      hauled = try depot.loads.get(if which == 0 { relay.inbound } else { relay.outbound })
+      Duty { depot, traffic, own, hauled, yard: try depot.yards.get(relay.yard) }
+    }
+  }
+}
+
+// When a driver who is held at a stop for ever counts as getting anywhere.
+const never_there = 1 << 60
+
+pub spec fn Duty.ending(self, number: Size) -> Ending {
+  night = @traffic.night(number)
+  ending = if @yard is some(yard) {
+    model.half(@depot, night, @own, @hauled, yard)
+  } else {
+    model.alone(@depot, night, @own)
+  }
+
+  ending else Ending { delivers: never_there, home: never_there, is_stranded: true }
+}
+
+pub spec fn Duty.stranded(self, numbers: [Size]) -> Int {
+  numbers.count(number => @ending(number).is_stranded)
+}
+
+pub spec fn Duty.home_late(self, numbers: [Size]) -> Int {
+  numbers.count(number => @ending(number).home > @own.home_by)
+}
+
+pub spec fn Duty.load_late(self, numbers: [Size]) -> Int {
+  numbers.count(number => @ending(number).delivers > @hauled.due)
+}
+
+pub spec fn Duty.driver_minutes(self, numbers: [Size]) -> Int {
+  numbers.sum(number => @ending(number).home - @own.leaves)
+}
+
+pub spec fn Duty.load_minutes(self, numbers: [Size]) -> Int {
+  numbers.sum(number => @ending(number).delivers - @hauled.leaves)
+}

@@ -20,6 +20,17 @@ pub spec fn OutcomeRows.lane(self, k: Lane) -> Outcome {
   }
 }
 
+pub spec fn are_outcomes(
+  rows: [OutcomeRows; 2],
+  k: Lane,
+  depot: Depot,
+  night: Night,
+  trip: Trip,
+) -> Bool {
+  model.is_outcome(depot, night, trip, 0, rows[0].lane(k))
+    and (trip is :alone(_) or model.is_outcome(depot, night, trip, 1, rows[1].lane(k)))
+}
+
 // A core reuses one of these for all its blocks.
 pub type Block {
   pub readonly traffic: TrafficRows,
@@ -205,6 +216,10 @@ pub inline fn Block.play(
   edit outcomes: [OutcomeRows; 2],
 ) -> Bool {
   proved require @is_started(depot, lineup)
+
+  claim if result {
+    every k in 0..width { are_outcomes(outcomes, k, depot, @traffic.nights[k], trip) }
+  }
 
   // All times match the plain version exactly.
   claim if result {

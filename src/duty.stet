@@ -58,3 +58,12 @@ pub spec fn Duty.driver_minutes(self, numbers: [Size]) -> Int {
 pub spec fn Duty.load_minutes(self, numbers: [Size]) -> Int {
   numbers.sum(number => @ending(number).delivers - @hauled.leaves)
 }
+
+pub proof fn nights_add_up(duty: Duty, earlier: [Size], later: [Size]) {
+  spec all = earlier + later
+  claim duty.stranded(all) == duty.stranded(earlier) + duty.stranded(later)
+  claim duty.home_late(all) == duty.home_late(earlier) + duty.home_late(later)
+  claim duty.load_late(all) == duty.load_late(earlier) + duty.load_late(later)
+  claim duty.driver_minutes(all) == duty.driver_minutes(earlier) + duty.driver_minutes(later)
+  claim duty.load_minutes(all) == duty.load_minutes(earlier) + duty.load_minutes(later)
+}

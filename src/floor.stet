@@ -8,8 +8,7 @@ import ./clock
 import ./depot { Depot, Site }
 import ./depot_file { Limits }
 import ./lanes {
-  DriverRows, Lane, Mask, Row, are_minutes, first_lanes, first_lanes_mask, lanes_where, sum_lanes,
-  width,
+  DriverRows, Lane, Mask, Row, are_minutes, first_lanes_mask, lanes_where, sum_first_lanes, width,
 }
 import ./lineup { Lineup }
 import ./model { Ending }
@@ -153,7 +152,7 @@ simd fn add_block(
     }
 
     sums[i] += depot.penalties.points(
-      sum_lanes(first_lanes(minutes, used)),
+      sum_first_lanes(minutes, used),
       stranded,
       home_late,
       load_late,

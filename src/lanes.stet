@@ -26,7 +26,11 @@ pub spec fn are_minutes(row: Row) -> Bool {
 // A bit for each lane.
 pub type Mask = u64
 
-pub inline fn lanes_where(is_so: fn(Lane) -> Bool) -> Mask { masks.bitmask_x64(is_so) }
+pub inline fn lanes_where(is_so: fn(Lane) -> Bool) -> Mask {
+  claim every k in 0..width { has_bit(result, k) == is_so(k) }
+
+  masks.bitmask_x64(is_so)
+}
 
 pub inline fn any_lane(is_so: fn(Lane) -> Bool) -> Bool {
   claim result == any k in 0..width { is_so(k) }
@@ -34,12 +38,52 @@ pub inline fn any_lane(is_so: fn(Lane) -> Bool) -> Bool {
   lanes_where(is_so) != 0
 }
 
-pub inline fn count_lanes(is_so: fn(Lane) -> Bool) -> Size { lanes_where(is_so).count_ones() }
+pub inline fn first_lanes_mask(count: Size) -> Mask {
+  claim every k in 0..width { has_bit(result, k) == (k < count) }
 
-pub inline fn first_lanes_mask(count: Size) -> Mask { Mask.max_value() >> (width - count) }
+  Mask.max_value() >> (width - count)
+}
+
+// These tie a count or a sum of lanes to one of the nights that they hold.
+pub proof fn count_nights(mask: Mask, numbers: [Size], is_so: fn(Size) -> Bool) {
+  require numbers.size <= width
+  require every k in 0..width {
+    not has_bit(mask, k) or (k < numbers.size and is_so(numbers[k]))
+  }
+
+  claim mask.count_ones() <= numbers.count(is_so)
+  claim if every k, number in numbers { has_bit(mask, k) == is_so(number) } {
+    mask.count_ones() == numbers.count(is_so)
+  }
+
+  prove mask.count_ones() == range_list(0, 64).count(k => has_bit(mask, k))
+
+  is_exact = every k, number in numbers { has_bit(mask, k) == is_so(number) }
+  prove every end in 0..width + 1 {
+    bits = range_list(0, end).count(k => has_bit(mask, k))
+    nights = numbers[..min(end, numbers.size)].count(is_so)
+    bits <= nights and (bits == nights or not is_exact)
+  }
+}
+
+pub proof fn sum_nights(row: Row, since: Int, numbers: [Size], minutes: fn(Size) -> Int) {
+  require numbers.size <= width, every k, number in numbers { row[k] - since <= minutes(number) }
+
+  spec total = row[..numbers.size].sum() - numbers.size * since
+  claim total <= numbers.sum(minutes)
+  claim if every k, number in numbers { row[k] - since == minutes(number) } {
+    total == numbers.sum(minutes)
+  }
+
+  if not numbers.is_empty() { sum_nights(row, since, numbers[..numbers.size - 1], minutes) }
+}
 
 // The row with zeros after its first `count` lanes.
 pub inline fn first_lanes(row: Row, count: Size) -> Row {
+  claim every k in 0..width {
+    result[k] == if k < count { row[k] } else { 0 }
+  }
+
   end = u16(count)
   var kept = row
   for k in 0..width {
@@ -49,10 +93,17 @@ pub inline fn first_lanes(row: Row, count: Size) -> Row {
   kept
 }
 
-// The sum is of 64 numbers of 16 bits, so it can't wrap.
-pub inline fn sum_lanes(row: Row) -> Size {
+pub inline fn sum_first_lanes(row: Row, count: Size) -> Size {
+  claim result == row[..min(count, width)].sum()
+
+  kept = first_lanes(row, count)
   var sum: u32 = 0
-  for k in 0..width { sum +%= u32(row[k]) }
+  for k in 0..width {
+    invariant sum == row[..min(k, count)].sum() and sum <= k * u16.max_value()
+
+    sum +%= u32(kept[k])
+  }
+
   sum
 }
 

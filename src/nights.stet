@@ -33,7 +33,9 @@ fn NightSet.number(self, position: Size) -> Size {
 }
 
 // A block's nights. Lanes after the first `used` repeat the last night, and aren't to be counted.
-pub data BlockNights { numbers: NightNumbers, used: Size }
+pub data BlockNights { numbers: NightNumbers, used: Size } where 1 <= used <= width
+
+pub spec fn BlockNights.counted(self) -> [Size] { @numbers[..@used] }
 
 pub fn NightSet.block(self, index: Size) -> BlockNights {
   first = index * width

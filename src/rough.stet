@@ -5,9 +5,7 @@ import ./block { Block }
 import ./depot { Depot, Load, LoadId, Site, YardId }
 import ./depot_file { Limits }
 import ./floor { clear_minutes, passes_home }
-import ./lanes {
-  DriverRows, Lane, Row, first_lanes, first_lanes_mask, lanes_where, sum_lanes, width,
-}
+import ./lanes { DriverRows, Lane, Row, first_lanes_mask, lanes_where, sum_first_lanes, width }
 import ./lineup { Lineup }
 import ./model { Ending }
 import ./nights { Nights, average }
@@ -198,7 +196,7 @@ inline fn Arrivals.add(edit self, now: Row, used: Size) {
   var earliest = u16.max_value()
   for k in 0..width { earliest = min(earliest, now[k]) }
   @earliest = min(@earliest, earliest)
-  @sum += sum_lanes(first_lanes(now, used))
+  @sum += sum_first_lanes(now, used)
 }
 
 fn Counts.join(edit self, more: Counts) {

@@ -1,12 +1,16 @@
 // The vector version of tally.stet, on all cores.
 import masks
-import ./block { Block, OutcomeRows, blank_outcomes }
+import ./block { Block, OutcomeRows, are_outcomes, blank_outcomes }
 import ./depot { Depot, Load }
-import ./lanes { any_lane, count_lanes, first_lanes, lanes_where, sum_lanes, width }
+import ./duty { Duty, Played, nights_add_up }
+import ./lanes {
+  NightNumbers, Row, any_lane, count_nights, first_lanes, first_lanes_mask, lanes_where,
+  sum_first_lanes, sum_nights, width,
+}
 import ./lineup { Lineup }
 import ./nights { BlockNights, NightSet }
 import ./sweeper { Sweeper }
-import ./tally { Tallies, Tally }
+import ./tally { Tallies, Tally, are_all_true, are_true }
 import ./traffic { Night, Traffic }
 import ./trip { Trip }
 
@@ -51,48 +55,230 @@ pub simd fn add_block(
   nights: BlockNights,
 ) {
   proved require block.is_started(depot, lineup), block.plays(traffic, nights.numbers)
+  claim every earlier: Played {
+    if are_all_true(old all, depot, traffic, trips, earlier.numbers) {
+      are_all_true(all, depot, traffic, trips, earlier.numbers + nights.counted())
+    }
+  }
 
   var rows = blank_outcomes(), plain_nights = List<Night>()
   for i, trip in trips {
-    if not block.play(depot, lineup, trip, edit rows) {
-      if plain_nights.is_empty() {
-        plain_nights = nights.numbers[..nights.used].map(number => traffic.night(number))
+    invariant plain_nights.is_empty() or are_nights(plain_nights, traffic, nights.counted())
+    invariant every j, tallies in all {
+      if j < i {
+        adds_nights((old all)[j], tallies, depot, traffic, trips[j], nights.counted())
+      } else {
+        tallies == (old all)[j]
       }
+    }
 
-      for k, night in plain_nights {
-        tally.add_night(edit all[i], depot, trip, night, nights.numbers[k])
-      }
-
+    if block.play(depot, lineup, trip, edit rows) {
+      add_trip(edit all[i], depot, trip, rows, nights)
       continue
     }
 
-    match trip {
-      :alone(load) => add_rows(edit all[i][0], depot.loads[load], rows[0], nights)
-      :relay(relay) => {
-        add_rows(edit all[i][0], depot.loads[relay.outbound], rows[0], nights)
-        add_rows(edit all[i][1], depot.loads[relay.inbound], rows[1], nights)
-      }
+    if plain_nights.is_empty() {
+      plain_nights = nights.numbers[..nights.used].map(number => traffic.night(number))
+    }
+
+    add_plainly(edit all[i], depot, trip, plain_nights, nights)
+  }
+}
+
+spec fn adds_nights(
+  before: Tallies,
+  after: Tallies,
+  depot: Depot,
+  traffic: Traffic,
+  trip: Trip,
+  numbers: [Size],
+) -> Bool {
+  every earlier: Played {
+    if are_true(before, depot, traffic, trip, earlier.numbers) {
+      are_true(after, depot, traffic, trip, earlier.numbers + numbers)
     }
   }
 }
 
+spec fn are_nights(drawn: [Night], traffic: Traffic, numbers: [Size]) -> Bool {
+  drawn.size == numbers.size and every k, night in drawn { night == traffic.night(numbers[k]) }
+}
+
+// For a trip that passes the horizon.
+fn add_plainly(
+  edit tallies: Tallies,
+  depot: Depot,
+  trip: Trip,
+  drawn: [Night],
+  nights: BlockNights,
+) {
+  claim every traffic: Traffic {
+    if are_nights(drawn, traffic, nights.counted()) {
+      adds_nights(old tallies, tallies, depot, traffic, trip, nights.counted())
+    }
+  }
+
+  for k, night in drawn {
+    invariant every traffic: Traffic {
+      if are_nights(drawn, traffic, nights.counted()) {
+        adds_nights(old tallies, tallies, depot, traffic, trip, nights.counted()[..k])
+      }
+    }
+
+    tally.add_night(edit tallies, depot, trip, night, nights.numbers[k])
+  }
+}
+
+inline fn add_trip(
+  edit tallies: Tallies,
+  depot: Depot,
+  trip: Trip,
+  rows: [OutcomeRows; 2],
+  nights: BlockNights,
+) {
+  claim every traffic: Traffic {
+    if every k in 0..width {
+      are_outcomes(rows, k, depot, traffic.night(nights.numbers[k]), trip)
+    } {
+      adds_nights(old tallies, tallies, depot, traffic, trip, nights.counted())
+    }
+  }
+
+  prove every traffic: Traffic {
+    if every k in 0..width {
+      are_outcomes(rows, k, depot, traffic.night(nights.numbers[k]), trip)
+    } {
+      Duty.of(depot, traffic, trip, 0) is some(first)
+        and Duty.of(depot, traffic, trip, 1) is some(second)
+        and shows(rows[0], first.own, first, second, nights)
+        and (trip is :alone(_) or shows(rows[1], second.own, second, first, nights))
+    }
+  } by {
+    prove are_outcomes(rows, 0, depot, traffic.night(nights.numbers[0]), trip)
+  }
+
+  match trip {
+    :alone(load) => add_rows(edit tallies[0], depot.loads[load], rows[0], nights)
+    :relay(relay) => {
+      add_rows(edit tallies[0], depot.loads[relay.outbound], rows[0], nights)
+      add_rows(edit tallies[1], depot.loads[relay.inbound], rows[1], nights)
+    }
+  }
+}
+
+spec fn shows(
+  rows: OutcomeRows,
+  load: Load,
+  driver: Duty,
+  hauler: Duty,
+  nights: BlockNights,
+) -> Bool {
+  driver.own == load and hauler.hauled == load and every k, number in nights.counted() {
+    rows.driver_home[k] == driver.ending(number).home
+      and (rows.stranded[k] != 0) == driver.ending(number).is_stranded
+      and rows.load_arrives[k] == hauler.ending(number).delivers
+  }
+}
+
 inline fn add_rows(edit total: Tally, load: Load, rows: OutcomeRows, nights: BlockNights) {
+  spec numbers = nights.counted()
+  claim every driver: Duty, hauler: Duty, earlier: Played {
+    if shows(rows, load, driver, hauler, nights)
+        and (old total).is_of(driver, hauler, earlier.numbers) {
+      total.is_of(driver, hauler, earlier.numbers + numbers)
+    }
+  } by {
+    nights_add_up(driver, earlier.numbers, numbers)
+    nights_add_up(hauler, earlier.numbers, numbers)
+  }
+
   home = first_lanes(rows.driver_home, nights.used)
-  arrives = first_lanes(rows.load_arrives, nights.used)
-  stranded = first_lanes(rows.stranded, nights.used)
-  total.stranded += count_lanes(k => stranded[k] != 0)
-  total.home_late += count_lanes(k => home[k] > u16(load.home_by))
-  total.load_late += count_lanes(k => arrives[k] > u16(load.due))
-  total.driver_minutes += sum_lanes(home) - nights.used * load.leaves
-  total.load_minutes += sum_lanes(arrives) - nights.used * load.leaves
+  counted = first_lanes_mask(nights.used)
+  stranded = lanes_where(k => rows.stranded[k] != 0) & counted
+  home_late = lanes_where(k => rows.driver_home[k] > u16(load.home_by)) & counted
+  load_late = lanes_where(k => rows.load_arrives[k] > u16(load.due)) & counted
+  driver_minutes = sum_first_lanes(rows.driver_home, nights.used) - nights.used * load.leaves
+  load_minutes = sum_first_lanes(rows.load_arrives, nights.used) - nights.used * load.leaves
+  prove every driver: Duty, hauler: Duty {
+    if shows(rows, load, driver, hauler, nights) {
+      stranded.count_ones() == driver.stranded(numbers)
+        and home_late.count_ones() == driver.home_late(numbers)
+        and load_late.count_ones() == hauler.load_late(numbers)
+        and driver_minutes == driver.driver_minutes(numbers)
+        and load_minutes == hauler.load_minutes(numbers)
+    }
+  } by {
+    count_nights(stranded, numbers, number => driver.ending(number).is_stranded)
+    count_nights(home_late, numbers, number => driver.ending(number).home > driver.own.home_by)
+    count_nights(load_late, numbers, number => hauler.ending(number).delivers > hauler.hauled.due)
+    sum_nights(
+      rows.driver_home,
+      load.leaves,
+      numbers,
+      number => driver.ending(number).home - driver.own.leaves,
+    )
+    sum_nights(
+      rows.load_arrives,
+      load.leaves,
+      numbers,
+      number => hauler.ending(number).delivers - hauler.hauled.leaves,
+    )
+  }
+
+  total.stranded += stranded.count_ones()
+  total.home_late += home_late.count_ones()
+  total.load_late += load_late.count_ones()
+  total.driver_minutes += driver_minutes
+  total.load_minutes += load_minutes
+  note_latest(edit total, home, nights)
+  prove every driver: Duty, hauler: Duty, earlier: Played {
+    if shows(rows, load, driver, hauler, nights)
+        and (old total).has_worst_of(driver, earlier.numbers) {
+      total.has_worst_of(driver, earlier.numbers + numbers)
+    }
+  } by {
+    prove every k, number in numbers { not total.is_beaten_by(driver.ending(number).home, number) }
+    prove every k in 0..width {
+      home[k] == 0
+        or (numbers.get(k) == nights.numbers[k]
+          and home[k] == driver.ending(nights.numbers[k]).home)
+    }
+  }
+}
+
+inline fn note_latest(edit total: Tally, home: Row, nights: BlockNights) {
+  spec numbers = nights.numbers
+  claim every k in 0..width { not total.is_beaten_by(home[k], numbers[k]) }
+  claim total == old total
+    or (has_lane(total, home, numbers)
+      and (old total).is_beaten_by(total.latest_home, total.worst_night))
 
   record = u16(min(total.latest_home, u16.max_value()))
   if not any_lane(k => home[k] >= record) { return }
   var latest: u16 = 0
   for k in 0..width { latest = max(latest, home[k]) }
+  prove (every k in 0..width { home[k] <= latest }) and any k in 0..width { home[k] == latest }
+
   var worst = lanes_where(k => home[k] == latest)
   while worst != 0 {
+    invariant total == old total
+      or (has_lane(total, home, numbers)
+        and (old total).is_beaten_by(total.latest_home, total.worst_night))
+    invariant every k in 0..width {
+      if has_bit(worst, k) {
+        home[k] == latest
+      } else {
+        home[k] != latest or not total.is_beaten_by(latest, numbers[k])
+      }
+    }
+
     total.note_home(latest, nights.numbers[masks.first_set_bit(worst)])
     worst = masks.clear_first_set_bit(worst)
+  }
+}
+
+spec fn has_lane(total: Tally, home: Row, numbers: NightNumbers) -> Bool {
+  any k in 0..width {
+    total.latest_home == home[k] and total.worst_night == numbers[k]
   }
 }

@@ -67,3 +67,12 @@ pub proof fn nights_add_up(duty: Duty, earlier: [Size], later: [Size]) {
   claim duty.driver_minutes(all) == duty.driver_minutes(earlier) + duty.driver_minutes(later)
   claim duty.load_minutes(all) == duty.load_minutes(earlier) + duty.load_minutes(later)
 }
+
+pub proof fn any_order(duty: Duty, one: [Size], other: [Size]) {
+  require is_permutation(one, other)
+  claim duty.stranded(one) == duty.stranded(other)
+  claim duty.home_late(one) == duty.home_late(other)
+  claim duty.load_late(one) == duty.load_late(other)
+  claim duty.driver_minutes(one) == duty.driver_minutes(other)
+  claim duty.load_minutes(one) == duty.load_minutes(other)
+}

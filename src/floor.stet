@@ -95,6 +95,7 @@ pub fn floors(edit sweeper: Sweeper, relays: [Relay], sets: [NightSet]) -> List<
     ])
   }
 
+  nothing_claimed: ProofOnly<Bool> = proof_only(true)
   sets.map(
     set => sweeper.fold(
       lineup,
@@ -106,6 +107,7 @@ pub fn floors(edit sweeper: Sweeper, relays: [Relay], sets: [NightSet]) -> List<
       (edit sums, more) => {
         for i, sum in more { sums[i] += sum }
       },
+      (_, _, _) => nothing_claimed,
     )
   )
 }

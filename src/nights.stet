@@ -18,7 +18,18 @@ pub spec fn numbered(first: Size, count: Int) -> [Size] {
 
 pub type NightSet = range(first: Size, count: Size) | listed(List<u32>)
 
+pub spec fn NightSet.all(self) -> [Size] {
+  opaque
+
+  match self {
+    :range(first, count) => numbered(first, count)
+    :listed(numbers) => numbers.map(number => Size(number))
+  }
+}
+
 pub fn NightSet.count(self) -> Size {
+  claim result == @all().size
+
   match self {
     :range(_, count) => count
     :listed(numbers) => numbers.size
@@ -26,6 +37,8 @@ pub fn NightSet.count(self) -> Size {
 }
 
 fn NightSet.number(self, position: Size) -> Size {
+  claim position >= @all().size or result == @all()[position]
+
   match self {
     :range(first, _) => first + position
     :listed(numbers) => numbers[position]
@@ -37,7 +50,15 @@ pub data BlockNights { numbers: NightNumbers, used: Size } where 1 <= used <= wi
 
 pub spec fn BlockNights.counted(self) -> [Size] { @numbers[..@used] }
 
+// The nights of the blocks from `first` up to `end`, as far as there are any.
+pub spec fn in_blocks(numbers: [Size], first: Int, end: Int) -> [Size] {
+  from = min(max(first * width, 0), numbers.size)
+  numbers[from..min(max(end * width, from), numbers.size)]
+}
+
 pub fn NightSet.block(self, index: Size) -> BlockNights {
+  claim result.counted() == in_blocks(@all(), index, index + 1)
+
   first = index * width
   used = min(@count() - first, width)
   var numbers: NightNumbers = [0; width]

@@ -91,15 +91,25 @@ fn Side.count(self, depot: Depot, edit sweeper: Sweeper, nights: Nights) -> Coun
     alone: List.filled(@loads.size, [Tally {}; 2]),
   }
 
+  nothing_claimed: ProofOnly<Bool> = proof_only(true)
   sweeper.fold(
     lineup,
     :range(1, nights),
     zero,
-    (edit sum, traffic, block, block_nights) => {
+    (edit sum, scene, block, block_nights) => {
       sum.add_block(depot, self, lineup, is_rest_away, block, block_nights.used)
-      sweep.add_block(edit sum.alone, depot, traffic, lineup, alone, block, block_nights)
+      sweep.add_block(
+        edit sum.alone,
+        scene.depot,
+        scene.traffic,
+        scene.lineup,
+        alone,
+        block,
+        block_nights,
+      )
     },
     (edit sum, more) => sum.join(more),
+    (_, _, _) => nothing_claimed,
   )
 }
 

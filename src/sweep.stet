@@ -9,7 +9,7 @@ import ./lanes {
 }
 import ./lineup { Lineup }
 import ./nights { BlockNights, NightSet }
-import ./sweeper { Sweeper }
+import ./sweeper { Scene, Sweeper }
 import ./tally { Tallies, Tally, are_all_true, are_true }
 import ./traffic { Night, Traffic }
 import ./trip { Trip }
@@ -23,26 +23,48 @@ pub fn play_all(
   nights: NightSet,
   chunk_size: Size = chunk_trips,
 ) -> List<Tallies> {
-  depot = sweeper.depot
+  require chunk_size > 0
+  claim are_all_true(result, sweeper.depot, sweeper.traffic, trips, nights.all())
+
   var played = List<Tallies>()
-  for chunk in trips.chunks(chunk_size) {
-    lineup = Lineup.of(depot, chunk)
-    played.append(
-      sweeper.fold(
-        lineup,
-        nights,
-        List.filled(chunk.size, [Tally {}; 2]),
-        (edit all, traffic, block, numbers) => {
-          add_block(edit all, depot, traffic, lineup, chunk, block, numbers)
-        },
-        (edit all, more) => {
-          for i, tallies in more { tally.join(edit all[i], tallies) }
-        },
-      )
+  while played.size < trips.size {
+    invariant played.size <= trips.size
+    invariant are_all_true(
+      played,
+      sweeper.depot,
+      sweeper.traffic,
+      trips[..played.size],
+      nights.all(),
     )
+
+    played.append(play_chunk(edit sweeper, trips[played.size..].first_items(chunk_size), nights))
   }
 
   played
+}
+
+fn play_chunk(edit sweeper: Sweeper, trips: [Trip], nights: NightSet) -> List<Tallies> {
+  claim are_all_true(result, sweeper.depot, sweeper.traffic, trips, nights.all())
+
+  sweeper.fold(
+    Lineup.of(sweeper.depot, trips),
+    nights,
+    List.filled(trips.size, [Tally {}; 2]),
+    (edit all, scene, block, numbers) => {
+      add_block(edit all, scene.depot, scene.traffic, scene.lineup, trips, block, numbers)
+    },
+    (edit all, more) => tally.join_all(edit all, more),
+    (all, scene, played) => is_sum(all, scene, trips, played),
+  )
+}
+
+fn is_sum(
+  all: [Tallies],
+  scene: Scene,
+  trips: [Trip],
+  played: ProofOnly<Played>,
+) -> ProofOnly<Bool> {
+  proof_only(are_all_true(all, scene.depot, scene.traffic, trips, played.numbers))
 }
 
 pub simd fn add_block(

@@ -77,6 +77,28 @@ pub spec fn are_all_true(
     and every i, trip in trips { are_true(all[i], depot, traffic, trip, numbers) }
 }
 
+pub proof fn order_is_ignored(
+  tallies: Tallies,
+  depot: Depot,
+  traffic: Traffic,
+  trip: Trip,
+  one: [Size],
+  other: [Size],
+) {
+  about are_true(tallies, depot, traffic, trip, one), is_permutation(one, other)
+
+  require are_true(tallies, depot, traffic, trip, one), is_permutation(one, other)
+
+  claim are_true(tallies, depot, traffic, trip, other)
+
+  prove every tally: Tally, driver: Duty, hauler: Duty {
+    if tally.is_of(driver, hauler, one) { tally.is_of(driver, hauler, other) }
+  } by {
+    duty.any_order(driver, one, other)
+    duty.any_order(hauler, one, other)
+  }
+}
+
 // So two versions whose tallies are both true agree.
 pub proof fn only_one_is_true(
   one: Tallies,
@@ -130,6 +152,17 @@ pub fn join(edit tallies: Tallies, more: Tallies) {
 
   tallies[0].join(more[0])
   tallies[1].join(more[1])
+}
+
+pub fn join_all(edit all: [Tallies], more: [Tallies]) {
+  claim every depot: Depot, traffic: Traffic, trips: List<Trip>, earlier: Played, later: Played {
+    if are_all_true(old all, depot, traffic, trips, earlier.numbers)
+        and are_all_true(more, depot, traffic, trips, later.numbers) {
+      are_all_true(all, depot, traffic, trips, earlier.numbers + later.numbers)
+    }
+  }
+
+  for i, tallies in more { join(edit all[i], tallies) }
 }
 
 fn Tally.join(edit self, other: Tally) {

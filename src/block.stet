@@ -62,6 +62,37 @@ pub spec fn Block.plays(self, traffic: Traffic, numbers: NightNumbers) -> Bool {
     and every k in 0..width { @traffic.nights[k] == traffic.night(numbers[k]) }
 }
 
+// In each lane, the driver has set out with the load and just reached the site.
+pub spec fn has_reached(
+  driver: DriverRows,
+  depot: Depot,
+  traffic: Traffic,
+  numbers: NightNumbers,
+  load: Load,
+  site: Site,
+) -> Bool {
+  opaque
+
+  driver.is_in_range(depot.limits) and every k in 0..width {
+    model.first_leg(depot, traffic.night(numbers[k]), load, site) == driver.state(k)
+  }
+}
+
+pub proof fn legs_are_driven(
+  block: Block,
+  depot: Depot,
+  traffic: Traffic,
+  lineup: Lineup,
+  numbers: NightNumbers,
+) {
+  require block.is_started(depot, lineup), block.plays(traffic, numbers)
+  claim every i, leg in lineup.legs {
+    block.is_past_horizon[i]
+      or (depot.loads.get(leg.load) is some(load)
+        and has_reached(block.arrived[i], depot, traffic, numbers, load, leg.end))
+  }
+}
+
 pub fn Block.new(depot: Depot) -> Block {
   // Room that's never used takes no memory, whereas a list that has moved leaves a hole.
   var arrived = List<DriverRows>()

@@ -1,8 +1,8 @@
 // What the model's times come to over many nights. Like the model, this is only for claims.
-import ./depot { Depot, Load, Yard }
+import ./depot { Depot, Load, Site, Yard }
 import ./model { Ending }
 import ./traffic { Traffic }
-import ./trip { Trip }
+import ./trip { Relay, Trip }
 
 // Lets a claim speak of every list of nights, however long.
 pub spec data Played { numbers: List<Size> }
@@ -24,6 +24,16 @@ pub spec fn Duty.of(depot: Depot, traffic: Traffic, trip: Trip, which: Int) -> D
     }
   }
 }
+
+pub spec fn Duty.is_relay(self) -> Bool {
+  @depot.has_site(@own.home)
+    and @depot.has_site(@hauled.to)
+    and @yard is some(yard)
+    and yard.swap <= @depot.limits.shift
+}
+
+// Where the driver leaves their own trailer.
+pub spec fn Duty.drop_site(self) -> Site { @yard?.site else @own.to }
 
 // When a driver who is held at a stop for ever counts as getting anywhere.
 const never_there = 1 << 60
@@ -57,6 +67,57 @@ pub spec fn Duty.driver_minutes(self, numbers: [Size]) -> Int {
 
 pub spec fn Duty.load_minutes(self, numbers: [Size]) -> Int {
   numbers.sum(number => @ending(number).delivers - @hauled.leaves)
+}
+
+pub spec fn Duty.points(self, numbers: [Size]) -> Int {
+  @driver_minutes(numbers)
+    + @stranded(numbers) * @depot.penalties.stranded
+    + @home_late(numbers) * @depot.penalties.home_late
+    + @load_late(numbers) * @depot.penalties.load_late
+}
+
+// The sum of a relay's points on those nights.
+pub spec fn true_points(depot: Depot, traffic: Traffic, relay: Relay, numbers: [Size]) -> Int {
+  opaque
+
+  outbound = Duty.of(depot, traffic, :relay(relay), 0) else return 0
+  inbound = Duty.of(depot, traffic, :relay(relay), 1) else return 0
+  outbound.points(numbers) + inbound.points(numbers)
+}
+
+pub proof fn points_add_up(
+  depot: Depot,
+  traffic: Traffic,
+  relay: Relay,
+  earlier: [Size],
+  later: [Size],
+) {
+  claim true_points(depot, traffic, relay, earlier + later)
+    == true_points(depot, traffic, relay, earlier) + true_points(depot, traffic, relay, later)
+
+  prove every duty: Duty {
+    duty.points(earlier + later) == duty.points(earlier) + duty.points(later)
+  } by {
+    nights_add_up(duty, earlier, later)
+  }
+}
+
+pub proof fn points_in_any_order(
+  depot: Depot,
+  traffic: Traffic,
+  relay: Relay,
+  one: [Size],
+  other: [Size],
+) {
+  about true_points(depot, traffic, relay, one), is_permutation(one, other)
+
+  require is_permutation(one, other)
+
+  claim true_points(depot, traffic, relay, one) == true_points(depot, traffic, relay, other)
+
+  prove every duty: Duty { duty.points(one) == duty.points(other) } by {
+    any_order(duty, one, other)
+  }
 }
 
 pub proof fn nights_add_up(duty: Duty, earlier: [Size], later: [Size]) {

@@ -3,30 +3,62 @@
 // The first legs are played exactly. After that the roads are taken to have no jams, and the driver
 // makes only the stops that no traffic could spare. Simply playing on clear roads wouldn't give a
 // floor, since a delay can help: it may move a break to where it saves a second one.
-import ./block { Block }
+import ./block { Block, has_reached, legs_are_driven }
 import ./clock
 import ./depot { Depot, Site }
 import ./depot_file { Limits }
+import ./duty { Duty, Played, points_add_up, true_points }
 import ./lanes {
-  DriverRows, Lane, Mask, Row, are_minutes, first_lanes_mask, lanes_where, sum_first_lanes, width,
+  DriverRows, Lane, Mask, NightNumbers, Row, are_minutes, first_lanes_mask, lanes_where,
+  sum_first_lanes, width,
 }
 import ./lineup { Lineup }
 import ./model { Ending }
-import ./nights { NightSet }
+import ./nights { BlockNights, NightSet }
+import ./roads { RoadId }
 import ./stops { Prospect, clear_total, stays_away }
-import ./sweeper { Sweeper }
+import ./sweeper { Scene, Sweeper }
+import ./traffic { Night, Traffic }
 import ./traffic_rows { TrafficRows }
 import ./trip { Relay, Trip }
 
 // A route's minutes without its jams. Counting only the first 6,000 still gives a floor.
 pub inline fn clear_minutes(depot: Depot, traffic: TrafficRows, from: Site, to: Site) -> Row {
+  proved require traffic.is_drawn(depot)
+  claim is_under_clear(result, traffic.nights, depot.way(from, to))
+
   var sum: Row = [0; width]
-  for road in depot.route(from, to) {
+  route = depot.route(from, to)
+  for i, road in route {
+    invariant is_under_clear(sum, traffic.nights, route[..i])
+
     clear = traffic.clear[road]
     for k in 0..width { sum[k] = min(sum[k] +% clear[k], u16(clock.max_minutes)) }
   }
 
   sum
+}
+
+pub spec fn is_under_clear(row: Row, nights: [Night], route: [RoadId]) -> Bool {
+  opaque
+
+  nights.size == width
+    and are_minutes(row)
+    and every k in 0..width { row[k] <= clear_total(nights[k], route) }
+}
+
+// The rows, for any lanes that hold those nights, are floors under the duty's driving.
+pub spec fn are_under_driving(
+  delivery: Row,
+  way_home: Row,
+  duty: Duty,
+  numbers: NightNumbers,
+) -> Bool {
+  opaque
+
+  are_minutes(delivery) and are_minutes(way_home) and every k in 0..width {
+    stops.is_under_driving(duty, numbers[k], delivery[k], way_home[k])
+  }
 }
 
 // Whether a driver's way on from a yard leads past home, where a rest wouldn't be a stranding.
@@ -49,13 +81,47 @@ data Half {
   is_rest_away: Bool,
 }
 
+spec fn Half.has_terms_of(self, duty: Duty) -> Bool {
+  duty.is_relay()
+    and duty.yard is some(yard)
+    and @swap == yard.swap
+    and @leaves == duty.own.leaves
+    and @home_by == duty.own.home_by
+    and @due == duty.hauled.due
+    and @is_rest_away == stays_away(duty.depot, yard.site, duty.hauled.to, duty.own.home)
+}
+
+spec fn Half.is_of(self, duty: Duty, lineup: Lineup, routes: [(Site, Site)]) -> Bool {
+  yard = duty.yard else return false
+  @has_terms_of(duty)
+    and routes.get(@delivery) == (yard.site, duty.hauled.to)
+    and routes.get(@way_home) == (duty.hauled.to, duty.own.home)
+    and if lineup.legs.get(@leg) is some(leg) {
+      duty.depot.loads.get(leg.load) == duty.own and leg.end == yard.site
+    } else {
+      true
+    }
+}
+
+spec fn are_halves(halves: [Half; 2], relay: Relay, scene: Scene, routes: [(Site, Site)]) -> Bool {
+  opaque
+
+  Duty.of(scene.depot, scene.traffic, :relay(relay), 0) is some(outbound)
+    and Duty.of(scene.depot, scene.traffic, :relay(relay), 1) is some(inbound)
+    and halves[0].is_of(outbound, scene.lineup, routes)
+    and halves[1].is_of(inbound, scene.lineup, routes)
+}
+
 // The routes that some halves take, each listed once.
 type Routes { numbers: Map<Size, u32> = Map(), ends: List<(Site, Site)> = [] }
 
 fn Routes.add(edit self, depot: Depot, from: Site, to: Site) -> u32 {
+  claim (old @ends).is_prefix_of(@ends) and @ends.get(result) == (from, to)
+
   next = u32(@ends.size)
   number = @numbers.get_or_insert(from.number * depot.map.places.size + to.number, next)
   if number == next { @ends.push((from, to)) }
+  if @ends[number] != (from, to) { panic("two routes have the same key") }
   number
 }
 
@@ -82,84 +148,298 @@ fn Half.new(
   }
 }
 
-// For each set of nights, a floor under the sum of each relay's points on them.
-pub fn floors(edit sweeper: Sweeper, relays: [Relay], sets: [NightSet]) -> List<List<Size>> {
-  depot = sweeper.depot
-  lineup = Lineup.of(depot, relays.map(relay => Trip.relay(relay)))
+// Some relays, laid out for the lanes.
+data Batch { relays: ProofOnly<List<Relay>>, halves: List<[Half; 2]>, routes: List<(Site, Site)> }
+
+spec fn Batch.is_for(self, scene: Scene) -> Bool {
+  @halves.size == @relays.size
+    and every i, relay in @relays { are_halves(@halves[i], relay, scene, @routes) }
+}
+
+fn Batch.new(scene: Scene, relays: [Relay]) -> Batch {
+  proved require scene.lineup.is_for(scene.depot)
+  claim result.is_for(scene) and result.relays == relays
+
+  (depot, lineup) = (scene.depot, scene.lineup)
   var routes = Routes {}, halves = List<[Half; 2]>()
   halves.reserve(relays.size)
-  for relay in relays {
+  for i, relay in relays {
+    invariant halves.size == i
+      and every j in 0..i { are_halves(halves[j], relays[j], scene, routes.ends) }
+
     halves.push([
       Half(depot, lineup, edit routes, relay.outbound, relay.inbound, relay.yard),
       Half(depot, lineup, edit routes, relay.inbound, relay.outbound, relay.yard),
     ])
   }
 
-  nothing_claimed: ProofOnly<Bool> = proof_only(true)
-  sets.map(
-    set => sweeper.fold(
-      lineup,
-      set,
-      List<Size>.filled(relays.size, 0),
-      (edit sums, _, block, nights) => {
-        add_block(edit sums, depot, block, routes.ends, halves, nights.used)
-      },
-      (edit sums, more) => {
-        for i, sum in more { sums[i] += sum }
-      },
-      (_, _, _) => nothing_claimed,
-    )
+  Batch { relays: proof_only(relays), halves, routes: routes.ends }
+}
+
+// No sum is above its relay's true points on those nights.
+pub spec fn are_floors(
+  sums: [Size],
+  depot: Depot,
+  traffic: Traffic,
+  relays: [Relay],
+  numbers: [Size],
+) -> Bool {
+  sums.size == relays.size
+    and every i, relay in relays { sums[i] <= true_points(depot, traffic, relay, numbers) }
+}
+
+// For each set of nights, a floor under the sum of each relay's points on them.
+pub fn floors(edit sweeper: Sweeper, relays: [Relay], sets: [NightSet]) -> List<List<Size>> {
+  claim result.size == sets.size and every i, set in sets {
+    are_floors(result[i], sweeper.depot, sweeper.traffic, relays, set.all())
+  }
+
+  lineup = Lineup.of(sweeper.depot, relays.map(relay => Trip.relay(relay)))
+  batch = Batch(sweeper.scene(lineup), relays)
+  var found = List<List<Size>>()
+  for set in sets { found.push(batch.floors(edit sweeper, lineup, set)) }
+  found
+}
+
+fn Batch.floors(self, edit sweeper: Sweeper, lineup: Lineup, set: NightSet) -> List<Size> {
+  proved require lineup.is_for(sweeper.depot), @is_for(sweeper.scene(lineup))
+  claim are_floors(result, sweeper.depot, sweeper.traffic, @relays, set.all())
+
+  sweeper.fold(
+    lineup,
+    set,
+    List<Size>.filled(@halves.size, 0),
+    (edit sums, scene, block, nights) => @add_block(edit sums, scene, block, nights),
+    (edit sums, more) => @join(edit sums, more),
+    (sums, scene, played) => @is_sum(sums, scene, played),
   )
 }
 
-simd fn add_block(
-  edit sums: [Size],
-  depot: Depot,
-  block: Block,
-  routes: [(Site, Site)],
-  relays: [[Half; 2]],
-  used: Size,
-) {
+spec fn Batch.has_floors(self, sums: [Size], scene: Scene, numbers: [Size]) -> Bool {
+  opaque
+
+  @is_for(scene) and are_floors(sums, scene.depot, scene.traffic, @relays, numbers)
+}
+
+fn Batch.is_sum(self, sums: [Size], scene: Scene, played: ProofOnly<Played>) -> ProofOnly<Bool> {
+  proof_only(@has_floors(sums, scene, played.numbers))
+}
+
+fn Batch.join(self, edit sums: [Size], more: [Size]) {
+  claim every scene: Scene, earlier: Played, later: Played {
+    if @has_floors(old sums, scene, earlier.numbers) and @has_floors(more, scene, later.numbers) {
+      @has_floors(sums, scene, earlier.numbers + later.numbers)
+    }
+  } by {
+    floors_add_up(scene, @relays, earlier.numbers, later.numbers)
+  }
+
+  for i, sum in more { sums[i] += sum }
+}
+
+proof fn floors_add_up(scene: Scene, relays: [Relay], earlier: [Size], later: [Size]) {
+  claim every relay in relays {
+    true_points(scene.depot, scene.traffic, relay, earlier + later)
+      == true_points(scene.depot, scene.traffic, relay, earlier)
+        + true_points(scene.depot, scene.traffic, relay, later)
+  } by {
+    points_add_up(scene.depot, scene.traffic, relay, earlier, later)
+  }
+}
+
+simd fn Batch.add_block(self, edit sums: [Size], scene: Scene, block: Block, nights: BlockNights) {
+  proved require block.is_started(scene.depot, scene.lineup),
+    block.plays(scene.traffic, nights.numbers)
+  claim every earlier: Played {
+    if @has_floors(old sums, scene, earlier.numbers) {
+      @has_floors(sums, scene, earlier.numbers + nights.counted())
+    }
+  } by {
+    floors_add_up(scene, @relays, earlier.numbers, nights.counted())
+  }
+
   var clear = List<Row>()
-  clear.reserve(routes.size)
-  for (from, to) in routes { clear.push(clear_minutes(depot, block.traffic, from, to)) }
+  clear.reserve(@routes.size)
+  for (from, to) in @routes {
+    clear.push(clear_minutes(scene.depot, block.traffic, from, to))
+  }
 
-  counted = first_lanes_mask(used)
-  for i, halves in relays {
-    // Nothing is known of a driver who passes the horizon, so the floor is then 0.
-    if block.is_past_horizon[halves[0].leg] or block.is_past_horizon[halves[1].leg] { continue }
-    var minutes: Row = [0; width], stranded = 0, home_late = 0, load_late = 0
-    for own in 0..2 {
-      half = halves[own]
-      driver = block.arrived[half.leg]
-      dropped = block.arrived[halves[1 - own].leg].now
-      least = soonest(
-        depot.limits,
-        driver,
-        dropped,
-        half.swap,
-        clear[half.delivery],
-        clear[half.way_home],
-      )
+  prove @has_clear(clear, scene.depot, block)
 
-      rests_away = if half.is_rest_away { least.rests } else { 0 }
-      stranded += ((lanes_where(k => driver.stranded[k] != 0) | rests_away) & counted).count_ones()
-      home_late += (lanes_where(k => least.home[k] > half.home_by) & counted).count_ones()
-      load_late += (lanes_where(k => least.delivers[k] > half.due) & counted).count_ones()
-
-      // Both drivers' minutes share a row, so each counts only as far as half of 16 bits.
-      for k in 0..width {
-        minutes[k] +%= min(least.home[k] -% half.leaves, u16.max_value() / 2)
+  for i in 0..@halves.size {
+    invariant every j, sum in sums {
+      if j >= i {
+        sum == (old sums)[j]
+      } else {
+        not @is_for(scene)
+          or sum - (old sums)[j]
+            <= true_points(scene.depot, scene.traffic, @relays[j], nights.counted())
       }
     }
 
-    sums[i] += depot.penalties.points(
-      sum_first_lanes(minutes, used),
-      stranded,
-      home_late,
-      load_late,
-    )
+    sums[i] += @floor(i, scene, block, clear, nights)
   }
+}
+
+spec fn Batch.has_clear(self, clear: [Row], depot: Depot, block: Block) -> Bool {
+  clear.size == @routes.size and every i, ends in @routes {
+    is_under_clear(clear[i], block.traffic.nights, depot.way(ends.0, ends.1))
+  }
+}
+
+inline fn Batch.floor(
+  self,
+  i: Size,
+  scene: Scene,
+  block: Block,
+  clear: [Row],
+  nights: BlockNights,
+) -> Size {
+  proved require block.is_started(scene.depot, scene.lineup),
+    block.plays(scene.traffic, nights.numbers)
+  proved require @has_clear(clear, scene.depot, block)
+  claim if @is_for(scene) {
+    result <= true_points(scene.depot, scene.traffic, @relays[i], nights.counted())
+  } by {
+    prove are_halves(@halves[i], @relays[i], scene, @routes)
+  }
+
+  [one, other] = @halves[i]
+
+  // Nothing is known of a driver who passes the horizon.
+  if block.is_past_horizon[one.leg] or block.is_past_horizon[other.leg] {
+    prove every duty: Duty {
+      if duty.is_relay() { duty.points(nights.counted()) >= 0 }
+    } by {
+      stops.time_runs_forward(duty, nights.counted())
+    }
+
+    return 0
+  }
+
+  first = @least(one, other, scene, block, clear, nights)
+  second = @least(other, one, scene, block, clear, nights)
+  first.points_with(second, scene.depot, nights)
+}
+
+// The least that can go wrong for one driver in a block. Both drivers' minutes go on to share a
+// row, so each counts only as far as half of 16 bits.
+data Least { minutes: Row, stranded: Size, home_late: Size, load_late: Size }
+
+const most_minutes = u16.max_value() / 2
+
+spec fn Least.is_under(self, duty: Duty, nights: BlockNights) -> Bool {
+  opaque
+
+  (every k in 0..width { @minutes[k] <= most_minutes })
+    and @minutes[..nights.used].sum() <= duty.driver_minutes(nights.counted())
+    and @stranded <= duty.stranded(nights.counted())
+    and @home_late <= duty.home_late(nights.counted())
+    and @load_late <= duty.load_late(nights.counted())
+}
+
+inline fn Least.points_with(self, other: Least, depot: Depot, nights: BlockNights) -> Size {
+  claim every first: Duty, second: Duty {
+    is_this_depot =
+      first.depot.penalties == depot.penalties and second.depot.penalties == depot.penalties
+    if is_this_depot and @is_under(first, nights) and other.is_under(second, nights) {
+      result <= first.points(nights.counted()) + second.points(nights.counted())
+    }
+  }
+
+  var minutes = copy @minutes
+  for k in 0..width { minutes[k] +%= other.minutes[k] }
+  prove every end in 0..width + 1 {
+    minutes[..end].sum() <= @minutes[..end].sum() + other.minutes[..end].sum()
+  }
+
+  depot.penalties.points(
+    sum_first_lanes(minutes, nights.used),
+    @stranded + other.stranded,
+    @home_late + other.home_late,
+    @load_late + other.load_late,
+  )
+}
+
+inline fn Batch.least(
+  self,
+  half: Half,
+  partner: Half,
+  scene: Scene,
+  block: Block,
+  clear: [Row],
+  nights: BlockNights,
+) -> Least {
+  proved require block.is_started(scene.depot, scene.lineup),
+    block.plays(scene.traffic, nights.numbers)
+  proved require @has_clear(clear, scene.depot, block)
+  proved require block.is_past_horizon.get(half.leg) == false,
+    block.is_past_horizon.get(partner.leg) == false
+  claim every duty: Duty {
+    if @are_sides(half, partner, duty, scene) { result.is_under(duty, nights) }
+  }
+
+  driver = block.arrived[half.leg]
+  dropped = block.arrived[partner.leg].now
+  delivery = clear[half.delivery]
+  way_home = clear[half.way_home]
+  best = soonest(scene.depot.limits, driver, dropped, half.swap, delivery, way_home)
+
+  counted = first_lanes_mask(nights.used)
+  rests_away = if half.is_rest_away { best.rests } else { 0 }
+  stranded = (lanes_where(k => driver.stranded[k] != 0) | rests_away) & counted
+  home_late = lanes_where(k => best.home[k] > half.home_by) & counted
+  load_late = lanes_where(k => best.delivers[k] > half.due) & counted
+  var minutes: Row = [0; width]
+  for k in 0..width { minutes[k] = min(best.home[k] -% half.leaves, most_minutes) }
+
+  least = Least {
+    minutes,
+    stranded: stranded.count_ones(),
+    home_late: home_late.count_ones(),
+    load_late: load_late.count_ones(),
+  }
+
+  proof legs_are_driven(block, scene.depot, scene.traffic, scene.lineup, nights.numbers)
+  prove every duty: Duty {
+    if @are_sides(half, partner, duty, scene) { least.is_under(duty, nights) }
+  } by {
+    numbers = nights.counted()
+    prove has_reached(driver, duty.depot, duty.traffic, nights.numbers, duty.own, duty.drop_site())
+    prove has_reached(
+      block.arrived[partner.leg],
+      duty.depot,
+      duty.traffic,
+      nights.numbers,
+      duty.hauled,
+      duty.drop_site(),
+    )
+    prove are_under_driving(delivery, way_home, duty, nights.numbers)
+    prove best.is_under(scene.depot.limits, driver, dropped, half.swap, delivery, way_home, width)
+    no_lane_ends_sooner(
+      best,
+      half,
+      duty,
+      nights.numbers,
+      driver,
+      block.arrived[partner.leg],
+      delivery,
+      way_home,
+    )
+    lanes.count_nights(stranded, numbers, number => duty.ending(number).is_stranded)
+    lanes.count_nights(home_late, numbers, number => duty.ending(number).home > duty.own.home_by)
+    lanes.count_nights(load_late, numbers, number => duty.ending(number).delivers > duty.hauled.due)
+    lanes.sum_nights(minutes, 0, numbers, number => duty.ending(number).home - duty.own.leaves)
+  }
+
+  least
+}
+
+spec fn Batch.are_sides(self, half: Half, partner: Half, duty: Duty, scene: Scene) -> Bool {
+  identical(duty.depot, scene.depot)
+    and identical(duty.traffic, scene.traffic)
+    and half.is_of(duty, scene.lineup, @routes)
+    and partner.is_of(Duty { ..duty, own: duty.hauled, hauled: duty.own }, scene.lineup, @routes)
 }
 
 // The soonest that a driver can deliver and get home, and the lanes where that takes a rest.
@@ -176,22 +456,22 @@ spec fn Soonest.is_under(
   way_home: Row,
   count: Int,
 ) -> Bool {
-  every k: Lane, is_rest_away: Bool, end: Ending {
-    prospect = Prospect {
-      arrived: driver.state(k),
-      dropped: dropped[k],
-      swap,
-      is_rest_away,
-      delivery: delivery[k],
-      way_home: way_home[k],
+  every k: Lane, prospect: Prospect, end: Ending {
+    is_this_lane = prospect.arrived == driver.state(k)
+      and prospect.dropped == dropped[k]
+      and prospect.swap == swap
+      and prospect.delivery == delivery[k]
+      and prospect.way_home == way_home[k]
+    if k < count and is_this_lane and prospect.allows(limits, end) {
+      @bounds(k, end, prospect.is_rest_away) and driver.now[k] <= @home[k]
     }
-
-    k >= count
-      or not prospect.allows(limits, end)
-      or (@delivers[k] <= end.delivers
-        and driver.now[k] <= @home[k] <= end.home
-        and (end.is_stranded or not (is_rest_away and has_bit(@rests, k))))
   }
+}
+
+spec fn Soonest.bounds(self, k: Lane, end: Ending, is_rest_away: Bool) -> Bool {
+  @delivers[k] <= end.delivers
+    and @home[k] <= end.home
+    and (end.is_stranded or not (is_rest_away and has_bit(@rests, k)))
 }
 
 // Nothing wraps, since a first leg ends by 26,000, and at most five lengths of time are added.
@@ -244,4 +524,35 @@ inline fn soonest(
   }
 
   Soonest { delivers, home, rests }
+}
+
+proof fn no_lane_ends_sooner(
+  best: Soonest,
+  half: Half,
+  duty: Duty,
+  numbers: NightNumbers,
+  driver: DriverRows,
+  partner: DriverRows,
+  delivery: Row,
+  way_home: Row,
+) {
+  require half.has_terms_of(duty), are_under_driving(delivery, way_home, duty, numbers)
+  require has_reached(driver, duty.depot, duty.traffic, numbers, duty.own, duty.drop_site())
+  require has_reached(partner, duty.depot, duty.traffic, numbers, duty.hauled, duty.drop_site())
+  require best.is_under(
+    duty.depot.limits, driver, partner.now, half.swap, delivery, way_home, width,
+  )
+  claim every k in 0..width {
+    end = duty.ending(numbers[k])
+    is_stranded = driver.stranded[k] != 0 or (half.is_rest_away and has_bit(best.rests, k))
+    best.delivers[k] <= end.delivers
+      and half.leaves <= best.home[k] <= end.home
+      and (end.is_stranded or not is_stranded)
+  } by {
+    stops.on_any_night(duty, numbers[k], half.is_rest_away, delivery[k], way_home[k])
+    prospect = Prospect.of(duty, numbers[k], half.is_rest_away, delivery[k], way_home[k])
+    prove prospect.arrived == driver.state(k) and prospect.dropped == partner.now[k]
+    prove best.bounds(k, duty.ending(numbers[k]), half.is_rest_away)
+      and driver.now[k] <= best.home[k]
+  }
 }

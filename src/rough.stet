@@ -97,7 +97,7 @@ fn Side.count(self, depot: Depot, edit sweeper: Sweeper, nights: Nights) -> Coun
     :range(1, nights),
     zero,
     (edit sum, scene, block, block_nights) => {
-      sum.add_block(depot, self, lineup, is_rest_away, block, block_nights.used)
+      sum.add_block(scene.depot, self, lineup, is_rest_away, block, block_nights.used)
       sweep.add_block(
         edit sum.alone,
         scene.depot,
@@ -122,6 +122,8 @@ simd fn Counts.add_block(
   block: Block,
   used: Size,
 ) {
+  proved require block.traffic.is_drawn(depot)
+
   counted = first_lanes_mask(used)
   ends = side.destinations.size
   var deliveries = List<Row>(), ways_home = List<Row>.filled(ends, [0; width])

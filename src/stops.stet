@@ -2,9 +2,10 @@
 // the driving rules that would put a floor too high breaks a proof here.
 import ./depot { Depot, Load, Site, Yard }
 import ./depot_file { Limits }
+import ./duty { Duty }
 import ./model { Ending, State }
 import ./roads { PlaceId, Road, RoadId, leads }
-import ./traffic { Night }
+import ./traffic { Night, Traffic }
 
 // Whether there's room for that much driving by `minute`, with the breaks and the rest it takes.
 pub spec fn could_drive(
@@ -61,7 +62,7 @@ pub spec fn stays_away(depot: Depot, yard: Site, to: Site, home: Site) -> Bool {
   yard.place != home.place and avoids(depot.map.roads, depot.way(yard, to), home.place)
 }
 
-pub spec fn Prospect.is_of(
+spec fn Prospect.is_of(
   self,
   depot: Depot,
   night: Night,
@@ -77,7 +78,7 @@ pub spec fn Prospect.is_of(
     and @way_home <= clear_total(night, depot.way(other.to, own.home))
 }
 
-pub proof fn no_stop_is_spared(
+proof fn no_stop_is_spared(
   depot: Depot,
   night: Night,
   own: Load,
@@ -87,14 +88,12 @@ pub proof fn no_stop_is_spared(
 ) {
   require depot.has_site(other.to), depot.has_site(own.home), yard.swap <= depot.limits.shift
   require prospect.is_of(depot, night, own, other, yard)
-  claim prospect.arrived.is_within(depot.limits) and prospect.arrived.now >= own.leaves
   claim if model.half(depot, night, own, other, yard) is some(end) {
     prospect.allows(depot.limits, end)
   }
 
   (limits, home) = (depot.limits, own.home.place)
-  rested = model.new_shift(limits, own.leaves, false)
-  along_route(depot, night, depot.way(own.home, yard.site), home, rested, rested, 0, false)
+  first_leg_ends(depot, night, own, yard.site)
 
   is_away = prospect.is_rest_away
   hitched = prospect.arrived.collect(limits, prospect.dropped, yard.swap, yard.site.place != home)
@@ -115,6 +114,79 @@ pub proof fn no_stop_is_spared(
   }
 }
 
+// A driver who never gets to the site counts as being there from the start.
+pub spec fn arrival(depot: Depot, traffic: Traffic, load: Load, site: Site, number: Size) -> State {
+  model.first_leg(depot, traffic.night(number), load, site)
+    else model.new_shift(depot.limits, load.leaves, false)
+}
+
+pub spec fn Prospect.of(
+  duty: Duty,
+  number: Size,
+  is_rest_away: Bool,
+  delivery: Int,
+  way_home: Int,
+) -> Prospect {
+  Prospect {
+    arrived: arrival(duty.depot, duty.traffic, duty.own, duty.drop_site(), number),
+    dropped: arrival(duty.depot, duty.traffic, duty.hauled, duty.drop_site(), number).now,
+    swap: duty.yard?.swap else 0,
+    is_rest_away,
+    delivery,
+    way_home,
+  }
+}
+
+// The same for a numbered night, on which the driver may never get home.
+pub proof fn on_any_night(
+  duty: Duty,
+  number: Size,
+  is_rest_away: Bool,
+  delivery: Size,
+  way_home: Size,
+) {
+  require duty.is_relay()
+  require not is_rest_away
+    or stays_away(duty.depot, duty.drop_site(), duty.hauled.to, duty.own.home)
+  require is_under_driving(duty, number, delivery, way_home)
+
+  spec prospect = Prospect.of(duty, number, is_rest_away, delivery, way_home)
+  claim prospect.arrived.is_within(duty.depot.limits) and prospect.arrived.now >= duty.own.leaves
+  claim prospect.allows(duty.depot.limits, duty.ending(number))
+
+  (depot, night) = (duty.depot, duty.traffic.night(number))
+  first_leg_ends(depot, night, duty.own, duty.drop_site())
+  first_leg_ends(depot, night, duty.hauled, duty.drop_site())
+  if duty.yard is some(yard) and model.half(depot, night, duty.own, duty.hauled, yard) is not none {
+    no_stop_is_spared(depot, night, duty.own, duty.hauled, yard, prospect)
+  }
+}
+
+pub spec fn is_under_driving(duty: Duty, number: Size, delivery: Int, way_home: Int) -> Bool {
+  night = duty.traffic.night(number)
+  delivery <= clear_total(night, duty.depot.way(duty.drop_site(), duty.hauled.to))
+    and way_home <= clear_total(night, duty.depot.way(duty.hauled.to, duty.own.home))
+}
+
+// So 0 is a floor too.
+pub proof fn time_runs_forward(duty: Duty, numbers: [Size]) {
+  require duty.is_relay()
+  claim duty.points(numbers) >= 0
+
+  prove every number in numbers { duty.ending(number).home >= duty.own.leaves } by {
+    on_any_night(duty, number, false, 0, 0)
+  }
+}
+
+proof fn first_leg_ends(depot: Depot, night: Night, load: Load, site: Site) {
+  claim if model.first_leg(depot, night, load, site) is some(end) {
+    end.is_within(depot.limits) and load.leaves <= end.now <= 2 * model.end_of_time
+  }
+
+  rested = model.new_shift(depot.limits, load.leaves, false)
+  along_route(depot, night, depot.way(load.home, site), load.home.place, rested, rested, 0, false)
+}
+
 proof fn end_comes_last(roads: [Road], route: [RoadId], start: PlaceId, end: PlaceId) {
   require leads(roads, route, start, end)
   claim avoids(roads, route, end)
@@ -128,6 +200,7 @@ spec fn has_come(limits: Limits, start: State, state: State, driving: Int, is_aw
   put_off = state.stop_by - start.stop_by - idle
   is_same_shift = state.shift_by == start.shift_by and state.drive_by <= start.drive_by + idle
   state.is_within(limits)
+    and state.shift_by <= max(start.shift_by, 2 * model.end_of_time)
     and idle >= 0
     and (put_off <= 0 or idle >= limits.break_minutes)
     and (put_off <= limits.driving_before_break or idle >= 2 * limits.break_minutes)

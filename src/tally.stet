@@ -5,7 +5,7 @@ import ./duty { Duty, Played }
 import ./nights { numbered }
 import ./plain
 import ./traffic { Night, Traffic }
-import ./trip { Outcome, Trip }
+import ./trip { Outcome, Relay, Trip }
 
 // For one load, and the driver who sets out with it.
 pub data Tally {
@@ -183,9 +183,18 @@ fn Tally.join(edit self, other: Tally) {
 
 // The sum of a trip's points over all its nights.
 pub fn total_points(tallies: Tallies, penalties: Penalties) -> Size {
-  tallies.sum(each => {
-    penalties.points(each.driver_minutes, each.stranded, each.home_late, each.load_late)
-  })
+  claim every depot: Depot, traffic: Traffic, relay: Relay, played: Played {
+    if penalties == depot.penalties
+        and are_true(tallies, depot, traffic, :relay(relay), played.numbers) {
+      result == duty.true_points(depot, traffic, relay, played.numbers)
+    }
+  }
+
+  tallies[0].points(penalties) + tallies[1].points(penalties)
+}
+
+fn Tally.points(self, penalties: Penalties) -> Size {
+  penalties.points(@driver_minutes, @stranded, @home_late, @load_late)
 }
 
 pub fn add_night(edit tallies: Tallies, depot: Depot, trip: Trip, night: Night, number: Size) {

@@ -45,7 +45,7 @@ pub spec fn TrafficRows.is_drawn(self, depot: Depot) -> Bool {
 
   @nights.size == width
     and @roads.size == depot.map.roads.size
-    and @clear.size >= @roads.size
+    and @clear.size == @roads.size
     and (every layer in @layers { are_minutes(layer.delay) })
     and every id, road in @roads {
       road.shows(@layers, depot, @nights, id)
@@ -75,6 +75,7 @@ pub fn TrafficRows.new(depot: Depot) -> TrafficRows {
 }
 
 pub simd fn TrafficRows.draw(edit self, depot: Depot, traffic: Traffic, nights: NightNumbers) {
+  require @clear.size == depot.map.roads.size
   proved require traffic.is_for(depot)
   claim @is_drawn(depot)
   claim @nights.size == width and every k in 0..width { @nights[k] == traffic.night(nights[k]) }

@@ -101,9 +101,31 @@ pub fn Depot.route(self, from: Site, to: Site) -> [RoadId] {
   @routes[from.number][to.number]
 }
 
+pub spec fn Depot.empty_minutes(self, route: [RoadId]) -> Int {
+  route.sum(id => if id < @map.roads.size { Int(@map.roads[id].minutes) } else { 0 })
+}
+
+pub spec fn Depot.has_shortest(self, minutes: [List<Size>]) -> Bool {
+  every from: Site, to: Site {
+    if minutes.get(from.number) is some(row) and to.number < row.size {
+      row[to.number] == @empty_minutes(@way(from, to))
+    }
+  }
+}
+
 // Each route's minutes on empty roads, by the numbers of its two sites.
 pub fn Depot.shortest_minutes(self) -> List<List<Size>> {
-  @routes.map(row => row.map(route => Size(route.sum(road => @map.roads[road].minutes))))
+  claim @has_shortest(result)
+
+  @routes.map(row => row.map(route => @route_minutes(route)))
+}
+
+fn Depot.route_minutes(self, route: [RoadId]) -> Size {
+  claim result == @empty_minutes(route)
+
+  var minutes: Size = 0
+  for road in route { minutes += @map.roads[road].minutes }
+  minutes
 }
 
 pub fn Depot.place_name(self, place: PlaceId) -> Str { @map.places[place] }

@@ -178,7 +178,17 @@ pub proof fn time_runs_forward(duty: Duty, numbers: [Size]) {
   }
 }
 
-proof fn first_leg_ends(depot: Depot, night: Night, load: Load, site: Site) {
+pub proof fn empty_roads_are_quickest(
+  depot: Depot,
+  traffic: Traffic,
+  number: Size,
+  route: [RoadId],
+) {
+  require traffic.is_for(depot)
+  claim depot.empty_minutes(route) <= clear_total(traffic.night(number), route)
+}
+
+pub proof fn first_leg_ends(depot: Depot, night: Night, load: Load, site: Site) {
   claim if model.first_leg(depot, night, load, site) is some(end) {
     end.is_within(depot.limits) and load.leaves <= end.now <= 2 * model.end_of_time
   }

@@ -1,0 +1,564 @@
+// What the rough floors keep of one driver's visits to one yard, whoever the partner may be.
+import ./block { has_reached }
+import ./depot { Depot, Load, Site, Yard }
+import ./depot_file { Limits }
+import ./duty { Duty, Played, any_order, nights_add_up }
+import ./floor { are_under_driving, passes_home }
+import ./lanes {
+  DriverRows, Lane, Mask, NightNumbers, Row, first_lanes_mask, lanes_where, sum_first_lanes, width,
+}
+import ./model { Ending }
+import ./nights { BlockNights, Nights }
+import ./stops { Prospect, stays_away }
+import ./traffic { Traffic }
+
+pub spec data Visitor { depot: Depot, traffic: Traffic, load: Load, yard: Yard }
+
+pub spec fn Visitor.duty(self, hauled: Load) -> Duty {
+  Duty { depot: @depot, traffic: @traffic, own: @load, hauled, yard: @yard }
+}
+
+spec fn Visitor.arrives(self, number: Size) -> Int {
+  stops.arrival(@depot, @traffic, @load, @yard.site, number).now
+}
+
+// When a driver gets to a yard. A night that passes the horizon counts as minute 0.
+data Arrivals { sum: Size = 0, earliest: Size = u16.max_value() }
+
+spec fn Arrivals.are_under(self, visitor: Visitor, numbers: [Size]) -> Bool {
+  opaque
+
+  @sum <= numbers.sum(number => visitor.arrives(number))
+    and every number in numbers { @earliest <= visitor.arrives(number) }
+}
+
+// How many nights go wrong on the way to one destination, whenever the trailer comes.
+data Mishaps { is_rest_away: Bool, stranded: u32 = 0, home_late: u32 = 0 }
+
+spec fn Mishaps.are_under(self, visitor: Visitor, to: Site, numbers: [Size]) -> Bool {
+  opaque
+
+  @is_rest_away == stays_away(visitor.depot, visitor.yard.site, to, visitor.load.home)
+    and every hauled: Load {
+      duty = visitor.duty(hauled)
+      if hauled.to == to and duty.is_relay() {
+        @stranded <= duty.stranded(numbers) and @home_late <= duty.home_late(numbers)
+      }
+    }
+}
+
+pub type Visits { arrivals: Arrivals = Arrivals {}, mishaps: List<Mishaps> }
+
+// Nothing here is above its true figure for those nights.
+pub spec fn Visits.are_under(
+  self,
+  visitor: Visitor,
+  destinations: [Site],
+  numbers: [Size],
+) -> Bool {
+  opaque
+
+  @arrivals.are_under(visitor, numbers)
+    and @mishaps.size == destinations.size
+    and every i, to in destinations { @mishaps[i].are_under(visitor, to, numbers) }
+}
+
+pub fn Visits.new(depot: Depot, load: Load, yard: Yard, destinations: [Site]) -> Visits {
+  claim every traffic: Traffic {
+    result.are_under(Visitor { depot, traffic, load, yard }, destinations, [])
+  }
+
+  Visits {
+    mishaps: destinations.map(to => Mishaps {
+      is_rest_away: not passes_home(depot, yard.site, to, load.home),
+    }),
+  }
+}
+
+pub spec fn Visits.have_added(
+  self,
+  before: Visits,
+  visitor: Visitor,
+  destinations: [Site],
+  numbers: [Size],
+) -> Bool {
+  every earlier: Played {
+    if before.are_under(visitor, destinations, earlier.numbers) {
+      @are_under(visitor, destinations, earlier.numbers + numbers)
+    }
+  }
+}
+
+// Stands for any nights at all, such as those of a block that passes the horizon.
+pub fn Visits.add_unknown(edit self) {
+  claim every visitor: Visitor, destinations: List<Site>, later: Played {
+    @have_added(old self, visitor, destinations, later.numbers)
+  }
+
+  @arrivals.earliest = 0
+  prove every visitor: Visitor, earlier: Played, later: Played {
+    if (old @arrivals).are_under(visitor, earlier.numbers) {
+      @arrivals.are_under(visitor, earlier.numbers + later.numbers)
+    }
+  } by {
+    prove every number in later.numbers { visitor.arrives(number) >= 0 } by {
+      stops.first_leg_ends(
+        visitor.depot,
+        visitor.traffic.night(number),
+        visitor.load,
+        visitor.yard.site,
+      )
+    }
+  }
+
+  prove every mishaps: Mishaps, visitor: Visitor, to: Site, earlier: Played, later: Played {
+    if mishaps.are_under(visitor, to, earlier.numbers) {
+      mishaps.are_under(visitor, to, earlier.numbers + later.numbers)
+    }
+  } by {
+    mishaps_add_up(visitor, earlier.numbers, later.numbers)
+  }
+}
+
+// The driver has reached the yard, and the rows are under the driving by way of each destination.
+pub spec fn Visitor.is_in_lanes(
+  self,
+  driver: DriverRows,
+  deliveries: [Row],
+  ways_home: [Row],
+  destinations: [Site],
+  numbers: NightNumbers,
+) -> Bool {
+  has_reached(driver, @depot, @traffic, numbers, @load, @yard.site)
+    and deliveries.size == destinations.size
+    and ways_home.size == destinations.size
+    and every i, to in destinations { @drives_more(deliveries[i], ways_home[i], to, numbers) }
+}
+
+pub spec fn Visitor.drives_more(
+  self,
+  delivery: Row,
+  way_home: Row,
+  to: Site,
+  numbers: NightNumbers,
+) -> Bool {
+  every hauled: Load {
+    hauled.to != to or are_under_driving(delivery, way_home, @duty(hauled), numbers)
+  }
+}
+
+pub inline fn Visits.add(
+  edit self,
+  limits: Limits,
+  load: Load,
+  yard: Yard,
+  driver: DriverRows,
+  deliveries: [Row],
+  ways_home: [Row],
+  nights: BlockNights,
+) {
+  claim every visitor: Visitor, destinations: List<Site> {
+    is_this_visitor =
+      visitor.depot.limits == limits and visitor.load == load and visitor.yard == yard
+    if is_this_visitor
+        and visitor.is_in_lanes(driver, deliveries, ways_home, destinations, nights.numbers) {
+      @have_added(old self, visitor, destinations, nights.counted())
+    }
+  }
+
+  @arrivals.add(driver, nights)
+  most = Leeway(limits, driver, u16(yard.swap), u16(load.home_by))
+  for i in 0..@mishaps.size {
+    invariant @mishaps.size == old @mishaps.size and every j, mishaps in @mishaps {
+      before = (old @mishaps)[j]
+      if j < i {
+        j < min(deliveries.size, ways_home.size)
+          and mishaps.have_added(before, most, deliveries[j], ways_home[j], nights)
+      } else {
+        mishaps == before
+      }
+    }
+
+    @mishaps[i].add(most, deliveries[i], ways_home[i], nights)
+  }
+
+  prove every visitor: Visitor {
+    if visitor.depot.limits == limits
+        and visitor.load == load
+        and visitor.yard == yard
+        and has_reached(driver, visitor.depot, visitor.traffic, nights.numbers, load, yard.site) {
+      most.is_for(visitor, nights.numbers)
+    }
+  }
+}
+
+inline fn Arrivals.add(edit self, driver: DriverRows, nights: BlockNights) {
+  claim every visitor: Visitor, earlier: Played {
+    if has_reached(
+      driver, visitor.depot, visitor.traffic, nights.numbers, visitor.load, visitor.yard.site,
+    ) and (old self).are_under(visitor, earlier.numbers) {
+      @are_under(visitor, earlier.numbers + nights.counted())
+    }
+  } by {
+    prove every k, number in nights.counted() { driver.now[k] == visitor.arrives(number) }
+    lanes.sum_nights(driver.now, 0, nights.counted(), number => visitor.arrives(number))
+  }
+
+  var earliest = u16.max_value()
+  for k in 0..width { earliest = min(earliest, driver.now[k]) }
+  prove every k in 0..width { earliest <= driver.now[k] }
+
+  @earliest = min(@earliest, earliest)
+  @sum += sum_first_lanes(driver.now, nights.used)
+}
+
+spec fn Mishaps.have_added(
+  self,
+  before: Mishaps,
+  most: Leeway,
+  delivery: Row,
+  way_home: Row,
+  nights: BlockNights,
+) -> Bool {
+  every visitor: Visitor, to: Site, earlier: Played {
+    if most.is_for(visitor, nights.numbers)
+        and visitor.drives_more(delivery, way_home, to, nights.numbers)
+        and before.are_under(visitor, to, earlier.numbers) {
+      @are_under(visitor, to, earlier.numbers + nights.counted())
+    }
+  }
+}
+
+inline fn Mishaps.add(edit self, most: Leeway, delivery: Row, way_home: Row, nights: BlockNights) {
+  claim @have_added(old self, most, delivery, way_home, nights)
+
+  counted = first_lanes_mask(nights.used)
+  var whole_way = copy delivery
+  for k in 0..width { whole_way[k] +%= way_home[k] }
+  rests = lanes_where(k => whole_way[k] > most.unrested[k])
+  stranded = (if @is_rest_away { most.stranded | rests } else { most.stranded }) & counted
+  late = lanes_where(k => whole_way[k] > most.on_time[k]) & counted
+  @stranded += u32(stranded.count_ones())
+  @home_late += u32(late.count_ones())
+
+  prove every k in 0..width { whole_way[k] <= delivery[k] + way_home[k] }
+  prove every visitor: Visitor, to: Site, earlier: Played {
+    if most.is_for(visitor, nights.numbers)
+        and visitor.drives_more(delivery, way_home, to, nights.numbers)
+        and (old self).are_under(visitor, to, earlier.numbers) {
+      @are_under(visitor, to, earlier.numbers + nights.counted())
+    }
+  } by {
+    numbers = nights.counted()
+    mishaps_add_up(visitor, earlier.numbers, numbers)
+    prove every hauled: Load {
+      if hauled.to == to and visitor.duty(hauled).is_relay() {
+        stranded.count_ones() <= visitor.duty(hauled).stranded(numbers)
+          and late.count_ones() <= visitor.duty(hauled).home_late(numbers)
+      }
+    } by {
+      duty = visitor.duty(hauled)
+      no_more_leeway(most, visitor, hauled, @is_rest_away, delivery, way_home, nights.numbers)
+      lanes.count_nights(stranded, numbers, number => duty.ending(number).is_stranded)
+      lanes.count_nights(late, numbers, number => duty.ending(number).home > duty.own.home_by)
+    }
+  }
+}
+
+// The most that a driver can drive on from a yard without a rest, and without getting home late.
+// `stranded` has the lanes where the driver is stranded already.
+data Leeway { unrested: Row, on_time: Row, stranded: Mask }
+
+spec fn Leeway.bounds(
+  self,
+  k: Lane,
+  driving: Int,
+  is_rest_away: Bool,
+  home_by: Int,
+  end: Ending,
+) -> Bool {
+  is_stranded = has_bit(@stranded, k) or (is_rest_away and driving > @unrested[k])
+  (end.is_stranded or not is_stranded) and (driving <= @on_time[k] or end.home > home_by)
+}
+
+spec fn Leeway.is_of(self, limits: Limits, driver: DriverRows, swap: Int, home_by: Int) -> Bool {
+  opaque
+
+  every k: Lane, prospect: Prospect, end: Ending {
+    if prospect.arrived == driver.state(k)
+        and prospect.swap == swap
+        and prospect.allows(limits, end) {
+      @bounds(k, prospect.delivery + prospect.way_home, prospect.is_rest_away, home_by, end)
+    }
+  }
+}
+
+spec fn Leeway.is_for(self, visitor: Visitor, numbers: NightNumbers) -> Bool {
+  opaque
+
+  (limits, yard) = (visitor.depot.limits, visitor.yard)
+  yard.swap > limits.shift or any driver: DriverRows {
+    has_reached(driver, visitor.depot, visitor.traffic, numbers, visitor.load, yard.site)
+      and @is_of(limits, driver, yard.swap, visitor.load.home_by)
+  }
+}
+
+// No partner could be better than one who's there already, and yet gives the driver a break.
+inline fn Leeway.new(limits: Limits, driver: DriverRows, swap: u16, home_by: u16) -> Leeway {
+  claim if driver.is_in_range(limits) and swap <= limits.shift {
+    result.is_of(limits, driver, swap, home_by)
+  }
+
+  var unrested: Row = [0; width], on_time: Row = [0; width]
+  for k in 0..width {
+    leaves = driver.now[k] +% swap
+    in_shift = most_driving(limits, leaves, driver.shift_by[k])
+    unrested[k] = min(driver.drive_by[k] -% driver.now[k], in_shift)
+    after_rest = minutes_between(leaves +% u16(limits.rest), home_by)
+    on_time[k] = max(min(unrested[k], most_driving(limits, leaves, home_by)), after_rest)
+  }
+
+  Leeway { unrested, on_time, stranded: lanes_where(k => driver.stranded[k] != 0) }
+}
+
+inline fn minutes_between(from: u16, until: u16) -> u16 { max(from, until) -% from }
+
+// The most that a driver who has just had a break can drive between two times.
+inline fn most_driving(limits: Limits, from: u16, until: u16) -> u16 {
+  minutes = minutes_between(from, until)
+  with_break = minutes_between(u16(limits.break_minutes), minutes)
+  max(min(minutes, u16(limits.driving_before_break)), with_break)
+}
+
+pub fn Visits.join(edit self, more: Visits) {
+  claim @have_joined(old self, more)
+
+  @arrivals.sum += more.arrivals.sum
+  @arrivals.earliest = min(@arrivals.earliest, more.arrivals.earliest)
+  for i, other in more.mishaps { @mishaps[i].join(other) }
+}
+
+pub spec fn Visits.have_joined(self, one: Visits, other: Visits) -> Bool {
+  every visitor: Visitor, destinations: List<Site>, earlier: Played, later: Played {
+    if one.are_under(visitor, destinations, earlier.numbers)
+        and other.are_under(visitor, destinations, later.numbers) {
+      @are_under(visitor, destinations, earlier.numbers + later.numbers)
+    }
+  }
+}
+
+fn Mishaps.join(edit self, other: Mishaps) {
+  claim every visitor: Visitor, to: Site, earlier: Played, later: Played {
+    if (old self).are_under(visitor, to, earlier.numbers)
+        and other.are_under(visitor, to, later.numbers) {
+      @are_under(visitor, to, earlier.numbers + later.numbers)
+    }
+  } by {
+    mishaps_add_up(visitor, earlier.numbers, later.numbers)
+  }
+
+  @stranded += other.stranded
+  @home_late += other.home_late
+}
+
+// A driver's way on from the yard with the partner's load, in minutes on empty roads.
+pub data Onward {
+  own: read Load,
+  hauled: read Load,
+  destination: Size,
+  yard: Yard,
+  delivery: Size,
+  way_home: Size,
+}
+
+pub spec fn Onward.is_of(self, visitor: Visitor) -> Bool {
+  visitor.load == @own
+    and visitor.yard == @yard
+    and visitor.duty(@hauled).is_relay()
+    and visitor.traffic.is_for(visitor.depot)
+    and @delivery == visitor.depot.empty_minutes(visitor.depot.way(@yard.site, @hauled.to))
+    and @way_home == visitor.depot.empty_minutes(visitor.depot.way(@hauled.to, @own.home))
+}
+
+// A floor under the sum of the driver's points.
+pub inline fn Visits.floor(
+  self,
+  partner: Visits,
+  depot: Depot,
+  onward: Onward,
+  nights: Nights,
+) -> Size {
+  claim every visitor: Visitor, played: Played {
+    if @are_paired(partner, depot, onward, nights, visitor, played) {
+      result <= visitor.duty(onward.hauled).points(played.numbers)
+    }
+  }
+
+  (own, swap) = (onward.own, onward.yard.swap)
+  delivery = swap + with_break(depot.limits, onward.delivery)
+  whole_way = swap + with_break(depot.limits, onward.delivery + onward.way_home)
+  minutes =
+    max(max(@arrivals.sum, partner.arrivals.sum) - nights * own.leaves, 0) + nights * whole_way
+
+  // What goes wrong even after the earliest meeting goes wrong on every night.
+  met = max(@arrivals.earliest, partner.arrivals.earliest)
+  mishaps = @mishaps[onward.destination]
+  home_late: Size = if met + whole_way > own.home_by { nights } else { mishaps.home_late }
+  load_late: Size = if met + delivery > onward.hauled.due { nights } else { 0 }
+
+  prove every visitor: Visitor, played: Played {
+    if @are_paired(partner, depot, onward, nights, visitor, played) {
+      duty = visitor.duty(onward.hauled)
+      minutes <= duty.driver_minutes(played.numbers)
+        and mishaps.stranded <= duty.stranded(played.numbers)
+        and home_late <= duty.home_late(played.numbers)
+        and load_late <= duty.load_late(played.numbers)
+    }
+  } by {
+    after_meeting(@arrivals, partner.arrivals, visitor, onward, delivery, whole_way, played.numbers)
+  }
+
+  depot.penalties.points(minutes, mishaps.stranded, home_late, load_late)
+}
+
+pub spec fn Visits.are_paired(
+  self,
+  partner: Visits,
+  depot: Depot,
+  onward: Onward,
+  nights: Nights,
+  visitor: Visitor,
+  played: Played,
+) -> Bool {
+  identical(visitor.depot, depot)
+    and onward.is_of(visitor)
+    and played.numbers.size == nights
+    and @arrivals.are_under(visitor, played.numbers)
+    and partner.arrivals.are_under(Visitor { ..visitor, load: onward.hauled }, played.numbers)
+    and @mishaps.get(onward.destination) is some(mishaps)
+    and mishaps.are_under(visitor, onward.hauled.to, played.numbers)
+}
+
+inline fn with_break(limits: Limits, driving: Size) -> Size {
+  claim result == exact_with_break(limits, driving)
+
+  if driving > limits.driving_before_break { driving + limits.break_minutes } else { driving }
+}
+
+spec fn exact_with_break(limits: Limits, driving: Int) -> Int {
+  driving + if driving > limits.driving_before_break { limits.break_minutes } else { 0 }
+}
+
+pub proof fn visits_in_any_order(
+  visits: Visits,
+  visitor: Visitor,
+  destinations: [Site],
+  one: [Size],
+  other: [Size],
+) {
+  about visits.are_under(visitor, destinations, one), is_permutation(one, other)
+
+  require visits.are_under(visitor, destinations, one), is_permutation(one, other)
+
+  claim visits.are_under(visitor, destinations, other)
+
+  prove every hauled: Load {
+    duty = visitor.duty(hauled)
+    duty.stranded(one) == duty.stranded(other) and duty.home_late(one) == duty.home_late(other)
+  } by {
+    any_order(visitor.duty(hauled), one, other)
+  }
+
+  prove visits.arrivals.are_under(visitor, other)
+}
+
+proof fn mishaps_add_up(visitor: Visitor, earlier: [Size], later: [Size]) {
+  claim every hauled: Load {
+    duty = visitor.duty(hauled)
+    duty.stranded(earlier + later) == duty.stranded(earlier) + duty.stranded(later)
+      and duty.home_late(earlier + later) == duty.home_late(earlier) + duty.home_late(later)
+  } by {
+    nights_add_up(visitor.duty(hauled), earlier, later)
+  }
+}
+
+proof fn no_more_leeway(
+  most: Leeway,
+  visitor: Visitor,
+  hauled: Load,
+  is_rest_away: Bool,
+  delivery: Row,
+  way_home: Row,
+  numbers: NightNumbers,
+) {
+  require most.is_for(visitor, numbers), visitor.duty(hauled).is_relay()
+  require are_under_driving(delivery, way_home, visitor.duty(hauled), numbers)
+  require is_rest_away == stays_away(visitor.depot, visitor.yard.site, hauled.to, visitor.load.home)
+  claim every k in 0..width {
+    end = visitor.duty(hauled).ending(numbers[k])
+    most.bounds(k, delivery[k] + way_home[k], is_rest_away, visitor.load.home_by, end)
+  } by {
+    stops.on_any_night(visitor.duty(hauled), numbers[k], is_rest_away, delivery[k], way_home[k])
+  }
+}
+
+proof fn after_meeting(
+  own: Arrivals,
+  other: Arrivals,
+  visitor: Visitor,
+  onward: Onward,
+  delivery: Int,
+  whole_way: Int,
+  numbers: [Size],
+) {
+  require onward.is_of(visitor), own.are_under(visitor, numbers)
+  require other.are_under(Visitor { ..visitor, load: onward.hauled }, numbers)
+  require delivery == onward.yard.swap + exact_with_break(visitor.depot.limits, onward.delivery)
+  require whole_way
+    == onward.yard.swap + exact_with_break(visitor.depot.limits, onward.delivery + onward.way_home)
+
+  spec duty = visitor.duty(onward.hauled)
+  spec met = max(own.earliest, other.earliest)
+  claim max(max(own.sum, other.sum) - numbers.size * duty.own.leaves, 0) + numbers.size * whole_way
+    <= duty.driver_minutes(numbers)
+  claim met + whole_way <= duty.own.home_by or duty.home_late(numbers) == numbers.size
+  claim met + delivery <= duty.hauled.due or duty.load_late(numbers) == numbers.size
+
+  partner = Visitor { ..visitor, load: onward.hauled }
+  prove every number in numbers {
+    meets = max(visitor.arrives(number), partner.arrives(number))
+    meets >= duty.own.leaves
+      and meets + delivery <= duty.ending(number).delivers
+      and meets + whole_way <= duty.ending(number).home
+  } by {
+    stops.empty_roads_are_quickest(
+      duty.depot,
+      duty.traffic,
+      number,
+      duty.depot.way(onward.yard.site, duty.hauled.to),
+    )
+    stops.empty_roads_are_quickest(
+      duty.depot,
+      duty.traffic,
+      number,
+      duty.depot.way(duty.hauled.to, duty.own.home),
+    )
+    stops.on_any_night(duty, number, false, onward.delivery, onward.way_home)
+  }
+
+  home_no_sooner(duty, numbers, number => visitor.arrives(number), whole_way - duty.own.leaves)
+  home_no_sooner(duty, numbers, number => partner.arrives(number), whole_way - duty.own.leaves)
+  home_no_sooner(duty, numbers, _ => 0, whole_way)
+}
+
+proof fn home_no_sooner(duty: Duty, numbers: [Size], start: fn(Size) -> Int, more: Int) {
+  require every number in numbers {
+    start(number) + more <= duty.ending(number).home - duty.own.leaves
+  }
+
+  claim numbers.sum(start) + numbers.size * more <= duty.driver_minutes(numbers)
+
+  if not numbers.is_empty() {
+    home_no_sooner(duty, numbers[..numbers.size - 1], start, more)
+  }
+}

@@ -1,17 +1,19 @@
 // Rough floors under the points of all the relays at once. They're lower than floor.stet's, but the
 // nights are gone through only once for each driver, yard and destination, and not for each
 // partner.
-import ./block { Block }
+import ./block { Block, legs_are_driven }
 import ./depot { Depot, Load, LoadId, Site, YardId }
-import ./floor { clear_minutes }
+import ./duty { Played, true_points }
+import ./floor { clear_minutes, is_under_clear }
 import ./lanes { Row }
 import ./lineup { Lineup }
-import ./nights { BlockNights, Nights, average }
+import ./nights { BlockNights, Nights, average, numbered }
 import ./sweep
 import ./sweeper { Scene, Sweeper }
 import ./tally { Tallies, Tally }
+import ./traffic { Traffic }
 import ./trip { Relay, Trip }
-import ./visit { Onward, Visits }
+import ./visit { Onward, Visitor, Visits }
 
 // For each of a side's loads, and in `visits` each yard too.
 data Counts { visits: List<List<Visits>>, alone: List<Tallies> }
@@ -25,9 +27,56 @@ type Side {
   positions: List<Size>,     // in `destinations`, for each of those loads
 }
 
+spec fn Side.is_of(self, depot: Depot) -> Bool {
+  every i, load in @loads { depot.loads.get(@first_load + i) == load }
+}
+
+spec fn Side.faces(self, partners: [Load]) -> Bool {
+  are_positions(@positions, @destinations, partners)
+}
+
+spec fn are_positions(positions: [Size], destinations: [Site], partners: [Load]) -> Bool {
+  positions.size == partners.size
+    and every i, load in partners { destinations.get(positions[i]) == load.to }
+}
+
+// No figure of any driver's visits is above the true one for those nights.
+spec fn Side.has_floors(
+  self,
+  visits: [List<Visits>],
+  depot: Depot,
+  traffic: Traffic,
+  numbers: [Size],
+) -> Bool {
+  opaque
+
+  @is_of(depot)
+    and visits.size == @loads.size
+    and every i, load in @loads { @has_floors_for(load, visits[i], depot, traffic, numbers) }
+}
+
+spec fn Side.has_floors_for(
+  self,
+  load: Load,
+  visits: [Visits],
+  depot: Depot,
+  traffic: Traffic,
+  numbers: [Size],
+) -> Bool {
+  opaque
+
+  visits.size == depot.yards.size and every i, yard in depot.yards {
+    visits[i].are_under(Visitor { depot, traffic, load, yard }, @destinations, numbers)
+  }
+}
+
 fn Side.new(first_load: LoadId, loads: [Load], partners: [Load]) -> Side {
+  claim result.first_load == first_load and result.loads == loads and result.faces(partners)
+
   var destinations = List<Site>(), positions = List<Size>()
-  for load in partners {
+  for i, load in partners {
+    invariant are_positions(positions, destinations, partners[..i])
+
     positions.push(destinations.find(load.to) else destinations.size)
     destinations.push_unique(load.to)
   }
@@ -42,7 +91,22 @@ pub type RoughFloors {
   shortest: List<List<Size>>,  // between any two sites, on empty roads
 }
 
+pub spec fn RoughFloors.are_for(self, depot: Depot, traffic: Traffic, nights: Nights) -> Bool {
+  @nights == nights
+    and traffic.is_for(depot)
+    and depot.has_shortest(@shortest)
+    and @sides[0].first_load == 0
+    and @sides[1].first_load == depot.outbound_count
+    and every side in 0..2 {
+      @sides[side].faces(@sides[1 - side].loads)
+        and @sides[side].has_floors(@counts[side].visits, depot, traffic, numbered(1, nights))
+    }
+}
+
 pub fn RoughFloors.new(depot: Depot, edit sweeper: Sweeper, nights: Nights) -> RoughFloors {
+  proved require identical(depot, sweeper.depot)
+  claim result.are_for(depot, sweeper.traffic, nights)
+
   outbound = depot.loads[..depot.outbound_count]
   inbound = depot.loads[depot.outbound_count..]
   sides = [Side(0, outbound, inbound), Side(outbound.size, inbound, outbound)]
@@ -59,6 +123,9 @@ pub fn RoughFloors.new(depot: Depot, edit sweeper: Sweeper, nights: Nights) -> R
 pub fn RoughFloors.alone(self) -> List<Tallies> { @counts[0].alone + @counts[1].alone }
 
 fn Side.count(self, edit sweeper: Sweeper, nights: Nights) -> Counts {
+  proved require @is_of(sweeper.depot)
+  claim @has_floors(result.visits, sweeper.depot, sweeper.traffic, numbered(1, nights))
+
   depot = sweeper.depot
   alone = List.filled_by(@loads.size, i => Trip.alone(@first_load + i))
   zero = Counts {
@@ -66,7 +133,6 @@ fn Side.count(self, edit sweeper: Sweeper, nights: Nights) -> Counts {
     alone: List.filled(@loads.size, [Tally {}; 2]),
   }
 
-  nothing_claimed: ProofOnly<Bool> = proof_only(true)
   sweeper.fold(
     Lineup.every_leg(depot, @first_load, @loads.size),
     :range(1, nights),
@@ -83,9 +149,16 @@ fn Side.count(self, edit sweeper: Sweeper, nights: Nights) -> Counts {
         block_nights,
       )
     },
-    (edit sum, more) => sum.join(more),
-    (_, _, _) => nothing_claimed,
+    (edit sum, more) => {
+      @join(edit sum.visits, more.visits)
+      tally.join_all(edit sum.alone, more.alone)
+    },
+    (sum, scene, played) => @is_sum(sum, scene, played),
   )
+}
+
+fn Side.is_sum(self, sum: Counts, scene: Scene, played: ProofOnly<Played>) -> ProofOnly<Bool> {
+  proof_only(@has_floors(sum.visits, scene.depot, scene.traffic, played.numbers))
 }
 
 simd fn Side.add_block(
@@ -95,7 +168,13 @@ simd fn Side.add_block(
   block: Block,
   nights: BlockNights,
 ) {
-  proved require block.is_started(scene.depot, scene.lineup)
+  proved require block.is_started(scene.depot, scene.lineup),
+    block.plays(scene.traffic, nights.numbers)
+  claim every earlier: Played {
+    if @has_floors(old visits, scene.depot, scene.traffic, earlier.numbers) {
+      @has_floors(visits, scene.depot, scene.traffic, earlier.numbers + nights.counted())
+    }
+  }
 
   depot = scene.depot
   var deliveries = List<List<Row>>(), ways_home = List<Row>()
@@ -103,47 +182,131 @@ simd fn Side.add_block(
     deliveries.push(@destinations.map(to => clear_minutes(depot, block.traffic, yard.site, to)))
   }
 
+  prove @are_deliveries(deliveries, depot, block)
   for i, load in @loads {
+    invariant every j, row in visits {
+      if j < i {
+        @has_added(@loads[j], (old visits)[j], row, scene, nights)
+      } else {
+        row == (old visits)[j]
+      }
+    }
+
     ways_home.clear()
     for to in @destinations {
       ways_home.push(clear_minutes(depot, block.traffic, to, load.home))
     }
 
-    add_driver(edit visits[i], @first_load + i, scene, block, deliveries, ways_home, nights)
+    @add_driver(edit visits[i], i, scene, block, deliveries, ways_home, nights)
   }
 }
 
-inline fn add_driver(
+spec fn Side.are_deliveries(self, deliveries: [List<Row>], depot: Depot, block: Block) -> Bool {
+  deliveries.size == depot.yards.size and every i, rows in deliveries {
+    rows.size == @destinations.size and every j, to in @destinations {
+      is_under_clear(rows[j], block.traffic.nights, depot.way(depot.yards[i].site, to))
+    }
+  }
+}
+
+spec fn Side.has_added(
+  self,
+  load: Load,
+  before: [Visits],
+  after: [Visits],
+  scene: Scene,
+  nights: BlockNights,
+) -> Bool {
+  not @is_of(scene.depot) or every earlier: Played {
+    if @has_floors_for(load, before, scene.depot, scene.traffic, earlier.numbers) {
+      @has_floors_for(load, after, scene.depot, scene.traffic, earlier.numbers + nights.counted())
+    }
+  }
+}
+
+inline fn Side.add_driver(
+  self,
   edit visits: [Visits],
-  id: LoadId,
+  position: Size,
   scene: Scene,
   block: Block,
   deliveries: [List<Row>],
   ways_home: [Row],
   nights: BlockNights,
 ) {
-  load = scene.depot.loads[id]
+  require position < @loads.size
+  proved require block.is_started(scene.depot, scene.lineup),
+    block.plays(scene.traffic, nights.numbers)
+  proved require @are_deliveries(deliveries, scene.depot, block)
+  proved require ways_home.size == @destinations.size and every i, to in @destinations {
+    is_under_clear(ways_home[i], block.traffic.nights, scene.depot.way(to, @loads[position].home))
+  }
+
+  claim @has_added(@loads[position], old visits, visits, scene, nights)
+
+  load = @loads[position]
+  proof legs_are_driven(block, scene.depot, scene.traffic, scene.lineup, nights.numbers)
   for i, yard in scene.depot.yards {
-    leg = scene.lineup.leg_to_yard(id, i)
+    invariant every j, each in visits {
+      if j >= i {
+        each == (old visits)[j]
+      } else {
+        visitor = Visitor {
+          depot: scene.depot,
+          traffic: scene.traffic,
+          load,
+          yard: scene.depot.yards[j],
+        }
+
+        not @is_of(scene.depot)
+          or each.have_added((old visits)[j], visitor, @destinations, nights.counted())
+      }
+    }
+
+    leg = scene.lineup.leg_to_yard(@first_load + position, i)
     if block.is_past_horizon[leg] {
       visits[i].add_unknown()
-    } else {
-      driver = block.arrived[leg]
-      visits[i].add(scene.depot.limits, load, yard, driver, deliveries[i], ways_home, nights)
+      continue
     }
+
+    driver = block.arrived[leg]
+    spec visitor = Visitor { depot: scene.depot, traffic: scene.traffic, load, yard }
+    prove not @is_of(scene.depot)
+      or visitor.is_in_lanes(driver, deliveries[i], ways_home, @destinations, nights.numbers)
+    visits[i].add(scene.depot.limits, load, yard, driver, deliveries[i], ways_home, nights)
   }
 }
 
-fn Counts.join(edit self, more: Counts) {
-  for i, row in more.visits {
-    for yard, other in row { @visits[i][yard].join(other) }
+fn Side.join(self, edit visits: [List<Visits>], more: [List<Visits>]) {
+  claim every depot: Depot, traffic: Traffic, earlier: Played, later: Played {
+    if @has_floors(old visits, depot, traffic, earlier.numbers)
+        and @has_floors(more, depot, traffic, later.numbers) {
+      @has_floors(visits, depot, traffic, earlier.numbers + later.numbers)
+    }
   }
 
-  tally.join_all(edit @alone, more.alone)
+  for i, row in more { @join_row(edit visits[i], row) }
+}
+
+fn Side.join_row(self, edit visits: [Visits], more: [Visits]) {
+  claim every load: Load, depot: Depot, traffic: Traffic, earlier: Played, later: Played {
+    if @has_floors_for(load, old visits, depot, traffic, earlier.numbers)
+        and @has_floors_for(load, more, depot, traffic, later.numbers) {
+      @has_floors_for(load, visits, depot, traffic, earlier.numbers + later.numbers)
+    }
+  }
+
+  for i, other in more { visits[i].join(other) }
 }
 
 // A floor under the relay's points on an average night.
 pub fn RoughFloors.of(self, depot: Depot, relay: Relay) -> Size {
+  claim every traffic: Traffic, nights: Nights {
+    if @are_for(depot, traffic, nights) {
+      result <= (true_points(depot, traffic, relay, numbered(1, nights)) + nights / 2) / nights
+    }
+  }
+
   positions: [Size; 2] = [relay.outbound, relay.inbound - depot.outbound_count]
   average(@half(depot, 0, positions, relay.yard) + @half(depot, 1, positions, relay.yard), @nights)
 }
@@ -156,6 +319,20 @@ inline fn RoughFloors.half(
   positions: [Size; 2],
   yard_id: YardId,
 ) -> Size {
+  claim every traffic: Traffic {
+    if @are_for(depot, traffic, @nights) {
+      visitor = Visitor {
+        depot,
+        traffic,
+        load: @sides[side].loads[positions[side]],
+        yard: depot.yards[yard_id],
+      }
+
+      result
+        <= visitor.duty(@sides[1 - side].loads[positions[1 - side]]).points(numbered(1, @nights))
+    }
+  }
+
   (own_position, other_position) = (positions[side], positions[1 - side])
   own = @sides[side].loads[own_position]
   hauled = @sides[1 - side].loads[other_position]
@@ -170,5 +347,32 @@ inline fn RoughFloors.half(
   }
 
   partner = @counts[1 - side].visits[other_position][yard_id]
-  @counts[side].visits[own_position][yard_id].floor(partner, depot, onward, @nights)
+  visits = @counts[side].visits[own_position][yard_id]
+  prove every traffic: Traffic {
+    if @are_for(depot, traffic, @nights) {
+      visits.are_paired(
+        partner,
+        depot,
+        onward,
+        @nights,
+        Visitor { depot, traffic, load: own, yard },
+        Played { numbers: numbered(1, @nights) },
+      )
+    }
+  } by {
+    numbers = numbered(1, @nights)
+    prove visits.are_under(
+      Visitor { depot, traffic, load: own, yard },
+      @sides[side].destinations,
+      numbers,
+    )
+    prove partner.are_under(
+      Visitor { depot, traffic, load: hauled, yard },
+      @sides[1 - side].destinations,
+      numbers,
+    )
+    prove onward.is_of(Visitor { depot, traffic, load: own, yard })
+  }
+
+  visits.floor(partner, depot, onward, @nights)
 }

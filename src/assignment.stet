@@ -1,16 +1,41 @@
-// Finds which costs of an assignment problem have a say in its answer.
+// Solves an assignment problem, and finds which of its costs have a say in the answer.
 //
-// graph.min_cost_assignment adds one row at a time, and keeps a price on each row and column. It
-// only ever follows an entry whose cost equals its two prices, so the most that those two come to
-// is the entry's ceiling. The prices don't depend on how ties are broken, so they can be worked out
-// here, though the library doesn't give them out.
+// Prices are found by adding one row at a time, with a price on each row and column. No entry ever
+// costs less than its two prices, and the most that those two come to is the entry's ceiling. An
+// entry above its ceiling has had no effect on a price, and is in no cheapest assignment.
+import graph
+
+// An entry's two prices come to no more than its cost, and all the prices to the cheapest total.
+pub data Prices { rows: List<Int>, columns: List<Int> }
+
+pub data Solution { columns: List<u32?>, prices: Prices }
+
+// Gives each row its own column, as far as there are enough. No cost may be above 0.
+pub fn solve(rows: Size, columns: Size, costs: [Int]) -> Solution {
+  (limits, prices) = appraise(rows, columns, costs)
+  Solution { columns: graph.min_cost_assignment(rows, columns, with_a_say(costs, limits)), prices }
+}
+
+// The costs that the library is shown. Those above their ceilings are all made 0 first, so however
+// it breaks ties, they can't be what decides.
+fn with_a_say(costs: [Int], limits: [Int]) -> List<u32> {
+  require costs.size == limits.size
+
+  shown = List.filled_by(costs.size, i => if costs[i] > limits[i] { 0 } else { costs[i] })
+  least = shown.min() else 0
+  shown.map(cost => u32(cost - least))
+}
 
 // Returns each entry's ceiling, in the order of `costs`, which is row by row. Costs that are above
-// their ceilings can be changed to any others that are, and the assignment stays the very same.
+// their ceilings can be changed to any others that are, and the solution stays the very same.
 pub fn ceilings(rows: Size, columns: Size, costs: [Int]) -> List<Int> {
+  appraise(rows, columns, costs).0
+}
+
+fn appraise(rows: Size, columns: Size, costs: [Int]) -> (List<Int>, Prices) {
   require costs.size == rows * columns
 
-  // The library works along the shorter side too.
+  // Each line has to find an item, so the lines are along the shorter side.
   (lines, length) = (min(rows, columns), max(rows, columns))
   (line_step, item_step) = if rows <= columns { (columns, 1) } else { (1, columns) }
   groups = length.ceil_div(group_size)
@@ -22,7 +47,7 @@ pub fn ceilings(rows: Size, columns: Size, costs: [Int]) -> List<Int> {
     }
   }
 
-  highest = add_rows(lines, groups, grouped)
+  (highest, prices) = add_rows(lines, groups, grouped)
   var found = List.filled(costs.size, 0)
   for line in 0..lines {
     for i in 0..length {
@@ -31,7 +56,12 @@ pub fn ceilings(rows: Size, columns: Size, costs: [Int]) -> List<Int> {
     }
   }
 
-  found
+  items = copy prices.columns[..length]
+  if rows <= columns {
+    (found, Prices { rows: prices.rows, columns: items })
+  } else {
+    (found, Prices { rows: items, columns: prices.rows })
+  }
 }
 
 // Columns are worked on a vector at a time. Those that fill out the last one cost `far`.
@@ -49,7 +79,7 @@ data Step { column: Size, row: Size, distance: Int }
 // distance and its floor, so it's never picked again.
 data Columns { price: Group, distance: Group, floor: Group, reached_from: Group }
 
-simd fn add_rows(rows: Size, groups: Size, costs: [Group]) -> List<Group> {
+simd fn add_rows(rows: Size, groups: Size, costs: [Group]) -> (List<Group>, Prices) {
   zeros: Group = [0; group_size]
   var highest = List.filled(costs.size, [-far; group_size])
   var columns = List.filled(groups, Columns {
@@ -97,7 +127,7 @@ simd fn add_rows(rows: Size, groups: Size, costs: [Group]) -> List<Group> {
     }
   }
 
-  highest
+  (highest, Prices { rows: row_prices, columns: columns.flat_map(group => copy group.price[..]) })
 }
 
 inline fn raise(edit highest: [Group], row_price: Int, columns: [Columns]) {

@@ -1,5 +1,5 @@
 // Chooses who meets whom, and where, for the fewest points in all.
-import graph
+import ./assignment
 import ./depot { Depot }
 import ./search
 import ./trial { Rated, Trial }
@@ -77,10 +77,9 @@ fn best_relays(depot: Depot, rated: [Rated]) -> List<Rated> {
     if points > best.points { best = Saving { points, candidate } }
   }
 
-  most = savings.map(saving => saving.points).max() else return []
-  costs = savings.map(saving => u32(most - saving.points))
+  solution = assignment.solve(rows, columns, savings.map(saving => -saving.points))
   var relays = List<Rated>()
-  for row, assigned in graph.min_cost_assignment(rows, columns, costs) {
+  for row, assigned in solution.columns {
     column = assigned else continue
     if savings[row * columns + column].candidate is some(candidate) {
       relays.push(rated[candidate])

@@ -47,13 +47,30 @@ pub fn rate_candidates(depot: Depot, trial: Trial) -> List<Rated> {
 pub fn choose(depot: Depot, rated: [Rated]) -> List<Rated> {
   claim moves_each_load_once(result, depot.loads.size)
 
-  var plan = best_relays(depot, rated)
+  // No other plan of those trips has fewer points.
+  claim every other: List<Rated> {
+    if is_plan(other, depot.loads.size) and every each in other { rated.has(each) } {
+      total_points(result) <= total_points(other)
+    }
+  }
+
+  (relays, shares) = best_relays(depot, rated)
+  var plan = relays
   paired = Set.of(plan.flat_map(relay => relay.trip.loads()))
   for load in 0..depot.loads.size {
     if not paired.has(load) { plan.push(rated[load]) }
   }
 
   if not moves_each_load_once(plan, depot.loads.size) { panic("a plan lost or repeated a load") }
+  if not is_cheapest(plan, rated, shares) { panic("a plan with fewer points may have been missed") }
+  prove every other: List<Rated> {
+    if is_plan(other, depot.loads.size) and every each in other { rated.has(each) } {
+      shares.sum() <= total_points(other)
+    }
+  } by {
+    shares_add_up(other, shares)
+  }
+
   plan
 }
 
@@ -61,12 +78,63 @@ fn moves_each_load_once(plan: [Rated], load_count: Size) -> Bool {
   plan.flat_map(each => each.trip.loads()).sorted() == List.filled_by(load_count, load => load)
 }
 
+spec fn total_points(plan: [Rated]) -> Int { plan.sum(each => each.points) }
+
+spec fn times_moved(trip: Trip, load: Int) -> Int {
+  match trip {
+    :alone(id) => Int(id == load)
+    :relay(relay) => Int(relay.outbound == load) + Int(relay.inbound == load)
+  }
+}
+
+spec fn is_plan(plan: [Rated], load_count: Int) -> Bool {
+  every load in 0..load_count { plan.sum(each => times_moved(each.trip, load)) == 1 }
+}
+
+// The plan's points are shared out among the loads, and no trip moves its loads for less than their
+// shares. Then no plan can.
+fn is_cheapest(plan: [Rated], rated: [Rated], shares: [Int]) -> Bool {
+  claim if result {
+    total_points(plan) == shares.sum()
+      and every each in rated { share_of(each.trip, shares) <= each.points }
+  }
+
+  plan.sum(each => each.points) == shares.sum() and rated.all(each => match each.trip {
+    :alone(load) => shares[load] <= each.points
+    :relay(relay) => shares[relay.outbound] + shares[relay.inbound] <= each.points
+  })
+}
+
+spec fn share_of(trip: Trip, shares: [Int]) -> Int {
+  match trip {
+    :alone(load) => shares.get(load) else 0
+    :relay(relay) => (shares.get(relay.outbound) else 0) + (shares.get(relay.inbound) else 0)
+  }
+}
+
+proof fn shares_add_up(plan: [Rated], shares: [Int]) {
+  require is_plan(plan, shares.size)
+  claim plan.sum(each => share_of(each.trip, shares)) == shares.sum()
+
+  if shares.last() is some(share) {
+    load = shares.size - 1
+    shares_add_up(plan, shares[..load])
+    prove every end in 0..plan.size + 1 {
+      plan[..end].sum(each => share_of(each.trip, shares))
+        == plan[..end].sum(each => share_of(each.trip, shares[..load]))
+          + share * plan[..end].sum(each => times_moved(each.trip, load))
+    }
+  }
+}
+
 // A pair's best relay so far, and the points that it saves on both drivers going alone.
 data Saving { points: Size = 0, candidate: Size? = none }
 
 // Trips don't affect each other. So each pair takes its best yard, and choosing the pairs is an
-// assignment problem, which is solved exactly.
-fn best_relays(depot: Depot, rated: [Rated]) -> List<Rated> {
+// assignment problem, which is solved exactly. Also returns each load's share of the points.
+fn best_relays(depot: Depot, rated: [Rated]) -> (List<Rated>, List<Int>) {
+  claim result.1.size == depot.loads.size
+
   rows = depot.outbound_count
   columns = depot.loads.size - rows
   var savings = List.filled(rows * columns, Saving {})
@@ -86,5 +154,6 @@ fn best_relays(depot: Depot, rated: [Rated]) -> List<Rated> {
     }
   }
 
-  relays
+  prices = solution.prices.rows + solution.prices.columns
+  (relays, List.filled_by(depot.loads.size, load => rated[load].points + prices[load]))
 }

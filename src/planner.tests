@@ -50,3 +50,11 @@ test "the last check finds a load that's lost, repeated or unknown" {
   expect not moves_each_load_once([relay], 3)
   expect not moves_each_load_once([relay, rate(:alone(each(0, 2, 3)), 0)], 3)
 }
+
+test "the check of the points finds a plan that a relay would beat" {
+  alone = [rate(:alone(0), 10), rate(:alone(1), 10)]
+  relay = rate(:relay(Relay { outbound: 0, inbound: 1, yard: 0 }), 19)
+  rated = [alone[0], alone[1], relay]
+  expect is_cheapest([relay], rated, [9, 10])
+  expect not is_cheapest(alone, rated, [each(9, 10, 11), each(9, 10)])
+}

@@ -256,6 +256,11 @@ fn Search.add_tier(edit self, id: Size, tallies: Tallies) {
     return
   }
 
+  // Each kind of floor is proved, but how they're put together here isn't.
+  if each.rough > played or floors.any(before => before > played) {
+    panic("a relay's floor was above its points")
+  }
+
   each.least = Points(played)
   @gaps.count += 1
   @gaps.rough += played - each.rough

@@ -54,3 +54,26 @@ test "few of a large depot's relays are played out" {
   played = expect_same_plan(depot, Trial { seed: 1, nights: 64, cores: 2 })
   expect 5 * played < planner.candidate_count(depot)
 }
+
+// Most floors that are too high drop a relay that would have lost anyway, and so leave the plan
+// alone.
+fn expect_floors_at_every_step(depot: Depot, trial: Trial) {
+  var search = Search(depot, trial, tier_step: 4)
+  no_ceilings = search.lowest_rough.map(_ => Int.max_value())
+  search.open(search.unopened_under(no_ceilings))
+  rated = trial.run(depot, planner.candidates(depot))
+  relays = rated[depot.loads.size..]
+  expect search.opened.map(each => Trip.relay(each.slot.relay(depot)))
+    == relays.map(each => each.trip)
+  for tier in 0..search.tiers.size {
+    for i, each in search.opened { expect max(each.rough, each.least) <= relays[i].points }
+    _ = search.play(tier, no_ceilings)
+  }
+
+  expect search.alone + search.played_out() == rated
+}
+
+test "a relay's floor is under its points before each tier" (seed: u64, nights: u8) {
+  depot = samples.any_depot(seed, unit: [1, 5, 300][Int(seed % 3)])
+  expect_floors_at_every_step(depot, Trial { seed, nights: 1 + nights % 80, cores: 2 })
+}

@@ -1,4 +1,6 @@
 // The vector version of plain.stet: a lineup's trips on a block of 64 nights.
+part proofs/block
+
 import ./depot { Depot, Load, LoadId, Site }
 import ./lanes { DriverRows, Lane, NightNumbers, Row, width }
 import ./lineup { Leg, Lineup, are_branches, way_before }
@@ -52,11 +54,6 @@ pub spec fn Block.is_started(self, depot: Depot, lineup: Lineup) -> Bool {
     }
 }
 
-spec fn has_arrived(driver: DriverRows, depot: Depot, nights: [Night], leg: Leg) -> Bool {
-  depot.loads.get(leg.load) is some(load)
-    and has_driven(driver, depot, nights, load, depot.way(load.home, leg.end))
-}
-
 pub spec fn Block.plays(self, traffic: Traffic, numbers: NightNumbers) -> Bool {
   @traffic.nights.size == width
     and every k in 0..width { @traffic.nights[k] == traffic.night(numbers[k]) }
@@ -75,21 +72,6 @@ pub spec fn has_reached(
 
   driver.is_in_range(depot.limits) and every k in 0..width {
     model.first_leg(depot, traffic.night(numbers[k]), load, site) == driver.state(k)
-  }
-}
-
-pub proof fn legs_are_driven(
-  block: Block,
-  depot: Depot,
-  traffic: Traffic,
-  lineup: Lineup,
-  numbers: NightNumbers,
-) {
-  require block.is_started(depot, lineup), block.plays(traffic, numbers)
-  claim every i, leg in lineup.legs {
-    block.is_past_horizon[i]
-      or (depot.loads.get(leg.load) is some(load)
-        and has_reached(block.arrived[i], depot, traffic, numbers, load, leg.end))
   }
 }
 
@@ -156,52 +138,6 @@ pub simd fn Block.start(
 inline fn resize<T: Plain>(edit items: List<T>, size: Size, blank: T) {
   items.truncate(size)
   items.grow_to(size, blank)
-}
-
-// In each lane, the driver has set out with the load and driven those roads.
-spec fn has_driven(
-  driver: DriverRows,
-  depot: Depot,
-  nights: [Night],
-  load: Load,
-  route: [RoadId],
-) -> Bool {
-  opaque
-
-  nights.size == width and driver.is_in_range(depot.limits) and every k in 0..width {
-    model.set_out(depot, nights[k], load, route) == driver.state(k)
-  }
-}
-
-// The trail has the driver at home, and after each of the way's first `driven` roads.
-spec fn is_trail(
-  trail: [DriverRows],
-  driven: Size,
-  depot: Depot,
-  nights: [Night],
-  load: Load,
-  way: [RoadId],
-) -> Bool {
-  driven < trail.size
-    and driven <= way.size
-    and every stop in 0..driven + 1 { has_driven(trail[stop], depot, nights, load, way[..stop]) }
-}
-
-proof fn branch(
-  trail: [DriverRows],
-  driven: Size,
-  depot: Depot,
-  nights: [Night],
-  load: Load,
-  way: [RoadId],
-  route: [RoadId],
-  shared: Size,
-) {
-  require is_trail(trail, driven, depot, nights, load, way)
-  require shared <= min(route.size, way.size) and route[..shared] == way[..shared]
-  claim is_trail(trail, min(driven, shared), depot, nights, load, route)
-
-  prove every stop in 0..shared + 1 { route[..stop] == way[..stop] }
 }
 
 inline fn start_trail(edit trail: [DriverRows], depot: Depot, _traffic: TrafficRows, load: Load) {
@@ -338,16 +274,6 @@ inline fn Block.play_relay(
   }
 
   true
-}
-
-spec fn ending(outcomes: [OutcomeRows; 2], own: Int, hauled: Int, k: Lane) -> Ending {
-  require 0 <= own < 2, 0 <= hauled < 2
-
-  Ending {
-    delivers: outcomes[hauled].load_arrives[k],
-    home: outcomes[own].driver_home[k],
-    is_stranded: outcomes[own].stranded[k] != 0,
-  }
 }
 
 // Delivers the trailer of load `hauled`, and takes the driver of load `own` home.

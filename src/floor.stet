@@ -3,6 +3,8 @@
 // The first legs are played exactly. After that the roads are taken to have no jams, and the driver
 // makes only the stops that no traffic could spare. Simply playing on clear roads wouldn't give a
 // floor, since a delay can help: it may move a break to where it saves a second one.
+part proofs/floor
+
 import ./block { Block, has_reached, legs_are_driven }
 import ./clock
 import ./depot { Depot, Site }
@@ -81,37 +83,6 @@ data Half {
   is_rest_away: Bool,
 }
 
-spec fn Half.has_terms_of(self, duty: Duty) -> Bool {
-  duty.is_relay()
-    and duty.yard is some(yard)
-    and @swap == yard.swap
-    and @leaves == duty.own.leaves
-    and @home_by == duty.own.home_by
-    and @due == duty.hauled.due
-    and @is_rest_away == stays_away(duty.depot, yard.site, duty.hauled.to, duty.own.home)
-}
-
-spec fn Half.is_of(self, duty: Duty, lineup: Lineup, routes: [(Site, Site)]) -> Bool {
-  yard = duty.yard else return false
-  @has_terms_of(duty)
-    and routes.get(@delivery) == (yard.site, duty.hauled.to)
-    and routes.get(@way_home) == (duty.hauled.to, duty.own.home)
-    and if lineup.legs.get(@leg) is some(leg) {
-      duty.depot.loads.get(leg.load) == duty.own and leg.end == yard.site
-    } else {
-      true
-    }
-}
-
-spec fn are_halves(halves: [Half; 2], relay: Relay, scene: Scene, routes: [(Site, Site)]) -> Bool {
-  opaque
-
-  Duty.of(scene.depot, scene.traffic, :relay(relay), 0) is some(outbound)
-    and Duty.of(scene.depot, scene.traffic, :relay(relay), 1) is some(inbound)
-    and halves[0].is_of(outbound, scene.lineup, routes)
-    and halves[1].is_of(inbound, scene.lineup, routes)
-}
-
 // The routes that some halves take, each listed once.
 type Routes { numbers: Map<Size, u32> = Map(), ends: List<(Site, Site)> = [] }
 
@@ -150,11 +121,6 @@ fn Half.new(
 
 // Some relays, laid out for the lanes.
 data Batch { relays: ProofOnly<List<Relay>>, halves: List<[Half; 2]>, routes: List<(Site, Site)> }
-
-spec fn Batch.is_for(self, scene: Scene) -> Bool {
-  @halves.size == @relays.size
-    and every i, relay in @relays { are_halves(@halves[i], relay, scene, @routes) }
-}
 
 fn Batch.new(scene: Scene, relays: [Relay]) -> Batch {
   proved require scene.lineup.is_for(scene.depot)
@@ -215,12 +181,6 @@ fn Batch.floors(self, edit sweeper: Sweeper, lineup: Lineup, set: NightSet) -> L
   )
 }
 
-spec fn Batch.has_floors(self, sums: [Size], scene: Scene, numbers: [Size]) -> Bool {
-  opaque
-
-  @is_for(scene) and are_floors(sums, scene.depot, scene.traffic, @relays, numbers)
-}
-
 fn Batch.is_sum(self, sums: [Size], scene: Scene, played: ProofOnly<Played>) -> ProofOnly<Bool> {
   proof_only(@has_floors(sums, scene, played.numbers))
 }
@@ -235,16 +195,6 @@ fn Batch.join(self, edit sums: [Size], more: [Size]) {
   }
 
   for i, sum in more { sums[i] += sum }
-}
-
-proof fn floors_add_up(scene: Scene, relays: [Relay], earlier: [Size], later: [Size]) {
-  claim every relay in relays {
-    true_points(scene.depot, scene.traffic, relay, earlier + later)
-      == true_points(scene.depot, scene.traffic, relay, earlier)
-        + true_points(scene.depot, scene.traffic, relay, later)
-  } by {
-    points_add_up(scene.depot, scene.traffic, relay, earlier, later)
-  }
 }
 
 simd fn Batch.add_block(self, edit sums: [Size], scene: Scene, block: Block, nights: BlockNights) {
@@ -278,12 +228,6 @@ simd fn Batch.add_block(self, edit sums: [Size], scene: Scene, block: Block, nig
     }
 
     sums[i] += @floor(i, scene, block, clear, nights)
-  }
-}
-
-spec fn Batch.has_clear(self, clear: [Row], depot: Depot, block: Block) -> Bool {
-  clear.size == @routes.size and every i, ends in @routes {
-    is_under_clear(clear[i], block.traffic.nights, depot.way(ends.0, ends.1))
   }
 }
 
@@ -327,16 +271,6 @@ inline fn Batch.floor(
 data Least { minutes: Row, stranded: Size, home_late: Size, load_late: Size }
 
 const most_minutes = u16.max_value() / 2
-
-spec fn Least.is_under(self, duty: Duty, nights: BlockNights) -> Bool {
-  opaque
-
-  (every k in 0..width { @minutes[k] <= most_minutes })
-    and @minutes[..nights.used].sum() <= duty.driver_minutes(nights.counted())
-    and @stranded <= duty.stranded(nights.counted())
-    and @home_late <= duty.home_late(nights.counted())
-    and @load_late <= duty.load_late(nights.counted())
-}
 
 inline fn Least.points_with(self, other: Least, depot: Depot, nights: BlockNights) -> Size {
   claim every first: Duty, second: Duty {
@@ -435,44 +369,8 @@ inline fn Batch.least(
   least
 }
 
-spec fn Batch.are_sides(self, half: Half, partner: Half, duty: Duty, scene: Scene) -> Bool {
-  identical(duty.depot, scene.depot)
-    and identical(duty.traffic, scene.traffic)
-    and half.is_of(duty, scene.lineup, @routes)
-    and partner.is_of(Duty { ..duty, own: duty.hauled, hauled: duty.own }, scene.lineup, @routes)
-}
-
 // The soonest that a driver can deliver and get home, and the lanes where that takes a rest.
 data Soonest { delivers: Row, home: Row, rests: Mask }
-
-// None of the first `count` lanes could end any better.
-spec fn Soonest.is_under(
-  self,
-  limits: Limits,
-  driver: DriverRows,
-  dropped: Row,
-  swap: u16,
-  delivery: Row,
-  way_home: Row,
-  count: Int,
-) -> Bool {
-  every k: Lane, prospect: Prospect, end: Ending {
-    is_this_lane = prospect.arrived == driver.state(k)
-      and prospect.dropped == dropped[k]
-      and prospect.swap == swap
-      and prospect.delivery == delivery[k]
-      and prospect.way_home == way_home[k]
-    if k < count and is_this_lane and prospect.allows(limits, end) {
-      @bounds(k, end, prospect.is_rest_away) and driver.now[k] <= @home[k]
-    }
-  }
-}
-
-spec fn Soonest.bounds(self, k: Lane, end: Ending, is_rest_away: Bool) -> Bool {
-  @delivers[k] <= end.delivers
-    and @home[k] <= end.home
-    and (end.is_stranded or not (is_rest_away and has_bit(@rests, k)))
-}
 
 // Nothing wraps, since a first leg ends by 26,000, and at most five lengths of time are added.
 inline fn soonest(
@@ -524,35 +422,4 @@ inline fn soonest(
   }
 
   Soonest { delivers, home, rests }
-}
-
-proof fn no_lane_ends_sooner(
-  best: Soonest,
-  half: Half,
-  duty: Duty,
-  numbers: NightNumbers,
-  driver: DriverRows,
-  partner: DriverRows,
-  delivery: Row,
-  way_home: Row,
-) {
-  require half.has_terms_of(duty), are_under_driving(delivery, way_home, duty, numbers)
-  require has_reached(driver, duty.depot, duty.traffic, numbers, duty.own, duty.drop_site())
-  require has_reached(partner, duty.depot, duty.traffic, numbers, duty.hauled, duty.drop_site())
-  require best.is_under(
-    duty.depot.limits, driver, partner.now, half.swap, delivery, way_home, width,
-  )
-  claim every k in 0..width {
-    end = duty.ending(numbers[k])
-    is_stranded = driver.stranded[k] != 0 or (half.is_rest_away and has_bit(best.rests, k))
-    best.delivers[k] <= end.delivers
-      and half.leaves <= best.home[k] <= end.home
-      and (end.is_stranded or not is_stranded)
-  } by {
-    stops.on_any_night(duty, numbers[k], half.is_rest_away, delivery[k], way_home[k])
-    prospect = Prospect.of(duty, numbers[k], half.is_rest_away, delivery[k], way_home[k])
-    prove prospect.arrived == driver.state(k) and prospect.dropped == partner.now[k]
-    prove best.bounds(k, duty.ending(numbers[k]), half.is_rest_away)
-      and driver.now[k] <= best.home[k]
-  }
 }

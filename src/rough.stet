@@ -1,6 +1,8 @@
 // Rough floors under the points of all the relays at once. They're lower than floor.stet's, but the
 // nights are gone through only once for each driver, yard and destination, and not for each
 // partner.
+part proofs/rough
+
 import ./block { Block, legs_are_driven }
 import ./depot { Depot, Load, LoadId, Site, YardId }
 import ./duty { Played, true_points }
@@ -25,49 +27,6 @@ type Side {
   loads: [Load],
   destinations: List<Site>,  // of the other side's loads
   positions: List<Size>,     // in `destinations`, for each of those loads
-}
-
-spec fn Side.is_of(self, depot: Depot) -> Bool {
-  every i, load in @loads { depot.loads.get(@first_load + i) == load }
-}
-
-spec fn Side.faces(self, partners: [Load]) -> Bool {
-  are_positions(@positions, @destinations, partners)
-}
-
-spec fn are_positions(positions: [Size], destinations: [Site], partners: [Load]) -> Bool {
-  positions.size == partners.size
-    and every i, load in partners { destinations.get(positions[i]) == load.to }
-}
-
-// No figure of any driver's visits is above the true one for those nights.
-spec fn Side.has_floors(
-  self,
-  visits: [List<Visits>],
-  depot: Depot,
-  traffic: Traffic,
-  numbers: [Size],
-) -> Bool {
-  opaque
-
-  @is_of(depot)
-    and visits.size == @loads.size
-    and every i, load in @loads { @has_floors_for(load, visits[i], depot, traffic, numbers) }
-}
-
-spec fn Side.has_floors_for(
-  self,
-  load: Load,
-  visits: [Visits],
-  depot: Depot,
-  traffic: Traffic,
-  numbers: [Size],
-) -> Bool {
-  opaque
-
-  visits.size == depot.yards.size and every i, yard in depot.yards {
-    visits[i].are_under(Visitor { depot, traffic, load, yard }, @destinations, numbers)
-  }
 }
 
 fn Side.new(first_load: LoadId, loads: [Load], partners: [Load]) -> Side {
@@ -198,29 +157,6 @@ simd fn Side.add_block(
     }
 
     @add_driver(edit visits[i], i, scene, block, deliveries, ways_home, nights)
-  }
-}
-
-spec fn Side.are_deliveries(self, deliveries: [List<Row>], depot: Depot, block: Block) -> Bool {
-  deliveries.size == depot.yards.size and every i, rows in deliveries {
-    rows.size == @destinations.size and every j, to in @destinations {
-      is_under_clear(rows[j], block.traffic.nights, depot.way(depot.yards[i].site, to))
-    }
-  }
-}
-
-spec fn Side.has_added(
-  self,
-  load: Load,
-  before: [Visits],
-  after: [Visits],
-  scene: Scene,
-  nights: BlockNights,
-) -> Bool {
-  not @is_of(scene.depot) or every earlier: Played {
-    if @has_floors_for(load, before, scene.depot, scene.traffic, earlier.numbers) {
-      @has_floors_for(load, after, scene.depot, scene.traffic, earlier.numbers + nights.counted())
-    }
   }
 }
 

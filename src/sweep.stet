@@ -1,4 +1,6 @@
 // The vector version of tally.stet, on all cores.
+part proofs/sweep
+
 import masks
 import ./block { Block, OutcomeRows, are_outcomes, blank_outcomes }
 import ./depot { Depot, Load }
@@ -107,25 +109,6 @@ pub simd fn add_block(
   }
 }
 
-spec fn adds_nights(
-  before: Tallies,
-  after: Tallies,
-  depot: Depot,
-  traffic: Traffic,
-  trip: Trip,
-  numbers: [Size],
-) -> Bool {
-  every earlier: Played {
-    if are_true(before, depot, traffic, trip, earlier.numbers) {
-      are_true(after, depot, traffic, trip, earlier.numbers + numbers)
-    }
-  }
-}
-
-spec fn are_nights(drawn: [Night], traffic: Traffic, numbers: [Size]) -> Bool {
-  drawn.size == numbers.size and every k, night in drawn { night == traffic.night(numbers[k]) }
-}
-
 // For a trip that passes the horizon.
 fn add_plainly(
   edit tallies: Tallies,
@@ -185,20 +168,6 @@ inline fn add_trip(
       add_rows(edit tallies[0], depot.loads[relay.outbound], rows[0], nights)
       add_rows(edit tallies[1], depot.loads[relay.inbound], rows[1], nights)
     }
-  }
-}
-
-spec fn shows(
-  rows: OutcomeRows,
-  load: Load,
-  driver: Duty,
-  hauler: Duty,
-  nights: BlockNights,
-) -> Bool {
-  driver.own == load and hauler.hauled == load and every k, number in nights.counted() {
-    rows.driver_home[k] == driver.ending(number).home
-      and (rows.stranded[k] != 0) == driver.ending(number).is_stranded
-      and rows.load_arrives[k] == hauler.ending(number).delivers
   }
 }
 
@@ -296,11 +265,5 @@ inline fn note_latest(edit total: Tally, home: Row, nights: BlockNights) {
 
     total.note_home(latest, nights.numbers[masks.first_set_bit(worst)])
     worst = masks.clear_first_set_bit(worst)
-  }
-}
-
-spec fn has_lane(total: Tally, home: Row, numbers: NightNumbers) -> Bool {
-  any k in 0..width {
-    total.latest_home == home[k] and total.worst_night == numbers[k]
   }
 }

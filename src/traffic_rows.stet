@@ -1,4 +1,6 @@
 // The vector version of traffic.stet: the traffic of 64 nights, with a row for each number.
+part proofs/traffic_rows
+
 import splitmix
 import ./clock { Minutes, max_minutes }
 import ./depot { Depot, JamId }
@@ -8,22 +10,6 @@ import ./traffic { Jam, JamPattern, Night, NightKey, RoadPattern, Traffic }
 
 // A night without the jam has no delay in its lane.
 pub data JamRows { start: Row, end: Row, delay: Row }
-
-spec fn JamRows.shows(self, k: Lane, drawn: Jam?) -> Bool {
-  jam = drawn else return @delay[k] == 0
-  @start[k] == jam.start and @end[k] == jam.start + jam.lasts and @delay[k] == jam.delay
-}
-
-spec fn JamRows.true_delay(self, k: Lane, now: Int) -> Int {
-  if now < @start[k] { 0 } else { max(min(now + @delay[k], Int(@end[k])) - now, 0) }
-}
-
-spec fn worst_delay(layers: [JamRows], k: Lane, now: Int) -> Int {
-  claim result >= 0
-
-  last = layers.last() else return 0
-  max(worst_delay(layers[..layers.size - 1], k, now), last.true_delay(k, now))
-}
 
 // Where a road starts, and its part of `layers`.
 data RoadFacts { from: PlaceId, first_layer: u32, layers_end: u32 }
@@ -51,19 +37,6 @@ pub spec fn TrafficRows.is_drawn(self, depot: Depot) -> Bool {
       road.shows(@layers, depot, @nights, id)
         and every k in 0..width { @clear[id][k] == @nights[k].clear_minutes(id) }
     }
-}
-
-spec fn RoadFacts.shows(self, layers: [JamRows], depot: Depot, nights: [Night], id: Int) -> Bool {
-  depot.map.roads.get(id)?.from == @from
-    and @first_layer <= @layers_end <= layers.size
-    and depot.jams_by_road.get(id) is some(jams)
-    and delay_alike(layers[@first_layer..@layers_end], nights, jams)
-}
-
-spec fn delay_alike(layers: [JamRows], nights: [Night], jams: [JamId]) -> Bool {
-  nights.size == width and every k: Lane, now: u16 {
-    worst_delay(layers, k, now) == nights[k].worst_delay(jams, now)
-  }
 }
 
 pub fn TrafficRows.new(depot: Depot) -> TrafficRows {
@@ -113,19 +86,6 @@ pub simd fn TrafficRows.draw(edit self, depot: Depot, traffic: Traffic, nights: 
     }
 
     @roads.push(RoadFacts { from: road.from, first_layer, layers_end: u32(@layers.size) })
-  }
-}
-
-spec fn are_drawn(jams: [JamRows], happens: [Bool], nights: [Night]) -> Bool {
-  nights.size == width and happens.size <= jams.size and every id in 0..happens.size {
-    every k in 0..width {
-      id < nights[k].jams.size
-        and if happens[id] {
-          jams[id].shows(k, nights[k].jams[id])
-        } else {
-          nights[k].jams[id] is none
-        }
-    }
   }
 }
 

@@ -1,0 +1,78 @@
+// The terms and lemmas that block.stet's proofs use.
+part of block
+
+spec fn has_arrived(driver: DriverRows, depot: Depot, nights: [Night], leg: Leg) -> Bool {
+  depot.loads.get(leg.load) is some(load)
+    and has_driven(driver, depot, nights, load, depot.way(load.home, leg.end))
+}
+
+pub proof fn legs_are_driven(
+  block: Block,
+  depot: Depot,
+  traffic: Traffic,
+  lineup: Lineup,
+  numbers: NightNumbers,
+) {
+  require block.is_started(depot, lineup), block.plays(traffic, numbers)
+  claim every i, leg in lineup.legs {
+    block.is_past_horizon[i]
+      or (depot.loads.get(leg.load) is some(load)
+        and has_reached(block.arrived[i], depot, traffic, numbers, load, leg.end))
+  }
+}
+
+// In each lane, the driver has set out with the load and driven those roads.
+spec fn has_driven(
+  driver: DriverRows,
+  depot: Depot,
+  nights: [Night],
+  load: Load,
+  route: [RoadId],
+) -> Bool {
+  opaque
+
+  nights.size == width and driver.is_in_range(depot.limits) and every k in 0..width {
+    model.set_out(depot, nights[k], load, route) == driver.state(k)
+  }
+}
+
+// The trail has the driver at home, and after each of the way's first `driven` roads.
+spec fn is_trail(
+  trail: [DriverRows],
+  driven: Size,
+  depot: Depot,
+  nights: [Night],
+  load: Load,
+  way: [RoadId],
+) -> Bool {
+  driven < trail.size
+    and driven <= way.size
+    and every stop in 0..driven + 1 { has_driven(trail[stop], depot, nights, load, way[..stop]) }
+}
+
+proof fn branch(
+  trail: [DriverRows],
+  driven: Size,
+  depot: Depot,
+  nights: [Night],
+  load: Load,
+  way: [RoadId],
+  route: [RoadId],
+  shared: Size,
+) {
+  require is_trail(trail, driven, depot, nights, load, way)
+  require shared <= min(route.size, way.size) and route[..shared] == way[..shared]
+  claim is_trail(trail, min(driven, shared), depot, nights, load, route)
+
+  prove every stop in 0..shared + 1 { route[..stop] == way[..stop] }
+}
+
+spec fn ending(outcomes: [OutcomeRows; 2], own: Int, hauled: Int, k: Lane) -> Ending {
+  require 0 <= own < 2, 0 <= hauled < 2
+
+  Ending {
+    delivers: outcomes[hauled].load_arrives[k],
+    home: outcomes[own].driver_home[k],
+    is_stranded: outcomes[own].stranded[k] != 0,
+  }
+}

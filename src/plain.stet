@@ -49,12 +49,13 @@ spec fn Story.is_delivered(self, depot: Depot) -> Bool {
 // The trailer only passes between a yard and a driver who is there at that minute.
 spec fn Story.changes_hands_in_person(self, depot: Depot, night: Night, stories: [Story]) -> Bool {
   every i in 1..@trailer.size {
-    match (@trailer[i - 1].holder, @trailer[i].holder) {
-      (:yard(place), :driver(id)) | (:driver(id), :yard(place)) => any story in stories {
-        story.load == id and story.has_driver_at(depot, night, @trailer[i].from, place)
+    @trailer[i - 1].until == @trailer[i].from
+      and match (@trailer[i - 1].holder, @trailer[i].holder) {
+        (:yard(place), :driver(id)) | (:driver(id), :yard(place)) => any story in stories {
+          story.load == id and story.has_driver_at(depot, night, @trailer[i].from, place)
+        }
+        else => false
       }
-      else => false
-    }
   }
 }
 

@@ -118,16 +118,11 @@ pub simd fn Block.start(
     }
 
     route = depot.route(load.home, leg.end)
-    spec way = way_before(lineup.legs, i, leg.load)
-    prove leg.branches_off(depot, way)
-    proof branch(@trail, driven, depot, @traffic.nights, load, way, route, leg.shared)
+
+    // The trail so far is also this route's, for its first `shared` roads.
+    prove leg.branches_off(depot, way_before(lineup.legs, i, leg.load))
     if leg.shared < route.size and leg.shared <= driven {
       driven = extend_trail(edit @trail, leg.shared, depot, @traffic, load, route)
-    }
-
-    prove if route.size <= driven {
-      route.size < @trail.size
-        and has_driven(@trail[route.size], depot, @traffic.nights, load, route)
     }
 
     @is_past_horizon[i] = route.size > driven
@@ -162,7 +157,6 @@ inline fn extend_trail(
 
   var driver = trail[from].loaded()
   for driven in from..route.size {
-    invariant is_trail(trail, driven, depot, traffic.nights, load, route)
     invariant has_driven(driver, depot, traffic.nights, load, route[..driven])
 
     if not driver.drive_road(depot, traffic, route[driven], load.home.place) { return driven }
@@ -222,7 +216,6 @@ inline fn Block.play_alone(
   if @is_past_horizon[leg] { return false }
   var driver = @arrived[leg].loaded()
   prove has_driven(driver, depot, @traffic.nights, load, depot.way(load.home, load.to))
-  prove depot.way(load.to, load.to).is_empty()
   @finish(depot, edit driver, load.to, load.to, load.home, edit outcomes, 0, 0)
 }
 
@@ -266,10 +259,6 @@ inline fn Block.play_relay(
     if not driver.collect(depot.limits, partner.now, u16(yard.swap), away) { return false }
     if not @finish(depot, edit driver, yard.site, hauled.to, load.home, edit outcomes, own, other) {
       return false
-    }
-
-    prove every k in 0..width {
-      model.half(depot, @traffic.nights[k], load, hauled, yard) == ending(outcomes, own, other, k)
     }
   }
 

@@ -68,9 +68,6 @@ proof fn one_round(numbers: [Size], number: Size, round: Int, count: Int, parts:
 proof fn one_block(numbers: [Size], number: Size, index: Int) {
   claim in_blocks(numbers, index, index + 1).count_of(number)
     == times_before(numbers, number, index + 1) - times_before(numbers, number, index)
-
-  prove in_blocks(numbers, 0, index + 1)
-    == in_blocks(numbers, 0, index) + in_blocks(numbers, index, index + 1)
 }
 
 spec fn times_before(numbers: [Size], number: Size, index: Int) -> Int {

@@ -76,6 +76,4 @@ pub proof fn was_at(depot: Depot, night: Night, load: Load, earlier: [Entry], di
   claim if inspect(depot, night, load, earlier) is some(found) {
     is_at(depot, night, load, diary, found.now, found.place)
   }
-
-  prove diary[..earlier.size] == earlier
 }

@@ -97,8 +97,6 @@ pub proof fn points_add_up(
 
   prove every duty: Duty {
     duty.points(earlier + later) == duty.points(earlier) + duty.points(later)
-  } by {
-    nights_add_up(duty, earlier, later)
   }
 }
 
@@ -114,10 +112,6 @@ pub proof fn points_in_any_order(
   require is_permutation(one, other)
 
   claim true_points(depot, traffic, relay, one) == true_points(depot, traffic, relay, other)
-
-  prove every duty: Duty { duty.points(one) == duty.points(other) } by {
-    any_order(duty, one, other)
-  }
 }
 
 pub proof fn nights_add_up(duty: Duty, earlier: [Size], later: [Size]) {

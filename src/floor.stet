@@ -214,8 +214,6 @@ simd fn Batch.add_block(self, edit sums: [Size], scene: Scene, block: Block, nig
     clear.push(clear_minutes(scene.depot, block.traffic, from, to))
   }
 
-  prove @has_clear(clear, scene.depot, block)
-
   for i in 0..@halves.size {
     invariant every j, sum in sums {
       if j >= i {
@@ -414,11 +412,7 @@ inline fn soonest(
     unrested = whole +% if whole > until_break +% stretch { once +% break_minutes } else { once }
     is_resting = (whole > driving_left) | (unrested > driver.shift_by[k])
     home[k] = if is_resting { max(rested, leaves) +% whole } else { unrested }
-    spec before = rests
     rests |= if is_resting { Mask(1) << k } else { 0 }
-    prove every j in 0..width {
-      has_bit(rests, j) == if j == k { is_resting } else { has_bit(before, j) }
-    }
   }
 
   Soonest { delivers, home, rests }

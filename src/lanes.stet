@@ -1,10 +1,9 @@
 // The vector version of driver.stet: one driver on 64 nights at once, a night in each lane.
 //
 // Times are 16-bit, and the arithmetic uses the wrapping operators only to leave out overflow
-// guards. Every length of time in a depot is at most 6,000 minutes, and play
-// stops as soon as a driver passes `horizon` at a stop. So a shift ends by 26,000, the rest after
-// it by 32,000, and no deadline or sum is more than 12,000 past that. The claims say that each
-// lane has the model's exact times.
+// guards. Every length of time in a depot is at most 6,000 minutes, and play stops as soon as a
+// driver passes `horizon` at a stop. So a shift ends by 26,000, the rest after it by 32,000, and no
+// deadline or sum is more than 12,000 past that. Each lane is proved to have model.stet's times.
 import masks
 import ./clock { max_minutes }
 import ./depot { Depot }
@@ -194,11 +193,7 @@ pub inline fn DriverRows.drive(
     }
   }
 
-  for i, road in route {
-    invariant @is_in_range(depot.limits) and every k in 0..width {
-      (old self).state(k).drive(depot, traffic.nights[k], route[..i], home) == @state(k)
-    }
-
+  for road in route {
     if not @drive_road(depot, traffic, road, home) { return false }
   }
 

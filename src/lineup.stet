@@ -93,7 +93,6 @@ fn Lineup.new(depot: Depot, is_needed: [Bool]) -> Lineup {
   var most_roads: Size = 0
   for id, load in depot.loads {
     invariant are_branches(depot, legs), are_positions(depot, legs, positions)
-    invariant every leg in legs { leg.load < id }
 
     var way: [RoadId] = []
     for column in 0..ends_per_load {

@@ -61,7 +61,7 @@ pub spec fn State.collect(self, limits: Limits, dropped: Int, swap: Int, is_away
 // No clock in the program gets past this.
 pub const end_of_time = 1 << 56
 
-// This and the rest return none if the driver would be held at a stop for ever.
+// This and the functions below return none if the driver would be held at a stop for ever.
 pub spec fn State.drive_road(
   self,
   depot: Depot,

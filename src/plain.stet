@@ -97,8 +97,12 @@ fn play_alone(depot: Depot, night: Night, id: LoadId) -> Story {
   load_arrives = driver.now()
   spec on_delivery = driver.diary
   driver.drive(load.to, load.home)
-  proof was_at(depot, night, load, [], driver.diary)
-  proof was_at(depot, night, load, on_delivery, driver.diary)
+
+  // The diary up to each handover puts the driver at that place.
+  proof {
+    was_at(depot, night, load, [], driver.diary)
+    was_at(depot, night, load, on_delivery, driver.diary)
+  }
 
   Story {
     load: id,
@@ -187,6 +191,8 @@ fn finish(
   delivers = driver.now()
   spec on_delivery = driver.diary
   driver.drive(to, driver.load.home)
+
+  // The diary up to each handover puts the driver at that place.
   proof {
     was_at(driver.depot, driver.night, driver.load, [], driver.diary)
     was_at(driver.depot, driver.night, driver.load, on_arrival, driver.diary)

@@ -30,9 +30,7 @@ fn is_route(roads: [Road], route: [RoadId], start: PlaceId, end: PlaceId) -> Boo
   claim result == leads(roads, route, start, end)
 
   var place = start
-  for i, id in route {
-    invariant leads(roads, route[i..], place, end) == leads(roads, route, start, end)
-
+  for id in route {
     if roads[id].from != place or place == end { return false }
     place = roads[id].to
   }

@@ -33,9 +33,7 @@ fn Side.new(first_load: LoadId, loads: [Load], partners: [Load]) -> Side {
   claim result.first_load == first_load and result.loads == loads and result.faces(partners)
 
   var destinations = List<Site>(), positions = List<Size>()
-  for i, load in partners {
-    invariant are_positions(positions, destinations, partners[..i])
-
+  for load in partners {
     positions.push(destinations.find(load.to) else destinations.size)
     destinations.push_unique(load.to)
   }
@@ -141,7 +139,6 @@ simd fn Side.add_block(
     deliveries.push(@destinations.map(to => clear_minutes(depot, block.traffic, yard.site, to)))
   }
 
-  prove @are_deliveries(deliveries, depot, block)
   for i, load in @loads {
     invariant every j, row in visits {
       if j < i {
@@ -307,7 +304,6 @@ inline fn RoughFloors.half(
       @sides[1 - side].destinations,
       numbers,
     )
-    prove onward.is_of(Visitor { depot, traffic, load: own, yard })
   }
 
   visits.floor(partner, depot, onward, @nights)

@@ -24,7 +24,8 @@ pub spec fn could_drive(
       or (may_rest and idle >= limits.rest))
 }
 
-// What's known of a driver who has just reached a yard. The last two minutes may be too low.
+// What's known of a driver who has just reached a yard. `delivery` and `way_home` are floors under
+// the minutes of driving that are left.
 pub spec data Prospect {
   arrived: State,
   dropped: Int,
@@ -156,7 +157,6 @@ pub proof fn on_any_night(
 
   (depot, night) = (duty.depot, duty.traffic.night(number))
   first_leg_ends(depot, night, duty.own, duty.drop_site())
-  first_leg_ends(depot, night, duty.hauled, duty.drop_site())
   if duty.yard is some(yard) and model.half(depot, night, duty.own, duty.hauled, yard) is not none {
     no_stop_is_spared(depot, night, duty.own, duty.hauled, yard, prospect)
   }

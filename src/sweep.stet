@@ -30,15 +30,6 @@ pub fn play_all(
 
   var played = List<Tallies>()
   while played.size < trips.size {
-    invariant played.size <= trips.size
-    invariant are_all_true(
-      played,
-      sweeper.depot,
-      sweeper.traffic,
-      trips[..played.size],
-      nights.all(),
-    )
-
     played.append(play_chunk(edit sweeper, trips[played.size..].first_items(chunk_size), nights))
   }
 
@@ -252,9 +243,6 @@ inline fn note_latest(edit total: Tally, home: Row, nights: BlockNights) {
 
   var worst = lanes_where(k => home[k] == latest)
   while worst != 0 {
-    invariant total == old total
-      or (has_lane(total, home, numbers)
-        and (old total).is_beaten_by(total.latest_home, total.worst_night))
     invariant every k in 0..width {
       if has_bit(worst, k) {
         home[k] == latest

@@ -96,6 +96,7 @@ inline fn add_hand<T: Owned + Copy>(
   claim not was_zero or _is_sum(sum, scene, played(hand(nights.all(), rounds, part, parts)))
 
   for round in 0..rounds {
+    // The sum is of just the nights that this part has been dealt so far.
     invariant not was_zero or _is_sum(sum, scene, played(hand(nights.all(), round, part, parts)))
 
     index = deal.block_index(round, part, parts)

@@ -103,10 +103,7 @@ inline fn add_road(
   claim delay_alike(layers[old layers.size..], nights, ids)
 
   first = layers.size
-  for i, id in ids {
-    invariant (old layers).is_prefix_of(layers), every layer in layers { are_minutes(layer.delay) }
-    invariant delay_alike(layers[first..], nights, ids[..i])
-
+  for id in ids {
     if happens[id] { add_to_layers(edit layers, first, jams[id]) }
   }
 }
@@ -125,11 +122,6 @@ inline fn add_to_layers(edit layers: List<JamRows>, first: Size, jam: JamRows) {
 
   var waiting = copy jam.delay
   for i in first..layers.size {
-    invariant layers.size == old layers.size and are_minutes(waiting)
-    invariant every j, layer in layers {
-      are_minutes(layer.delay) and (first <= j < i or layer == (old layers)[j])
-    }
-
     invariant every k: Lane, now: u16 {
       max(
         worst_delay(layers[first..i], k, now),
@@ -137,9 +129,7 @@ inline fn add_to_layers(edit layers: List<JamRows>, first: Size, jam: JamRows) {
       ) == max(worst_delay((old layers)[first..i], k, now), jam.true_delay(k, now))
     }
 
-    spec done = layers[first..i]
     fill_free_lanes(edit layers[i], jam, edit waiting)
-    prove layers[first..i] == done
   }
 
   if any_lane(k => waiting[k] != 0) { layers.push(JamRows { ..jam, delay: waiting }) }

@@ -89,14 +89,6 @@ pub fn Visits.add_unknown(edit self) {
       )
     }
   }
-
-  prove every mishaps: Mishaps, visitor: Visitor, to: Site, earlier: Played, later: Played {
-    if mishaps.are_under(visitor, to, earlier.numbers) {
-      mishaps.are_under(visitor, to, earlier.numbers + later.numbers)
-    }
-  } by {
-    mishaps_add_up(visitor, earlier.numbers, later.numbers)
-  }
 }
 
 // The driver has reached the yard, and the rows are under the driving by way of each destination.
@@ -147,19 +139,7 @@ pub inline fn Visits.add(
 
   @arrivals.add(driver, nights)
   most = Leeway(limits, driver, u16(yard.swap), u16(load.home_by))
-  for i in 0..@mishaps.size {
-    invariant @mishaps.size == old @mishaps.size and every j, mishaps in @mishaps {
-      before = (old @mishaps)[j]
-      if j < i {
-        j < min(deliveries.size, ways_home.size)
-          and mishaps.have_added(before, most, deliveries[j], ways_home[j], nights)
-      } else {
-        mishaps == before
-      }
-    }
-
-    @mishaps[i].add(most, deliveries[i], ways_home[i], nights)
-  }
+  for i in 0..@mishaps.size { @mishaps[i].add(most, deliveries[i], ways_home[i], nights) }
 
   prove every visitor: Visitor {
     if visitor.depot.limits == limits
@@ -178,9 +158,6 @@ inline fn Arrivals.add(edit self, driver: DriverRows, nights: BlockNights) {
     ) and (old self).are_under(visitor, earlier.numbers) {
       @are_under(visitor, earlier.numbers + nights.counted())
     }
-  } by {
-    prove every k, number in nights.counted() { driver.now[k] == visitor.arrives(number) }
-    lanes.sum_nights(driver.now, 0, nights.counted(), number => visitor.arrives(number))
   }
 
   var earliest = u16.max_value()
@@ -281,8 +258,6 @@ fn Mishaps.join(edit self, other: Mishaps) {
         and other.are_under(visitor, to, later.numbers) {
       @are_under(visitor, to, earlier.numbers + later.numbers)
     }
-  } by {
-    mishaps_add_up(visitor, earlier.numbers, later.numbers)
   }
 
   @stranded += other.stranded
@@ -290,6 +265,7 @@ fn Mishaps.join(edit self, other: Mishaps) {
 }
 
 // A driver's way on from the yard with the partner's load, in minutes on empty roads.
+// `destination` is a position in those that the Visits were made for.
 pub data Onward {
   own: read Load,
   hauled: read Load,

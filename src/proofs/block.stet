@@ -50,23 +50,6 @@ spec fn is_trail(
     and every stop in 0..driven + 1 { has_driven(trail[stop], depot, nights, load, way[..stop]) }
 }
 
-proof fn branch(
-  trail: [DriverRows],
-  driven: Size,
-  depot: Depot,
-  nights: [Night],
-  load: Load,
-  way: [RoadId],
-  route: [RoadId],
-  shared: Size,
-) {
-  require is_trail(trail, driven, depot, nights, load, way)
-  require shared <= min(route.size, way.size) and route[..shared] == way[..shared]
-  claim is_trail(trail, min(driven, shared), depot, nights, load, route)
-
-  prove every stop in 0..shared + 1 { route[..stop] == way[..stop] }
-}
-
 spec fn ending(outcomes: [OutcomeRows; 2], own: Int, hauled: Int, k: Lane) -> Ending {
   require 0 <= own < 2, 0 <= hauled < 2
 

@@ -129,9 +129,5 @@ proof fn no_lane_ends_sooner(
       and (end.is_stranded or not is_stranded)
   } by {
     stops.on_any_night(duty, numbers[k], half.is_rest_away, delivery[k], way_home[k])
-    prospect = Prospect.of(duty, numbers[k], half.is_rest_away, delivery[k], way_home[k])
-    prove prospect.arrived == driver.state(k) and prospect.dropped == partner.now[k]
-    prove best.bounds(k, duty.ending(numbers[k]), half.is_rest_away)
-      and driver.now[k] <= best.home[k]
   }
 }

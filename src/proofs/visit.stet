@@ -95,11 +95,7 @@ pub proof fn visits_in_any_order(
   prove every hauled: Load {
     duty = visitor.duty(hauled)
     duty.stranded(one) == duty.stranded(other) and duty.home_late(one) == duty.home_late(other)
-  } by {
-    any_order(visitor.duty(hauled), one, other)
   }
-
-  prove visits.arrivals.are_under(visitor, other)
 }
 
 proof fn mishaps_add_up(visitor: Visitor, earlier: [Size], later: [Size]) {
@@ -107,8 +103,6 @@ proof fn mishaps_add_up(visitor: Visitor, earlier: [Size], later: [Size]) {
     duty = visitor.duty(hauled)
     duty.stranded(earlier + later) == duty.stranded(earlier) + duty.stranded(later)
       and duty.home_late(earlier + later) == duty.home_late(earlier) + duty.home_late(later)
-  } by {
-    nights_add_up(visitor.duty(hauled), earlier, later)
   }
 }
 
@@ -166,12 +160,6 @@ proof fn after_meeting(
       duty.traffic,
       number,
       duty.depot.way(onward.yard.site, duty.hauled.to),
-    )
-    stops.empty_roads_are_quickest(
-      duty.depot,
-      duty.traffic,
-      number,
-      duty.depot.way(duty.hauled.to, duty.own.home),
     )
     stops.on_any_night(duty, number, false, onward.delivery, onward.way_home)
   }

@@ -13,7 +13,8 @@
 4. All times match the plain version exactly.
 5. Every load is in the plan exactly once, and so is its driver.
 6. A risk is never shown as 0% if it happened on any night.
-7. The plan is the one that playing every trip on every night would give, ties included. So a floor (src/floor.stet, src/rough.stet) is never above the true points, and a change to the driving rules has to be made there too.
+7. The plan is the one that playing every trip on every night would give, ties included. So a floor is never above the true points.
+8. No other plan has fewer points.
 
 ## Other rules
 - A shift starts at `leaves`, with the trailer hitched and the driver fully rested. Nobody leaves later to shorten a wait.

@@ -63,18 +63,30 @@ These times are for 10,000 nights with 40 jams and 10 yards, on a processor with
 Fewer relays can be dropped where many are nearly as good as each other, or where drivers pass their own homes on the way to deliver, as in the last row. `--plain`, which also keeps each driver's diary, takes 7 s on the second.
 
 ## What's proved, and what's tested
-**Proved,** of the plain version (src/plain.stet, src/driver.stet and src/shift.stet):
-- At every minute, each trailer is with exactly one driver or in one yard, and nobody hauls two at once. That the driver is at the yard when a trailer changes hands is only tested.
-- A driver's clock never passes a driving or shift limit, and a pause that's shorter than a break doesn't count as one. That the clock is charged each road's true time, and that stops come no sooner than they must, is only tested.
+The proofs start from the depot as it's been read, and end at each trip's totals, before anything is printed. They're about runs that finish.
 
-It's also proved that leaving later never gets a truck through a jam sooner, and that a count of nights is rounded to 0% or 100% only if it's none or all of them. Counting those nights and printing the figure are only tested.
+**Proved of every trip on every night,** as the plain version tells it (src/plain.stet):
+- At every minute, each trailer is with exactly one driver or in one yard, and nobody hauls two at once. It only changes hands between a yard and a driver who is there at that minute, and it ends where it's bound.
+- Each driver's diary passes an inspection that adds up the hours for itself (src/diary.stet). It skips no minute and no road, each road takes its true time in that night's traffic, no driving or shift limit is passed, only a whole break or rest counts as one, and it ends at home.
+- Leaving later never gets a truck through a jam sooner.
 
-**Checked on every run:** the plan has every load, and so its driver, exactly once.
+**Proved of the SIMD version,** which is what `plan` and `compare` run:
+- Each lane has exactly the plain version's traffic, its times of delivery and of getting home, and its strandings. So no 16-bit sum wraps into one of those. Both versions are tied to one model in exact arithmetic (src/model.stet).
+- A trip's totals count each night once, and are the plain version's, on any number of cores. That includes the trips that outlast the lanes.
+- Competing plans face identical traffic. A depot's loads, yards, limits and penalties have no effect on it.
+- Neither kind of floor is ever above a relay's true points (src/rough.stet and src/floor.stet), and the search's tiers hold each night once. What the search does with those isn't proved.
+
+It's also proved that a count of nights is rounded to 0% or 100% only if it's none or all of them.
+
+**Checked on every run,** which stops if a check fails:
+- The plan has every load, and so its driver, exactly once.
+- No other plan of the trips that were played out has fewer points. It's proved that the check is enough.
+- A relay that's played out never had a floor above its points.
+- A route's roads join up, from its start to its end.
 
 **Only tested:**
-- The SIMD version's times match the plain version's exactly, lane by lane on generated depots, and in the built program's reports. That's what carries the proved rules over to `plan` and `compare`.
-- Dropping relays never changes the plan. On generated depots, no floor is above the true points, and the plan is the one that playing every relay gives.
-- Competing plans face identical traffic, even in separate runs with other loads, yards or limits.
-- No other plan has fewer points, by comparison with trying every plan on small depots.
-- Generated nights keep the rules at every minute, as judged by an independent inspector (src/audit.tests).
-- Reading the depot's file, finding routes, and how often jams are drawn.
+- Dropping relays never changes the plan or its figures. That's the bookkeeping in src/search.stet, which adds up floors and tiers and decides what to drop, and the totals for going alone that it gets from src/rough.stet. On generated depots, each floor is under the true points before every tier, and the plan is the one that playing every relay gives.
+- Ties come out as with `--plain`. Both hide the costs that have no say before they call the library's assignment, so it sees the same numbers, whatever order it works in. That hiding them gives the same numbers (src/assignment.stet) is tested on every small problem of a few shapes, and on generated ones.
+- A driver stops no sooner than needed, and is never held at a stop for ever.
+- Ordinary trips fit in the lanes, and floors are high enough to be of use. Those only affect the speed.
+- Reading the depot's file, which roads a jam is on, that routes are the quickest, how often jams are drawn, and printing.

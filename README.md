@@ -56,8 +56,8 @@ These times are for 10,000 nights with 40 jams and 10 yards, on a processor with
 |-|-:|-:|-:|-:|
 | examples/tomei.json | 64 | 0.002 s | 0.003 s | 3 MB |
 | `test/large_depot.py 10` | 1,000 | 0.01 s | 0.02 s | 4 MB |
-| `test/trunk_depot.py 150` | 225,000 | 0.10 s | 0.27 s | 14 MB |
-| `test/trunk_depot.py 300` | 900,000 | 0.25 s | 0.76 s | 28 MB |
+| `test/trunk_depot.py 150` | 225,000 | 0.10 s | 0.27 s | 16 MB |
+| `test/trunk_depot.py 300` | 900,000 | 0.25 s | 0.76 s | 30 MB |
 | `test/large_depot.py 100` | 100,000 | 0.22 s | 0.71 s | 18 MB |
 
 Fewer relays can be dropped where many are nearly as good as each other, or where drivers pass their own homes on the way to deliver, as in the last row. `--plain`, which also keeps each driver's diary, takes 7 s on the second.

@@ -55,8 +55,7 @@ test "few of a large depot's relays are played out" {
   expect 5 * played < planner.candidate_count(depot)
 }
 
-// Most floors that are too high drop a relay that would have lost anyway, and so leave the plan
-// alone.
+// Comparing plans isn't enough, since a floor that's too high mostly drops a relay that would lose.
 fn expect_floors_at_every_step(depot: Depot, trial: Trial) {
   var search = Search(depot, trial, tier_step: 4)
   no_ceilings = search.lowest_rough.map(_ => Int.max_value())

@@ -50,3 +50,9 @@ test "a road or a swap may use up a limit, but not pass it" {
   expect mistake(`"swap": 25`, `"swap": 781`)
     == "a swap at Kakegawa takes longer than a whole shift"
 }
+
+test "a stray space doesn't make a second driver, or a second place" {
+  expect mistake(`"Ito"`, `"Sato "`) == `the driver Sato is listed twice, once as "Sato "`
+  expect mistake(`"roads": [`, `"roads": [{ "from": "Shimizu ", "to": "Okazaki", "minutes": 60 },`)
+    == `the roads name one place in two ways, "Shimizu " and "Shimizu"`
+}

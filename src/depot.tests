@@ -1,3 +1,5 @@
+import ./depot_file { RoadEntry }
+
 const example: [u8] = embed "../examples/tomei.json"
 
 // What's wrong with the example once part of it has been replaced.
@@ -55,4 +57,48 @@ test "a stray space doesn't make a second driver, or a second place" {
   expect mistake(`"Ito"`, `"Sato "`) == `the driver Sato is listed twice, once as "Sato "`
   expect mistake(`"roads": [`, `"roads": [{ "from": "Shimizu ", "to": "Okazaki", "minutes": 60 },`)
     == `the roads name one place in two ways, "Shimizu " and "Shimizu"`
+}
+
+// Each row is one name, in the ways that people and their keyboards write it. No two rows are the
+// same name, though some are close.
+const spellings: List<List<Text>> = [
+  ["Kato Jun", "Kato Jun ", " Kato  Jun", "KATO JUN", "Ｋａｔｏ Ｊｕｎ", "Kato\u{a0}Jun"],
+  ["Katō Jun", "Kato\u{304} Jun", "Ka\u{ad}tō Jun"],
+  ["加藤 純", "加藤\u{3000}純", "\u{feff}加藤 純\u{200b}"],
+  ["カトウ", "ｶﾄｳ"],
+  ["ガトウ", "カ\u{3099}トウ", "ｶﾞﾄｳ"],
+]
+
+type Kind = load | driver | jam | place
+
+// The example, with those names for two things of that kind.
+fn with_names(kind: Kind, one: Text, other: Text) -> DepotFile {
+  var file = depot_file.parse(example)
+  match kind {
+    :load => (file.outbound[1].load, file.inbound[2].load) = (one, other)
+    :driver => (file.outbound[1].driver, file.inbound[2].driver) = (one, other)
+    :jam => (file.jams[0].name, file.jams[3].name) = (one, other)
+    :place => {
+      file.roads.push(RoadEntry { from: one, to: "Tokyo", minutes: 10 })
+      file.roads.push(RoadEntry { from: "Tokyo", to: other, minutes: 10 })
+    }
+  }
+
+  file
+}
+
+test "two things can have two names, but not one name in any two spellings" {
+  kind = each(Kind.all)
+  names = List
+    .filled_by(spellings.size, row => spellings[row].map(name => (row, name)))
+    .flat_map(row => row)
+  for (row, one) in names {
+    for (other_row, other) in names {
+      if row == other_row {
+        expect Depot(with_names(kind, one, other)) fails Mistake { .. }
+      } else {
+        _ = Depot(with_names(kind, one, other))
+      }
+    }
+  }
 }

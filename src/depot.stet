@@ -1,4 +1,5 @@
 // A depot whose entries fit together, with its names looked up and its routes worked out.
+import unicode
 import ./clock { Minutes }
 import ./depot_file { DepotFile, JamEntry, Limits, LoadEntry, Penalties }
 import ./roads { PlaceId, RoadId, RoadMap, Route, leads }
@@ -132,14 +133,33 @@ pub fn Depot.place_name(self, place: PlaceId) -> Str { @map.places[place] }
 
 pub fn Depot.yard_name(self, yard: YardId) -> Str { @place_name(@yards[yard].site.place) }
 
+// Two spellings are one name if they differ only in case, width, spacing or invisible characters.
+fn name_key(name: Str) -> Text {
+  visible = unicode.split_where(name, c => unicode.is_default_ignorable(c)).join("")
+  unicode.name_key(unicode.words(unicode.nfkc(visible)).join(" "))
+}
+
 fn refuse_repeats(kind: Str, names: [Text]) {
-  var seen = Set<Text>()
+  var seen = Map<Text, Text>()
   for name in names {
-    if seen.has(name) {
-      fail Mistake { message: "the {kind} {name} is listed twice" }
+    key = name_key(name)
+    if seen.get(key) is some(first) {
+      spelling = if name == first { "" } else { ", once as \"{name}\"" }
+      fail Mistake { message: "the {kind} {first} is listed twice{spelling}" }
     }
 
-    seen.add(name)
+    seen[key] = name
+  }
+}
+
+// A second spelling would be a place of its own, and its roads wouldn't join the first one's.
+fn refuse_second_spellings(places: [Text]) {
+  var seen = Map<Text, Text>()
+  for place in places {
+    first = seen.get_or_insert(name_key(place), place)
+    if first != place {
+      fail Mistake { message: "the roads name one place in two ways, \"{first}\" and \"{place}\"" }
+    }
   }
 }
 
@@ -163,6 +183,7 @@ fn build_map(file: DepotFile) -> RoadMap {
     }
   }
 
+  refuse_second_spellings(map.places)
   map
 }
 

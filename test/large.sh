@@ -43,3 +43,14 @@ test "$(cksum < plan)" = "3491445335 30337"
 # The number of cores changes how the nights are shared out, and nothing else.
 STET_CORES=3 "$PROGRAM" plan trunk.json > three_cores
 diff plan three_cores
+
+# The longest routes that a depot may have are planned, and longer ones are refused.
+python3 "$here/star_depot.py" 50000 > star.json
+"$PROGRAM" plan star.json --nights 1 --plain > plain
+"$PROGRAM" plan star.json --nights 1 > lanes
+diff plain lanes
+python3 "$here/star_depot.py" 60000 > star.json
+code=0
+"$PROGRAM" plan star.json --nights 1 2> err || code=$?
+test "$code $(cat err)" = \
+  "1 relay: the route from C30000 to A30000 has more than 50,000 roads: join some of them"

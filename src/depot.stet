@@ -9,6 +9,9 @@ pub type LoadId = Size
 pub type YardId = Size
 pub type JamId = Size
 
+// This keeps a trip's points within the 32 bits that the search and the assignment have for them.
+pub const max_route_roads = 50_000
+
 // A place where a route can start or end. `number` is its row and column in the table of routes.
 pub data Site { place: PlaceId, number: Size }
 
@@ -91,6 +94,7 @@ pub spec fn Depot.has_site(self, site: Site) -> Bool { @sites.has(site) }
 // `route` for claims, which need an answer for any two sites.
 pub spec fn Depot.way(self, from: Site, to: Site) -> [RoadId] {
   claim if @has_site(from) and @has_site(to) { leads(@map.roads, result, from.place, to.place) }
+  claim if @has_site(from) and @has_site(to) { result.size <= max_route_roads }
 
   row = @routes.get(from.number) else return []
   row.get(to.number) else []
@@ -233,8 +237,9 @@ spec fn Sites.are_joined_by(self, routes: [List<Route>], map: RoadMap) -> Bool {
 }
 
 spec fn Sites.are_reached_by(self, routes: [Route], start: PlaceId, map: RoadMap) -> Bool {
-  routes.size == @places.size
-    and every to, route in routes { leads(map.roads, route, start, @places[to]) }
+  routes.size == @places.size and every to, route in routes {
+    leads(map.roads, route, start, @places[to]) and route.size <= max_route_roads
+  }
 }
 
 fn Sites.add(edit self, map: RoadMap, name: Str) -> Site {

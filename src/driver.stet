@@ -1,10 +1,14 @@
 // One driver on one night, who keeps a diary. These are the rules that lanes.stet has to match.
-import ./depot { Depot, Load, Site }
+import ./clock { max_minutes }
+import ./depot { Depot, Load, Site, max_route_roads }
 import ./diary { Activity, Entry, inspect, is_at }
 import ./model { State }
 import ./roads { PlaceId, RoadId, leads }
 import ./shift { Shift }
-import ./traffic { Night }
+import ./traffic { Night, all_clear }
+
+// Once the jams are over, a road or a swap takes at most one stop and its own time.
+pub const longest_step = 2 * max_minutes
 
 pub type Driver {
   pub readonly depot: read Depot,
@@ -56,12 +60,14 @@ pub fn Driver.now(self) -> Size { @shift.now }
 pub fn Driver.drive(edit self, from: Site, to: Site) {
   proved require @place == from.place, @depot.has_site(from), @depot.has_site(to)
   claim @place == to.place
+  claim @now() <= max((old self).now(), all_clear) + max_route_roads * longest_step
   claim (old self).state().drive(@depot, @night, @depot.way(from, to), @load.home.place) == @state()
 
   depot = @depot
   route = depot.route(from, to)
   for i, road in route {
     invariant leads(@depot.map.roads, route[i..], @place, to.place)
+    invariant @now() <= max((old self).now(), all_clear) + i * longest_step
     invariant (old self).state().drive(@depot, @night, route[..i], @load.home.place) == @state()
 
     @drive_road(road)
@@ -72,12 +78,20 @@ pub fn Driver.drive(edit self, from: Site, to: Site) {
 // stop. Nothing here looks at when the load is due.
 fn Driver.drive_road(edit self, id: RoadId) {
   proved require @depot.map.roads.get(id) is some(road) and road.from == @place
+  require Shift(@depot.limits, 0).can_drive(@night.clear[id])
   claim @place == @depot.map.roads[id].to
+  claim @now() <= max((old self).now(), all_clear) + longest_step
   claim (old self).state().drive_road(@depot, @night, id, @load.home.place) == @state()
 
   spec whole = @state().drive_road(@depot, @night, id, @load.home.place)
+  spec leaves_by = max(@now(), all_clear) + max_minutes
   loop {
     invariant @state().drive_road(@depot, @night, id, @load.home.place) == whole
+
+    // After any stop, only a jam can keep the next one out of reach.
+    invariant @now() == (old self).now() or @shift.can_drive(@night.clear[id])
+    invariant @now() <= leaves_by
+    decreases leaves_by - @now()
 
     from = @now()
     minutes = @night.road_minutes(@depot, id, from)
@@ -102,6 +116,7 @@ fn Driver.drive_road(edit self, id: RoadId) {
 pub fn Driver.collect(edit self, dropped: Size, swap: Size) {
   require swap <= @shift.limits.shift
   claim @now() >= max((old self).now(), dropped) + swap
+  claim @now() <= max((old self).now(), dropped) + longest_step
   claim @state()
     == (old self).state().collect(@depot.limits, dropped, swap, @place != @load.home.place)
 

@@ -1,10 +1,10 @@
 // The plain version: one trip on one night, with everything that happened.
-import ./depot { Depot, LoadId, Site, Yard }
+import ./depot { Depot, LoadId, Site, Yard, max_route_roads }
 import ./diary { Entry, inspect, is_at, was_at }
-import ./driver { Driver }
+import ./driver { Driver, longest_step }
 import ./model { Ending, is_outcome }
 import ./roads { PlaceId }
-import ./traffic { Night }
+import ./traffic { Night, all_clear }
 import ./trip { Outcome, Relay, Trip }
 
 // A driver goes by the load that they set out with. A load's two ends count as yards.
@@ -63,8 +63,15 @@ spec fn Story.has_driver_at(self, depot: Depot, night: Night, minute: Int, place
   depot.loads.get(@load) is some(load) and is_at(depot, night, load, @diary, minute, place)
 }
 
+// Even the longest trip is over by this minute.
+pub const last_minute = 2_000_000_000
+
 // Returns a story for each of the trip's loads, with the outbound one first.
 pub fn play(depot: Depot, night: Night, trip: Trip) -> List<Story> {
+  // Nobody is held at a stop for ever.
+  claim terminates
+  claim every story in result { story.outcome.driver_home <= last_minute }
+
   claim result.map(story => story.load) == trip.loads()
   claim every i, story in result { is_outcome(depot, night, trip, i, story.outcome) }
   claim every story in result {
@@ -88,6 +95,7 @@ pub fn play(depot: Depot, night: Night, trip: Trip) -> List<Story> {
 fn play_alone(depot: Depot, night: Night, id: LoadId) -> Story {
   claim result.load == id and result.keeps_the_rules(depot, night) and result.is_delivered(depot)
   claim result.changes_hands_in_person(depot, night, [result])
+  claim result.outcome.driver_home <= last_minute
   claim is_outcome(depot, night, :alone(id), 0, result.outcome)
   claim every minute: Size { result.has_one_holder(minute) }
 
@@ -119,6 +127,7 @@ fn play_alone(depot: Depot, night: Night, id: LoadId) -> Story {
 fn play_relay(depot: Depot, night: Night, relay: Relay) -> (Story, Story) {
   require relay.outbound != relay.inbound
   claim result.0.load == relay.outbound and result.1.load == relay.inbound
+  claim max(result.0.outcome.driver_home, result.1.outcome.driver_home) <= last_minute
   claim is_outcome(depot, night, :relay(relay), 0, result.0.outcome)
   claim is_outcome(depot, night, :relay(relay), 1, result.1.outcome)
   claim result.0.keeps_the_rules(depot, night) and result.0.is_delivered(depot)
@@ -167,6 +176,8 @@ fn finish(
   claim result.load == own_load and result.drops == (old arrived).now()
   claim result.driver.follows(old arrived) and result.driver.place == old arrived.load.home.place
   claim max(result.drops, partner_drops) <= result.hitches <= result.delivers
+  claim result.driver.now()
+    <= max(max(result.drops, partner_drops), all_clear) + (2 * max_route_roads + 1) * longest_step
   claim result.driver.was_at(result.drops, yard.site.place)
   claim result.driver.was_at(result.hitches, yard.site.place)
   claim result.driver.was_at(result.delivers, to.place)

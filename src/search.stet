@@ -11,8 +11,10 @@
 // guess costs time, but can't change the plan.
 import ./assignment
 import ./depot { Depot }
+import ./depot_file { Penalties }
 import ./floor
 import ./nights { NightSet, average }
+import ./plain
 import ./rough { RoughFloors }
 import ./sweep
 import ./sweeper { Sweeper }
@@ -26,6 +28,9 @@ type Points = u32
 
 // In place of the rough floor of a relay that's been opened, or isn't possible.
 const taken = Points.max_value()
+
+// No night costs a relay that many points, even if all goes wrong for both drivers.
+claim every penalties: Penalties { 2 * penalties.points(plain.last_minute, 1, 1, 1) < taken }
 
 // About this many relays are played first, to learn how far their floors fall short.
 const sample_size = 16

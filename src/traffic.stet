@@ -8,6 +8,9 @@ import ./depot { Depot, JamId }
 import ./depot_file { JamEntry }
 import ./roads { RoadId }
 
+// Every jam is over by this minute.
+pub const all_clear = 2 * max_minutes
+
 // A jam as it happens on one night.
 pub data Jam { start: Minutes, lasts: Minutes, delay: Minutes }
 
@@ -40,6 +43,7 @@ pub type Night {
 // Where jams overlap, the worst one counts.
 pub spec fn Night.worst_delay(self, jams: [JamId], now: Int) -> Int {
   claim 0 <= result <= max_minutes
+  claim now < all_clear or result == 0
 
   id = jams.last() else return 0
   others = @worst_delay(jams[..jams.size - 1], now)

@@ -28,4 +28,4 @@
 - Names that differ only in case, in full or half width, in how an accent is typed, or in stray spaces or invisible characters are one name. It has to be spelled the same way each time.
 - Points are rounded to a whole number before plans are compared. Of two yards that tie, the one listed first wins, and a relay that only ties with going alone isn't proposed.
 - Renaming a place or a jam draws new traffic for it.
-- Lengths of time go up to 6,000 minutes, and penalties up to 1,000,000 points. A run has at most a billion nights.
+- Lengths of time go up to 6,000 minutes, and penalties up to 1,000,000 points. A route has at most 50,000 roads, and a run at most a billion nights.

@@ -259,10 +259,17 @@ fn Sites.routes_from(self, start: PlaceId, map: RoadMap) -> List<Route> {
   claim if succeeds { @are_reached_by(result, start, map) }
 
   var row = List<Route>()
-  for i, route in map.routes(start, @places) {
-    row.push(route else fail Mistake {
-      message: "no roads lead from {map.places[start]} to {map.places[@places[i]]}",
-    })
+  for i, found in map.routes(start, @places) {
+    (from, to) = (map.places[start], map.places[@places[i]])
+    route = found else fail Mistake { message: "no roads lead from {from} to {to}" }
+    if route.size > max_route_roads {
+      most = max_route_roads.with_commas()
+      fail Mistake {
+        message: "the route from {from} to {to} has more than {most} roads: join some of them",
+      }
+    }
+
+    row.push(route)
   }
 
   row

@@ -85,6 +85,14 @@ pub spec fn true_points(depot: Depot, traffic: Traffic, relay: Relay, numbers: [
   outbound.points(numbers) + inbound.points(numbers)
 }
 
+// The same for either kind of trip.
+pub spec fn trip_points(depot: Depot, traffic: Traffic, trip: Trip, numbers: [Size]) -> Int {
+  match trip {
+    :alone(_) => Duty.of(depot, traffic, trip, 0)?.points(numbers) else 0
+    :relay(relay) => true_points(depot, traffic, relay, numbers)
+  }
+}
+
 pub proof fn points_add_up(
   depot: Depot,
   traffic: Traffic,

@@ -46,6 +46,7 @@ pub fn rate_candidates(depot: Depot, trial: Trial) -> List<Rated> {
 // alone.
 pub fn choose(depot: Depot, rated: [Rated]) -> List<Rated> {
   claim moves_each_load_once(result, depot.loads.size)
+  claim every each in result { rated.has(each) }
 
   // No other plan of those trips has fewer points.
   claim every other: List<Rated> {
@@ -134,6 +135,7 @@ data Saving { points: Size = 0, candidate: Size? = none }
 // assignment problem, which is solved exactly. Also returns each load's share of the points.
 fn best_relays(depot: Depot, rated: [Rated]) -> (List<Rated>, List<Int>) {
   claim result.1.size == depot.loads.size
+  claim every each in result.0 { rated.has(each) }
 
   rows = depot.outbound_count
   columns = depot.loads.size - rows

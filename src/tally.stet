@@ -5,7 +5,7 @@ import ./duty { Duty, Played }
 import ./nights { numbered }
 import ./plain
 import ./traffic { Night, Traffic }
-import ./trip { Outcome, Relay, Trip }
+import ./trip { Outcome, Trip }
 
 // For one load, and the driver who sets out with it.
 pub data Tally {
@@ -183,10 +183,9 @@ fn Tally.join(edit self, other: Tally) {
 
 // The sum of a trip's points over all its nights.
 pub fn total_points(tallies: Tallies, penalties: Penalties) -> Size {
-  claim every depot: Depot, traffic: Traffic, relay: Relay, played: Played {
-    if penalties == depot.penalties
-        and are_true(tallies, depot, traffic, :relay(relay), played.numbers) {
-      result == duty.true_points(depot, traffic, relay, played.numbers)
+  claim every depot: Depot, traffic: Traffic, trip: Trip, played: Played {
+    if penalties == depot.penalties and are_true(tallies, depot, traffic, trip, played.numbers) {
+      result == duty.trip_points(depot, traffic, trip, played.numbers)
     }
   }
 

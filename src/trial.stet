@@ -1,6 +1,7 @@
 // Tries trips on the same nights, and gives each one points. Fewer are better.
 import ./depot { Depot }
 import ./depot_file { Penalties }
+import ./duty { trip_points }
 import ./nights { Nights, average, numbered }
 import ./sweep
 import ./sweeper { Cores, Sweeper }
@@ -13,11 +14,13 @@ pub data Trial { seed: u64, nights: Nights, cores: Cores, is_plain: Bool = false
 pub data Rated { trip: Trip, tallies: Tallies, points: Size }
 
 pub spec fn Trial.is_true(self, depot: Depot, rated: Rated) -> Bool {
-  tally.are_true(rated.tallies, depot, Traffic(depot, @seed), rated.trip, numbered(1, @nights))
+  (traffic, numbers) = (Traffic(depot, @seed), numbered(1, @nights))
+  tally.are_true(rated.tallies, depot, traffic, rated.trip, numbers)
+    and rated.points == (trip_points(depot, traffic, rated.trip, numbers) + @nights / 2) / @nights
 }
 
 pub fn Trial.run(self, depot: Depot, trips: [Trip]) -> List<Rated> {
-  // Either version has the one true tally of every trip, on any number of cores.
+  // Either version has the one true tally and points of every trip, on any number of cores.
   claim result.size == trips.size
     and every i, rated in result { rated.trip == trips[i] and @is_true(depot, rated) }
 

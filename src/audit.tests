@@ -68,6 +68,16 @@ fn inspect_hours(depot: Depot, night: Night, story: Story) {
       expect since_break + minutes > limits.driving_before_break
         or driven + minutes > limits.driving_per_shift
         or on_duty + minutes > limits.shift
+
+      // Nor does a shift end while some number of breaks would bring the next stop in reach.
+      if entry.activity == :rest {
+        for paused in limits.break_minutes..limits.shift - on_duty by limits.break_minutes {
+          later = time_on(depot, night, road, entry.from + paused)
+          expect later > limits.driving_before_break
+            or driven + later > limits.driving_per_shift
+            or on_duty + paused + later > limits.shift
+        }
+      }
     }
 
     if entry.activity == :rest {

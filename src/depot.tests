@@ -26,6 +26,17 @@ test "a jam is on the roads that it's along, and only goes both ways if it says 
   expect depot.jams_by_road.sum(jams => jams.size) == 1 + 2 + 4 + 1 + 4
 }
 
+test "a jam that goes one way is on every road along it" {
+  depot =
+    Depot.read(example.replace(`["Tokyo", "Ebina"]`, `["Tsukuba", "Tokyo", "Ebina", "Kawagoe"]`))
+  jammed = List
+    .filled_by(depot.map.roads.size, road => road)
+    .filter(road => depot.jams_by_road[road].has(0))
+    .map(road => depot.map.roads[road])
+  expect jammed.map(road => "{depot.place_name(road.from)}-{depot.place_name(road.to)}")
+    == ["Tsukuba-Tokyo", "Tokyo-Ebina", "Ebina-Kawagoe"]
+}
+
 test "entries that don't fit together are refused" {
   expect mistake(`"sake"`, `"tires"`) == "the load tires is listed twice"
   expect mistake(`"Ito"`, `"Sato"`) == "the driver Sato is listed twice"

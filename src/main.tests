@@ -6,6 +6,24 @@ const plan_report: Str = embed "../test/expected/plan.txt"
 const compare_report: Str = embed "../test/expected/compare.txt"
 const replay_report: Str = embed "../test/expected/replay.txt"
 
+// The two drivers mirror each other, and so do the two yards.
+const twin_yards = `
+  {
+    "limits": {
+      "driving_before_break": 240, "break": 30, "driving_per_shift": 540, "shift": 780, "rest": 540
+    },
+    "roads": [
+      { "from": "A", "to": "B", "minutes": 10 }, { "from": "B", "to": "C", "minutes": 10 },
+      { "from": "C", "to": "D", "minutes": 10 }
+    ],
+    "yards": [{ "place": "C", "swap": 5 }, { "place": "B", "swap": 5 }],
+    "outbound": [{ "load": "west", "driver": "Ann", "from": "A", "to": "D",
+      "leaves": "20:00", "due": "23:00", "home_by": "23:00" }],
+    "inbound": [{ "load": "east", "driver": "Bo", "from": "D", "to": "A",
+      "leaves": "20:00", "due": "23:00", "home_by": "23:00" }]
+  }
+  `
+
 // The example, with nothing in one of its lists.
 fn emptied(list: Str) -> Text {
   (before, rest) = example.cut_text("\"{list}\": [")
@@ -28,6 +46,8 @@ fn with_tool(scene: fn()) {
           `"penalties": { "stranded": 0, "home_late": 0, "load_late": 0 }, "yards"`,
         ),
       ),
+      ("punctual", example.replace(`"due": "05:00"`, `"due": "05:20"`)),
+      ("twin_yards", twin_yards),
       ("cut", example[..200]),
       ("bound", example.replace(`"place": "Okazaki"`, `"place": "Osaka"`)),
     ],
@@ -50,6 +70,34 @@ test "the seed and the penalties are heeded" with scenarios {
   with_tool(() => {
     expect run_command("plan depot -n 100 --seed 2").stdout.lines()[3] != plan_report.lines()[3]
     expect run_command("plan careless -n 100").stdout.lines()[3] != plan_report.lines()[3]
+  })
+}
+
+// The two versions print the same, so no output would show that --plain was ignored.
+expect Sweep { plain: true }.trial(1).is_plain and not Sweep { plain: false }.trial(1).is_plain
+
+test "with another seed, replay tells the night that compare played" with scenarios {
+  with_tool(() => {
+    seed = each(2, 3)
+    report = run_command("compare depot parcels medicine -n 1 --seed {seed}").stdout
+    [yard, "Sato", _, _, home, ..] = report.lines()[3].words().list() else panic("Sato is first")
+    expect run_command("replay depot parcels medicine {yard} --seed {seed}").stdout
+      .contains("Sato gets home at {home}")
+  })
+}
+
+test "compare lists yards that tie in the depot's order" with scenarios {
+  with_tool(() => {
+    lines = run_command("compare twin_yards west east -n 1").stdout.lines().map(line => Text(line))
+    expect lines[3].starts_with("C ") and lines[6].starts_with("B ")
+    expect lines[3].words().last() == lines[6].words().last()
+  })
+}
+
+test "replay counts the very minute that a load is due as on time" with scenarios {
+  with_tool(() => {
+    expect run_command("replay punctual medicine parcels Hamamatsu --night 7").stdout
+      .contains("The trailer of medicine arrives at 05:20, on time")
   })
 }
 

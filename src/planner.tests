@@ -2,6 +2,8 @@ import random
 import ./samples
 import ./tally { Tally }
 
+const example: [u8] = embed "../examples/tomei.json"
+
 // The fewest points that move all the loads in `left`, by trying every way.
 fn fewest_points(rated: [Rated], left: [Size]) -> Int {
   first = left.first() else return 0
@@ -30,6 +32,16 @@ test "no other plan has fewer points" (seed: u64, has_ties: Bool) {
   loads = List.filled_by(depot.loads.size, load => Size(load))
   expect plan.all(each => rated.has(each))
   expect plan.sum(each => each.points) == fewest_points(rated, loads)
+}
+
+test "the first of two yards wins a tie, and so does going alone" {
+  depot = Depot.read(example)
+  alone = List.filled_by(depot.loads.size, load => rate(:alone(load), 10))
+  at = [0, 1].map(yard => Trip.relay(Relay { outbound: 0, inbound: 4, yard }))
+  expect choose(depot, alone + at.map(relay => rate(relay, 19)))[0].trip == at[0]
+
+  relays = candidates(depot)[alone.size..].map(relay => rate(relay, 20))
+  expect choose(depot, alone + relays) == alone
 }
 
 test "every trip is a candidate, unless its yard is where one of its loads is bound" (seed: u64) {

@@ -1,3 +1,5 @@
+import random
+
 // A, B and C form a triangle whose longest side is A to C. X and Y are on an island.
 fn triangle() -> RoadMap {
   var map = RoadMap()
@@ -37,4 +39,24 @@ test "the check of a route finds a gap, a wrong end, and a way past the end" {
   expect not is_route(roads, [b_to_c], a, c)
   expect not is_route(roads, [a_to_b], a, c)
   expect not is_route(roads, [a_to_b, b_to_c, c_to_b], a, b)
+}
+
+test "on any map, no way is quicker on empty roads than the route" (seed: u64) {
+  var rng = random.new(seed), map = RoadMap()
+  for _ in 0..rng.between(1, 16) {
+    one = rng.below(8)
+    other = (one + rng.between(1, 7)) % 8
+    _ = map.join("P{one}", "P{other}", rng.between(1, 20), spread: rng.below(40))
+  }
+
+  places = List.filled_by(map.places.size, place => PlaceId(place))
+  minutes = map.routes(0, places)
+    .map(found => found.map(route => route.sum(id => Int(map.roads[id].minutes))))
+
+  // No road is a short cut to its end, or leads to a place that has no route.
+  expect minutes[0] == 0
+  for road in map.roads {
+    before = minutes[road.from] else continue
+    expect minutes[road.to] is some(after) and after <= before + road.minutes
+  }
 }

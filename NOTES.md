@@ -5,6 +5,7 @@
 - **What does a driver know about the road ahead?** Here, at each stop, exactly how long the next road will take and when the partner will arrive. So nobody is caught between stops by a limit, and a road that's too long for a rested driver is refused. A real driver knows less, and would stop earlier.
 - **Which pairings are best?** The spec wants both drivers home on time, but doesn't say what a late load is worth. The depot can set penalties, and the default ones put the drivers first.
 - **May a break be split,** as Japan's rules allow? Here it has to be taken in one piece, which errs toward more stopping.
+- **May a driver wait out a jam for less than a break?** Here a stop on the road is a whole break or a whole rest. So a driver whose shift has no room for a break is stranded, even if the jam would clear in five minutes. The alternative is to leave on the first minute that the next stop is in reach, which can also use up more driving time in the jam.
 
 ## Rules that must always hold
 1. Every trailer is with exactly one driver, or in one yard, at every minute.
@@ -19,8 +20,10 @@
 ## Other rules
 - A shift starts at `leaves`, with the trailer hitched and the driver fully rested. Nobody leaves later to shorten a wait.
 - Dropping or delivering a trailer takes no time. Hitching the partner's takes the yard's `swap`, which counts toward the shift, but as neither driving nor a break.
-- A driver who can't reach the next stop takes a break if the road might still fit in the shift, and otherwise ends the shift at once.
-- A driver enters a jammed road as soon as the next stop is in reach, even if waiting longer would save driving time. Time in a jam is driving.
+- A driver who can't reach the next stop takes a break if the road might still fit in the shift after it, and otherwise ends the shift at once.
+- A driver enters a jammed road on arriving, or at the end of a break or rest, if the next stop is then in reach, even if waiting longer would save driving time. Time in a jam is driving.
+- A jam happens at most once in a night, and doesn't come back on the next evening for a driver who is still out.
+- Trucks never go around a jam. Where two routes are equally quick, the order of the roads in the file decides.
 - A driver never gives up on a partner. If the wait and the swap won't fit in the shift, the rest starts on arrival, and lasts at least until the partner's trailer is there. A wait that does fit counts toward the shift, however long it is.
 - Arriving on the very minute of `due` or `home_by` is on time.
 - A yard has room for any number of trailers. Two loads can't meet in a yard where either is bound.

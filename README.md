@@ -29,7 +29,7 @@ To see how every yard does for one pair, and then what happened on Sato's worst 
     tmp/relay compare examples/tomei.json parcels medicine
     tmp/relay replay examples/tomei.json parcels medicine Hamamatsu --night 7606
 
-`--seed N` draws other nights. `plan` and `compare` also take `--nights N`, and `--plain` to use the plain version. `replay` with one load tells of its driver going alone. The exit code is 1 for a mistake in the depot's file, 2 for a bad command line or a file that can't be read, and 3 if output was lost.
+`--seed N` draws other nights. `plan` and `compare` also take `--nights N`, and `--plain` to use the plain version. `replay` with one load tells of its driver going alone. The exit code is 1 for a mistake in the depot's file, 2 for a bad command line or a file that can't be read, and 3 if a report couldn't be written. A closed pipe ends it quietly, with 141.
 
 ## The depot's file
 It's JSON, like [examples/tomei.json](examples/tomei.json), and lengths of time are in minutes. A night runs from noon to noon, so `05:30` is the next morning. After that the hours run on: `43:53` is 19:53 on the next day.
@@ -62,31 +62,36 @@ These times are for 10,000 nights with 40 jams and 10 yards, on a processor with
 
 Fewer relays can be dropped where many are nearly as good as each other, or where drivers pass their own homes on the way to deliver, as in the last row. `--plain`, which also keeps each driver's diary, takes 7 s on the second.
 
+Every command keeps a route between each two places that the loads and yards name, and the depots above have 40 or fewer. If each of 600 loads has two ends of its own, `plan` takes 1.5 s and 320 MB, and twice as many take four times that.
+
 ## What's proved, and what's tested
-The proofs start from the depot as it's been read, and end at each trip's totals, before anything is printed. They're about runs that finish.
+The proofs start from the depot as it's been read, and end at each trip's totals and points, before anything is printed. They're about runs that finish.
 
 **Proved of every trip on every night,** as the plain version tells it (src/plain.stet):
 - At every minute, each trailer is with exactly one driver or in one yard, and nobody hauls two at once. It only changes hands between a yard and a driver who is there at that minute, and it ends where it's bound.
 - Each driver's diary passes an inspection that adds up the hours for itself (src/diary.stet). It skips no minute and no road, each road takes its true time in that night's traffic, no driving or shift limit is passed, only a whole break or rest counts as one, and it ends at home.
+- Nobody is held at a stop for ever, and a trip ends soon enough for its points to fit in 32 bits.
 - Leaving later never gets a truck through a jam sooner.
 
 **Proved of the SIMD version,** which is what `plan` and `compare` run:
 - Each lane has exactly the plain version's traffic, its times of delivery and of getting home, and its strandings. So no 16-bit sum wraps into one of those. Both versions are tied to one model in exact arithmetic (src/model.stet).
-- A trip's totals count each night once, and are the plain version's, on any number of cores. That includes the trips that outlast the lanes.
+- A trip's totals count each night once, and they and its points are the plain version's, on any number of cores. That includes the trips that outlast the lanes. But on a large depot, `plan` puts them together from tiers of nights, which is only tested.
 - Competing plans face identical traffic. A depot's loads, yards, limits and penalties have no effect on it.
 - Neither kind of floor is ever above a relay's true points (src/rough.stet and src/floor.stet), and the search's tiers hold each night once. What the search does with those isn't proved.
 
-It's also proved that a count of nights is rounded to 0% or 100% only if it's none or all of them.
+It's also proved that a plan is made of trips that were played out, with their own figures, and that a count of nights is rounded to 0% or 100% only if it's none or all of them.
 
 **Checked on every run,** which stops if a check fails:
 - The plan has every load, and so its driver, exactly once.
 - No other plan of the trips that were played out has fewer points. It's proved that the check is enough.
 - A relay that's played out never had a floor above its points.
 - A route's roads join up, from its start to its end.
+- A rested driver could drive each road that the plain version comes to, once its jams have cleared. The proof that nobody is held for ever rests on this.
 
 **Only tested:**
 - Dropping relays never changes the plan or its figures. That's the bookkeeping in src/search.stet, which adds up floors and tiers and decides what to drop, and the totals for going alone that it gets from src/rough.stet. On generated depots, each floor is under the true points before every tier, and the plan is the one that playing every relay gives.
 - Ties come out as with `--plain`. Both hide the costs that have no say before they call the library's assignment, so it sees the same numbers, whatever order it works in. That hiding them gives the same numbers (src/assignment.stet) is tested on every small problem of a few shapes, and on generated ones.
-- A driver stops no sooner than needed, and is never held at a stop for ever.
+- A driver doesn't stop while the next stop is in reach, or end a shift while more breaks would bring it in reach.
 - Ordinary trips fit in the lanes, and floors are high enough to be of use. Those only affect the speed.
-- Reading the depot's file, which roads a jam is on, that routes are the quickest, how often jams are drawn, and printing.
+- That every possible trip is tried, and which yard wins a tie.
+- Reading the depot's file, that no driver is listed twice, which roads a jam is on, that routes are the quickest, how often jams are drawn, and printing.

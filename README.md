@@ -65,7 +65,7 @@ Fewer relays can be dropped where many are nearly as good as each other, or wher
 Every command keeps a route between each two places that the loads and yards name, and the depots above have 40 or fewer. If each of 600 loads has two ends of its own, `plan` takes 1.5 s and 320 MB, and twice as many take four times that.
 
 ## What's proved, and what's tested
-The proofs start from the depot as it's been read, and end at each trip's totals and points, before anything is printed. They're about runs that finish.
+The proofs start from the depot as it's been read, and end at each trip's totals and points, before anything is printed. They don't rule out a panic, and most are only about runs that finish.
 
 **Proved of every trip on every night,** as the plain version tells it (src/plain.stet):
 - At every minute, each trailer is with exactly one driver or in one yard, and nobody hauls two at once. It only changes hands between a yard and a driver who is there at that minute, and it ends where it's bound.

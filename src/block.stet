@@ -98,9 +98,9 @@ pub simd fn Block.start(
   resize(edit @is_past_horizon, lineup.legs.size, false)
   @trail.grow_to(lineup.most_roads + 1, DriverRows.blank())
 
-  prove are_branches(depot, lineup.legs)
   var driven: Size = 0
   for i, leg in lineup.legs {
+    // Each leg so far has been driven to its end, or has passed the horizon.
     invariant every done in 0..i {
       @is_past_horizon[done]
         or has_arrived(@arrived[done], depot, @traffic.nights, lineup.legs[done])

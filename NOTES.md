@@ -1,11 +1,7 @@
 # Notes
 
 ## Open questions
-- **What is "stranded"?** Here it means taking the rest between two shifts anywhere but at home. Getting home after `home_by` is counted separately.
-- **What does a driver know about the road ahead?** Here, at each stop, exactly how long the next road will take and when the partner will arrive. So nobody is caught between stops by a limit, and a road that's too long for a rested driver is refused. A real driver knows less, and would stop earlier.
-- **Which pairings are best?** The spec wants both drivers home on time, but doesn't say what a late load is worth. The depot can set penalties, and the default ones put the drivers first.
-- **May a break be split,** as Japan's rules allow? Here it has to be taken in one piece, which errs toward more stopping.
-- **May a driver wait out a jam for less than a break?** Here a stop on the road is a whole break or a whole rest. So a driver whose shift has no room for a break is stranded, even if the jam would clear in five minutes. The alternative is to leave on the first minute that the next stop is in reach, which can also use up more driving time in the jam.
+None.
 
 ## Rules that must always hold
 1. Every trailer is with exactly one driver, or in one yard, at every minute.
@@ -15,10 +11,19 @@
 5. Every load is in the plan exactly once, and so is its driver.
 6. A risk is never shown as 0% if it happened on any night.
 7. The plan is the one that playing every trip on every night would give, ties included. So a floor is never above the true points.
-8. No other plan has fewer points.
+8. No other choice of pairs, yards and times has fewer points, so widening a window never makes the total worse.
+9. `plan` and `compare` only ever send a driver out at one of that load's choices.
+10. A trip's times and chances are exactly those that come of writing its chosen times into the file as `leaves`, with no windows.
 
 ## Other rules
-- A shift starts at `leaves`, with the trailer hitched and the driver fully rested. Nobody leaves later to shorten a wait.
+- A driver is stranded who takes the rest between two shifts anywhere but at home. Getting home after `home_by` is counted separately.
+- At each stop, a driver knows exactly how long the next road will take and when the partner will arrive. So nobody is caught between stops by a limit, and a road that's too long for a rested driver is refused.
+- The depot's penalties say which plan is best, and the default ones put the drivers first.
+- A break is taken in one piece, and can't be split.
+- A stop on the road is a whole break or a whole rest. So a driver whose shift has no room for a break is stranded, even if the jam would clear in five minutes.
+- A load's choices are `leaves`, and every time a whole number of steps from it that's within its window, ends included. A window has to hold `leaves`, end before both `due` and `home_by`, and give at most 25 choices. `replay` takes any minute of it.
+- A shift and the minutes away from home start at the chosen time, with the trailer hitched and the driver fully rested. That time is the same on every night, and `due`, `home_by` and the traffic don't move with it.
+- Moving a driver is charged by the minute, rounded up for each driver, and is part of the trip's points.
 - Dropping or delivering a trailer takes no time. Hitching the partner's takes the yard's `swap`, which counts toward the shift, but as neither driving nor a break.
 - A driver who can't reach the next stop takes a break if the road might still fit in the shift after it, and otherwise ends the shift at once.
 - A driver enters a jammed road on arriving, or at the end of a break or rest, if the next stop is then in reach, even if waiting longer would save driving time. Time in a jam is driving.
@@ -29,6 +34,8 @@
 - A yard has room for any number of trailers. Two loads can't meet in a yard where either is bound.
 - Each place can have one yard, each driver one load, and each pair of places one road. Roads have to connect all the yards and the loads' ends.
 - Names that differ only in case, in full or half width, in how an accent is typed, or in stray spaces or invisible characters are one name. It has to be spelled the same way each time.
-- Points are rounded to a whole number before plans are compared. Of two yards that tie, the one listed first wins, and a relay that only ties with going alone isn't proposed.
+- Points are rounded to a whole number before plans are compared. Among a pair's trips that tie, or a lone driver's, the fewest minutes moved in all wins, then the yard listed first, then the earlier outbound time, then the earlier inbound time. A relay that only ties with going alone isn't proposed.
+- Where plans with different pairs tie, the minutes moved don't decide between them.
+- A window that gives only one choice still brings the `Leaves` column and the line of totals.
 - Renaming a place or a jam draws new traffic for it.
 - Lengths of time go up to 6,000 minutes, and penalties up to 1,000,000 points. A route has at most 50,000 roads, and a run at most a billion nights.

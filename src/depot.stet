@@ -1,8 +1,9 @@
 // A depot whose entries fit together, with its names looked up and its routes worked out.
 import unicode
-import ./clock { Minutes }
+import ./clock { Minutes, PositiveMinutes }
 import ./depot_file { DepotFile, JamEntry, Limits, LoadEntry, Penalties }
 import ./roads { PlaceId, RoadId, RoadMap, Route, leads }
+import ./window { Window, max_choices }
 
 // Positions in a Depot's lists.
 pub type LoadId = Size
@@ -21,6 +22,7 @@ pub data Load {
   home: Site,  // where the load and its driver start
   to: Site,
   leaves: Minutes,
+  window: Window,
   due: Minutes,
   home_by: Minutes,
 }
@@ -71,7 +73,9 @@ pub fn Depot.new(file: DepotFile) -> Depot {
     yards.push(Yard { site: sites.add(map, yard.place), swap: yard.swap })
   }
 
-  for entry in entries { loads.push(build_load(entry, map, edit sites)) }
+  for entry in entries {
+    loads.push(build_load(entry, file.window_step, map, edit sites))
+  }
 
   Depot {
     limits: file.limits,
@@ -191,16 +195,30 @@ fn build_map(file: DepotFile) -> RoadMap {
   map
 }
 
-fn build_load(entry: LoadEntry, map: RoadMap, edit sites: Sites) -> Load {
+fn build_load(entry: LoadEntry, step: PositiveMinutes, map: RoadMap, edit sites: Sites) -> Load {
   Load {
     name: entry.load,
     driver: entry.driver,
     home: sites.add(map, entry.from),
     to: sites.add(map, entry.to),
     leaves: entry.leaves.minute,
+    window: build_window(entry, step),
     due: entry.due.minute,
     home_by: entry.home_by.minute,
   }
+}
+
+fn build_window(entry: LoadEntry, step: PositiveMinutes) -> Window {
+  (first, last) = entry.window else return Window.only(entry.leaves.minute)
+  built = Window { first: first.minute, usual: entry.leaves.minute, last: last.minute }
+  count = built.choices(step).size
+  if count > max_choices {
+    fail Mistake {
+      message: "the window of {entry.load} gives {count} choices, but the most is {max_choices}: narrow it, or raise `window_step`",
+    }
+  }
+
+  built
 }
 
 fn group_by_road(jams: [JamEntry], map: RoadMap) -> List<List<JamId>> {

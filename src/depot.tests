@@ -64,6 +64,43 @@ test "a road or a swap may use up a limit, but not pass it" {
     == "a swap at Kakegawa takes longer than a whole shift"
 }
 
+// What's wrong with the melons' window. They leave at 18:30, and are due at 04:30.
+fn window_mistake(first: Str, last: Str, step: Int = 15, home_by: Str = "06:00") -> Text {
+  source = example
+    .replace(`"yards"`, "\"window_step\": {step}, \"yards\"")
+    .replace(
+      `"04:30", "home_by": "06:00"`,
+      "\"04:30\", \"home_by\": \"{home_by}\", \"window\": [\"{first}\", \"{last}\"]",
+    )
+  _ = Depot.read(source) catch e { return e.message }
+  "none"
+}
+
+test "a window has to hold the usual time" {
+  expect window_mistake("18:30", "18:30") == "none"
+  (first, last) =
+    each(("18:31", "19:00"), ("18:00", "18:29"), ("19:00", "18:00"), ("11:00", "19:00"))
+  expect window_mistake(first, last)
+    == "outbound[3]: `window` has to hold `leaves`, with the earlier time first"
+}
+
+test "a window has to end before the load is due, and before the driver should be home" {
+  too_late = "outbound[3]: `window` has to end before both `due` and `home_by`"
+  expect window_mistake("18:30", "04:29", step: 60) == "none"
+  expect window_mistake("18:30", "04:30", step: 60) == too_late
+  expect window_mistake("18:30", "19:59", home_by: "20:00") == "none"
+  expect window_mistake("18:30", "20:00", home_by: each("20:00", "18:00")) == too_late
+}
+
+test "a window gives at most 25 choices, at steps of 1 to 6,000 minutes" {
+  expect window_mistake("15:16", "21:44") == "none"
+  expect window_mistake("15:15", "21:44")
+    == "the window of melons gives 26 choices, but the most is 25: narrow it, or raise `window_step`"
+  expect window_mistake("18:30", "18:54", step: each(1, 6000)) == "none"
+  expect window_mistake("18:30", "18:55", step: 1).contains("gives 26 choices")
+  expect window_mistake("18:30", "18:54", step: each(0, 6001)) == "window_step: must be 1 to 6000"
+}
+
 test "a stray space doesn't make a second driver, or a second place" {
   expect mistake(`"Ito"`, `"Sato "`) == `the driver Sato is listed twice, once as "Sato "`
   expect mistake(`"roads": [`, `"roads": [{ "from": "Shimizu ", "to": "Okazaki", "minutes": 60 },`)

@@ -10,6 +10,7 @@ pub data DepotFile {
   jams: List<JamEntry> = [],
   outbound: List<LoadEntry>,
   inbound: List<LoadEntry>,
+  window_step: PositiveMinutes = 15,
   penalties: Penalties = Penalties {},
 }
 
@@ -58,10 +59,15 @@ pub data LoadEntry {
   from: Name,
   to: Name,
   leaves: Time,
+  window: (Time, Time)? = none,  // the earliest and the latest that the driver could leave instead
   due: Time,
   home_by: Time,
 }
   where from != to, "a load has to go to another place",
+    window is not some(ends) or ends.0.minute <= leaves.minute <= ends.1.minute,
+    "`window` has to hold `leaves`, with the earlier time first",
+    window is not some(ends) or ends.1.minute < min(due.minute, home_by.minute),
+    "`window` has to end before both `due` and `home_by`",
     due.minute > leaves.minute and home_by.minute > leaves.minute,
     "`due` and `home_by` have to be after `leaves` (1 pm on the next day is 37:00)"
 

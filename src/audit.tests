@@ -22,7 +22,7 @@ test "every trip keeps the rules, at every minute" (seed: u64) {
 
 // The diary has no gaps, follows the roads at the traffic's pace, and ends at home.
 fn inspect_route(depot: Depot, night: Night, story: Story) {
-  load = depot.loads[story.load]
+  load = depot.departures[story.departure]
   var now = Int(load.leaves), place = load.home.place
   for entry in story.diary {
     expect entry.from == now and entry.place == place
@@ -110,7 +110,7 @@ fn is_at_swap(story: Story, entry: Entry) -> Bool {
 // The trailer has one holder at every minute, who has no other trailer. It only changes hands where
 // the driver and the yard are in the same place, and it ends where it's bound for.
 fn inspect_trailer(depot: Depot, stories: [Story], story: Story) {
-  load = depot.loads[story.load]
+  load = depot.departures[story.departure]
   for minute in 0..=story.outcome.load_arrives + 1 {
     [holder] = holders(story, minute) else panic("one holder at minute {minute}")
     if holder is :driver(_) {
@@ -123,7 +123,8 @@ fn inspect_trailer(depot: Depot, stories: [Story], story: Story) {
     handover = story.trailer[i].from
     match (story.trailer[i - 1].holder, story.trailer[i].holder) {
       (:yard(place), :driver(id)) | (:driver(id), :yard(place)) => {
-        driver = stories.first_where(other => other.load == id) else panic("a driver of this trip")
+        driver =
+          stories.first_where(other => other.departure == id) else panic("a driver of this trip")
         expect place_at(depot, driver, handover) == place
       }
       else => panic("a trailer passes between a driver and a yard")
@@ -142,6 +143,6 @@ fn holders(story: Story, minute: Int) -> List<Holder> {
 // Returns none while the driver is between two stops.
 fn place_at(depot: Depot, story: Story, minute: Int) -> PlaceId? {
   entry = story.diary.first_where(entry => minute < entry.until)
-    else return depot.loads[story.load].home.place
+    else return depot.departures[story.departure].home.place
   if entry.activity is :drive(_) and minute > entry.from { none } else { entry.place }
 }

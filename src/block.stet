@@ -1,7 +1,7 @@
 // The vector version of plain.stet: a lineup's trips on a block of 64 nights.
 part proofs/block
 
-import ./depot { Depot, Load, LoadId, Site }
+import ./depot { Depot, Load, DepartureId, Site }
 import ./lanes { DriverRows, Lane, NightNumbers, Row, width }
 import ./lineup { Leg, Lineup, are_branches, way_before }
 import ./model { Ending }
@@ -78,7 +78,7 @@ pub spec fn has_reached(
 pub fn Block.new(depot: Depot) -> Block {
   // Room that's never used takes no memory, whereas a list that has moved leaves a hole.
   var arrived = List<DriverRows>()
-  arrived.reserve(depot.loads.size * (depot.yards.size + 1))
+  arrived.reserve(depot.departures.size * (depot.yards.size + 1))
   Block { traffic: TrafficRows(depot), arrived, is_past_horizon: [], trail: [] }
 }
 
@@ -107,12 +107,12 @@ pub simd fn Block.start(
     }
 
     invariant if lineup.legs.get(i - 1) is some(last) {
-      depot.loads.get(last.load) is some(load)
+      depot.departures.get(last.departure) is some(load)
         and is_trail(@trail, driven, depot, @traffic.nights, load, last.leaves_off_on)
     }
 
-    load = depot.loads[leg.load]
-    if i == 0 or lineup.legs[i - 1].load != leg.load {
+    load = depot.departures[leg.departure]
+    if i == 0 or lineup.legs[i - 1].departure != leg.departure {
       start_trail(edit @trail, depot, @traffic, load)
       driven = 0
     }
@@ -120,7 +120,7 @@ pub simd fn Block.start(
     route = depot.route(load.home, leg.end)
 
     // The trail so far is also this route's, for its first `shared` roads.
-    prove leg.branches_off(depot, way_before(lineup.legs, i, leg.load))
+    prove leg.branches_off(depot, way_before(lineup.legs, i, leg.departure))
     if leg.shared < route.size and leg.shared <= driven {
       driven = extend_trail(edit @trail, leg.shared, depot, @traffic, load, route)
     }
@@ -201,7 +201,7 @@ inline fn Block.play_alone(
   self,
   depot: Depot,
   lineup: Lineup,
-  id: LoadId,
+  id: DepartureId,
   edit outcomes: [OutcomeRows; 2],
 ) -> Bool {
   proved require @is_started(depot, lineup)
@@ -211,7 +211,7 @@ inline fn Block.play_alone(
     }
   }
 
-  load = depot.loads[id]
+  load = depot.departures[id]
   leg = lineup.leg_alone(id)
   if @is_past_horizon[leg] { return false }
   var driver = @arrived[leg].loaded()
@@ -250,8 +250,8 @@ inline fn Block.play_relay(
     other = 1 - own
     var driver = @arrived[legs[own]].loaded()
     partner = @arrived[legs[other]]
-    load = depot.loads[ids[own]]
-    hauled = depot.loads[ids[other]]
+    load = depot.departures[ids[own]]
+    hauled = depot.departures[ids[other]]
     prove has_driven(driver, depot, @traffic.nights, load, depot.way(load.home, yard.site))
     prove has_driven(partner, depot, @traffic.nights, hauled, depot.way(hauled.home, yard.site))
 

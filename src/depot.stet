@@ -7,6 +7,7 @@ import ./window { Window, max_choices }
 
 // Positions in a Depot's lists.
 pub type LoadId = Size
+pub type DepartureId = Size
 pub type YardId = Size
 pub type JamId = Size
 
@@ -17,6 +18,7 @@ pub const max_route_roads = 50_000
 pub data Site { place: PlaceId, number: Size }
 
 pub data Load {
+  id: LoadId,
   name: Text,
   driver: Text,
   home: Site,  // where the load and its driver start
@@ -38,11 +40,15 @@ pub type Depot {
   pub readonly jams_by_road: List<List<JamId>>,
   pub readonly loads: List<Load>,  // the outbound ones, and then the inbound ones
   pub readonly outbound_count: Size,
+  // What trips are made of: the loads in the same order, each with a time at which it can leave.
+  pub readonly departures: List<Load>,
+  pub readonly outbound_departures: Size,
   sites: Sites,
   routes: List<List<Route>>,
 }
   claim every yard in @yards { @sites.has(yard.site) and yard.swap <= @limits.shift }
   claim every load in @loads { @sites.has(load.home) and @sites.has(load.to) }
+  claim every load in @departures { @sites.has(load.home) and @sites.has(load.to) }
   claim @sites.are_joined_by(@routes, @map)
 
 // Something that's wrong in a depot's file.
@@ -73,8 +79,8 @@ pub fn Depot.new(file: DepotFile) -> Depot {
     yards.push(Yard { site: sites.add(map, yard.place), swap: yard.swap })
   }
 
-  for entry in entries {
-    loads.push(build_load(entry, file.window_step, map, edit sites))
+  for id, entry in entries {
+    loads.push(build_load(id, entry, file.window_step, map, edit sites))
   }
 
   Depot {
@@ -85,6 +91,8 @@ pub fn Depot.new(file: DepotFile) -> Depot {
     jams_by_road: group_by_road(file.jams, map),
     loads,
     outbound_count: file.outbound.size,
+    departures: loads,
+    outbound_departures: file.outbound.size,
     routes: sites.routes(map),
     sites,
     map,
@@ -195,8 +203,15 @@ fn build_map(file: DepotFile) -> RoadMap {
   map
 }
 
-fn build_load(entry: LoadEntry, step: PositiveMinutes, map: RoadMap, edit sites: Sites) -> Load {
+fn build_load(
+  id: LoadId,
+  entry: LoadEntry,
+  step: PositiveMinutes,
+  map: RoadMap,
+  edit sites: Sites,
+) -> Load {
   Load {
+    id,
     name: entry.load,
     driver: entry.driver,
     home: sites.add(map, entry.from),

@@ -14,12 +14,12 @@ pub spec data Duty { depot: Depot, traffic: Traffic, own: Load, hauled: Load, ya
 pub spec fn Duty.of(depot: Depot, traffic: Traffic, trip: Trip, which: Int) -> Duty? {
   match trip {
     :alone(id) => {
-      own = try depot.loads.get(id)
+      own = try depot.departures.get(id)
       Duty { depot, traffic, own, hauled: own, yard: none }
     }
     :relay(relay) => {
-      own = try depot.loads.get(if which == 0 { relay.outbound } else { relay.inbound })
-      hauled = try depot.loads.get(if which == 0 { relay.inbound } else { relay.outbound })
+      own = try depot.departures.get(if which == 0 { relay.outbound } else { relay.inbound })
+      hauled = try depot.departures.get(if which == 0 { relay.inbound } else { relay.outbound })
       Duty { depot, traffic, own, hauled, yard: try depot.yards.get(relay.yard) }
     }
   }

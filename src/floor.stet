@@ -104,8 +104,8 @@ fn Half.new(
   other_id: Size,
   yard_id: Size,
 ) -> Half {
-  own = depot.loads[own_id]
-  other = depot.loads[other_id]
+  own = depot.departures[own_id]
+  other = depot.departures[other_id]
   yard = depot.yards[yard_id]
   Half {
     leg: u32(lineup.leg_to_yard(own_id, yard_id)),

@@ -1,20 +1,29 @@
 // The trips of one sweep, and the first legs that they start with. A first leg doesn't depend on
 // the partner, so it's played once for all of its trips.
-import ./depot { Depot, LoadId, Site, YardId }
+import ./depot { Depot, DepartureId, Site, YardId }
 import ./roads { RoadId }
 import ./trip { Trip }
 
 // A driver's way from home to a yard, or to the load's own end. Its first `shared` roads are also
 // the first of the way that the same driver's earlier legs have left off on.
-pub data Leg { load: LoadId, end: Site, shared: Size, leaves_off_on: ProofOnly<List<RoadId>> }
+pub data Leg {
+  departure: DepartureId,
+  end: Site,
+  shared: Size,
+  leaves_off_on: ProofOnly<List<RoadId>>,
+}
 
 // The way that the driver of leg `i` has left off on before it.
-pub spec fn way_before(legs: [Leg], i: Int, load: LoadId) -> [RoadId] {
-  if legs.get(i - 1) is some(last) and last.load == load { last.leaves_off_on } else { [] }
+pub spec fn way_before(legs: [Leg], i: Int, departure: DepartureId) -> [RoadId] {
+  if legs.get(i - 1) is some(last) and last.departure == departure {
+    last.leaves_off_on
+  } else {
+    []
+  }
 }
 
 pub spec fn Leg.branches_off(self, depot: Depot, way: [RoadId]) -> Bool {
-  load = depot.loads.get(@load) else return false
+  load = depot.departures.get(@departure) else return false
   route = depot.way(load.home, @end)
   @shared <= min(route.size, way.size)
     and route[..@shared] == way[..@shared]
@@ -22,10 +31,10 @@ pub spec fn Leg.branches_off(self, depot: Depot, way: [RoadId]) -> Bool {
 }
 
 pub type Lineup {
-  pub readonly legs: List<Leg>,  // load by load
+  pub readonly legs: List<Leg>,  // departure by departure
   pub readonly most_roads: Size,
   ends_per_load: Size,
-  positions: List<u32>,  // in `legs`, for each load at each yard and then at its own end
+  positions: List<u32>,  // in `legs`, for each departure at each yard and then at its own end
 }
 
 pub spec fn Lineup.is_for(self, depot: Depot) -> Bool {
@@ -37,7 +46,7 @@ pub spec fn Lineup.is_for(self, depot: Depot) -> Bool {
 }
 
 pub spec fn are_branches(depot: Depot, legs: [Leg]) -> Bool {
-  every i, leg in legs { leg.branches_off(depot, way_before(legs, i, leg.load)) }
+  every i, leg in legs { leg.branches_off(depot, way_before(legs, i, leg.departure)) }
 }
 
 spec fn are_positions(depot: Depot, legs: [Leg], positions: [u32]) -> Bool {
@@ -47,9 +56,9 @@ spec fn are_positions(depot: Depot, legs: [Leg], positions: [u32]) -> Bool {
 }
 
 spec fn Leg.belongs_at(self, depot: Depot, i: Int) -> Bool {
-  column = i - @load * (depot.yards.size + 1)
+  column = i - @departure * (depot.yards.size + 1)
   if column == depot.yards.size {
-    depot.loads.get(@load)?.to == @end
+    depot.departures.get(@departure)?.to == @end
   } else {
     depot.yards.get(column)?.site == @end
   }
@@ -61,10 +70,10 @@ pub fn Lineup.of(depot: Depot, trips: [Trip]) -> Lineup {
   claim result.is_for(depot)
 
   ends_per_load = depot.yards.size + 1
-  var is_needed = List.filled(depot.loads.size * ends_per_load, false)
+  var is_needed = List.filled(depot.departures.size * ends_per_load, false)
   for trip in trips {
     match trip {
-      :alone(load) => is_needed[load * ends_per_load + depot.yards.size] = true
+      :alone(id) => is_needed[id * ends_per_load + depot.yards.size] = true
       :relay(relay) => {
         is_needed[relay.outbound * ends_per_load + relay.yard] = true
         is_needed[relay.inbound * ends_per_load + relay.yard] = true
@@ -75,12 +84,12 @@ pub fn Lineup.of(depot: Depot, trips: [Trip]) -> Lineup {
   Lineup(depot, is_needed)
 }
 
-// For any trip of the drivers of some loads in a row.
-pub fn Lineup.every_leg(depot: Depot, first: LoadId, count: Size) -> Lineup {
+// For any trip of some departures in a row.
+pub fn Lineup.every_leg(depot: Depot, first: DepartureId, count: Size) -> Lineup {
   claim result.is_for(depot)
 
   ends_per_load = depot.yards.size + 1
-  var is_needed = List.filled(depot.loads.size * ends_per_load, false)
+  var is_needed = List.filled(depot.departures.size * ends_per_load, false)
   is_needed[first * ends_per_load..(first + count) * ends_per_load].fill(true)
   Lineup(depot, is_needed)
 }
@@ -91,13 +100,13 @@ fn Lineup.new(depot: Depot, is_needed: [Bool]) -> Lineup {
   ends_per_load = depot.yards.size + 1
   var legs = List<Leg>(), positions = List.filled(is_needed.size, no_leg)
   var most_roads: Size = 0
-  for id, load in depot.loads {
+  for id, load in depot.departures {
     invariant are_branches(depot, legs), are_positions(depot, legs, positions)
 
     var way: [RoadId] = []
     for column in 0..ends_per_load {
       invariant are_branches(depot, legs), are_positions(depot, legs, positions)
-      invariant way == way_before(legs, legs.size, id), every leg in legs { leg.load <= id }
+      invariant way == way_before(legs, legs.size, id), every leg in legs { leg.departure <= id }
 
       if not is_needed[id * ends_per_load + column] { continue }
       end = if column < depot.yards.size { depot.yards[column].site } else { load.to }
@@ -106,7 +115,7 @@ fn Lineup.new(depot: Depot, is_needed: [Bool]) -> Lineup {
       if shared < route.size { way = route }
       most_roads = max(most_roads, route.size)
 
-      legs.push(Leg { load: id, end, shared, leaves_off_on: proof_only(way) })
+      legs.push(Leg { departure: id, end, shared, leaves_off_on: proof_only(way) })
       positions[id * ends_per_load + column] = u32(legs.size) - 1
     }
   }
@@ -125,22 +134,22 @@ fn common_start(one: [RoadId], other: [RoadId]) -> Size {
 expect common_start([4, 2, 7], [4, 2, 8, 7]) == 2 and common_start([4, 2], [4]) == 1
 
 // These give a position in `legs`, for a trip that's in the lineup.
-pub inline fn Lineup.leg_to_yard(self, load: LoadId, yard: YardId) -> Size {
+pub inline fn Lineup.leg_to_yard(self, id: DepartureId, yard: YardId) -> Size {
   claim every depot: Depot {
     if @is_for(depot) and yard < depot.yards.size and @legs.get(result) is some(leg) {
-      leg.load == load and leg.end == depot.yards[yard].site
+      leg.departure == id and leg.end == depot.yards[yard].site
     }
   }
 
-  @positions[load * @ends_per_load + yard]
+  @positions[id * @ends_per_load + yard]
 }
 
-pub inline fn Lineup.leg_alone(self, load: LoadId) -> Size {
+pub inline fn Lineup.leg_alone(self, id: DepartureId) -> Size {
   claim every depot: Depot {
     if @is_for(depot) and @legs.get(result) is some(leg) {
-      leg.load == load and leg.end == depot.loads.get(load)?.to
+      leg.departure == id and leg.end == depot.departures.get(id)?.to
     }
   }
 
-  @positions[(load + 1) * @ends_per_load - 1]
+  @positions[(id + 1) * @ends_per_load - 1]
 }

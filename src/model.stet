@@ -132,10 +132,10 @@ pub spec fn half(depot: Depot, night: Night, own: Load, other: Load, yard: Yard)
 // For the driver of the trip's first load, or of its second.
 pub spec fn ending(depot: Depot, night: Night, trip: Trip, which: Int) -> Ending? {
   match trip {
-    :alone(load) => alone(depot, night, try depot.loads.get(load))
+    :alone(id) => alone(depot, night, try depot.departures.get(id))
     :relay(relay) => {
-      outbound = try depot.loads.get(relay.outbound)
-      inbound = try depot.loads.get(relay.inbound)
+      outbound = try depot.departures.get(relay.outbound)
+      inbound = try depot.departures.get(relay.inbound)
       yard = try depot.yards.get(relay.yard)
       if which == 0 {
         half(depot, night, outbound, inbound, yard)

@@ -1,5 +1,5 @@
 // The plain version: one trip on one night, with everything that happened.
-import ./depot { Depot, LoadId, Site, Yard, max_route_roads }
+import ./depot { Depot, DepartureId, Site, Yard, max_route_roads }
 import ./diary { Entry, inspect, is_at, was_at }
 import ./driver { Driver, longest_step }
 import ./model { Ending, is_outcome }
@@ -7,14 +7,19 @@ import ./roads { PlaceId }
 import ./traffic { Night, all_clear }
 import ./trip { Outcome, Relay, Trip }
 
-// A driver goes by the load that they set out with. A load's two ends count as yards.
-pub type Holder = driver(LoadId) | yard(PlaceId)
+// A driver goes by their departure. A load's two ends count as yards.
+pub type Holder = driver(DepartureId) | yard(PlaceId)
 
 // Who has a trailer from one minute up to, but not including, another. The last holder keeps it.
 pub data Custody { holder: Holder, from: Size, until: Size? }
 
 // The night of one load, and of the driver who set out with it.
-pub data Story { load: LoadId, outcome: Outcome, diary: List<Entry>, trailer: List<Custody> }
+pub data Story {
+  departure: DepartureId,
+  outcome: Outcome,
+  diary: List<Entry>,
+  trailer: List<Custody>,
+}
 
 spec fn Custody.covers(self, minute: Int) -> Bool {
   @from <= minute and if @until is some(until) { minute < until } else { true }
@@ -25,13 +30,13 @@ spec fn Story.has_one_holder(self, minute: Int) -> Bool {
   @trailer.count(custody => custody.covers(minute)) == 1
 }
 
-spec fn Story.is_hauled_by(self, driver: LoadId, minute: Int) -> Bool {
+spec fn Story.is_hauled_by(self, driver: DepartureId, minute: Int) -> Bool {
   @trailer.any(custody => custody.holder == :driver(driver) and custody.covers(minute))
 }
 
 // The diary passes its inspection, and ends at home just as the outcome says.
 spec fn Story.keeps_the_rules(self, depot: Depot, night: Night) -> Bool {
-  depot.loads.get(@load) is some(load)
+  depot.departures.get(@departure) is some(load)
     and inspect(depot, night, load, @diary) is some(found)
     and found.place == load.home.place
     and found.now == @outcome.driver_home
@@ -40,7 +45,7 @@ spec fn Story.keeps_the_rules(self, depot: Depot, night: Night) -> Bool {
 
 // The trailer starts at home, and is left where it's bound when the outcome says.
 spec fn Story.is_delivered(self, depot: Depot) -> Bool {
-  depot.loads.get(@load) is some(load)
+  depot.departures.get(@departure) is some(load)
     and @trailer.first()?.holder == Holder.yard(load.home.place)
     and @trailer.last()
       == Custody { holder: :yard(load.to.place), from: @outcome.load_arrives, until: none }
@@ -52,7 +57,7 @@ spec fn Story.changes_hands_in_person(self, depot: Depot, night: Night, stories:
     @trailer[i - 1].until == @trailer[i].from
       and match (@trailer[i - 1].holder, @trailer[i].holder) {
         (:yard(place), :driver(id)) | (:driver(id), :yard(place)) => any story in stories {
-          story.load == id and story.has_driver_at(depot, night, @trailer[i].from, place)
+          story.departure == id and story.has_driver_at(depot, night, @trailer[i].from, place)
         }
         else => false
       }
@@ -60,7 +65,8 @@ spec fn Story.changes_hands_in_person(self, depot: Depot, night: Night, stories:
 }
 
 spec fn Story.has_driver_at(self, depot: Depot, night: Night, minute: Int, place: PlaceId) -> Bool {
-  depot.loads.get(@load) is some(load) and is_at(depot, night, load, @diary, minute, place)
+  depot.departures.get(@departure) is some(load)
+    and is_at(depot, night, load, @diary, minute, place)
 }
 
 // Even the longest trip is over by this minute.
@@ -72,7 +78,7 @@ pub fn play(depot: Depot, night: Night, trip: Trip) -> List<Story> {
   claim terminates
   claim every story in result { story.outcome.driver_home <= last_minute }
 
-  claim result.map(story => story.load) == trip.loads()
+  claim result.map(story => story.departure) == trip.departures()
   claim every i, story in result { is_outcome(depot, night, trip, i, story.outcome) }
   claim every story in result {
     story.keeps_the_rules(depot, night) and story.is_delivered(depot)
@@ -84,7 +90,7 @@ pub fn play(depot: Depot, night: Night, trip: Trip) -> List<Story> {
   }
 
   match trip {
-    :alone(load) => [play_alone(depot, night, load)]
+    :alone(id) => [play_alone(depot, night, id)]
     :relay(relay) => {
       (outbound, inbound) = play_relay(depot, night, relay)
       [outbound, inbound]
@@ -92,14 +98,16 @@ pub fn play(depot: Depot, night: Night, trip: Trip) -> List<Story> {
   }
 }
 
-fn play_alone(depot: Depot, night: Night, id: LoadId) -> Story {
-  claim result.load == id and result.keeps_the_rules(depot, night) and result.is_delivered(depot)
+fn play_alone(depot: Depot, night: Night, id: DepartureId) -> Story {
+  claim result.departure == id
+    and result.keeps_the_rules(depot, night)
+    and result.is_delivered(depot)
   claim result.changes_hands_in_person(depot, night, [result])
   claim result.outcome.driver_home <= last_minute
   claim is_outcome(depot, night, :alone(id), 0, result.outcome)
   claim every minute: Size { result.has_one_holder(minute) }
 
-  load = depot.loads[id]
+  load = depot.departures[id]
   var driver = Driver(depot, night, load)
   driver.drive(load.home, load.to)
   load_arrives = driver.now()
@@ -113,7 +121,7 @@ fn play_alone(depot: Depot, night: Night, id: LoadId) -> Story {
   }
 
   Story {
-    load: id,
+    departure: id,
     outcome: Outcome { load_arrives, driver_home: driver.now(), is_stranded: driver.is_stranded },
     diary: driver.diary,
     trailer: [
@@ -126,7 +134,7 @@ fn play_alone(depot: Depot, night: Night, id: LoadId) -> Story {
 
 fn play_relay(depot: Depot, night: Night, relay: Relay) -> (Story, Story) {
   require relay.outbound != relay.inbound
-  claim result.0.load == relay.outbound and result.1.load == relay.inbound
+  claim result.0.departure == relay.outbound and result.1.departure == relay.inbound
   claim max(result.0.outcome.driver_home, result.1.outcome.driver_home) <= last_minute
   claim is_outcome(depot, night, :relay(relay), 0, result.0.outcome)
   claim is_outcome(depot, night, :relay(relay), 1, result.1.outcome)
@@ -139,25 +147,25 @@ fn play_relay(depot: Depot, night: Night, relay: Relay) -> (Story, Story) {
   }
 
   // Nobody hauls both trailers at once.
-  claim every driver: LoadId, minute: Size {
+  claim every driver: DepartureId, minute: Size {
     not (result.0.is_hauled_by(driver, minute) and result.1.is_hauled_by(driver, minute))
   }
 
   yard = depot.yards[relay.yard]
-  var outbound = Driver(depot, night, depot.loads[relay.outbound])
-  var inbound = Driver(depot, night, depot.loads[relay.inbound])
+  var outbound = Driver(depot, night, depot.departures[relay.outbound])
+  var inbound = Driver(depot, night, depot.departures[relay.inbound])
   outbound.drive(outbound.load.home, yard.site)
   inbound.drive(inbound.load.home, yard.site)
 
   outbound_drops = outbound.now()
   inbound_drops = inbound.now()
-  first = finish(outbound, relay.outbound, yard, depot.loads[relay.inbound].to, inbound_drops)
-  second = finish(inbound, relay.inbound, yard, depot.loads[relay.outbound].to, outbound_drops)
+  first = finish(outbound, relay.outbound, yard, depot.departures[relay.inbound].to, inbound_drops)
+  second = finish(inbound, relay.inbound, yard, depot.departures[relay.outbound].to, outbound_drops)
   (tell(depot, relay, first, second), tell(depot, relay, second, first))
 }
 
 // One driver's half of a relay. The driver drops `load`, and hitches and delivers the partner's.
-data Half { load: LoadId, driver: Driver, drops: Size, hitches: Size, delivers: Size }
+data Half { departure: DepartureId, driver: Driver, drops: Size, hitches: Size, delivers: Size }
 
 spec fn Half.ending(self) -> Ending {
   Ending { delivers: @delivers, home: @driver.now(), is_stranded: @driver.is_stranded }
@@ -166,14 +174,14 @@ spec fn Half.ending(self) -> Ending {
 // Takes a driver who has just reached the yard through the rest of the night.
 fn finish(
   take arrived: Driver,
-  own_load: LoadId,
+  own: DepartureId,
   yard: Yard,
   to: Site,
   partner_drops: Size,
 ) -> Half {
   proved require arrived.place == yard.site.place
   proved require every site in [yard.site, to, arrived.load.home] { arrived.depot.has_site(site) }
-  claim result.load == own_load and result.drops == (old arrived).now()
+  claim result.departure == own and result.drops == (old arrived).now()
   claim result.driver.follows(old arrived) and result.driver.place == old arrived.load.home.place
   claim max(result.drops, partner_drops) <= result.hitches <= result.delivers
   claim result.driver.now()
@@ -211,14 +219,14 @@ fn finish(
     was_at(driver.depot, driver.night, driver.load, on_delivery, driver.diary)
   }
 
-  Half { load: own_load, driver, drops, hitches, delivers }
+  Half { departure: own, driver, drops, hitches, delivers }
 }
 
 fn tell(depot: Depot, relay: Relay, own: Half, partner: Half) -> Story {
-  load = depot.loads[own.load]
+  load = depot.departures[own.departure]
   yard = depot.yards[relay.yard].site.place
   Story {
-    load: own.load,
+    departure: own.departure,
     outcome: Outcome {
       load_arrives: partner.delivers,
       driver_home: own.driver.now(),
@@ -227,9 +235,13 @@ fn tell(depot: Depot, relay: Relay, own: Half, partner: Half) -> Story {
     diary: own.driver.diary,
     trailer: [
       Custody { holder: :yard(load.home.place), from: 0, until: load.leaves },
-      Custody { holder: :driver(own.load), from: load.leaves, until: own.drops },
+      Custody { holder: :driver(own.departure), from: load.leaves, until: own.drops },
       Custody { holder: :yard(yard), from: own.drops, until: partner.hitches },
-      Custody { holder: :driver(partner.load), from: partner.hitches, until: partner.delivers },
+      Custody {
+        holder: :driver(partner.departure),
+        from: partner.hitches,
+        until: partner.delivers,
+      },
       Custody { holder: :yard(load.to.place), from: partner.delivers, until: none },
     ],
   }

@@ -57,7 +57,7 @@ pub fn choose(depot: Depot, rated: [Rated]) -> List<Rated> {
 
   (relays, shares) = best_relays(depot, rated)
   var plan = relays
-  paired = Set.of(plan.flat_map(relay => relay.trip.loads()))
+  paired = Set.of(plan.flat_map(relay => relay.trip.departures()))
   for load in 0..depot.loads.size {
     if not paired.has(load) { plan.push(rated[load]) }
   }
@@ -76,7 +76,7 @@ pub fn choose(depot: Depot, rated: [Rated]) -> List<Rated> {
 }
 
 fn moves_each_load_once(plan: [Rated], load_count: Size) -> Bool {
-  plan.flat_map(each => each.trip.loads()).sorted() == List.filled_by(load_count, load => load)
+  plan.flat_map(each => each.trip.departures()).sorted() == List.filled_by(load_count, load => load)
 }
 
 spec fn total_points(plan: [Rated]) -> Int { plan.sum(each => each.points) }

@@ -8,12 +8,13 @@ const example: [u8] = embed "../examples/tomei.json"
 fn fewest_points(rated: [Rated], left: [Size]) -> Int {
   first = left.first() else return 0
   options = rated.filter(each => {
-    each.trip.loads().has(first) and each.trip.loads().all(load => left.has(load))
+    each.trip.departures().has(first) and each.trip.departures().all(load => left.has(load))
   })
 
   options
       .map(each => {
-        each.points + fewest_points(rated, left.filter(load => not each.trip.loads().has(load)))
+        each.points
+          + fewest_points(rated, left.filter(load => not each.trip.departures().has(load)))
       })
       .min()
     else panic("a load can always go alone")
@@ -25,7 +26,7 @@ test "no other plan has fewer points" (seed: u64, has_ties: Bool) {
   depot = samples.any_depot(seed, unit: 1)
   var rng = random.new(seed)
   rated = candidates(depot).map(trip => {
-    rate(trip, rng.below(if has_ties { 3 } else { 1000 }) * trip.loads().size)
+    rate(trip, rng.below(if has_ties { 3 } else { 1000 }) * trip.departures().size)
   })
 
   plan = choose(depot, rated)
@@ -48,7 +49,7 @@ test "every trip is a candidate, unless its yard is where one of its loads is bo
   depot = samples.any_depot(seed, unit: 1)
   possible = samples.every_trip(depot).filter(trip => {
     :relay(relay) = trip else return true
-    trip.loads().all(load => depot.loads[load].to.place != depot.yards[relay.yard].site.place)
+    trip.departures().all(load => depot.loads[load].to.place != depot.yards[relay.yard].site.place)
   })
 
   expect candidate_count(depot) == possible.size

@@ -46,8 +46,8 @@ fn trips_table(depot: Depot, nights: Nights, trips: [Rated]) -> Text {
       :relay(relay) => depot.yard_name(relay.yard)
     }
 
-    for i, id in rated.trip.loads() {
-      load = depot.loads[id]
+    for i, id in rated.trip.departures() {
+      load = depot.departures[id]
       total = rated.tallies[i]
       rows.push(Column.all.map(column => match column {
         :yard => if i == 0 { Text(yard) } else { "" }

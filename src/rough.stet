@@ -4,7 +4,7 @@
 part proofs/rough
 
 import ./block { Block, legs_are_driven }
-import ./depot { Depot, Load, LoadId, Site, YardId }
+import ./depot { Depot, Load, DepartureId, Site, YardId }
 import ./duty { Played, true_points }
 import ./floor { clear_minutes, is_under_clear }
 import ./lanes { Row }
@@ -20,17 +20,17 @@ import ./visit { Onward, Visitor, Visits }
 // For each of a side's loads, and in `visits` each yard too.
 data Counts { visits: List<List<Visits>>, alone: List<Tallies> }
 
-// The outbound loads or the inbound ones. They're gone through in turn, which halves the first legs
-// that a core has to hold.
+// The outbound departures or the inbound ones. They're gone through in turn, which halves the first
+// legs that a core has to hold.
 type Side {
-  first_load: LoadId,
+  first_departure: DepartureId,
   loads: [Load],
   destinations: List<Site>,  // of the other side's loads
   positions: List<Size>,     // in `destinations`, for each of those loads
 }
 
-fn Side.new(first_load: LoadId, loads: [Load], partners: [Load]) -> Side {
-  claim result.first_load == first_load and result.loads == loads and result.faces(partners)
+fn Side.new(first_load: DepartureId, loads: [Load], partners: [Load]) -> Side {
+  claim result.first_departure == first_load and result.loads == loads and result.faces(partners)
 
   var destinations = List<Site>(), positions = List<Size>()
   for load in partners {
@@ -38,7 +38,7 @@ fn Side.new(first_load: LoadId, loads: [Load], partners: [Load]) -> Side {
     destinations.push_unique(load.to)
   }
 
-  Side { first_load, loads, destinations, positions }
+  Side { first_departure: first_load, loads, destinations, positions }
 }
 
 pub type RoughFloors {
@@ -52,8 +52,8 @@ pub spec fn RoughFloors.are_for(self, depot: Depot, traffic: Traffic, nights: Ni
   @nights == nights
     and traffic.is_for(depot)
     and depot.has_shortest(@shortest)
-    and @sides[0].first_load == 0
-    and @sides[1].first_load == depot.outbound_count
+    and @sides[0].first_departure == 0
+    and @sides[1].first_departure == depot.outbound_departures
     and every side in 0..2 {
       @sides[side].faces(@sides[1 - side].loads)
         and @sides[side].has_floors(@counts[side].visits, depot, traffic, numbered(1, nights))
@@ -64,8 +64,8 @@ pub fn RoughFloors.new(depot: Depot, edit sweeper: Sweeper, nights: Nights) -> R
   proved require identical(depot, sweeper.depot)
   claim result.are_for(depot, sweeper.traffic, nights)
 
-  outbound = depot.loads[..depot.outbound_count]
-  inbound = depot.loads[depot.outbound_count..]
+  outbound = depot.departures[..depot.outbound_departures]
+  inbound = depot.departures[depot.outbound_departures..]
   sides = [Side(0, outbound, inbound), Side(outbound.size, inbound, outbound)]
   RoughFloors {
     nights,
@@ -75,8 +75,8 @@ pub fn RoughFloors.new(depot: Depot, edit sweeper: Sweeper, nights: Nights) -> R
   }
 }
 
-// Each load's tallies for going alone. They're played along the way, since a driver who goes alone
-// usually passes the yards.
+// Each departure's tallies for going alone. They're played along the way, since a driver who goes
+// alone usually passes the yards.
 pub fn RoughFloors.alone(self) -> List<Tallies> { @counts[0].alone + @counts[1].alone }
 
 fn Side.count(self, edit sweeper: Sweeper, nights: Nights) -> Counts {
@@ -84,14 +84,14 @@ fn Side.count(self, edit sweeper: Sweeper, nights: Nights) -> Counts {
   claim @has_floors(result.visits, sweeper.depot, sweeper.traffic, numbered(1, nights))
 
   depot = sweeper.depot
-  alone = List.filled_by(@loads.size, i => Trip.alone(@first_load + i))
+  alone = List.filled_by(@loads.size, i => Trip.alone(@first_departure + i))
   zero = Counts {
     visits: @loads.map(load => depot.yards.map(yard => Visits(depot, load, yard, @destinations))),
     alone: List.filled(@loads.size, [Tally {}; 2]),
   }
 
   sweeper.fold(
-    Lineup.every_leg(depot, @first_load, @loads.size),
+    Lineup.every_leg(depot, @first_departure, @loads.size),
     :range(1, nights),
     zero,
     (edit sum, scene, block, block_nights) => {
@@ -196,7 +196,7 @@ inline fn Side.add_driver(
       }
     }
 
-    leg = scene.lineup.leg_to_yard(@first_load + position, i)
+    leg = scene.lineup.leg_to_yard(@first_departure + position, i)
     if block.is_past_horizon[leg] {
       visits[i].add_unknown()
       continue
@@ -240,7 +240,7 @@ pub fn RoughFloors.of(self, depot: Depot, relay: Relay) -> Size {
     }
   }
 
-  positions: [Size; 2] = [relay.outbound, relay.inbound - depot.outbound_count]
+  positions: [Size; 2] = [relay.outbound, relay.inbound - depot.outbound_departures]
   average(@half(depot, 0, positions, relay.yard) + @half(depot, 1, positions, relay.yard), @nights)
 }
 

@@ -9,7 +9,7 @@ fn floors_and_points(depot: Depot, seed: u64, nights: Nights) -> List<(Size, Siz
   var sweeper = Sweeper(depot, seed, cores: 2)
   floors = RoughFloors(depot, edit sweeper, nights)
   traffic = sweeper.traffic
-  alone = List.filled_by(depot.loads.size, load => Trip.alone(load))
+  alone = List.filled_by(depot.departures.size, id => Trip.alone(id))
   expect floors.alone() == tally.play_all(depot, traffic, alone, nights)
   samples.possible_relays(depot).map(relay => {
     tallies = tally.play_all(depot, traffic, [:relay(relay)], nights)[0]

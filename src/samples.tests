@@ -79,9 +79,9 @@ fn any_load(edit rng: Rng, name: Str, place_count: Int, unit: Int) -> LoadEntry 
 }
 
 pub fn every_trip(depot: Depot) -> List<Trip> {
-  var trips = List.filled_by(depot.loads.size, load => Trip.alone(load))
-  for outbound in 0..depot.outbound_count {
-    for inbound in depot.outbound_count..depot.loads.size {
+  var trips = List.filled_by(depot.departures.size, id => Trip.alone(id))
+  for outbound in 0..depot.outbound_departures {
+    for inbound in depot.outbound_departures..depot.departures.size {
       for yard in 0..depot.yards.size { trips.push(:relay(Relay { outbound, inbound, yard })) }
     }
   }

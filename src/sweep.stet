@@ -154,10 +154,10 @@ inline fn add_trip(
   }
 
   match trip {
-    :alone(load) => add_rows(edit tallies[0], depot.loads[load], rows[0], nights)
+    :alone(id) => add_rows(edit tallies[0], depot.departures[id], rows[0], nights)
     :relay(relay) => {
-      add_rows(edit tallies[0], depot.loads[relay.outbound], rows[0], nights)
-      add_rows(edit tallies[1], depot.loads[relay.inbound], rows[1], nights)
+      add_rows(edit tallies[0], depot.departures[relay.outbound], rows[0], nights)
+      add_rows(edit tallies[1], depot.departures[relay.inbound], rows[1], nights)
     }
   }
 }

@@ -205,11 +205,11 @@ pub fn add_night(edit tallies: Tallies, depot: Depot, trip: Trip, night: Night, 
   }
 
   stories = plain.play(depot, night, trip)
-  prove stories.size == trip.loads().size,
-    every i, story in stories { story.load == trip.loads()[i] }
-  tallies[0].add(depot.loads[stories[0].load], number, stories[0].outcome)
+  prove stories.size == trip.departures().size,
+    every i, story in stories { story.departure == trip.departures()[i] }
+  tallies[0].add(depot.departures[stories[0].departure], number, stories[0].outcome)
   if stories.get(1) is some(story) {
-    tallies[1].add(depot.loads[story.load], number, story.outcome)
+    tallies[1].add(depot.departures[story.departure], number, story.outcome)
   }
 }
 

@@ -2,7 +2,7 @@
 part of block
 
 spec fn has_arrived(driver: DriverRows, depot: Depot, nights: [Night], leg: Leg) -> Bool {
-  depot.loads.get(leg.load) is some(load)
+  depot.departures.get(leg.departure) is some(load)
     and has_driven(driver, depot, nights, load, depot.way(load.home, leg.end))
 }
 
@@ -16,7 +16,7 @@ pub proof fn legs_are_driven(
   require block.is_started(depot, lineup), block.plays(traffic, numbers)
   claim every i, leg in lineup.legs {
     block.is_past_horizon[i]
-      or (depot.loads.get(leg.load) is some(load)
+      or (depot.departures.get(leg.departure) is some(load)
         and has_reached(block.arrived[i], depot, traffic, numbers, load, leg.end))
   }
 }

@@ -17,7 +17,7 @@ spec fn Half.is_of(self, duty: Duty, lineup: Lineup, routes: [(Site, Site)]) -> 
     and routes.get(@delivery) == (yard.site, duty.hauled.to)
     and routes.get(@way_home) == (duty.hauled.to, duty.own.home)
     and if lineup.legs.get(@leg) is some(leg) {
-      duty.depot.loads.get(leg.load) == duty.own and leg.end == yard.site
+      duty.depot.departures.get(leg.departure) == duty.own and leg.end == yard.site
     } else {
       true
     }

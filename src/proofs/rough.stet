@@ -2,7 +2,7 @@
 part of rough
 
 spec fn Side.is_of(self, depot: Depot) -> Bool {
-  every i, load in @loads { depot.loads.get(@first_load + i) == load }
+  every i, load in @loads { depot.departures.get(@first_departure + i) == load }
 }
 
 spec fn Side.faces(self, partners: [Load]) -> Bool {

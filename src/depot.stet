@@ -23,11 +23,13 @@ pub data Load {
   driver: Text,
   home: Site,  // where the load and its driver start
   to: Site,
-  leaves: Minutes,
+  leaves: Minutes,  // the usual time, or in a departure the chosen one
   window: Window,
   due: Minutes,
   home_by: Minutes,
 }
+
+pub fn Load.minutes_moved(self) -> Minutes { (@leaves - @window.usual).abs() }
 
 pub data Yard { site: Site, swap: Minutes }
 
@@ -40,9 +42,11 @@ pub type Depot {
   pub readonly jams_by_road: List<List<JamId>>,
   pub readonly loads: List<Load>,  // the outbound ones, and then the inbound ones
   pub readonly outbound_count: Size,
-  // What trips are made of: the loads in the same order, each with a time at which it can leave.
+  // What trips are made of: each load at each of its choices, load by load and earliest first.
   pub readonly departures: List<Load>,
   pub readonly outbound_departures: Size,
+  pub readonly has_windows: Bool,
+  first_departures: List<DepartureId>,  // for each load, and then where the last one's end
   sites: Sites,
   routes: List<List<Route>>,
 }
@@ -83,6 +87,7 @@ pub fn Depot.new(file: DepotFile) -> Depot {
     loads.push(build_load(id, entry, file.window_step, map, edit sites))
   }
 
+  (departures, first_departures) = list_departures(loads, file.window_step)
   Depot {
     limits: file.limits,
     penalties: file.penalties,
@@ -91,8 +96,10 @@ pub fn Depot.new(file: DepotFile) -> Depot {
     jams_by_road: group_by_road(file.jams, map),
     loads,
     outbound_count: file.outbound.size,
-    departures: loads,
-    outbound_departures: file.outbound.size,
+    departures,
+    outbound_departures: first_departures[file.outbound.size],
+    has_windows: entries.any(entry => entry.window is not none),
+    first_departures,
     routes: sites.routes(map),
     sites,
     map,
@@ -100,6 +107,16 @@ pub fn Depot.new(file: DepotFile) -> Depot {
 }
 
 pub fn Depot.inbound_count(self) -> Size { @loads.size - @outbound_count }
+
+pub fn Depot.departures_of(self, load: LoadId) -> List<DepartureId> {
+  first = @first_departures[load]
+  List.filled_by(@first_departures[load + 1] - first, i => first + i)
+}
+
+// What it costs to send a driver out at that time and not the usual one.
+pub fn Depot.move_points(self, id: DepartureId) -> Size {
+  (@departures[id].minutes_moved() * @penalties.moved).ceil_div(60)
+}
 
 pub spec fn Depot.has_site(self, site: Site) -> Bool { @sites.has(site) }
 
@@ -234,6 +251,16 @@ fn build_window(entry: LoadEntry, step: PositiveMinutes) -> Window {
   }
 
   built
+}
+
+fn list_departures(loads: [Load], step: PositiveMinutes) -> (List<Load>, List<DepartureId>) {
+  var departures = List<Load>(), firsts: List<DepartureId> = [0]
+  for load in loads {
+    for leaves in load.window.choices(step) { departures.push(Load { ..load, leaves }) }
+    firsts.push(departures.size)
+  }
+
+  (departures, firsts)
 }
 
 fn group_by_road(jams: [JamEntry], map: RoadMap) -> List<List<JamId>> {

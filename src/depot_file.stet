@@ -76,6 +76,7 @@ pub data Penalties {
   stranded: Penalty = 10_000,
   home_late: Penalty = 3000,
   load_late: Penalty = 1000,
+  moved: Penalty = 30,  // for each hour between a driver's chosen and usual times
 }
 
 // The points for some minutes away from home, and some counts of mishaps.

@@ -1,5 +1,5 @@
 // What the model's times come to over many nights. Like the model, this is only for claims.
-import ./depot { Depot, Load, Site, Yard }
+import ./depot { DepartureId, Depot, Load, Site, Yard }
 import ./model { Ending }
 import ./traffic { Traffic }
 import ./trip { Relay, Trip }
@@ -91,6 +91,22 @@ pub spec fn trip_points(depot: Depot, traffic: Traffic, trip: Trip, numbers: [Si
     :alone(_) => Duty.of(depot, traffic, trip, 0)?.points(numbers) else 0
     :relay(relay) => true_points(depot, traffic, relay, numbers)
   }
+}
+
+// The points for moving a trip's drivers, which are the same on every night.
+pub spec fn true_move_points(depot: Depot, trip: Trip) -> Int {
+  match trip {
+    :alone(id) => charge_for_moving(depot, id)
+    :relay(relay) =>
+      charge_for_moving(depot, relay.outbound) + charge_for_moving(depot, relay.inbound)
+  }
+}
+
+// It's charged by the minute, and rounded up for each driver.
+spec fn charge_for_moving(depot: Depot, id: DepartureId) -> Int {
+  load = depot.departures.get(id) else return 0
+  minutes = max(load.leaves, load.window.usual) - min(load.leaves, load.window.usual)
+  (minutes * depot.penalties.moved + 59) / 60
 }
 
 pub proof fn points_add_up(

@@ -1,5 +1,5 @@
 // Finds the loads and yards that a command line names.
-import ./depot { Depot, LoadId }
+import ./depot { DepartureId, Depot, LoadId }
 import ./trip { Relay, Trip }
 
 pub data BadRequest { message: Text }
@@ -20,16 +20,26 @@ pub fn pair(depot: Depot, one: Str, other: Str) -> (LoadId, LoadId) {
   (min(a, b), max(a, b))
 }
 
+fn usual_departure(depot: Depot, load_id: LoadId) -> DepartureId {
+  depot.departures_of(load_id).first_where(id => depot.departures[id].minutes_moved() == 0)
+    else panic("a load can always leave at its usual time")
+}
+
 // Takes one load, or two loads and a yard.
 pub fn named_trip(depot: Depot, names: [Text]) -> Trip {
-  if names is [name] { return :alone(load(depot, name)) }
+  if names is [name] { return :alone(usual_departure(depot, load(depot, name))) }
   [one, other, yard_name] = names
     else fail BadRequest { message: "name one load, or two loads and a yard" }
 
   (outbound, inbound) = pair(depot, one, other)
   yard = depot.yards.find_where(each => depot.place_name(each.site.place) == yard_name)
     else fail BadRequest { message: "there's no yard at {yard_name}" }
-  relay = Relay { outbound, inbound, yard }
+  relay = Relay {
+    outbound: usual_departure(depot, outbound),
+    inbound: usual_departure(depot, inbound),
+    yard,
+  }
+
   if not relay.is_possible(depot) {
     fail BadRequest { message: "{yard_name} is where one of those loads is bound" }
   }

@@ -12,7 +12,6 @@ import ./replay
 import ./report
 import ./traffic { Traffic }
 import ./trial { Trial }
-import ./trip { Trip }
 
 // Tests where relay drivers should swap trailers, against many nights of traffic.
 data Options {
@@ -21,7 +20,7 @@ data Options {
 }
 
 type Command =
-  | plan(depot: cli.File, Sweep)  // propose pairings and yards
+  | plan(depot: cli.File, Sweep)  // propose pairings, yards and times
   | compare(depot: cli.File, load: Text, partner: Text, Sweep)  // rank every yard for two loads
   | replay(depot: cli.File, names: List<Text>, Replay)  // tell one night of LOAD, or LOAD LOAD YARD
 
@@ -54,9 +53,7 @@ fn run(options: Options) -> Text {
       depot = Depot.read(io.read(file.path()))
       (outbound, inbound) = lookup.pair(depot, load, partner)
       trial = sweep.trial(options.seed)
-      relays = trial.run(depot, trip.relays(depot, outbound, inbound))
-      alone = trial.run(depot, [Trip.alone(outbound), Trip.alone(inbound)])
-      report.comparison(depot, trial, relays.sorted_by(rated => rated.points) + alone)
+      report.comparison(depot, trial, planner.compare(depot, trial, outbound, inbound))
     }
     :replay(file, names, choice) => {
       depot = Depot.read(io.read(file.path()))

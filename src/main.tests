@@ -2,8 +2,10 @@
 import server/scenarios { CommandResult, run_command }
 
 const example: Str = embed "../examples/tomei.json"
+const with_windows: Str = embed "../examples/windows.json"
 const plan_report: Str = embed "../test/expected/plan.txt"
 const compare_report: Str = embed "../test/expected/compare.txt"
+const compare_windows_report: Str = embed "../test/expected/compare_windows.txt"
 const replay_report: Str = embed "../test/expected/replay.txt"
 
 // The two drivers mirror each other, and so do the two yards.
@@ -47,6 +49,13 @@ fn with_tool(scene: fn()) {
         ),
       ),
       ("punctual", example.replace(`"due": "05:00"`, `"due": "05:20"`)),
+      (
+        "dear_moves",
+        with_windows.replace(
+          `"window_step": 30`,
+          `"window_step": 25, "penalties": { "moved": 50 }`,
+        ),
+      ),
       ("twin_yards", twin_yards),
       ("cut", example[..200]),
       ("bound", example.replace(`"place": "Okazaki"`, `"place": "Osaka"`)),
@@ -117,6 +126,13 @@ test "compare ranks the yards, with either version" with scenarios {
   with_tool(() => {
     expect run_command("compare depot medicine parcels -n 200 {each("", "--plain")}")
       == CommandResult { stdout: compare_report }
+  })
+}
+
+test "compare shows each yard at its own best times" with scenarios {
+  with_tool(() => {
+    expect run_command("compare dear_moves medicine parcels -n 200 {each("", "--plain")}")
+      == CommandResult { stdout: compare_windows_report }
   })
 }
 

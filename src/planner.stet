@@ -1,17 +1,17 @@
-// Chooses who meets whom, and where, for the fewest points in all.
+// Chooses who meets whom, where, and when each leaves, for the fewest points in all.
 import ./assignment
-import ./depot { Depot }
+import ./depot { DepartureId, Depot, LoadId }
 import ./search
 import ./trial { Rated, Trial }
 import ./trip { Relay, Trip }
 
-// Each load alone, in order, and then every possible relay. Those go yard by yard, since the
+// Each departure alone, in order, and then every possible relay. Those go yard by yard, since the
 // sweep's branches are easier to predict when one trip is much like the last.
 pub fn candidates(depot: Depot) -> List<Trip> {
-  var trips = List.filled_by(depot.loads.size, load => Trip.alone(load))
+  var trips = List.filled_by(depot.departures.size, id => Trip.alone(id))
   for yard in 0..depot.yards.size {
-    for outbound in 0..depot.outbound_count {
-      for inbound in depot.outbound_count..depot.loads.size {
+    for outbound in 0..depot.outbound_departures {
+      for inbound in depot.outbound_departures..depot.departures.size {
         relay = Relay { outbound, inbound, yard }
         if relay.is_possible(depot) { trips.push(:relay(relay)) }
       }
@@ -23,117 +23,165 @@ pub fn candidates(depot: Depot) -> List<Trip> {
 
 // How many `candidates` there are, without listing them.
 pub fn candidate_count(depot: Depot) -> Size {
-  depot.loads.size + depot.yards.sum(yard => {
-    outbound = depot.loads[..depot.outbound_count].count(load => load.to != yard.site)
-    outbound * depot.loads[depot.outbound_count..].count(load => load.to != yard.site)
+  depot.departures.size + depot.yards.sum(yard => {
+    outbound = depot.departures[..depot.outbound_departures].count(load => load.to != yard.site)
+    outbound * depot.departures[depot.outbound_departures..].count(load => load.to != yard.site)
   })
 }
 
-// A search goes through the nights several times. With up to this many candidates for each load,
-// it's quicker to play them all.
-const few_for_each_load = 16
+// A search goes through the nights several times. With up to this many candidates for each
+// departure, it's quicker to play them all.
+const few_for_each_departure = 16
 
 // Rates all the candidates, or just those that have a say in the plan.
 pub fn rate_candidates(depot: Depot, trial: Trial) -> List<Rated> {
-  if trial.is_plain or candidate_count(depot) <= few_for_each_load * depot.loads.size {
+  if trial.is_plain
+      or depot.has_windows
+      or candidate_count(depot) <= few_for_each_departure * depot.departures.size {
     trial.run(depot, candidates(depot))
   } else {
     search.shortlist(depot, trial)
   }
 }
 
+// The pair's best trip at each yard, best first, and then each driver's best trip alone.
+pub fn compare(depot: Depot, trial: Trial, outbound: LoadId, inbound: LoadId) -> List<Rated> {
+  relays = List.filled_by(depot.yards.size, yard => trip.relays(depot, outbound, inbound, yard))
+  alone = [outbound, inbound].map(load => depot.departures_of(load).map(id => Trip.alone(id)))
+  best_of_each(depot, trial, relays).sorted_by(each => each.rank(depot))
+    + best_of_each(depot, trial, alone)
+}
+
+// Leaves out a group that has no trips. They're all played at once, to draw the nights only once.
+fn best_of_each(depot: Depot, trial: Trial, groups: [List<Trip>]) -> List<Rated> {
+  rated = trial.run(depot, groups.flat_map(group => group))
+  var best = List<Rated>(), start: Size = 0
+  for group in groups {
+    if rated[start..start + group.size].min_by(each => each.rank(depot)) is some(found) {
+      best.push(found)
+    }
+
+    start += group.size
+  }
+
+  best
+}
+
 // Takes what `rate_candidates` returns. Returns the chosen relays, and then the loads that go
 // alone.
 pub fn choose(depot: Depot, rated: [Rated]) -> List<Rated> {
-  claim moves_each_load_once(result, depot.loads.size)
+  claim moves_each_load_once(depot, result, depot.loads.size)
   claim every each in result { rated.has(each) }
 
   // No other plan of those trips has fewer points.
   claim every other: List<Rated> {
-    if is_plan(other, depot.loads.size) and every each in other { rated.has(each) } {
+    if is_plan(depot, other, depot.loads.size) and every each in other { rated.has(each) } {
       total_points(result) <= total_points(other)
     }
   }
 
-  (relays, shares) = best_relays(depot, rated)
+  alone = List.filled_by(depot.loads.size, load => best_alone(depot, rated, load))
+  (relays, shares) = best_relays(depot, rated, alone)
   var plan = relays
-  paired = Set.of(plan.flat_map(relay => relay.trip.departures()))
+  paired = Set.of(plan.flat_map(relay => relay.trip.loads(depot)))
   for load in 0..depot.loads.size {
-    if not paired.has(load) { plan.push(rated[load]) }
+    if not paired.has(load) { plan.push(alone[load]) }
   }
 
-  if not moves_each_load_once(plan, depot.loads.size) { panic("a plan lost or repeated a load") }
-  if not is_cheapest(plan, rated, shares) { panic("a plan with fewer points may have been missed") }
+  if not moves_each_load_once(depot, plan, depot.loads.size) {
+    panic("a plan lost or repeated a load")
+  }
+
+  if not is_cheapest(depot, plan, rated, shares) {
+    panic("a plan with fewer points may have been missed")
+  }
+
   prove every other: List<Rated> {
-    if is_plan(other, depot.loads.size) and every each in other { rated.has(each) } {
+    if is_plan(depot, other, depot.loads.size) and every each in other { rated.has(each) } {
       shares.sum() <= total_points(other)
     }
   } by {
-    shares_add_up(other, shares)
+    shares_add_up(depot, other, shares)
   }
 
   plan
 }
 
-fn moves_each_load_once(plan: [Rated], load_count: Size) -> Bool {
-  plan.flat_map(each => each.trip.departures()).sorted() == List.filled_by(load_count, load => load)
+fn moves_each_load_once(depot: Depot, plan: [Rated], load_count: Size) -> Bool {
+  plan.flat_map(each => each.trip.loads(depot)).sorted() == List.filled_by(load_count, load => load)
 }
 
 spec fn total_points(plan: [Rated]) -> Int { plan.sum(each => each.points) }
 
-spec fn times_moved(trip: Trip, load: Int) -> Int {
+spec fn load_of(depot: Depot, id: DepartureId) -> Int {
+  if depot.departures.get(id) is some(load) { load.id } else { -1 }
+}
+
+spec fn times_moved(depot: Depot, trip: Trip, load: Int) -> Int {
   match trip {
-    :alone(id) => Int(id == load)
-    :relay(relay) => Int(relay.outbound == load) + Int(relay.inbound == load)
+    :alone(id) => Int(load_of(depot, id) == load)
+    :relay(relay) =>
+      Int(load_of(depot, relay.outbound) == load) + Int(load_of(depot, relay.inbound) == load)
   }
 }
 
-spec fn is_plan(plan: [Rated], load_count: Int) -> Bool {
-  every load in 0..load_count { plan.sum(each => times_moved(each.trip, load)) == 1 }
+spec fn is_plan(depot: Depot, plan: [Rated], load_count: Int) -> Bool {
+  every load in 0..load_count { plan.sum(each => times_moved(depot, each.trip, load)) == 1 }
 }
 
 // The plan's points are shared out among the loads, and no trip moves its loads for less than their
 // shares. Then no plan can.
-fn is_cheapest(plan: [Rated], rated: [Rated], shares: [Int]) -> Bool {
+fn is_cheapest(depot: Depot, plan: [Rated], rated: [Rated], shares: [Int]) -> Bool {
   claim if result {
     total_points(plan) == shares.sum()
-      and every each in rated { share_of(each.trip, shares) <= each.points }
+      and every each in rated { share_of(depot, each.trip, shares) <= each.points }
   }
 
   plan.sum(each => each.points) == shares.sum() and rated.all(each => match each.trip {
-    :alone(load) => shares[load] <= each.points
-    :relay(relay) => shares[relay.outbound] + shares[relay.inbound] <= each.points
+    :alone(id) => shares[depot.departures[id].id] <= each.points
+    :relay(relay) => shares[depot.departures[relay.outbound].id]
+        + shares[depot.departures[relay.inbound].id]
+      <= each.points
   })
 }
 
-spec fn share_of(trip: Trip, shares: [Int]) -> Int {
+spec fn share_of(depot: Depot, trip: Trip, shares: [Int]) -> Int {
   match trip {
-    :alone(load) => shares.get(load) else 0
-    :relay(relay) => (shares.get(relay.outbound) else 0) + (shares.get(relay.inbound) else 0)
+    :alone(id) => shares.get(load_of(depot, id)) else 0
+    :relay(relay) => (shares.get(load_of(depot, relay.outbound)) else 0)
+      + (shares.get(load_of(depot, relay.inbound)) else 0)
   }
 }
 
-proof fn shares_add_up(plan: [Rated], shares: [Int]) {
-  require is_plan(plan, shares.size)
-  claim plan.sum(each => share_of(each.trip, shares)) == shares.sum()
+proof fn shares_add_up(depot: Depot, plan: [Rated], shares: [Int]) {
+  require is_plan(depot, plan, shares.size)
+  claim plan.sum(each => share_of(depot, each.trip, shares)) == shares.sum()
 
   if shares.last() is some(share) {
     load = shares.size - 1
-    shares_add_up(plan, shares[..load])
+    shares_add_up(depot, plan, shares[..load])
     prove every end in 0..plan.size + 1 {
-      plan[..end].sum(each => share_of(each.trip, shares))
-        == plan[..end].sum(each => share_of(each.trip, shares[..load]))
-          + share * plan[..end].sum(each => times_moved(each.trip, load))
+      plan[..end].sum(each => share_of(depot, each.trip, shares))
+        == plan[..end].sum(each => share_of(depot, each.trip, shares[..load]))
+          + share * plan[..end].sum(each => times_moved(depot, each.trip, load))
     }
   }
+}
+
+fn best_alone(depot: Depot, rated: [Rated], load: LoadId) -> Rated {
+  claim rated.has(result)
+
+  best = depot.departures_of(load).min_by(id => rated[id].rank(depot))
+    else panic("a load can always leave at its usual time")
+  rated[best]
 }
 
 // A pair's best relay so far, and the points that it saves on both drivers going alone.
 data Saving { points: Size = 0, candidate: Size? = none }
 
-// Trips don't affect each other. So each pair takes its best yard, and choosing the pairs is an
-// assignment problem, which is solved exactly. Also returns each load's share of the points.
-fn best_relays(depot: Depot, rated: [Rated]) -> (List<Rated>, List<Int>) {
+// Trips don't affect each other. So each pair takes its best yard and times, and choosing the pairs
+// is an assignment problem, which is solved exactly. Also returns each load's share of the points.
+fn best_relays(depot: Depot, rated: [Rated], alone: [Rated]) -> (List<Rated>, List<Int>) {
   claim result.1.size == depot.loads.size
   claim every each in result.0 { rated.has(each) }
 
@@ -142,9 +190,16 @@ fn best_relays(depot: Depot, rated: [Rated]) -> (List<Rated>, List<Int>) {
   var savings = List.filled(rows * columns, Saving {})
   for candidate, each in rated {
     :relay(relay) = each.trip else continue
-    points = rated[relay.outbound].points + rated[relay.inbound].points - each.points
-    edit best = savings[relay.outbound * columns + (relay.inbound - rows)]
-    if points > best.points { best = Saving { points, candidate } }
+    (outbound, inbound) = (depot.departures[relay.outbound].id, depot.departures[relay.inbound].id)
+    points = alone[outbound].points + alone[inbound].points - each.points
+    edit best = savings[outbound * columns + (inbound - rows)]
+    is_better = if best.candidate is some(other) {
+      each.rank(depot) < rated[other].rank(depot)
+    } else {
+      points > 0
+    }
+
+    if is_better { best = Saving { points, candidate } }
   }
 
   solution = assignment.solve(rows, columns, savings.map(saving => -saving.points))
@@ -157,5 +212,5 @@ fn best_relays(depot: Depot, rated: [Rated]) -> (List<Rated>, List<Int>) {
   }
 
   prices = solution.prices.rows + solution.prices.columns
-  (relays, List.filled_by(depot.loads.size, load => rated[load].points + prices[load]))
+  (relays, List.filled_by(depot.loads.size, load => alone[load].points + prices[load]))
 }

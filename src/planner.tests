@@ -3,18 +3,19 @@ import ./samples
 import ./tally { Tally }
 
 const example: [u8] = embed "../examples/tomei.json"
+const with_windows: [u8] = embed "../examples/windows.json"
 
 // The fewest points that move all the loads in `left`, by trying every way.
-fn fewest_points(rated: [Rated], left: [Size]) -> Int {
+fn fewest_points(depot: Depot, rated: [Rated], left: [Size]) -> Int {
   first = left.first() else return 0
   options = rated.filter(each => {
-    each.trip.departures().has(first) and each.trip.departures().all(load => left.has(load))
+    each.trip.loads(depot).has(first) and each.trip.loads(depot).all(load => left.has(load))
   })
 
   options
       .map(each => {
         each.points
-          + fewest_points(rated, left.filter(load => not each.trip.departures().has(load)))
+          + fewest_points(depot, rated, left.filter(load => not each.trip.loads(depot).has(load)))
       })
       .min()
     else panic("a load can always go alone")
@@ -32,7 +33,7 @@ test "no other plan has fewer points" (seed: u64, has_ties: Bool) {
   plan = choose(depot, rated)
   loads = List.filled_by(depot.loads.size, load => Size(load))
   expect plan.all(each => rated.has(each))
-  expect plan.sum(each => each.points) == fewest_points(rated, loads)
+  expect plan.sum(each => each.points) == fewest_points(depot, rated, loads)
 }
 
 test "the first of two yards wins a tie, and so does going alone" {
@@ -46,10 +47,11 @@ test "the first of two yards wins a tie, and so does going alone" {
 }
 
 test "every trip is a candidate, unless its yard is where one of its loads is bound" (seed: u64) {
-  depot = samples.any_depot(seed, unit: 1)
+  depot =
+    each(samples.any_depot(seed, unit: 1), Depot(samples.any_file_with_windows(seed, unit: 1)))
   possible = samples.every_trip(depot).filter(trip => {
     :relay(relay) = trip else return true
-    trip.departures().all(load => depot.loads[load].to.place != depot.yards[relay.yard].site.place)
+    trip.departures().all(id => depot.departures[id].to.place != depot.yards[relay.yard].site.place)
   })
 
   expect candidate_count(depot) == possible.size
@@ -58,16 +60,25 @@ test "every trip is a candidate, unless its yard is where one of its loads is bo
 }
 
 test "the last check finds a load that's lost, repeated or unknown" {
+  depot = Depot.read(example)
   relay = rate(:relay(Relay { outbound: 0, inbound: 2, yard: 0 }), 0)
-  expect moves_each_load_once([relay, rate(:alone(1), 0)], 3)
-  expect not moves_each_load_once([relay], 3)
-  expect not moves_each_load_once([relay, rate(:alone(each(0, 2, 3)), 0)], 3)
+  expect moves_each_load_once(depot, [relay, rate(:alone(1), 0)], 3)
+  expect not moves_each_load_once(depot, [relay], 3)
+  expect not moves_each_load_once(depot, [relay, rate(:alone(each(0, 2, 3)), 0)], 3)
+}
+
+test "it also finds a load that's sent out at two times" {
+  depot = Depot.read(with_windows)
+  plan = [rate(:alone(0), 0), rate(:alone(depot.departures_of(1)[0]), 0)]
+  expect moves_each_load_once(depot, plan, 2)
+  expect not moves_each_load_once(depot, [plan[0], rate(:alone(1), 0)], 2)
 }
 
 test "the check of the points finds a plan that a relay would beat" {
+  depot = Depot.read(example)
   alone = [rate(:alone(0), 10), rate(:alone(1), 10)]
   relay = rate(:relay(Relay { outbound: 0, inbound: 1, yard: 0 }), 19)
   rated = [alone[0], alone[1], relay]
-  expect is_cheapest([relay], rated, [9, 10])
-  expect not is_cheapest(alone, rated, [each(9, 10, 11), each(9, 10)])
+  expect is_cheapest(depot, [relay], rated, [9, 10])
+  expect not is_cheapest(depot, alone, rated, [each(9, 10, 11), each(9, 10)])
 }

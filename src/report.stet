@@ -26,6 +26,7 @@ fn nights_played(trial: Trial) -> Text {
 table Column | title: Str       | align: unicode.Align {
   yard       | "Yard"           | :left
   driver     | "Driver"         | :left
+  leaves     | "Leaves"         | :left
   stranded   | "Stranded"       | :right
   home_late  | "Home late"      | :right
   home       | "Avg home"       | :right
@@ -38,7 +39,8 @@ table Column | title: Str       | align: unicode.Align {
 
 // A row for each driver, beside the load that the driver sets out with.
 fn trips_table(depot: Depot, nights: Nights, trips: [Rated]) -> Text {
-  var rows: List<List<Text>> = [Column.all.map(column => Text(column.title))]
+  columns = Column.all.filter(column => column != :leaves or depot.has_windows)
+  var rows: List<List<Text>> = [columns.map(column => Text(column.title))]
   for rated in trips {
     if rows.size > 1 { rows.push([]) }
     yard = match rated.trip {
@@ -49,9 +51,10 @@ fn trips_table(depot: Depot, nights: Nights, trips: [Rated]) -> Text {
     for i, id in rated.trip.departures() {
       load = depot.departures[id]
       total = rated.tallies[i]
-      rows.push(Column.all.map(column => match column {
+      rows.push(columns.map(column => match column {
         :yard => if i == 0 { Text(yard) } else { "" }
         :driver => load.driver
+        :leaves => leaving_time(load)
         :stranded => percent(total.stranded, nights)
         :home_late => percent(total.home_late, nights)
         :home => show(load.leaves + average(total.driver_minutes, nights))
@@ -64,7 +67,13 @@ fn trips_table(depot: Depot, nights: Nights, trips: [Rated]) -> Text {
     }
   }
 
-  unicode.format_table(rows, Column.all.map(column => column.align))
+  unicode.format_table(rows, columns.map(column => column.align))
+}
+
+fn leaving_time(load: Load) -> Text {
+  if load.minutes_moved() == 0 { return show(load.leaves) }
+  sign = if load.leaves < load.window.usual { "-" } else { "+" }
+  "{show(load.leaves)} ({sign}{load.minutes_moved()})"
 }
 
 // A share of the nights. Rounding never turns "rarely" into "never", or "nearly always" into

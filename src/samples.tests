@@ -8,6 +8,29 @@ import ./trip { Relay, Trip }
 
 // Every time is at most 20 units, so a unit of 300 minutes reaches the largest that a file allows.
 pub fn any_depot(seed: u64, unit: Int, most_loads: Size = 3) -> Depot {
+  Depot(any_file(seed, unit, most_loads))
+}
+
+// Most loads get a window of up to four choices. Moving is often free, so that many trips tie.
+pub fn any_file_with_windows(seed: u64, unit: Int, most_loads: Size = 3) -> DepotFile {
+  var file = any_file(seed, unit, most_loads), rng = random.new(~seed)
+  step = rng.between(1, 2) * unit
+  file.window_step = step
+  file.penalties.moved = [0, 0, 7, 30, 1_000_000][rng.below(5)]
+  for edit entry in file.outbound { add_window(edit rng, edit entry, step) }
+  for edit entry in file.inbound { add_window(edit rng, edit entry, step) }
+  file
+}
+
+fn add_window(edit rng: Rng, edit entry: LoadEntry, step: Int) {
+  if rng.chance(0.2) { return }
+  first = max(entry.leaves.minute - rng.below(3 * step), 0)
+  last =
+    min(entry.leaves.minute + rng.below(2 * step), min(entry.due.minute, entry.home_by.minute) - 1)
+  entry.window = (Time { minute: first }, Time { minute: last })
+}
+
+fn any_file(seed: u64, unit: Int, most_loads: Size) -> DepotFile {
   var rng = random.new(seed)
   place_count = rng.between(2, 8)
   break_minutes = rng.between(1, 4) * unit
@@ -42,7 +65,7 @@ pub fn any_depot(seed: u64, unit: Int, most_loads: Size = 3) -> Depot {
     List.filled_by(rng.below(most_loads + 1), i => any_load(edit rng, "out{i}", place_count, unit))
   inbound =
     List.filled_by(rng.below(most_loads + 1), i => any_load(edit rng, "in{i}", place_count, unit))
-  Depot(DepotFile { limits, roads, yards, jams, outbound, inbound })
+  DepotFile { limits, roads, yards, jams, outbound, inbound }
 }
 
 fn any_jam(edit rng: Rng, number: Int, roads: [RoadEntry], unit: Int) -> JamEntry {

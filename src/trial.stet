@@ -1,7 +1,8 @@
 // Tries trips on the same nights, and gives each one points. Fewer are better.
-import ./depot { Depot }
+import ./clock { Minutes }
+import ./depot { Depot, YardId }
 import ./depot_file { Penalties }
-import ./duty { trip_points }
+import ./duty { trip_points, true_move_points }
 import ./nights { Nights, average, numbered }
 import ./sweep
 import ./sweeper { Cores, Sweeper }
@@ -13,10 +14,28 @@ pub data Trial { seed: u64, nights: Nights, cores: Cores, is_plain: Bool = false
 
 pub data Rated { trip: Trip, tallies: Tallies, points: Size }
 
+// Among a pair's trips, or a lone driver's, the lowest rank is the best.
+pub fn Rated.rank(self, depot: Depot) -> (Size, Size, YardId, Minutes, Minutes) {
+  match @trip {
+    :alone(id) => {
+      load = depot.departures[id]
+      (@points, load.minutes_moved(), 0, load.leaves, 0)
+    }
+    :relay(relay) => {
+      outbound = depot.departures[relay.outbound]
+      inbound = depot.departures[relay.inbound]
+      minutes_moved = outbound.minutes_moved() + inbound.minutes_moved()
+      (@points, minutes_moved, relay.yard, outbound.leaves, inbound.leaves)
+    }
+  }
+}
+
 pub spec fn Trial.is_true(self, depot: Depot, rated: Rated) -> Bool {
   (traffic, numbers) = (Traffic(depot, @seed), numbered(1, @nights))
   tally.are_true(rated.tallies, depot, traffic, rated.trip, numbers)
-    and rated.points == (trip_points(depot, traffic, rated.trip, numbers) + @nights / 2) / @nights
+    and rated.points
+      == (trip_points(depot, traffic, rated.trip, numbers) + @nights / 2) / @nights
+        + true_move_points(depot, rated.trip)
 }
 
 pub fn Trial.run(self, depot: Depot, trips: [Trip]) -> List<Rated> {
@@ -35,7 +54,11 @@ pub fn Trial.run(self, depot: Depot, trips: [Trip]) -> List<Rated> {
 }
 
 pub fn Trial.rate(self, depot: Depot, trip: Trip, tallies: Tallies) -> Rated {
-  Rated { trip, tallies, points: points(tallies, depot.penalties, @nights) }
+  Rated {
+    trip,
+    tallies,
+    points: points(tallies, depot.penalties, @nights) + trip.move_points(depot),
+  }
 }
 
 // The points of an average night.

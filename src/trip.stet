@@ -1,5 +1,5 @@
 // The ways to move a load, and how one of them ends on a night.
-import ./depot { Depot, DepartureId, YardId }
+import ./depot { Depot, DepartureId, LoadId, YardId }
 
 // Two drivers leave their own trailers in a yard. Each delivers the other's, and then drives home.
 pub data Relay { outbound: DepartureId, inbound: DepartureId, yard: YardId }
@@ -14,6 +14,17 @@ pub fn Trip.departures(self) -> List<DepartureId> {
   }
 }
 
+pub fn Trip.loads(self, depot: Depot) -> List<LoadId> {
+  @departures().map(id => depot.departures[id].id)
+}
+
+pub fn Trip.move_points(self, depot: Depot) -> Size {
+  match self {
+    :alone(id) => depot.move_points(id)
+    :relay(relay) => depot.move_points(relay.outbound) + depot.move_points(relay.inbound)
+  }
+}
+
 // What became of a load, and of the driver who set out with it.
 pub data Outcome { load_arrives: Size, driver_home: Size, is_stranded: Bool }
 
@@ -24,10 +35,11 @@ pub fn Relay.is_possible(self, depot: Depot) -> Bool {
   yard != depot.departures[@outbound].to and yard != depot.departures[@inbound].to
 }
 
-// Every relay that the two departures could make, in the order of the yards.
-pub fn relays(depot: Depot, outbound: DepartureId, inbound: DepartureId) -> List<Trip> {
-  List
-    .filled_by(depot.yards.size, yard => Relay { outbound, inbound, yard })
+// Every relay that the two loads could make at that yard.
+pub fn relays(depot: Depot, outbound: LoadId, inbound: LoadId, yard: YardId) -> List<Trip> {
+  depot.departures_of(outbound)
+    .flat_map(one => depot.departures_of(inbound)
+      .map(other => Relay { outbound: one, inbound: other, yard }))
     .filter(relay => relay.is_possible(depot))
     .map(relay => Trip.relay(relay))
 }

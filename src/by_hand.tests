@@ -97,8 +97,7 @@ fn written_down(depot: Depot, rated: Rated) -> Attempt {
 }
 
 fn plan_of(depot: Depot, trial: Trial) -> List<Attempt> {
-  planner.choose(depot, planner.rate_candidates(depot, trial))
-    .map(rated => written_down(depot, rated))
+  planner.best_plan(depot, trial).map(rated => written_down(depot, rated))
 }
 
 test "plan and compare find what trying every time by hand does, ties included" (seed: u64) {
@@ -125,6 +124,15 @@ test "plan and compare find what trying every time by hand does, ties included" 
   expect plan.all(each => best.has(each))
   expect plan.flat_map(each => each.loads).sorted() == loads
   expect plan.sum(each => each.points) == fewest_points(best, loads)
+}
+
+test "the plan at the usual times is that of the file without its windows" (seed: u64) {
+  var file = samples.any_file_with_windows(seed, unit: 5, most_loads: 5)
+  depot = Depot(file)
+  for edit entry in file.outbound { entry.window = none }
+  for edit entry in file.inbound { entry.window = none }
+  trial = Trial { seed, nights: 5, cores: 2 }
+  expect plan_of(depot.leaving_at(depot.usual_times()), trial) == plan_of(Depot(file), trial)
 }
 
 test "widening a window never makes the total worse" (seed: u64) {

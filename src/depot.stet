@@ -46,6 +46,7 @@ pub type Depot {
   pub readonly departures: List<Load>,
   pub readonly outbound_departures: Size,
   pub readonly has_windows: Bool,
+  pub readonly window_step: PositiveMinutes,
   first_departures: List<DepartureId>,  // for each load, and then where the last one's end
   sites: Sites,
   routes: List<List<Route>>,
@@ -99,12 +100,36 @@ pub fn Depot.new(file: DepotFile) -> Depot {
     departures,
     outbound_departures: first_departures[file.outbound.size],
     has_windows: entries.any(entry => entry.window is not none),
+    window_step: file.window_step,
     first_departures,
     routes: sites.routes(map),
     sites,
     map,
   }
 }
+
+// The depot that comes of writing a time for each load into the file as `leaves`, with no windows.
+pub fn Depot.leaving_at(take self, times: [Minutes]) -> Depot {
+  require times.size == @loads.size
+
+  loads = List.filled_by(times.size, id => Load {
+    ..@loads[id],
+    leaves: times[id],
+    window: Window.only(times[id]),
+  })
+
+  (departures, first_departures) = list_departures(loads, @window_step)
+  Depot {
+    ..self,
+    loads,
+    departures,
+    outbound_departures: @outbound_count,
+    has_windows: false,
+    first_departures,
+  }
+}
+
+pub fn Depot.usual_times(self) -> List<Minutes> { @loads.map(load => load.window.usual) }
 
 pub fn Depot.inbound_count(self) -> Size { @loads.size - @outbound_count }
 

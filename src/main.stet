@@ -46,8 +46,11 @@ fn run(options: Options) -> Text {
     :plan(file, sweep) => {
       depot = Depot.read(io.read(file.path()))
       trial = sweep.trial(options.seed)
-      rated = planner.rate_candidates(depot, trial)
-      report.plan(depot, trial, planner.choose(depot, rated), tried: planner.candidate_count(depot))
+      plan = planner.best_plan(depot, trial)
+      text = report.plan(depot, trial, plan, tried: planner.candidate_count(depot))
+      if not depot.has_windows { return text }
+      times = depot.usual_times()
+      text + report.totals(plan, usual: planner.best_plan(depot.leaving_at(times), trial))
     }
     :compare(file, load, partner, sweep) => {
       depot = Depot.read(io.read(file.path()))

@@ -4,6 +4,7 @@ import server/scenarios { CommandResult, run_command }
 const example: Str = embed "../examples/tomei.json"
 const with_windows: Str = embed "../examples/windows.json"
 const plan_report: Str = embed "../test/expected/plan.txt"
+const plan_windows_report: Str = embed "../test/expected/plan_windows.txt"
 const compare_report: Str = embed "../test/expected/compare.txt"
 const compare_windows_report: Str = embed "../test/expected/compare_windows.txt"
 const replay_report: Str = embed "../test/expected/replay.txt"
@@ -26,6 +27,69 @@ const twin_yards = `
   }
   `
 
+const limits = `
+  "limits": {
+    "driving_before_break": 240, "break": 30, "driving_per_shift": 540, "shift": 780, "rest": 540
+  },
+  `
+
+const tokyo_to_osaka = limits + `
+  "roads": [
+    { "from": "Tokyo", "to": "Hamamatsu", "minutes": 200 },
+    { "from": "Hamamatsu", "to": "Osaka", "minutes": 200 }
+  ],
+  "yards": [{ "place": "Hamamatsu", "swap": 15 }],
+  `
+
+// At his usual time, Sato would wait 90 minutes for Ito.
+const late_partner = "\{" + tokyo_to_osaka + `
+  "outbound": [{ "load": "rice", "driver": "Sato", "from": "Tokyo", "to": "Osaka",
+    "leaves": "20:00", "due": "06:00", "home_by": "06:00", "window": ["19:30", "20:55"] }],
+  "inbound": [{ "load": "fish", "driver": "Ito", "from": "Osaka", "to": "Tokyo",
+    "leaves": "21:30", "due": "06:00", "home_by": "06:00" }]
+  }
+  `
+
+// At the usual times, Sato would meet Ito.
+const other_pairs = "\{" + tokyo_to_osaka + `
+  "window_step": 60,
+  "outbound": [
+    { "load": "rice", "driver": "Sato", "from": "Tokyo", "to": "Osaka",
+      "leaves": "20:00", "due": "09:00", "home_by": "09:00", "window": ["20:00", "24:00"] },
+    { "load": "tea", "driver": "Kato", "from": "Tokyo", "to": "Osaka",
+      "leaves": "20:30", "due": "09:00", "home_by": "09:00" }
+  ],
+  "inbound": [
+    { "load": "fish", "driver": "Ito", "from": "Osaka", "to": "Tokyo",
+      "leaves": "20:00", "due": "09:00", "home_by": "09:00" },
+    { "load": "sake", "driver": "Mori", "from": "Osaka", "to": "Tokyo",
+      "leaves": "00:00", "due": "09:00", "home_by": "09:00" }
+  ]
+  }
+  `
+
+// Sato can miss the queue on either side of it, and Kato misses it already.
+const free_moves = "\{" + limits + `
+  "penalties": { "moved": 0 },
+  "window_step": 30,
+  "roads": [
+    { "from": "Tokyo", "to": "Ebina", "minutes": 60 },
+    { "from": "Ebina", "to": "Atsugi", "minutes": 20 }
+  ],
+  "yards": [],
+  "jams": [{ "name": "Queue", "along": ["Tokyo", "Ebina"], "percent": 100,
+    "starts": ["19:50", "19:50"], "lasts": [40, 40], "delay": [25, 25] }],
+  "outbound": [
+    { "load": "rice", "driver": "Sato", "from": "Tokyo", "to": "Ebina",
+      "leaves": "20:00", "due": "06:00", "home_by": "06:00", "window": ["19:00", "21:00"] },
+    { "load": "tea", "driver": "Kato", "from": "Tokyo", "to": "Ebina",
+      "leaves": "22:00", "due": "06:00", "home_by": "06:00", "window": ["16:00", "04:00"] }
+  ],
+  "inbound": [{ "load": "fish", "driver": "Ito", "from": "Atsugi", "to": "Ebina",
+    "leaves": "21:00", "due": "21:10", "home_by": "06:00", "window": ["20:00", "21:00"] }]
+  }
+  `
+
 // The example, with nothing in one of its lists.
 fn emptied(list: Str) -> Text {
   (before, rest) = example.cut_text("\"{list}\": [")
@@ -39,6 +103,12 @@ fn with_tool(scene: fn()) {
     autostart: false,
     files: [
       ("depot", example),
+      ("windows", with_windows),
+      ("late_partner", late_partner),
+      ("one_choice", late_partner.replace(`["19:30", "20:55"]`, `["20:00", "20:14"]`)),
+      ("too_wide", late_partner.replace(`["19:30", "20:55"]`, `["17:00", "23:15"]`)),
+      ("other_pairs", other_pairs),
+      ("free_moves", free_moves),
       ("no_yards", emptied("yards")),
       ("no_inbound", emptied("inbound")),
       (
@@ -72,6 +142,86 @@ test "plan proposes pairings and yards, with either version" with scenarios {
   with_tool(() => {
     expect run_command("plan depot -n 100 {each("", "--plain")}")
       == CommandResult { stdout: plan_report }
+  })
+}
+
+test "plan moves a driver to shorten a wait, and says what that saves" with scenarios {
+  with_tool(() => {
+    expect run_command("plan late_partner -n 10 {each("", "--plain")}") == CommandResult {
+      stdout: """
+        1 relay and 0 drivers alone, from 13 trips tried on 10 nights (seed 1)
+
+        Yard       Driver  Leaves       Stranded  Home late  Avg home  Latest (night)  Load  Late  Avg arrival  Points
+        Hamamatsu  Sato    20:45 (+45)        0%         0%     04:25  04:25 (1)       rice    0%        04:55     928
+                   Ito     21:30              0%         0%     04:55  04:55 (1)       fish    0%        04:25
+
+        928 points in all, against 950 at the usual times
+
+        """,
+    }
+  })
+}
+
+test "the plan at the usual times may have other pairs" with scenarios {
+  with_tool(() => {
+    expect run_command("plan other_pairs -n 10 {each("", "--plain")}") == CommandResult {
+      stdout: """
+        2 relays and 0 drivers alone, from 20 trips tried on 10 nights (seed 1)
+
+        Yard       Driver  Leaves        Stranded  Home late  Avg home  Latest (night)  Load  Late  Avg arrival  Points
+        Hamamatsu  Sato    23:00 (+180)        0%         0%     06:55  06:55 (1)       rice    0%        07:25    1010
+                   Mori    00:00               0%         0%     07:25  07:25 (1)       sake    0%        06:55
+
+        Hamamatsu  Kato    20:30               0%         0%     03:55  03:55 (1)       tea     0%        03:25     890
+                   Ito     20:00               0%         0%     03:25  03:25 (1)       fish    0%        03:55
+
+        1900 points in all, against 1960 at the usual times
+
+        """,
+    }
+  })
+}
+
+test "where moving is free, the least move wins, and then the earlier time" with scenarios {
+  with_tool(() => {
+    expect run_command("plan free_moves -n 10 {each("", "--plain")}") == CommandResult {
+      stdout: """
+        0 relays and 3 drivers alone, from 33 trips tried on 10 nights (seed 1)
+
+        Yard     Driver  Leaves       Stranded  Home late  Avg home  Latest (night)  Load  Late  Avg arrival  Points
+        (alone)  Sato    19:30 (-30)        0%         0%     21:30  21:30 (1)       rice    0%        20:30     120
+
+        (alone)  Kato    22:00              0%         0%     00:00  00:00 (1)       tea     0%        23:00     120
+
+        (alone)  Ito     20:30 (-30)        0%         0%     21:10  21:10 (1)       fish    0%        20:50      40
+
+        280 points in all, against 1305 at the usual times
+
+        """,
+    }
+  })
+}
+
+test "plan chooses the times of the example with windows" with scenarios {
+  with_tool(() => {
+    expect run_command("plan windows -n 200") == CommandResult { stdout: plan_windows_report }
+  })
+}
+
+test "a window with one choice still brings the column and the totals" with scenarios {
+  with_tool(() => {
+    text = run_command("plan one_choice -n 1").stdout
+    expect text.contains("Driver  Leaves  Stranded")
+    expect text.ends_with("\n\n950 points in all, against 950 at the usual times\n")
+  })
+}
+
+test "a window with too many choices is refused" with scenarios {
+  with_tool(() => {
+    expect run_command("plan too_wide") == refusal(
+      1,
+      "the window of rice gives 26 choices, but the most is 25: narrow it, or raise `window_step`",
+    )
   })
 }
 

@@ -44,6 +44,10 @@ pub fn rate_candidates(depot: Depot, trial: Trial) -> List<Rated> {
   }
 }
 
+pub fn best_plan(depot: Depot, trial: Trial) -> List<Rated> {
+  choose(depot, rate_candidates(depot, trial))
+}
+
 // The pair's best trip at each yard, best first, and then each driver's best trip alone.
 pub fn compare(depot: Depot, trial: Trial, outbound: LoadId, inbound: LoadId) -> List<Rated> {
   relays = List.filled_by(depot.yards.size, yard => trip.relays(depot, outbound, inbound, yard))

@@ -14,6 +14,12 @@ pub fn plan(depot: Depot, trial: Trial, trips: [Rated], tried: Size) -> Text {
     + trips_table(depot, trial.nights, trips)
 }
 
+// `usual` is the best plan with nobody moved.
+pub fn totals(chosen: [Rated], usual: [Rated]) -> Text {
+  (total, usual_total) = (chosen.sum(rated => rated.points), usual.sum(rated => rated.points))
+  "\n{total} points in all, against {usual_total} at the usual times\n"
+}
+
 pub fn comparison(depot: Depot, trial: Trial, trips: [Rated]) -> Text {
   "Yards from best to worst, and then going alone, {nights_played(trial)}\n\n"
     + trips_table(depot, trial.nights, trips)

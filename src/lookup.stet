@@ -1,5 +1,6 @@
-// Finds the loads and yards that a command line names.
-import ./depot { DepartureId, Depot, LoadId }
+// Finds the loads, yards and times that a command line names.
+import ./clock { Minutes, Time, show }
+import ./depot { DepartureId, Depot, Load, LoadId }
 import ./trip { Relay, Trip }
 
 pub data BadRequest { message: Text }
@@ -45,4 +46,32 @@ pub fn named_trip(depot: Depot, names: [Text]) -> Trip {
   }
 
   :relay(relay)
+}
+
+// When each of the depot's loads leaves. `list` has a time for each load in `names`, which are
+// those of a trip, and the other loads keep their usual times.
+pub fn leaving_times(depot: Depot, names: [Text], list: Str) -> List<Minutes> {
+  _ = named_trip(depot, names)
+  loads = names.first_items(2).map(name => load(depot, name))
+  given = list.split(',').list()
+  if given.size != loads.size {
+    fail BadRequest { message: "--leaves needs {loads.size.with_noun("time")}, one for each load" }
+  }
+
+  var times = depot.usual_times()
+  for i, id in loads { times[id] = leaving_time(depot.loads[id], given[i]) }
+  times
+}
+
+// Any minute of the window will do, on a step or not.
+fn leaving_time(named: Load, text: Str) -> Minutes {
+  time = Time.read(text) else fail BadRequest {
+    message: "the time for {named.name} in --leaves must be from 00:00 to 99:59",
+  }
+
+  if named.window.has(time.minute) { return time.minute }
+
+  (first, last) = (show(named.window.first), show(named.window.last))
+  allowed = if first == last { "at {first}" } else { "from {first} to {last}" }
+  fail BadRequest { message: "{named.name} can't leave at {time}, but only {allowed}" }
 }

@@ -31,11 +31,12 @@ data Sweep {
 
 data Replay {
   night: Nights = 1,  // which night
+  leaves: Text?,      // when each load leaves, in the order named, as in 21:10,20:55
 }
 
 Options is cli.Cli { command as "COMMAND" }
 Sweep is cli.Cli { nights as "-n --nights" }
-Replay is cli.Cli
+Replay is cli.Cli { leaves as "--leaves TIMES" }
 
 fn Sweep.trial(self, seed: u64) -> Trial {
   Trial { seed, nights: @nights, cores: cores.count(), is_plain: @plain }
@@ -59,7 +60,12 @@ fn run(options: Options) -> Text {
       report.comparison(depot, trial, planner.compare(depot, trial, outbound, inbound))
     }
     :replay(file, names, choice) => {
-      depot = Depot.read(io.read(file.path()))
+      var depot = Depot.read(io.read(file.path()))
+      if choice.leaves is some(list) {
+        times = lookup.leaving_times(depot, names, list)
+        depot = depot.leaving_at(times)
+      }
+
       night = Traffic(depot, options.seed).night(choice.night)
       replay.text(depot, night, plain.play(depot, night, lookup.named_trip(depot, names)))
     }

@@ -8,6 +8,7 @@ const plan_windows_report: Str = embed "../test/expected/plan_windows.txt"
 const compare_report: Str = embed "../test/expected/compare.txt"
 const compare_windows_report: Str = embed "../test/expected/compare_windows.txt"
 const replay_report: Str = embed "../test/expected/replay.txt"
+const replay_leaves_report: Str = embed "../test/expected/replay_leaves.txt"
 
 // The two drivers mirror each other, and so do the two yards.
 const twin_yards = `
@@ -105,6 +106,7 @@ fn with_tool(scene: fn()) {
       ("depot", example),
       ("windows", with_windows),
       ("late_partner", late_partner),
+      ("two_windows", late_partner.replace(`"21:30",`, `"21:30", "window": ["21:00", "22:00"],`)),
       ("one_choice", late_partner.replace(`["19:30", "20:55"]`, `["20:00", "20:14"]`)),
       ("too_wide", late_partner.replace(`["19:30", "20:55"]`, `["17:00", "23:15"]`)),
       ("other_pairs", other_pairs),
@@ -291,6 +293,52 @@ test "replay tells one night" with scenarios {
     expect run_command("replay depot medicine parcels Hamamatsu --night 7")
       == CommandResult { stdout: replay_report }
     expect run_command("replay depot parcels").stdout.contains("Sato is stranded, and gets home")
+  })
+}
+
+test "replay takes any minute of each window, in the order that the loads are named"
+    with scenarios {
+  with_tool(() => {
+    trip =
+      each("fish rice Hamamatsu --leaves 21:10,20:55", "rice fish Hamamatsu --leaves 20:55,21:10")
+    expect run_command("replay two_windows {trip}")
+      == CommandResult { stdout: replay_leaves_report }
+    expect run_command("replay two_windows fish --leaves 21:00").stdout
+      .contains("21:00-00:20  drives from Osaka")
+  })
+}
+
+test "without --leaves, everyone leaves at the usual time" with scenarios {
+  with_tool(() => {
+    expect run_command("replay windows medicine parcels Hamamatsu --night 7")
+      == CommandResult { stdout: replay_report }
+    expect run_command("replay {each("windows", "depot")} tea")
+      == run_command("replay depot tea --leaves 19:30")
+  })
+}
+
+test "replay refuses times that the loads can't leave at" with scenarios {
+  with_tool(() => {
+    relay = "replay late_partner rice fish Hamamatsu --leaves"
+    expect run_command("{relay} 20:45,21:15")
+      == refusal(2, "fish can't leave at 21:15, but only at 21:30")
+    time = each("19:29", "20:56")
+    expect run_command("{relay} {time},21:30")
+      == refusal(2, "rice can't leave at {time}, but only from 19:30 to 20:55")
+  })
+}
+
+test "replay refuses a wrong count of times, or one that can't be read" with scenarios {
+  with_tool(() => {
+    relay = "replay late_partner rice fish Hamamatsu --leaves"
+    expect run_command("{relay} {each("20:00", "20:00,21:30,")}")
+      == refusal(2, "--leaves needs 2 times, one for each load")
+    expect run_command("replay late_partner rice --leaves 20:00,21:30")
+      == refusal(2, "--leaves needs 1 time, one for each load")
+    expect run_command("{relay} 20:00,{each("", "21.30")}")
+      == refusal(2, "the time for fish in --leaves must be from 00:00 to 99:59")
+    expect run_command("replay late_partner rice fish --leaves 20:00,21:30")
+      == refusal(2, "name one load, or two loads and a yard")
   })
 }
 

@@ -47,7 +47,8 @@ pub type Depot {
   pub readonly outbound_departures: Size,
   pub readonly has_windows: Bool,
   pub readonly window_step: PositiveMinutes,
-  first_departures: List<DepartureId>,  // for each load, and then where the last one's end
+  // for each load, and then where the last one's end
+  pub readonly first_departures: List<DepartureId>,
   sites: Sites,
   routes: List<List<Route>>,
 }
@@ -132,6 +133,8 @@ pub fn Depot.leaving_at(take self, times: [Minutes]) -> Depot {
 pub fn Depot.usual_times(self) -> List<Minutes> { @loads.map(load => load.window.usual) }
 
 pub fn Depot.inbound_count(self) -> Size { @loads.size - @outbound_count }
+
+pub fn Depot.inbound_departures(self) -> Size { @departures.size - @outbound_departures }
 
 pub fn Depot.departures_of(self, load: LoadId) -> List<DepartureId> {
   first = @first_departures[load]

@@ -2,7 +2,7 @@
 import ./assignment
 import ./depot { DepartureId, Depot, LoadId }
 import ./search
-import ./trial { Rated, Trial }
+import ./trial { Rated, Trial, best_alone }
 import ./trip { Relay, Trip }
 
 // Each departure alone, in order, and then every possible relay. Those go yard by yard, since the
@@ -35,9 +35,7 @@ const few_for_each_departure = 16
 
 // Rates all the candidates, or just those that have a say in the plan.
 pub fn rate_candidates(depot: Depot, trial: Trial) -> List<Rated> {
-  if trial.is_plain
-      or depot.has_windows
-      or candidate_count(depot) <= few_for_each_departure * depot.departures.size {
+  if trial.is_plain or candidate_count(depot) <= few_for_each_departure * depot.departures.size {
     trial.run(depot, candidates(depot))
   } else {
     search.shortlist(depot, trial)
@@ -170,14 +168,6 @@ proof fn shares_add_up(depot: Depot, plan: [Rated], shares: [Int]) {
           + share * plan[..end].sum(each => times_moved(depot, each.trip, load))
     }
   }
-}
-
-fn best_alone(depot: Depot, rated: [Rated], load: LoadId) -> Rated {
-  claim rated.has(result)
-
-  best = depot.departures_of(load).min_by(id => rated[id].rank(depot))
-    else panic("a load can always leave at its usual time")
-  rated[best]
 }
 
 // A pair's best relay so far, and the points that it saves on both drivers going alone.

@@ -5,7 +5,7 @@ part proofs/rough
 
 import ./block { Block, legs_are_driven }
 import ./depot { Depot, Load, DepartureId, Site, YardId }
-import ./duty { Played, true_points }
+import ./duty { Played, true_move_points, true_points }
 import ./floor { clear_minutes, is_under_clear }
 import ./lanes { Row }
 import ./lineup { Lineup }
@@ -236,12 +236,15 @@ fn Side.join_row(self, edit visits: [Visits], more: [Visits]) {
 pub fn RoughFloors.of(self, depot: Depot, relay: Relay) -> Size {
   claim every traffic: Traffic, nights: Nights {
     if @are_for(depot, traffic, nights) {
-      result <= (true_points(depot, traffic, relay, numbered(1, nights)) + nights / 2) / nights
+      result
+        <= (true_points(depot, traffic, relay, numbered(1, nights)) + nights / 2) / nights
+          + true_move_points(depot, :relay(relay))
     }
   }
 
   positions: [Size; 2] = [relay.outbound, relay.inbound - depot.outbound_departures]
   average(@half(depot, 0, positions, relay.yard) + @half(depot, 1, positions, relay.yard), @nights)
+    + Trip.relay(relay).move_points(depot)
 }
 
 // The part of one side's driver. `positions` are those of the two loads in their sides.

@@ -1,7 +1,8 @@
 // Finds the few relays that have a say in the plan, without playing all the others to the end.
 //
-// A relay has no say if its points are above its pair's ceiling (assignment.stet). So each relay
-// has a floor, which is raised step by step for as long as it's under the ceiling:
+// A pair of loads has a relay for each yard and each two times. One has no say if its points are
+// above its pair's ceiling (assignment.stet). So each relay has a floor, which is raised step by
+// step for as long as it's under the ceiling:
 //  1. Every relay starts with a rough floor (rough.stet).
 //  2. It's opened, and gets a closer floor for each tier of nights (floor.stet).
 //  3. It's played a tier at a time, and its real points take the place of each tier's floor.
@@ -10,17 +11,18 @@
 // round. The search ends when every relay is either played out or above its ceiling. So a poor
 // guess costs time, but can't change the plan.
 import ./assignment
-import ./depot { Depot }
+import ./clock { max_minutes }
+import ./depot { DepartureId, Depot }
 import ./depot_file { Penalties }
 import ./floor
-import ./nights { NightSet, average }
+import ./nights { NightSet }
 import ./plain
 import ./rough { RoughFloors }
 import ./sweep
 import ./sweeper { Sweeper }
 import ./tally { Tallies, Tally }
 import ./tiers
-import ./trial { Rated, Trial }
+import ./trial { Rated, Trial, best_alone }
 import ./trip { Relay, Trip }
 
 // The points of an average night.
@@ -29,8 +31,11 @@ type Points = u32
 // In place of the rough floor of a relay that's been opened, or isn't possible.
 const taken = Points.max_value()
 
-// No night costs a relay that many points, even if all goes wrong for both drivers.
-claim every penalties: Penalties { 2 * penalties.points(plain.last_minute, 1, 1, 1) < taken }
+// No night costs a relay that many points, even if all goes wrong for both drivers, and both are
+// moved as far as can be.
+claim every penalties: Penalties {
+  2 * (penalties.points(plain.last_minute, 1, 1, 1) + penalties.moved * max_minutes / 60) < taken
+}
 
 // About this many relays are played first, to learn how far their floors fall short.
 const sample_size = 16
@@ -44,8 +49,8 @@ const most_opened_at_once = 16_384
 const nights_between_ceilings = 40
 const floor_speedup = 16
 
-// A relay goes by its pair of loads, in the order of the assignment's costs, and its yard.
-data Slot { pair: u32, yard: u32 }
+// A relay in little room, with its pair of loads in the order of the assignment's costs.
+data Slot { pair: u32, outbound: u32, inbound: u32, yard: u32 }
 
 data Opened {
   slot: Slot,
@@ -63,8 +68,9 @@ type Search {
   trial: Trial,
   sweeper: Sweeper,
   tiers: List<NightSet>,
-  alone: List<Rated>,
-  rough: List<Points>,         // pair by pair, and then yard by yard
+  alone: List<Rated>,          // for each departure
+  alone_points: List<Size>,    // for each load, at its best time
+  rough: List<Points>,         // a row for each two departures, with an item for each yard
   lowest_rough: List<Points>,  // for each pair
   opened: List<Opened> = [],
   // For each opened relay and tier, the floor of that tier and the later ones. Once the tier has
@@ -74,7 +80,7 @@ type Search {
   gaps: Gaps,
 }
 
-// Returns each load alone, and then the relays that were played out, in the order of the
+// Returns each departure alone, and then the relays that were played out, in the order of the
 // candidates.
 pub fn shortlist(depot: Depot, trial: Trial, tier_step: Size = tiers.step_nights) -> List<Rated> {
   var search = Search(depot, trial, tier_step)
@@ -104,11 +110,21 @@ pub fn shortlist(depot: Depot, trial: Trial, tier_step: Size = tiers.step_nights
   }
 }
 
-fn Slot.relay(self, depot: Depot) -> Relay {
-  Relay {
-    outbound: @pair / depot.inbound_count(),
-    inbound: depot.outbound_count + @pair % depot.inbound_count(),
-    yard: @yard,
+fn Slot.relay(self) -> Relay {
+  Relay { outbound: @outbound, inbound: @inbound, yard: @yard }
+}
+
+fn rough_row(depot: Depot, outbound: DepartureId, inbound: DepartureId) -> Size {
+  outbound * depot.inbound_departures() + (inbound - depot.outbound_departures)
+}
+
+// Visits each two departures that a pair of loads can make.
+inline fn for_each_timing(depot: Depot, pair: Size, visit: fn(DepartureId, DepartureId)) {
+  one = pair / depot.inbound_count()
+  other = depot.outbound_count + pair % depot.inbound_count()
+  firsts = depot.first_departures
+  for outbound in firsts[one]..firsts[one + 1] {
+    for inbound in firsts[other]..firsts[other + 1] { visit(outbound, inbound) }
   }
 }
 
@@ -116,16 +132,19 @@ fn Search.new(depot: Depot, trial: Trial, tier_step: Size) -> Search {
   var sweeper = Sweeper(depot, trial.seed, trial.cores)
   floors = RoughFloors(depot, edit sweeper, trial.nights)
   pairs = depot.outbound_count * depot.inbound_count()
-  var rough = List.filled(pairs * depot.yards.size, taken)
-  rough.parallel_chunks(max(depot.yards.size, 1), (start, edit pair) => {
-    first = Slot { pair: u32(start / pair.size), yard: 0 }.relay(depot)
-    for yard in 0..pair.size {
-      relay = Relay { ..first, yard }
-      if relay.is_possible(depot) { pair[yard] = Points(floors.of(depot, relay)) }
+  rows = depot.outbound_departures * depot.inbound_departures()
+  var rough = List.filled(rows * depot.yards.size, taken)
+  rough.parallel_chunks(max(depot.yards.size, 1), (start, edit row) => {
+    outbound = start / row.size / depot.inbound_departures()
+    inbound = depot.outbound_departures + start / row.size % depot.inbound_departures()
+    for yard in 0..row.size {
+      relay = Relay { outbound, inbound, yard }
+      if relay.is_possible(depot) { row[yard] = Points(floors.of(depot, relay)) }
     }
   })
 
-  alone = floors.alone()
+  tallies = floors.alone()
+  alone = List.filled_by(tallies.size, id => trial.rate(depot, :alone(id), tallies[id]))
   sorted = tiers.sort_nights(depot, sweeper.traffic, trial.nights, tier_step)
   Search {
     depot,
@@ -133,14 +152,22 @@ fn Search.new(depot: Depot, trial: Trial, tier_step: Size) -> Search {
     sweeper,
     gaps: Gaps { before_tier: List.filled(sorted.size, 0) },
     tiers: sorted,
-    alone: List.filled_by(alone.size, load => trial.rate(depot, :alone(load), alone[load])),
+    alone_points: List.filled_by(depot.loads.size, load => best_alone(depot, alone, load).points),
+    alone,
     lowest_rough: List.filled_by(pairs, pair => lowest(rough, pair, depot)),
     rough,
   }
 }
 
 fn lowest(rough: [Points], pair: Size, depot: Depot) -> Points {
-  rough.chunk(pair, depot.yards.size).min() else taken
+  var least = taken
+  for_each_timing(depot, pair, (outbound, inbound) => {
+    for points in rough.chunk(rough_row(depot, outbound, inbound), depot.yards.size) {
+      least = min(least, points)
+    }
+  })
+
+  least
 }
 
 // Plays out some of the relays that look best by their rough floors.
@@ -181,7 +208,7 @@ inline fn Search.with_alone_points(self, edit pairs: [Int], change: fn(Int, Int)
   columns = @depot.inbound_count()
   for row in 0..rows {
     for column, edit pair in pairs.chunk(row, columns) {
-      pair = change(pair, @alone[row].points + @alone[rows + column].points)
+      pair = change(pair, @alone_points[row] + @alone_points[rows + column])
     }
   }
 }
@@ -190,11 +217,18 @@ fn Search.unopened_under(self, ceilings: [Int]) -> List<Slot> {
   var slots = List<Slot>()
   for pair, ceiling in ceilings {
     if @lowest_rough[pair] > ceiling { continue }
-    for yard, points in @rough.chunk(pair, @depot.yards.size) {
-      if points <= ceiling and points != taken {
-        slots.push(Slot { pair: u32(pair), yard: u32(yard) })
+    for_each_timing(@depot, pair, (outbound, inbound) => {
+      for yard, points in @rough.chunk(rough_row(@depot, outbound, inbound), @depot.yards.size) {
+        if points <= ceiling and points != taken {
+          slots.push(Slot {
+            pair: u32(pair),
+            outbound: u32(outbound),
+            inbound: u32(inbound),
+            yard: u32(yard),
+          })
+        }
       }
-    }
+    })
   }
 
   slots
@@ -211,13 +245,18 @@ fn Search.open(edit self, take slots: List<Slot>) {
 }
 
 fn Search.open_chunk(edit self, slots: [Slot]) {
-  relays = slots.map(slot => slot.relay(@depot))
+  relays = slots.map(slot => slot.relay())
   by_tier = floor.floors(edit @sweeper, relays, @tiers)
   for i, slot in slots {
     var left = by_tier.sum(sums => sums[i])
-    rough = replace(edit @rough[slot.pair * @depot.yards.size + slot.yard], taken)
-    @lowest_rough[slot.pair] = lowest(@rough, slot.pair, @depot)
-    @opened.push(Opened { slot, rough, least: Points(left / @trial.nights) })
+    row = rough_row(@depot, slot.outbound, slot.inbound)
+    rough = replace(edit @rough[row * @depot.yards.size + slot.yard], taken)
+    if rough == @lowest_rough[slot.pair] {
+      @lowest_rough[slot.pair] = lowest(@rough, slot.pair, @depot)
+    }
+
+    moving = Trip.relay(relays[i]).move_points(@depot)
+    @opened.push(Opened { slot, rough, least: Points(left / @trial.nights + moving) })
     for sums in by_tier {
       @floors.push(Points(left / @trial.nights))
       left -= sums[i]
@@ -234,7 +273,7 @@ fn Search.play(edit self, tier: Size, ceilings: [Int]) -> Size {
   }
 
   for ids in due.chunks(sweep.chunk_trips) {
-    trips = ids.map(id => Trip.relay(@opened[id].slot.relay(@depot)))
+    trips = ids.map(id => Trip.relay(@opened[id].slot.relay()))
     for i, tallies in sweep.play_all(edit @sweeper, trips, @tiers[tier]) {
       @add_tier(ids[i], tallies)
     }
@@ -251,7 +290,7 @@ fn Search.add_tier(edit self, id: Size, tallies: Tallies) {
   }
 
   tally.join(edit @tallies[each.tallies], tallies)
-  played = average(tally.total_points(@tallies[each.tallies], @depot.penalties), @trial.nights)
+  played = @trial.rate(@depot, :relay(each.slot.relay()), @tallies[each.tallies]).points
 
   edit floors = @floors.chunk(id, @tiers.size)
   floors[each.tiers_played] = each.least
@@ -275,9 +314,9 @@ fn Search.add_tier(edit self, id: Size, tallies: Tallies) {
 fn Search.played_out(self) -> List<Rated> {
   @opened
     .filter(each => each.tiers_played == @tiers.size)
-    .sorted_by(each => (each.slot.yard, each.slot.pair))
+    .sorted_by(each => (each.slot.yard, each.slot.outbound, each.slot.inbound))
     .map(each => Rated {
-      trip: :relay(each.slot.relay(@depot)),
+      trip: :relay(each.slot.relay()),
       tallies: @tallies[each.tallies],
       points: each.least,
     })

@@ -1,6 +1,6 @@
 // Tries trips on the same nights, and gives each one points. Fewer are better.
 import ./clock { Minutes }
-import ./depot { Depot, YardId }
+import ./depot { Depot, LoadId, YardId }
 import ./depot_file { Penalties }
 import ./duty { trip_points, true_move_points }
 import ./nights { Nights, average, numbered }
@@ -28,6 +28,15 @@ pub fn Rated.rank(self, depot: Depot) -> (Size, Size, YardId, Minutes, Minutes) 
       (@points, minutes_moved, relay.yard, outbound.leaves, inbound.leaves)
     }
   }
+}
+
+// `rated` starts with each departure alone, in order.
+pub fn best_alone(depot: Depot, rated: [Rated], load: LoadId) -> Rated {
+  claim rated.has(result)
+
+  best = depot.departures_of(load).min_by(id => rated[id].rank(depot))
+    else panic("a load can always leave at its usual time")
+  rated[best]
 }
 
 pub spec fn Trial.is_true(self, depot: Depot, rated: Rated) -> Bool {

@@ -54,3 +54,16 @@ code=0
 "$PROGRAM" plan star.json --nights 1 2> err || code=$?
 test "$code $(cat err)" = \
   "1 relay: the route from C30000 to A30000 has more than 50,000 roads: join some of them"
+
+# With windows, the search still gives the plain version's plan, and its total at the usual times.
+python3 "$here/add_windows.py" 30 < medium.json > windows.json
+"$PROGRAM" plan windows.json --nights 300 --plain > plain
+"$PROGRAM" plan windows.json --nights 300 > lanes
+diff plain lanes
+
+# Five choices for each of 300 loads. This checksum too came from playing every trip on every night,
+# which takes minutes.
+python3 "$here/add_windows.py" 30 < trunk.json > windows.json
+timeout 60 "$PROGRAM" plan windows.json > plan
+grep -q 'from 5,626,500 trips tried on 10,000 nights' plan
+test "$(cksum < plan)" = "3249983262 34309"

@@ -2,6 +2,7 @@
 import unicode
 import ./clock { Minutes, PositiveMinutes }
 import ./depot_file { DepotFile, JamEntry, Limits, LoadEntry, Penalties }
+import ./rewrite { have_same_roads }
 import ./roads { PlaceId, RoadId, RoadMap, Route, leads }
 import ./window { Window, max_choices }
 
@@ -47,7 +48,7 @@ pub type Depot {
   pub readonly outbound_departures: Size,
   pub readonly has_windows: Bool,
   pub readonly window_step: PositiveMinutes,
-  // for each load, and then where the last one's end
+  // Where each load's departures start, and then where the last ones end.
   pub readonly first_departures: List<DepartureId>,
   sites: Sites,
   routes: List<List<Route>>,
@@ -55,7 +56,24 @@ pub type Depot {
   claim every yard in @yards { @sites.has(yard.site) and yard.swap <= @limits.shift }
   claim every load in @loads { @sites.has(load.home) and @sites.has(load.to) }
   claim every load in @departures { @sites.has(load.home) and @sites.has(load.to) }
+  claim are_choices(@departures, @loads, @window_step)
   claim @sites.are_joined_by(@routes, @map)
+
+// Each departure is a load at one of its choices, and no choice is left out.
+pub spec fn are_choices(departures: [Load], loads: [Load], step: PositiveMinutes) -> Bool {
+  departures.all(departure => loads.any(load => departure.is_choice_of(load, step)))
+    and every load in loads { load.has_every_choice_in(departures, step) }
+}
+
+spec fn Load.has_every_choice_in(self, departures: [Load], step: PositiveMinutes) -> Bool {
+  every leaves: Minutes {
+    if @window.is_choice(step, leaves) { departures.has(Load { ..self, leaves }) }
+  }
+}
+
+spec fn Load.is_choice_of(self, load: Load, step: PositiveMinutes) -> Bool {
+  self == Load { ..load, leaves: @leaves } and load.window.is_choice(step, @leaves)
+}
 
 // Something that's wrong in a depot's file.
 pub data Mistake { message: Text }
@@ -112,6 +130,12 @@ pub fn Depot.new(file: DepotFile) -> Depot {
 // The depot that comes of writing a time for each load into the file as `leaves`, with no windows.
 pub fn Depot.leaving_at(take self, times: [Minutes]) -> Depot {
   require times.size == @loads.size
+  claim have_same_roads(result, old self)
+  claim result.loads.size == times.size
+    and every load in result.departures { load.leaves == load.window.usual }
+  claim every id, load in result.loads {
+    load == Load { ..(old self).loads[id], leaves: times[id], window: Window.only(times[id]) }
+  }
 
   loads = List.filled_by(times.size, id => Load {
     ..@loads[id],
@@ -282,6 +306,8 @@ fn build_window(entry: LoadEntry, step: PositiveMinutes) -> Window {
 }
 
 fn list_departures(loads: [Load], step: PositiveMinutes) -> (List<Load>, List<DepartureId>) {
+  claim are_choices(result.0, loads, step)
+
   var departures = List<Load>(), firsts: List<DepartureId> = [0]
   for load in loads {
     for leaves in load.window.choices(step) { departures.push(Load { ..load, leaves }) }

@@ -34,3 +34,10 @@ test "a bad entry is refused, with its place in the file" {
   expect complaint(`"Tokyo", "to": "Osaka"`, `"Tokyo", "to": "Tokyo"`)
     == "outbound[0]: a load has to go to another place"
 }
+
+test "moving costs 30 points an hour, unless the depot gives another penalty" {
+  expect parse(example).penalties.moved == 30
+  expect complaint(`"yards"`, `"penalties": { "moved": 1000000 }, "yards"`) == "none"
+  expect complaint(`"yards"`, "\"penalties\": \{ \"moved\": {each(-1, 1_000_001)} }, \"yards\"")
+    == "penalties.moved: must be 0 to 1000000"
+}

@@ -95,6 +95,8 @@ pub spec fn trip_points(depot: Depot, traffic: Traffic, trip: Trip, numbers: [Si
 
 // The points for moving a trip's drivers, which are the same on every night.
 pub spec fn true_move_points(depot: Depot, trip: Trip) -> Int {
+  opaque
+
   match trip {
     :alone(id) => charge_for_moving(depot, id)
     :relay(relay) =>

@@ -8,10 +8,21 @@ import ./trip { Relay, Trip }
 // Each departure alone, in order, and then every possible relay. Those go yard by yard, since the
 // sweep's branches are easier to predict when one trip is much like the last.
 pub fn candidates(depot: Depot) -> List<Trip> {
+  claim every id in 0..depot.departures.size { result.has(:alone(id)) }
+  claim every relay: Relay {
+    if is_allowed(depot, relay) { result.has(:relay(relay)) }
+  }
+
   var trips = List.filled_by(depot.departures.size, id => Trip.alone(id))
   for yard in 0..depot.yards.size {
+    invariant has_relays_before(depot, trips, yard, 0, 0)
+
     for outbound in 0..depot.outbound_departures {
+      invariant has_relays_before(depot, trips, yard, outbound, 0)
+
       for inbound in depot.outbound_departures..depot.departures.size {
+        invariant has_relays_before(depot, trips, yard, outbound, inbound)
+
         relay = Relay { outbound, inbound, yard }
         if relay.is_possible(depot) { trips.push(:relay(relay)) }
       }
@@ -19,6 +30,29 @@ pub fn candidates(depot: Depot) -> List<Trip> {
   }
 
   trips
+}
+
+spec fn is_allowed(depot: Depot, relay: Relay) -> Bool {
+  relay.outbound < depot.outbound_departures <= relay.inbound
+    and depot.yards.get(relay.yard) is some(yard)
+    and depot.departures.get(relay.outbound) is some(outbound)
+    and depot.departures.get(relay.inbound) is some(inbound)
+    and yard.site != outbound.to
+    and yard.site != inbound.to
+}
+
+spec fn has_relays_before(
+  depot: Depot,
+  trips: [Trip],
+  yard: Int,
+  outbound: Int,
+  inbound: Int,
+) -> Bool {
+  every relay: Relay {
+    is_before =
+      (Int(relay.yard), Int(relay.outbound), Int(relay.inbound)) < (yard, outbound, inbound)
+    if is_before and is_allowed(depot, relay) { trips.has(:relay(relay)) }
+  }
 }
 
 // How many `candidates` there are, without listing them.
@@ -110,7 +144,10 @@ pub fn choose(depot: Depot, rated: [Rated]) -> List<Rated> {
 }
 
 fn moves_each_load_once(depot: Depot, plan: [Rated], load_count: Size) -> Bool {
-  plan.flat_map(each => each.trip.loads(depot)).sorted() == List.filled_by(load_count, load => load)
+  departures = plan.flat_map(each => each.trip.departures())
+  departures.all(id => id < depot.departures.size)
+    and departures.map(id => depot.departures[id].id).sorted()
+      == List.filled_by(load_count, load => load)
 }
 
 spec fn total_points(plan: [Rated]) -> Int { plan.sum(each => each.points) }

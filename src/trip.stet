@@ -1,5 +1,6 @@
 // The ways to move a load, and how one of them ends on a night.
 import ./depot { Depot, DepartureId, LoadId, YardId }
+import ./duty { true_move_points }
 
 // Two drivers leave their own trailers in a yard. Each delivers the other's, and then drives home.
 pub data Relay { outbound: DepartureId, inbound: DepartureId, yard: YardId }
@@ -19,6 +20,8 @@ pub fn Trip.loads(self, depot: Depot) -> List<LoadId> {
 }
 
 pub fn Trip.move_points(self, depot: Depot) -> Size {
+  claim result == true_move_points(depot, self)
+
   match self {
     :alone(id) => depot.move_points(id)
     :relay(relay) => depot.move_points(relay.outbound) + depot.move_points(relay.inbound)

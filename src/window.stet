@@ -10,8 +10,17 @@ pub fn Window.only(usual: Minutes) -> Window { Window { first: usual, usual, las
 
 pub fn Window.has(self, minute: Int) -> Bool { @first <= minute <= @last }
 
+pub spec fn Window.is_choice(self, step: PositiveMinutes, minute: Int) -> Bool {
+  @first <= minute <= @last and (max(minute, @usual) - min(minute, @usual)) % step == 0
+}
+
 // The times that a plan can choose from, earliest first.
 pub fn Window.choices(self, step: PositiveMinutes) -> List<Minutes> {
+  claim every minute in result { @is_choice(step, minute) }
+  claim every minute: Minutes {
+    if @is_choice(step, minute) { result.has(minute) }
+  }
+
   var times = List<Minutes>()
   for minute in @first..@last + 1 {
     if (minute - @usual) % step == 0 { times.push(minute) }

@@ -15,11 +15,7 @@ pub fn candidates(depot: Depot) -> List<Trip> {
 
   var trips = List.filled_by(depot.departures.size, id => Trip.alone(id))
   for yard in 0..depot.yards.size {
-    invariant has_relays_before(depot, trips, yard, 0, 0)
-
     for outbound in 0..depot.outbound_departures {
-      invariant has_relays_before(depot, trips, yard, outbound, 0)
-
       for inbound in depot.outbound_departures..depot.departures.size {
         invariant has_relays_before(depot, trips, yard, outbound, inbound)
 

@@ -2,10 +2,8 @@
 // model, this is only for claims.
 import ./depot { Depot, Load, Site }
 import ./duty { Duty }
-import ./model { State }
-import ./roads { PlaceId, RoadId }
 import ./tally { Tallies, Tally, are_true }
-import ./traffic { Night, Traffic }
+import ./traffic { Traffic }
 import ./trip { Trip }
 
 // The two depots may have any loads, windows and penalties.
@@ -85,51 +83,4 @@ proof fn same_tally(
 proof fn same_ending(one: Duty, other: Duty, number: Size) {
   require are_duties_alike(one, other)
   claim one.ending(number) == other.ending(number)
-
-  night = one.traffic.night(number)
-  prove every state: State, from: Site, to: Site, home: PlaceId {
-    state.drive(one.depot, night, one.depot.way(from, to), home)
-      == state.drive(other.depot, night, other.depot.way(from, to), home)
-  } by {
-    same_drive(one.depot, other.depot, night, state, one.depot.way(from, to), home)
-  }
-}
-
-proof fn same_drive(
-  one: Depot,
-  other: Depot,
-  night: Night,
-  state: State,
-  route: [RoadId],
-  home: PlaceId,
-) {
-  require have_same_roads(one, other)
-  claim state.drive(one, night, route, home) == state.drive(other, night, route, home)
-
-  if route.last() is some(id) {
-    earlier = route[..route.size - 1]
-    same_drive(one, other, night, state, earlier, home)
-    if state.drive(one, night, earlier, home) is some(before) {
-      same_road(one, other, night, before, id, home)
-    }
-  }
-}
-
-proof fn same_road(
-  one: Depot,
-  other: Depot,
-  night: Night,
-  state: State,
-  id: RoadId,
-  home: PlaceId,
-) {
-  require have_same_roads(one, other)
-  decreases max(model.end_of_time + 1 - state.now, 0)
-  claim state.drive_road(one, night, id, home) == state.drive_road(other, night, id, home)
-
-  arrives = state.now + night.true_minutes(one, id, state.now)
-  if one.map.roads.get(id) is some(road) and state.now <= model.end_of_time {
-    stopped = state.stop(one.limits, arrives, night.clear_minutes(id), road.from != home)
-    same_road(one, other, night, stopped, id, home)
-  }
 }

@@ -31,6 +31,37 @@ To see how every yard does for one pair, and then what happened on Sato's worst 
 
 `--seed N` draws other nights. `plan` and `compare` also take `--nights N`, and `--plain` to use the plain version. `replay` with one load tells of its driver going alone. The exit code is 1 for a mistake in the depot's file, 2 for a bad command line or a file that can't be read, and 3 if a report couldn't be written. A closed pipe ends it quietly, with 141.
 
+## Choosing when drivers leave
+A load may have a `window`, such as `["19:00", "21:00"]`, and `leaves` is then its usual time. `plan` chooses pairs, yards and times together. [examples/windows.json](examples/windows.json) is the same depot, where each driver can leave up to an hour early or late, in steps of 30 minutes:
+
+    tmp/relay plan examples/windows.json
+
+```text
+4 relays and 0 drivers alone, from 1,640 trips tried on 10,000 nights (seed 1)
+
+Yard       Driver     Leaves       Stranded  Home late  Avg home  Latest (night)  Load      Late  Avg arrival  Points
+Hamamatsu  Sato       19:00 (-60)      1.0%       1.1%     03:49  42:34 (9235)    parcels   1.5%        03:43    1473
+           Watanabe   19:00 (-60)      1.5%       1.5%     03:43  42:35 (9235)    medicine  2.3%        03:49
+
+Hamamatsu  Suzuki     20:30 (-60)      0.2%       0.6%     04:46  44:01 (7606)    tires     7.4%        06:27    2237
+           Ito        20:00 (-60)      7.1%       7.4%     06:27  44:49 (7606)    sake      1.2%        04:46
+
+Shimizu    Takahashi  22:00              0%         0%     04:20  06:42 (6740)    paper     0.2%        04:57     802
+           Yamamoto   22:00              0%      <0.1%     04:57  06:31 (6053)    engines   0.3%        04:20
+
+Kakegawa   Tanaka     17:30 (-60)     23.6%      23.6%     06:02  39:22 (8517)    melons    1.6%        03:07    4497
+           Nakamura   19:00 (-30)      0.9%       1.2%     03:07  41:47 (9308)    tea       0.6%        02:47
+
+9009 points in all, against 12374 at the usual times
+```
+
+One time serves for all nights. The shift and the minutes away from home start then, while `due`, `home_by` and the traffic stay where they are. Each combination of times counts as a trip tried. The last number is the total of the best plan with nobody moved, whose pairs may differ.
+
+`compare` shows each yard at its own best times. `replay` uses the usual times, unless `--leaves` gives one for each load, in the order that they're named. Any minute of a window will do:
+
+    tmp/relay compare examples/windows.json parcels medicine
+    tmp/relay replay examples/windows.json parcels medicine Hamamatsu --leaves 19:00,19:00 --night 9235
+
 ## The depot's file
 It's JSON, like [examples/tomei.json](examples/tomei.json), and lengths of time are in minutes. A night runs from noon to noon, so `05:30` is the next morning. After that the hours run on: `43:53` is 19:53 on the next day.
 
@@ -41,9 +72,10 @@ It's JSON, like [examples/tomei.json](examples/tomei.json), and lengths of time 
 | `yards` | Each `place` where drivers can meet, and how long a `swap` takes there. |
 | `jams` | Optional. A jam happens on `percent` of nights, on the roads `along` a list of places, in that direction or `both_ways`. When it `starts`, how long it `lasts` and its `delay` on each road are drawn evenly between two bounds. It delays every truck that enters while it lasts, though never past its end, so a long delay closes the road. Where jams overlap, the worst counts. |
 | `outbound`, `inbound` | The loads. A relay pairs one of each. A `driver` `leaves` with the `load` `from` home, and should be `home_by` a time. The load is `due` at `to`. After a swap, each driver delivers the other's load, and drives home from there. |
-| `penalties` | Optional. The plan is the one with the fewest points on an average night. A driver's minute away from home costs 1, and by default `stranded` costs 10,000, `home_late` 3,000 and `load_late` 1,000. |
+| `window`, `window_step` | Optional. A load's `window` has to hold `leaves`, and end before both `due` and `home_by`. Its choices are `leaves`, and every time a whole number of steps from it that's within the window, ends included. There can be up to 25. The depot has one `window_step`, of 1 to 6,000 minutes, and 15 by default. |
+| `penalties` | Optional. The plan is the one with the fewest points on an average night. A driver's minute away from home costs 1, and by default `stranded` costs 10,000, `home_late` 3,000 and `load_late` 1,000. `moved` costs 30 for each hour between a driver's chosen and usual times. That's charged by the minute and rounded up for each driver, so 45 minutes cost 23. |
 
-A driver only leaves a stop if the next one is within every limit, so breaks fall at the last reachable stop. The first driver at a yard waits for the other, and a wait that's as long as a break counts as one. [NOTES.md](NOTES.md) has the finer rules.
+A driver only leaves a stop if the next one is within every limit, so breaks fall at the last reachable stop. Drivers are taken to know how long the next road will take and when the partner will arrive, and a stop on the road is a whole break or a whole rest. The first driver at a yard waits for the other, and a wait that's as long as a break counts as one. [NOTES.md](NOTES.md) has the finer rules.
 
 ## Speed
 Each of 64 SIMD lanes plays one night, in 16-bit minutes. A trip that runs for weeks, and so might not fit in them, is played by the plain version.
@@ -59,8 +91,12 @@ These times are for 10,000 nights with 40 jams and 10 yards, on a processor with
 | `test/trunk_depot.py 150` | 225,000 | 0.10 s | 0.27 s | 16 MB |
 | `test/trunk_depot.py 300` | 900,000 | 0.25 s | 0.76 s | 30 MB |
 | `test/large_depot.py 100` | 100,000 | 0.22 s | 0.71 s | 18 MB |
+| `test/trunk_depot.py 150`, with 5 choices a load | 5,625,000 | 1.3 s | 3.8 s | 97 MB |
+| `test/large_depot.py 150`, with 5 choices a load | 5,625,000 | 11 s | 35 s | 430 MB |
 
-Fewer relays can be dropped where many are nearly as good as each other, or where drivers pass their own homes on the way to deliver, as in the last row. `--plain`, which also keeps each driver's diary, takes 7 s on the second.
+Fewer relays can be dropped where many are nearly as good as each other, or where drivers pass their own homes on the way to deliver, as in `large_depot.py`. `--plain`, which also keeps each driver's diary, takes 7 s on the second.
+
+The windows in the last two come from `test/add_windows.py 30`. Relays grow with the square of the number of choices, and so does memory: with 25 choices a load, the first of the two takes 17 s and 1.1 GB.
 
 Every command keeps a route between each two places that the loads and yards name, and the depots above have 40 or fewer. If each of 600 loads has two ends of its own, `plan` takes 1.5 s and 320 MB, and twice as many take four times that.
 
@@ -77,7 +113,13 @@ The proofs start from the depot as it's been read, and end at each trip's totals
 - Each lane has exactly the plain version's traffic, its times of delivery and of getting home, and its strandings. So no 16-bit sum wraps into one of those. Both versions are tied to one model in exact arithmetic (src/model.stet).
 - A trip's totals count each night once, and they and its points are the plain version's, on any number of cores. That includes the trips that outlast the lanes. But on a large depot, `plan` puts them together from tiers of nights, which is only tested.
 - Competing plans face identical traffic. A depot's loads, yards, limits and penalties have no effect on it.
-- Neither kind of floor is ever above a relay's true points (src/rough.stet and src/floor.stet), and the search's tiers hold each night once. What the search does with those isn't proved.
+- Neither kind of floor is ever above a relay's true points (src/rough.stet, and src/floor.stet, which leaves the points for moving to the search), and the search's tiers hold each night once. What the search does with those isn't proved.
+
+**Proved of windows,** once the file's been read:
+- Trips can only be made of departures, which are the loads at their choices of time, with no choice left out. So `plan` and `compare` send nobody out at any other time.
+- A trip's totals depend on its loads' ends and times, its yard, the roads, the limits and the traffic, and not on windows or usual times (src/rewrite.stet). That a file with the times written in is read to the same roads and routes is only tested.
+- A trip's points include those for moving, rounded up for each driver.
+- The list of trips that `--plain` and small depots play has every possible one, at every combination of times.
 
 It's also proved that a plan is made of trips that were played out, with their own figures, and that a count of nights is rounded to 0% or 100% only if it's none or all of them.
 
@@ -93,5 +135,6 @@ It's also proved that a plan is made of trips that were played out, with their o
 - Ties come out as with `--plain`. Both hide the costs that have no say before they call the library's assignment, so it sees the same numbers, whatever order it works in. That hiding them gives the same numbers (src/assignment.stet) is tested on every small problem of a few shapes, and on generated ones.
 - A driver doesn't stop while the next stop is in reach, or end a shift while more breaks would bring it in reach.
 - Ordinary trips fit in the lanes, and floors are high enough to be of use. Those only affect the speed.
-- That every possible trip is tried, and which yard wins a tie.
-- Reading the depot's file, that no driver is listed twice, which roads a jam is on, that routes are the quickest, how often jams are drawn, and printing.
+- That the search starts from every possible trip, and the count of trips tried.
+- Which yard and times win a tie, that `compare` shows each yard's best, the total at the usual times, and that widening a window never makes a plan worse. On generated depots, `plan` and `compare` match writing each time into the file by hand (src/by_hand.tests).
+- Reading the depot's file and `--leaves`, which windows are refused, that no driver is listed twice, which roads a jam is on, that routes are the quickest, how often jams are drawn, and printing.

@@ -46,6 +46,38 @@ test "the first of two yards wins a tie, and so does going alone" {
   expect choose(depot, alone + relays) == alone
 }
 
+// Parcels and sake, at a yard, with each driver moved by some minutes.
+fn moved_relay(depot: Depot, yard: Size, outbound: Int, inbound: Int) -> Trip {
+  :relay(Relay { outbound: moved(depot, 0, outbound), inbound: moved(depot, 4, inbound), yard })
+}
+
+fn moved(depot: Depot, load: LoadId, minutes: Int) -> DepartureId {
+  leaves = depot.loads[load].leaves + minutes
+  depot.departures_of(load).first_where(id => depot.departures[id].leaves == leaves)
+    else panic("that's one of its choices")
+}
+
+test "a tie goes to the least moved, the first yard, the earlier outbound, and the earlier inbound" {
+  depot = Depot.read(with_windows)
+  alone = List.filled_by(depot.departures.size, id => rate(:alone(id), 10))
+  best_first = [
+    (1, 0, 0),
+    (0, -30, 0),
+    (0, 0, -30),
+    (0, 0, 30),
+    (0, 30, 0),
+    (1, -30, 0),
+    (0, -60, 0),
+    (0, -30, 30),
+    (0, 0, -60),
+  ].map(((yard, outbound, inbound)) => rate(moved_relay(depot, yard, outbound, inbound), 19))
+  for i, best in best_first {
+    left = copy best_first[i..]
+    expect choose(depot, alone + left)[0] == best
+    expect choose(depot, alone + left.reversed())[0] == best
+  }
+}
+
 test "every trip is a candidate, unless its yard is where one of its loads is bound" (seed: u64) {
   depot =
     each(samples.any_depot(seed, unit: 1), Depot(samples.any_file_with_windows(seed, unit: 1)))

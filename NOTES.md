@@ -14,11 +14,15 @@ None.
 8. No other choice of pairs, yards and times has fewer points, so widening a window never makes the total worse.
 9. `plan` and `compare` only ever send a driver out at one of that load's choices.
 10. A trip's times and chances are exactly those that come of writing its chosen times into the file as `leaves`, with no windows.
+11. A load's price for being late is charged only for that load's lateness, whichever driver delivers it.
+12. Giving every load the same price gives the same output as setting that price for the depot.
+13. A price never changes a given trip's times or chances.
 
 ## Other rules
 - A driver is stranded who takes the rest between two shifts anywhere but at home. Getting home after `home_by` is counted separately.
 - At each stop, a driver knows exactly how long the next road will take and when the partner will arrive. So nobody is caught between stops by a limit, and a road that's too long for a rested driver is refused.
-- The depot's penalties say which plan is best, and the default ones put the drivers first.
+- The depot's penalties and the loads' own prices say which plan is best. The default ones put the drivers first, but a load's price may outweigh them.
+- A load's own `load_late` takes the place of the depot's, even at 0. To use the depot's, leave it out: `null` is refused, like any other value that isn't a whole number from 0 to 1,000,000.
 - A break is taken in one piece, and can't be split.
 - A stop on the road is a whole break or a whole rest. So a driver whose shift has no room for a break is stranded, even if the jam would clear in five minutes.
 - A load's choices are `leaves`, and every time a whole number of steps from it that's within its window, ends included. A window has to hold `leaves`, end before both `due` and `home_by`, and give at most 25 choices. `replay` takes any minute of it.

@@ -1,7 +1,7 @@
 // A depot whose entries fit together, with its names looked up and its routes worked out.
 import unicode
 import ./clock { Minutes, PositiveMinutes }
-import ./depot_file { DepotFile, JamEntry, Limits, LoadEntry, Penalties }
+import ./depot_file { DepotFile, JamEntry, Limits, LoadEntry, Penalties, Penalty }
 import ./rewrite { have_same_roads }
 import ./roads { PlaceId, RoadId, RoadMap, Route, leads }
 import ./window { Window, max_choices }
@@ -27,6 +27,7 @@ pub data Load {
   leaves: Minutes,  // the usual time, or in a departure the chosen one
   window: Window,
   due: Minutes,
+  late_price: Penalty,  // for a night on which it's late: its own, or else the depot's
   home_by: Minutes,
 }
 
@@ -103,9 +104,7 @@ pub fn Depot.new(file: DepotFile) -> Depot {
     yards.push(Yard { site: sites.add(map, yard.place), swap: yard.swap })
   }
 
-  for id, entry in entries {
-    loads.push(build_load(id, entry, file.window_step, map, edit sites))
-  }
+  for id, entry in entries { loads.push(build_load(id, entry, file, map, edit sites)) }
 
   (departures, first_departures) = list_departures(loads, file.window_step)
   Depot {
@@ -275,7 +274,7 @@ fn build_map(file: DepotFile) -> RoadMap {
 fn build_load(
   id: LoadId,
   entry: LoadEntry,
-  step: PositiveMinutes,
+  file: DepotFile,
   map: RoadMap,
   edit sites: Sites,
 ) -> Load {
@@ -286,8 +285,9 @@ fn build_load(
     home: sites.add(map, entry.from),
     to: sites.add(map, entry.to),
     leaves: entry.leaves.minute,
-    window: build_window(entry, step),
+    window: build_window(entry, file.window_step),
     due: entry.due.minute,
+    late_price: if entry.load_late is some(some(own)) { own } else { file.penalties.load_late },
     home_by: entry.home_by.minute,
   }
 }

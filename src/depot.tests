@@ -150,3 +150,15 @@ test "two things can have two names, but not one name in any two spellings" {
     }
   }
 }
+
+test "a load's own price for being late takes the place of the depot's" {
+  (own, usual) = (each(0, 40, 1_000_000), each(0, 700))
+  depot = Depot.read(
+    example
+      .replace(`"yards"`, "\"penalties\": \{ \"load_late\": {usual} }, \"yards\"")
+      .replace(`"due": "05:00"`, "\"due\": \"05:00\", \"load_late\": {own}")
+  )
+  for load in depot.loads + depot.departures {
+    expect load.late_price == if load.name == "medicine" { own } else { usual }
+  }
+}

@@ -61,6 +61,7 @@ pub data LoadEntry {
   leaves: Time,
   window: (Time, Time)? = none,  // the earliest and the latest that the driver could leave instead
   due: Time,
+  load_late: Penalty?? = none,  // in place of the depot's. The inner none is a `null`.
   home_by: Time,
 }
   where from != to, "a load has to go to another place",
@@ -69,14 +70,15 @@ pub data LoadEntry {
     window is not some(ends) or ends.1.minute < min(due.minute, home_by.minute),
     "`window` has to end before both `due` and `home_by`",
     due.minute > leaves.minute and home_by.minute > leaves.minute,
-    "`due` and `home_by` have to be after `leaves` (1 pm on the next day is 37:00)"
+    "`due` and `home_by` have to be after `leaves` (1 pm on the next day is 37:00)",
+    load_late is not some(none), "`load_late` can't be null: leave it out to use the depot's"
 
 // What each mishap costs, where a minute of a driver's time away from home costs one point.
 pub data Penalties {
   stranded: Penalty = 10_000,
   home_late: Penalty = 3000,
-  load_late: Penalty = 1000,
-  moved: Penalty = 30,  // for each hour between a driver's chosen and usual times
+  load_late: Penalty = 1000,  // for a load that has no price of its own
+  moved: Penalty = 30,        // for each hour between a driver's chosen and usual times
 }
 
 // The points for some minutes away from home, and some counts of mishaps.

@@ -41,3 +41,20 @@ test "moving costs 30 points an hour, unless the depot gives another penalty" {
   expect complaint(`"yards"`, "\"penalties\": \{ \"moved\": {each(-1, 1_000_001)} }, \"yards\"")
     == "penalties.moved: must be 0 to 1000000"
 }
+
+fn price_complaint(price: Str) -> Text {
+  complaint(`"due": "05:00"`, "\"due\": \"05:00\", \"load_late\": {price}")
+}
+
+test "a load's price for being late is a whole number from 0 to 1,000,000" {
+  expect price_complaint(each("0", "1000000")) == "none"
+  expect price_complaint(each("-1", "1000001")) == "inbound[1].load_late: must be 0 to 1000000"
+  expect price_complaint(each("2.5", `"5"`, "true", "[5]", "1e30", "99999999999999999999"))
+    .starts_with("inbound[1].load_late: ")
+  expect price_complaint("null")
+    == "inbound[1]: `load_late` can't be null: leave it out to use the depot's"
+}
+
+test "a window may be null, though a price may not" {
+  expect complaint(`"due": "05:00"`, `"window": null, "due": "05:00"`) == "none"
+}

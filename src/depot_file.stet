@@ -81,15 +81,15 @@ pub data Penalties {
   moved: Penalty = 30,        // for each hour between a driver's chosen and usual times
 }
 
-// The points for some minutes away from home, and some counts of mishaps.
-pub inline fn Penalties.points(
+// The points for some minutes away from home, and some counts of drivers' mishaps. A late load is
+// charged at its own `late_price`.
+pub inline fn Penalties.driver_points(
   self,
   minutes: Size,
   stranded: Size,
   home_late: Size,
-  load_late: Size,
 ) -> Size {
-  minutes + stranded * @stranded + home_late * @home_late + load_late * @load_late
+  minutes + stranded * @stranded + home_late * @home_late
 }
 
 pub type Penalty = Int where 0 <= it <= 1_000_000

@@ -73,7 +73,7 @@ pub spec fn Duty.points(self, numbers: [Size]) -> Int {
   @driver_minutes(numbers)
     + @stranded(numbers) * @depot.penalties.stranded
     + @home_late(numbers) * @depot.penalties.home_late
-    + @load_late(numbers) * @depot.penalties.load_late
+    + @load_late(numbers) * @hauled.late_price
 }
 
 // The sum of a relay's points on those nights.

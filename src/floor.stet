@@ -79,7 +79,8 @@ data Half {
   swap: u16,
   leaves: u16,
   home_by: u16,
-  due: u16,  // for the partner's load
+  due: u16,         // for the partner's load
+  late_price: u32,  // also for the partner's load
   is_rest_away: Bool,
 }
 
@@ -115,6 +116,7 @@ fn Half.new(
     leaves: u16(own.leaves),
     home_by: u16(own.home_by),
     due: u16(other.due),
+    late_price: u32(other.late_price),
     is_rest_away: not passes_home(depot, yard.site, other.to, own.home),
   }
 }
@@ -266,7 +268,7 @@ inline fn Batch.floor(
 
 // The least that can go wrong for one driver in a block. Both drivers' minutes go on to share a
 // row, so each counts only as far as half of 16 bits.
-data Least { minutes: Row, stranded: Size, home_late: Size, load_late: Size }
+data Least { minutes: Row, stranded: Size, home_late: Size, late_points: Size }
 
 const most_minutes = u16.max_value() / 2
 
@@ -285,12 +287,13 @@ inline fn Least.points_with(self, other: Least, depot: Depot, nights: BlockNight
     minutes[..end].sum() <= @minutes[..end].sum() + other.minutes[..end].sum()
   }
 
-  depot.penalties.points(
+  drivers = depot.penalties.driver_points(
     sum_first_lanes(minutes, nights.used),
     @stranded + other.stranded,
     @home_late + other.home_late,
-    @load_late + other.load_late,
   )
+
+  drivers + @late_points + other.late_points
 }
 
 inline fn Batch.least(
@@ -329,7 +332,7 @@ inline fn Batch.least(
     minutes,
     stranded: stranded.count_ones(),
     home_late: home_late.count_ones(),
-    load_late: load_late.count_ones(),
+    late_points: load_late.count_ones() * Size(half.late_price),
   }
 
   proof legs_are_driven(block, scene.depot, scene.traffic, scene.lineup, nights.numbers)

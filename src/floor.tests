@@ -9,7 +9,10 @@ fn floors_and_points(depot: Depot, seed: u64, nights: Size) -> List<(Size, Size)
   var sweeper = Sweeper(depot, seed, cores: 2)
   least = floors(edit sweeper, relays, [:range(1, nights)])[0]
   played = tally.play_all(depot, sweeper.traffic, relays.map(relay => Trip.relay(relay)), nights)
-  List.filled_by(relays.size, i => (least[i], tally.total_points(played[i], depot.penalties)))
+  List.filled_by(
+    relays.size,
+    i => (least[i], tally.total_points(played[i], depot, :relay(relays[i]))),
+  )
 }
 
 // On a single night, a floor that's too high can't hide behind one that's too low.

@@ -5,8 +5,10 @@ const example: Str = embed "../examples/tomei.json"
 const with_windows: Str = embed "../examples/windows.json"
 const plan_report: Str = embed "../test/expected/plan.txt"
 const plan_windows_report: Str = embed "../test/expected/plan_windows.txt"
+const plan_prices_report: Str = embed "../test/expected/plan_prices.txt"
 const compare_report: Str = embed "../test/expected/compare.txt"
 const compare_windows_report: Str = embed "../test/expected/compare_windows.txt"
+const compare_prices_report: Str = embed "../test/expected/compare_prices.txt"
 const replay_report: Str = embed "../test/expected/replay.txt"
 const replay_leaves_report: Str = embed "../test/expected/replay_leaves.txt"
 
@@ -91,6 +93,51 @@ const free_moves = "\{" + limits + `
   }
   `
 
+// Whichever outbound load meets Mori is late.
+const one_is_late = "\{" + tokyo_to_osaka + `
+  "outbound": [
+    { "load": "rice", "driver": "Sato", "from": "Tokyo", "to": "Osaka",
+      "leaves": "20:00", "due": "04:00", "home_by": "08:00" },
+    { "load": "medicine", "driver": "Suzuki", "from": "Tokyo", "to": "Osaka",
+      "leaves": "20:10", "due": "04:00", "home_by": "08:00", "load_late": 5000 }
+  ],
+  "inbound": [
+    { "load": "fish", "driver": "Ito", "from": "Osaka", "to": "Tokyo",
+      "leaves": "20:00", "due": "08:00", "home_by": "08:00" },
+    { "load": "tea", "driver": "Mori", "from": "Osaka", "to": "Tokyo",
+      "leaves": "21:30", "due": "08:00", "home_by": "08:00" }
+  ]
+  }
+  `
+
+// No load can be on time, and each has another price.
+const all_are_late = "\{" + tokyo_to_osaka + `
+  "penalties": { "load_late": 700 },
+  "outbound": [
+    { "load": "rice", "driver": "Sato", "from": "Tokyo", "to": "Osaka",
+      "leaves": "20:00", "due": "01:00", "home_by": "08:00", "load_late": 0 },
+    { "load": "paper", "driver": "Suzuki", "from": "Tokyo", "to": "Hamamatsu",
+      "leaves": "20:00", "due": "23:00", "home_by": "08:00", "load_late": 1000000 }
+  ],
+  "inbound": [
+    { "load": "fish", "driver": "Ito", "from": "Osaka", "to": "Tokyo",
+      "leaves": "20:00", "due": "01:00", "home_by": "08:00" },
+    { "load": "tea", "driver": "Mori", "from": "Osaka", "to": "Hamamatsu",
+      "leaves": "21:00", "due": "23:00", "home_by": "08:00", "load_late": 40 }
+  ]
+  }
+  `
+
+// Moving the drivers could save either load, but only the fish is worth it.
+const worth_a_move = "\{" + tokyo_to_osaka + `
+  "window_step": 30,
+  "outbound": [{ "load": "rice", "driver": "Sato", "from": "Tokyo", "to": "Osaka", "leaves": "20:00",
+    "due": "02:30", "home_by": "08:00", "window": ["19:00", "20:00"], "load_late": 20 }],
+  "inbound": [{ "load": "fish", "driver": "Ito", "from": "Osaka", "to": "Tokyo", "leaves": "20:00",
+    "due": "03:00", "home_by": "08:00", "window": ["19:00", "20:00"], "load_late": 4000 }]
+  }
+  `
+
 // The example, with nothing in one of its lists.
 fn emptied(list: Str) -> Text {
   (before, rest) = example.cut_text("\"{list}\": [")
@@ -128,6 +175,11 @@ fn with_tool(scene: fn()) {
           `"window_step": 25, "penalties": { "moved": 50 }`,
         ),
       ),
+      ("dear_medicine", example.replace(`"due": "05:00"`, `"due": "05:00", "load_late": 10000`)),
+      ("one_is_late", one_is_late),
+      ("too_dear", one_is_late.replace("5000", "1000001")),
+      ("all_are_late", all_are_late),
+      ("worth_a_move", worth_a_move),
       ("twin_yards", twin_yards),
       ("cut", example[..200]),
       ("bound", example.replace(`"place": "Okazaki"`, `"place": "Osaka"`)),
@@ -231,6 +283,111 @@ test "the seed and the penalties are heeded" with scenarios {
   with_tool(() => {
     expect run_command("plan depot -n 100 --seed 2").stdout.lines()[3] != plan_report.lines()[3]
     expect run_command("plan careless -n 100").stdout.lines()[3] != plan_report.lines()[3]
+  })
+}
+
+test "the dearer load gets the partner who's on time" with scenarios {
+  with_tool(() => {
+    expect run_command("plan one_is_late -n 10 {each("", "--plain")}") == CommandResult {
+      stdout: """
+        2 relays and 0 drivers alone, from 8 trips tried on 10 nights (seed 1)
+
+        Yard       Driver  Stranded  Home late  Avg home  Latest (night)  Load      Late  Avg arrival  Points
+        Hamamatsu  Sato          0%         0%     04:25  04:25 (1)       rice      100%        04:55    1950
+                   Mori          0%         0%     04:55  04:55 (1)       tea         0%        04:25
+
+        Hamamatsu  Suzuki        0%         0%     03:35  03:35 (1)       medicine    0%        03:35     900
+                   Ito           0%         0%     03:35  03:35 (1)       fish        0%        03:35
+
+        """,
+    }
+  })
+}
+
+test "a load's price may be above or below the depot's, in a relay or alone" with scenarios {
+  with_tool(() => {
+    expect run_command("plan all_are_late -n 10 {each("", "--plain")}") == CommandResult {
+      stdout: """
+        1 relay and 2 drivers alone, from 5 trips tried on 10 nights (seed 1)
+
+        Yard       Driver  Stranded  Home late  Avg home  Latest (night)  Load   Late  Avg arrival   Points
+        Hamamatsu  Sato          0%         0%     03:25  03:25 (1)       rice   100%        03:25     1590
+                   Ito           0%         0%     03:25  03:25 (1)       fish   100%        03:25
+
+        (alone)    Suzuki        0%         0%     03:10  03:10 (1)       paper  100%        23:20  1000430
+
+        (alone)    Mori          0%         0%     04:10  04:10 (1)       tea    100%        00:20      470
+
+        """,
+    }
+  })
+}
+
+test "a load's price counts in choosing times, and in both totals" with scenarios {
+  with_tool(() => {
+    expect run_command("plan worth_a_move -n 10 {each("", "--plain")}") == CommandResult {
+      stdout: """
+        1 relay and 0 drivers alone, from 15 trips tried on 10 nights (seed 1)
+
+        Yard       Driver  Leaves       Stranded  Home late  Avg home  Latest (night)  Load  Late  Avg arrival  Points
+        Hamamatsu  Sato    19:30 (-30)        0%         0%     02:55  02:55 (1)       rice  100%        03:25     925
+                   Ito     20:00              0%         0%     03:25  03:25 (1)       fish    0%        02:55
+
+        925 points in all, against 4910 at the usual times
+
+        """,
+    }
+  })
+}
+
+test "a price on the medicine sends it by way of Kakegawa" with scenarios {
+  with_tool(() => {
+    version = each("", "--plain")
+    expect run_command("plan dear_medicine -n 500 {version}")
+      == CommandResult { stdout: plan_prices_report }
+    expect run_command("compare dear_medicine medicine parcels -n 500 {version}")
+      == CommandResult { stdout: compare_prices_report }
+  })
+}
+
+test "replay says nothing of prices" with scenarios {
+  with_tool(() => {
+    expect run_command("replay one_is_late medicine tea Hamamatsu") == CommandResult {
+      stdout: """
+        No jams
+
+        Suzuki gets home at 04:25, on time
+          20:10-23:30  drives from Tokyo to Hamamatsu
+          23:30-00:50  waits at Hamamatsu
+          00:50-01:05  hitches the other trailer
+          01:05-04:25  drives from Hamamatsu to Tokyo
+
+        Mori gets home at 04:55, on time
+          21:30-00:50  drives from Osaka to Hamamatsu
+          00:50-01:05  hitches the other trailer
+          01:05-01:35  takes a break at Hamamatsu
+          01:35-04:55  drives from Hamamatsu to Osaka
+
+        The trailer of medicine arrives at 04:55, 55 min late
+          20:10-23:30  with Suzuki
+          23:30-01:05  in the yard at Hamamatsu
+          01:05-04:55  with Mori
+          04:55        in the yard at Osaka
+
+        The trailer of tea arrives at 04:25, on time
+          21:30-00:50  with Mori
+          00:50-01:05  in the yard at Hamamatsu
+          01:05-04:25  with Suzuki
+          04:25        in the yard at Tokyo
+
+        """,
+    }
+  })
+}
+
+test "a price that's too high is refused" with scenarios {
+  with_tool(() => {
+    expect run_command("plan too_dear") == refusal(1, "outbound[1].load_late: must be 0 to 1000000")
   })
 }
 

@@ -14,7 +14,7 @@ pub spec fn have_same_roads(one: Depot, other: Depot) -> Bool {
     and every from: Site, to: Site { one.way(from, to) == other.way(from, to) }
 }
 
-// Their windows and usual times may differ.
+// Their windows, usual times and prices for being late may differ.
 spec fn are_loads_alike(one: Load, other: Load) -> Bool {
   one.home == other.home
     and one.to == other.to

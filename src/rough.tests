@@ -13,7 +13,7 @@ fn floors_and_points(depot: Depot, seed: u64, nights: Nights) -> List<(Size, Siz
   expect floors.alone() == tally.play_all(depot, traffic, alone, nights)
   samples.possible_relays(depot).map(relay => {
     tallies = tally.play_all(depot, traffic, [:relay(relay)], nights)[0]
-    (floors.of(depot, relay), average(tally.total_points(tallies, depot.penalties), nights))
+    (floors.of(depot, relay), average(tally.total_points(tallies, depot, :relay(relay)), nights))
   })
 }
 

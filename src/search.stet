@@ -13,7 +13,7 @@
 import ./assignment
 import ./clock { max_minutes }
 import ./depot { DepartureId, Depot }
-import ./depot_file { Penalties }
+import ./depot_file { Penalties, Penalty }
 import ./floor
 import ./nights { NightSet }
 import ./plain
@@ -33,8 +33,9 @@ const taken = Points.max_value()
 
 // No night costs a relay that many points, even if all goes wrong for both drivers, and both are
 // moved as far as can be.
-claim every penalties: Penalties {
-  2 * (penalties.points(plain.last_minute, 1, 1, 1) + penalties.moved * max_minutes / 60) < taken
+claim every penalties: Penalties, late_price: Penalty {
+  moving = penalties.moved * max_minutes / 60
+  2 * (penalties.driver_points(plain.last_minute, 1, 1) + late_price + moving) < taken
 }
 
 // About this many relays are played first, to learn how far their floors fall short.

@@ -182,18 +182,22 @@ fn Tally.join(edit self, other: Tally) {
 }
 
 // The sum of a trip's points over all its nights.
-pub fn total_points(tallies: Tallies, penalties: Penalties) -> Size {
-  claim every depot: Depot, traffic: Traffic, trip: Trip, played: Played {
-    if penalties == depot.penalties and are_true(tallies, depot, traffic, trip, played.numbers) {
+pub fn total_points(tallies: Tallies, depot: Depot, trip: Trip) -> Size {
+  claim every traffic: Traffic, played: Played {
+    if are_true(tallies, depot, traffic, trip, played.numbers) {
       result == duty.trip_points(depot, traffic, trip, played.numbers)
     }
   }
 
-  tallies[0].points(penalties) + tallies[1].points(penalties)
+  match trip {
+    :alone(id) => tallies[0].points(depot.penalties, depot.departures[id])
+    :relay(relay) => tallies[0].points(depot.penalties, depot.departures[relay.outbound])
+      + tallies[1].points(depot.penalties, depot.departures[relay.inbound])
+  }
 }
 
-fn Tally.points(self, penalties: Penalties) -> Size {
-  penalties.points(@driver_minutes, @stranded, @home_late, @load_late)
+fn Tally.points(self, penalties: Penalties, load: Load) -> Size {
+  penalties.driver_points(@driver_minutes, @stranded, @home_late) + @load_late * load.late_price
 }
 
 pub fn add_night(edit tallies: Tallies, depot: Depot, trip: Trip, night: Night, number: Size) {

@@ -1,7 +1,6 @@
 // Tries trips on the same nights, and gives each one points. Fewer are better.
 import ./clock { Minutes }
 import ./depot { Depot, LoadId, YardId }
-import ./depot_file { Penalties }
 import ./duty { trip_points, true_move_points }
 import ./nights { Nights, average, numbered }
 import ./sweep
@@ -62,21 +61,11 @@ pub fn Trial.run(self, depot: Depot, trips: [Trip]) -> List<Rated> {
   List.filled_by(trips.size, i => @rate(depot, trips[i], all[i]))
 }
 
+// The points are those of an average night.
 pub fn Trial.rate(self, depot: Depot, trip: Trip, tallies: Tallies) -> Rated {
   Rated {
     trip,
     tallies,
-    points: points(tallies, depot.penalties, @nights) + trip.move_points(depot),
+    points: average(tally.total_points(tallies, depot, trip), @nights) + trip.move_points(depot),
   }
-}
-
-// The points of an average night.
-fn points(tallies: Tallies, penalties: Penalties, nights: Nights) -> Size {
-  average(tally.total_points(tallies, penalties), nights)
-}
-
-test "points are the drivers' minutes and the penalties, for each night" {
-  first = tally.Tally { stranded: 1, home_late: 2, driver_minutes: 5000, load_minutes: 7777 }
-  second = tally.Tally { load_late: 5, driver_minutes: 4005 }
-  expect points([first, second], Penalties {}, 10) == 1000 + 600 + 500 + 500 + 401
 }

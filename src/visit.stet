@@ -322,7 +322,8 @@ pub inline fn Visits.floor(
     after_meeting(@arrivals, partner.arrivals, visitor, onward, delivery, whole_way, played.numbers)
   }
 
-  depot.penalties.points(minutes, mishaps.stranded, home_late, load_late)
+  depot.penalties.driver_points(minutes, mishaps.stranded, home_late)
+    + load_late * onward.hauled.late_price
 }
 
 pub spec fn Visits.are_paired(

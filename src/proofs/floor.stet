@@ -8,6 +8,7 @@ spec fn Half.has_terms_of(self, duty: Duty) -> Bool {
     and @leaves == duty.own.leaves
     and @home_by == duty.own.home_by
     and @due == duty.hauled.due
+    and @late_price == duty.hauled.late_price
     and @is_rest_away == stays_away(duty.depot, yard.site, duty.hauled.to, duty.own.home)
 }
 
@@ -66,7 +67,7 @@ spec fn Least.is_under(self, duty: Duty, nights: BlockNights) -> Bool {
     and @minutes[..nights.used].sum() <= duty.driver_minutes(nights.counted())
     and @stranded <= duty.stranded(nights.counted())
     and @home_late <= duty.home_late(nights.counted())
-    and @load_late <= duty.load_late(nights.counted())
+    and @late_points <= duty.load_late(nights.counted()) * duty.hauled.late_price
 }
 
 spec fn Batch.are_sides(self, half: Half, partner: Half, duty: Duty, scene: Scene) -> Bool {

@@ -1,11 +1,11 @@
 // A dispatcher who tries every time by hand, by writing it into a file that has no windows. This is
-// written from the rules for windows, and doesn't use the code that applies them.
+// written from the rules for windows and prices, and doesn't use the code that applies them.
 import ./clock { Time }
 import ./depot { Depot }
 import ./depot_file { DepotFile, LoadEntry }
 import ./planner
 import ./samples
-import ./tally { Tallies }
+import ./tally { Tallies, Tally }
 import ./trial { Rated, Trial }
 import ./trip { Relay, Trip }
 
@@ -38,10 +38,24 @@ fn attempt(file: DepotFile, trial: Trial, loads: [Size], yard: Size?, times: [In
     :alone(0)
   }
 
-  rated = Trial { ..trial, is_plain: true }.run(rewritten, [chosen])[0]
+  tallies = Trial { ..trial, is_plain: true }.run(rewritten, [chosen])[0].tallies
+  sum = List.filled_by(loads.size, i => points_of(file, written[i], tallies[i])).sum()
   charge =
     minutes_moved(file, loads, times).sum(minutes => (minutes * file.penalties.moved + 59) / 60)
-  Attempt { loads, yard, times, tallies: rated.tallies, points: rated.points + charge }
+  Attempt { loads, yard, times, tallies, points: (sum + trial.nights / 2) / trial.nights + charge }
+}
+
+// For a load and its driver, over all the nights.
+fn points_of(file: DepotFile, entry: LoadEntry, tally: Tally) -> Int {
+  price = match entry.load_late {
+    some(some(own)) => own
+    else => file.penalties.load_late
+  }
+
+  tally.driver_minutes
+    + tally.stranded * file.penalties.stranded
+    + tally.home_late * file.penalties.home_late
+    + tally.load_late * price
 }
 
 fn best_first(file: DepotFile, attempts: [Attempt]) -> List<Attempt> {

@@ -3,7 +3,9 @@
 import random { Rng }
 import ./clock { Time }
 import ./depot { Depot }
-import ./depot_file { DepotFile, JamEntry, Limits, LoadEntry, Percent, RoadEntry, YardEntry }
+import ./depot_file {
+  DepotFile, JamEntry, Limits, LoadEntry, Penalty, Percent, RoadEntry, YardEntry,
+}
 import ./trip { Relay, Trip }
 
 // Every time is at most 20 units, so a unit of 300 minutes reaches the largest that a file allows.
@@ -65,7 +67,25 @@ fn any_file(seed: u64, unit: Int, most_loads: Size) -> DepotFile {
     List.filled_by(rng.below(most_loads + 1), i => any_load(edit rng, "out{i}", place_count, unit))
   inbound =
     List.filled_by(rng.below(most_loads + 1), i => any_load(edit rng, "in{i}", place_count, unit))
-  DepotFile { limits, roads, yards, jams, outbound, inbound }
+  file = DepotFile { limits, roads, yards, jams, outbound, inbound }
+  if rng.chance(0.3) { return file }
+  with_prices(file, _ => any_price(edit rng))
+}
+
+// Half are none, for a load that uses the depot's.
+pub fn any_price(edit rng: Rng) -> Penalty? {
+  if rng.chance(0.5) { none } else { [0, 7, 10_000, 1_000_000][rng.below(4)] }
+}
+
+// Gives each load the price for being late that goes with its name, or none of its own.
+pub fn with_prices(take file: DepotFile, price_of: fn(Str) -> Penalty?) -> DepotFile {
+  for edit entry in file.outbound { set_price(edit entry, price_of(entry.load)) }
+  for edit entry in file.inbound { set_price(edit entry, price_of(entry.load)) }
+  file
+}
+
+fn set_price(edit entry: LoadEntry, price: Penalty?) {
+  entry.load_late = if price is none { none } else { some(price) }
 }
 
 fn any_jam(edit rng: Rng, number: Int, roads: [RoadEntry], unit: Int) -> JamEntry {

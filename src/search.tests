@@ -77,6 +77,13 @@ test "busy depots do too, whatever the penalties" (seed: u64, outbound: u8, inbo
   _ = expect_same_plan(depot, Trial { seed, nights: 24, cores: 2 })
 }
 
+test "and whatever each load's price for being late" (seed: u64, outbound: u8, inbound: u8) {
+  var rng = random.new(~seed)
+  file = busy_file(seed, outbound % 14, inbound % 14, Penalties {})
+  depot = Depot(samples.with_prices(file, _ => samples.any_price(edit rng)))
+  _ = expect_same_plan(depot, Trial { seed, nights: 24, cores: 2 })
+}
+
 test "awkward depots with windows do too" (seed: u64, nights: u8) {
   depot =
     Depot(samples.any_file_with_windows(seed, unit: [1, 5, 300][Int(seed % 3)], most_loads: 4))

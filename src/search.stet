@@ -12,7 +12,7 @@
 // guess costs time, but can't change the plan.
 import ./assignment
 import ./clock { max_minutes }
-import ./depot { DepartureId, Depot }
+import ./depot { DepartureId, Depot, LoadId }
 import ./depot_file { Penalties, Penalty }
 import ./floor
 import ./nights { NightSet }
@@ -50,6 +50,9 @@ const most_opened_at_once = 16_384
 const nights_between_ceilings = 40
 const floor_speedup = 16
 
+// The weight of a pair whose stake is the average one.
+const usual_weight = 1024
+
 // A relay in little room, with its pair of loads in the order of the assignment's costs.
 data Slot { pair: u32, outbound: u32, inbound: u32, yard: u32 }
 
@@ -61,8 +64,9 @@ data Opened {
   tallies: u32 = 0,  // a position in Search.tallies, once a tier has been played
 }
 
-// The sums of how far each step's floor fell short, for the relays that have been played out.
-data Gaps { count: Size = 0, rough: Int = 0, before_tier: List<Int> }
+// The sums of how far each step's floor fell short, for the relays that have been played out, and
+// of those relays' stakes.
+data Gaps { count: Size = 0, stakes: Size = 0, rough: Int = 0, before_tier: List<Int> }
 
 type Search {
   depot: read Depot,
@@ -73,6 +77,7 @@ type Search {
   alone_points: List<Size>,    // for each load, at its best time
   rough: List<Points>,         // a row for each two departures, with an item for each yard
   lowest_rough: List<Points>,  // for each pair
+  stakes: List<Size>,          // for each pair
   opened: List<Opened> = [],
   // For each opened relay and tier, the floor of that tier and the later ones. Once the tier has
   // been played, it's the whole floor that the relay had before.
@@ -85,26 +90,30 @@ type Search {
 // candidates.
 pub fn shortlist(depot: Depot, trial: Trial, tier_step: Size = tiers.step_nights) -> List<Rated> {
   var search = Search(depot, trial, tier_step)
-  search.play_sample()
+  search.run()
+  search.alone + search.played_out()
+}
 
-  // Low guesses waste no play, but take many rounds. So they start low, and grow.
-  var percent = 60
+fn Search.run(edit self) {
+  @play_sample()
+
+  // Low guesses waste no play, but take many rounds. So they start low, and grow. Where the
+  // stakes differ, a few huge gaps put the usual one far above that of a good relay.
+  var percent = if @stakes.min() == @stakes.max() { 60 } else { 7 }
   loop {
-    var ceilings = search.ceilings(percent)
-    unopened = search.unopened_under(ceilings)
-    if unopened.is_empty() and search.opened.all(each => not search.is_due(each, ceilings)) {
-      return search.alone + search.played_out()
-    }
+    var ceilings = @ceilings(percent)
+    unopened = @unopened_under(ceilings)
+    if unopened.is_empty() and @opened.all(each => not @is_due(each, ceilings)) { return }
 
-    var nights_played = unopened.size * trial.nights / floor_speedup
-    search.open(unopened)
-    for tier in 0..search.tiers.size {
+    var nights_played = unopened.size * @trial.nights / floor_speedup
+    @open(unopened)
+    for tier in 0..@tiers.size {
       if nights_played > ceilings.size * nights_between_ceilings {
-        ceilings = search.ceilings(percent)
+        ceilings = @ceilings(percent)
         nights_played = 0
       }
 
-      nights_played += search.play(tier, ceilings) * search.tiers[tier].count()
+      nights_played += @play(tier, ceilings) * @tiers[tier].count()
     }
 
     percent = min(3 * percent, 1 << 30)
@@ -119,10 +128,22 @@ fn rough_row(depot: Depot, outbound: DepartureId, inbound: DepartureId) -> Size 
   outbound * depot.inbound_departures() + (inbound - depot.outbound_departures)
 }
 
+fn loads_of(depot: Depot, pair: Size) -> (LoadId, LoadId) {
+  (pair / depot.inbound_count(), depot.outbound_count + pair % depot.inbound_count())
+}
+
+// The points of a night on which all goes wrong for a pair. A floor falls short by the mishaps that
+// it misses, so gaps grow with the stake. One guess for all pairs would be far too high for most,
+// if a few loads were dear, and nearly every relay would be opened.
+fn stake(depot: Depot, pair: Size) -> Size {
+  (one, other) = loads_of(depot, pair)
+  drivers = 2 * depot.penalties.driver_points(depot.limits.shift, 1, 1)
+  drivers + depot.loads[one].late_price + depot.loads[other].late_price
+}
+
 // Visits each two departures that a pair of loads can make.
 inline fn for_each_timing(depot: Depot, pair: Size, visit: fn(DepartureId, DepartureId)) {
-  one = pair / depot.inbound_count()
-  other = depot.outbound_count + pair % depot.inbound_count()
+  (one, other) = loads_of(depot, pair)
   firsts = depot.first_departures
   for outbound in firsts[one]..firsts[one + 1] {
     for inbound in firsts[other]..firsts[other + 1] { visit(outbound, inbound) }
@@ -157,6 +178,7 @@ fn Search.new(depot: Depot, trial: Trial, tier_step: Size) -> Search {
     alone,
     lowest_rough: List.filled_by(pairs, pair => lowest(rough, pair, depot)),
     rough,
+    stakes: List.filled_by(pairs, pair => stake(depot, pair)),
   }
 }
 
@@ -181,16 +203,21 @@ fn Search.play_sample(edit self) {
   for tier in 0..@tiers.size { _ = @play(tier, no_ceilings) }
 }
 
-// Each pair's ceiling, if each floor falls short by `percent` of the usual gap.
+// Each pair's ceiling, if each floor falls short by `percent` of the usual gap for its stake.
 fn Search.ceilings(self, percent: Size) -> List<Int> {
   rough_guess = @gaps.guess(@gaps.rough, percent)
   guesses = @gaps.before_tier.map(sum => @gaps.guess(sum, percent)) + [0]
   rows = @depot.outbound_count
   columns = @depot.inbound_count()
-  var costs = @lowest_rough.map(points => points + rough_guess)
+  weights = @gaps.weights(@stakes)
+  var costs = List.filled_by(weights.size, pair => {
+    @lowest_rough[pair] + rough_guess * weights[pair] / usual_weight
+  })
+
   for each in @opened {
     edit cost = costs[each.slot.pair]
-    cost = min(cost, each.least + guesses[each.tiers_played])
+    cost =
+      min(cost, each.least + guesses[each.tiers_played] * weights[each.slot.pair] / usual_weight)
   }
 
   // As in the planner, a pair costs its points less those of going alone, or nothing if that's
@@ -201,8 +228,19 @@ fn Search.ceilings(self, percent: Size) -> List<Int> {
   ceilings
 }
 
-// The 1 lets a guess grow with `percent`, even where no gap has been seen.
-fn Gaps.guess(self, sum: Int, percent: Size) -> Int { (sum / max(@count, 1) + 1) * percent / 100 }
+// The 1 lets a guess grow with `percent`, even where no gap has been seen. No relay has as many
+// points as `taken`, so it needn't grow past that.
+fn Gaps.guess(self, sum: Int, percent: Size) -> Int {
+  min((sum / max(@count, 1) + 1) * percent / 100, taken)
+}
+
+// How each stake compares with those of the relays that have been played out. It's rounded up, so
+// that every pair's guess grows.
+fn Gaps.weights(self, stakes: [Size]) -> List<Size> {
+  if @count == 0 { return List.filled(stakes.size, usual_weight) }
+  average = @stakes / @count
+  stakes.map(each => (each * usual_weight).ceil_div(average))
+}
 
 inline fn Search.with_alone_points(self, edit pairs: [Int], change: fn(Int, Int) -> Int) {
   rows = @depot.outbound_count
@@ -308,6 +346,7 @@ fn Search.add_tier(edit self, id: Size, tallies: Tallies) {
 
   each.least = Points(played)
   @gaps.count += 1
+  @gaps.stakes += @stakes[each.slot.pair]
   @gaps.rough += played - each.rough
   for tier, before in floors { @gaps.before_tier[tier] += played - before }
 }

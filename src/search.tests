@@ -108,6 +108,22 @@ test "few of a large depot's relays are played out" {
   expect 5 * played < planner.candidate_count(depot)
 }
 
+// How many relays that have no dear load are opened in a whole search.
+fn cheap_relays_opened(file: DepotFile) -> Size {
+  depot = Depot(file)
+  var search = Search(depot, Trial { seed: 1, nights: 256, cores: 2 }, tier_step: 64)
+  search.run()
+  search.opened.count(each => {
+    [each.slot.outbound, each.slot.inbound].all(id => depot.departures[id].late_price == 1000)
+  })
+}
+
+test "a few dear loads don't get more of the other loads' relays opened" {
+  file = busy_file(1, 40, 40, Penalties {})
+  dear = samples.with_prices(file, name => if name.ends_with("0") { 1_000_000 } else { none })
+  expect cheap_relays_opened(dear) <= cheap_relays_opened(file)
+}
+
 // Comparing plans isn't enough, since a floor that's too high mostly drops a relay that would lose.
 fn expect_floors_at_every_step(depot: Depot, trial: Trial) {
   var search = Search(depot, trial, tier_step: 4)

@@ -67,3 +67,9 @@ python3 "$here/add_windows.py" 30 < trunk.json > windows.json
 timeout 60 "$PROGRAM" plan windows.json > plan
 grep -q 'from 5,626,500 trips tried on 10,000 nights' plan
 test "$(cksum < plan)" = "3249983262 34309"
+
+# A tenth of the loads have the highest price for being late. This checksum also came from playing
+# every trip on every night.
+python3 "$here/add_prices.py" 1000000 < trunk.json > prices.json
+"$PROGRAM" plan prices.json > plan
+test "$(cksum < plan)" = "2253619487 30337"

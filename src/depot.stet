@@ -76,6 +76,17 @@ spec fn Load.is_choice_of(self, load: Load, step: PositiveMinutes) -> Bool {
   self == Load { ..load, leaves: @leaves } and load.window.is_choice(step, @leaves)
 }
 
+// A load's own price takes the place of the depot's.
+spec fn have_prices_of(loads: [Load], file: DepotFile) -> Bool {
+  entries = file.outbound + file.inbound
+  loads.size == entries.size and every id, load in loads {
+    match entries[id].load_late {
+      some(some(own)) => load.late_price == own
+      else => load.late_price == file.penalties.load_late
+    }
+  }
+}
+
 // Something that's wrong in a depot's file.
 pub data Mistake { message: Text }
 
@@ -88,6 +99,10 @@ pub fn Depot.read(source: [u8]) -> Depot {
 }
 
 pub fn Depot.new(file: DepotFile) -> Depot {
+  claim if succeeds {
+    result.penalties == file.penalties and have_prices_of(result.loads, file)
+  }
+
   entries = file.outbound + file.inbound
   refuse_repeats("load", entries.map(entry => entry.load))
   refuse_repeats("driver", entries.map(entry => entry.driver))

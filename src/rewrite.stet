@@ -1,5 +1,5 @@
-// A trip at chosen times fares just as it would with those times written into the file. Like the
-// model, this is only for claims.
+// A trip at chosen times fares just as it would with those times written into the file, and
+// whatever the prices. Like the model, this is only for claims.
 import ./depot { Depot, Load, Site }
 import ./duty { Duty }
 import ./tally { Tallies, Tally, are_true }
@@ -56,6 +56,21 @@ pub proof fn windows_change_no_figure(
       and Duty.of(rewritten, traffic, same_trip, 1) is some(same_second) {
     same_tally(tallies[0], first, second, same_first, same_second, numbers)
     same_tally(tallies[1], second, first, same_second, same_first, numbers)
+  }
+}
+
+// Of all the prices for being late, the depot's included, only that of the load that a driver
+// delivers is in the driver's points, and only for the nights on which that load is late.
+pub proof fn a_price_is_only_for_its_load(one: Duty, other: Duty, numbers: [Size]) {
+  require are_duties_alike(one, other)
+  require one.depot.penalties.stranded == other.depot.penalties.stranded,
+    one.depot.penalties.home_late == other.depot.penalties.home_late
+  claim one.points(numbers) - other.points(numbers)
+    == numbers.count(number => one.ending(number).delivers > one.hauled.due)
+      * (one.hauled.late_price - other.hauled.late_price)
+
+  prove every number in numbers { one.ending(number) == other.ending(number) } by {
+    same_ending(one, other, number)
   }
 }
 

@@ -72,8 +72,9 @@ It's JSON, like [examples/tomei.json](examples/tomei.json), and lengths of time 
 | `yards` | Each `place` where drivers can meet, and how long a `swap` takes there. |
 | `jams` | Optional. A jam happens on `percent` of nights, on the roads `along` a list of places, in that direction or `both_ways`. When it `starts`, how long it `lasts` and its `delay` on each road are drawn evenly between two bounds. It delays every truck that enters while it lasts, though never past its end, so a long delay closes the road. Where jams overlap, the worst counts. |
 | `outbound`, `inbound` | The loads. A relay pairs one of each. A `driver` `leaves` with the `load` `from` home, and should be `home_by` a time. The load is `due` at `to`. After a swap, each driver delivers the other's load, and drives home from there. |
+| `load_late` | Optional. A load's own points for a night on which it's late, from 0 to 1,000,000, in place of the depot's `load_late`. Use it when one load's lateness matters more or less than the others': in the example, `"load_late": 10000` on the medicine sends it by way of Kakegawa, where it's late on 15% of nights and not 42%. At 0 its lateness costs nothing, but `Late` still shows it. |
 | `window`, `window_step` | Optional. A load's `window` has to hold `leaves`, and end before both `due` and `home_by`. Its choices are `leaves`, and every time a whole number of steps from it that's within the window, ends included. There can be up to 25. The depot has one `window_step`, of 1 to 6,000 minutes, and 15 by default. |
-| `penalties` | Optional. The plan is the one with the fewest points on an average night. A driver's minute away from home costs 1, and by default `stranded` costs 10,000, `home_late` 3,000 and `load_late` 1,000. `moved` costs 30 for each hour between a driver's chosen and usual times. That's charged by the minute and rounded up for each driver, so 45 minutes cost 23. |
+| `penalties` | Optional. The plan is the one with the fewest points on an average night. A driver's minute away from home costs 1, and by default `stranded` costs 10,000, `home_late` 3,000 and `load_late` 1,000, for a load with no price of its own. `moved` costs 30 for each hour between a driver's chosen and usual times. That's charged by the minute and rounded up for each driver, so 45 minutes cost 23. |
 
 A driver only leaves a stop if the next one is within every limit, so breaks fall at the last reachable stop. Drivers are taken to know how long the next road will take and when the partner will arrive, and a stop on the road is a whole break or a whole rest. The first driver at a yard waits for the other, and a wait that's as long as a break counts as one. [NOTES.md](NOTES.md) has the finer rules.
 
@@ -98,6 +99,8 @@ Fewer relays can be dropped where many are nearly as good as each other, or wher
 
 The windows in the last two come from `test/add_windows.py 30`. Relays grow with the square of the number of choices, and so does memory: with 25 choices a load, the first of the two takes 17 s and 1.1 GB.
 
+Very high prices for being late also leave fewer relays to drop. On the first of those two depots, giving a tenth of the loads a `load_late` of 10,000 (`test/add_prices.py 10000`) takes no longer, and 1,000,000 takes twice as long. With every load at 1,000,000 it takes about five times as long, as it does if the depot sets that price.
+
 Every command keeps a route between each two places that the loads and yards name, and the depots above have 40 or fewer. If each of 600 loads has two ends of its own, `plan` takes 1.5 s and 320 MB, and twice as many take four times that.
 
 ## What's proved, and what's tested
@@ -121,6 +124,11 @@ The proofs start from the depot as it's been read, and end at each trip's totals
 - A trip's points include those for moving, rounded up for each driver.
 - The list of trips that `--plain` and small depots play has every possible one, at every combination of times.
 
+**Proved of prices for being late,** once the JSON's been parsed:
+- Each load has its own price if the file gives one, and otherwise the depot's, at every time that it can leave.
+- A trip's points charge each of its loads' prices for just the nights on which that load is late, whichever driver delivers it. The depot's price has no other effect on them.
+- No price changes a given trip's totals, which its times and chances come from (src/rewrite.stet).
+
 It's also proved that a plan is made of trips that were played out, with their own figures, and that a count of nights is rounded to 0% or 100% only if it's none or all of them.
 
 **Checked on every run,** which stops if a check fails:
@@ -137,4 +145,5 @@ It's also proved that a plan is made of trips that were played out, with their o
 - Ordinary trips fit in the lanes, and floors are high enough to be of use. Those only affect the speed.
 - That the search starts from every possible trip, and the count of trips tried.
 - Which yard and times win a tie, that `compare` shows each yard's best, the total at the usual times, and that widening a window never makes a plan worse. On generated depots, `plan` and `compare` match writing each time into the file by hand (src/by_hand.tests).
-- Reading the depot's file and `--leaves`, which windows are refused, that no driver is listed twice, which roads a jam is on, that routes are the quickest, how often jams are drawn, and printing.
+- That giving every load one price prints the same as giving it to the depot (src/prices.tests).
+- Reading the depot's file and `--leaves`, which windows and prices are refused, that no driver is listed twice, which roads a jam is on, that routes are the quickest, how often jams are drawn, and printing.

@@ -81,7 +81,7 @@ A driver only leaves a stop if the next one is within every limit, so breaks fal
 ## Speed
 Each of 64 SIMD lanes plays one night, in 16-bit minutes. A trip that runs for weeks, and so might not fit in them, is played by the plain version.
 
-On a large depot, `plan` doesn't play every relay to the end. It puts a floor under each one's points, plays the promising ones on the worst nights first, and drops a relay once its floor shows that it can't affect the plan (src/search.stet). Nothing is estimated: the plan and its figures are those that playing everything gives, as `--plain` does, even where plans tie. The count of trips tried includes those that were dropped.
+On all but the smallest depots, `plan` searches, and doesn't play every relay to the end. It puts a floor under each one's points, plays the promising ones on the worst nights first, and drops a relay once its floor shows that it can't affect the plan (src/search.stet). Nothing is estimated: the plan and its figures are those that playing everything gives, as `--plain` does, even where plans tie. The count of trips tried includes those that were dropped.
 
 These times are for 10,000 nights with 40 jams and 10 yards, on a processor with AVX-512. With only AVX2, the third takes twice as long.
 
@@ -106,6 +106,8 @@ Every command keeps a route between each two places that the loads and yards nam
 ## What's proved, and what's tested
 The proofs start from the depot as it's been read, and end at each trip's totals and points, before anything is printed. They don't rule out a panic, and most are only about runs that finish.
 
+**On all but the smallest depots, `plan` uses a search that is only tested.** The search drops relays, and adds up the others' figures from batches of nights. So what's proved below of totals and points holds for `compare` and `plan --plain`, but is only tested for a plan that was searched for. `plan` searches once there are more than 16 trips to try for each load, counting a load once for each time that it can leave. Four loads each way with ten yards are enough, and so is examples/windows.json.
+
 **Proved of every trip on every night,** as the plain version tells it (src/plain.stet):
 - At every minute, each trailer is with exactly one driver or in one yard, and nobody hauls two at once. It only changes hands between a yard and a driver who is there at that minute, and it ends where it's bound.
 - Each driver's diary passes an inspection that adds up the hours for itself (src/diary.stet). It skips no minute and no road, each road takes its true time in that night's traffic, no driving or shift limit is passed, only a whole break or rest counts as one, and it ends at home.
@@ -114,22 +116,22 @@ The proofs start from the depot as it's been read, and end at each trip's totals
 
 **Proved of the SIMD version,** which is what `plan` and `compare` run:
 - Each lane has exactly the plain version's traffic, its times of delivery and of getting home, and its strandings. So no 16-bit sum wraps into one of those. Both versions are tied to one model in exact arithmetic (src/model.stet).
-- A trip's totals count each night once, and they and its points are the plain version's, on any number of cores. That includes the trips that outlast the lanes. But on a large depot, `plan` puts them together from tiers of nights, which is only tested.
+- A trip's totals count each night once. They and its points are the plain version's, on any number of cores, even for a trip that's too long for 16 bits.
 - Competing plans face identical traffic. A depot's loads, yards, limits and penalties have no effect on it.
-- Neither kind of floor is ever above a relay's true points (src/rough.stet, and src/floor.stet, which leaves the points for moving to the search), and the search's tiers hold each night once. What the search does with those isn't proved.
+- The floors that the search is given are never above a relay's true points (src/rough.stet and src/floor.stet), and its batches hold each night once.
 
 **Proved of windows,** once the file's been read:
-- Trips can only be made of departures, which are the loads at their choices of time, with no choice left out. So `plan` and `compare` send nobody out at any other time.
+- `plan` and `compare` only send a driver out at one of that load's choices of time.
 - A trip's totals depend on its loads' ends and times, its yard, the roads, the limits and the traffic, and not on windows or usual times (src/rewrite.stet). That a file with the times written in is read to the same roads and routes is only tested.
 - A trip's points include those for moving, rounded up for each driver.
-- The list of trips that `--plain` and small depots play has every possible one, at every combination of times.
+- When `plan` doesn't search, it tries every possible trip, at every combination of times. That `compare` and the search leave none out is only tested.
 
 **Proved of prices for being late,** once the JSON's been parsed:
 - Each load has its own price if the file gives one, and otherwise the depot's, at every time that it can leave.
 - A trip's points charge each of its loads' prices for just the nights on which that load is late, whichever driver delivers it. The depot's price has no other effect on them.
-- No price changes a given trip's totals, which its times and chances come from (src/rewrite.stet).
+- No price changes a given trip's times or chances (src/rewrite.stet).
 
-It's also proved that a plan is made of trips that were played out, with their own figures, and that a count of nights is rounded to 0% or 100% only if it's none or all of them.
+It's also proved that choosing the pairs makes up no trip and changes no trip's figures, and that a count of nights is rounded to 0% or 100% only if it's none or all of them.
 
 **Checked on every run,** which stops if a check fails:
 - The plan has every load, and so its driver, exactly once.
@@ -139,11 +141,11 @@ It's also proved that a plan is made of trips that were played out, with their o
 - A rested driver could drive each road that the plain version comes to, once its jams have cleared. The proof that nobody is held for ever rests on this.
 
 **Only tested:**
-- Dropping relays never changes the plan or its figures. That's the bookkeeping in src/search.stet, which adds up floors and tiers and decides what to drop, and the totals for going alone that it gets from src/rough.stet. On generated depots, each floor is under the true points before every tier, and the plan is the one that playing every relay gives.
-- Ties come out as with `--plain`. Both hide the costs that have no say before they call the library's assignment, so it sees the same numbers, whatever order it works in. That hiding them gives the same numbers (src/assignment.stet) is tested on every small problem of a few shapes, and on generated ones.
+- The search finds the plan with the fewest points, and gives each trip its true figures, for drivers who go alone too. On generated depots, its plan is the one that playing every trip gives (src/search.tests).
+- Where plans tie, the search picks the same one as `--plain` (src/search.tests and src/assignment.tests).
 - A driver doesn't stop while the next stop is in reach, or end a shift while more breaks would bring it in reach.
 - Ordinary trips fit in the lanes, and floors are high enough to be of use. Those only affect the speed.
-- That the search starts from every possible trip, and the count of trips tried.
+- The count of trips tried.
 - Which yard and times win a tie, that `compare` shows each yard's best, the total at the usual times, and that widening a window never makes a plan worse. On generated depots, `plan` and `compare` match writing each time into the file by hand (src/by_hand.tests).
 - That giving every load one price prints the same as giving it to the depot (src/prices.tests).
 - Reading the depot's file and `--leaves`, which windows and prices are refused, that no driver is listed twice, which roads a jam is on, that routes are the quickest, how often jams are drawn, and printing.

@@ -22,3 +22,29 @@ README.md, NOTES.md or an earlier closing note owns up to each of these, but the
 8. **Two rules for stops overstate strandings.** The windows ticket settled these rules, so they're only here to show the cost.
    - With a shift of 420 minutes, 400 of driving and one road of 200, a jam of 5 minutes at the turn brings a 9-hour rest. Waiting it out would get the driver home in the shift.
    - With the example's limits, a driver who drives 200 minutes and waits 550 for a partner has stood still for longer than a rest. The driver still hitches up, and then rests for 540 more.
+
+## 2027-01-09, at 09e5623
+A second review, which looked where the first didn't. **Two bugs found.** No panic, and no wrong time or chance for a file that spells each name one way.
+
+### Bugs
+1. **A space inside a name makes a second driver or place, with no warning.** Japanese names are commonly typed both with and without one.
+   - *Input:* `sed 's/"Sato"/"佐藤 健"/; s/"Suzuki"/"佐藤健"/' examples/tomei.json > two.json`, and then `plan two.json`.
+   - *Right answer:* exit 1, saying that the driver is listed twice, as it does for "佐藤 健" with one space and with two. NOTES.md says that names that differ only in stray spaces are one name, and that each driver has one load.
+   - *What it did:* exit 0, with a plan in which that driver leaves Tokyo at 20:00 with the parcels, and Yokohama at 21:30 with the tires.
+   - *Places too:* rename Shimizu to "清水PA" throughout the example, and add a road from Tsukuba to it, of 120 minutes with a spread of 10. Tanaka is stranded on 0.4% of nights. Spell that road's end "清水PA ", and the file is rightly refused. Spell it "清水 PA", or use "Shi mizu" in the original, and the road goes unused, so `plan` says about 40%.
+2. **A long-haul depot with windows takes minutes, at the size that's meant to take seconds.**
+   - *Input:* `test/large_depot.py 150` with `test/add_windows.py 30`. Double each road's `minutes`, which makes about 14 hours from end to end, and make each `due` and `home_by` 16 hours later. Then run `plan`. Most of its drivers have to rest away from home.
+   - *Right answer:* the windows ticket (595f580) says that 150 loads each way, 10 yards and five choices a load "should take seconds on 10,000 nights, not minutes".
+   - *What it did:* 127 s and 1.1 GB on 4 cores, or 150 s and 1.6 GB with the original deadlines. It takes 5 s without the windows. Before the roads are doubled it takes 21 s, where README has 11 s, so README's machine may need about half of these times.
+
+### What was tried
+- About 37,000 small depots on maps with loops, against a separate Python model: each line of 149,000 replays, with any seed, night and `--leaves`, and each plan's figures and total. They had jams that double back or overlap, swaps of 0, and times up to 99:59. All matched. Maps with equally quick routes were left out.
+- About 28,000 depots of 50 to 91 loads, many lopsided and full of ties, on 1 to 20 nights with `STET_CORES` from 1 to 256, against `--plain`. The output was the same each time. So it was for three depots under valgrind, which offers no AVX-512.
+- Names that look like options, odd numbers and times, nulls, deep nesting, and `compare` on a billion nights.
+- Speed with 2,000 loads each way (22 s), 1,500 against one, 100 yards, 20,000 unused roads, a break of one minute, frequent closures, and shorter and longer hauls. Besides bug 2, only a grid of 10,000 places with 2,000 jams and five choices a load took over a minute.
+
+### For the owner to decide
+These follow NOTES.md's rules for stops, but could mislead. They use the example's limits, a jam on every night from 20:00, and drivers who leave at 20:00.
+
+1. **A small delay can close a road all night.** Take roads A-B and B-C of 230 minutes, a yard at B, and loads from A to C and from C to A. Roadworks from A to B last 480 minutes and delay a truck by 15. That makes 245 minutes, against 240 before a break, so the driver waits at A for eight hours, and both drivers are stranded on every night. A road that's too long by its `spread` is refused with "add a stop along it", but one that's too long by a jam gets no such hint.
+2. **A shorter closure can strand a driver where a longer one doesn't.** A lone driver has one road of 100 minutes. Closed for 750 minutes, the driver rests at home, and is never stranded. Closed for 660, the driver waits at home for 540 minutes, which is as long as a rest but counts toward the shift, and is stranded on every night.

@@ -138,6 +138,19 @@ const worth_a_move = "\{" + tokyo_to_osaka + `
   }
   `
 
+// Two drivers who meet halfway, and have hours to spare.
+const halfway = "\{" + tokyo_to_osaka + `
+  "outbound": [{ "load": "rice", "driver": "Sato", "from": "Tokyo", "to": "Osaka",
+    "leaves": "20:00", "due": "09:00", "home_by": "09:00" }],
+  "inbound": [{ "load": "fish", "driver": "Ito", "from": "Osaka", "to": "Tokyo",
+    "leaves": "20:00", "due": "09:00", "home_by": "09:00" }]
+  }
+  `
+
+fn with_roads(depot: Str, roads: Str) -> Text {
+  depot.replace(`"roads": [`, "\"roads\": [{roads},")
+}
+
 // The example, with nothing in one of its lists.
 fn emptied(list: Str) -> Text {
   (before, rest) = example.cut_text("\"{list}\": [")
@@ -186,6 +199,11 @@ fn with_tool(scene: fn()) {
     ],
     scene,
   )
+}
+
+// For a file that only one test needs. It's named "depot".
+fn with_depot(depot: Str, scene: fn()) {
+  scenarios.run(main, autostart: false, files: [("depot", depot)], scene)
 }
 
 fn refusal(exit_code: u8, message: Str) -> CommandResult {
@@ -525,5 +543,27 @@ test "a file that's missing or damaged is refused" with scenarios {
   with_tool(() => {
     expect run_command("replay x tea") == refusal(2, `"x": no such file or folder`)
     expect run_command("replay cut tea") == refusal(1, "must be JSON, but ends too soon")
+  })
+}
+
+test "a space inside a name doesn't make a second driver" with scenarios {
+  with_depot(halfway.replace("Sato", "佐藤 健").replace("Ito", "佐藤健"), () => {
+    expect run_command("plan depot -n 10")
+      == refusal(1, `the driver 佐藤 健 is listed twice, once as "佐藤健"`)
+  })
+}
+
+test "nor a second load" with scenarios {
+  with_depot(halfway.replace("rice", "lot 7").replace("fish", "Lot7"), () => {
+    expect run_command("replay depot Lot7")
+      == refusal(1, `the load lot 7 is listed twice, once as "Lot7"`)
+  })
+}
+
+test "nor a second place" with scenarios {
+  shortcut = `{ "from": "Tokyo", "to": "清水 PA", "minutes": 150 }`
+  with_depot(with_roads(halfway.replace("Hamamatsu", "清水PA"), shortcut), () => {
+    expect run_command("plan depot -n 10")
+      == refusal(1, `the roads name one place in two ways, "清水 PA" and "清水PA"`)
   })
 }

@@ -1,4 +1,5 @@
-import ./depot_file { RoadEntry }
+import random { Rng }
+import ./depot_file { RoadEntry, YardEntry }
 
 const example: [u8] = embed "../examples/tomei.json"
 
@@ -117,7 +118,7 @@ const spellings: List<List<Text>> = [
   ["ガトウ", "カ\u{3099}トウ", "ｶﾞﾄｳ"],
 ]
 
-type Kind = load | driver | jam | place
+type Kind = load | driver | jam | place | yard
 
 // The example, with those names for two things of that kind.
 fn with_names(kind: Kind, one: Text, other: Text) -> DepotFile {
@@ -129,6 +130,10 @@ fn with_names(kind: Kind, one: Text, other: Text) -> DepotFile {
     :place => {
       file.roads.push(RoadEntry { from: one, to: "Tokyo", minutes: 10 })
       file.roads.push(RoadEntry { from: "Tokyo", to: other, minutes: 10 })
+    }
+    :yard => {
+      file = with_names(:place, one, other)
+      for place in [one, other] { file.yards.push(YardEntry { place, swap: 10 }) }
     }
   }
 
@@ -148,6 +153,35 @@ test "two things can have two names, but not one name in any two spellings" {
         _ = Depot(with_names(kind, one, other))
       }
     }
+  }
+}
+
+// Among these are marks that join the letter before them, and a sigma that changes at a word's end.
+const letters = "aZ7-佐藤ｶカﾞ゛\u{3099}\u{304}´ΑΣς\u{1100}\u{1161}"
+const spaces = " \u{a0}\u{1680}\u{2003}\u{2009}\u{200b}\u{202f}\u{3000}"
+
+fn any_of(choices: Str, edit rng: Rng) -> Char {
+  rng.choice(choices.char_list()) else panic("there are some to choose from")
+}
+
+// Puts any spaces, or none, at either end and between any two letters.
+fn spaced_out(name: [Char], edit rng: Rng) -> Text {
+  var text = ""
+  for i in 0..=name.size {
+    while rng.chance(0.3) { text.push_char(any_of(spaces, edit rng)) }
+    if name.get(i) is some(letter) { text.push_char(letter) }
+  }
+
+  text
+}
+
+test "spaces never tell two names apart, wherever they fall, but a letter does" (seed: u64) {
+  var rng = random.new(seed)
+  name = List.filled_by(rng.between(1, 6), _ => any_of(letters, edit rng))
+  for kind in Kind.all {
+    (one, other) = (spaced_out(name, edit rng), spaced_out(name, edit rng))
+    expect Depot(with_names(kind, one, other)) fails Mistake { .. }
+    _ = Depot(with_names(kind, one, other + "i"))
   }
 }
 

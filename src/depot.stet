@@ -232,10 +232,10 @@ pub fn Depot.place_name(self, place: PlaceId) -> Str { @map.places[place] }
 
 pub fn Depot.yard_name(self, yard: YardId) -> Str { @place_name(@yards[yard].site.place) }
 
-// Two spellings are one name if they differ only in case, width, spacing or invisible characters.
+// Two spellings are one name if they differ only in case, width, spaces or invisible characters.
 fn name_key(name: Str) -> Text {
   visible = unicode.split_where(name, c => unicode.is_default_ignorable(c)).join("")
-  unicode.name_key(unicode.words(unicode.nfkc(visible)).join(" "))
+  unicode.name_key(unicode.words(unicode.nfkc(visible)).join(""))
 }
 
 fn refuse_repeats(kind: Str, names: [Text]) {

@@ -567,3 +567,29 @@ test "nor a second place" with scenarios {
       == refusal(1, `the roads name one place in two ways, "清水 PA" and "清水PA"`)
   })
 }
+
+// Takes the places in quotes.
+fn dead_end_warning(places: Str) -> Text {
+  "relay: warning: check the spelling of {places}: on only one road, with no yard or load there\n"
+}
+
+test "a misspelled road is warned of, and the plan is still made" with scenarios {
+  shortcut = `
+    { "from": "Tokyo", "to": "Ebina", "minutes": 40 },
+    { "from": "Ebina", "to": "Hamamatu", "minutes": 120 }
+    `
+  named = halfway.replace("Sato", "Sato Ken").replace("Ito", "Sato Kenji")
+  with_depot(with_roads(named, shortcut), () => {
+    expect run_command("plan depot -n 10") == CommandResult {
+      stdout: """
+        1 relay and 0 drivers alone, from 3 trips tried on 10 nights (seed 1)
+
+        Yard       Driver      Stranded  Home late  Avg home  Latest (night)  Load  Late  Avg arrival  Points
+        Hamamatsu  Sato Ken          0%         0%     03:25  03:25 (1)       rice    0%        03:25     890
+                   Sato Kenji        0%         0%     03:25  03:25 (1)       fish    0%        03:25
+
+        """,
+      stderr: dead_end_warning(`"Hamamatu"`),
+    }
+  })
+}

@@ -1,5 +1,9 @@
 // These tests run the real main on a simulated machine.
+import json
+import random
 import server/scenarios { CommandResult, run_command }
+import ./depot_file { DepotFile, RoadEntry }
+import ./samples
 
 const example: Str = embed "../examples/tomei.json"
 const with_windows: Str = embed "../examples/windows.json"
@@ -591,5 +595,54 @@ test "a misspelled road is warned of, and the plan is still made" with scenarios
         """,
       stderr: dead_end_warning(`"Hamamatu"`),
     }
+  })
+}
+
+// In the order that the roads name them.
+fn unused_dead_ends(file: DepotFile) -> List<Text> {
+  ends = file.roads.flat_map(road => [road.from, road.to])
+  ends.filter(place => {
+    ends.count(end => end == place) == 1
+      and not file.yards.any(yard => yard.place == place)
+      and not (file.outbound + file.inbound).any(load => place == load.from or place == load.to)
+  })
+}
+
+test "one warning names every dead end that nothing uses, and no other place" (seed: u64)
+    with scenarios {
+  file = samples.any_file_with_windows(seed, unit: 1)
+  places = unused_dead_ends(file).map(place => "\"{place}\"")
+  with_depot(json.encode(file), () => {
+    result = run_command("plan depot -n 1")
+    expect result.exit_code == 0
+    expect result.stderr == if places.is_empty() { "" } else { dead_end_warning(places.join(", ")) }
+  })
+}
+
+test "each command names any number of misspelled places, and reports as before" (seed: u64)
+    with scenarios {
+  var rng = random.new(seed), file = depot_file.parse(example)
+  typos = List.filled_by([1, 2, 300][rng.below(3)], i => "Typo {i}")
+  for typo in typos {
+    known = file.roads[rng.below(10)].to
+    (from, to) = if rng.chance(0.5) { (known, typo) } else { (typo, known) }
+    file.roads.push(RoadEntry { from, to, minutes: 10 })
+  }
+
+  (command, stdout) = each(
+    ("plan depot -n 100", plan_report),
+    ("compare depot medicine parcels -n 200", compare_report),
+    ("replay depot medicine parcels Hamamatsu --night 7", replay_report),
+  )
+  stderr = dead_end_warning(typos.map(typo => "\"{typo}\"").join(", "))
+  with_depot(json.encode(file), () => {
+    expect run_command(command) == CommandResult { stdout, stderr }
+  })
+}
+
+test "a file that's refused gets no warning" with scenarios {
+  misspelled = with_roads(halfway, `{ "from": "Tokyo", "to": "Hamamatu", "minutes": 120 }`)
+  with_depot(misspelled.replace(`"place": "Hamamatsu"`, `"place": "Nara"`), () => {
+    expect run_command("plan depot") == refusal(1, "Nara isn't on any road")
   })
 }

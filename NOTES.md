@@ -18,6 +18,7 @@ None.
 12. Giving every load the same price gives the same output as setting that price for the depot.
 13. A price never changes a given trip's times or chances.
 14. No file is accepted that names one driver, load, jam or place in two ways that differ only in spaces.
+15. A warning never changes the report or the exit code.
 
 ## Other rules
 - A driver is stranded who takes the rest between two shifts anywhere but at home. Getting home after `home_by` is counted separately.
@@ -39,6 +40,7 @@ None.
 - A yard has room for any number of trailers. Two loads can't meet in a yard where either is bound.
 - Each place can have one yard, each driver one load, and each pair of places one road. Roads have to connect all the yards and the loads' ends.
 - Names that differ only in case, in full or half width, in how an accent is typed, or in spaces or invisible characters, wherever those fall, are one name. It has to be spelled the same way each time, and is printed as it's written.
+- Warnings come as soon as the file is accepted, so they're given even if the command line then names a load that isn't there.
 - Points are rounded to a whole number before plans are compared. Among a pair's trips that tie, or a lone driver's, the fewest minutes moved in all wins, then the yard listed first, then the earlier outbound time, then the earlier inbound time. A relay that only ties with going alone isn't proposed.
 - Where plans with different pairs tie, the minutes moved don't decide between them.
 - A window that gives only one choice still brings the `Leaves` column and the line of totals.

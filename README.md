@@ -78,6 +78,11 @@ It's JSON, like [examples/tomei.json](examples/tomei.json), and lengths of time 
 
 A driver only leaves a stop if the next one is within every limit, so breaks fall at the last reachable stop. Drivers are taken to know how long the next road will take and when the partner will arrive, and a stop on the road is a whole break or a whole rest. The first driver at a yard waits for the other, and a wait that's as long as a break counts as one. [NOTES.md](NOTES.md) has the finer rules.
 
+## Warnings
+A warning is one line on standard error that begins `relay: warning:`. All three commands give them, though not for a file that's refused, and they never change the report or the exit code.
+
+**A place that may be misspelled.** Any end of a road makes a place, so a road to "Simizu" doesn't reach Shimizu, and goes unused. One warning names every place that's on only one road, and is neither a yard nor any load's `from` or `to`. A customer with no load tonight may be among them. It misses a misspelling that's on two or more roads, one that's also in a yard or a load, and one that happens to be another place's name.
+
 ## Speed
 Each of 64 SIMD lanes plays one night, in 16-bit minutes. A trip that runs for weeks, and so might not fit in them, is played by the plain version.
 

@@ -12,6 +12,7 @@ import ./replay
 import ./report
 import ./traffic { Traffic }
 import ./trial { Trial }
+import ./warnings
 
 // Tests where relay drivers should swap trailers, against many nights of traffic.
 data Options {
@@ -42,10 +43,18 @@ fn Sweep.trial(self, seed: u64) -> Trial {
   Trial { seed, nights: @nights, cores: cores.count(), is_plain: @plain }
 }
 
+fn read_depot(file: cli.File) -> Depot {
+  depot = Depot.read(io.read(file.path()))
+
+  // A log would cut a long list of places short.
+  for warning in warnings.of(depot) { io.print_error("relay: warning: {warning}") }
+  depot
+}
+
 fn run(options: Options) -> Text {
   match options.command {
     :plan(file, sweep) => {
-      depot = Depot.read(io.read(file.path()))
+      depot = read_depot(file)
       trial = sweep.trial(options.seed)
       plan = planner.best_plan(depot, trial)
       text = report.plan(depot, trial, plan, tried: planner.candidate_count(depot))
@@ -54,13 +63,13 @@ fn run(options: Options) -> Text {
       text + report.totals(plan, usual: planner.best_plan(depot.leaving_at(times), trial))
     }
     :compare(file, load, partner, sweep) => {
-      depot = Depot.read(io.read(file.path()))
+      depot = read_depot(file)
       (outbound, inbound) = lookup.pair(depot, load, partner)
       trial = sweep.trial(options.seed)
       report.comparison(depot, trial, planner.compare(depot, trial, outbound, inbound))
     }
     :replay(file, names, choice) => {
-      var depot = Depot.read(io.read(file.path()))
+      var depot = read_depot(file)
       if choice.leaves is some(list) {
         times = lookup.leaving_times(depot, names, list)
         depot = depot.leaving_at(times)

@@ -29,3 +29,10 @@ expect_text err 'no such file or folder'
 
 expect_exit 0 "$PROGRAM" --help
 expect_text out usage
+
+# A warning that can't be written changes nothing either.
+sed 's/"roads": \[/&{ "from": "Tsukuba", "to": "Simizu", "minutes": 120 },/' "$depot" > typo.json
+expect_exit 0 "$PROGRAM" plan typo.json --nights 100
+expect_text err 'relay: warning: check the spelling of "Simizu"'
+"$PROGRAM" plan typo.json --nights 100 > out 2> /dev/full
+diff "$here/expected/plan.txt" out

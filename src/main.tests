@@ -646,3 +646,59 @@ test "a file that's refused gets no warning" with scenarios {
     expect run_command("plan depot") == refusal(1, "Nara isn't on any road")
   })
 }
+
+fn with_jam(depot: Str, jam: Str) -> Text {
+  depot.replace(`"yards"`, "\"jams\": [{jam}], \"yards\"")
+}
+
+fn jam_warning(jam: Str, from: Str, to: Str, minutes: Int, reach: Int = 240) -> Text {
+  "relay: warning: in the jam {jam}, the road between {from} and {to} can take {minutes} minutes, "
+    + "but a driver has to stop after {reach}: add a stop along it\n"
+}
+
+test "a small delay that closes a road is warned of" with scenarios {
+  roadworks = `
+    { "name": "Roadworks", "along": ["Tokyo", "Hamamatsu"], "percent": 100,
+      "starts": ["20:00", "20:00"], "lasts": [480, 480], "delay": [15, 15] }
+    `
+  with_depot(with_jam(halfway.replace("200", "230"), roadworks), () => {
+    expect run_command("plan depot -n 10") == CommandResult {
+      stdout: """
+        1 relay and 0 drivers alone, from 3 trips tried on 10 nights (seed 1)
+
+        Yard       Driver  Stranded  Home late  Avg home  Latest (night)  Load  Late  Avg arrival  Points
+        Hamamatsu  Sato        100%       100%     44:55  44:55 (1)       rice  100%        44:55   30990
+                   Ito         100%       100%     44:55  44:55 (1)       fish  100%        44:55
+
+        """,
+      stderr: jam_warning("Roadworks", "Tokyo", "Hamamatsu", 245),
+    }
+  })
+}
+
+test "a road's spread counts too, and a jam that goes both ways gets one warning" with scenarios {
+  queue = `
+    { "name": "Queue", "along": ["Tokyo", "Hamamatsu", "Osaka"], "both_ways": true,
+      "percent": 100, "starts": ["18:00", "18:00"], "lasts": [60, 60], "delay": [5, 11] }
+    `
+  longer = halfway
+    .replace("200", "220")
+    .replace(`"Osaka", "minutes": 220`, `"Osaka", "minutes": 220, "spread": 10`)
+  with_depot(with_jam(longer, queue), () => {
+    expect run_command("compare depot rice fish -n 10") == CommandResult {
+      stdout: """
+        Yards from best to worst, and then going alone, on 10 nights (seed 1)
+
+        Yard       Driver  Stranded  Home late  Avg home  Latest (night)  Load  Late  Avg arrival  Points
+        Hamamatsu  Sato          0%         0%     04:10  04:15 (6)       rice    0%        04:15     984
+                   Ito           0%         0%     04:15  04:22 (6)       fish    0%        04:10
+
+        (alone)    Sato        100%       100%     44:50  44:57 (6)       rice    0%        03:55   14490
+
+        (alone)    Ito         100%       100%     44:50  44:57 (6)       fish    0%        03:55   14490
+
+        """,
+      stderr: jam_warning("Queue", "Hamamatsu", "Osaka", 241),
+    }
+  })
+}

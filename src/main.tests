@@ -615,7 +615,8 @@ test "one warning names every dead end that nothing uses, and no other place" (s
   with_depot(json.encode(file), () => {
     result = run_command("plan depot -n 1")
     expect result.exit_code == 0
-    expect result.stderr == if places.is_empty() { "" } else { dead_end_warning(places.join(", ")) }
+    expect result.stderr.lines().filter(line => not line.contains("in the jam"))
+      == if places.is_empty() { [] } else { [dead_end_warning(places.join(", ")).trim_end()] }
   })
 }
 
@@ -700,5 +701,55 @@ test "a road's spread counts too, and a jam that goes both ways gets one warning
         """,
       stderr: jam_warning("Queue", "Hamamatsu", "Osaka", 241),
     }
+  })
+}
+
+// Each jam and road that the rule picks out, with the road's two ends in either order.
+fn jam_warnings(file: DepotFile) -> List<List<Text>> {
+  reach =
+    min(min(file.limits.shift, file.limits.driving_per_shift), file.limits.driving_before_break)
+  var found = List<List<Text>>()
+  for jam in file.jams {
+    steps = List.filled_by(jam.along.size - 1, i => jam.along[i..i + 2].sorted())
+    for road in file.roads {
+      minutes = road.minutes + road.spread + jam.delay.1
+      is_closure = jam.delay.1 > road.minutes
+      if steps.has([road.from, road.to].sorted()) and minutes > reach and not is_closure {
+        found.push([
+          jam_warning(jam.name, road.from, road.to, minutes, reach),
+          jam_warning(jam.name, road.to, road.from, minutes, reach),
+        ])
+      }
+    }
+  }
+
+  found
+}
+
+test "each jam and road that pass a limit together get one warning, unless it's a closure" (
+  seed: u64,
+) with scenarios {
+  var rng = random.new(seed), file = samples.any_file_with_windows(seed, unit: 1)
+  file.limits.driving_before_break = rng.between(4, 6)
+  file.limits.driving_per_shift = rng.between(4, 6)
+  file.limits.shift = rng.between(4, 6)
+  for edit jam in file.jams {
+    jam.delay = (0, rng.below(5))
+
+    // It wanders on from its first road, and may double back.
+    for _ in 0..rng.below(4) {
+      end = jam.along[jam.along.size - 1]
+      onward = file.roads.filter(road => road.from == end).map(road => road.to)
+        + file.roads.filter(road => road.to == end).map(road => road.from)
+      jam.along.push(onward[rng.below(onward.size)])
+    }
+  }
+
+  expected = jam_warnings(file)
+  with_depot(json.encode(file), () => {
+    result = run_command("plan depot -n 1")
+    expect result.exit_code == 0
+    expect result.stderr.count("add a stop along it") == expected.size
+    for either in expected { expect either.any(line => result.stderr.contains(line)) }
   })
 }

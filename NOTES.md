@@ -41,6 +41,7 @@ None.
 - Each place can have one yard, each driver one load, and each pair of places one road. Roads have to connect all the yards and the loads' ends.
 - Names that differ only in case, in full or half width, in how an accent is typed, or in spaces or invisible characters, wherever those fall, are one name. It has to be spelled the same way each time, and is printed as it's written.
 - Warnings come as soon as the file is accepted, so they're given even if the command line then names a load that isn't there.
+- The warning of a road that needs a stop goes by a jam's longest `delay` alone, even if the jam is too short to delay a truck that long, or its `percent` is 0.
 - Points are rounded to a whole number before plans are compared. Among a pair's trips that tie, or a lone driver's, the fewest minutes moved in all wins, then the yard listed first, then the earlier outbound time, then the earlier inbound time. A relay that only ties with going alone isn't proposed.
 - Where plans with different pairs tie, the minutes moved don't decide between them.
 - A window that gives only one choice still brings the `Leaves` column and the line of totals.

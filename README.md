@@ -83,6 +83,8 @@ A warning is one line on standard error that begins `relay: warning:`. All three
 
 **A place that may be misspelled.** Any end of a road makes a place, so a road to "Simizu" doesn't reach Shimizu, and goes unused. One warning names every place that's on only one road, and is neither a yard nor any load's `from` or `to`. A customer with no load tonight may be among them. It misses a misspelling that's on two or more roads, one that's also in a yard or a load, and one that happens to be another place's name.
 
+**A road that needs a stop.** A driver doesn't enter a road whose end is out of reach, so a small delay can close a long road for as long as the jam lasts. There's a warning when a road's `minutes` and `spread` and one jam's longest `delay` come to more than a rested driver may drive, which is the least of `driving_before_break`, `driving_per_shift` and `shift`. It names the jam and the road, and says to add a stop along it. Each such jam and road gets one, even if it's jammed both ways. There's none if that delay is longer than the road's `minutes`, which is taken to be a closure. A road that's too long even without a jam is refused.
+
 ## Speed
 Each of 64 SIMD lanes plays one night, in 16-bit minutes. A trip that runs for weeks, and so might not fit in them, is played by the plain version.
 

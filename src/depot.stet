@@ -265,8 +265,7 @@ fn refuse_second_spellings(places: [Text]) {
 // A driver only leaves a stop when the next one is in reach. So a rested driver has to be able to
 // drive every road once its jams have cleared, or would wait for ever.
 fn build_map(file: DepotFile) -> RoadMap {
-  limits = file.limits
-  reach = min(limits.driving_before_break, min(limits.driving_per_shift, limits.shift))
+  reach = file.limits.reach()
   var map = RoadMap()
   for road in file.roads {
     name = "the road between {road.from} and {road.to}"

@@ -29,6 +29,11 @@ pub data Limits {
   rest: PositiveMinutes,   // between two shifts
 } where rest >= break_minutes, "a rest can't be shorter than a break"
 
+// The most that a rested driver may drive without a stop.
+pub fn Limits.reach(self) -> PositiveMinutes {
+  min(@driving_before_break, min(@driving_per_shift, @shift))
+}
+
 pub data RoadEntry { from: Name, to: Name, minutes: PositiveMinutes, spread: Minutes = 0 }
   where from != to, "a road has to join two different places"
 

@@ -753,3 +753,68 @@ test "each jam and road that pass a limit together get one warning, unless it's 
     for either in expected { expect either.any(line => result.stderr.contains(line)) }
   })
 }
+
+// Moving is free, and everyone has the same window. Each load is given as its name, its driver and
+// its usual time.
+fn free_to_move(last: Str, step: Int, outbound: [[Str; 3]], inbound: [[Str; 3]]) -> Text {
+  sides = [("Tokyo", "Osaka", outbound), ("Osaka", "Tokyo", inbound)].map(((from, to, loads)) => {
+    loads
+      .map(load => """
+        \{ "load": "{load[0]}", "driver": "{load[1]}", "from": "{from}", "to": "{to}",
+          "leaves": "{load[2]}", "due": "09:00", "home_by": "09:00", "window": ["20:00", "{last}"] }
+        """)
+      .join(", ")
+  })
+
+  """
+    \{ {tokyo_to_osaka} "penalties": \{ "moved": 0 }, "window_step": {step},
+      "outbound": [{sides[0]}], "inbound": [{sides[1]}] }
+    """
+}
+
+test "nobody is moved for no gain" with scenarios {
+  outbound = [["rice", "Sato", "20:00"], ["tea", "Suzuki", "21:00"]]
+  inbound = [["fish", "Ito", "20:00"], ["sake", "Kato", "20:30"]]
+  with_depot(free_to_move("21:00", 15, outbound, inbound), () => {
+    expect run_command("plan depot -n 10 {each("", "--plain")}") == CommandResult {
+      stdout: """
+        2 relays and 0 drivers alone, from 120 trips tried on 10 nights (seed 1)
+
+        Yard       Driver  Leaves  Stranded  Home late  Avg home  Latest (night)  Load  Late  Avg arrival  Points
+        Hamamatsu  Sato    20:00         0%         0%     03:25  03:25 (1)       rice    0%        03:25     890
+                   Ito     20:00         0%         0%     03:25  03:25 (1)       fish    0%        03:25
+
+        Hamamatsu  Suzuki  21:00         0%         0%     04:25  04:25 (1)       tea     0%        03:55     890
+                   Kato    20:30         0%         0%     03:55  03:55 (1)       sake    0%        04:25
+
+        1780 points in all, against 1780 at the usual times
+
+        """,
+    }
+  })
+}
+
+test "where someone has to move, the pairs are those that move the fewest minutes" with scenarios {
+  outbound = [["rice", "Sato", "22:00"], ["tea", "Suzuki", "21:30"], ["paper", "Tanaka", "20:00"]]
+  inbound = [["fish", "Ito", "20:00"], ["sake", "Kato", "20:30"], ["tires", "Mori", "22:00"]]
+  with_depot(free_to_move("22:00", 30, outbound, inbound), () => {
+    expect run_command("plan depot -n 10 {each("", "--plain")}") == CommandResult {
+      stdout: """
+        3 relays and 0 drivers alone, from 255 trips tried on 10 nights (seed 1)
+
+        Yard       Driver  Leaves       Stranded  Home late  Avg home  Latest (night)  Load   Late  Avg arrival  Points
+        Hamamatsu  Sato    22:00              0%         0%     05:25  05:25 (1)       rice     0%        05:25     890
+                   Mori    22:00              0%         0%     05:25  05:25 (1)       tires    0%        05:25
+
+        Hamamatsu  Suzuki  21:00 (-30)        0%         0%     04:25  04:25 (1)       tea      0%        03:55     890
+                   Kato    20:30              0%         0%     03:55  03:55 (1)       sake     0%        04:25
+
+        Hamamatsu  Tanaka  20:00              0%         0%     03:25  03:25 (1)       paper    0%        03:25     890
+                   Ito     20:00              0%         0%     03:25  03:25 (1)       fish     0%        03:25
+
+        2670 points in all, against 2700 at the usual times
+
+        """,
+    }
+  })
+}

@@ -88,14 +88,22 @@ fn best_relays(file: DepotFile, trial: Trial, outbound: Size, inbound: Size) -> 
   best_first(file, best)
 }
 
-// The fewest points that move all the loads in `left`, by trying every way.
-fn fewest_points(attempts: [Attempt], left: [Size]) -> Int {
-  first = left.first() else return 0
+fn points_and_minutes(file: DepotFile, plan: [Attempt]) -> (Int, Int) {
+  minutes = plan.sum(each => minutes_moved(file, each.loads, each.times).sum())
+  (plan.sum(each => each.points), minutes)
+}
+
+// The fewest points that move all the loads in `left`, and then the fewest minutes moved, by trying
+// every way.
+fn fewest(file: DepotFile, attempts: [Attempt], left: [Size]) -> (Int, Int) {
+  first = left.first() else return (0, 0)
   attempts
       .filter(each => each.loads.has(first) and each.loads.all(load => left.has(load)))
-      .map(
-        each => each.points + fewest_points(attempts, left.filter(load => not each.loads.has(load)))
-      )
+      .map(each => {
+        own = points_and_minutes(file, [each])
+        rest = fewest(file, attempts, left.filter(load => not each.loads.has(load)))
+        (own.0 + rest.0, own.1 + rest.1)
+      })
       .min()
     else panic("a load can always go alone")
 }
@@ -137,7 +145,7 @@ test "plan and compare find what trying every time by hand does, ties included" 
   plan = plan_of(depot, trial)
   expect plan.all(each => best.has(each))
   expect plan.flat_map(each => each.loads).sorted() == loads
-  expect plan.sum(each => each.points) == fewest_points(best, loads)
+  expect points_and_minutes(file, plan) == fewest(file, best, loads)
 }
 
 test "the plan at the usual times is that of the file without its windows" (seed: u64) {

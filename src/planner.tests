@@ -5,17 +5,24 @@ import ./tally { Tally }
 const example: [u8] = embed "../examples/tomei.json"
 const with_windows: [u8] = embed "../examples/windows.json"
 
-// The fewest points that move all the loads in `left`, by trying every way.
-fn fewest_points(depot: Depot, rated: [Rated], left: [Size]) -> Int {
-  first = left.first() else return 0
+fn points_and_minutes(depot: Depot, plan: [Rated]) -> (Int, Int) {
+  loads = plan.flat_map(each => each.trip.departures()).map(id => depot.departures[id])
+  (plan.sum(each => each.points), loads.sum(load => (load.leaves - load.window.usual).abs()))
+}
+
+// The fewest points that move all the loads in `left`, and then the fewest minutes moved, by trying
+// every way.
+fn fewest(depot: Depot, rated: [Rated], left: [Size]) -> (Int, Int) {
+  first = left.first() else return (0, 0)
   options = rated.filter(each => {
     each.trip.loads(depot).has(first) and each.trip.loads(depot).all(load => left.has(load))
   })
 
   options
       .map(each => {
-        each.points
-          + fewest_points(depot, rated, left.filter(load => not each.trip.loads(depot).has(load)))
+        own = points_and_minutes(depot, [each])
+        rest = fewest(depot, rated, left.filter(load => not each.trip.loads(depot).has(load)))
+        (own.0 + rest.0, own.1 + rest.1)
       })
       .min()
     else panic("a load can always go alone")
@@ -33,7 +40,29 @@ test "no other plan has fewer points" (seed: u64, has_ties: Bool) {
   plan = choose(depot, rated)
   loads = List.filled_by(depot.loads.size, load => Size(load))
   expect plan.all(each => rated.has(each))
-  expect plan.sum(each => each.points) == fewest_points(depot, rated, loads)
+  expect plan.sum(each => each.points) == fewest(depot, rated, loads).0
+}
+
+test "of the plans with the fewest points, none moves fewer minutes" (seed: u64) {
+  var rng = random.new(seed)
+  for _ in 0..10 {
+    file = samples.any_file_with_windows(rng.next(), unit: [1, 300][rng.below(2)], most_loads: 4)
+    depot = Depot(file)
+
+    // A single point has to outweigh any move, and so do the most that a trip can have.
+    scale = [1, 400_000_000][rng.below(2)]
+    alone = List.filled_by(depot.departures.size, id => rate(:alone(id), rng.between(2, 4) * scale))
+    relays = samples.possible_relays(depot)
+      .filter(_ => rng.chance(0.1))
+      .map(relay => rate(:relay(relay), rng.between(2, 5) * scale))
+
+    loads = List.filled_by(depot.loads.size, load => Size(load))
+    allowed =
+      alone + relays.filter(each => each.points < fewest(depot, alone, each.trip.loads(depot)).0)
+    plan = choose(depot, alone + relays)
+    expect plan.all(each => allowed.has(each))
+    expect points_and_minutes(depot, plan) == fewest(depot, allowed, loads)
+  }
 }
 
 test "the first of two yards wins a tie, and so does going alone" {

@@ -43,7 +43,7 @@ None.
 - Warnings come as soon as the file is accepted, so they're given even if the command line then names a load that isn't there.
 - The warning of a road that needs a stop goes by a jam's longest `delay` alone, even if the jam is too short to delay a truck that long, or its `percent` is 0.
 - Points are rounded to a whole number before plans are compared. Among a pair's trips that tie, or a lone driver's, the fewest minutes moved in all wins, then the yard listed first, then the earlier outbound time, then the earlier inbound time. A relay that only ties with going alone isn't proposed.
-- Where plans with different pairs tie, the minutes moved don't decide between them.
+- Among whole plans with the fewest points, the fewest minutes moved in all wins, even where their pairs differ. Where plans tie in both, any will do, so long as `--plain` gives the same one.
 - A window that gives only one choice still brings the `Leaves` column and the line of totals.
 - Renaming a place or a jam draws new traffic for it.
 - Lengths of time go up to 6,000 minutes, and penalties up to 1,000,000 points. A route has at most 50,000 roads, and a run at most a billion nights.

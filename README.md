@@ -55,7 +55,7 @@ Kakegawa   Tanaka     17:30 (-60)     23.6%      23.6%     06:02  39:22 (8517)  
 9009 points in all, against 12374 at the usual times
 ```
 
-One time serves for all nights. The shift and the minutes away from home start then, while `due`, `home_by` and the traffic stay where they are. Each combination of times counts as a trip tried. The last number is the total of the best plan with nobody moved, whose pairs may differ.
+One time serves for all nights. The shift and the minutes away from home start then, while `due`, `home_by` and the traffic stay where they are. Among plans with the fewest points, the one that moves drivers by the fewest minutes in all wins. Each combination of times counts as a trip tried. The last number is the total of the best plan with nobody moved, whose pairs may differ.
 
 `compare` shows each yard at its own best times. `replay` uses the usual times, unless `--leaves` gives one for each load, in the order that they're named. Any minute of a window will do:
 
@@ -153,6 +153,7 @@ It's also proved that choosing the pairs makes up no trip and changes no trip's 
 - A driver doesn't stop while the next stop is in reach, or end a shift while more breaks would bring it in reach.
 - Ordinary trips fit in the lanes, and floors are high enough to be of use. Those only affect the speed.
 - The count of trips tried.
+- That no plan with as few points moves fewer minutes (src/planner.tests).
 - Which yard and times win a tie, that `compare` shows each yard's best, the total at the usual times, and that widening a window never makes a plan worse. On generated depots, `plan` and `compare` match writing each time into the file by hand (src/by_hand.tests).
 - That giving every load one price prints the same as giving it to the depot (src/prices.tests).
 - Reading the depot's file and `--leaves`, which windows and prices are refused, that no driver is listed twice, which roads a jam is on, that routes are the quickest, how often jams are drawn, and printing.

@@ -26,6 +26,40 @@ fn with_a_say(costs: [Int], limits: [Int]) -> List<u32> {
   shown.map(cost => u32(cost - least))
 }
 
+// Changes to a cheapest assignment with the lowest total of `tie_costs`, unless this is one.
+//
+// The cheapest are those whose entries cost just their two prices, and that leave out nothing on
+// the longer side that has a price. So the library is shown a toll for breaking either rule, which
+// is more than any tie costs could make up for. An entry above its ceiling still has no say.
+pub fn Solution.break_ties(edit self, costs: [Int], tie_costs: [Int]) {
+  (rows, columns) = (@prices.rows.size, @prices.columns.size)
+  usable: List<Int?> = List.filled_by(costs.size, i => {
+    is_usable = costs[i] == @prices.rows[i / columns] + @prices.columns[i % columns]
+    if is_usable { tie_costs[i] } else { none }
+  })
+
+  ties = usable.filter_map(tie => tie)
+  (least, most) = (ties.min() else 0, ties.max() else 0)
+  toll = min(rows, columns) * (most - least) + 1
+  shown = List.filled_by(costs.size, i => {
+    price = if rows <= columns { @prices.columns[i % columns] } else { @prices.rows[i / columns] }
+    entry = if usable[i] is some(tie) { tie - least } else { toll }
+    u32(if price == 0 { entry + toll } else { entry })
+  })
+
+  other = graph.min_cost_assignment(rows, columns, shown)
+  if total(other, columns, tie_costs) < total(@columns, columns, tie_costs) { @columns = other }
+}
+
+fn total(assigned: [u32?], columns: Size, costs: [Int]) -> Int {
+  var sum = 0
+  for row, choice in assigned {
+    if choice is some(column) { sum += costs[row * columns + column] }
+  }
+
+  sum
+}
+
 // Returns each entry's ceiling, in the order of `costs`, which is row by row. Costs that are above
 // their ceilings can be changed to any others that are, and the solution stays the very same.
 pub fn ceilings(rows: Size, columns: Size, costs: [Int]) -> List<Int> {

@@ -58,3 +58,49 @@ test "nor is it in larger ones that are full of ties" (seed: u64) {
     expect_alike(rows, columns, costs, limit => rng.between(limit + 1, 0))
   }
 }
+
+// The lowest cost, and then the lowest tie cost, of giving each row a column from those in `free`.
+fn lowest(costs: [List<(Int, Int)>], free: [Size]) -> (Int, Int) {
+  if costs.is_empty() or free.is_empty() { return (0, 0) }
+  var options = free.map(column => {
+    rest = lowest(costs[1..], free.filter(other => other != column))
+    (costs[0][column].0 + rest.0, costs[0][column].1 + rest.1)
+  })
+
+  if costs.size > free.size { options.push(lowest(costs[1..], free)) }
+  options.min() else panic("a column is free")
+}
+
+test "a tie goes to the lowest tie costs, and those above their ceilings have no say" (seed: u64) {
+  var rng = random.new(seed)
+  for spread in [1, 2, 3, 5, 30] {
+    (rows, columns) = (rng.below(6), rng.below(6))
+    costs = List.filled_by(rows * columns, _ => -rng.below(spread))
+    ties = List.filled_by(costs.size, _ => 6000 * rng.between(-2, 2))
+    var solution = solve(rows, columns, costs)
+    before = copy solution.columns
+    solution.break_ties(costs, ties)
+
+    both = List.filled_by(rows, row => {
+      List.filled_by(
+        columns,
+        column => (costs[row * columns + column], ties[row * columns + column]),
+      )
+    })
+
+    best = lowest(both, List.filled_by(columns, column => Size(column)))
+    expect (total(solution.columns, columns, costs), total(solution.columns, columns, ties)) == best
+    if total(before, columns, ties) == best.1 { expect solution.columns == before }
+
+    limits = ceilings(rows, columns, costs)
+    hidden = List.filled_by(costs.size, i => if costs[i] > limits[i] { 0 } else { costs[i] })
+    var other = solve(rows, columns, hidden)
+    other.break_ties(hidden, List.filled_by(costs.size, i => if costs[i] > limits[i] {
+      -12_000
+    } else {
+      ties[i]
+    }))
+
+    expect other.columns == solution.columns
+  }
+}

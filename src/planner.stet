@@ -203,11 +203,12 @@ proof fn shares_add_up(depot: Depot, plan: [Rated], shares: [Int]) {
   }
 }
 
-// A pair's best relay so far, and the points that it saves on both drivers going alone.
-data Saving { points: Size = 0, candidate: Size? = none }
+// A pair's best relay so far, and what it saves on both drivers going alone.
+data Saving { points: Size = 0, minutes_moved: Int = 0, candidate: Size? = none }
 
 // Trips don't affect each other. So each pair takes its best yard and times, and choosing the pairs
-// is an assignment problem, which is solved exactly. Also returns each load's share of the points.
+// is an assignment problem, which is solved exactly. Among plans that tie, the fewest minutes moved
+// wins. Also returns each load's share of the points.
 fn best_relays(depot: Depot, rated: [Rated], alone: [Rated]) -> (List<Rated>, List<Int>) {
   claim result.1.size == depot.loads.size
   claim every each in result.0 { rated.has(each) }
@@ -226,10 +227,18 @@ fn best_relays(depot: Depot, rated: [Rated], alone: [Rated]) -> (List<Rated>, Li
       points > 0
     }
 
-    if is_better { best = Saving { points, candidate } }
+    if not is_better { continue }
+    moved_alone =
+      alone[outbound].trip.minutes_moved(depot) + alone[inbound].trip.minutes_moved(depot)
+    best = Saving { points, minutes_moved: moved_alone - each.trip.minutes_moved(depot), candidate }
   }
 
-  solution = assignment.solve(rows, columns, savings.map(saving => -saving.points))
+  costs = savings.map(saving => -saving.points)
+  var solution = assignment.solve(rows, columns, costs)
+  if depot.has_windows {
+    solution.break_ties(costs, savings.map(saving => -saving.minutes_moved))
+  }
+
   var relays = List<Rated>()
   for row, assigned in solution.columns {
     column = assigned else continue

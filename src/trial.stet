@@ -15,15 +15,12 @@ pub data Rated { trip: Trip, tallies: Tallies, points: Size }
 
 // Among a pair's trips, or a lone driver's, the lowest rank is the best.
 pub fn Rated.rank(self, depot: Depot) -> (Size, Size, YardId, Minutes, Minutes) {
+  minutes_moved = @trip.minutes_moved(depot)
   match @trip {
-    :alone(id) => {
-      load = depot.departures[id]
-      (@points, load.minutes_moved(), 0, load.leaves, 0)
-    }
+    :alone(id) => (@points, minutes_moved, 0, depot.departures[id].leaves, 0)
     :relay(relay) => {
       outbound = depot.departures[relay.outbound]
       inbound = depot.departures[relay.inbound]
-      minutes_moved = outbound.minutes_moved() + inbound.minutes_moved()
       (@points, minutes_moved, relay.yard, outbound.leaves, inbound.leaves)
     }
   }

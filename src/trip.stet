@@ -19,6 +19,14 @@ pub fn Trip.loads(self, depot: Depot) -> List<LoadId> {
   @departures().map(id => depot.departures[id].id)
 }
 
+pub fn Trip.minutes_moved(self, depot: Depot) -> Size {
+  match self {
+    :alone(id) => depot.departures[id].minutes_moved()
+    :relay(relay) => depot.departures[relay.outbound].minutes_moved()
+      + depot.departures[relay.inbound].minutes_moved()
+  }
+}
+
 pub fn Trip.move_points(self, depot: Depot) -> Size {
   claim result == true_move_points(depot, self)
 

@@ -121,6 +121,44 @@ fn any_load(edit rng: Rng, name: Str, place_count: Int, unit: Int) -> LoadEntry 
   }
 }
 
+// A row of 20 roads with no jams, which each take `minutes` and up to 2 more. The loads go from
+// near one end to near the other, so many drivers pass their own homes on the way to deliver. Their
+// deadlines leave time for the usual breaks and rests.
+pub fn corridor(seed: u64, minutes: Int, loads_each_way: Size) -> DepotFile {
+  var rng = random.new(seed)
+  driving = 20 * minutes
+  allowed = driving + driving / 540 * 540 + 180
+  DepotFile {
+    limits: Limits {
+      driving_before_break: 240,
+      break_minutes: 30,
+      driving_per_shift: 540,
+      shift: 780,
+      rest: 540,
+    },
+    roads: List.filled_by(20, i => RoadEntry { from: "P{i}", to: "P{i + 1}", minutes, spread: 2 }),
+    yards: List.filled_by(4, i => YardEntry { place: "P{8 + i}", swap: rng.between(10, 25) }),
+    outbound: List.filled_by(
+      loads_each_way,
+      i => corridor_load(edit rng, "out{i}", 0, 18, allowed),
+    ),
+    inbound: List.filled_by(loads_each_way, i => corridor_load(edit rng, "in{i}", 18, 0, allowed)),
+  }
+}
+
+fn corridor_load(edit rng: Rng, name: Str, from: Int, to: Int, allowed: Int) -> LoadEntry {
+  leaves = rng.between(420, 660)
+  LoadEntry {
+    load: name,
+    driver: name,
+    from: "P{from + rng.below(3)}",
+    to: "P{to + rng.below(3)}",
+    leaves: Time { minute: leaves },
+    due: Time { minute: leaves + allowed },
+    home_by: Time { minute: leaves + allowed },
+  }
+}
+
 pub fn every_trip(depot: Depot) -> List<Trip> {
   var trips = List.filled_by(depot.departures.size, id => Trip.alone(id))
   for outbound in 0..depot.outbound_departures {

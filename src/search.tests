@@ -108,6 +108,12 @@ test "few of a large depot's relays are played out" {
   expect 5 * played < planner.candidate_count(depot)
 }
 
+test "and few of a long-haul depot's, where most drivers rest away from home" {
+  depot = Depot(samples.corridor(1, minutes: 44, loads_each_way: 30))
+  played = expect_same_plan(depot, Trial { seed: 1, nights: 64, cores: 2 })
+  expect 3 * played < planner.candidate_count(depot)
+}
+
 // How many relays that have no dear load are opened in a whole search.
 fn cheap_relays_opened(file: DepotFile) -> Size {
   depot = Depot(file)

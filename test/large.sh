@@ -73,3 +73,9 @@ test "$(cksum < plan)" = "3249983262 34309"
 python3 "$here/add_prices.py" 1000000 < trunk.json > prices.json
 "$PROGRAM" plan prices.json > plan
 test "$(cksum < plan)" = "2253619487 30337"
+
+# On a long haul, most drivers rest away from home.
+python3 "$here/large_depot.py" 150 | python3 "$here/add_windows.py" 30 \
+  | python3 "$here/lengthen.py" > long.json
+timeout 100 "$PROGRAM" plan long.json > plan
+test "$(tail -n 1 plan)" = "3134052 points in all, against 3236273 at the usual times"

@@ -69,3 +69,9 @@ test "a block that passes the horizon may also have nights on which nothing is l
   [(least, points)] = floors_and_points(depot, 1, lanes.width) else panic("there's one relay")
   expect least <= points
 }
+
+test "a rough floor counts a stranding that comes before the driver passes home" (seed: u64) {
+  for (least, points) in floors_and_points(samples.all_stranded(seed), seed, 1) {
+    expect 2 * samples.dear_stranding <= least <= points
+  }
+}

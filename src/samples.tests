@@ -146,6 +146,15 @@ pub fn corridor(seed: u64, minutes: Int, loads_each_way: Size) -> DepotFile {
   }
 }
 
+pub const dear_stranding = 1_000_000
+
+// Nobody can drive to a yard and back in one shift.
+pub fn all_stranded(seed: u64) -> Depot {
+  var file = corridor(seed, minutes: 46 + Int(seed % 40), loads_each_way: 3)
+  file.penalties.stranded = dear_stranding
+  Depot(file)
+}
+
 fn corridor_load(edit rng: Rng, name: Str, from: Int, to: Int, allowed: Int) -> LoadEntry {
   leaves = rng.between(420, 660)
   LoadEntry {

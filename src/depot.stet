@@ -220,7 +220,7 @@ pub fn Depot.shortest_minutes(self) -> List<List<Size>> {
   @routes.map(row => row.map(route => @route_minutes(route)))
 }
 
-fn Depot.route_minutes(self, route: [RoadId]) -> Size {
+pub fn Depot.route_minutes(self, route: [RoadId]) -> Size {
   claim result == @empty_minutes(route)
 
   var minutes: Size = 0

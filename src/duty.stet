@@ -26,7 +26,8 @@ pub spec fn Duty.of(depot: Depot, traffic: Traffic, trip: Trip, which: Int) -> D
 }
 
 pub spec fn Duty.is_relay(self) -> Bool {
-  @depot.has_site(@own.home)
+  @traffic.is_for(@depot)
+    and @depot.has_site(@own.home)
     and @depot.has_site(@hauled.to)
     and @yard is some(yard)
     and yard.swap <= @depot.limits.shift

@@ -63,12 +63,19 @@ pub spec fn are_under_driving(
   }
 }
 
-// Whether a driver's way on from a yard leads past home, where a rest wouldn't be a stranding.
-pub fn passes_home(depot: Depot, yard: Site, to: Site, home: Site) -> Bool {
-  claim result == not stays_away(depot, yard, to, home)
+// For a driver who only gets home at the end of the trip.
+const whole_trip = u16.max_value()
 
-  yard.place == home.place
-    or depot.route(yard, to).any(road => depot.map.roads[road].from == home.place)
+// How far a driver's way on from a yard goes, on empty roads, before it leads past home. A rest
+// that comes sooner is a stranding.
+pub fn minutes_away(depot: Depot, yard: Site, to: Site, home: Site) -> u16 {
+  claim stays_away(depot, yard, to, home, result)
+
+  if yard.place == home.place { return 0 }
+  route = depot.route(yard, to)
+  at_home =
+    route.find_where(road => depot.map.roads[road].from == home.place) else return whole_trip
+  u16(min(depot.route_minutes(route[..at_home]), whole_trip))
 }
 
 // One driver's part in a relay. The first three are positions in the legs and the routes.
@@ -79,9 +86,9 @@ data Half {
   swap: u16,
   leaves: u16,
   home_by: u16,
+  minutes_away: u16,
   due: u16,         // for the partner's load
   late_price: u32,  // also for the partner's load
-  is_rest_away: Bool,
 }
 
 // The routes that some halves take, each listed once.
@@ -115,9 +122,9 @@ fn Half.new(
     swap: u16(yard.swap),
     leaves: u16(own.leaves),
     home_by: u16(own.home_by),
+    minutes_away: minutes_away(depot, yard.site, other.to, own.home),
     due: u16(other.due),
     late_price: u32(other.late_price),
-    is_rest_away: not passes_home(depot, yard.site, other.to, own.home),
   }
 }
 
@@ -125,7 +132,7 @@ fn Half.new(
 data Batch { relays: ProofOnly<List<Relay>>, halves: List<[Half; 2]>, routes: List<(Site, Site)> }
 
 fn Batch.new(scene: Scene, relays: [Relay]) -> Batch {
-  proved require scene.lineup.is_for(scene.depot)
+  proved require scene.lineup.is_for(scene.depot), scene.traffic.is_for(scene.depot)
   claim result.is_for(scene) and result.relays == relays
 
   (depot, lineup) = (scene.depot, scene.lineup)
@@ -296,6 +303,9 @@ inline fn Least.points_with(self, other: Least, depot: Depot, nights: BlockNight
   drivers + @late_points + other.late_points
 }
 
+// A closer look at the rests only pays where most of a block's nights have one, as on a long haul.
+const many_rests = 3 * width / 4
+
 inline fn Batch.least(
   self,
   half: Half,
@@ -319,9 +329,13 @@ inline fn Batch.least(
   delivery = clear[half.delivery]
   way_home = clear[half.way_home]
   best = soonest(scene.depot.limits, driver, dropped, half.swap, delivery, way_home)
+  var is_away: Mask = if half.minutes_away == whole_trip { Mask.max_value() } else { 0 }
+  if best.rests.count_ones() > many_rests {
+    is_away = cant_get_home(driver, dropped, half.swap, half.minutes_away)
+  }
 
   counted = first_lanes_mask(nights.used)
-  rests_away = if half.is_rest_away { best.rests } else { 0 }
+  rests_away = best.rests & is_away
   stranded = (lanes_where(k => driver.stranded[k] != 0) | rests_away) & counted
   home_late = lanes_where(k => best.home[k] > half.home_by) & counted
   load_late = lanes_where(k => best.delivers[k] > half.due) & counted
@@ -351,8 +365,10 @@ inline fn Batch.least(
     )
     prove are_under_driving(delivery, way_home, duty, nights.numbers)
     prove best.is_under(scene.depot.limits, driver, dropped, half.swap, delivery, way_home, width)
+    prove are_rests_away(is_away, driver, dropped, half.swap, half.minutes_away)
     no_lane_ends_sooner(
       best,
+      is_away,
       half,
       duty,
       nights.numbers,
@@ -419,4 +435,19 @@ inline fn soonest(
   }
 
   Soonest { delivers, home, rests }
+}
+
+// The lanes where the shift has no room for the driving from the yard until home.
+inline fn cant_get_home(driver: DriverRows, dropped: Row, swap: u16, minutes_away: u16) -> Mask {
+  claim every limits: Limits {
+    if driver.is_in_range(limits) and swap <= limits.shift and lanes.are_arrivals(dropped) {
+      are_rests_away(result, driver, dropped, swap, minutes_away)
+    }
+  }
+
+  lanes_where(k => {
+    leaves = max(driver.now[k], dropped[k]) +% swap
+    shift_left = max(driver.shift_by[k], leaves) -% leaves
+    minutes_away > min(driver.drive_by[k] -% driver.now[k], shift_left)
+  })
 }

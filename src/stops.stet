@@ -25,25 +25,32 @@ pub spec fn could_drive(
 }
 
 // What's known of a driver who has just reached a yard. `delivery` and `way_home` are floors under
-// the minutes of driving that are left.
+// the minutes of driving that are left, and `minutes_away` under those before the driver is next at
+// home.
 pub spec data Prospect {
   arrived: State,
   dropped: Int,
   swap: Int,
-  is_rest_away: Bool,
+  minutes_away: Int,
   delivery: Int,
   way_home: Int,
 }
 
+// Home is out of reach in this shift, so the driver's next rest is a stranding.
+pub spec fn Prospect.is_rest_away(self) -> Bool {
+  shift_left = @arrived.shift_by - max(@arrived.now, @dropped) - @swap
+  @minutes_away > max(min(@arrived.drive_by - @arrived.now, shift_left), 0)
+}
+
 pub spec fn Prospect.allows(self, limits: Limits, end: Ending) -> Bool {
-  hitched = @arrived.collect(limits, @dropped, @swap, @is_rest_away)
+  hitched = @arrived.collect(limits, @dropped, @swap, @is_rest_away())
   could_drive(limits, hitched, @delivery, end.delivers, may_rest: true)
     and could_drive(
       limits,
       hitched,
       @delivery + @way_home,
       end.home,
-      end.is_stranded or not @is_rest_away,
+      end.is_stranded or not @is_rest_away(),
     )
     and (end.is_stranded or not hitched.is_stranded)
 }
@@ -58,9 +65,25 @@ pub spec fn avoids(roads: [Road], route: [RoadId], place: PlaceId) -> Bool {
   every id in route { roads.get(id)?.from != place }
 }
 
-// Any rest on the way from the yard to the load's end would be away from home.
-pub spec fn stays_away(depot: Depot, yard: Site, to: Site, home: Site) -> Bool {
-  yard.place != home.place and avoids(depot.map.roads, depot.way(yard, to), home.place)
+// On empty roads, the way from the yard to the load's end doesn't pass home in under `minutes`.
+pub spec fn stays_away(depot: Depot, yard: Site, to: Site, home: Site, minutes: Int) -> Bool {
+  route = depot.way(yard, to)
+  (yard.place != home.place or minutes <= 0) and every i, id in route {
+    depot.map.roads.get(id)?.from != home.place or minutes <= depot.empty_minutes(route[..i])
+  }
+}
+
+// The route doesn't pass home in under `minutes` of that night's driving.
+spec fn is_away_for(
+  depot: Depot,
+  night: Night,
+  route: [RoadId],
+  home: PlaceId,
+  minutes: Int,
+) -> Bool {
+  every i, id in route {
+    depot.map.roads.get(id)?.from != home or minutes <= clear_total(night, route[..i])
+  }
 }
 
 spec fn Prospect.is_of(
@@ -74,7 +97,8 @@ spec fn Prospect.is_of(
   model.first_leg(depot, night, own, yard.site) == @arrived
     and model.first_leg(depot, night, other, yard.site)?.now == @dropped
     and @swap == yard.swap
-    and (not @is_rest_away or stays_away(depot, yard.site, other.to, own.home))
+    and (yard.site.place != own.home.place or @minutes_away <= 0)
+    and is_away_for(depot, night, depot.way(yard.site, other.to), own.home.place, @minutes_away)
     and @delivery <= clear_total(night, depot.way(yard.site, other.to))
     and @way_home <= clear_total(night, depot.way(other.to, own.home))
 }
@@ -96,7 +120,7 @@ proof fn no_stop_is_spared(
   (limits, home) = (depot.limits, own.home.place)
   first_leg_ends(depot, night, own, yard.site)
 
-  is_away = prospect.is_rest_away
+  is_away = prospect.is_rest_away()
   hitched = prospect.arrived.collect(limits, prospect.dropped, yard.swap, yard.site.place != home)
   (delivery, way_home) = (depot.way(yard.site, other.to), depot.way(other.to, own.home))
   along_route(depot, night, delivery, home, hitched, hitched, 0, is_away)
@@ -124,7 +148,7 @@ pub spec fn arrival(depot: Depot, traffic: Traffic, load: Load, site: Site, numb
 pub spec fn Prospect.of(
   duty: Duty,
   number: Size,
-  is_rest_away: Bool,
+  minutes_away: Int,
   delivery: Int,
   way_home: Int,
 ) -> Prospect {
@@ -132,7 +156,7 @@ pub spec fn Prospect.of(
     arrived: arrival(duty.depot, duty.traffic, duty.own, duty.drop_site(), number),
     dropped: arrival(duty.depot, duty.traffic, duty.hauled, duty.drop_site(), number).now,
     swap: duty.yard?.swap else 0,
-    is_rest_away,
+    minutes_away,
     delivery,
     way_home,
   }
@@ -142,21 +166,27 @@ pub spec fn Prospect.of(
 pub proof fn on_any_night(
   duty: Duty,
   number: Size,
-  is_rest_away: Bool,
+  minutes_away: Size,
   delivery: Size,
   way_home: Size,
 ) {
   require duty.is_relay()
-  require not is_rest_away
-    or stays_away(duty.depot, duty.drop_site(), duty.hauled.to, duty.own.home)
+  require stays_away(duty.depot, duty.drop_site(), duty.hauled.to, duty.own.home, minutes_away)
   require is_under_driving(duty, number, delivery, way_home)
 
-  spec prospect = Prospect.of(duty, number, is_rest_away, delivery, way_home)
+  spec prospect = Prospect.of(duty, number, minutes_away, delivery, way_home)
   claim prospect.arrived.is_within(duty.depot.limits) and prospect.arrived.now >= duty.own.leaves
   claim prospect.allows(duty.depot.limits, duty.ending(number))
 
   (depot, night) = (duty.depot, duty.traffic.night(number))
   first_leg_ends(depot, night, duty.own, duty.drop_site())
+  route = depot.way(duty.drop_site(), duty.hauled.to)
+  prove every i in 0..route.size {
+    depot.empty_minutes(route[..i]) <= clear_total(night, route[..i])
+  } by {
+    empty_roads_are_quickest(depot, duty.traffic, number, route[..i])
+  }
+
   if duty.yard is some(yard) and model.half(depot, night, duty.own, duty.hauled, yard) is not none {
     no_stop_is_spared(depot, night, duty.own, duty.hauled, yard, prospect)
   }
@@ -174,7 +204,7 @@ pub proof fn time_runs_forward(duty: Duty, numbers: [Size]) {
   claim duty.points(numbers) >= 0
 
   prove every number in numbers { duty.ending(number).home >= duty.own.leaves } by {
-    on_any_night(duty, number, false, 0, 0)
+    on_any_night(duty, number, 0, 0, 0)
   }
 }
 
@@ -218,6 +248,11 @@ spec fn has_come(limits: Limits, start: State, state: State, driving: Int, is_aw
     and (state.is_stranded or not start.is_stranded)
 }
 
+// Once the driver has done this much driving since `start`, a rest at home is too late to help.
+spec fn too_far(start: State) -> Int {
+  if start.is_stranded { 0 } else { min(start.drive_by, start.shift_by) - start.now + 1 }
+}
+
 proof fn along_route(
   depot: Depot,
   night: Night,
@@ -229,7 +264,7 @@ proof fn along_route(
   is_away: Bool,
 ) {
   require has_come(depot.limits, start, state, driving, is_away)
-  require not is_away or avoids(depot.map.roads, route, home)
+  require not is_away or is_away_for(depot, night, route, home, too_far(start) - driving)
   claim if state.drive(depot, night, route, home) is some(end) {
     has_come(depot.limits, start, end, driving + clear_total(night, route), is_away)
   }
@@ -263,7 +298,7 @@ proof fn along_road(
   is_away: Bool,
 ) {
   require has_come(depot.limits, start, state, driving, is_away)
-  require not is_away or depot.map.roads.get(id)?.from != home
+  require not is_away or depot.map.roads.get(id)?.from != home or driving >= too_far(start)
   decreases max(model.end_of_time + 1 - state.now, 0)
   claim if state.drive_road(depot, night, id, home) is some(end) {
     has_come(depot.limits, start, end, driving + night.clear_minutes(id), is_away)

@@ -5,7 +5,7 @@ import ./block { has_reached }
 import ./depot { Depot, Load, Site, Yard }
 import ./depot_file { Limits }
 import ./duty { Duty, Played, any_order, nights_add_up }
-import ./floor { are_under_driving, passes_home }
+import ./floor { are_under_driving }
 import ./lanes {
   DriverRows, Lane, Mask, NightNumbers, Row, first_lanes_mask, lanes_where, sum_first_lanes, width,
 }
@@ -24,7 +24,7 @@ pub spec fn Visitor.duty(self, hauled: Load) -> Duty {
 data Arrivals { sum: Size = 0, earliest: Size = u16.max_value() }
 
 // How many nights go wrong on the way to one destination, whenever the trailer comes.
-data Mishaps { is_rest_away: Bool, stranded: u32 = 0, home_late: u32 = 0 }
+data Mishaps { minutes_away: u16, stranded: u32 = 0, home_late: u32 = 0 }
 
 pub type Visits { arrivals: Arrivals = Arrivals {}, mishaps: List<Mishaps> }
 
@@ -49,7 +49,7 @@ pub fn Visits.new(depot: Depot, load: Load, yard: Yard, destinations: [Site]) ->
 
   Visits {
     mishaps: destinations.map(to => Mishaps {
-      is_rest_away: not passes_home(depot, yard.site, to, load.home),
+      minutes_away: floor.minutes_away(depot, yard.site, to, load.home),
     }),
   }
 }
@@ -175,7 +175,8 @@ inline fn Mishaps.add(edit self, most: Leeway, delivery: Row, way_home: Row, nig
   var whole_way = copy delivery
   for k in 0..width { whole_way[k] +%= way_home[k] }
   rests = lanes_where(k => whole_way[k] > most.unrested[k])
-  stranded = (if @is_rest_away { most.stranded | rests } else { most.stranded }) & counted
+  is_away = lanes_where(k => @minutes_away > most.driving_left[k])
+  stranded = (most.stranded | (rests & is_away)) & counted
   late = lanes_where(k => whole_way[k] > most.on_time[k]) & counted
   @stranded += u32(stranded.count_ones())
   @home_late += u32(late.count_ones())
@@ -197,7 +198,7 @@ inline fn Mishaps.add(edit self, most: Leeway, delivery: Row, way_home: Row, nig
       }
     } by {
       duty = visitor.duty(hauled)
-      no_more_leeway(most, visitor, hauled, @is_rest_away, delivery, way_home, nights.numbers)
+      no_more_leeway(most, visitor, hauled, @minutes_away, delivery, way_home, nights.numbers)
       lanes.count_nights(stranded, numbers, number => duty.ending(number).is_stranded)
       lanes.count_nights(late, numbers, number => duty.ending(number).home > duty.own.home_by)
     }
@@ -205,8 +206,9 @@ inline fn Mishaps.add(edit self, most: Leeway, delivery: Row, way_home: Row, nig
 }
 
 // The most that a driver can drive on from a yard without a rest, and without getting home late.
-// `stranded` has the lanes where the driver is stranded already.
-data Leeway { unrested: Row, on_time: Row, stranded: Mask }
+// `driving_left` is by the limit on a shift's driving alone, and `stranded` has the lanes where the
+// driver is stranded already.
+data Leeway { unrested: Row, on_time: Row, driving_left: Row, stranded: Mask }
 
 // No partner could be better than one who's there already, and yet gives the driver a break.
 inline fn Leeway.new(limits: Limits, driver: DriverRows, swap: u16, home_by: u16) -> Leeway {
@@ -214,16 +216,17 @@ inline fn Leeway.new(limits: Limits, driver: DriverRows, swap: u16, home_by: u16
     result.is_of(limits, driver, swap, home_by)
   }
 
-  var unrested: Row = [0; width], on_time: Row = [0; width]
+  var unrested: Row = [0; width], on_time: Row = [0; width], driving_left: Row = [0; width]
   for k in 0..width {
     leaves = driver.now[k] +% swap
     in_shift = most_driving(limits, leaves, driver.shift_by[k])
-    unrested[k] = min(driver.drive_by[k] -% driver.now[k], in_shift)
+    driving_left[k] = driver.drive_by[k] -% driver.now[k]
+    unrested[k] = min(driving_left[k], in_shift)
     after_rest = minutes_between(leaves +% u16(limits.rest), home_by)
     on_time[k] = max(min(unrested[k], most_driving(limits, leaves, home_by)), after_rest)
   }
 
-  Leeway { unrested, on_time, stranded: lanes_where(k => driver.stranded[k] != 0) }
+  Leeway { unrested, on_time, driving_left, stranded: lanes_where(k => driver.stranded[k] != 0) }
 }
 
 inline fn minutes_between(from: u16, until: u16) -> u16 { max(from, until) -% from }

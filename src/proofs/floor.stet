@@ -9,7 +9,7 @@ spec fn Half.has_terms_of(self, duty: Duty) -> Bool {
     and @home_by == duty.own.home_by
     and @due == duty.hauled.due
     and @late_price == duty.hauled.late_price
-    and @is_rest_away == stays_away(duty.depot, yard.site, duty.hauled.to, duty.own.home)
+    and stays_away(duty.depot, yard.site, duty.hauled.to, duty.own.home, @minutes_away)
 }
 
 spec fn Half.is_of(self, duty: Duty, lineup: Lineup, routes: [(Site, Site)]) -> Bool {
@@ -95,7 +95,7 @@ spec fn Soonest.is_under(
       and prospect.delivery == delivery[k]
       and prospect.way_home == way_home[k]
     if k < count and is_this_lane and prospect.allows(limits, end) {
-      @bounds(k, end, prospect.is_rest_away) and driver.now[k] <= @home[k]
+      @bounds(k, end, prospect.is_rest_away()) and driver.now[k] <= @home[k]
     }
   }
 }
@@ -106,8 +106,31 @@ spec fn Soonest.bounds(self, k: Lane, end: Ending, is_rest_away: Bool) -> Bool {
     and (end.is_stranded or not (is_rest_away and has_bit(@rests, k)))
 }
 
+// In those lanes, the driver's next rest would be a stranding.
+spec fn are_rests_away(
+  mask: Mask,
+  driver: DriverRows,
+  dropped: Row,
+  swap: u16,
+  minutes: u16,
+) -> Bool {
+  every k in 0..width {
+    prospect = Prospect {
+      arrived: driver.state(k),
+      dropped: dropped[k],
+      swap,
+      minutes_away: minutes,
+      delivery: 0,
+      way_home: 0,
+    }
+
+    prospect.is_rest_away() or not has_bit(mask, k)
+  }
+}
+
 proof fn no_lane_ends_sooner(
   best: Soonest,
+  is_away: Mask,
   half: Half,
   duty: Duty,
   numbers: NightNumbers,
@@ -122,13 +145,14 @@ proof fn no_lane_ends_sooner(
   require best.is_under(
     duty.depot.limits, driver, partner.now, half.swap, delivery, way_home, width,
   )
+  require are_rests_away(is_away, driver, partner.now, half.swap, half.minutes_away)
   claim every k in 0..width {
     end = duty.ending(numbers[k])
-    is_stranded = driver.stranded[k] != 0 or (half.is_rest_away and has_bit(best.rests, k))
+    is_stranded = driver.stranded[k] != 0 or (has_bit(is_away, k) and has_bit(best.rests, k))
     best.delivers[k] <= end.delivers
       and half.leaves <= best.home[k] <= end.home
       and (end.is_stranded or not is_stranded)
   } by {
-    stops.on_any_night(duty, numbers[k], half.is_rest_away, delivery[k], way_home[k])
+    stops.on_any_night(duty, numbers[k], half.minutes_away, delivery[k], way_home[k])
   }
 }

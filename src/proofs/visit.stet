@@ -15,7 +15,7 @@ spec fn Arrivals.are_under(self, visitor: Visitor, numbers: [Size]) -> Bool {
 spec fn Mishaps.are_under(self, visitor: Visitor, to: Site, numbers: [Size]) -> Bool {
   opaque
 
-  @is_rest_away == stays_away(visitor.depot, visitor.yard.site, to, visitor.load.home)
+  stays_away(visitor.depot, visitor.yard.site, to, visitor.load.home, @minutes_away)
     and every hauled: Load {
       duty = visitor.duty(hauled)
       if hauled.to == to and duty.is_relay() {
@@ -45,11 +45,12 @@ spec fn Leeway.bounds(
   self,
   k: Lane,
   driving: Int,
-  is_rest_away: Bool,
+  minutes_away: Int,
   home_by: Int,
   end: Ending,
 ) -> Bool {
-  is_stranded = has_bit(@stranded, k) or (is_rest_away and driving > @unrested[k])
+  is_stranded =
+    has_bit(@stranded, k) or (minutes_away > @driving_left[k] and driving > @unrested[k])
   (end.is_stranded or not is_stranded) and (driving <= @on_time[k] or end.home > home_by)
 }
 
@@ -60,7 +61,7 @@ spec fn Leeway.is_of(self, limits: Limits, driver: DriverRows, swap: Int, home_b
     if prospect.arrived == driver.state(k)
         and prospect.swap == swap
         and prospect.allows(limits, end) {
-      @bounds(k, prospect.delivery + prospect.way_home, prospect.is_rest_away, home_by, end)
+      @bounds(k, prospect.delivery + prospect.way_home, prospect.minutes_away, home_by, end)
     }
   }
 }
@@ -110,19 +111,19 @@ proof fn no_more_leeway(
   most: Leeway,
   visitor: Visitor,
   hauled: Load,
-  is_rest_away: Bool,
+  minutes_away: u16,
   delivery: Row,
   way_home: Row,
   numbers: NightNumbers,
 ) {
   require most.is_for(visitor, numbers), visitor.duty(hauled).is_relay()
   require are_under_driving(delivery, way_home, visitor.duty(hauled), numbers)
-  require is_rest_away == stays_away(visitor.depot, visitor.yard.site, hauled.to, visitor.load.home)
+  require stays_away(visitor.depot, visitor.yard.site, hauled.to, visitor.load.home, minutes_away)
   claim every k in 0..width {
     end = visitor.duty(hauled).ending(numbers[k])
-    most.bounds(k, delivery[k] + way_home[k], is_rest_away, visitor.load.home_by, end)
+    most.bounds(k, delivery[k] + way_home[k], minutes_away, visitor.load.home_by, end)
   } by {
-    stops.on_any_night(visitor.duty(hauled), numbers[k], is_rest_away, delivery[k], way_home[k])
+    stops.on_any_night(visitor.duty(hauled), numbers[k], minutes_away, delivery[k], way_home[k])
   }
 }
 
@@ -161,7 +162,7 @@ proof fn after_meeting(
       number,
       duty.depot.way(onward.yard.site, duty.hauled.to),
     )
-    stops.on_any_night(duty, number, false, onward.delivery, onward.way_home)
+    stops.on_any_night(duty, number, 0, onward.delivery, onward.way_home)
   }
 
   home_no_sooner(duty, numbers, number => visitor.arrives(number), whole_way - duty.own.leaves)

@@ -328,9 +328,10 @@ inline fn Batch.least(
   dropped = block.arrived[partner.leg].now
   delivery = clear[half.delivery]
   way_home = clear[half.way_home]
-  best = soonest(scene.depot.limits, driver, dropped, half.swap, delivery, way_home)
+  var best = soonest(scene.depot.limits, driver, dropped, half.swap, delivery, way_home)
   var is_away: Mask = if half.minutes_away == whole_trip { Mask.max_value() } else { 0 }
   if best.rests.count_ones() > many_rests {
+    best.add_stops(scene.depot.limits, driver, dropped, half.swap, delivery, way_home)
     is_away = cant_get_home(driver, dropped, half.swap, half.minutes_away)
   }
 
@@ -398,11 +399,7 @@ inline fn soonest(
   delivery: Row,
   way_home: Row,
 ) -> Soonest {
-  spec fits = driver.is_in_range(limits)
-    and are_minutes(delivery)
-    and are_minutes(way_home)
-    and swap <= limits.shift
-    and lanes.are_arrivals(dropped)
+  spec fits = are_in_range(limits, driver, dropped, swap, delivery, way_home)
   claim not fits or result.is_under(limits, driver, dropped, swap, delivery, way_home, width)
 
   break_minutes = u16(limits.break_minutes)
@@ -435,6 +432,50 @@ inline fn soonest(
   }
 
   Soonest { delivers, home, rests }
+}
+
+// For a driver who has to rest, `soonest` counts one rest and nothing else. This adds the wait, the
+// breaks and a second rest. Those come to at most 12,000 minutes, so nothing wraps here either.
+inline fn Soonest.add_stops(
+  edit self,
+  limits: Limits,
+  driver: DriverRows,
+  dropped: Row,
+  swap: u16,
+  delivery: Row,
+  way_home: Row,
+) {
+  spec holds = are_in_range(limits, driver, dropped, swap, delivery, way_home)
+    and (old self).is_under(limits, driver, dropped, swap, delivery, way_home, width)
+  claim not holds or @is_under(limits, driver, dropped, swap, delivery, way_home, width)
+
+  (break_minutes, rest) = (u16(limits.break_minutes), u16(limits.rest))
+  stretch = u16(limits.driving_before_break)
+  for k in 0..width {
+    invariant not holds or @is_under(limits, driver, dropped, swap, delivery, way_home, width)
+
+    // A rest at the yard overlaps the wait, and comes before any of the driving.
+    arrived = driver.now[k]
+    leaves = max(arrived, dropped[k]) +% swap
+    is_at_yard = leaves > driver.shift_by[k]
+    rested = if is_at_yard { max(arrived +% (swap +% rest), leaves) } else { leaves +% rest }
+    until_rest = if is_at_yard { 0 } else { driver.drive_by[k] -% arrived }
+    is_fresh = dropped[k] >= arrived +% break_minutes
+    until_stop = min(if is_fresh { stretch } else { driver.stop_by[k] -% arrived }, until_rest)
+    until_second = until_stop +% stretch
+
+    first = delivery[k]
+    delivers = first +% if first > until_second { rested +% break_minutes } else { rested }
+    @delivers[k] = if first > until_rest { delivers } else { @delivers[k] }
+
+    whole = first +% way_home[k]
+    twice = if whole > until_second { rested +% break_minutes } else { rested }
+    thrice = if whole > until_second +% stretch { twice +% break_minutes } else { twice }
+    rests_again = whole > until_rest +% u16(limits.driving_per_shift)
+    home = whole +% if rests_again { thrice +% (rest -% break_minutes) } else { thrice }
+    is_resting = (whole > until_rest) | (@home[k] > driver.shift_by[k])
+    @home[k] = if is_resting { home } else { @home[k] }
+  }
 }
 
 // The lanes where the shift has no room for the driving from the yard until home.

@@ -7,7 +7,15 @@ import ./model { Ending, State }
 import ./roads { PlaceId, Road, RoadId, leads }
 import ./traffic { Night, Traffic }
 
-// Whether there's room for that much driving by `minute`, with the breaks and the rest it takes.
+// The breaks that it takes to drive `over` minutes past the next one's time, counting up to three.
+spec fn least_breaks(limits: Limits, over: Int) -> Int {
+  stretch = limits.driving_before_break
+  count = Int(over > 0) + Int(over > stretch) + Int(over > 2 * stretch)
+  count * limits.break_minutes
+}
+
+// Whether there's room for that much driving by `minute`, with the breaks and the rests it takes. A
+// rest stands in for one of the breaks.
 pub spec fn could_drive(
   limits: Limits,
   from: State,
@@ -17,11 +25,12 @@ pub spec fn could_drive(
 ) -> Bool {
   nonstop = from.now + driving
   idle = minute - nonstop
-  idle >= 0
-    and (nonstop <= from.stop_by or idle >= limits.break_minutes)
-    and (nonstop <= from.stop_by + limits.driving_before_break or idle >= 2 * limits.break_minutes)
+  spare = idle - least_breaks(limits, nonstop - from.stop_by)
+  longer = limits.rest - limits.break_minutes
+  spare >= 0
     and ((nonstop <= from.drive_by and minute <= from.shift_by)
-      or (may_rest and idle >= limits.rest))
+      or (may_rest and idle >= limits.rest and spare >= longer))
+    and (nonstop <= from.drive_by + limits.driving_per_shift or spare >= 2 * longer)
 }
 
 // What's known of a driver who has just reached a yard. `delivery` and `way_home` are floors under
@@ -237,14 +246,16 @@ proof fn end_comes_last(roads: [Road], route: [RoadId], start: PlaceId, end: Pla
 // What stays true of a driver who has done at least that much driving since `start`.
 spec fn has_come(limits: Limits, start: State, state: State, driving: Int, is_away: Bool) -> Bool {
   idle = state.now - start.now - driving
-  put_off = state.stop_by - start.stop_by - idle
-  is_same_shift = state.shift_by == start.shift_by and state.drive_by <= start.drive_by + idle
+  spare = idle - least_breaks(limits, state.stop_by - start.stop_by - idle)
+  longer = limits.rest - limits.break_minutes
+  more_driving = state.drive_by - start.drive_by - idle
+  is_same_shift = state.shift_by == start.shift_by and more_driving <= 0
+  has_rested = idle >= limits.rest and spare >= longer and (state.is_stranded or not is_away)
   state.is_within(limits)
     and state.shift_by <= max(start.shift_by, 2 * model.end_of_time)
-    and idle >= 0
-    and (put_off <= 0 or idle >= limits.break_minutes)
-    and (put_off <= limits.driving_before_break or idle >= 2 * limits.break_minutes)
-    and (is_same_shift or (idle >= limits.rest and (state.is_stranded or not is_away)))
+    and spare >= 0
+    and (is_same_shift or has_rested)
+    and (more_driving <= limits.driving_per_shift or spare >= 2 * longer)
     and (state.is_stranded or not start.is_stranded)
 }
 

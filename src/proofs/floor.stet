@@ -77,6 +77,21 @@ spec fn Batch.are_sides(self, half: Half, partner: Half, duty: Duty, scene: Scen
     and partner.is_of(Duty { ..duty, own: duty.hauled, hauled: duty.own }, scene.lineup, @routes)
 }
 
+spec fn are_in_range(
+  limits: Limits,
+  driver: DriverRows,
+  dropped: Row,
+  swap: u16,
+  delivery: Row,
+  way_home: Row,
+) -> Bool {
+  driver.is_in_range(limits)
+    and are_minutes(delivery)
+    and are_minutes(way_home)
+    and swap <= limits.shift
+    and lanes.are_arrivals(dropped)
+}
+
 // None of the first `count` lanes could end any better.
 spec fn Soonest.is_under(
   self,

@@ -129,7 +129,22 @@ fn Half.new(
 }
 
 // Some relays, laid out for the lanes.
-data Batch { relays: ProofOnly<List<Relay>>, halves: List<[Half; 2]>, routes: List<(Site, Site)> }
+data Batch {
+  relays: ProofOnly<List<Relay>>,
+  halves: List<[Half; 2]>,
+  routes: List<(Site, Site)>,
+  is_long_haul: Bool,
+}
+
+// A relay's driver goes about as far as a load does. A closer look at the rests only pays if that
+// takes most of a shift's driving, for many of the loads. A wrong answer only costs time.
+fn has_long_hauls(depot: Depot) -> Bool {
+  long = depot.loads.count(load => {
+    5 * depot.route_minutes(depot.route(load.home, load.to)) > 4 * depot.limits.driving_per_shift
+  })
+
+  4 * long > depot.loads.size
+}
 
 fn Batch.new(scene: Scene, relays: [Relay]) -> Batch {
   proved require scene.lineup.is_for(scene.depot), scene.traffic.is_for(scene.depot)
@@ -148,7 +163,12 @@ fn Batch.new(scene: Scene, relays: [Relay]) -> Batch {
     ])
   }
 
-  Batch { relays: proof_only(relays), halves, routes: routes.ends }
+  Batch {
+    relays: proof_only(relays),
+    halves,
+    routes: routes.ends,
+    is_long_haul: has_long_hauls(depot),
+  }
 }
 
 // No sum is above its relay's true points on those nights.
@@ -213,14 +233,40 @@ simd fn Batch.add_block(self, edit sums: [Size], scene: Scene, block: Block, nig
     if @has_floors(old sums, scene, earlier.numbers) {
       @has_floors(sums, scene, earlier.numbers + nights.counted())
     }
-  } by {
-    floors_add_up(scene, @relays, earlier.numbers, nights.counted())
   }
 
   var clear = List<Row>()
   clear.reserve(@routes.size)
   for (from, to) in @routes {
     clear.push(clear_minutes(scene.depot, block.traffic, from, to))
+  }
+
+  // Each kind of haul gets a loop of its own, since a branch inside it slows both.
+  if @is_long_haul {
+    @add_each(edit sums, scene, block, clear, nights, is_long_haul: true)
+  } else {
+    @add_each(edit sums, scene, block, clear, nights, is_long_haul: false)
+  }
+}
+
+inline fn Batch.add_each(
+  self,
+  edit sums: [Size],
+  scene: Scene,
+  block: Block,
+  clear: [Row],
+  nights: BlockNights,
+  is_long_haul: Bool,
+) {
+  proved require block.is_started(scene.depot, scene.lineup),
+    block.plays(scene.traffic, nights.numbers)
+  proved require @has_clear(clear, scene.depot, block)
+  claim every earlier: Played {
+    if @has_floors(old sums, scene, earlier.numbers) {
+      @has_floors(sums, scene, earlier.numbers + nights.counted())
+    }
+  } by {
+    floors_add_up(scene, @relays, earlier.numbers, nights.counted())
   }
 
   for i in 0..@halves.size {
@@ -234,7 +280,7 @@ simd fn Batch.add_block(self, edit sums: [Size], scene: Scene, block: Block, nig
       }
     }
 
-    sums[i] += @floor(i, scene, block, clear, nights)
+    sums[i] += @floor(i, scene, block, clear, nights, is_long_haul)
   }
 }
 
@@ -245,6 +291,7 @@ inline fn Batch.floor(
   block: Block,
   clear: [Row],
   nights: BlockNights,
+  is_long_haul: Bool,
 ) -> Size {
   proved require block.is_started(scene.depot, scene.lineup),
     block.plays(scene.traffic, nights.numbers)
@@ -268,8 +315,8 @@ inline fn Batch.floor(
     return 0
   }
 
-  first = @least(one, other, scene, block, clear, nights)
-  second = @least(other, one, scene, block, clear, nights)
+  first = @least(one, other, scene, block, clear, nights, is_long_haul)
+  second = @least(other, one, scene, block, clear, nights, is_long_haul)
   first.points_with(second, scene.depot, nights)
 }
 
@@ -303,9 +350,6 @@ inline fn Least.points_with(self, other: Least, depot: Depot, nights: BlockNight
   drivers + @late_points + other.late_points
 }
 
-// A closer look at the rests only pays where most of a block's nights have one, as on a long haul.
-const many_rests = 3 * width / 4
-
 inline fn Batch.least(
   self,
   half: Half,
@@ -314,6 +358,7 @@ inline fn Batch.least(
   block: Block,
   clear: [Row],
   nights: BlockNights,
+  is_long_haul: Bool,
 ) -> Least {
   proved require block.is_started(scene.depot, scene.lineup),
     block.plays(scene.traffic, nights.numbers)
@@ -330,7 +375,7 @@ inline fn Batch.least(
   way_home = clear[half.way_home]
   var best = soonest(scene.depot.limits, driver, dropped, half.swap, delivery, way_home)
   var is_away: Mask = if half.minutes_away == whole_trip { Mask.max_value() } else { 0 }
-  if best.rests.count_ones() > many_rests {
+  if is_long_haul {
     best.add_stops(scene.depot.limits, driver, dropped, half.swap, delivery, way_home)
     is_away = cant_get_home(driver, dropped, half.swap, half.minutes_away)
   }

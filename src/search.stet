@@ -41,8 +41,14 @@ claim every penalties: Penalties, late_price: Penalty {
 // About this many relays are played first, to learn how far their floors fall short.
 const sample_size = 16
 
+// The first guesses, in percent of the usual gap. The usual start has to open at most
+// `most_opened_first` relays for each pair.
+const usual_start = 60
+const low_start = 7
+const most_opened_first = 32
+
 // Opening takes more memory for each relay than is kept afterward.
-const most_opened_at_once = 16_384
+const most_opened_at_once = 32_768
 
 // Within a round, the ceilings are worked out again after this many nights' play for each pair.
 // That keeps them to a small part of the time. Opening a relay is `floor_speedup` times as quick as
@@ -99,11 +105,17 @@ fn Search.run(edit self) {
 
   // Low guesses waste no play, but take many rounds. So they start low, and grow. Where the
   // stakes differ, a few huge gaps put the usual one far above that of a good relay.
-  var percent = if @stakes.min() == @stakes.max() { 60 } else { 7 }
+  var percent = if @stakes.min() == @stakes.max() { usual_start } else { low_start }
   loop {
     var ceilings = @ceilings(percent)
     unopened = @unopened_under(ceilings)
     if unopened.is_empty() and @opened.all(each => not @is_due(each, ceilings)) { return }
+
+    // Where that many relays look alike, a few more rounds cost less than opening them all.
+    if percent == usual_start and unopened.size > most_opened_first * ceilings.size {
+      percent = low_start
+      continue
+    }
 
     var nights_played = unopened.size * @trial.nights / floor_speedup
     @open(unopened)

@@ -74,7 +74,13 @@ python3 "$here/add_prices.py" 1000000 < trunk.json > prices.json
 "$PROGRAM" plan prices.json > plan
 test "$(cksum < plan)" = "2253619487 30337"
 
-# On a long haul, most drivers rest away from home.
+# On a long haul, most drivers rest away from home. The search still gives the plain version's plan.
+python3 "$here/add_windows.py" 30 < medium.json | python3 "$here/lengthen.py" > long.json
+"$PROGRAM" plan long.json --nights 300 --plain > plain
+"$PROGRAM" plan long.json --nights 300 > lanes
+diff plain lanes
+
+# The same with 150 loads each way, which is the last depot in the README's table of speeds.
 python3 "$here/large_depot.py" 150 | python3 "$here/add_windows.py" 30 \
   | python3 "$here/lengthen.py" > long.json
 timeout 100 "$PROGRAM" plan long.json > plan

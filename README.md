@@ -97,16 +97,17 @@ These times are for 10,000 nights with 40 jams and 10 yards, on a processor with
 | examples/tomei.json | 64 | 0.002 s | 0.003 s | 3 MB |
 | `test/large_depot.py 10` | 1,000 | 0.01 s | 0.02 s | 4 MB |
 | `test/trunk_depot.py 150` | 225,000 | 0.10 s | 0.27 s | 16 MB |
-| `test/trunk_depot.py 300` | 900,000 | 0.25 s | 0.76 s | 30 MB |
-| `test/large_depot.py 100` | 100,000 | 0.22 s | 0.71 s | 18 MB |
-| `test/trunk_depot.py 150`, with 5 choices a load | 5,625,000 | 1.3 s | 3.8 s | 97 MB |
-| `test/large_depot.py 150`, with 5 choices a load | 5,625,000 | 11 s | 35 s | 430 MB |
+| `test/trunk_depot.py 300` | 900,000 | 0.25 s | 0.76 s | 35 MB |
+| `test/large_depot.py 100` | 100,000 | 0.22 s | 0.71 s | 21 MB |
+| `test/trunk_depot.py 150`, with 5 choices a load | 5,625,000 | 1.1 s | 3.5 s | 99 MB |
+| `test/large_depot.py 150`, with 5 choices a load | 5,625,000 | 7 s | 23 s | 340 MB |
+| The same as a long haul, by `test/lengthen.py` | 5,625,000 | 7 s | 23 s | 240 MB |
 
 Fewer relays can be dropped where many are nearly as good as each other, or where drivers pass their own homes on the way to deliver, as in `large_depot.py`. `--plain`, which also keeps each driver's diary, takes 7 s on the second.
 
-The windows in the last two come from `test/add_windows.py 30`. Relays grow with the square of the number of choices, and so does memory: with 25 choices a load, the first of the two takes 17 s and 1.1 GB.
+The windows in the last three come from `test/add_windows.py 30`. The long haul has each road doubled and each deadline 16 hours later, so most drivers rest away from home. Other long hauls of that size have taken 5 to 15 s. Relays grow with the square of the number of choices, and so does memory: with 25 choices a load, the first of the three takes 11 s and 1 GB.
 
-Very high prices for being late also leave fewer relays to drop. On the first of those two depots, giving a tenth of the loads a `load_late` of 10,000 (`test/add_prices.py 10000`) takes no longer, and 1,000,000 takes twice as long. With every load at 1,000,000 it takes about five times as long, as it does if the depot sets that price.
+Very high prices for being late also leave fewer relays to drop. On the first of those three depots, giving a tenth of the loads a `load_late` of 10,000 (`test/add_prices.py 10000`) takes no longer, and 1,000,000 takes twice as long. With every load at 1,000,000 it takes about five times as long, as it does if the depot sets that price.
 
 Every command keeps a route between each two places that the loads and yards name, and the depots above have 40 or fewer. If each of 600 loads has two ends of its own, `plan` takes 1.5 s and 320 MB, and twice as many take four times that.
 
@@ -156,4 +157,5 @@ It's also proved that choosing the pairs makes up no trip and changes no trip's 
 - That no plan with as few points moves fewer minutes (src/planner.tests).
 - Which yard and times win a tie, that `compare` shows each yard's best, the total at the usual times, and that widening a window never makes a plan worse. On generated depots, `plan` and `compare` match writing each time into the file by hand (src/by_hand.tests).
 - That giving every load one price prints the same as giving it to the depot (src/prices.tests).
-- Reading the depot's file and `--leaves`, which windows and prices are refused, that no driver is listed twice, which roads a jam is on, that routes are the quickest, how often jams are drawn, and printing.
+- Which warnings are given, and that they leave the report and the exit code as they were (src/main.tests).
+- Reading the depot's file and `--leaves`, which windows and prices are refused, that no driver, load, jam or place is named twice or in two ways, which roads a jam is on, that routes are the quickest, how often jams are drawn, and printing.

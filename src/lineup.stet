@@ -33,14 +33,14 @@ pub spec fn Leg.branches_off(self, depot: Depot, way: [RoadId]) -> Bool {
 pub type Lineup {
   pub readonly legs: List<Leg>,  // departure by departure
   pub readonly most_roads: Size,
-  ends_per_load: Size,
+  ends_per_departure: Size,
   positions: List<u32>,  // in `legs`, for each departure at each yard and then at its own end
 }
 
 pub spec fn Lineup.is_for(self, depot: Depot) -> Bool {
   opaque
 
-  @ends_per_load == depot.yards.size + 1
+  @ends_per_departure == depot.yards.size + 1
     and are_branches(depot, @legs)
     and are_positions(depot, @legs, @positions)
 }
@@ -69,14 +69,14 @@ const no_leg = u32.max_value()
 pub fn Lineup.of(depot: Depot, trips: [Trip]) -> Lineup {
   claim result.is_for(depot)
 
-  ends_per_load = depot.yards.size + 1
-  var is_needed = List.filled(depot.departures.size * ends_per_load, false)
+  ends_per_departure = depot.yards.size + 1
+  var is_needed = List.filled(depot.departures.size * ends_per_departure, false)
   for trip in trips {
     match trip {
-      :alone(id) => is_needed[id * ends_per_load + depot.yards.size] = true
+      :alone(id) => is_needed[id * ends_per_departure + depot.yards.size] = true
       :relay(relay) => {
-        is_needed[relay.outbound * ends_per_load + relay.yard] = true
-        is_needed[relay.inbound * ends_per_load + relay.yard] = true
+        is_needed[relay.outbound * ends_per_departure + relay.yard] = true
+        is_needed[relay.inbound * ends_per_departure + relay.yard] = true
       }
     }
   }
@@ -88,27 +88,27 @@ pub fn Lineup.of(depot: Depot, trips: [Trip]) -> Lineup {
 pub fn Lineup.every_leg(depot: Depot, first: DepartureId, count: Size) -> Lineup {
   claim result.is_for(depot)
 
-  ends_per_load = depot.yards.size + 1
-  var is_needed = List.filled(depot.departures.size * ends_per_load, false)
-  is_needed[first * ends_per_load..(first + count) * ends_per_load].fill(true)
+  ends_per_departure = depot.yards.size + 1
+  var is_needed = List.filled(depot.departures.size * ends_per_departure, false)
+  is_needed[first * ends_per_departure..(first + count) * ends_per_departure].fill(true)
   Lineup(depot, is_needed)
 }
 
 fn Lineup.new(depot: Depot, is_needed: [Bool]) -> Lineup {
   claim result.is_for(depot)
 
-  ends_per_load = depot.yards.size + 1
+  ends_per_departure = depot.yards.size + 1
   var legs = List<Leg>(), positions = List.filled(is_needed.size, no_leg)
   var most_roads: Size = 0
   for id, load in depot.departures {
     invariant are_branches(depot, legs), are_positions(depot, legs, positions)
 
     var way: [RoadId] = []
-    for column in 0..ends_per_load {
+    for column in 0..ends_per_departure {
       invariant are_branches(depot, legs), are_positions(depot, legs, positions)
       invariant way == way_before(legs, legs.size, id), every leg in legs { leg.departure <= id }
 
-      if not is_needed[id * ends_per_load + column] { continue }
+      if not is_needed[id * ends_per_departure + column] { continue }
       end = if column < depot.yards.size { depot.yards[column].site } else { load.to }
       route = depot.route(load.home, end)
       shared = common_start(route, way)
@@ -116,11 +116,11 @@ fn Lineup.new(depot: Depot, is_needed: [Bool]) -> Lineup {
       most_roads = max(most_roads, route.size)
 
       legs.push(Leg { departure: id, end, shared, leaves_off_on: proof_only(way) })
-      positions[id * ends_per_load + column] = u32(legs.size) - 1
+      positions[id * ends_per_departure + column] = u32(legs.size) - 1
     }
   }
 
-  Lineup { legs, most_roads, ends_per_load, positions }
+  Lineup { legs, most_roads, ends_per_departure, positions }
 }
 
 fn common_start(one: [RoadId], other: [RoadId]) -> Size {
@@ -141,7 +141,7 @@ pub inline fn Lineup.leg_to_yard(self, id: DepartureId, yard: YardId) -> Size {
     }
   }
 
-  @positions[id * @ends_per_load + yard]
+  @positions[id * @ends_per_departure + yard]
 }
 
 pub inline fn Lineup.leg_alone(self, id: DepartureId) -> Size {
@@ -151,5 +151,5 @@ pub inline fn Lineup.leg_alone(self, id: DepartureId) -> Size {
     }
   }
 
-  @positions[(id + 1) * @ends_per_load - 1]
+  @positions[(id + 1) * @ends_per_departure - 1]
 }

@@ -164,7 +164,7 @@ fn play_relay(depot: Depot, night: Night, relay: Relay) -> (Story, Story) {
   (tell(depot, relay, first, second), tell(depot, relay, second, first))
 }
 
-// One driver's half of a relay. The driver drops `load`, and hitches and delivers the partner's.
+// One driver's half of a relay. The driver drops one trailer, and hitches and delivers the other.
 data Half { departure: DepartureId, driver: Driver, drops: Size, hitches: Size, delivers: Size }
 
 spec fn Half.ending(self) -> Ending {

@@ -17,20 +17,22 @@ import ./traffic { Traffic }
 import ./trip { Relay, Trip }
 import ./visit { Onward, Visitor, Visits }
 
-// For each of a side's loads, and in `visits` each yard too.
+// For each of a side's departures, and in `visits` each yard too.
 data Counts { visits: List<List<Visits>>, alone: List<Tallies> }
 
 // The outbound departures or the inbound ones. They're gone through in turn, which halves the first
 // legs that a core has to hold.
 type Side {
   first_departure: DepartureId,
-  loads: [Load],
+  departures: [Load],
   destinations: List<Site>,  // of the other side's loads
-  positions: List<Size>,     // in `destinations`, for each of those loads
+  positions: List<Size>,     // in `destinations`, for each of that side's departures
 }
 
-fn Side.new(first_load: DepartureId, loads: [Load], partners: [Load]) -> Side {
-  claim result.first_departure == first_load and result.loads == loads and result.faces(partners)
+fn Side.new(first_departure: DepartureId, departures: [Load], partners: [Load]) -> Side {
+  claim result.first_departure == first_departure
+    and result.departures == departures
+    and result.faces(partners)
 
   var destinations = List<Site>(), positions = List<Size>()
   for load in partners {
@@ -38,7 +40,7 @@ fn Side.new(first_load: DepartureId, loads: [Load], partners: [Load]) -> Side {
     destinations.push_unique(load.to)
   }
 
-  Side { first_departure: first_load, loads, destinations, positions }
+  Side { first_departure, departures, destinations, positions }
 }
 
 pub type RoughFloors {
@@ -55,7 +57,7 @@ pub spec fn RoughFloors.are_for(self, depot: Depot, traffic: Traffic, nights: Ni
     and @sides[0].first_departure == 0
     and @sides[1].first_departure == depot.outbound_departures
     and every side in 0..2 {
-      @sides[side].faces(@sides[1 - side].loads)
+      @sides[side].faces(@sides[1 - side].departures)
         and @sides[side].has_floors(@counts[side].visits, depot, traffic, numbered(1, nights))
     }
 }
@@ -84,14 +86,16 @@ fn Side.count(self, edit sweeper: Sweeper, nights: Nights) -> Counts {
   claim @has_floors(result.visits, sweeper.depot, sweeper.traffic, numbered(1, nights))
 
   depot = sweeper.depot
-  alone = List.filled_by(@loads.size, i => Trip.alone(@first_departure + i))
+  alone = List.filled_by(@departures.size, i => Trip.alone(@first_departure + i))
   zero = Counts {
-    visits: @loads.map(load => depot.yards.map(yard => Visits(depot, load, yard, @destinations))),
-    alone: List.filled(@loads.size, [Tally {}; 2]),
+    visits: @departures.map(
+      load => depot.yards.map(yard => Visits(depot, load, yard, @destinations))
+    ),
+    alone: List.filled(@departures.size, [Tally {}; 2]),
   }
 
   sweeper.fold(
-    Lineup.every_leg(depot, @first_departure, @loads.size),
+    Lineup.every_leg(depot, @first_departure, @departures.size),
     :range(1, nights),
     zero,
     (edit sum, scene, block, block_nights) => {
@@ -139,10 +143,10 @@ simd fn Side.add_block(
     deliveries.push(@destinations.map(to => clear_minutes(depot, block.traffic, yard.site, to)))
   }
 
-  for i, load in @loads {
+  for i, load in @departures {
     invariant every j, row in visits {
       if j < i {
-        @has_added(@loads[j], (old visits)[j], row, scene, nights)
+        @has_added(@departures[j], (old visits)[j], row, scene, nights)
       } else {
         row == (old visits)[j]
       }
@@ -167,17 +171,21 @@ inline fn Side.add_driver(
   ways_home: [Row],
   nights: BlockNights,
 ) {
-  require position < @loads.size
+  require position < @departures.size
   proved require block.is_started(scene.depot, scene.lineup),
     block.plays(scene.traffic, nights.numbers)
   proved require @are_deliveries(deliveries, scene.depot, block)
   proved require ways_home.size == @destinations.size and every i, to in @destinations {
-    is_under_clear(ways_home[i], block.traffic.nights, scene.depot.way(to, @loads[position].home))
+    is_under_clear(
+      ways_home[i],
+      block.traffic.nights,
+      scene.depot.way(to, @departures[position].home),
+    )
   }
 
-  claim @has_added(@loads[position], old visits, visits, scene, nights)
+  claim @has_added(@departures[position], old visits, visits, scene, nights)
 
-  load = @loads[position]
+  load = @departures[position]
   proof legs_are_driven(block, scene.depot, scene.traffic, scene.lineup, nights.numbers)
   for i, yard in scene.depot.yards {
     invariant every j, each in visits {
@@ -247,7 +255,7 @@ pub fn RoughFloors.of(self, depot: Depot, relay: Relay) -> Size {
     + Trip.relay(relay).move_points(depot)
 }
 
-// The part of one side's driver. `positions` are those of the two loads in their sides.
+// The part of one side's driver. `positions` are those of the two departures in their sides.
 inline fn RoughFloors.half(
   self,
   depot: Depot,
@@ -260,18 +268,18 @@ inline fn RoughFloors.half(
       visitor = Visitor {
         depot,
         traffic,
-        load: @sides[side].loads[positions[side]],
+        load: @sides[side].departures[positions[side]],
         yard: depot.yards[yard_id],
       }
 
-      result
-        <= visitor.duty(@sides[1 - side].loads[positions[1 - side]]).points(numbered(1, @nights))
+      result <= visitor.duty(@sides[1 - side].departures[positions[1 - side]])
+        .points(numbered(1, @nights))
     }
   }
 
   (own_position, other_position) = (positions[side], positions[1 - side])
-  own = @sides[side].loads[own_position]
-  hauled = @sides[1 - side].loads[other_position]
+  own = @sides[side].departures[own_position]
+  hauled = @sides[1 - side].departures[other_position]
   yard = depot.yards[yard_id]
   onward = Onward {
     own,

@@ -2,7 +2,7 @@
 part of rough
 
 spec fn Side.is_of(self, depot: Depot) -> Bool {
-  every i, load in @loads { depot.departures.get(@first_departure + i) == load }
+  every i, load in @departures { depot.departures.get(@first_departure + i) == load }
 }
 
 spec fn Side.faces(self, partners: [Load]) -> Bool {
@@ -25,8 +25,8 @@ spec fn Side.has_floors(
   opaque
 
   @is_of(depot)
-    and visits.size == @loads.size
-    and every i, load in @loads { @has_floors_for(load, visits[i], depot, traffic, numbers) }
+    and visits.size == @departures.size
+    and every i, load in @departures { @has_floors_for(load, visits[i], depot, traffic, numbers) }
 }
 
 spec fn Side.has_floors_for(

@@ -1,6 +1,6 @@
 // An inspector, who reads what the plain version says happened and checks it minute by minute. It's
 // written from the spec's rules, and doesn't use the code that applies them.
-import ./depot { Depot, Load }
+import ./depot { Depot }
 import ./diary { Entry }
 import ./plain { Holder, Story }
 import ./roads { PlaceId, RoadId }
@@ -22,8 +22,8 @@ test "every trip keeps the rules, at every minute" (seed: u64) {
 
 // The diary has no gaps, follows the roads at the traffic's pace, and ends at home.
 fn inspect_route(depot: Depot, night: Night, story: Story) {
-  load = depot.departures[story.departure]
-  var now = Int(load.leaves), place = load.home.place
+  departure = depot.departures[story.departure]
+  var now = Int(departure.leaves), place = departure.load.home.place
   for entry in story.diary {
     expect entry.from == now and entry.place == place
     now = entry.until
@@ -34,9 +34,10 @@ fn inspect_route(depot: Depot, night: Night, story: Story) {
     }
   }
 
-  expect place == load.home.place and now == story.outcome.driver_home
-  expect story.outcome.is_stranded
-    == story.diary.any(entry => entry.activity == :rest and entry.place != load.home.place)
+  expect place == departure.load.home.place and now == story.outcome.driver_home
+  expect story.outcome.is_stranded == story.diary.any(
+    entry => entry.activity == :rest and entry.place != departure.load.home.place
+  )
 }
 
 // The truck is held until its delay is up or the jam is over, for every jam that it finds there.
@@ -110,7 +111,7 @@ fn is_at_swap(story: Story, entry: Entry) -> Bool {
 // The trailer has one holder at every minute, who has no other trailer. It only changes hands where
 // the driver and the yard are in the same place, and it ends where it's bound for.
 fn inspect_trailer(depot: Depot, stories: [Story], story: Story) {
-  load = depot.departures[story.departure]
+  departure = depot.departures[story.departure]
   for minute in 0..=story.outcome.load_arrives + 1 {
     [holder] = holders(story, minute) else panic("one holder at minute {minute}")
     if holder is :driver(_) {
@@ -118,7 +119,7 @@ fn inspect_trailer(depot: Depot, stories: [Story], story: Story) {
     }
   }
 
-  expect story.trailer[0].holder == :yard(load.home.place)
+  expect story.trailer[0].holder == :yard(departure.load.home.place)
   for i in 1..story.trailer.size {
     handover = story.trailer[i].from
     match (story.trailer[i - 1].holder, story.trailer[i].holder) {
@@ -131,7 +132,7 @@ fn inspect_trailer(depot: Depot, stories: [Story], story: Story) {
     }
   }
 
-  expect holders(story, story.outcome.load_arrives) == [:yard(load.to.place)]
+  expect holders(story, story.outcome.load_arrives) == [:yard(departure.load.to.place)]
 }
 
 fn holders(story: Story, minute: Int) -> List<Holder> {
@@ -143,6 +144,6 @@ fn holders(story: Story, minute: Int) -> List<Holder> {
 // Returns none while the driver is between two stops.
 fn place_at(depot: Depot, story: Story, minute: Int) -> PlaceId? {
   entry = story.diary.first_where(entry => minute < entry.until)
-    else return depot.departures[story.departure].home.place
+    else return depot.departures[story.departure].load.home.place
   if entry.activity is :drive(_) and minute > entry.from { none } else { entry.place }
 }

@@ -1,7 +1,7 @@
 // The vector version of plain.stet: a lineup's trips on a block of 64 nights.
 part proofs/block
 
-import ./depot { Depot, Load, DepartureId, Site }
+import ./depot { Departure, DepartureId, Depot, Site }
 import ./lanes { DriverRows, Lane, NightNumbers, Row, width }
 import ./lineup { Leg, Lineup, are_branches, way_before }
 import ./model { Ending }
@@ -65,13 +65,13 @@ pub spec fn has_reached(
   depot: Depot,
   traffic: Traffic,
   numbers: NightNumbers,
-  load: Load,
+  departure: Departure,
   site: Site,
 ) -> Bool {
   opaque
 
   driver.is_in_range(depot.limits) and every k in 0..width {
-    model.first_leg(depot, traffic.night(numbers[k]), load, site) == driver.state(k)
+    model.first_leg(depot, traffic.night(numbers[k]), departure, site) == driver.state(k)
   }
 }
 
@@ -107,22 +107,22 @@ pub simd fn Block.start(
     }
 
     invariant if lineup.legs.get(i - 1) is some(last) {
-      depot.departures.get(last.departure) is some(load)
-        and is_trail(@trail, driven, depot, @traffic.nights, load, last.leaves_off_on)
+      depot.departures.get(last.departure) is some(departure)
+        and is_trail(@trail, driven, depot, @traffic.nights, departure, last.leaves_off_on)
     }
 
-    load = depot.departures[leg.departure]
+    departure = depot.departures[leg.departure]
     if i == 0 or lineup.legs[i - 1].departure != leg.departure {
-      start_trail(edit @trail, depot, @traffic, load)
+      start_trail(edit @trail, depot, @traffic, departure)
       driven = 0
     }
 
-    route = depot.route(load.home, leg.end)
+    route = depot.route(departure.load.home, leg.end)
 
     // The trail so far is also this route's, for its first `shared` roads.
     prove leg.branches_off(depot, way_before(lineup.legs, i, leg.departure))
     if leg.shared < route.size and leg.shared <= driven {
-      driven = extend_trail(edit @trail, leg.shared, depot, @traffic, load, route)
+      driven = extend_trail(edit @trail, leg.shared, depot, @traffic, departure, route)
     }
 
     @is_past_horizon[i] = route.size > driven
@@ -135,11 +135,16 @@ inline fn resize<T: Plain>(edit items: List<T>, size: Size, blank: T) {
   items.grow_to(size, blank)
 }
 
-inline fn start_trail(edit trail: [DriverRows], depot: Depot, _traffic: TrafficRows, load: Load) {
+inline fn start_trail(
+  edit trail: [DriverRows],
+  depot: Depot,
+  _traffic: TrafficRows,
+  departure: Departure,
+) {
   proved require _traffic.is_drawn(depot)
-  claim is_trail(trail, 0, depot, _traffic.nights, load, [])
+  claim is_trail(trail, 0, depot, _traffic.nights, departure, [])
 
-  trail[0].set(DriverRows(depot.limits, u16(load.leaves)))
+  trail[0].set(DriverRows(depot.limits, u16(departure.leaves)))
 }
 
 // Drives on from the route's first `from` roads. Returns how many have then been driven, which is
@@ -149,18 +154,20 @@ inline fn extend_trail(
   from: Size,
   depot: Depot,
   traffic: TrafficRows,
-  load: Load,
+  departure: Departure,
   route: [RoadId],
 ) -> Size {
-  proved require traffic.is_drawn(depot), is_trail(trail, from, depot, traffic.nights, load, route)
-  claim is_trail(trail, result, depot, traffic.nights, load, route)
+  proved require traffic.is_drawn(depot),
+    is_trail(trail, from, depot, traffic.nights, departure, route)
+  claim is_trail(trail, result, depot, traffic.nights, departure, route)
 
+  home = departure.load.home.place
   var driver = trail[from].loaded()
   for driven in from..route.size {
-    invariant has_driven(driver, depot, traffic.nights, load, route[..driven])
+    invariant has_driven(driver, depot, traffic.nights, departure, route[..driven])
 
-    if not driver.drive_road(depot, traffic, route[driven], load.home.place) { return driven }
-    prove has_driven(driver, depot, traffic.nights, load, route[..driven + 1])
+    if not driver.drive_road(depot, traffic, route[driven], home) { return driven }
+    prove has_driven(driver, depot, traffic.nights, departure, route[..driven + 1])
     trail[driven + 1].set(driver)
   }
 
@@ -211,11 +218,12 @@ inline fn Block.play_alone(
     }
   }
 
-  load = depot.departures[id]
+  departure = depot.departures[id]
+  load = departure.load
   leg = lineup.leg_alone(id)
   if @is_past_horizon[leg] { return false }
   var driver = @arrived[leg].loaded()
-  prove has_driven(driver, depot, @traffic.nights, load, depot.way(load.home, load.to))
+  prove has_driven(driver, depot, @traffic.nights, departure, depot.way(load.home, load.to))
   @finish(depot, edit driver, load.to, load.to, load.home, edit outcomes, 0, 0)
 }
 
@@ -250,14 +258,16 @@ inline fn Block.play_relay(
     other = 1 - own
     var driver = @arrived[legs[own]].loaded()
     partner = @arrived[legs[other]]
-    load = depot.departures[ids[own]]
+    departure = depot.departures[ids[own]]
     hauled = depot.departures[ids[other]]
-    prove has_driven(driver, depot, @traffic.nights, load, depot.way(load.home, yard.site))
-    prove has_driven(partner, depot, @traffic.nights, hauled, depot.way(hauled.home, yard.site))
+    (home, to) = (departure.load.home, hauled.load.to)
+    spec partners_way = depot.way(hauled.load.home, yard.site)
+    prove has_driven(driver, depot, @traffic.nights, departure, depot.way(home, yard.site))
+    prove has_driven(partner, depot, @traffic.nights, hauled, partners_way)
 
-    away = u16(yard.site.place != load.home.place)
+    away = u16(yard.site.place != home.place)
     if not driver.collect(depot.limits, partner.now, u16(yard.swap), away) { return false }
-    if not @finish(depot, edit driver, yard.site, hauled.to, load.home, edit outcomes, own, other) {
+    if not @finish(depot, edit driver, yard.site, to, home, edit outcomes, own, other) {
       return false
     }
   }

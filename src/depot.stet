@@ -18,20 +18,23 @@ pub const max_route_roads = 50_000
 // A place where a route can start or end. `number` is its row and column in the table of routes.
 pub data Site { place: PlaceId, number: Size }
 
+// A load as the file gives it, with the driver who sets out with it.
 pub data Load {
   id: LoadId,
   name: Text,
   driver: Text,
   home: Site,  // where the load and its driver start
   to: Site,
-  leaves: Minutes,  // the usual time, or in a departure the chosen one
-  window: Window,
+  window: Window,  // its usual time, and how much sooner or later it could leave
   due: Minutes,
   late_price: Penalty,  // for a night on which it's late: its own, or else the depot's
   home_by: Minutes,
 }
 
-pub fn Load.minutes_moved(self) -> Minutes { (@leaves - @window.usual).abs() }
+// A load that leaves at one of its choices of time. Trips are made of these.
+pub data Departure { load: Load, leaves: Minutes }
+
+pub fn Departure.minutes_moved(self) -> Minutes { (@leaves - @load.window.usual).abs() }
 
 pub data Yard { site: Site, swap: Minutes }
 
@@ -44,8 +47,8 @@ pub type Depot {
   pub readonly jams_by_road: List<List<JamId>>,
   pub readonly loads: List<Load>,  // the outbound ones, and then the inbound ones
   pub readonly outbound_count: Size,
-  // What trips are made of: each load at each of its choices, load by load and earliest first.
-  pub readonly departures: List<Load>,
+  // Each load at each of its choices, load by load and earliest first.
+  pub readonly departures: List<Departure>,
   pub readonly outbound_departures: Size,
   pub readonly has_windows: Bool,
   pub readonly window_step: PositiveMinutes,
@@ -56,24 +59,26 @@ pub type Depot {
 }
   claim every yard in @yards { @sites.has(yard.site) and yard.swap <= @limits.shift }
   claim every load in @loads { @sites.has(load.home) and @sites.has(load.to) }
-  claim every load in @departures { @sites.has(load.home) and @sites.has(load.to) }
+  claim every departure in @departures {
+    @sites.has(departure.load.home) and @sites.has(departure.load.to)
+  }
   claim are_choices(@departures, @loads, @window_step)
   claim @sites.are_joined_by(@routes, @map)
 
 // Each departure is a load at one of its choices, and no choice is left out.
-pub spec fn are_choices(departures: [Load], loads: [Load], step: PositiveMinutes) -> Bool {
+pub spec fn are_choices(departures: [Departure], loads: [Load], step: PositiveMinutes) -> Bool {
   departures.all(departure => loads.any(load => departure.is_choice_of(load, step)))
     and every load in loads { load.has_every_choice_in(departures, step) }
 }
 
-spec fn Load.has_every_choice_in(self, departures: [Load], step: PositiveMinutes) -> Bool {
+spec fn Load.has_every_choice_in(self, departures: [Departure], step: PositiveMinutes) -> Bool {
   every leaves: Minutes {
-    if @window.is_choice(step, leaves) { departures.has(Load { ..self, leaves }) }
+    if @window.is_choice(step, leaves) { departures.has(Departure { load: self, leaves }) }
   }
 }
 
-spec fn Load.is_choice_of(self, load: Load, step: PositiveMinutes) -> Bool {
-  self == Load { ..load, leaves: @leaves } and load.window.is_choice(step, @leaves)
+spec fn Departure.is_choice_of(self, load: Load, step: PositiveMinutes) -> Bool {
+  @load == load and load.window.is_choice(step, @leaves)
 }
 
 // A load's own price takes the place of the depot's.
@@ -146,16 +151,12 @@ pub fn Depot.leaving_at(take self, times: [Minutes]) -> Depot {
   require times.size == @loads.size
   claim have_same_roads(result, old self)
   claim result.loads.size == times.size
-    and every load in result.departures { load.leaves == load.window.usual }
+    and every departure in result.departures { departure.leaves == departure.load.window.usual }
   claim every id, load in result.loads {
-    load == Load { ..(old self).loads[id], leaves: times[id], window: Window.only(times[id]) }
+    load == Load { ..(old self).loads[id], window: Window.only(times[id]) }
   }
 
-  loads = List.filled_by(times.size, id => Load {
-    ..@loads[id],
-    leaves: times[id],
-    window: Window.only(times[id]),
-  })
+  loads = List.filled_by(times.size, id => Load { ..@loads[id], window: Window.only(times[id]) })
 
   (departures, first_departures) = list_departures(loads, @window_step)
   Depot {
@@ -173,6 +174,8 @@ pub fn Depot.usual_times(self) -> List<Minutes> { @loads.map(load => load.window
 pub fn Depot.inbound_count(self) -> Size { @loads.size - @outbound_count }
 
 pub fn Depot.inbound_departures(self) -> Size { @departures.size - @outbound_departures }
+
+pub fn Depot.load_id(self, departure: DepartureId) -> LoadId { @departures[departure].load.id }
 
 pub fn Depot.departures_of(self, load: LoadId) -> List<DepartureId> {
   first = @first_departures[load]
@@ -298,7 +301,6 @@ fn build_load(
     driver: entry.driver,
     home: sites.add(map, entry.from),
     to: sites.add(map, entry.to),
-    leaves: entry.leaves.minute,
     window: build_window(entry, file.window_step),
     due: entry.due.minute,
     late_price: if entry.load_late is some(some(own)) { own } else { file.penalties.load_late },
@@ -319,12 +321,12 @@ fn build_window(entry: LoadEntry, step: PositiveMinutes) -> Window {
   built
 }
 
-fn list_departures(loads: [Load], step: PositiveMinutes) -> (List<Load>, List<DepartureId>) {
+fn list_departures(loads: [Load], step: PositiveMinutes) -> (List<Departure>, List<DepartureId>) {
   claim are_choices(result.0, loads, step)
 
-  var departures = List<Load>(), firsts: List<DepartureId> = [0]
+  var departures = List<Departure>(), firsts: List<DepartureId> = [0]
   for load in loads {
-    for leaves in load.window.choices(step) { departures.push(Load { ..load, leaves }) }
+    for leaves in load.window.choices(step) { departures.push(Departure { load, leaves }) }
     firsts.push(departures.size)
   }
 

@@ -192,7 +192,7 @@ test "a load's own price for being late takes the place of the depot's" {
       .replace(`"yards"`, "\"penalties\": \{ \"load_late\": {usual} }, \"yards\"")
       .replace(`"due": "05:00"`, "\"due\": \"05:00\", \"load_late\": {own}")
   )
-  for load in depot.loads + depot.departures {
+  for load in depot.loads + depot.departures.map(departure => departure.load) {
     expect load.late_price == if load.name == "medicine" { own } else { usual }
   }
 }

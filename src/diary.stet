@@ -1,6 +1,6 @@
 // A driver's diary, and what it takes for one to pass an inspection. The inspection is written from
 // the spec's rules, and doesn't use the code that applies them.
-import ./depot { Depot, Load }
+import ./depot { Departure, Depot }
 import ./roads { PlaceId, RoadId }
 import ./traffic { Night }
 
@@ -21,10 +21,11 @@ pub spec data Findings {
 
 // Returns none if the diary skips a minute or a road, has a drive that doesn't take the road's true
 // time, cuts a rest short, or passes a limit.
-pub spec fn inspect(depot: Depot, night: Night, load: Load, diary: [Entry]) -> Findings? {
-  entry = diary.last() else return Findings { now: load.leaves, place: load.home.place }
-  before = try inspect(depot, night, load, diary[..diary.size - 1])
-  before.after(depot, night, load.home.place, entry)
+pub spec fn inspect(depot: Depot, night: Night, departure: Departure, diary: [Entry]) -> Findings? {
+  entry = diary.last()
+    else return Findings { now: departure.leaves, place: departure.load.home.place }
+  before = try inspect(depot, night, departure, diary[..diary.size - 1])
+  before.after(depot, night, departure.load.home.place, entry)
 }
 
 spec fn Findings.after(self, depot: Depot, night: Night, home: PlaceId, entry: Entry) -> Findings? {
@@ -59,21 +60,27 @@ spec fn Findings.after(self, depot: Depot, night: Night, home: PlaceId, entry: E
 pub spec fn is_at(
   depot: Depot,
   night: Night,
-  load: Load,
+  departure: Departure,
   diary: [Entry],
   minute: Int,
   place: PlaceId,
 ) -> Bool {
   any done in 0..diary.size + 1 {
-    inspect(depot, night, load, diary[..done]) is some(found)
+    inspect(depot, night, departure, diary[..done]) is some(found)
       and found.now == minute
       and found.place == place
   }
 }
 
-pub proof fn was_at(depot: Depot, night: Night, load: Load, earlier: [Entry], diary: [Entry]) {
+pub proof fn was_at(
+  depot: Depot,
+  night: Night,
+  departure: Departure,
+  earlier: [Entry],
+  diary: [Entry],
+) {
   require earlier.is_prefix_of(diary)
-  claim if inspect(depot, night, load, earlier) is some(found) {
-    is_at(depot, night, load, diary, found.now, found.place)
+  claim if inspect(depot, night, departure, earlier) is some(found) {
+    is_at(depot, night, departure, diary, found.now, found.place)
   }
 }

@@ -1,6 +1,6 @@
 // One driver on one night, who keeps a diary. These are the rules that lanes.stet has to match.
 import ./clock { max_minutes }
-import ./depot { Depot, Load, Site, max_route_roads }
+import ./depot { Departure, Depot, Site, max_route_roads }
 import ./diary { Activity, Entry, inspect, is_at }
 import ./model { State }
 import ./roads { PlaceId, RoadId, leads }
@@ -13,7 +13,7 @@ pub const longest_step = 2 * max_minutes
 pub type Driver {
   pub readonly depot: read Depot,
   pub readonly night: read Night,
-  pub readonly load: read Load,  // the one that the driver set out with
+  pub readonly departure: read Departure,  // the load that the driver set out with, and when
   pub readonly place: PlaceId,
   pub readonly shift: Shift,
   pub readonly is_stranded: Bool = false,
@@ -21,7 +21,7 @@ pub type Driver {
 }
   claim @shift.limits == @depot.limits
   // The diary passes its inspection, and the driver's place and clock are what it makes them.
-  claim inspect(@depot, @night, @load, @diary) is some(found)
+  claim inspect(@depot, @night, @departure, @diary) is some(found)
     and found.now == @shift.now
     and found.place == @place
     and found.on_duty == @shift.now - @shift.started
@@ -34,13 +34,13 @@ pub type Driver {
 pub spec fn Driver.follows(self, earlier: Driver) -> Bool {
   identical(@depot, earlier.depot)
     and identical(@night, earlier.night)
-    and @load == earlier.load
+    and @departure == earlier.departure
     and @shift.now >= earlier.shift.now
     and earlier.diary.is_prefix_of(@diary)
 }
 
 pub spec fn Driver.was_at(self, minute: Int, place: PlaceId) -> Bool {
-  is_at(@depot, @night, @load, @diary, minute, place)
+  is_at(@depot, @night, @departure, @diary, minute, place)
 }
 
 pub spec fn Driver.state(self) -> State {
@@ -51,24 +51,32 @@ pub spec fn Driver.state(self) -> State {
   State { now: @shift.now, stop_by, drive_by, shift_by, is_stranded: @is_stranded }
 }
 
-pub fn Driver.new(depot: Depot, night: Night, load: Load) -> Driver {
-  Driver { depot, night, load, place: load.home.place, shift: Shift(depot.limits, load.leaves) }
+pub fn Driver.new(depot: Depot, night: Night, departure: Departure) -> Driver {
+  Driver {
+    depot,
+    night,
+    departure,
+    place: departure.load.home.place,
+    shift: Shift(depot.limits, departure.leaves),
+  }
 }
 
 pub fn Driver.now(self) -> Size { @shift.now }
+
+pub fn Driver.home(self) -> Site { @departure.load.home }
 
 pub fn Driver.drive(edit self, from: Site, to: Site) {
   proved require @place == from.place, @depot.has_site(from), @depot.has_site(to)
   claim @place == to.place
   claim @now() <= max((old self).now(), all_clear) + max_route_roads * longest_step
-  claim (old self).state().drive(@depot, @night, @depot.way(from, to), @load.home.place) == @state()
+  claim (old self).state().drive(@depot, @night, @depot.way(from, to), @home().place) == @state()
 
   depot = @depot
   route = depot.route(from, to)
   for i, road in route {
     invariant leads(@depot.map.roads, route[i..], @place, to.place)
     invariant @now() <= max((old self).now(), all_clear) + i * longest_step
-    invariant (old self).state().drive(@depot, @night, route[..i], @load.home.place) == @state()
+    invariant (old self).state().drive(@depot, @night, route[..i], @home().place) == @state()
 
     @drive_road(road)
   }
@@ -81,12 +89,12 @@ fn Driver.drive_road(edit self, id: RoadId) {
   require Shift(@depot.limits, 0).can_drive(@night.clear[id])
   claim @place == @depot.map.roads[id].to
   claim @now() <= max((old self).now(), all_clear) + longest_step
-  claim (old self).state().drive_road(@depot, @night, id, @load.home.place) == @state()
+  claim (old self).state().drive_road(@depot, @night, id, @home().place) == @state()
 
-  spec whole = @state().drive_road(@depot, @night, id, @load.home.place)
+  spec whole = @state().drive_road(@depot, @night, id, @home().place)
   spec leaves_by = max(@now(), all_clear) + max_minutes
   loop {
-    invariant @state().drive_road(@depot, @night, id, @load.home.place) == whole
+    invariant @state().drive_road(@depot, @night, id, @home().place) == whole
 
     // After any stop, only a jam can keep the next one out of reach.
     invariant @now() == (old self).now() or @shift.can_drive(@night.clear[id])
@@ -118,7 +126,7 @@ pub fn Driver.collect(edit self, dropped: Size, swap: Size) {
   claim @now() >= max((old self).now(), dropped) + swap
   claim @now() <= max((old self).now(), dropped) + longest_step
   claim @state()
-    == (old self).state().collect(@depot.limits, dropped, swap, @place != @load.home.place)
+    == (old self).state().collect(@depot.limits, dropped, swap, @place != @home().place)
 
   arrived = @now()
   wait = max(dropped - arrived, 0)
@@ -135,10 +143,10 @@ pub fn Driver.collect(edit self, dropped: Size, swap: Size) {
 }
 
 fn Driver.rest(edit self, not_before: Size) {
-  from = @now()
+  (from, is_away) = (@now(), @place != @home().place)
   @shift.rest(not_before)
   note(edit @diary, from, @shift.now, @place, :rest)
-  if @place != @load.home.place { @is_stranded = true }
+  if is_away { @is_stranded = true }
 }
 
 fn note(edit diary: List<Entry>, from: Size, until: Size, place: PlaceId, activity: Activity) {

@@ -1,5 +1,5 @@
 // What the model's times come to over many nights. Like the model, this is only for claims.
-import ./depot { DepartureId, Depot, Load, Site, Yard }
+import ./depot { Departure, DepartureId, Depot, Site, Yard }
 import ./model { Ending }
 import ./traffic { Traffic }
 import ./trip { Relay, Trip }
@@ -8,7 +8,13 @@ import ./trip { Relay, Trip }
 pub spec data Played { numbers: List<Size> }
 
 // One driver's part in a trip. A driver who goes alone has no yard, and hauls their own load.
-pub spec data Duty { depot: Depot, traffic: Traffic, own: Load, hauled: Load, yard: Yard? }
+pub spec data Duty {
+  depot: Depot,
+  traffic: Traffic,
+  own: Departure,
+  hauled: Departure,
+  yard: Yard?,
+}
 
 // For the driver of the trip's first load, or of its second.
 pub spec fn Duty.of(depot: Depot, traffic: Traffic, trip: Trip, which: Int) -> Duty? {
@@ -27,14 +33,14 @@ pub spec fn Duty.of(depot: Depot, traffic: Traffic, trip: Trip, which: Int) -> D
 
 pub spec fn Duty.is_relay(self) -> Bool {
   @traffic.is_for(@depot)
-    and @depot.has_site(@own.home)
-    and @depot.has_site(@hauled.to)
+    and @depot.has_site(@own.load.home)
+    and @depot.has_site(@hauled.load.to)
     and @yard is some(yard)
     and yard.swap <= @depot.limits.shift
 }
 
 // Where the driver leaves their own trailer.
-pub spec fn Duty.drop_site(self) -> Site { @yard?.site else @own.to }
+pub spec fn Duty.drop_site(self) -> Site { @yard?.site else @own.load.to }
 
 // When a driver who is held at a stop for ever counts as getting anywhere.
 const never_there = 1 << 60
@@ -55,11 +61,11 @@ pub spec fn Duty.stranded(self, numbers: [Size]) -> Int {
 }
 
 pub spec fn Duty.home_late(self, numbers: [Size]) -> Int {
-  numbers.count(number => @ending(number).home > @own.home_by)
+  numbers.count(number => @ending(number).home > @own.load.home_by)
 }
 
 pub spec fn Duty.load_late(self, numbers: [Size]) -> Int {
-  numbers.count(number => @ending(number).delivers > @hauled.due)
+  numbers.count(number => @ending(number).delivers > @hauled.load.due)
 }
 
 pub spec fn Duty.driver_minutes(self, numbers: [Size]) -> Int {
@@ -74,7 +80,7 @@ pub spec fn Duty.points(self, numbers: [Size]) -> Int {
   @driver_minutes(numbers)
     + @stranded(numbers) * @depot.penalties.stranded
     + @home_late(numbers) * @depot.penalties.home_late
-    + @load_late(numbers) * @hauled.late_price
+    + @load_late(numbers) * @hauled.load.late_price
 }
 
 // The sum of a relay's points on those nights.
@@ -107,8 +113,9 @@ pub spec fn true_move_points(depot: Depot, trip: Trip) -> Int {
 
 // It's charged by the minute, and rounded up for each driver.
 spec fn charge_for_moving(depot: Depot, id: DepartureId) -> Int {
-  load = depot.departures.get(id) else return 0
-  minutes = max(load.leaves, load.window.usual) - min(load.leaves, load.window.usual)
+  departure = depot.departures.get(id) else return 0
+  (chosen, usual) = (departure.leaves, departure.load.window.usual)
+  minutes = max(chosen, usual) - min(chosen, usual)
   (minutes * depot.penalties.moved + 59) / 60
 }
 

@@ -7,7 +7,7 @@ part proofs/floor
 
 import ./block { Block, has_reached, legs_are_driven }
 import ./clock
-import ./depot { Depot, Site }
+import ./depot { DepartureId, Depot, Site, YardId }
 import ./depot_file { Limits }
 import ./duty { Duty, Played, points_add_up, true_points }
 import ./lanes {
@@ -108,23 +108,23 @@ fn Half.new(
   depot: Depot,
   lineup: Lineup,
   edit routes: Routes,
-  own_id: Size,
-  other_id: Size,
-  yard_id: Size,
+  own_id: DepartureId,
+  other_id: DepartureId,
+  yard_id: YardId,
 ) -> Half {
   own = depot.departures[own_id]
   other = depot.departures[other_id]
   yard = depot.yards[yard_id]
   Half {
     leg: u32(lineup.leg_to_yard(own_id, yard_id)),
-    delivery: routes.add(depot, yard.site, other.to),
-    way_home: routes.add(depot, other.to, own.home),
+    delivery: routes.add(depot, yard.site, other.load.to),
+    way_home: routes.add(depot, other.load.to, own.load.home),
     swap: u16(yard.swap),
     leaves: u16(own.leaves),
-    home_by: u16(own.home_by),
-    minutes_away: minutes_away(depot, yard.site, other.to, own.home),
-    due: u16(other.due),
-    late_price: u32(other.late_price),
+    home_by: u16(own.load.home_by),
+    minutes_away: minutes_away(depot, yard.site, other.load.to, own.load.home),
+    due: u16(other.load.due),
+    late_price: u32(other.load.late_price),
   }
 }
 
@@ -424,8 +424,16 @@ inline fn Batch.least(
       way_home,
     )
     lanes.count_nights(stranded, numbers, number => duty.ending(number).is_stranded)
-    lanes.count_nights(home_late, numbers, number => duty.ending(number).home > duty.own.home_by)
-    lanes.count_nights(load_late, numbers, number => duty.ending(number).delivers > duty.hauled.due)
+    lanes.count_nights(
+      home_late,
+      numbers,
+      number => duty.ending(number).home > duty.own.load.home_by,
+    )
+    lanes.count_nights(
+      load_late,
+      numbers,
+      number => duty.ending(number).delivers > duty.hauled.load.due,
+    )
     lanes.sum_nights(minutes, 0, numbers, number => duty.ending(number).home - duty.own.leaves)
   }
 

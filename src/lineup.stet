@@ -1,6 +1,6 @@
 // The trips of one sweep, and the first legs that they start with. A first leg doesn't depend on
 // the partner, so it's played once for all of its trips.
-import ./depot { Depot, DepartureId, Site, YardId }
+import ./depot { DepartureId, Depot, Site, YardId }
 import ./roads { RoadId }
 import ./trip { Trip }
 
@@ -23,8 +23,8 @@ pub spec fn way_before(legs: [Leg], i: Int, departure: DepartureId) -> [RoadId] 
 }
 
 pub spec fn Leg.branches_off(self, depot: Depot, way: [RoadId]) -> Bool {
-  load = depot.departures.get(@departure) else return false
-  route = depot.way(load.home, @end)
+  departure = depot.departures.get(@departure) else return false
+  route = depot.way(departure.load.home, @end)
   @shared <= min(route.size, way.size)
     and route[..@shared] == way[..@shared]
     and @leaves_off_on == if @shared < route.size { route } else { way }
@@ -58,7 +58,7 @@ spec fn are_positions(depot: Depot, legs: [Leg], positions: [u32]) -> Bool {
 spec fn Leg.belongs_at(self, depot: Depot, i: Int) -> Bool {
   column = i - @departure * (depot.yards.size + 1)
   if column == depot.yards.size {
-    depot.departures.get(@departure)?.to == @end
+    depot.departures.get(@departure)?.load.to == @end
   } else {
     depot.yards.get(column)?.site == @end
   }
@@ -100,7 +100,7 @@ fn Lineup.new(depot: Depot, is_needed: [Bool]) -> Lineup {
   ends_per_departure = depot.yards.size + 1
   var legs = List<Leg>(), positions = List.filled(is_needed.size, no_leg)
   var most_roads: Size = 0
-  for id, load in depot.departures {
+  for id, departure in depot.departures {
     invariant are_branches(depot, legs), are_positions(depot, legs, positions)
 
     var way: [RoadId] = []
@@ -109,8 +109,8 @@ fn Lineup.new(depot: Depot, is_needed: [Bool]) -> Lineup {
       invariant way == way_before(legs, legs.size, id), every leg in legs { leg.departure <= id }
 
       if not is_needed[id * ends_per_departure + column] { continue }
-      end = if column < depot.yards.size { depot.yards[column].site } else { load.to }
-      route = depot.route(load.home, end)
+      end = if column < depot.yards.size { depot.yards[column].site } else { departure.load.to }
+      route = depot.route(departure.load.home, end)
       shared = common_start(route, way)
       if shared < route.size { way = route }
       most_roads = max(most_roads, route.size)
@@ -147,7 +147,7 @@ pub inline fn Lineup.leg_to_yard(self, id: DepartureId, yard: YardId) -> Size {
 pub inline fn Lineup.leg_alone(self, id: DepartureId) -> Size {
   claim every depot: Depot {
     if @is_for(depot) and @legs.get(result) is some(leg) {
-      leg.departure == id and leg.end == depot.departures.get(id)?.to
+      leg.departure == id and leg.end == depot.departures.get(id)?.load.to
     }
   }
 

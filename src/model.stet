@@ -1,6 +1,6 @@
 // Every time in a trip, in exact arithmetic. None of this is ever run. The plain version and the
 // lanes are each proved to give these times, and the floors to be under them.
-import ./depot { Depot, Load, Site, Yard }
+import ./depot { Departure, Depot, Site, Yard }
 import ./depot_file { Limits }
 import ./roads { PlaceId, RoadId }
 import ./traffic { Night }
@@ -92,12 +92,13 @@ pub spec fn State.drive(
 }
 
 // A driver who has set out with the load, and driven those roads.
-pub spec fn set_out(depot: Depot, night: Night, load: Load, route: [RoadId]) -> State? {
-  new_shift(depot.limits, load.leaves, false).drive(depot, night, route, load.home.place)
+pub spec fn set_out(depot: Depot, night: Night, departure: Departure, route: [RoadId]) -> State? {
+  new_shift(depot.limits, departure.leaves, false)
+    .drive(depot, night, route, departure.load.home.place)
 }
 
-pub spec fn first_leg(depot: Depot, night: Night, load: Load, end: Site) -> State? {
-  set_out(depot, night, load, depot.way(load.home, end))
+pub spec fn first_leg(depot: Depot, night: Night, departure: Departure, end: Site) -> State? {
+  set_out(depot, night, departure, depot.way(departure.load.home, end))
 }
 
 // How a driver's night ends. In a relay, it's the partner's load that the driver delivers.
@@ -117,16 +118,23 @@ pub spec fn State.finish(
   Ending { delivers: delivered.now, home: back.now, is_stranded: back.is_stranded }
 }
 
-pub spec fn alone(depot: Depot, night: Night, load: Load) -> Ending? {
-  new_shift(depot.limits, load.leaves, false).finish(depot, night, load.home, load.to, load.home)
+pub spec fn alone(depot: Depot, night: Night, departure: Departure) -> Ending? {
+  new_shift(depot.limits, departure.leaves, false)
+    .finish(depot, night, departure.load.home, departure.load.to, departure.load.home)
 }
 
 // The part in a relay of the driver who sets out with `own`.
-pub spec fn half(depot: Depot, night: Night, own: Load, other: Load, yard: Yard) -> Ending? {
+pub spec fn half(
+  depot: Depot,
+  night: Night,
+  own: Departure,
+  other: Departure,
+  yard: Yard,
+) -> Ending? {
   arrived = try first_leg(depot, night, own, yard.site)
   partner = try first_leg(depot, night, other, yard.site)
-  arrived.collect(depot.limits, partner.now, yard.swap, yard.site.place != own.home.place)
-    .finish(depot, night, yard.site, other.to, own.home)
+  arrived.collect(depot.limits, partner.now, yard.swap, yard.site.place != own.load.home.place)
+    .finish(depot, night, yard.site, other.load.to, own.load.home)
 }
 
 // For the driver of the trip's first load, or of its second.

@@ -1,5 +1,5 @@
 // The plain version: one trip on one night, with everything that happened.
-import ./depot { Depot, DepartureId, Site, Yard, max_route_roads }
+import ./depot { DepartureId, Depot, Site, Yard, max_route_roads }
 import ./diary { Entry, inspect, is_at, was_at }
 import ./driver { Driver, longest_step }
 import ./model { Ending, is_outcome }
@@ -36,19 +36,22 @@ spec fn Story.is_hauled_by(self, driver: DepartureId, minute: Int) -> Bool {
 
 // The diary passes its inspection, and ends at home just as the outcome says.
 spec fn Story.keeps_the_rules(self, depot: Depot, night: Night) -> Bool {
-  depot.departures.get(@departure) is some(load)
-    and inspect(depot, night, load, @diary) is some(found)
-    and found.place == load.home.place
+  depot.departures.get(@departure) is some(departure)
+    and inspect(depot, night, departure, @diary) is some(found)
+    and found.place == departure.load.home.place
     and found.now == @outcome.driver_home
     and found.is_stranded == @outcome.is_stranded
 }
 
 // The trailer starts at home, and is left where it's bound when the outcome says.
 spec fn Story.is_delivered(self, depot: Depot) -> Bool {
-  depot.departures.get(@departure) is some(load)
-    and @trailer.first()?.holder == Holder.yard(load.home.place)
-    and @trailer.last()
-      == Custody { holder: :yard(load.to.place), from: @outcome.load_arrives, until: none }
+  depot.departures.get(@departure) is some(departure)
+    and @trailer.first()?.holder == Holder.yard(departure.load.home.place)
+    and @trailer.last() == Custody {
+      holder: :yard(departure.load.to.place),
+      from: @outcome.load_arrives,
+      until: none,
+    }
 }
 
 // The trailer only passes between a yard and a driver who is there at that minute.
@@ -65,8 +68,8 @@ spec fn Story.changes_hands_in_person(self, depot: Depot, night: Night, stories:
 }
 
 spec fn Story.has_driver_at(self, depot: Depot, night: Night, minute: Int, place: PlaceId) -> Bool {
-  depot.departures.get(@departure) is some(load)
-    and is_at(depot, night, load, @diary, minute, place)
+  depot.departures.get(@departure) is some(departure)
+    and is_at(depot, night, departure, @diary, minute, place)
 }
 
 // Even the longest trip is over by this minute.
@@ -107,17 +110,17 @@ fn play_alone(depot: Depot, night: Night, id: DepartureId) -> Story {
   claim is_outcome(depot, night, :alone(id), 0, result.outcome)
   claim every minute: Size { result.has_one_holder(minute) }
 
-  load = depot.departures[id]
-  var driver = Driver(depot, night, load)
-  driver.drive(load.home, load.to)
+  departure = depot.departures[id]
+  var driver = Driver(depot, night, departure)
+  driver.drive(departure.load.home, departure.load.to)
   load_arrives = driver.now()
   spec on_delivery = driver.diary
-  driver.drive(load.to, load.home)
+  driver.drive(departure.load.to, departure.load.home)
 
   // The diary up to each handover puts the driver at that place.
   proof {
-    was_at(depot, night, load, [], driver.diary)
-    was_at(depot, night, load, on_delivery, driver.diary)
+    was_at(depot, night, departure, [], driver.diary)
+    was_at(depot, night, departure, on_delivery, driver.diary)
   }
 
   Story {
@@ -125,9 +128,9 @@ fn play_alone(depot: Depot, night: Night, id: DepartureId) -> Story {
     outcome: Outcome { load_arrives, driver_home: driver.now(), is_stranded: driver.is_stranded },
     diary: driver.diary,
     trailer: [
-      Custody { holder: :yard(load.home.place), from: 0, until: load.leaves },
-      Custody { holder: :driver(id), from: load.leaves, until: load_arrives },
-      Custody { holder: :yard(load.to.place), from: load_arrives, until: none },
+      Custody { holder: :yard(departure.load.home.place), from: 0, until: departure.leaves },
+      Custody { holder: :driver(id), from: departure.leaves, until: load_arrives },
+      Custody { holder: :yard(departure.load.to.place), from: load_arrives, until: none },
     ],
   }
 }
@@ -154,13 +157,15 @@ fn play_relay(depot: Depot, night: Night, relay: Relay) -> (Story, Story) {
   yard = depot.yards[relay.yard]
   var outbound = Driver(depot, night, depot.departures[relay.outbound])
   var inbound = Driver(depot, night, depot.departures[relay.inbound])
-  outbound.drive(outbound.load.home, yard.site)
-  inbound.drive(inbound.load.home, yard.site)
+  outbound.drive(outbound.home(), yard.site)
+  inbound.drive(inbound.home(), yard.site)
 
   outbound_drops = outbound.now()
   inbound_drops = inbound.now()
-  first = finish(outbound, relay.outbound, yard, depot.departures[relay.inbound].to, inbound_drops)
-  second = finish(inbound, relay.inbound, yard, depot.departures[relay.outbound].to, outbound_drops)
+  first =
+    finish(outbound, relay.outbound, yard, depot.departures[relay.inbound].load.to, inbound_drops)
+  second =
+    finish(inbound, relay.inbound, yard, depot.departures[relay.outbound].load.to, outbound_drops)
   (tell(depot, relay, first, second), tell(depot, relay, second, first))
 }
 
@@ -180,16 +185,16 @@ fn finish(
   partner_drops: Size,
 ) -> Half {
   proved require arrived.place == yard.site.place
-  proved require every site in [yard.site, to, arrived.load.home] { arrived.depot.has_site(site) }
+  proved require every site in [yard.site, to, arrived.home()] { arrived.depot.has_site(site) }
   claim result.departure == own and result.drops == (old arrived).now()
-  claim result.driver.follows(old arrived) and result.driver.place == old arrived.load.home.place
+  claim result.driver.follows(old arrived) and result.driver.place == (old arrived).home().place
   claim max(result.drops, partner_drops) <= result.hitches <= result.delivers
   claim result.driver.now()
     <= max(max(result.drops, partner_drops), all_clear) + (2 * max_route_roads + 1) * longest_step
   claim result.driver.was_at(result.drops, yard.site.place)
   claim result.driver.was_at(result.hitches, yard.site.place)
   claim result.driver.was_at(result.delivers, to.place)
-  claim result.driver.was_at(old arrived.load.leaves, old arrived.load.home.place)
+  claim result.driver.was_at(old arrived.departure.leaves, (old arrived).home().place)
   claim (old arrived).state()
       .collect(
         result.driver.depot.limits,
@@ -197,7 +202,7 @@ fn finish(
         yard.swap,
         yard.site.place != result.driver.place,
       )
-      .finish(result.driver.depot, result.driver.night, yard.site, to, result.driver.load.home)
+      .finish(result.driver.depot, result.driver.night, yard.site, to, result.driver.home())
     == result.ending()
 
   var driver = arrived
@@ -209,21 +214,21 @@ fn finish(
   driver.drive(yard.site, to)
   delivers = driver.now()
   spec on_delivery = driver.diary
-  driver.drive(to, driver.load.home)
+  driver.drive(to, driver.home())
 
   // The diary up to each handover puts the driver at that place.
   proof {
-    was_at(driver.depot, driver.night, driver.load, [], driver.diary)
-    was_at(driver.depot, driver.night, driver.load, on_arrival, driver.diary)
-    was_at(driver.depot, driver.night, driver.load, on_hitching, driver.diary)
-    was_at(driver.depot, driver.night, driver.load, on_delivery, driver.diary)
+    was_at(driver.depot, driver.night, driver.departure, [], driver.diary)
+    was_at(driver.depot, driver.night, driver.departure, on_arrival, driver.diary)
+    was_at(driver.depot, driver.night, driver.departure, on_hitching, driver.diary)
+    was_at(driver.depot, driver.night, driver.departure, on_delivery, driver.diary)
   }
 
   Half { departure: own, driver, drops, hitches, delivers }
 }
 
 fn tell(depot: Depot, relay: Relay, own: Half, partner: Half) -> Story {
-  load = depot.departures[own.departure]
+  departure = depot.departures[own.departure]
   yard = depot.yards[relay.yard].site.place
   Story {
     departure: own.departure,
@@ -234,15 +239,15 @@ fn tell(depot: Depot, relay: Relay, own: Half, partner: Half) -> Story {
     },
     diary: own.driver.diary,
     trailer: [
-      Custody { holder: :yard(load.home.place), from: 0, until: load.leaves },
-      Custody { holder: :driver(own.departure), from: load.leaves, until: own.drops },
+      Custody { holder: :yard(departure.load.home.place), from: 0, until: departure.leaves },
+      Custody { holder: :driver(own.departure), from: departure.leaves, until: own.drops },
       Custody { holder: :yard(yard), from: own.drops, until: partner.hitches },
       Custody {
         holder: :driver(partner.departure),
         from: partner.hitches,
         until: partner.delivers,
       },
-      Custody { holder: :yard(load.to.place), from: partner.delivers, until: none },
+      Custody { holder: :yard(departure.load.to.place), from: partner.delivers, until: none },
     ],
   }
 }

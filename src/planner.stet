@@ -33,8 +33,8 @@ spec fn is_allowed(depot: Depot, relay: Relay) -> Bool {
     and depot.yards.get(relay.yard) is some(yard)
     and depot.departures.get(relay.outbound) is some(outbound)
     and depot.departures.get(relay.inbound) is some(inbound)
-    and yard.site != outbound.to
-    and yard.site != inbound.to
+    and yard.site != outbound.load.to
+    and yard.site != inbound.load.to
 }
 
 spec fn has_relays_before(
@@ -53,9 +53,11 @@ spec fn has_relays_before(
 
 // How many `candidates` there are, without listing them.
 pub fn candidate_count(depot: Depot) -> Size {
+  outbound = depot.departures[..depot.outbound_departures]
+  inbound = depot.departures[depot.outbound_departures..]
   depot.departures.size + depot.yards.sum(yard => {
-    outbound = depot.departures[..depot.outbound_departures].count(load => load.to != yard.site)
-    outbound * depot.departures[depot.outbound_departures..].count(load => load.to != yard.site)
+    outbound.count(departure => departure.load.to != yard.site)
+      * inbound.count(departure => departure.load.to != yard.site)
   })
 }
 
@@ -142,14 +144,13 @@ pub fn choose(depot: Depot, rated: [Rated]) -> List<Rated> {
 fn moves_each_load_once(depot: Depot, plan: [Rated], load_count: Size) -> Bool {
   departures = plan.flat_map(each => each.trip.departures())
   departures.all(id => id < depot.departures.size)
-    and departures.map(id => depot.departures[id].id).sorted()
-      == List.filled_by(load_count, load => load)
+    and departures.map(id => depot.load_id(id)).sorted() == List.filled_by(load_count, load => load)
 }
 
 spec fn total_points(plan: [Rated]) -> Int { plan.sum(each => each.points) }
 
 spec fn load_of(depot: Depot, id: DepartureId) -> Int {
-  if depot.departures.get(id) is some(load) { load.id } else { -1 }
+  if depot.departures.get(id) is some(departure) { departure.load.id } else { -1 }
 }
 
 spec fn times_moved(depot: Depot, trip: Trip, load: Int) -> Int {
@@ -173,10 +174,9 @@ fn is_cheapest(depot: Depot, plan: [Rated], rated: [Rated], shares: [Int]) -> Bo
   }
 
   plan.sum(each => each.points) == shares.sum() and rated.all(each => match each.trip {
-    :alone(id) => shares[depot.departures[id].id] <= each.points
-    :relay(relay) => shares[depot.departures[relay.outbound].id]
-        + shares[depot.departures[relay.inbound].id]
-      <= each.points
+    :alone(id) => shares[depot.load_id(id)] <= each.points
+    :relay(relay) =>
+      shares[depot.load_id(relay.outbound)] + shares[depot.load_id(relay.inbound)] <= each.points
   })
 }
 
@@ -218,7 +218,7 @@ fn best_relays(depot: Depot, rated: [Rated], alone: [Rated]) -> (List<Rated>, Li
   var savings = List.filled(rows * columns, Saving {})
   for candidate, each in rated {
     :relay(relay) = each.trip else continue
-    (outbound, inbound) = (depot.departures[relay.outbound].id, depot.departures[relay.inbound].id)
+    (outbound, inbound) = (depot.load_id(relay.outbound), depot.load_id(relay.inbound))
     points = alone[outbound].points + alone[inbound].points - each.points
     edit best = savings[outbound * columns + (inbound - rows)]
     is_better = if best.candidate is some(other) {

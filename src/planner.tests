@@ -6,8 +6,11 @@ const example: [u8] = embed "../examples/tomei.json"
 const with_windows: [u8] = embed "../examples/windows.json"
 
 fn points_and_minutes(depot: Depot, plan: [Rated]) -> (Int, Int) {
-  loads = plan.flat_map(each => each.trip.departures()).map(id => depot.departures[id])
-  (plan.sum(each => each.points), loads.sum(load => (load.leaves - load.window.usual).abs()))
+  departures = plan.flat_map(each => each.trip.departures()).map(id => depot.departures[id])
+  (
+    plan.sum(each => each.points),
+    departures.sum(each => (each.leaves - each.load.window.usual).abs()),
+  )
 }
 
 // The fewest points that move all the loads in `left`, and then the fewest minutes moved, by trying
@@ -81,7 +84,7 @@ fn moved_relay(depot: Depot, yard: Size, outbound: Int, inbound: Int) -> Trip {
 }
 
 fn moved(depot: Depot, load: LoadId, minutes: Int) -> DepartureId {
-  leaves = depot.loads[load].leaves + minutes
+  leaves = depot.loads[load].window.usual + minutes
   depot.departures_of(load).first_where(id => depot.departures[id].leaves == leaves)
     else panic("that's one of its choices")
 }
@@ -112,7 +115,8 @@ test "every trip is a candidate, unless its yard is where one of its loads is bo
     each(samples.any_depot(seed, unit: 1), Depot(samples.any_file_with_windows(seed, unit: 1)))
   possible = samples.every_trip(depot).filter(trip => {
     :relay(relay) = trip else return true
-    trip.departures().all(id => depot.departures[id].to.place != depot.yards[relay.yard].site.place)
+    trip.departures()
+      .all(id => depot.departures[id].load.to.place != depot.yards[relay.yard].site.place)
   })
 
   expect candidate_count(depot) == possible.size

@@ -24,7 +24,7 @@ test "a price is charged for the nights that its load is late, and for nothing e
     priced = samples.with_prices(file, name => if name == load.name { 4000 } else { 0 })
     for i, rated in rate_all(priced, trial) {
       late_nights = nights.count(night => plain.play(depot, night, rated.trip).any(story => {
-        depot.departures[story.departure].id == load.id and story.outcome.load_arrives > load.due
+        depot.load_id(story.departure) == load.id and story.outcome.load_arrives > load.due
       }))
 
       expect rated.points == free[i].points + 1000 * late_nights

@@ -27,10 +27,10 @@ fn jams_section(depot: Depot, night: Night) -> Text {
 }
 
 fn driver_section(depot: Depot, night: Night, story: Story) -> Text {
-  load = depot.departures[story.departure]
+  departure = depot.departures[story.departure]
   stranded = if story.outcome.is_stranded { "is stranded, and " } else { "" }
   section(
-    "{load.driver} {stranded}gets home {arrival(story.outcome.driver_home, load.home_by)}",
+    "{departure.load.driver} {stranded}gets home {arrival(story.outcome.driver_home, departure.load.home_by)}",
     join_stops(story.diary)
       .map(entry => [span(entry.from, entry.until), activity(depot, night, entry)]),
   )
@@ -62,9 +62,9 @@ fn activity(depot: Depot, night: Night, entry: Entry) -> Text {
 }
 
 fn trailer_section(depot: Depot, story: Story) -> Text {
-  load = depot.departures[story.departure]
+  departure = depot.departures[story.departure]
   section(
-    "The trailer of {load.name} arrives {arrival(story.outcome.load_arrives, load.due)}",
+    "The trailer of {departure.load.name} arrives {arrival(story.outcome.load_arrives, departure.load.due)}",
     story.trailer[1..].map(custody => custody_row(depot, custody)),
   )
 }
@@ -72,7 +72,7 @@ fn trailer_section(depot: Depot, story: Story) -> Text {
 fn custody_row(depot: Depot, custody: Custody) -> List<Text> {
   when = if custody.until is some(until) { span(custody.from, until) } else { show(custody.from) }
   match custody.holder {
-    :driver(id) => [when, "with {depot.departures[id].driver}"]
+    :driver(id) => [when, "with {depot.departures[id].load.driver}"]
     :yard(place) => [when, "in the yard at {depot.place_name(place)}"]
   }
 }

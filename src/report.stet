@@ -1,7 +1,7 @@
 // Tables of each driver's and each load's chances.
 import unicode
 import ./clock { show }
-import ./depot { Depot, Load }
+import ./depot { Departure, Depot }
 import ./nights { Nights, average }
 import ./trial { Rated, Trial }
 
@@ -55,19 +55,19 @@ fn trips_table(depot: Depot, nights: Nights, trips: [Rated]) -> Text {
     }
 
     for i, id in rated.trip.departures() {
-      load = depot.departures[id]
+      departure = depot.departures[id]
       total = rated.tallies[i]
       rows.push(columns.map(column => match column {
         :yard => if i == 0 { Text(yard) } else { "" }
-        :driver => load.driver
-        :leaves => leaving_time(load)
+        :driver => departure.load.driver
+        :leaves => leaving_time(departure)
         :stranded => percent(total.stranded, nights)
         :home_late => percent(total.home_late, nights)
-        :home => show(load.leaves + average(total.driver_minutes, nights))
+        :home => show(departure.leaves + average(total.driver_minutes, nights))
         :latest => "{show(total.latest_home)} ({total.worst_night})"
-        :load => load.name
+        :load => departure.load.name
         :load_late => percent(total.load_late, nights)
-        :arrives => show(load.leaves + average(total.load_minutes, nights))
+        :arrives => show(departure.leaves + average(total.load_minutes, nights))
         :points => if i == 0 { "{rated.points}" } else { "" }
       }))
     }
@@ -76,10 +76,10 @@ fn trips_table(depot: Depot, nights: Nights, trips: [Rated]) -> Text {
   unicode.format_table(rows, columns.map(column => column.align))
 }
 
-fn leaving_time(load: Load) -> Text {
-  if load.minutes_moved() == 0 { return show(load.leaves) }
-  sign = if load.leaves < load.window.usual { "-" } else { "+" }
-  "{show(load.leaves)} ({sign}{load.minutes_moved()})"
+fn leaving_time(departure: Departure) -> Text {
+  if departure.minutes_moved() == 0 { return show(departure.leaves) }
+  sign = if departure.leaves < departure.load.window.usual { "-" } else { "+" }
+  "{show(departure.leaves)} ({sign}{departure.minutes_moved()})"
 }
 
 // A share of the nights. Rounding never turns "rarely" into "never", or "nearly always" into

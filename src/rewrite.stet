@@ -1,6 +1,6 @@
 // A trip at chosen times fares just as it would with those times written into the file, and
 // whatever the prices. Like the model, this is only for claims.
-import ./depot { Depot, Load, Site }
+import ./depot { Departure, Depot, Site }
 import ./duty { Duty }
 import ./tally { Tallies, Tally, are_true }
 import ./traffic { Traffic }
@@ -15,20 +15,20 @@ pub spec fn have_same_roads(one: Depot, other: Depot) -> Bool {
 }
 
 // Their windows, usual times and prices for being late may differ.
-spec fn are_loads_alike(one: Load, other: Load) -> Bool {
-  one.home == other.home
-    and one.to == other.to
+spec fn are_departures_alike(one: Departure, other: Departure) -> Bool {
+  one.load.home == other.load.home
+    and one.load.to == other.load.to
     and one.leaves == other.leaves
-    and one.due == other.due
-    and one.home_by == other.home_by
+    and one.load.due == other.load.due
+    and one.load.home_by == other.load.home_by
 }
 
 spec fn are_duties_alike(one: Duty, other: Duty) -> Bool {
   have_same_roads(one.depot, other.depot)
     and identical(one.traffic, other.traffic)
     and one.yard == other.yard
-    and are_loads_alike(one.own, other.own)
-    and are_loads_alike(one.hauled, other.hauled)
+    and are_departures_alike(one.own, other.own)
+    and are_departures_alike(one.hauled, other.hauled)
 }
 
 pub proof fn windows_change_no_figure(
@@ -66,8 +66,8 @@ pub proof fn a_price_is_only_for_its_load(one: Duty, other: Duty, numbers: [Size
   require one.depot.penalties.stranded == other.depot.penalties.stranded,
     one.depot.penalties.home_late == other.depot.penalties.home_late
   claim one.points(numbers) - other.points(numbers)
-    == numbers.count(number => one.ending(number).delivers > one.hauled.due)
-      * (one.hauled.late_price - other.hauled.late_price)
+    == numbers.count(number => one.ending(number).delivers > one.hauled.load.due)
+      * (one.hauled.load.late_price - other.hauled.load.late_price)
 
   prove every number in numbers { one.ending(number) == other.ending(number) } by {
     same_ending(one, other, number)

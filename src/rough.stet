@@ -4,7 +4,7 @@
 part proofs/rough
 
 import ./block { Block, legs_are_driven }
-import ./depot { Depot, Load, DepartureId, Site, YardId }
+import ./depot { Departure, DepartureId, Depot, Site, YardId }
 import ./duty { Played, true_move_points, true_points }
 import ./floor { clear_minutes, is_under_clear }
 import ./lanes { Row }
@@ -24,20 +24,20 @@ data Counts { visits: List<List<Visits>>, alone: List<Tallies> }
 // legs that a core has to hold.
 type Side {
   first_departure: DepartureId,
-  departures: [Load],
+  departures: [Departure],
   destinations: List<Site>,  // of the other side's loads
   positions: List<Size>,     // in `destinations`, for each of that side's departures
 }
 
-fn Side.new(first_departure: DepartureId, departures: [Load], partners: [Load]) -> Side {
+fn Side.new(first_departure: DepartureId, departures: [Departure], partners: [Departure]) -> Side {
   claim result.first_departure == first_departure
     and result.departures == departures
     and result.faces(partners)
 
   var destinations = List<Site>(), positions = List<Size>()
-  for load in partners {
-    positions.push(destinations.find(load.to) else destinations.size)
-    destinations.push_unique(load.to)
+  for departure in partners {
+    positions.push(destinations.find(departure.load.to) else destinations.size)
+    destinations.push_unique(departure.load.to)
   }
 
   Side { first_departure, departures, destinations, positions }
@@ -89,7 +89,7 @@ fn Side.count(self, edit sweeper: Sweeper, nights: Nights) -> Counts {
   alone = List.filled_by(@departures.size, i => Trip.alone(@first_departure + i))
   zero = Counts {
     visits: @departures.map(
-      load => depot.yards.map(yard => Visits(depot, load, yard, @destinations))
+      departure => depot.yards.map(yard => Visits(depot, departure, yard, @destinations))
     ),
     alone: List.filled(@departures.size, [Tally {}; 2]),
   }
@@ -143,7 +143,7 @@ simd fn Side.add_block(
     deliveries.push(@destinations.map(to => clear_minutes(depot, block.traffic, yard.site, to)))
   }
 
-  for i, load in @departures {
+  for i, departure in @departures {
     invariant every j, row in visits {
       if j < i {
         @has_added(@departures[j], (old visits)[j], row, scene, nights)
@@ -154,7 +154,7 @@ simd fn Side.add_block(
 
     ways_home.clear()
     for to in @destinations {
-      ways_home.push(clear_minutes(depot, block.traffic, to, load.home))
+      ways_home.push(clear_minutes(depot, block.traffic, to, departure.load.home))
     }
 
     @add_driver(edit visits[i], i, scene, block, deliveries, ways_home, nights)
@@ -179,13 +179,13 @@ inline fn Side.add_driver(
     is_under_clear(
       ways_home[i],
       block.traffic.nights,
-      scene.depot.way(to, @departures[position].home),
+      scene.depot.way(to, @departures[position].load.home),
     )
   }
 
   claim @has_added(@departures[position], old visits, visits, scene, nights)
 
-  load = @departures[position]
+  departure = @departures[position]
   proof legs_are_driven(block, scene.depot, scene.traffic, scene.lineup, nights.numbers)
   for i, yard in scene.depot.yards {
     invariant every j, each in visits {
@@ -195,7 +195,7 @@ inline fn Side.add_driver(
         visitor = Visitor {
           depot: scene.depot,
           traffic: scene.traffic,
-          load,
+          departure,
           yard: scene.depot.yards[j],
         }
 
@@ -211,10 +211,10 @@ inline fn Side.add_driver(
     }
 
     driver = block.arrived[leg]
-    spec visitor = Visitor { depot: scene.depot, traffic: scene.traffic, load, yard }
+    spec visitor = Visitor { depot: scene.depot, traffic: scene.traffic, departure, yard }
     prove not @is_of(scene.depot)
       or visitor.is_in_lanes(driver, deliveries[i], ways_home, @destinations, nights.numbers)
-    visits[i].add(scene.depot.limits, load, yard, driver, deliveries[i], ways_home, nights)
+    visits[i].add(scene.depot.limits, departure, yard, driver, deliveries[i], ways_home, nights)
   }
 }
 
@@ -230,10 +230,10 @@ fn Side.join(self, edit visits: [List<Visits>], more: [List<Visits>]) {
 }
 
 fn Side.join_row(self, edit visits: [Visits], more: [Visits]) {
-  claim every load: Load, depot: Depot, traffic: Traffic, earlier: Played, later: Played {
-    if @has_floors_for(load, old visits, depot, traffic, earlier.numbers)
-        and @has_floors_for(load, more, depot, traffic, later.numbers) {
-      @has_floors_for(load, visits, depot, traffic, earlier.numbers + later.numbers)
+  claim every departure: Departure, depot: Depot, traffic: Traffic, earlier: Played, later: Played {
+    if @has_floors_for(departure, old visits, depot, traffic, earlier.numbers)
+        and @has_floors_for(departure, more, depot, traffic, later.numbers) {
+      @has_floors_for(departure, visits, depot, traffic, earlier.numbers + later.numbers)
     }
   }
 
@@ -268,7 +268,7 @@ inline fn RoughFloors.half(
       visitor = Visitor {
         depot,
         traffic,
-        load: @sides[side].departures[positions[side]],
+        departure: @sides[side].departures[positions[side]],
         yard: depot.yards[yard_id],
       }
 
@@ -286,8 +286,8 @@ inline fn RoughFloors.half(
     hauled,
     destination: @sides[side].positions[other_position],
     yard,
-    delivery: @shortest[yard.site.number][hauled.to.number],
-    way_home: @shortest[hauled.to.number][own.home.number],
+    delivery: @shortest[yard.site.number][hauled.load.to.number],
+    way_home: @shortest[hauled.load.to.number][own.load.home.number],
   }
 
   partner = @counts[1 - side].visits[other_position][yard_id]
@@ -299,19 +299,19 @@ inline fn RoughFloors.half(
         depot,
         onward,
         @nights,
-        Visitor { depot, traffic, load: own, yard },
+        Visitor { depot, traffic, departure: own, yard },
         Played { numbers: numbered(1, @nights) },
       )
     }
   } by {
     numbers = numbered(1, @nights)
     prove visits.are_under(
-      Visitor { depot, traffic, load: own, yard },
+      Visitor { depot, traffic, departure: own, yard },
       @sides[side].destinations,
       numbers,
     )
     prove partner.are_under(
-      Visitor { depot, traffic, load: hauled, yard },
+      Visitor { depot, traffic, departure: hauled, yard },
       @sides[1 - side].destinations,
       numbers,
     )

@@ -120,7 +120,7 @@ fn cheap_relays_opened(file: DepotFile) -> Size {
   var search = Search(depot, Trial { seed: 1, nights: 256, cores: 2 }, tier_step: 64)
   search.run()
   search.opened.count(each => {
-    [each.slot.outbound, each.slot.inbound].all(id => depot.departures[id].late_price == 1000)
+    [each.slot.outbound, each.slot.inbound].all(id => depot.departures[id].load.late_price == 1000)
   })
 }
 

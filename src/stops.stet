@@ -1,6 +1,6 @@
 // The stops that no traffic could spare a driver. Both kinds of floor rest on these, so a change to
 // the driving rules that would put a floor too high breaks a proof here.
-import ./depot { Depot, Load, Site, Yard }
+import ./depot { Departure, Depot, Site, Yard }
 import ./depot_file { Limits }
 import ./duty { Duty }
 import ./model { Ending, State }
@@ -99,42 +99,51 @@ spec fn Prospect.is_of(
   self,
   depot: Depot,
   night: Night,
-  own: Load,
-  other: Load,
+  own: Departure,
+  other: Departure,
   yard: Yard,
 ) -> Bool {
   model.first_leg(depot, night, own, yard.site) == @arrived
     and model.first_leg(depot, night, other, yard.site)?.now == @dropped
     and @swap == yard.swap
-    and (yard.site.place != own.home.place or @minutes_away <= 0)
-    and is_away_for(depot, night, depot.way(yard.site, other.to), own.home.place, @minutes_away)
-    and @delivery <= clear_total(night, depot.way(yard.site, other.to))
-    and @way_home <= clear_total(night, depot.way(other.to, own.home))
+    and (yard.site.place != own.load.home.place or @minutes_away <= 0)
+    and is_away_for(
+      depot,
+      night,
+      depot.way(yard.site, other.load.to),
+      own.load.home.place,
+      @minutes_away,
+    )
+    and @delivery <= clear_total(night, depot.way(yard.site, other.load.to))
+    and @way_home <= clear_total(night, depot.way(other.load.to, own.load.home))
 }
 
 proof fn no_stop_is_spared(
   depot: Depot,
   night: Night,
-  own: Load,
-  other: Load,
+  own: Departure,
+  other: Departure,
   yard: Yard,
   prospect: Prospect,
 ) {
-  require depot.has_site(other.to), depot.has_site(own.home), yard.swap <= depot.limits.shift
+  require depot.has_site(other.load.to),
+    depot.has_site(own.load.home),
+    yard.swap <= depot.limits.shift
   require prospect.is_of(depot, night, own, other, yard)
   claim if model.half(depot, night, own, other, yard) is some(end) {
     prospect.allows(depot.limits, end)
   }
 
-  (limits, home) = (depot.limits, own.home.place)
+  (limits, home) = (depot.limits, own.load.home.place)
   first_leg_ends(depot, night, own, yard.site)
 
   is_away = prospect.is_rest_away()
   hitched = prospect.arrived.collect(limits, prospect.dropped, yard.swap, yard.site.place != home)
-  (delivery, way_home) = (depot.way(yard.site, other.to), depot.way(other.to, own.home))
+  (delivery, way_home) =
+    (depot.way(yard.site, other.load.to), depot.way(other.load.to, own.load.home))
   along_route(depot, night, delivery, home, hitched, hitched, 0, is_away)
   if hitched.drive(depot, night, delivery, home) is some(delivered) {
-    end_comes_last(depot.map.roads, way_home, other.to.place, home)
+    end_comes_last(depot.map.roads, way_home, other.load.to.place, home)
     along_route(
       depot,
       night,
@@ -149,9 +158,15 @@ proof fn no_stop_is_spared(
 }
 
 // A driver who never gets to the site counts as being there from the start.
-pub spec fn arrival(depot: Depot, traffic: Traffic, load: Load, site: Site, number: Size) -> State {
-  model.first_leg(depot, traffic.night(number), load, site)
-    else model.new_shift(depot.limits, load.leaves, false)
+pub spec fn arrival(
+  depot: Depot,
+  traffic: Traffic,
+  departure: Departure,
+  site: Site,
+  number: Size,
+) -> State {
+  model.first_leg(depot, traffic.night(number), departure, site)
+    else model.new_shift(depot.limits, departure.leaves, false)
 }
 
 pub spec fn Prospect.of(
@@ -180,7 +195,13 @@ pub proof fn on_any_night(
   way_home: Size,
 ) {
   require duty.is_relay()
-  require stays_away(duty.depot, duty.drop_site(), duty.hauled.to, duty.own.home, minutes_away)
+  require stays_away(
+    duty.depot,
+    duty.drop_site(),
+    duty.hauled.load.to,
+    duty.own.load.home,
+    minutes_away,
+  )
   require is_under_driving(duty, number, delivery, way_home)
 
   spec prospect = Prospect.of(duty, number, minutes_away, delivery, way_home)
@@ -189,7 +210,7 @@ pub proof fn on_any_night(
 
   (depot, night) = (duty.depot, duty.traffic.night(number))
   first_leg_ends(depot, night, duty.own, duty.drop_site())
-  route = depot.way(duty.drop_site(), duty.hauled.to)
+  route = depot.way(duty.drop_site(), duty.hauled.load.to)
   prove every i in 0..route.size {
     depot.empty_minutes(route[..i]) <= clear_total(night, route[..i])
   } by {
@@ -203,8 +224,8 @@ pub proof fn on_any_night(
 
 pub spec fn is_under_driving(duty: Duty, number: Size, delivery: Int, way_home: Int) -> Bool {
   night = duty.traffic.night(number)
-  delivery <= clear_total(night, duty.depot.way(duty.drop_site(), duty.hauled.to))
-    and way_home <= clear_total(night, duty.depot.way(duty.hauled.to, duty.own.home))
+  delivery <= clear_total(night, duty.depot.way(duty.drop_site(), duty.hauled.load.to))
+    and way_home <= clear_total(night, duty.depot.way(duty.hauled.load.to, duty.own.load.home))
 }
 
 // So 0 is a floor too.
@@ -227,13 +248,22 @@ pub proof fn empty_roads_are_quickest(
   claim depot.empty_minutes(route) <= clear_total(traffic.night(number), route)
 }
 
-pub proof fn first_leg_ends(depot: Depot, night: Night, load: Load, site: Site) {
-  claim if model.first_leg(depot, night, load, site) is some(end) {
-    end.is_within(depot.limits) and load.leaves <= end.now <= 2 * model.end_of_time
+pub proof fn first_leg_ends(depot: Depot, night: Night, departure: Departure, site: Site) {
+  claim if model.first_leg(depot, night, departure, site) is some(end) {
+    end.is_within(depot.limits) and departure.leaves <= end.now <= 2 * model.end_of_time
   }
 
-  rested = model.new_shift(depot.limits, load.leaves, false)
-  along_route(depot, night, depot.way(load.home, site), load.home.place, rested, rested, 0, false)
+  rested = model.new_shift(depot.limits, departure.leaves, false)
+  along_route(
+    depot,
+    night,
+    depot.way(departure.load.home, site),
+    departure.load.home.place,
+    rested,
+    rested,
+    0,
+    false,
+  )
 }
 
 proof fn end_comes_last(roads: [Road], route: [RoadId], start: PlaceId, end: PlaceId) {

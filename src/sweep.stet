@@ -3,7 +3,7 @@ part proofs/sweep
 
 import masks
 import ./block { Block, OutcomeRows, are_outcomes, blank_outcomes }
-import ./depot { Depot, Load }
+import ./depot { Departure, Depot }
 import ./duty { Duty, Played, nights_add_up }
 import ./lanes {
   NightNumbers, Row, any_lane, count_nights, first_lanes, first_lanes_mask, lanes_where,
@@ -162,10 +162,15 @@ inline fn add_trip(
   }
 }
 
-inline fn add_rows(edit total: Tally, load: Load, rows: OutcomeRows, nights: BlockNights) {
+inline fn add_rows(
+  edit total: Tally,
+  departure: Departure,
+  rows: OutcomeRows,
+  nights: BlockNights,
+) {
   spec numbers = nights.counted()
   claim every driver: Duty, hauler: Duty, earlier: Played {
-    if shows(rows, load, driver, hauler, nights)
+    if shows(rows, departure, driver, hauler, nights)
         and (old total).is_of(driver, hauler, earlier.numbers) {
       total.is_of(driver, hauler, earlier.numbers + numbers)
     }
@@ -177,12 +182,12 @@ inline fn add_rows(edit total: Tally, load: Load, rows: OutcomeRows, nights: Blo
   home = first_lanes(rows.driver_home, nights.used)
   counted = first_lanes_mask(nights.used)
   stranded = lanes_where(k => rows.stranded[k] != 0) & counted
-  home_late = lanes_where(k => rows.driver_home[k] > u16(load.home_by)) & counted
-  load_late = lanes_where(k => rows.load_arrives[k] > u16(load.due)) & counted
-  driver_minutes = sum_first_lanes(rows.driver_home, nights.used) - nights.used * load.leaves
-  load_minutes = sum_first_lanes(rows.load_arrives, nights.used) - nights.used * load.leaves
+  home_late = lanes_where(k => rows.driver_home[k] > u16(departure.load.home_by)) & counted
+  load_late = lanes_where(k => rows.load_arrives[k] > u16(departure.load.due)) & counted
+  driver_minutes = sum_first_lanes(rows.driver_home, nights.used) - nights.used * departure.leaves
+  load_minutes = sum_first_lanes(rows.load_arrives, nights.used) - nights.used * departure.leaves
   prove every driver: Duty, hauler: Duty {
-    if shows(rows, load, driver, hauler, nights) {
+    if shows(rows, departure, driver, hauler, nights) {
       stranded.count_ones() == driver.stranded(numbers)
         and home_late.count_ones() == driver.home_late(numbers)
         and load_late.count_ones() == hauler.load_late(numbers)
@@ -191,17 +196,21 @@ inline fn add_rows(edit total: Tally, load: Load, rows: OutcomeRows, nights: Blo
     }
   } by {
     count_nights(stranded, numbers, number => driver.ending(number).is_stranded)
-    count_nights(home_late, numbers, number => driver.ending(number).home > driver.own.home_by)
-    count_nights(load_late, numbers, number => hauler.ending(number).delivers > hauler.hauled.due)
+    count_nights(home_late, numbers, number => driver.ending(number).home > driver.own.load.home_by)
+    count_nights(
+      load_late,
+      numbers,
+      number => hauler.ending(number).delivers > hauler.hauled.load.due,
+    )
     sum_nights(
       rows.driver_home,
-      load.leaves,
+      departure.leaves,
       numbers,
       number => driver.ending(number).home - driver.own.leaves,
     )
     sum_nights(
       rows.load_arrives,
-      load.leaves,
+      departure.leaves,
       numbers,
       number => hauler.ending(number).delivers - hauler.hauled.leaves,
     )
@@ -214,7 +223,7 @@ inline fn add_rows(edit total: Tally, load: Load, rows: OutcomeRows, nights: Blo
   total.load_minutes += load_minutes
   note_latest(edit total, home, nights)
   prove every driver: Duty, hauler: Duty, earlier: Played {
-    if shows(rows, load, driver, hauler, nights)
+    if shows(rows, departure, driver, hauler, nights)
         and (old total).has_worst_of(driver, earlier.numbers) {
       total.has_worst_of(driver, earlier.numbers + numbers)
     }

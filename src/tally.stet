@@ -1,5 +1,5 @@
 // Adds up what happens to trips over many nights, with the plain version.
-import ./depot { Depot, Load }
+import ./depot { Departure, Depot }
 import ./depot_file { Penalties }
 import ./duty { Duty, Played }
 import ./nights { numbered }
@@ -113,10 +113,10 @@ pub proof fn only_one_is_true(
   claim one == other
 }
 
-pub fn Tally.add(edit self, load: Load, night_number: Size, outcome: Outcome) {
+pub fn Tally.add(edit self, departure: Departure, night_number: Size, outcome: Outcome) {
   claim every driver: Duty, hauler: Duty, earlier: Played {
-    is_true = driver.own == load
-      and hauler.hauled == load
+    is_true = driver.own == departure
+      and hauler.hauled == departure
       and outcome.driver_home == driver.ending(night_number).home
       and outcome.is_stranded == driver.ending(night_number).is_stranded
       and outcome.load_arrives == hauler.ending(night_number).delivers
@@ -126,10 +126,10 @@ pub fn Tally.add(edit self, load: Load, night_number: Size, outcome: Outcome) {
   }
 
   @stranded += Int(outcome.is_stranded)
-  @home_late += Int(outcome.driver_home > load.home_by)
-  @load_late += Int(outcome.load_arrives > load.due)
-  @driver_minutes += outcome.driver_home - load.leaves
-  @load_minutes += outcome.load_arrives - load.leaves
+  @home_late += Int(outcome.driver_home > departure.load.home_by)
+  @load_late += Int(outcome.load_arrives > departure.load.due)
+  @driver_minutes += outcome.driver_home - departure.leaves
+  @load_minutes += outcome.load_arrives - departure.leaves
   @note_home(outcome.driver_home, night_number)
 }
 
@@ -196,8 +196,9 @@ pub fn total_points(tallies: Tallies, depot: Depot, trip: Trip) -> Size {
   }
 }
 
-fn Tally.points(self, penalties: Penalties, load: Load) -> Size {
-  penalties.driver_points(@driver_minutes, @stranded, @home_late) + @load_late * load.late_price
+fn Tally.points(self, penalties: Penalties, departure: Departure) -> Size {
+  penalties.driver_points(@driver_minutes, @stranded, @home_late)
+    + @load_late * departure.load.late_price
 }
 
 pub fn add_night(edit tallies: Tallies, depot: Depot, trip: Trip, night: Night, number: Size) {

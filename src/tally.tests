@@ -1,13 +1,15 @@
+import ./depot { Load }
 import ./samples
 
 const example: [u8] = embed "../examples/tomei.json"
 
 test "arriving on the minute isn't late, and the first of the worst nights is kept" {
-  load = Load { ..Depot.read(example).loads[0], leaves: 100, due: 500, home_by: 600 }
+  load = Load { ..Depot.read(example).loads[0], due: 500, home_by: 600 }
+  departure = Departure { load, leaves: 100 }
   var tally = Tally {}
-  tally.add(load, 1, Outcome { load_arrives: 500, driver_home: 600, is_stranded: false })
-  tally.add(load, 2, Outcome { load_arrives: 501, driver_home: 900, is_stranded: true })
-  tally.add(load, 3, Outcome { load_arrives: 400, driver_home: 900, is_stranded: false })
+  tally.add(departure, 1, Outcome { load_arrives: 500, driver_home: 600, is_stranded: false })
+  tally.add(departure, 2, Outcome { load_arrives: 501, driver_home: 900, is_stranded: true })
+  tally.add(departure, 3, Outcome { load_arrives: 400, driver_home: 900, is_stranded: false })
   expect tally == Tally {
     stranded: 1,
     home_late: 2,

@@ -15,9 +15,7 @@ pub fn Trip.departures(self) -> List<DepartureId> {
   }
 }
 
-pub fn Trip.loads(self, depot: Depot) -> List<LoadId> {
-  @departures().map(id => depot.departures[id].id)
-}
+pub fn Trip.loads(self, depot: Depot) -> List<LoadId> { @departures().map(id => depot.load_id(id)) }
 
 pub fn Trip.minutes_moved(self, depot: Depot) -> Size {
   match self {
@@ -43,7 +41,7 @@ pub data Outcome { load_arrives: Size, driver_home: Size, is_stranded: Bool }
 // half to hand over.
 pub fn Relay.is_possible(self, depot: Depot) -> Bool {
   yard = depot.yards[@yard].site
-  yard != depot.departures[@outbound].to and yard != depot.departures[@inbound].to
+  yard != depot.departures[@outbound].load.to and yard != depot.departures[@inbound].load.to
 }
 
 // Every relay that the two loads could make at that yard.

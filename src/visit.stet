@@ -2,7 +2,7 @@
 part proofs/visit
 
 import ./block { has_reached }
-import ./depot { Depot, Load, Site, Yard }
+import ./depot { Departure, Depot, Site, Yard }
 import ./depot_file { Limits }
 import ./duty { Duty, Played, any_order, nights_add_up }
 import ./floor { are_under_driving }
@@ -14,10 +14,10 @@ import ./nights { BlockNights, Nights }
 import ./stops { Prospect, stays_away }
 import ./traffic { Traffic }
 
-pub spec data Visitor { depot: Depot, traffic: Traffic, load: Load, yard: Yard }
+pub spec data Visitor { depot: Depot, traffic: Traffic, departure: Departure, yard: Yard }
 
-pub spec fn Visitor.duty(self, hauled: Load) -> Duty {
-  Duty { depot: @depot, traffic: @traffic, own: @load, hauled, yard: @yard }
+pub spec fn Visitor.duty(self, hauled: Departure) -> Duty {
+  Duty { depot: @depot, traffic: @traffic, own: @departure, hauled, yard: @yard }
 }
 
 // When a driver gets to a yard. A night that passes the horizon counts as minute 0.
@@ -42,14 +42,14 @@ pub spec fn Visits.are_under(
     and every i, to in destinations { @mishaps[i].are_under(visitor, to, numbers) }
 }
 
-pub fn Visits.new(depot: Depot, load: Load, yard: Yard, destinations: [Site]) -> Visits {
+pub fn Visits.new(depot: Depot, departure: Departure, yard: Yard, destinations: [Site]) -> Visits {
   claim every traffic: Traffic {
-    result.are_under(Visitor { depot, traffic, load, yard }, destinations, [])
+    result.are_under(Visitor { depot, traffic, departure, yard }, destinations, [])
   }
 
   Visits {
     mishaps: destinations.map(to => Mishaps {
-      minutes_away: floor.minutes_away(depot, yard.site, to, load.home),
+      minutes_away: floor.minutes_away(depot, yard.site, to, departure.load.home),
     }),
   }
 }
@@ -84,7 +84,7 @@ pub fn Visits.add_unknown(edit self) {
       stops.first_leg_ends(
         visitor.depot,
         visitor.traffic.night(number),
-        visitor.load,
+        visitor.departure,
         visitor.yard.site,
       )
     }
@@ -100,7 +100,7 @@ pub spec fn Visitor.is_in_lanes(
   destinations: [Site],
   numbers: NightNumbers,
 ) -> Bool {
-  has_reached(driver, @depot, @traffic, numbers, @load, @yard.site)
+  has_reached(driver, @depot, @traffic, numbers, @departure, @yard.site)
     and deliveries.size == destinations.size
     and ways_home.size == destinations.size
     and every i, to in destinations { @drives_more(deliveries[i], ways_home[i], to, numbers) }
@@ -113,15 +113,15 @@ pub spec fn Visitor.drives_more(
   to: Site,
   numbers: NightNumbers,
 ) -> Bool {
-  every hauled: Load {
-    hauled.to != to or are_under_driving(delivery, way_home, @duty(hauled), numbers)
+  every hauled: Departure {
+    hauled.load.to != to or are_under_driving(delivery, way_home, @duty(hauled), numbers)
   }
 }
 
 pub inline fn Visits.add(
   edit self,
   limits: Limits,
-  load: Load,
+  departure: Departure,
   yard: Yard,
   driver: DriverRows,
   deliveries: [Row],
@@ -130,7 +130,7 @@ pub inline fn Visits.add(
 ) {
   claim every visitor: Visitor, destinations: List<Site> {
     is_this_visitor =
-      visitor.depot.limits == limits and visitor.load == load and visitor.yard == yard
+      visitor.depot.limits == limits and visitor.departure == departure and visitor.yard == yard
     if is_this_visitor
         and visitor.is_in_lanes(driver, deliveries, ways_home, destinations, nights.numbers) {
       @have_added(old self, visitor, destinations, nights.counted())
@@ -138,14 +138,16 @@ pub inline fn Visits.add(
   }
 
   @arrivals.add(driver, nights)
-  most = Leeway(limits, driver, u16(yard.swap), u16(load.home_by))
+  most = Leeway(limits, driver, u16(yard.swap), u16(departure.load.home_by))
   for i in 0..@mishaps.size { @mishaps[i].add(most, deliveries[i], ways_home[i], nights) }
 
   prove every visitor: Visitor {
     if visitor.depot.limits == limits
-        and visitor.load == load
+        and visitor.departure == departure
         and visitor.yard == yard
-        and has_reached(driver, visitor.depot, visitor.traffic, nights.numbers, load, yard.site) {
+        and has_reached(
+          driver, visitor.depot, visitor.traffic, nights.numbers, departure, yard.site,
+        ) {
       most.is_for(visitor, nights.numbers)
     }
   }
@@ -154,7 +156,7 @@ pub inline fn Visits.add(
 inline fn Arrivals.add(edit self, driver: DriverRows, nights: BlockNights) {
   claim every visitor: Visitor, earlier: Played {
     if has_reached(
-      driver, visitor.depot, visitor.traffic, nights.numbers, visitor.load, visitor.yard.site,
+      driver, visitor.depot, visitor.traffic, nights.numbers, visitor.departure, visitor.yard.site,
     ) and (old self).are_under(visitor, earlier.numbers) {
       @are_under(visitor, earlier.numbers + nights.counted())
     }
@@ -191,8 +193,8 @@ inline fn Mishaps.add(edit self, most: Leeway, delivery: Row, way_home: Row, nig
   } by {
     numbers = nights.counted()
     mishaps_add_up(visitor, earlier.numbers, numbers)
-    prove every hauled: Load {
-      if hauled.to == to and visitor.duty(hauled).is_relay() {
+    prove every hauled: Departure {
+      if hauled.load.to == to and visitor.duty(hauled).is_relay() {
         stranded.count_ones() <= visitor.duty(hauled).stranded(numbers)
           and late.count_ones() <= visitor.duty(hauled).home_late(numbers)
       }
@@ -200,7 +202,7 @@ inline fn Mishaps.add(edit self, most: Leeway, delivery: Row, way_home: Row, nig
       duty = visitor.duty(hauled)
       no_more_leeway(most, visitor, hauled, @minutes_away, delivery, way_home, nights.numbers)
       lanes.count_nights(stranded, numbers, number => duty.ending(number).is_stranded)
-      lanes.count_nights(late, numbers, number => duty.ending(number).home > duty.own.home_by)
+      lanes.count_nights(late, numbers, number => duty.ending(number).home > duty.own.load.home_by)
     }
   }
 }
@@ -270,8 +272,8 @@ fn Mishaps.join(edit self, other: Mishaps) {
 // A driver's way on from the yard with the partner's load, in minutes on empty roads.
 // `destination` is a position in those that the Visits were made for.
 pub data Onward {
-  own: read Load,
-  hauled: read Load,
+  own: read Departure,
+  hauled: read Departure,
   destination: Size,
   yard: Yard,
   delivery: Size,
@@ -279,12 +281,12 @@ pub data Onward {
 }
 
 pub spec fn Onward.is_of(self, visitor: Visitor) -> Bool {
-  visitor.load == @own
+  visitor.departure == @own
     and visitor.yard == @yard
     and visitor.duty(@hauled).is_relay()
     and visitor.traffic.is_for(visitor.depot)
-    and @delivery == visitor.depot.empty_minutes(visitor.depot.way(@yard.site, @hauled.to))
-    and @way_home == visitor.depot.empty_minutes(visitor.depot.way(@hauled.to, @own.home))
+    and @delivery == visitor.depot.empty_minutes(visitor.depot.way(@yard.site, @hauled.load.to))
+    and @way_home == visitor.depot.empty_minutes(visitor.depot.way(@hauled.load.to, @own.load.home))
 }
 
 // A floor under the sum of the driver's points.
@@ -310,8 +312,8 @@ pub inline fn Visits.floor(
   // What goes wrong even after the earliest meeting goes wrong on every night.
   met = max(@arrivals.earliest, partner.arrivals.earliest)
   mishaps = @mishaps[onward.destination]
-  home_late: Size = if met + whole_way > own.home_by { nights } else { mishaps.home_late }
-  load_late: Size = if met + delivery > onward.hauled.due { nights } else { 0 }
+  home_late: Size = if met + whole_way > own.load.home_by { nights } else { mishaps.home_late }
+  load_late: Size = if met + delivery > onward.hauled.load.due { nights } else { 0 }
 
   prove every visitor: Visitor, played: Played {
     if @are_paired(partner, depot, onward, nights, visitor, played) {
@@ -326,7 +328,7 @@ pub inline fn Visits.floor(
   }
 
   depot.penalties.driver_points(minutes, mishaps.stranded, home_late)
-    + load_late * onward.hauled.late_price
+    + load_late * onward.hauled.load.late_price
 }
 
 pub spec fn Visits.are_paired(
@@ -342,9 +344,9 @@ pub spec fn Visits.are_paired(
     and onward.is_of(visitor)
     and played.numbers.size == nights
     and @arrivals.are_under(visitor, played.numbers)
-    and partner.arrivals.are_under(Visitor { ..visitor, load: onward.hauled }, played.numbers)
+    and partner.arrivals.are_under(Visitor { ..visitor, departure: onward.hauled }, played.numbers)
     and @mishaps.get(onward.destination) is some(mishaps)
-    and mishaps.are_under(visitor, onward.hauled.to, played.numbers)
+    and mishaps.are_under(visitor, onward.hauled.load.to, played.numbers)
 }
 
 inline fn with_break(limits: Limits, driving: Size) -> Size {

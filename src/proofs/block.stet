@@ -2,8 +2,8 @@
 part of block
 
 spec fn has_arrived(driver: DriverRows, depot: Depot, nights: [Night], leg: Leg) -> Bool {
-  depot.departures.get(leg.departure) is some(load)
-    and has_driven(driver, depot, nights, load, depot.way(load.home, leg.end))
+  depot.departures.get(leg.departure) is some(departure)
+    and has_driven(driver, depot, nights, departure, depot.way(departure.load.home, leg.end))
 }
 
 pub proof fn legs_are_driven(
@@ -16,8 +16,8 @@ pub proof fn legs_are_driven(
   require block.is_started(depot, lineup), block.plays(traffic, numbers)
   claim every i, leg in lineup.legs {
     block.is_past_horizon[i]
-      or (depot.departures.get(leg.departure) is some(load)
-        and has_reached(block.arrived[i], depot, traffic, numbers, load, leg.end))
+      or (depot.departures.get(leg.departure) is some(departure)
+        and has_reached(block.arrived[i], depot, traffic, numbers, departure, leg.end))
   }
 }
 
@@ -26,13 +26,13 @@ spec fn has_driven(
   driver: DriverRows,
   depot: Depot,
   nights: [Night],
-  load: Load,
+  departure: Departure,
   route: [RoadId],
 ) -> Bool {
   opaque
 
   nights.size == width and driver.is_in_range(depot.limits) and every k in 0..width {
-    model.set_out(depot, nights[k], load, route) == driver.state(k)
+    model.set_out(depot, nights[k], departure, route) == driver.state(k)
   }
 }
 
@@ -42,12 +42,12 @@ spec fn is_trail(
   driven: Size,
   depot: Depot,
   nights: [Night],
-  load: Load,
+  departure: Departure,
   way: [RoadId],
 ) -> Bool {
-  driven < trail.size
-    and driven <= way.size
-    and every stop in 0..driven + 1 { has_driven(trail[stop], depot, nights, load, way[..stop]) }
+  driven < trail.size and driven <= way.size and every stop in 0..driven + 1 {
+    has_driven(trail[stop], depot, nights, departure, way[..stop])
+  }
 }
 
 spec fn ending(outcomes: [OutcomeRows; 2], own: Int, hauled: Int, k: Lane) -> Ending {

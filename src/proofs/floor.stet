@@ -6,17 +6,17 @@ spec fn Half.has_terms_of(self, duty: Duty) -> Bool {
     and duty.yard is some(yard)
     and @swap == yard.swap
     and @leaves == duty.own.leaves
-    and @home_by == duty.own.home_by
-    and @due == duty.hauled.due
-    and @late_price == duty.hauled.late_price
-    and stays_away(duty.depot, yard.site, duty.hauled.to, duty.own.home, @minutes_away)
+    and @home_by == duty.own.load.home_by
+    and @due == duty.hauled.load.due
+    and @late_price == duty.hauled.load.late_price
+    and stays_away(duty.depot, yard.site, duty.hauled.load.to, duty.own.load.home, @minutes_away)
 }
 
 spec fn Half.is_of(self, duty: Duty, lineup: Lineup, routes: [(Site, Site)]) -> Bool {
   yard = duty.yard else return false
   @has_terms_of(duty)
-    and routes.get(@delivery) == (yard.site, duty.hauled.to)
-    and routes.get(@way_home) == (duty.hauled.to, duty.own.home)
+    and routes.get(@delivery) == (yard.site, duty.hauled.load.to)
+    and routes.get(@way_home) == (duty.hauled.load.to, duty.own.load.home)
     and if lineup.legs.get(@leg) is some(leg) {
       duty.depot.departures.get(leg.departure) == duty.own and leg.end == yard.site
     } else {
@@ -67,7 +67,7 @@ spec fn Least.is_under(self, duty: Duty, nights: BlockNights) -> Bool {
     and @minutes[..nights.used].sum() <= duty.driver_minutes(nights.counted())
     and @stranded <= duty.stranded(nights.counted())
     and @home_late <= duty.home_late(nights.counted())
-    and @late_points <= duty.load_late(nights.counted()) * duty.hauled.late_price
+    and @late_points <= duty.load_late(nights.counted()) * duty.hauled.load.late_price
 }
 
 spec fn Batch.are_sides(self, half: Half, partner: Half, duty: Duty, scene: Scene) -> Bool {

@@ -2,16 +2,16 @@
 part of rough
 
 spec fn Side.is_of(self, depot: Depot) -> Bool {
-  every i, load in @departures { depot.departures.get(@first_departure + i) == load }
+  every i, departure in @departures { depot.departures.get(@first_departure + i) == departure }
 }
 
-spec fn Side.faces(self, partners: [Load]) -> Bool {
+spec fn Side.faces(self, partners: [Departure]) -> Bool {
   are_positions(@positions, @destinations, partners)
 }
 
-spec fn are_positions(positions: [Size], destinations: [Site], partners: [Load]) -> Bool {
+spec fn are_positions(positions: [Size], destinations: [Site], partners: [Departure]) -> Bool {
   positions.size == partners.size
-    and every i, load in partners { destinations.get(positions[i]) == load.to }
+    and every i, departure in partners { destinations.get(positions[i]) == departure.load.to }
 }
 
 // No figure of any driver's visits is above the true one for those nights.
@@ -24,14 +24,14 @@ spec fn Side.has_floors(
 ) -> Bool {
   opaque
 
-  @is_of(depot)
-    and visits.size == @departures.size
-    and every i, load in @departures { @has_floors_for(load, visits[i], depot, traffic, numbers) }
+  @is_of(depot) and visits.size == @departures.size and every i, departure in @departures {
+    @has_floors_for(departure, visits[i], depot, traffic, numbers)
+  }
 }
 
 spec fn Side.has_floors_for(
   self,
-  load: Load,
+  departure: Departure,
   visits: [Visits],
   depot: Depot,
   traffic: Traffic,
@@ -40,7 +40,7 @@ spec fn Side.has_floors_for(
   opaque
 
   visits.size == depot.yards.size and every i, yard in depot.yards {
-    visits[i].are_under(Visitor { depot, traffic, load, yard }, @destinations, numbers)
+    visits[i].are_under(Visitor { depot, traffic, departure, yard }, @destinations, numbers)
   }
 }
 
@@ -54,15 +54,21 @@ spec fn Side.are_deliveries(self, deliveries: [List<Row>], depot: Depot, block: 
 
 spec fn Side.has_added(
   self,
-  load: Load,
+  departure: Departure,
   before: [Visits],
   after: [Visits],
   scene: Scene,
   nights: BlockNights,
 ) -> Bool {
   not @is_of(scene.depot) or every earlier: Played {
-    if @has_floors_for(load, before, scene.depot, scene.traffic, earlier.numbers) {
-      @has_floors_for(load, after, scene.depot, scene.traffic, earlier.numbers + nights.counted())
+    if @has_floors_for(departure, before, scene.depot, scene.traffic, earlier.numbers) {
+      @has_floors_for(
+        departure,
+        after,
+        scene.depot,
+        scene.traffic,
+        earlier.numbers + nights.counted(),
+      )
     }
   }
 }

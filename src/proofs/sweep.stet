@@ -22,12 +22,12 @@ spec fn are_nights(drawn: [Night], traffic: Traffic, numbers: [Size]) -> Bool {
 
 spec fn shows(
   rows: OutcomeRows,
-  load: Load,
+  departure: Departure,
   driver: Duty,
   hauler: Duty,
   nights: BlockNights,
 ) -> Bool {
-  driver.own == load and hauler.hauled == load and every k, number in nights.counted() {
+  driver.own == departure and hauler.hauled == departure and every k, number in nights.counted() {
     rows.driver_home[k] == driver.ending(number).home
       and (rows.stranded[k] != 0) == driver.ending(number).is_stranded
       and rows.load_arrives[k] == hauler.ending(number).delivers

@@ -2,7 +2,7 @@
 part of visit
 
 spec fn Visitor.arrives(self, number: Size) -> Int {
-  stops.arrival(@depot, @traffic, @load, @yard.site, number).now
+  stops.arrival(@depot, @traffic, @departure, @yard.site, number).now
 }
 
 spec fn Arrivals.are_under(self, visitor: Visitor, numbers: [Size]) -> Bool {
@@ -15,10 +15,10 @@ spec fn Arrivals.are_under(self, visitor: Visitor, numbers: [Size]) -> Bool {
 spec fn Mishaps.are_under(self, visitor: Visitor, to: Site, numbers: [Size]) -> Bool {
   opaque
 
-  stays_away(visitor.depot, visitor.yard.site, to, visitor.load.home, @minutes_away)
-    and every hauled: Load {
+  stays_away(visitor.depot, visitor.yard.site, to, visitor.departure.load.home, @minutes_away)
+    and every hauled: Departure {
       duty = visitor.duty(hauled)
-      if hauled.to == to and duty.is_relay() {
+      if hauled.load.to == to and duty.is_relay() {
         @stranded <= duty.stranded(numbers) and @home_late <= duty.home_late(numbers)
       }
     }
@@ -71,8 +71,8 @@ spec fn Leeway.is_for(self, visitor: Visitor, numbers: NightNumbers) -> Bool {
 
   (limits, yard) = (visitor.depot.limits, visitor.yard)
   yard.swap > limits.shift or any driver: DriverRows {
-    has_reached(driver, visitor.depot, visitor.traffic, numbers, visitor.load, yard.site)
-      and @is_of(limits, driver, yard.swap, visitor.load.home_by)
+    has_reached(driver, visitor.depot, visitor.traffic, numbers, visitor.departure, yard.site)
+      and @is_of(limits, driver, yard.swap, visitor.departure.load.home_by)
   }
 }
 
@@ -93,14 +93,14 @@ pub proof fn visits_in_any_order(
 
   claim visits.are_under(visitor, destinations, other)
 
-  prove every hauled: Load {
+  prove every hauled: Departure {
     duty = visitor.duty(hauled)
     duty.stranded(one) == duty.stranded(other) and duty.home_late(one) == duty.home_late(other)
   }
 }
 
 proof fn mishaps_add_up(visitor: Visitor, earlier: [Size], later: [Size]) {
-  claim every hauled: Load {
+  claim every hauled: Departure {
     duty = visitor.duty(hauled)
     duty.stranded(earlier + later) == duty.stranded(earlier) + duty.stranded(later)
       and duty.home_late(earlier + later) == duty.home_late(earlier) + duty.home_late(later)
@@ -110,7 +110,7 @@ proof fn mishaps_add_up(visitor: Visitor, earlier: [Size], later: [Size]) {
 proof fn no_more_leeway(
   most: Leeway,
   visitor: Visitor,
-  hauled: Load,
+  hauled: Departure,
   minutes_away: u16,
   delivery: Row,
   way_home: Row,
@@ -118,10 +118,12 @@ proof fn no_more_leeway(
 ) {
   require most.is_for(visitor, numbers), visitor.duty(hauled).is_relay()
   require are_under_driving(delivery, way_home, visitor.duty(hauled), numbers)
-  require stays_away(visitor.depot, visitor.yard.site, hauled.to, visitor.load.home, minutes_away)
+  require stays_away(
+    visitor.depot, visitor.yard.site, hauled.load.to, visitor.departure.load.home, minutes_away,
+  )
   claim every k in 0..width {
     end = visitor.duty(hauled).ending(numbers[k])
-    most.bounds(k, delivery[k] + way_home[k], minutes_away, visitor.load.home_by, end)
+    most.bounds(k, delivery[k] + way_home[k], minutes_away, visitor.departure.load.home_by, end)
   } by {
     stops.on_any_night(visitor.duty(hauled), numbers[k], minutes_away, delivery[k], way_home[k])
   }
@@ -137,7 +139,7 @@ proof fn after_meeting(
   numbers: [Size],
 ) {
   require onward.is_of(visitor), own.are_under(visitor, numbers)
-  require other.are_under(Visitor { ..visitor, load: onward.hauled }, numbers)
+  require other.are_under(Visitor { ..visitor, departure: onward.hauled }, numbers)
   require delivery == onward.yard.swap + exact_with_break(visitor.depot.limits, onward.delivery)
   require whole_way
     == onward.yard.swap + exact_with_break(visitor.depot.limits, onward.delivery + onward.way_home)
@@ -146,10 +148,10 @@ proof fn after_meeting(
   spec met = max(own.earliest, other.earliest)
   claim max(max(own.sum, other.sum) - numbers.size * duty.own.leaves, 0) + numbers.size * whole_way
     <= duty.driver_minutes(numbers)
-  claim met + whole_way <= duty.own.home_by or duty.home_late(numbers) == numbers.size
-  claim met + delivery <= duty.hauled.due or duty.load_late(numbers) == numbers.size
+  claim met + whole_way <= duty.own.load.home_by or duty.home_late(numbers) == numbers.size
+  claim met + delivery <= duty.hauled.load.due or duty.load_late(numbers) == numbers.size
 
-  partner = Visitor { ..visitor, load: onward.hauled }
+  partner = Visitor { ..visitor, departure: onward.hauled }
   prove every number in numbers {
     meets = max(visitor.arrives(number), partner.arrives(number))
     meets >= duty.own.leaves
@@ -160,7 +162,7 @@ proof fn after_meeting(
       duty.depot,
       duty.traffic,
       number,
-      duty.depot.way(onward.yard.site, duty.hauled.to),
+      duty.depot.way(onward.yard.site, duty.hauled.load.to),
     )
     stops.on_any_night(duty, number, 0, onward.delivery, onward.way_home)
   }

@@ -6,7 +6,6 @@
 part proofs/floor
 
 import ./block { Block, has_reached, legs_are_driven }
-import ./clock
 import ./depot { DepartureId, Depot, Site, YardId }
 import ./depot_file { Limits }
 import ./duty { Duty, Played, points_add_up, true_points }
@@ -17,66 +16,11 @@ import ./lanes {
 import ./lineup { Lineup }
 import ./model { Ending }
 import ./nights { BlockNights, NightSet }
-import ./roads { RoadId }
-import ./stops { Prospect, clear_total, stays_away }
+import ./stops { Prospect, stays_away }
 import ./sweeper { Scene, Sweeper }
-import ./traffic { Night, Traffic }
-import ./traffic_rows { TrafficRows }
+import ./traffic { Traffic }
 import ./trip { Relay, Trip }
-
-// A route's minutes without its jams. Counting only the first 6,000 still gives a floor.
-pub inline fn clear_minutes(depot: Depot, traffic: TrafficRows, from: Site, to: Site) -> Row {
-  proved require traffic.is_drawn(depot)
-  claim is_under_clear(result, traffic.nights, depot.way(from, to))
-
-  var sum: Row = [0; width]
-  route = depot.route(from, to)
-  for i, road in route {
-    invariant is_under_clear(sum, traffic.nights, route[..i])
-
-    clear = traffic.clear[road]
-    for k in 0..width { sum[k] = min(sum[k] +% clear[k], u16(clock.max_minutes)) }
-  }
-
-  sum
-}
-
-pub spec fn is_under_clear(row: Row, nights: [Night], route: [RoadId]) -> Bool {
-  opaque
-
-  nights.size == width
-    and are_minutes(row)
-    and every k in 0..width { row[k] <= clear_total(nights[k], route) }
-}
-
-// The rows, for any lanes that hold those nights, are floors under the duty's driving.
-pub spec fn are_under_driving(
-  delivery: Row,
-  way_home: Row,
-  duty: Duty,
-  numbers: NightNumbers,
-) -> Bool {
-  opaque
-
-  are_minutes(delivery) and are_minutes(way_home) and every k in 0..width {
-    stops.is_under_driving(duty, numbers[k], delivery[k], way_home[k])
-  }
-}
-
-// For a driver who only gets home at the end of the trip.
-const whole_trip = u16.max_value()
-
-// How far a driver's way on from a yard goes, on empty roads, before it leads past home. A rest
-// that comes sooner is a stranding.
-pub fn minutes_away(depot: Depot, yard: Site, to: Site, home: Site) -> u16 {
-  claim stays_away(depot, yard, to, home, result)
-
-  if yard.place == home.place { return 0 }
-  route = depot.route(yard, to)
-  at_home =
-    route.find_where(road => depot.map.roads[road].from == home.place) else return whole_trip
-  u16(min(depot.route_minutes(route[..at_home]), whole_trip))
-}
+import ./way_on { are_under_driving, clear_minutes, is_under_clear, minutes_away, whole_trip }
 
 // One driver's part in a relay. The first three are positions in the legs and the routes.
 data Half {

@@ -6,7 +6,6 @@ part proofs/rough
 import ./block { Block, legs_are_driven }
 import ./depot { Departure, DepartureId, Depot, Site, YardId }
 import ./duty { Played, true_move_points, true_points }
-import ./floor { clear_minutes, is_under_clear }
 import ./lanes { Row }
 import ./lineup { Lineup }
 import ./nights { BlockNights, Nights, average, numbered }
@@ -16,6 +15,7 @@ import ./tally { Tallies, Tally }
 import ./traffic { Traffic }
 import ./trip { Relay, Trip }
 import ./visit { Onward, Visitor, Visits }
+import ./way_on { clear_minutes, is_under_clear }
 
 // For each of a side's departures, and in `visits` each yard too.
 data Counts { visits: List<List<Visits>>, alone: List<Tallies> }

@@ -5,7 +5,6 @@ import ./block { has_reached }
 import ./depot { Departure, Depot, Site, Yard }
 import ./depot_file { Limits }
 import ./duty { Duty, Played, any_order, nights_add_up }
-import ./floor { are_under_driving }
 import ./lanes {
   DriverRows, Lane, Mask, NightNumbers, Row, first_lanes_mask, lanes_where, sum_first_lanes, width,
 }
@@ -13,6 +12,7 @@ import ./model { Ending }
 import ./nights { BlockNights, Nights }
 import ./stops { Prospect, stays_away }
 import ./traffic { Traffic }
+import ./way_on { are_under_driving }
 
 pub spec data Visitor { depot: Depot, traffic: Traffic, departure: Departure, yard: Yard }
 
@@ -49,7 +49,7 @@ pub fn Visits.new(depot: Depot, departure: Departure, yard: Yard, destinations: 
 
   Visits {
     mishaps: destinations.map(to => Mishaps {
-      minutes_away: floor.minutes_away(depot, yard.site, to, departure.load.home),
+      minutes_away: way_on.minutes_away(depot, yard.site, to, departure.load.home),
     }),
   }
 }

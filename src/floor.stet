@@ -3,24 +3,26 @@
 // The first legs are played exactly. After that the roads are taken to have no jams, and the driver
 // makes only the stops that no traffic could spare. Simply playing on clear roads wouldn't give a
 // floor, since a delay can help: it may move a break to where it saves a second one.
+//
+// There are two floors for what follows the swap, a quick one and a thorough one (soonest.stet). A
+// depot with many long hauls gets the thorough one for all its relays, and any other the quick one.
 part proofs/floor
 
 import ./block { Block, has_reached, legs_are_driven }
 import ./depot { DepartureId, Depot, Site, YardId }
-import ./depot_file { Limits }
 import ./duty { Duty, Played, points_add_up, true_points }
 import ./lanes {
   DriverRows, Lane, Mask, NightNumbers, Row, are_minutes, first_lanes_mask, lanes_where,
   sum_first_lanes, width,
 }
 import ./lineup { Lineup }
-import ./model { Ending }
 import ./nights { BlockNights, NightSet }
-import ./stops { Prospect, stays_away }
+import ./soonest { ProspectRows, Soonest }
+import ./stops { stays_away }
 import ./sweeper { Scene, Sweeper }
 import ./traffic { Traffic }
 import ./trip { Relay, Trip }
-import ./way_on { are_under_driving, clear_minutes, is_under_clear, minutes_away, whole_trip }
+import ./way_on { are_under_driving, clear_minutes, is_under_clear, minutes_away }
 
 // One driver's part in a relay. The first three are positions in the legs and the routes.
 data Half {
@@ -77,17 +79,24 @@ data Batch {
   relays: ProofOnly<List<Relay>>,
   halves: List<[Half; 2]>,
   routes: List<(Site, Site)>,
-  is_long_haul: Bool,
+  is_thorough: Bool,  // which of the two floors it gets
 }
 
-// A relay's driver goes about as far as a load does. A closer look at the rests only pays if that
-// takes most of a shift's driving, for many of the loads. A wrong answer only costs time.
-fn has_long_hauls(depot: Depot) -> Bool {
-  long = depot.loads.count(load => {
-    5 * depot.route_minutes(depot.route(load.home, load.to)) > 4 * depot.limits.driving_per_shift
+// A relay's driver goes about as far as a load does, and is likely to need a rest if that takes
+// more than this much of a shift's driving.
+const long_haul_percent = 80
+
+// The thorough floor pays for itself if more than this many of a depot's loads are long hauls.
+const many_loads_percent = 25
+
+// A wrong answer only costs time.
+fn has_many_long_hauls(depot: Depot) -> Bool {
+  long_hauls = depot.loads.count(load => {
+    driving = depot.route_minutes(depot.route(load.home, load.to))
+    100 * driving > long_haul_percent * depot.limits.driving_per_shift
   })
 
-  4 * long > depot.loads.size
+  100 * long_hauls > many_loads_percent * depot.loads.size
 }
 
 fn Batch.new(scene: Scene, relays: [Relay]) -> Batch {
@@ -111,7 +120,7 @@ fn Batch.new(scene: Scene, relays: [Relay]) -> Batch {
     relays: proof_only(relays),
     halves,
     routes: routes.ends,
-    is_long_haul: has_long_hauls(depot),
+    is_thorough: has_many_long_hauls(depot),
   }
 }
 
@@ -177,40 +186,14 @@ simd fn Batch.add_block(self, edit sums: [Size], scene: Scene, block: Block, nig
     if @has_floors(old sums, scene, earlier.numbers) {
       @has_floors(sums, scene, earlier.numbers + nights.counted())
     }
+  } by {
+    floors_add_up(scene, @relays, earlier.numbers, nights.counted())
   }
 
   var clear = List<Row>()
   clear.reserve(@routes.size)
   for (from, to) in @routes {
     clear.push(clear_minutes(scene.depot, block.traffic, from, to))
-  }
-
-  // Each kind of haul gets a loop of its own, since a branch inside it slows both.
-  if @is_long_haul {
-    @add_each(edit sums, scene, block, clear, nights, is_long_haul: true)
-  } else {
-    @add_each(edit sums, scene, block, clear, nights, is_long_haul: false)
-  }
-}
-
-inline fn Batch.add_each(
-  self,
-  edit sums: [Size],
-  scene: Scene,
-  block: Block,
-  clear: [Row],
-  nights: BlockNights,
-  is_long_haul: Bool,
-) {
-  proved require block.is_started(scene.depot, scene.lineup),
-    block.plays(scene.traffic, nights.numbers)
-  proved require @has_clear(clear, scene.depot, block)
-  claim every earlier: Played {
-    if @has_floors(old sums, scene, earlier.numbers) {
-      @has_floors(sums, scene, earlier.numbers + nights.counted())
-    }
-  } by {
-    floors_add_up(scene, @relays, earlier.numbers, nights.counted())
   }
 
   for i in 0..@halves.size {
@@ -224,7 +207,7 @@ inline fn Batch.add_each(
       }
     }
 
-    sums[i] += @floor(i, scene, block, clear, nights, is_long_haul)
+    sums[i] += @floor(i, scene, block, clear, nights)
   }
 }
 
@@ -235,7 +218,6 @@ inline fn Batch.floor(
   block: Block,
   clear: [Row],
   nights: BlockNights,
-  is_long_haul: Bool,
 ) -> Size {
   proved require block.is_started(scene.depot, scene.lineup),
     block.plays(scene.traffic, nights.numbers)
@@ -259,8 +241,8 @@ inline fn Batch.floor(
     return 0
   }
 
-  first = @least(one, other, scene, block, clear, nights, is_long_haul)
-  second = @least(other, one, scene, block, clear, nights, is_long_haul)
+  first = @least(one, other, scene, block, clear, nights)
+  second = @least(other, one, scene, block, clear, nights)
   first.points_with(second, scene.depot, nights)
 }
 
@@ -302,7 +284,6 @@ inline fn Batch.least(
   block: Block,
   clear: [Row],
   nights: BlockNights,
-  is_long_haul: Bool,
 ) -> Least {
   proved require block.is_started(scene.depot, scene.lineup),
     block.plays(scene.traffic, nights.numbers)
@@ -314,19 +295,20 @@ inline fn Batch.least(
   }
 
   driver = block.arrived[half.leg]
-  dropped = block.arrived[partner.leg].now
-  delivery = clear[half.delivery]
-  way_home = clear[half.way_home]
-  var best = soonest(scene.depot.limits, driver, dropped, half.swap, delivery, way_home)
-  var is_away: Mask = if half.minutes_away == whole_trip { Mask.max_value() } else { 0 }
-  if is_long_haul {
-    best.add_stops(scene.depot.limits, driver, dropped, half.swap, delivery, way_home)
-    is_away = cant_get_home(driver, dropped, half.swap, half.minutes_away)
+  rows = ProspectRows {
+    arrived: driver,
+    dropped: block.arrived[partner.leg].now,
+    swap: half.swap,
+    minutes_away: half.minutes_away,
+    delivery: clear[half.delivery],
+    way_home: clear[half.way_home],
   }
 
+  limits = scene.depot.limits
+  best = if @is_thorough { Soonest.thorough(limits, rows) } else { Soonest.quick(limits, rows) }
+
   counted = first_lanes_mask(nights.used)
-  rests_away = best.rests & is_away
-  stranded = (lanes_where(k => driver.stranded[k] != 0) | rests_away) & counted
+  stranded = (lanes_where(k => driver.stranded[k] != 0) | best.rests_away) & counted
   home_late = lanes_where(k => best.home[k] > half.home_by) & counted
   load_late = lanes_where(k => best.delivers[k] > half.due) & counted
   var minutes: Row = [0; width]
@@ -353,20 +335,9 @@ inline fn Batch.least(
       duty.hauled,
       duty.drop_site(),
     )
-    prove are_under_driving(delivery, way_home, duty, nights.numbers)
-    prove best.is_under(scene.depot.limits, driver, dropped, half.swap, delivery, way_home, width)
-    prove are_rests_away(is_away, driver, dropped, half.swap, half.minutes_away)
-    no_lane_ends_sooner(
-      best,
-      is_away,
-      half,
-      duty,
-      nights.numbers,
-      driver,
-      block.arrived[partner.leg],
-      delivery,
-      way_home,
-    )
+    prove are_under_driving(rows.delivery, rows.way_home, duty, nights.numbers)
+    prove best.is_under(limits, rows, width)
+    no_lane_ends_sooner(best, rows, half, duty, nights.numbers, block.arrived[partner.leg])
     lanes.count_nights(stranded, numbers, number => duty.ending(number).is_stranded)
     lanes.count_nights(
       home_late,
@@ -382,110 +353,4 @@ inline fn Batch.least(
   }
 
   least
-}
-
-// The soonest that a driver can deliver and get home, and the lanes where that takes a rest.
-data Soonest { delivers: Row, home: Row, rests: Mask }
-
-// Nothing wraps, since a first leg ends by 26,000, and at most five lengths of time are added.
-inline fn soonest(
-  limits: Limits,
-  driver: DriverRows,
-  dropped: Row,
-  swap: u16,
-  delivery: Row,
-  way_home: Row,
-) -> Soonest {
-  spec fits = are_in_range(limits, driver, dropped, swap, delivery, way_home)
-  claim not fits or result.is_under(limits, driver, dropped, swap, delivery, way_home, width)
-
-  break_minutes = u16(limits.break_minutes)
-  stretch = u16(limits.driving_before_break)
-  var delivers: Row = [0; width], home: Row = [0; width], rests: Mask = 0
-  for k in 0..width {
-    invariant not fits
-      or Soonest { delivers, home, rests }.is_under(
-        limits, driver, dropped, swap, delivery, way_home, k,
-      )
-    invariant every later in k..width { not has_bit(rests, later) }
-
-    arrived = driver.now[k]
-    leaves = max(arrived, dropped[k]) +% swap
-    is_fresh = (dropped[k] >= arrived +% break_minutes) | (leaves > driver.shift_by[k])
-    until_break = if is_fresh { stretch } else { driver.stop_by[k] -% arrived }
-    driving_left = driver.drive_by[k] -% arrived
-    rested = arrived +% (swap +% u16(limits.rest))
-
-    first = delivery[k]
-    within_shift = if first > until_break { leaves +% break_minutes } else { leaves }
-    delivers[k] = first +% if first > driving_left { rested } else { within_shift }
-
-    whole = first +% way_home[k]
-    once = if whole > until_break { leaves +% break_minutes } else { leaves }
-    unrested = whole +% if whole > until_break +% stretch { once +% break_minutes } else { once }
-    is_resting = (whole > driving_left) | (unrested > driver.shift_by[k])
-    home[k] = if is_resting { max(rested, leaves) +% whole } else { unrested }
-    rests |= if is_resting { Mask(1) << k } else { 0 }
-  }
-
-  Soonest { delivers, home, rests }
-}
-
-// For a driver who has to rest, `soonest` counts one rest and nothing else. This adds the wait, the
-// breaks and a second rest. Those come to at most 12,000 minutes, so nothing wraps here either.
-inline fn Soonest.add_stops(
-  edit self,
-  limits: Limits,
-  driver: DriverRows,
-  dropped: Row,
-  swap: u16,
-  delivery: Row,
-  way_home: Row,
-) {
-  spec holds = are_in_range(limits, driver, dropped, swap, delivery, way_home)
-    and (old self).is_under(limits, driver, dropped, swap, delivery, way_home, width)
-  claim not holds or @is_under(limits, driver, dropped, swap, delivery, way_home, width)
-
-  (break_minutes, rest) = (u16(limits.break_minutes), u16(limits.rest))
-  stretch = u16(limits.driving_before_break)
-  for k in 0..width {
-    invariant not holds or @is_under(limits, driver, dropped, swap, delivery, way_home, width)
-
-    // A rest at the yard overlaps the wait, and comes before any of the driving.
-    arrived = driver.now[k]
-    leaves = max(arrived, dropped[k]) +% swap
-    is_at_yard = leaves > driver.shift_by[k]
-    rested = if is_at_yard { max(arrived +% (swap +% rest), leaves) } else { leaves +% rest }
-    until_rest = if is_at_yard { 0 } else { driver.drive_by[k] -% arrived }
-    is_fresh = dropped[k] >= arrived +% break_minutes
-    until_stop = min(if is_fresh { stretch } else { driver.stop_by[k] -% arrived }, until_rest)
-    until_second = until_stop +% stretch
-
-    first = delivery[k]
-    delivers = first +% if first > until_second { rested +% break_minutes } else { rested }
-    @delivers[k] = if first > until_rest { delivers } else { @delivers[k] }
-
-    whole = first +% way_home[k]
-    twice = if whole > until_second { rested +% break_minutes } else { rested }
-    thrice = if whole > until_second +% stretch { twice +% break_minutes } else { twice }
-    rests_again = whole > until_rest +% u16(limits.driving_per_shift)
-    home = whole +% if rests_again { thrice +% (rest -% break_minutes) } else { thrice }
-    is_resting = (whole > until_rest) | (@home[k] > driver.shift_by[k])
-    @home[k] = if is_resting { home } else { @home[k] }
-  }
-}
-
-// The lanes where the shift has no room for the driving from the yard until home.
-inline fn cant_get_home(driver: DriverRows, dropped: Row, swap: u16, minutes_away: u16) -> Mask {
-  claim every limits: Limits {
-    if driver.is_in_range(limits) and swap <= limits.shift and lanes.are_arrivals(dropped) {
-      are_rests_away(result, driver, dropped, swap, minutes_away)
-    }
-  }
-
-  lanes_where(k => {
-    leaves = max(driver.now[k], dropped[k]) +% swap
-    shift_left = max(driver.shift_by[k], leaves) -% leaves
-    minutes_away > min(driver.drive_by[k] -% driver.now[k], shift_left)
-  })
 }

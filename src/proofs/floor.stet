@@ -77,97 +77,28 @@ spec fn Batch.are_sides(self, half: Half, partner: Half, duty: Duty, scene: Scen
     and partner.is_of(Duty { ..duty, own: duty.hauled, hauled: duty.own }, scene.lineup, @routes)
 }
 
-spec fn are_in_range(
-  limits: Limits,
-  driver: DriverRows,
-  dropped: Row,
-  swap: u16,
-  delivery: Row,
-  way_home: Row,
-) -> Bool {
-  driver.is_in_range(limits)
-    and are_minutes(delivery)
-    and are_minutes(way_home)
-    and swap <= limits.shift
-    and lanes.are_arrivals(dropped)
-}
-
-// None of the first `count` lanes could end any better.
-spec fn Soonest.is_under(
-  self,
-  limits: Limits,
-  driver: DriverRows,
-  dropped: Row,
-  swap: u16,
-  delivery: Row,
-  way_home: Row,
-  count: Int,
-) -> Bool {
-  every k: Lane, prospect: Prospect, end: Ending {
-    is_this_lane = prospect.arrived == driver.state(k)
-      and prospect.dropped == dropped[k]
-      and prospect.swap == swap
-      and prospect.delivery == delivery[k]
-      and prospect.way_home == way_home[k]
-    if k < count and is_this_lane and prospect.allows(limits, end) {
-      @bounds(k, end, prospect.is_rest_away()) and driver.now[k] <= @home[k]
-    }
-  }
-}
-
-spec fn Soonest.bounds(self, k: Lane, end: Ending, is_rest_away: Bool) -> Bool {
-  @delivers[k] <= end.delivers
-    and @home[k] <= end.home
-    and (end.is_stranded or not (is_rest_away and has_bit(@rests, k)))
-}
-
-// In those lanes, the driver's next rest would be a stranding.
-spec fn are_rests_away(
-  mask: Mask,
-  driver: DriverRows,
-  dropped: Row,
-  swap: u16,
-  minutes: u16,
-) -> Bool {
-  every k in 0..width {
-    prospect = Prospect {
-      arrived: driver.state(k),
-      dropped: dropped[k],
-      swap,
-      minutes_away: minutes,
-      delivery: 0,
-      way_home: 0,
-    }
-
-    prospect.is_rest_away() or not has_bit(mask, k)
-  }
-}
-
 proof fn no_lane_ends_sooner(
   best: Soonest,
-  is_away: Mask,
+  rows: ProspectRows,
   half: Half,
   duty: Duty,
   numbers: NightNumbers,
-  driver: DriverRows,
   partner: DriverRows,
-  delivery: Row,
-  way_home: Row,
 ) {
-  require half.has_terms_of(duty), are_under_driving(delivery, way_home, duty, numbers)
-  require has_reached(driver, duty.depot, duty.traffic, numbers, duty.own, duty.drop_site())
+  require half.has_terms_of(duty), are_under_driving(rows.delivery, rows.way_home, duty, numbers)
+  require has_reached(rows.arrived, duty.depot, duty.traffic, numbers, duty.own, duty.drop_site())
   require has_reached(partner, duty.depot, duty.traffic, numbers, duty.hauled, duty.drop_site())
-  require best.is_under(
-    duty.depot.limits, driver, partner.now, half.swap, delivery, way_home, width,
-  )
-  require are_rests_away(is_away, driver, partner.now, half.swap, half.minutes_away)
+  require rows.dropped == partner.now,
+    rows.swap == half.swap,
+    rows.minutes_away == half.minutes_away
+  require best.is_under(duty.depot.limits, rows, width)
   claim every k in 0..width {
     end = duty.ending(numbers[k])
-    is_stranded = driver.stranded[k] != 0 or (has_bit(is_away, k) and has_bit(best.rests, k))
+    is_stranded = rows.arrived.stranded[k] != 0 or has_bit(best.rests_away, k)
     best.delivers[k] <= end.delivers
       and half.leaves <= best.home[k] <= end.home
       and (end.is_stranded or not is_stranded)
   } by {
-    stops.on_any_night(duty, numbers[k], half.minutes_away, delivery[k], way_home[k])
+    stops.on_any_night(duty, numbers[k], half.minutes_away, rows.delivery[k], rows.way_home[k])
   }
 }

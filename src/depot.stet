@@ -2,6 +2,7 @@
 import unicode
 import ./clock { Minutes, PositiveMinutes }
 import ./depot_file { DepotFile, JamEntry, Limits, LoadEntry, Penalties, Penalty }
+import ./pairs { Pairs }
 import ./rewrite { have_same_roads }
 import ./roads { PlaceId, RoadId, RoadMap, Route, leads }
 import ./window { Window, max_choices }
@@ -171,9 +172,13 @@ pub fn Depot.leaving_at(take self, times: [Minutes]) -> Depot {
 
 pub fn Depot.usual_times(self) -> List<Minutes> { @loads.map(load => load.window.usual) }
 
-pub fn Depot.inbound_count(self) -> Size { @loads.size - @outbound_count }
+pub fn Depot.load_pairs(self) -> Pairs {
+  Pairs { rows: @outbound_count, columns: @loads.size - @outbound_count }
+}
 
-pub fn Depot.inbound_departures(self) -> Size { @departures.size - @outbound_departures }
+pub fn Depot.departure_pairs(self) -> Pairs {
+  Pairs { rows: @outbound_departures, columns: @departures.size - @outbound_departures }
+}
 
 pub fn Depot.load_id(self, departure: DepartureId) -> LoadId { @departures[departure].load.id }
 

@@ -213,14 +213,13 @@ fn best_relays(depot: Depot, rated: [Rated], alone: [Rated]) -> (List<Rated>, Li
   claim result.1.size == depot.loads.size
   claim every each in result.0 { rated.has(each) }
 
-  rows = depot.outbound_count
-  columns = depot.loads.size - rows
-  var savings = List.filled(rows * columns, Saving {})
+  pairs = depot.load_pairs()
+  var savings = List.filled(pairs.size(), Saving {})
   for candidate, each in rated {
     :relay(relay) = each.trip else continue
     (outbound, inbound) = (depot.load_id(relay.outbound), depot.load_id(relay.inbound))
     points = alone[outbound].points + alone[inbound].points - each.points
-    edit best = savings[outbound * columns + (inbound - rows)]
+    edit best = savings[pairs.position(outbound, inbound)]
     is_better = if best.candidate is some(other) {
       each.rank(depot) < rated[other].rank(depot)
     } else {
@@ -234,7 +233,7 @@ fn best_relays(depot: Depot, rated: [Rated], alone: [Rated]) -> (List<Rated>, Li
   }
 
   costs = savings.map(saving => -saving.points)
-  var solution = assignment.solve(rows, columns, costs)
+  var solution = assignment.solve(pairs.rows, pairs.columns, costs)
   if depot.has_windows {
     solution.break_ties(costs, savings.map(saving => -saving.minutes_moved))
   }
@@ -242,9 +241,7 @@ fn best_relays(depot: Depot, rated: [Rated], alone: [Rated]) -> (List<Rated>, Li
   var relays = List<Rated>()
   for row, assigned in solution.columns {
     column = assigned else continue
-    if savings[row * columns + column].candidate is some(candidate) {
-      relays.push(rated[candidate])
-    }
+    if savings[pairs.at(row, column)].candidate is some(candidate) { relays.push(rated[candidate]) }
   }
 
   prices = solution.prices.rows + solution.prices.columns

@@ -59,7 +59,7 @@ const floor_speedup = 16
 // The weight of a pair whose stake is the average one.
 const usual_weight = 1024
 
-// A relay in little room, with its pair of loads in the order of the assignment's costs.
+// A relay in little room, with its position among the depot's `load_pairs`.
 data Slot { pair: u32, outbound: u32, inbound: u32, yard: u32 }
 
 data Opened {
@@ -79,11 +79,12 @@ type Search {
   trial: Trial,
   sweeper: Sweeper,
   tiers: List<NightSet>,
-  alone: List<Rated>,          // for each departure
-  alone_points: List<Size>,    // for each load, at its best time
-  rough: List<Points>,         // a row for each two departures, with an item for each yard
-  lowest_rough: List<Points>,  // for each pair
-  stakes: List<Size>,          // for each pair
+  alone: List<Rated>,        // for each departure
+  rough: List<Points>,       // a row for each pair of departures, with an item for each yard
+  // These three have an item for each pair of loads.
+  alone_points: List<Size>,  // if both go alone, at their best times
+  lowest_rough: List<Points>,
+  stakes: List<Size>,
   opened: List<Opened> = [],
   // For each opened relay and tier, the floor of that tier and the later ones. Once the tier has
   // been played, it's the whole floor that the relay had before.
@@ -136,41 +137,32 @@ fn Slot.relay(self) -> Relay {
   Relay { outbound: @outbound, inbound: @inbound, yard: @yard }
 }
 
-fn rough_row(depot: Depot, outbound: DepartureId, inbound: DepartureId) -> Size {
-  outbound * depot.inbound_departures() + (inbound - depot.outbound_departures)
-}
-
-fn loads_of(depot: Depot, pair: Size) -> (LoadId, LoadId) {
-  (pair / depot.inbound_count(), depot.outbound_count + pair % depot.inbound_count())
-}
-
 // The points of a night on which all goes wrong for a pair. A floor falls short by the mishaps that
 // it misses, so gaps grow with the stake. One guess for all pairs would be far too high for most,
 // if a few loads were dear, and nearly every relay would be opened.
-fn stake(depot: Depot, pair: Size) -> Size {
-  (one, other) = loads_of(depot, pair)
+fn stake(depot: Depot, one: LoadId, other: LoadId) -> Size {
   drivers = 2 * depot.penalties.driver_points(depot.limits.shift, 1, 1)
   drivers + depot.loads[one].late_price + depot.loads[other].late_price
 }
 
-// Visits each two departures that a pair of loads can make.
-inline fn for_each_timing(depot: Depot, pair: Size, visit: fn(DepartureId, DepartureId)) {
-  (one, other) = loads_of(depot, pair)
-  firsts = depot.first_departures
+// Visits each two departures that a pair of loads can make, with their row of rough floors.
+inline fn for_each_timing(depot: Depot, pair: Size, visit: fn(DepartureId, DepartureId, Size)) {
+  (one, other) = depot.load_pairs().ids(pair)
+  (firsts, timings) = (depot.first_departures, depot.departure_pairs())
   for outbound in firsts[one]..firsts[one + 1] {
-    for inbound in firsts[other]..firsts[other + 1] { visit(outbound, inbound) }
+    for inbound in firsts[other]..firsts[other + 1] {
+      visit(outbound, inbound, timings.position(outbound, inbound))
+    }
   }
 }
 
 fn Search.new(depot: Depot, trial: Trial, tier_step: Size) -> Search {
   var sweeper = Sweeper(depot, trial.seed, trial.cores)
   floors = RoughFloors(depot, edit sweeper, trial.nights)
-  pairs = depot.outbound_count * depot.inbound_count()
-  rows = depot.outbound_departures * depot.inbound_departures()
-  var rough = List.filled(rows * depot.yards.size, taken)
+  (pairs, timings) = (depot.load_pairs(), depot.departure_pairs())
+  var rough = List.filled(timings.size() * depot.yards.size, taken)
   rough.parallel_chunks(max(depot.yards.size, 1), (start, edit row) => {
-    outbound = start / row.size / depot.inbound_departures()
-    inbound = depot.outbound_departures + start / row.size % depot.inbound_departures()
+    (outbound, inbound) = timings.ids(start / row.size)
     for yard in 0..row.size {
       relay = Relay { outbound, inbound, yard }
       if relay.is_possible(depot) { row[yard] = Points(floors.of(depot, relay)) }
@@ -179,6 +171,7 @@ fn Search.new(depot: Depot, trial: Trial, tier_step: Size) -> Search {
 
   tallies = floors.alone()
   alone = List.filled_by(tallies.size, id => trial.rate(depot, :alone(id), tallies[id]))
+  by_load = List.filled_by(depot.loads.size, load => best_alone(depot, alone, load).points)
   sorted = tiers.sort_nights(depot, sweeper.traffic, trial.nights, tier_step)
   Search {
     depot,
@@ -186,20 +179,18 @@ fn Search.new(depot: Depot, trial: Trial, tier_step: Size) -> Search {
     sweeper,
     gaps: Gaps { before_tier: List.filled(sorted.size, 0) },
     tiers: sorted,
-    alone_points: List.filled_by(depot.loads.size, load => best_alone(depot, alone, load).points),
+    alone_points: pairs.map((one, other) => by_load[one] + by_load[other]),
     alone,
-    lowest_rough: List.filled_by(pairs, pair => lowest(rough, pair, depot)),
+    lowest_rough: List.filled_by(pairs.size(), pair => lowest(rough, pair, depot)),
     rough,
-    stakes: List.filled_by(pairs, pair => stake(depot, pair)),
+    stakes: pairs.map((one, other) => stake(depot, one, other)),
   }
 }
 
 fn lowest(rough: [Points], pair: Size, depot: Depot) -> Points {
   var least = taken
-  for_each_timing(depot, pair, (outbound, inbound) => {
-    for points in rough.chunk(rough_row(depot, outbound, inbound), depot.yards.size) {
-      least = min(least, points)
-    }
+  for_each_timing(depot, pair, (_, _, row) => {
+    for points in rough.chunk(row, depot.yards.size) { least = min(least, points) }
   })
 
   least
@@ -219,8 +210,6 @@ fn Search.play_sample(edit self) {
 fn Search.ceilings(self, percent: Size) -> List<Int> {
   rough_guess = @gaps.guess(@gaps.rough, percent)
   guesses = @gaps.before_tier.map(sum => @gaps.guess(sum, percent)) + [0]
-  rows = @depot.outbound_count
-  columns = @depot.inbound_count()
   weights = @gaps.weights(@stakes)
   var costs = List.filled_by(weights.size, pair => {
     @lowest_rough[pair] + rough_guess * weights[pair] / usual_weight
@@ -234,9 +223,10 @@ fn Search.ceilings(self, percent: Size) -> List<Int> {
 
   // As in the planner, a pair costs its points less those of going alone, or nothing if that's
   // more.
-  @with_alone_points(edit costs, (cost, alone) => min(cost - alone, 0))
-  var ceilings = assignment.ceilings(rows, columns, costs)
-  @with_alone_points(edit ceilings, (ceiling, alone) => ceiling + alone)
+  for pair, edit cost in costs { cost = min(cost - @alone_points[pair], 0) }
+  pairs = @depot.load_pairs()
+  var ceilings = assignment.ceilings(pairs.rows, pairs.columns, costs)
+  for pair, edit ceiling in ceilings { ceiling += @alone_points[pair] }
   ceilings
 }
 
@@ -254,22 +244,12 @@ fn Gaps.weights(self, stakes: [Size]) -> List<Size> {
   stakes.map(each => (each * usual_weight).ceil_div(average))
 }
 
-inline fn Search.with_alone_points(self, edit pairs: [Int], change: fn(Int, Int) -> Int) {
-  rows = @depot.outbound_count
-  columns = @depot.inbound_count()
-  for row in 0..rows {
-    for column, edit pair in pairs.chunk(row, columns) {
-      pair = change(pair, @alone_points[row] + @alone_points[rows + column])
-    }
-  }
-}
-
 fn Search.unopened_under(self, ceilings: [Int]) -> List<Slot> {
   var slots = List<Slot>()
   for pair, ceiling in ceilings {
     if @lowest_rough[pair] > ceiling { continue }
-    for_each_timing(@depot, pair, (outbound, inbound) => {
-      for yard, points in @rough.chunk(rough_row(@depot, outbound, inbound), @depot.yards.size) {
+    for_each_timing(@depot, pair, (outbound, inbound, row) => {
+      for yard, points in @rough.chunk(row, @depot.yards.size) {
         if points <= ceiling and points != taken {
           slots.push(Slot {
             pair: u32(pair),
@@ -300,7 +280,7 @@ fn Search.open_chunk(edit self, slots: [Slot]) {
   by_tier = floor.floors(edit @sweeper, relays, @tiers)
   for i, slot in slots {
     var left = by_tier.sum(sums => sums[i])
-    row = rough_row(@depot, slot.outbound, slot.inbound)
+    row = @depot.departure_pairs().position(slot.outbound, slot.inbound)
     rough = replace(edit @rough[row * @depot.yards.size + slot.yard], taken)
     if rough == @lowest_rough[slot.pair] {
       @lowest_rough[slot.pair] = lowest(@rough, slot.pair, @depot)

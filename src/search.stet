@@ -103,33 +103,54 @@ pub fn shortlist(depot: Depot, trial: Trial, tier_step: Size = tiers.step_nights
 
 fn Search.run(edit self) {
   @play_sample()
+  var round = @first_round()
+  while @has_work(round) {
+    percent = round.percent
+    @play_round(round)
+    round = @plan_round(next_percent(percent))
+  }
+}
 
-  // Low guesses waste no play, but take many rounds. So they start low, and grow. Where the
-  // stakes differ, a few huge gaps put the usual one far above that of a good relay.
-  var percent = if @stakes.min() == @stakes.max() { usual_start } else { low_start }
-  loop {
-    var ceilings = @ceilings(percent)
-    unopened = @unopened_under(ceilings)
-    if unopened.is_empty() and @opened.all(each => not @is_due(each, ceilings)) { return }
+// A round guesses that each floor falls short by `percent` of the usual gap. It has the ceilings
+// that come of that, and the relays under them that have yet to be opened.
+data Round { percent: Size, ceilings: List<Int>, unopened: List<Slot> }
 
-    // Where that many relays look alike, a few more rounds cost less than opening them all.
-    if percent == usual_start and unopened.size > most_opened_first * ceilings.size {
-      percent = low_start
-      continue
+fn Search.plan_round(self, percent: Size) -> Round {
+  ceilings = @ceilings(percent)
+  Round { percent, unopened: @unopened_under(ceilings), ceilings }
+}
+
+// Low guesses waste no play, but take many rounds. They're worth it in two cases:
+//  - The stakes differ, so a few huge gaps put the usual one far above that of a good relay.
+//  - So many relays look alike that a few more rounds cost less than opening them all.
+fn Search.first_round(self) -> Round {
+  if @stakes.min() == @stakes.max() {
+    usual = @plan_round(usual_start)
+    if usual.unopened.size <= most_opened_first * usual.ceilings.size { return usual }
+  }
+
+  @plan_round(low_start)
+}
+
+// The guesses grow until no relay is left. The limit only keeps their arithmetic within an Int.
+fn next_percent(percent: Size) -> Size { min(3 * percent, 1 << 30) }
+
+fn Search.has_work(self, round: Round) -> Bool {
+  not round.unopened.is_empty() or @opened.any(each => @is_due(each, round.ceilings))
+}
+
+// Opens the round's relays, and then plays each tier in turn for those still under their ceilings.
+fn Search.play_round(edit self, take round: Round) {
+  var ceilings = take round.ceilings
+  var nights_played = round.unopened.size * @trial.nights / floor_speedup
+  @open(take round.unopened)
+  for tier in 0..@tiers.size {
+    if nights_played > ceilings.size * nights_between_ceilings {
+      ceilings = @ceilings(round.percent)
+      nights_played = 0
     }
 
-    var nights_played = unopened.size * @trial.nights / floor_speedup
-    @open(unopened)
-    for tier in 0..@tiers.size {
-      if nights_played > ceilings.size * nights_between_ceilings {
-        ceilings = @ceilings(percent)
-        nights_played = 0
-      }
-
-      nights_played += @play(tier, ceilings) * @tiers[tier].count()
-    }
-
-    percent = min(3 * percent, 1 << 30)
+    nights_played += @play(tier, ceilings) * @tiers[tier].count()
   }
 }
 
@@ -198,11 +219,11 @@ fn lowest(rough: [Points], pair: Size, depot: Depot) -> Points {
 
 // Plays out some of the relays that look best by their rough floors.
 fn Search.play_sample(edit self) {
-  ceilings = @ceilings(percent: 0)
-  best = @unopened_under(ceilings)
+  round = @plan_round(percent: 0)
+  best = round.unopened
   @open(best.chunks(max(best.size / sample_size, 1)).map(run => run[0]))
 
-  no_ceilings = ceilings.map(_ => Int.max_value())
+  no_ceilings = round.ceilings.map(_ => Int.max_value())
   for tier in 0..@tiers.size { _ = @play(tier, no_ceilings) }
 }
 

@@ -67,7 +67,7 @@ data Opened {
   rough: Points,
   least: Points,  // the floor so far, which is exact once every tier has been played
   tiers_played: u32 = 0,
-  tallies: u32 = 0,  // a position in Search.tallies, once a tier has been played
+  begun: u32 = 0,  // its row in Search.tallies and past_floors, once a tier has been played
 }
 
 // The sums of how far each step's floor fell short, for the relays that have been played out, and
@@ -86,10 +86,12 @@ type Search {
   lowest_rough: List<Points>,
   stakes: List<Size>,
   opened: List<Opened> = [],
-  // For each opened relay and tier, the floor of that tier and the later ones. Once the tier has
-  // been played, it's the whole floor that the relay had before.
-  floors: List<Points> = [],
+  // A row for each opened relay, with an item for each tier: a floor for the tiers after that one.
+  later_floors: List<Points> = [],
+  // These two have a row for each relay whose play has begun. `past_floors` has an item for each
+  // tier, which is the relay's whole floor just before that tier was played.
   tallies: List<Tallies> = [],
+  past_floors: List<Points> = [],
   gaps: Gaps,
 }
 
@@ -251,6 +253,14 @@ fn Search.ceilings(self, percent: Size) -> List<Int> {
   ceilings
 }
 
+// Notes how far a relay's floors fell short of its points.
+fn Gaps.add(edit self, points: Size, stake: Size, rough: Points, past_floors: [Points]) {
+  @count += 1
+  @stakes += stake
+  @rough += points - rough
+  for tier, before in past_floors { @before_tier[tier] += points - before }
+}
+
 // The 1 lets a guess grow with `percent`, even where no gap has been seen. No relay has as many
 // points as `taken`, so it needn't grow past that.
 fn Gaps.guess(self, sum: Int, percent: Size) -> Int {
@@ -310,8 +320,8 @@ fn Search.open_chunk(edit self, slots: [Slot]) {
     moving = Trip.relay(relays[i]).move_points(@depot)
     @opened.push(Opened { slot, rough, least: Points(left / @trial.nights + moving) })
     for sums in by_tier {
-      @floors.push(Points(left / @trial.nights))
       left -= sums[i]
+      @later_floors.push(Points(left / @trial.nights))
     }
   }
 }
@@ -336,32 +346,28 @@ fn Search.play(edit self, tier: Size, ceilings: [Int]) -> Size {
 
 fn Search.add_tier(edit self, id: Size, tallies: Tallies) {
   edit each = @opened[id]
-  if each.tiers_played == 0 {
-    each.tallies = u32(@tallies.size)
+  tier = each.tiers_played
+  if tier == 0 {
+    each.begun = u32(@tallies.size)
     @tallies.push([Tally {}; 2])
+    @past_floors.grow_by(@tiers.size, 0)
   }
 
-  tally.join(edit @tallies[each.tallies], tallies)
-  played = @trial.rate(@depot, :relay(each.slot.relay()), @tallies[each.tallies]).points
+  tally.join(edit @tallies[each.begun], tallies)
+  played = @trial.rate(@depot, :relay(each.slot.relay()), @tallies[each.begun]).points
 
-  edit floors = @floors.chunk(id, @tiers.size)
-  floors[each.tiers_played] = each.least
+  edit past_floors = @past_floors.chunk(each.begun, @tiers.size)
+  past_floors[tier] = each.least
+  each.least = Points(played + @later_floors.chunk(id, @tiers.size)[tier])
   each.tiers_played += 1
-  if each.tiers_played < @tiers.size {
-    each.least = Points(played + floors[each.tiers_played])
-    return
-  }
+  if each.tiers_played < @tiers.size { return }
 
   // Each kind of floor is proved, but how they're put together here isn't.
-  if each.rough > played or floors.any(before => before > played) {
+  if each.rough > played or past_floors.any(before => before > played) {
     panic("a relay's floor was above its points")
   }
 
-  each.least = Points(played)
-  @gaps.count += 1
-  @gaps.stakes += @stakes[each.slot.pair]
-  @gaps.rough += played - each.rough
-  for tier, before in floors { @gaps.before_tier[tier] += played - before }
+  @gaps.add(played, @stakes[each.slot.pair], each.rough, past_floors)
 }
 
 fn Search.played_out(self) -> List<Rated> {
@@ -370,7 +376,7 @@ fn Search.played_out(self) -> List<Rated> {
     .sorted_by(each => (each.slot.yard, each.slot.outbound, each.slot.inbound))
     .map(each => Rated {
       trip: :relay(each.slot.relay()),
-      tallies: @tallies[each.tallies],
+      tallies: @tallies[each.begun],
       points: each.least,
     })
 }

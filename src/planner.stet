@@ -1,5 +1,5 @@
 // Chooses who meets whom, where, and when each leaves, for the fewest points in all.
-import ./assignment
+import ./assignment { Prices, Solution }
 import ./depot { DepartureId, Depot, LoadId }
 import ./search
 import ./trial { Rated, Trial, best_alone }
@@ -114,9 +114,12 @@ pub fn choose(depot: Depot, rated: [Rated]) -> List<Rated> {
     }
   }
 
+  // Trips don't affect each other. So each pair takes its best yard and times, and choosing the
+  // pairs is an assignment problem, which is solved exactly.
   alone = List.filled_by(depot.loads.size, load => best_alone(depot, rated, load))
-  (relays, shares) = best_relays(depot, rated, alone)
-  var plan = relays
+  offers = best_offers(depot, rated, alone)
+  solution = choose_pairs(depot, offers)
+  var plan = chosen_relays(depot, rated, offers, solution)
   paired = Set.of(plan.flat_map(relay => relay.trip.loads(depot)))
   for load in 0..depot.loads.size {
     if not paired.has(load) { plan.push(alone[load]) }
@@ -126,6 +129,7 @@ pub fn choose(depot: Depot, rated: [Rated]) -> List<Rated> {
     panic("a plan lost or repeated a load")
   }
 
+  shares = share_points(alone, solution.prices)
   if not is_cheapest(depot, plan, rated, shares) {
     panic("a plan with fewer points may have been missed")
   }
@@ -139,6 +143,73 @@ pub fn choose(depot: Depot, rated: [Rated]) -> List<Rated> {
   }
 
   plan
+}
+
+// A pair's best relay, as a position in the rated trips, and how it compares with both drivers
+// going alone. Its extra points are below 0, since a pair whose relays save nothing has none to
+// offer.
+data Offer { relay: Size? = none, extra_points: Int = 0, extra_minutes_moved: Int = 0 }
+
+// Returns an offer for each of the depot's `load_pairs`. `alone` has each load's best trip alone.
+fn best_offers(depot: Depot, rated: [Rated], alone: [Rated]) -> List<Offer> {
+  pairs = depot.load_pairs()
+  var offers = List.filled(pairs.size(), Offer {})
+  for position, each in rated {
+    :relay(relay) = each.trip else continue
+    (outbound, inbound) = (depot.load_id(relay.outbound), depot.load_id(relay.inbound))
+    extra_points = each.points - alone[outbound].points - alone[inbound].points
+    edit best = offers[pairs.position(outbound, inbound)]
+    is_better = if best.relay is some(other) {
+      each.rank(depot) < rated[other].rank(depot)
+    } else {
+      extra_points < 0
+    }
+
+    if not is_better { continue }
+    moved_alone =
+      alone[outbound].trip.minutes_moved(depot) + alone[inbound].trip.minutes_moved(depot)
+    extra_minutes_moved = each.trip.minutes_moved(depot) - moved_alone
+    best = Offer { relay: position, extra_points, extra_minutes_moved }
+  }
+
+  offers
+}
+
+// The fewest points win, and then the fewest minutes moved.
+fn choose_pairs(depot: Depot, offers: [Offer]) -> Solution {
+  pairs = depot.load_pairs()
+  costs = offers.map(offer => offer.extra_points)
+  var solution = assignment.solve(pairs.rows, pairs.columns, costs)
+
+  // Without windows nobody is moved, so breaking ties would take a second assignment for nothing.
+  if depot.has_windows {
+    solution.break_ties(costs, offers.map(offer => offer.extra_minutes_moved))
+  }
+
+  solution
+}
+
+// The assignment also pairs loads that have no relay to offer. Those go alone.
+fn chosen_relays(depot: Depot, rated: [Rated], offers: [Offer], solution: Solution) -> List<Rated> {
+  claim every each in result { rated.has(each) }
+
+  var relays = List<Rated>()
+  for row, assigned in solution.columns {
+    column = assigned else continue
+    if offers[depot.load_pairs().at(row, column)].relay is some(position) {
+      relays.push(rated[position])
+    }
+  }
+
+  relays
+}
+
+// Each load's share of the plan's points, for `is_cheapest` to check.
+fn share_points(alone: [Rated], prices: Prices) -> List<Int> {
+  claim result.size == alone.size
+
+  by_load = prices.rows + prices.columns
+  List.filled_by(alone.size, load => alone[load].points + by_load[load])
 }
 
 fn moves_each_load_once(depot: Depot, plan: [Rated], load_count: Size) -> Bool {
@@ -201,49 +272,4 @@ proof fn shares_add_up(depot: Depot, plan: [Rated], shares: [Int]) {
           + share * plan[..end].sum(each => times_moved(depot, each.trip, load))
     }
   }
-}
-
-// A pair's best relay so far, and what it saves on both drivers going alone.
-data Saving { points: Size = 0, minutes_moved: Int = 0, candidate: Size? = none }
-
-// Trips don't affect each other. So each pair takes its best yard and times, and choosing the pairs
-// is an assignment problem, which is solved exactly. Among plans that tie, the fewest minutes moved
-// wins. Also returns each load's share of the points.
-fn best_relays(depot: Depot, rated: [Rated], alone: [Rated]) -> (List<Rated>, List<Int>) {
-  claim result.1.size == depot.loads.size
-  claim every each in result.0 { rated.has(each) }
-
-  pairs = depot.load_pairs()
-  var savings = List.filled(pairs.size(), Saving {})
-  for candidate, each in rated {
-    :relay(relay) = each.trip else continue
-    (outbound, inbound) = (depot.load_id(relay.outbound), depot.load_id(relay.inbound))
-    points = alone[outbound].points + alone[inbound].points - each.points
-    edit best = savings[pairs.position(outbound, inbound)]
-    is_better = if best.candidate is some(other) {
-      each.rank(depot) < rated[other].rank(depot)
-    } else {
-      points > 0
-    }
-
-    if not is_better { continue }
-    moved_alone =
-      alone[outbound].trip.minutes_moved(depot) + alone[inbound].trip.minutes_moved(depot)
-    best = Saving { points, minutes_moved: moved_alone - each.trip.minutes_moved(depot), candidate }
-  }
-
-  costs = savings.map(saving => -saving.points)
-  var solution = assignment.solve(pairs.rows, pairs.columns, costs)
-  if depot.has_windows {
-    solution.break_ties(costs, savings.map(saving => -saving.minutes_moved))
-  }
-
-  var relays = List<Rated>()
-  for row, assigned in solution.columns {
-    column = assigned else continue
-    if savings[pairs.at(row, column)].candidate is some(candidate) { relays.push(rated[candidate]) }
-  }
-
-  prices = solution.prices.rows + solution.prices.columns
-  (relays, List.filled_by(depot.loads.size, load => alone[load].points + prices[load]))
 }

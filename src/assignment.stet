@@ -12,16 +12,19 @@ pub data Solution { columns: List<u32?>, prices: Prices }
 
 // Gives each row its own column, as far as there are enough. No cost may be above 0.
 pub fn solve(rows: Size, columns: Size, costs: [Int]) -> Solution {
-  (limits, prices) = appraise(rows, columns, costs)
-  Solution { columns: graph.min_cost_assignment(rows, columns, with_a_say(costs, limits)), prices }
+  (ceilings, prices) = appraise(rows, columns, costs)
+  Solution {
+    columns: graph.min_cost_assignment(rows, columns, with_a_say(costs, ceilings)),
+    prices,
+  }
 }
 
 // The costs that the library is shown. Those above their ceilings are all made 0 first, so however
 // it breaks ties, they can't be what decides.
-fn with_a_say(costs: [Int], limits: [Int]) -> List<u32> {
-  require costs.size == limits.size
+fn with_a_say(costs: [Int], ceilings: [Int]) -> List<u32> {
+  require costs.size == ceilings.size
 
-  shown = List.filled_by(costs.size, i => if costs[i] > limits[i] { 0 } else { costs[i] })
+  shown = List.filled_by(costs.size, i => if costs[i] > ceilings[i] { 0 } else { costs[i] })
   least = shown.min() else 0
   shown.map(cost => u32(cost - least))
 }
@@ -62,7 +65,7 @@ fn total(assigned: [u32?], columns: Size, costs: [Int]) -> Int {
 
 // Returns each entry's ceiling, in the order of `costs`, which is row by row. Costs that are above
 // their ceilings can be changed to any others that are, and the solution stays the very same.
-pub fn ceilings(rows: Size, columns: Size, costs: [Int]) -> List<Int> {
+pub fn find_ceilings(rows: Size, columns: Size, costs: [Int]) -> List<Int> {
   appraise(rows, columns, costs).0
 }
 
@@ -81,20 +84,20 @@ fn appraise(rows: Size, columns: Size, costs: [Int]) -> (List<Int>, Prices) {
     }
   }
 
-  (highest, prices) = add_rows(lines, groups, grouped)
-  var found = List.filled(costs.size, 0)
+  (grouped_ceilings, prices) = add_rows(lines, groups, grouped)
+  var ceilings = List.filled(costs.size, 0)
   for line in 0..lines {
     for i in 0..length {
-      found[line * line_step + i * item_step] =
-        highest[line * groups + i / group_size][i % group_size]
+      ceilings[line * line_step + i * item_step] =
+        grouped_ceilings[line * groups + i / group_size][i % group_size]
     }
   }
 
   items = copy prices.columns[..length]
   if rows <= columns {
-    (found, Prices { rows: prices.rows, columns: items })
+    (ceilings, Prices { rows: prices.rows, columns: items })
   } else {
-    (found, Prices { rows: items, columns: prices.rows })
+    (ceilings, Prices { rows: items, columns: prices.rows })
   }
 }
 
@@ -115,7 +118,7 @@ data Columns { price: Group, distance: Group, floor: Group, reached_from: Group 
 
 simd fn add_rows(rows: Size, groups: Size, costs: [Group]) -> (List<Group>, Prices) {
   zeros: Group = [0; group_size]
-  var highest = List.filled(costs.size, [-far; group_size])
+  var ceilings = List.filled(costs.size, [-far; group_size])
   var columns = List.filled(groups, Columns {
     price: zeros,
     distance: zeros,
@@ -148,9 +151,9 @@ simd fn add_rows(rows: Size, groups: Size, costs: [Group]) -> (List<Group>, Pric
     }
 
     // A column's price only falls, so only these rows can have reached new ceilings.
-    raise(edit highest.chunk(added, groups), distance, columns)
+    raise(edit ceilings.chunk(added, groups), distance, columns)
     for step in steps {
-      raise(edit highest.chunk(step.row, groups), row_prices[step.row], columns)
+      raise(edit ceilings.chunk(step.row, groups), row_prices[step.row], columns)
     }
 
     loop {
@@ -161,15 +164,15 @@ simd fn add_rows(rows: Size, groups: Size, costs: [Group]) -> (List<Group>, Pric
     }
   }
 
-  (highest, Prices { rows: row_prices, columns: columns.flat_map(group => copy group.price[..]) })
+  (ceilings, Prices { rows: row_prices, columns: columns.flat_map(group => copy group.price[..]) })
 }
 
-inline fn raise(edit highest: [Group], row_price: Int, columns: [Columns]) {
-  require highest.size == columns.size
+inline fn raise(edit ceilings: [Group], row_price: Int, columns: [Columns]) {
+  require ceilings.size == columns.size
 
   for i, group in columns {
     for k in 0..group_size {
-      highest[i][k] = max(highest[i][k], row_price +% group.price[k])
+      ceilings[i][k] = max(ceilings[i][k], row_price +% group.price[k])
     }
   }
 }

@@ -7,7 +7,7 @@ fn assign(rows: Size, columns: Size, costs: [Int]) -> List<u32?> {
 
 test "the second row outbids the first" {
   // The first row takes column 0 for 1, and is then pushed to column 1 for 4.
-  expect ceilings(2, 3, [1, 4, 9, 2, 8, 9]) == [1, 4, 4, 2, 5, 5]
+  expect find_ceilings(2, 3, [1, 4, 9, 2, 8, 9]) == [1, 4, 4, 2, 5, 5]
 }
 
 // The two versions would agree without this. It shows that hiding costs from the library leaves
@@ -20,23 +20,27 @@ test "costs above their ceilings have no say, even in how ties are broken" (seed
     spread = [2, 5, 30, 1000][rng.below(4)]
     offsets = List.filled_by(columns, _ => rng.below(spread))
     costs = List.filled_by(rows * columns, i => offsets[i % columns] - rng.below(spread))
-    limits = ceilings(rows, columns, costs)
+    ceilings = find_ceilings(rows, columns, costs)
     changed = List.filled_by(costs.size, i => {
-      expect costs[i] >= limits[i]
-      if costs[i] > limits[i] { limits[i] + 1 + rng.below(spread) } else { costs[i] }
+      expect costs[i] >= ceilings[i]
+      if costs[i] > ceilings[i] { ceilings[i] + 1 + rng.below(spread) } else { costs[i] }
     })
 
     expect assign(rows, columns, changed) == assign(rows, columns, costs)
-    expect ceilings(rows, columns, changed) == limits
+    expect find_ceilings(rows, columns, changed) == ceilings
   }
 }
 
 // Both sets of costs show the library the very same numbers, so it can't tell them apart.
 fn expect_alike(rows: Size, columns: Size, costs: [Int], change: fn(Int) -> Int) {
-  limits = ceilings(rows, columns, costs)
-  changed =
-    List.filled_by(costs.size, i => if costs[i] > limits[i] { change(limits[i]) } else { costs[i] })
-  expect with_a_say(changed, ceilings(rows, columns, changed)) == with_a_say(costs, limits)
+  ceilings = find_ceilings(rows, columns, costs)
+  changed = List.filled_by(costs.size, i => if costs[i] > ceilings[i] {
+    change(ceilings[i])
+  } else {
+    costs[i]
+  })
+
+  expect with_a_say(changed, find_ceilings(rows, columns, changed)) == with_a_say(costs, ceilings)
 }
 
 test "the library isn't shown a cost above its ceiling, in any small problem" {
@@ -44,7 +48,7 @@ test "the library isn't shown a cost above its ceiling, in any small problem" {
     for number in 0..choices.pow(rows * columns) {
       costs = List.filled_by(rows * columns, i => -(number / choices.pow(i) % choices))
       expect_alike(rows, columns, costs, _ => 0)
-      expect_alike(rows, columns, costs, limit => limit + 1)
+      expect_alike(rows, columns, costs, ceiling => ceiling + 1)
     }
   }
 }
@@ -55,7 +59,7 @@ test "nor is it in larger ones that are full of ties" (seed: u64) {
     (rows, columns) = (rng.below(20), rng.below(20))
     offsets = List.filled_by(columns, _ => rng.below(spread))
     costs = List.filled_by(rows * columns, i => -offsets[i % columns] - rng.below(spread))
-    expect_alike(rows, columns, costs, limit => rng.between(limit + 1, 0))
+    expect_alike(rows, columns, costs, ceiling => rng.between(ceiling + 1, 0))
   }
 }
 
@@ -92,10 +96,10 @@ test "a tie goes to the lowest tie costs, and those above their ceilings have no
     expect (total(solution.columns, columns, costs), total(solution.columns, columns, ties)) == best
     if total(before, columns, ties) == best.1 { expect solution.columns == before }
 
-    limits = ceilings(rows, columns, costs)
-    hidden = List.filled_by(costs.size, i => if costs[i] > limits[i] { 0 } else { costs[i] })
+    ceilings = find_ceilings(rows, columns, costs)
+    hidden = List.filled_by(costs.size, i => if costs[i] > ceilings[i] { 0 } else { costs[i] })
     var other = solve(rows, columns, hidden)
-    other.break_ties(hidden, List.filled_by(costs.size, i => if costs[i] > limits[i] {
+    other.break_ties(hidden, List.filled_by(costs.size, i => if costs[i] > ceilings[i] {
       -12_000
     } else {
       ties[i]

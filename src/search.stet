@@ -248,7 +248,7 @@ fn Search.ceilings(self, percent: Size) -> List<Int> {
   // more.
   for pair, edit cost in costs { cost = min(cost - @alone_points[pair], 0) }
   pairs = @depot.load_pairs()
-  var ceilings = assignment.ceilings(pairs.rows, pairs.columns, costs)
+  var ceilings = assignment.find_ceilings(pairs.rows, pairs.columns, costs)
   for pair, edit ceiling in ceilings { ceiling += @alone_points[pair] }
   ceilings
 }

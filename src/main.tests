@@ -1,59 +1,42 @@
-// These tests run the real main on a simulated machine.
-import json
-import random
+// These tests run the real main on a simulated machine. So do those in commands/, which has a file
+// for each topic.
 import server/scenarios { CommandResult, run_command }
-import ./depot_file { DepotFile, RoadEntry }
-import ./samples
+import ./commands/fixtures {
+  compare_report, example, late_partner, limits, plan_report, replay_report, tokyo_to_osaka,
+  with_windows,
+}
 
-const example: Str = embed "../examples/tomei.json"
-const with_windows: Str = embed "../examples/windows.json"
-const plan_report: Str = embed "../test/expected/plan.txt"
-const plan_windows_report: Str = embed "../test/expected/plan_windows.txt"
 const plan_prices_report: Str = embed "../test/expected/plan_prices.txt"
-const compare_report: Str = embed "../test/expected/compare.txt"
-const compare_windows_report: Str = embed "../test/expected/compare_windows.txt"
 const compare_prices_report: Str = embed "../test/expected/compare_prices.txt"
-const replay_report: Str = embed "../test/expected/replay.txt"
 const replay_leaves_report: Str = embed "../test/expected/replay_leaves.txt"
+const plan_windows_report: Str = embed "../test/expected/plan_windows.txt"
+const compare_windows_report: Str = embed "../test/expected/compare_windows.txt"
+
+// Runs a command line on a machine where the file named "depot" holds that text.
+pub fn run_on(depot: Str, command: Str) -> CommandResult {
+  var result: CommandResult? = none
+  scenarios.run(main, autostart: false, files: [("depot", depot)], () => {
+    result = run_command(command)
+  })
+
+  result else panic("the scene has run")
+}
+
+pub fn refusal(exit_code: u8, message: Str) -> CommandResult {
+  CommandResult { exit_code, stderr: "relay: {message}\n" }
+}
 
 // The two drivers mirror each other, and so do the two yards.
-const twin_yards = `
-  {
-    "limits": {
-      "driving_before_break": 240, "break": 30, "driving_per_shift": 540, "shift": 780, "rest": 540
-    },
-    "roads": [
-      { "from": "A", "to": "B", "minutes": 10 }, { "from": "B", "to": "C", "minutes": 10 },
-      { "from": "C", "to": "D", "minutes": 10 }
-    ],
-    "yards": [{ "place": "C", "swap": 5 }, { "place": "B", "swap": 5 }],
-    "outbound": [{ "load": "west", "driver": "Ann", "from": "A", "to": "D",
-      "leaves": "20:00", "due": "23:00", "home_by": "23:00" }],
-    "inbound": [{ "load": "east", "driver": "Bo", "from": "D", "to": "A",
-      "leaves": "20:00", "due": "23:00", "home_by": "23:00" }]
-  }
-  `
-
-const limits = `
-  "limits": {
-    "driving_before_break": 240, "break": 30, "driving_per_shift": 540, "shift": 780, "rest": 540
-  },
-  `
-
-const tokyo_to_osaka = limits + `
+const twin_yards = "\{" + limits + `
   "roads": [
-    { "from": "Tokyo", "to": "Hamamatsu", "minutes": 200 },
-    { "from": "Hamamatsu", "to": "Osaka", "minutes": 200 }
+    { "from": "A", "to": "B", "minutes": 10 }, { "from": "B", "to": "C", "minutes": 10 },
+    { "from": "C", "to": "D", "minutes": 10 }
   ],
-  "yards": [{ "place": "Hamamatsu", "swap": 15 }],
-  `
-
-// At his usual time, Sato would wait 90 minutes for Ito.
-const late_partner = "\{" + tokyo_to_osaka + `
-  "outbound": [{ "load": "rice", "driver": "Sato", "from": "Tokyo", "to": "Osaka",
-    "leaves": "20:00", "due": "06:00", "home_by": "06:00", "window": ["19:30", "20:55"] }],
-  "inbound": [{ "load": "fish", "driver": "Ito", "from": "Osaka", "to": "Tokyo",
-    "leaves": "21:30", "due": "06:00", "home_by": "06:00" }]
+  "yards": [{ "place": "C", "swap": 5 }, { "place": "B", "swap": 5 }],
+  "outbound": [{ "load": "west", "driver": "Ann", "from": "A", "to": "D",
+    "leaves": "20:00", "due": "23:00", "home_by": "23:00" }],
+  "inbound": [{ "load": "east", "driver": "Bo", "from": "D", "to": "A",
+    "leaves": "20:00", "due": "23:00", "home_by": "23:00" }]
   }
   `
 
@@ -142,19 +125,6 @@ const worth_a_move = "\{" + tokyo_to_osaka + `
   }
   `
 
-// Two drivers who meet halfway, and have hours to spare.
-const halfway = "\{" + tokyo_to_osaka + `
-  "outbound": [{ "load": "rice", "driver": "Sato", "from": "Tokyo", "to": "Osaka",
-    "leaves": "20:00", "due": "09:00", "home_by": "09:00" }],
-  "inbound": [{ "load": "fish", "driver": "Ito", "from": "Osaka", "to": "Tokyo",
-    "leaves": "20:00", "due": "09:00", "home_by": "09:00" }]
-  }
-  `
-
-fn with_roads(depot: Str, roads: Str) -> Text {
-  depot.replace(`"roads": [`, "\"roads\": [{roads},")
-}
-
 // The example, with nothing in one of its lists.
 fn emptied(list: Str) -> Text {
   (before, rest) = example.cut_text("\"{list}\": [")
@@ -203,15 +173,6 @@ fn with_tool(scene: fn()) {
     ],
     scene,
   )
-}
-
-// For a file that only one test needs. It's named "depot".
-fn with_depot(depot: Str, scene: fn()) {
-  scenarios.run(main, autostart: false, files: [("depot", depot)], scene)
-}
-
-fn refusal(exit_code: u8, message: Str) -> CommandResult {
-  CommandResult { exit_code, stderr: "relay: {message}\n" }
 }
 
 test "plan proposes pairings and yards, with either version" with scenarios {
@@ -550,210 +511,6 @@ test "a file that's missing or damaged is refused" with scenarios {
   })
 }
 
-test "a space inside a name doesn't make a second driver" with scenarios {
-  with_depot(halfway.replace("Sato", "佐藤 健").replace("Ito", "佐藤健"), () => {
-    expect run_command("plan depot -n 10")
-      == refusal(1, `the driver 佐藤 健 is listed twice, once as "佐藤健"`)
-  })
-}
-
-test "nor a second load" with scenarios {
-  with_depot(halfway.replace("rice", "lot 7").replace("fish", "Lot7"), () => {
-    expect run_command("replay depot Lot7")
-      == refusal(1, `the load lot 7 is listed twice, once as "Lot7"`)
-  })
-}
-
-test "nor a second place" with scenarios {
-  shortcut = `{ "from": "Tokyo", "to": "清水 PA", "minutes": 150 }`
-  with_depot(with_roads(halfway.replace("Hamamatsu", "清水PA"), shortcut), () => {
-    expect run_command("plan depot -n 10")
-      == refusal(1, `the roads name one place in two ways, "清水 PA" and "清水PA"`)
-  })
-}
-
-// Takes the places in quotes.
-fn dead_end_warning(places: Str) -> Text {
-  "relay: warning: check the spelling of {places}: on only one road, with no yard or load there\n"
-}
-
-test "a misspelled road is warned of, and the plan is still made" with scenarios {
-  shortcut = `
-    { "from": "Tokyo", "to": "Ebina", "minutes": 40 },
-    { "from": "Ebina", "to": "Hamamatu", "minutes": 120 }
-    `
-  named = halfway.replace("Sato", "Sato Ken").replace("Ito", "Sato Kenji")
-  with_depot(with_roads(named, shortcut), () => {
-    expect run_command("plan depot -n 10") == CommandResult {
-      stdout: """
-        1 relay and 0 drivers alone, from 3 trips tried on 10 nights (seed 1)
-
-        Yard       Driver      Stranded  Home late  Avg home  Latest (night)  Load  Late  Avg arrival  Points
-        Hamamatsu  Sato Ken          0%         0%     03:25  03:25 (1)       rice    0%        03:25     890
-                   Sato Kenji        0%         0%     03:25  03:25 (1)       fish    0%        03:25
-
-        """,
-      stderr: dead_end_warning(`"Hamamatu"`),
-    }
-  })
-}
-
-// In the order that the roads name them.
-fn unused_dead_ends(file: DepotFile) -> List<Text> {
-  ends = file.roads.flat_map(road => [road.from, road.to])
-  ends.filter(place => {
-    ends.count(end => end == place) == 1
-      and not file.yards.any(yard => yard.place == place)
-      and not (file.outbound + file.inbound).any(load => place == load.from or place == load.to)
-  })
-}
-
-test "one warning names every dead end that nothing uses, and no other place" (seed: u64)
-    with scenarios {
-  file = samples.any_file_with_windows(seed, unit: 1)
-  places = unused_dead_ends(file).map(place => "\"{place}\"")
-  with_depot(json.encode(file), () => {
-    result = run_command("plan depot -n 1")
-    expect result.exit_code == 0
-    expect result.stderr.lines().filter(line => not line.contains("in the jam"))
-      == if places.is_empty() { [] } else { [dead_end_warning(places.join(", ")).trim_end()] }
-  })
-}
-
-test "each command names any number of misspelled places, and reports as before" (seed: u64)
-    with scenarios {
-  var rng = random.new(seed), file = depot_file.parse(example)
-  typos = List.filled_by([1, 2, 300][rng.below(3)], i => "Typo {i}")
-  for typo in typos {
-    known = file.roads[rng.below(10)].to
-    (from, to) = if rng.chance(0.5) { (known, typo) } else { (typo, known) }
-    file.roads.push(RoadEntry { from, to, minutes: 10 })
-  }
-
-  (command, stdout) = each(
-    ("plan depot -n 100", plan_report),
-    ("compare depot medicine parcels -n 200", compare_report),
-    ("replay depot medicine parcels Hamamatsu --night 7", replay_report),
-  )
-  stderr = dead_end_warning(typos.map(typo => "\"{typo}\"").join(", "))
-  with_depot(json.encode(file), () => {
-    expect run_command(command) == CommandResult { stdout, stderr }
-  })
-}
-
-test "a file that's refused gets no warning" with scenarios {
-  misspelled = with_roads(halfway, `{ "from": "Tokyo", "to": "Hamamatu", "minutes": 120 }`)
-  with_depot(misspelled.replace(`"place": "Hamamatsu"`, `"place": "Nara"`), () => {
-    expect run_command("plan depot") == refusal(1, "Nara isn't on any road")
-  })
-}
-
-fn with_jam(depot: Str, jam: Str) -> Text {
-  depot.replace(`"yards"`, "\"jams\": [{jam}], \"yards\"")
-}
-
-fn jam_warning(jam: Str, from: Str, to: Str, minutes: Int, reach: Int = 240) -> Text {
-  "relay: warning: in the jam {jam}, the road between {from} and {to} can take {minutes} minutes, "
-    + "but a driver has to stop after {reach}: add a stop along it\n"
-}
-
-test "a small delay that closes a road is warned of" with scenarios {
-  roadworks = `
-    { "name": "Roadworks", "along": ["Tokyo", "Hamamatsu"], "percent": 100,
-      "starts": ["20:00", "20:00"], "lasts": [480, 480], "delay": [15, 15] }
-    `
-  with_depot(with_jam(halfway.replace("200", "230"), roadworks), () => {
-    expect run_command("plan depot -n 10") == CommandResult {
-      stdout: """
-        1 relay and 0 drivers alone, from 3 trips tried on 10 nights (seed 1)
-
-        Yard       Driver  Stranded  Home late  Avg home  Latest (night)  Load  Late  Avg arrival  Points
-        Hamamatsu  Sato        100%       100%     44:55  44:55 (1)       rice  100%        44:55   30990
-                   Ito         100%       100%     44:55  44:55 (1)       fish  100%        44:55
-
-        """,
-      stderr: jam_warning("Roadworks", "Tokyo", "Hamamatsu", 245),
-    }
-  })
-}
-
-test "a road's spread counts too, and a jam that goes both ways gets one warning" with scenarios {
-  queue = `
-    { "name": "Queue", "along": ["Tokyo", "Hamamatsu", "Osaka"], "both_ways": true,
-      "percent": 100, "starts": ["18:00", "18:00"], "lasts": [60, 60], "delay": [5, 11] }
-    `
-  longer = halfway
-    .replace("200", "220")
-    .replace(`"Osaka", "minutes": 220`, `"Osaka", "minutes": 220, "spread": 10`)
-  with_depot(with_jam(longer, queue), () => {
-    expect run_command("compare depot rice fish -n 10") == CommandResult {
-      stdout: """
-        Yards from best to worst, and then going alone, on 10 nights (seed 1)
-
-        Yard       Driver  Stranded  Home late  Avg home  Latest (night)  Load  Late  Avg arrival  Points
-        Hamamatsu  Sato          0%         0%     04:10  04:15 (6)       rice    0%        04:15     984
-                   Ito           0%         0%     04:15  04:22 (6)       fish    0%        04:10
-
-        (alone)    Sato        100%       100%     44:50  44:57 (6)       rice    0%        03:55   14490
-
-        (alone)    Ito         100%       100%     44:50  44:57 (6)       fish    0%        03:55   14490
-
-        """,
-      stderr: jam_warning("Queue", "Hamamatsu", "Osaka", 241),
-    }
-  })
-}
-
-// Each jam and road that the rule picks out, with the road's two ends in either order.
-fn jam_warnings(file: DepotFile) -> List<List<Text>> {
-  reach =
-    min(min(file.limits.shift, file.limits.driving_per_shift), file.limits.driving_before_break)
-  var found = List<List<Text>>()
-  for jam in file.jams {
-    steps = List.filled_by(jam.along.size - 1, i => jam.along[i..i + 2].sorted())
-    for road in file.roads {
-      minutes = road.minutes + road.spread + jam.delay.1
-      is_closure = jam.delay.1 > road.minutes
-      if steps.has([road.from, road.to].sorted()) and minutes > reach and not is_closure {
-        found.push([
-          jam_warning(jam.name, road.from, road.to, minutes, reach),
-          jam_warning(jam.name, road.to, road.from, minutes, reach),
-        ])
-      }
-    }
-  }
-
-  found
-}
-
-test "each jam and road that pass a limit together get one warning, unless it's a closure" (
-  seed: u64,
-) with scenarios {
-  var rng = random.new(seed), file = samples.any_file_with_windows(seed, unit: 1)
-  file.limits.driving_before_break = rng.between(4, 6)
-  file.limits.driving_per_shift = rng.between(4, 6)
-  file.limits.shift = rng.between(4, 6)
-  for edit jam in file.jams {
-    jam.delay = (0, rng.below(5))
-
-    // It wanders on from its first road, and may double back.
-    for _ in 0..rng.below(4) {
-      end = jam.along[jam.along.size - 1]
-      onward = file.roads.filter(road => road.from == end).map(road => road.to)
-        + file.roads.filter(road => road.to == end).map(road => road.from)
-      jam.along.push(onward[rng.below(onward.size)])
-    }
-  }
-
-  expected = jam_warnings(file)
-  with_depot(json.encode(file), () => {
-    result = run_command("plan depot -n 1")
-    expect result.exit_code == 0
-    expect result.stderr.count("add a stop along it") == expected.size
-    for either in expected { expect either.any(line => result.stderr.contains(line)) }
-  })
-}
-
 // Moving is free, and everyone has the same window. Each load is given as its name, its driver and
 // its usual time.
 fn free_to_move(last: Str, step: Int, outbound: [[Str; 3]], inbound: [[Str; 3]]) -> Text {
@@ -775,46 +532,44 @@ fn free_to_move(last: Str, step: Int, outbound: [[Str; 3]], inbound: [[Str; 3]])
 test "nobody is moved for no gain" with scenarios {
   outbound = [["rice", "Sato", "20:00"], ["tea", "Suzuki", "21:00"]]
   inbound = [["fish", "Ito", "20:00"], ["sake", "Kato", "20:30"]]
-  with_depot(free_to_move("21:00", 15, outbound, inbound), () => {
-    expect run_command("plan depot -n 10 {each("", "--plain")}") == CommandResult {
-      stdout: """
-        2 relays and 0 drivers alone, from 120 trips tried on 10 nights (seed 1)
+  depot = free_to_move("21:00", 15, outbound, inbound)
+  expect run_on(depot, "plan depot -n 10 {each("", "--plain")}") == CommandResult {
+    stdout: """
+      2 relays and 0 drivers alone, from 120 trips tried on 10 nights (seed 1)
 
-        Yard       Driver  Leaves  Stranded  Home late  Avg home  Latest (night)  Load  Late  Avg arrival  Points
-        Hamamatsu  Sato    20:00         0%         0%     03:25  03:25 (1)       rice    0%        03:25     890
-                   Ito     20:00         0%         0%     03:25  03:25 (1)       fish    0%        03:25
+      Yard       Driver  Leaves  Stranded  Home late  Avg home  Latest (night)  Load  Late  Avg arrival  Points
+      Hamamatsu  Sato    20:00         0%         0%     03:25  03:25 (1)       rice    0%        03:25     890
+                 Ito     20:00         0%         0%     03:25  03:25 (1)       fish    0%        03:25
 
-        Hamamatsu  Suzuki  21:00         0%         0%     04:25  04:25 (1)       tea     0%        03:55     890
-                   Kato    20:30         0%         0%     03:55  03:55 (1)       sake    0%        04:25
+      Hamamatsu  Suzuki  21:00         0%         0%     04:25  04:25 (1)       tea     0%        03:55     890
+                 Kato    20:30         0%         0%     03:55  03:55 (1)       sake    0%        04:25
 
-        1780 points in all, against 1780 at the usual times
+      1780 points in all, against 1780 at the usual times
 
-        """,
-    }
-  })
+      """,
+  }
 }
 
 test "where someone has to move, the pairs are those that move the fewest minutes" with scenarios {
   outbound = [["rice", "Sato", "22:00"], ["tea", "Suzuki", "21:30"], ["paper", "Tanaka", "20:00"]]
   inbound = [["fish", "Ito", "20:00"], ["sake", "Kato", "20:30"], ["tires", "Mori", "22:00"]]
-  with_depot(free_to_move("22:00", 30, outbound, inbound), () => {
-    expect run_command("plan depot -n 10 {each("", "--plain")}") == CommandResult {
-      stdout: """
-        3 relays and 0 drivers alone, from 255 trips tried on 10 nights (seed 1)
+  depot = free_to_move("22:00", 30, outbound, inbound)
+  expect run_on(depot, "plan depot -n 10 {each("", "--plain")}") == CommandResult {
+    stdout: """
+      3 relays and 0 drivers alone, from 255 trips tried on 10 nights (seed 1)
 
-        Yard       Driver  Leaves       Stranded  Home late  Avg home  Latest (night)  Load   Late  Avg arrival  Points
-        Hamamatsu  Sato    22:00              0%         0%     05:25  05:25 (1)       rice     0%        05:25     890
-                   Mori    22:00              0%         0%     05:25  05:25 (1)       tires    0%        05:25
+      Yard       Driver  Leaves       Stranded  Home late  Avg home  Latest (night)  Load   Late  Avg arrival  Points
+      Hamamatsu  Sato    22:00              0%         0%     05:25  05:25 (1)       rice     0%        05:25     890
+                 Mori    22:00              0%         0%     05:25  05:25 (1)       tires    0%        05:25
 
-        Hamamatsu  Suzuki  21:00 (-30)        0%         0%     04:25  04:25 (1)       tea      0%        03:55     890
-                   Kato    20:30              0%         0%     03:55  03:55 (1)       sake     0%        04:25
+      Hamamatsu  Suzuki  21:00 (-30)        0%         0%     04:25  04:25 (1)       tea      0%        03:55     890
+                 Kato    20:30              0%         0%     03:55  03:55 (1)       sake     0%        04:25
 
-        Hamamatsu  Tanaka  20:00              0%         0%     03:25  03:25 (1)       paper    0%        03:25     890
-                   Ito     20:00              0%         0%     03:25  03:25 (1)       fish     0%        03:25
+      Hamamatsu  Tanaka  20:00              0%         0%     03:25  03:25 (1)       paper    0%        03:25     890
+                 Ito     20:00              0%         0%     03:25  03:25 (1)       fish     0%        03:25
 
-        2670 points in all, against 2700 at the usual times
+      2670 points in all, against 2700 at the usual times
 
-        """,
-    }
-  })
+      """,
+  }
 }

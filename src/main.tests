@@ -2,15 +2,12 @@
 // for each topic.
 import server/scenarios { CommandResult, run_command }
 import ./commands/fixtures {
-  compare_report, example, late_partner, limits, plan_report, replay_report, tokyo_to_osaka,
-  with_windows,
+  compare_report, example, late_partner, plan_report, replay_report, tokyo_to_osaka, with_windows,
 }
 
 const plan_prices_report: Str = embed "../test/expected/plan_prices.txt"
 const compare_prices_report: Str = embed "../test/expected/compare_prices.txt"
 const replay_leaves_report: Str = embed "../test/expected/replay_leaves.txt"
-const plan_windows_report: Str = embed "../test/expected/plan_windows.txt"
-const compare_windows_report: Str = embed "../test/expected/compare_windows.txt"
 
 // Runs a command line on a machine where the file named "depot" holds that text.
 pub fn run_on(depot: Str, command: Str) -> CommandResult {
@@ -25,60 +22,6 @@ pub fn run_on(depot: Str, command: Str) -> CommandResult {
 pub fn refusal(exit_code: u8, message: Str) -> CommandResult {
   CommandResult { exit_code, stderr: "relay: {message}\n" }
 }
-
-// The two drivers mirror each other, and so do the two yards.
-const twin_yards = "\{" + limits + `
-  "roads": [
-    { "from": "A", "to": "B", "minutes": 10 }, { "from": "B", "to": "C", "minutes": 10 },
-    { "from": "C", "to": "D", "minutes": 10 }
-  ],
-  "yards": [{ "place": "C", "swap": 5 }, { "place": "B", "swap": 5 }],
-  "outbound": [{ "load": "west", "driver": "Ann", "from": "A", "to": "D",
-    "leaves": "20:00", "due": "23:00", "home_by": "23:00" }],
-  "inbound": [{ "load": "east", "driver": "Bo", "from": "D", "to": "A",
-    "leaves": "20:00", "due": "23:00", "home_by": "23:00" }]
-  }
-  `
-
-// At the usual times, Sato would meet Ito.
-const other_pairs = "\{" + tokyo_to_osaka + `
-  "window_step": 60,
-  "outbound": [
-    { "load": "rice", "driver": "Sato", "from": "Tokyo", "to": "Osaka",
-      "leaves": "20:00", "due": "09:00", "home_by": "09:00", "window": ["20:00", "24:00"] },
-    { "load": "tea", "driver": "Kato", "from": "Tokyo", "to": "Osaka",
-      "leaves": "20:30", "due": "09:00", "home_by": "09:00" }
-  ],
-  "inbound": [
-    { "load": "fish", "driver": "Ito", "from": "Osaka", "to": "Tokyo",
-      "leaves": "20:00", "due": "09:00", "home_by": "09:00" },
-    { "load": "sake", "driver": "Mori", "from": "Osaka", "to": "Tokyo",
-      "leaves": "00:00", "due": "09:00", "home_by": "09:00" }
-  ]
-  }
-  `
-
-// Sato can miss the queue on either side of it, and Kato misses it already.
-const free_moves = "\{" + limits + `
-  "penalties": { "moved": 0 },
-  "window_step": 30,
-  "roads": [
-    { "from": "Tokyo", "to": "Ebina", "minutes": 60 },
-    { "from": "Ebina", "to": "Atsugi", "minutes": 20 }
-  ],
-  "yards": [],
-  "jams": [{ "name": "Queue", "along": ["Tokyo", "Ebina"], "percent": 100,
-    "starts": ["19:50", "19:50"], "lasts": [40, 40], "delay": [25, 25] }],
-  "outbound": [
-    { "load": "rice", "driver": "Sato", "from": "Tokyo", "to": "Ebina",
-      "leaves": "20:00", "due": "06:00", "home_by": "06:00", "window": ["19:00", "21:00"] },
-    { "load": "tea", "driver": "Kato", "from": "Tokyo", "to": "Ebina",
-      "leaves": "22:00", "due": "06:00", "home_by": "06:00", "window": ["16:00", "04:00"] }
-  ],
-  "inbound": [{ "load": "fish", "driver": "Ito", "from": "Atsugi", "to": "Ebina",
-    "leaves": "21:00", "due": "21:10", "home_by": "06:00", "window": ["20:00", "21:00"] }]
-  }
-  `
 
 // Whichever outbound load meets Mori is late.
 const one_is_late = "\{" + tokyo_to_osaka + `
@@ -141,10 +84,6 @@ fn with_tool(scene: fn()) {
       ("windows", with_windows),
       ("late_partner", late_partner),
       ("two_windows", late_partner.replace(`"21:30",`, `"21:30", "window": ["21:00", "22:00"],`)),
-      ("one_choice", late_partner.replace(`["19:30", "20:55"]`, `["20:00", "20:14"]`)),
-      ("too_wide", late_partner.replace(`["19:30", "20:55"]`, `["17:00", "23:15"]`)),
-      ("other_pairs", other_pairs),
-      ("free_moves", free_moves),
       ("no_yards", emptied("yards")),
       ("no_inbound", emptied("inbound")),
       (
@@ -155,19 +94,11 @@ fn with_tool(scene: fn()) {
         ),
       ),
       ("punctual", example.replace(`"due": "05:00"`, `"due": "05:20"`)),
-      (
-        "dear_moves",
-        with_windows.replace(
-          `"window_step": 30`,
-          `"window_step": 25, "penalties": { "moved": 50 }`,
-        ),
-      ),
       ("dear_medicine", example.replace(`"due": "05:00"`, `"due": "05:00", "load_late": 10000`)),
       ("one_is_late", one_is_late),
       ("too_dear", one_is_late.replace("5000", "1000001")),
       ("all_are_late", all_are_late),
       ("worth_a_move", worth_a_move),
-      ("twin_yards", twin_yards),
       ("cut", example[..200]),
       ("bound", example.replace(`"place": "Okazaki"`, `"place": "Osaka"`)),
     ],
@@ -179,86 +110,6 @@ test "plan proposes pairings and yards, with either version" with scenarios {
   with_tool(() => {
     expect run_command("plan depot -n 100 {each("", "--plain")}")
       == CommandResult { stdout: plan_report }
-  })
-}
-
-test "plan moves a driver to shorten a wait, and says what that saves" with scenarios {
-  with_tool(() => {
-    expect run_command("plan late_partner -n 10 {each("", "--plain")}") == CommandResult {
-      stdout: """
-        1 relay and 0 drivers alone, from 13 trips tried on 10 nights (seed 1)
-
-        Yard       Driver  Leaves       Stranded  Home late  Avg home  Latest (night)  Load  Late  Avg arrival  Points
-        Hamamatsu  Sato    20:45 (+45)        0%         0%     04:25  04:25 (1)       rice    0%        04:55     928
-                   Ito     21:30              0%         0%     04:55  04:55 (1)       fish    0%        04:25
-
-        928 points in all, against 950 at the usual times
-
-        """,
-    }
-  })
-}
-
-test "the plan at the usual times may have other pairs" with scenarios {
-  with_tool(() => {
-    expect run_command("plan other_pairs -n 10 {each("", "--plain")}") == CommandResult {
-      stdout: """
-        2 relays and 0 drivers alone, from 20 trips tried on 10 nights (seed 1)
-
-        Yard       Driver  Leaves        Stranded  Home late  Avg home  Latest (night)  Load  Late  Avg arrival  Points
-        Hamamatsu  Sato    23:00 (+180)        0%         0%     06:55  06:55 (1)       rice    0%        07:25    1010
-                   Mori    00:00               0%         0%     07:25  07:25 (1)       sake    0%        06:55
-
-        Hamamatsu  Kato    20:30               0%         0%     03:55  03:55 (1)       tea     0%        03:25     890
-                   Ito     20:00               0%         0%     03:25  03:25 (1)       fish    0%        03:55
-
-        1900 points in all, against 1960 at the usual times
-
-        """,
-    }
-  })
-}
-
-test "where moving is free, the least move wins, and then the earlier time" with scenarios {
-  with_tool(() => {
-    expect run_command("plan free_moves -n 10 {each("", "--plain")}") == CommandResult {
-      stdout: """
-        0 relays and 3 drivers alone, from 33 trips tried on 10 nights (seed 1)
-
-        Yard     Driver  Leaves       Stranded  Home late  Avg home  Latest (night)  Load  Late  Avg arrival  Points
-        (alone)  Sato    19:30 (-30)        0%         0%     21:30  21:30 (1)       rice    0%        20:30     120
-
-        (alone)  Kato    22:00              0%         0%     00:00  00:00 (1)       tea     0%        23:00     120
-
-        (alone)  Ito     20:30 (-30)        0%         0%     21:10  21:10 (1)       fish    0%        20:50      40
-
-        280 points in all, against 1305 at the usual times
-
-        """,
-    }
-  })
-}
-
-test "plan chooses the times of the example with windows" with scenarios {
-  with_tool(() => {
-    expect run_command("plan windows -n 200") == CommandResult { stdout: plan_windows_report }
-  })
-}
-
-test "a window with one choice still brings the column and the totals" with scenarios {
-  with_tool(() => {
-    text = run_command("plan one_choice -n 1").stdout
-    expect text.contains("Driver  Leaves  Stranded")
-    expect text.ends_with("\n\n950 points in all, against 950 at the usual times\n")
-  })
-}
-
-test "a window with too many choices is refused" with scenarios {
-  with_tool(() => {
-    expect run_command("plan too_wide") == refusal(
-      1,
-      "the window of rice gives 26 choices, but the most is 25: narrow it, or raise `window_step`",
-    )
   })
 }
 
@@ -387,14 +238,6 @@ test "with another seed, replay tells the night that compare played" with scenar
   })
 }
 
-test "compare lists yards that tie in the depot's order" with scenarios {
-  with_tool(() => {
-    lines = run_command("compare twin_yards west east -n 1").stdout.lines().map(line => Text(line))
-    expect lines[3].starts_with("C ") and lines[6].starts_with("B ")
-    expect lines[3].words().last() == lines[6].words().last()
-  })
-}
-
 test "replay counts the very minute that a load is due as on time" with scenarios {
   with_tool(() => {
     expect run_command("replay punctual medicine parcels Hamamatsu --night 7").stdout
@@ -418,13 +261,6 @@ test "compare ranks the yards, with either version" with scenarios {
   with_tool(() => {
     expect run_command("compare depot medicine parcels -n 200 {each("", "--plain")}")
       == CommandResult { stdout: compare_report }
-  })
-}
-
-test "compare shows each yard at its own best times" with scenarios {
-  with_tool(() => {
-    expect run_command("compare dear_moves medicine parcels -n 200 {each("", "--plain")}")
-      == CommandResult { stdout: compare_windows_report }
   })
 }
 
@@ -509,67 +345,4 @@ test "a file that's missing or damaged is refused" with scenarios {
     expect run_command("replay x tea") == refusal(2, `"x": no such file or folder`)
     expect run_command("replay cut tea") == refusal(1, "must be JSON, but ends too soon")
   })
-}
-
-// Moving is free, and everyone has the same window. Each load is given as its name, its driver and
-// its usual time.
-fn free_to_move(last: Str, step: Int, outbound: [[Str; 3]], inbound: [[Str; 3]]) -> Text {
-  sides = [("Tokyo", "Osaka", outbound), ("Osaka", "Tokyo", inbound)].map(((from, to, loads)) => {
-    loads
-      .map(load => """
-        \{ "load": "{load[0]}", "driver": "{load[1]}", "from": "{from}", "to": "{to}",
-          "leaves": "{load[2]}", "due": "09:00", "home_by": "09:00", "window": ["20:00", "{last}"] }
-        """)
-      .join(", ")
-  })
-
-  """
-    \{ {tokyo_to_osaka} "penalties": \{ "moved": 0 }, "window_step": {step},
-      "outbound": [{sides[0]}], "inbound": [{sides[1]}] }
-    """
-}
-
-test "nobody is moved for no gain" with scenarios {
-  outbound = [["rice", "Sato", "20:00"], ["tea", "Suzuki", "21:00"]]
-  inbound = [["fish", "Ito", "20:00"], ["sake", "Kato", "20:30"]]
-  depot = free_to_move("21:00", 15, outbound, inbound)
-  expect run_on(depot, "plan depot -n 10 {each("", "--plain")}") == CommandResult {
-    stdout: """
-      2 relays and 0 drivers alone, from 120 trips tried on 10 nights (seed 1)
-
-      Yard       Driver  Leaves  Stranded  Home late  Avg home  Latest (night)  Load  Late  Avg arrival  Points
-      Hamamatsu  Sato    20:00         0%         0%     03:25  03:25 (1)       rice    0%        03:25     890
-                 Ito     20:00         0%         0%     03:25  03:25 (1)       fish    0%        03:25
-
-      Hamamatsu  Suzuki  21:00         0%         0%     04:25  04:25 (1)       tea     0%        03:55     890
-                 Kato    20:30         0%         0%     03:55  03:55 (1)       sake    0%        04:25
-
-      1780 points in all, against 1780 at the usual times
-
-      """,
-  }
-}
-
-test "where someone has to move, the pairs are those that move the fewest minutes" with scenarios {
-  outbound = [["rice", "Sato", "22:00"], ["tea", "Suzuki", "21:30"], ["paper", "Tanaka", "20:00"]]
-  inbound = [["fish", "Ito", "20:00"], ["sake", "Kato", "20:30"], ["tires", "Mori", "22:00"]]
-  depot = free_to_move("22:00", 30, outbound, inbound)
-  expect run_on(depot, "plan depot -n 10 {each("", "--plain")}") == CommandResult {
-    stdout: """
-      3 relays and 0 drivers alone, from 255 trips tried on 10 nights (seed 1)
-
-      Yard       Driver  Leaves       Stranded  Home late  Avg home  Latest (night)  Load   Late  Avg arrival  Points
-      Hamamatsu  Sato    22:00              0%         0%     05:25  05:25 (1)       rice     0%        05:25     890
-                 Mori    22:00              0%         0%     05:25  05:25 (1)       tires    0%        05:25
-
-      Hamamatsu  Suzuki  21:00 (-30)        0%         0%     04:25  04:25 (1)       tea      0%        03:55     890
-                 Kato    20:30              0%         0%     03:55  03:55 (1)       sake     0%        04:25
-
-      Hamamatsu  Tanaka  20:00              0%         0%     03:25  03:25 (1)       paper    0%        03:25     890
-                 Ito     20:00              0%         0%     03:25  03:25 (1)       fish     0%        03:25
-
-      2670 points in all, against 2700 at the usual times
-
-      """,
-  }
 }

@@ -123,7 +123,7 @@ fn plan_of(depot: Depot, trial: Trial) -> List<Attempt> {
 }
 
 test "plan and compare find what trying every time by hand does, ties included" (seed: u64) {
-  file = samples.any_file_with_windows(seed, unit: [1, 5, 300][Int(seed % 3)])
+  file = samples.any_file_with_windows(seed, unit: samples.any_unit(seed))
   depot = Depot(file)
   trial = Trial { seed, nights: 3, cores: 2 }
   loads = List.filled_by(depot.loads.size, load => Size(load))

@@ -18,7 +18,7 @@ fn floors_and_points(depot: Depot, seed: u64, nights: Size) -> List<(Size, Size)
 
 // On a single night, a floor that's too high can't hide behind one that's too low.
 test "no night has fewer points than its floor" (seed: u64) {
-  depot = samples.any_depot(seed, unit: [1, 5, 300][Int(seed % 3)])
+  depot = samples.any_depot(seed, unit: samples.any_unit(seed))
   for night_seed in 0..20 {
     for (least, points) in floors_and_points(depot, u64(night_seed), 1) { expect least <= points }
   }

@@ -18,7 +18,7 @@ fn floors_and_points(depot: Depot, seed: u64, nights: Nights) -> List<(Size, Siz
 }
 
 test "no relay has fewer points than its rough floor" (seed: u64) {
-  depot = samples.any_depot(seed, unit: [1, 5, 300][Int(seed % 3)])
+  depot = samples.any_depot(seed, unit: samples.any_unit(seed))
   for night_seed, nights in [1, 1, 1, 1, 1, 1, 2, 3, 70] {
     for (least, points) in floors_and_points(depot, u64(night_seed), nights) {
       expect least <= points

@@ -8,7 +8,12 @@ import ./depot_file {
 }
 import ./trip { Relay, Trip }
 
-// Every time is at most 20 units, so a unit of 300 minutes reaches the largest that a file allows.
+// Every time in these depots is a few units, and at most 20. Each size of unit finds other faults:
+//  - At 1 minute, limits are often met to the minute, and many trips tie.
+//  - At 5, a night's draws fall between the round numbers, so limits are just missed or just passed.
+//  - At 300, times reach the largest that a file allows, and trips outlast the 16-bit lanes.
+pub fn any_unit(seed: u64) -> Int { [1, 5, 300][Int(seed % 3)] }
+
 pub fn any_depot(seed: u64, unit: Int, most_loads: Size = 3) -> Depot {
   Depot(any_file(seed, unit, most_loads))
 }

@@ -63,7 +63,7 @@ fn load_like(models: [LoadEntry], name: Str, edit rng: random.Rng) -> LoadEntry 
 }
 
 test "awkward depots get the plan that playing every trip gives" (seed: u64, nights: u8) {
-  depot = samples.any_depot(seed, unit: [1, 5, 300][Int(seed % 3)], most_loads: 7)
+  depot = samples.any_depot(seed, unit: samples.any_unit(seed), most_loads: 7)
   _ = expect_same_plan(depot, Trial { seed, nights: 1 + nights % 20, cores: 2 })
 }
 
@@ -85,8 +85,7 @@ test "and whatever each load's price for being late" (seed: u64, outbound: u8, i
 }
 
 test "awkward depots with windows do too" (seed: u64, nights: u8) {
-  depot =
-    Depot(samples.any_file_with_windows(seed, unit: [1, 5, 300][Int(seed % 3)], most_loads: 4))
+  depot = Depot(samples.any_file_with_windows(seed, unit: samples.any_unit(seed), most_loads: 4))
   _ = expect_same_plan(depot, Trial { seed, nights: 1 + nights % 20, cores: 2 })
 }
 
@@ -147,12 +146,11 @@ fn expect_floors_at_every_step(depot: Depot, trial: Trial) {
 }
 
 test "a relay's floor is under its points before each tier" (seed: u64, nights: u8) {
-  depot = samples.any_depot(seed, unit: [1, 5, 300][Int(seed % 3)])
+  depot = samples.any_depot(seed, unit: samples.any_unit(seed))
   expect_floors_at_every_step(depot, Trial { seed, nights: 1 + nights % 80, cores: 2 })
 }
 
 test "so is that of a relay whose drivers are moved" (seed: u64, nights: u8) {
-  depot =
-    Depot(samples.any_file_with_windows(seed, unit: [1, 5, 300][Int(seed % 3)], most_loads: 2))
+  depot = Depot(samples.any_file_with_windows(seed, unit: samples.any_unit(seed), most_loads: 2))
   expect_floors_at_every_step(depot, Trial { seed, nights: 1 + nights % 40, cores: 2 })
 }

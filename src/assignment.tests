@@ -53,7 +53,9 @@ test "the library isn't shown a cost above its ceiling, in any small problem" {
   }
 }
 
-test "nor is it in larger ones that are full of ties" (seed: u64) {
+test "the library isn't shown a cost above its ceiling, in larger problems full of ties" (
+  seed: u64,
+) {
   var rng = random.new(seed)
   for spread in [2, 3, 5, 30, 1000] {
     (rows, columns) = (rng.below(20), rng.below(20))

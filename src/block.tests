@@ -48,7 +48,7 @@ test "all times match up to the horizon, with the largest numbers that a file al
   _ = compare_with_plain(samples.any_depot(seed, unit: 300), seed)
 }
 
-test "some of those trips do pass the horizon" {
+test "some trips pass the horizon, with the largest numbers that a file allows" {
   expect List.filled_by(10, seed => compare_with_plain(samples.any_depot(u64(seed), 300), 1)).sum()
     > 0
 }

@@ -124,7 +124,7 @@ test "every trip is a candidate, unless its yard is where one of its loads is bo
     == possible.sorted_by(trip => if trip is :relay(relay) { relay.yard } else { -1 })
 }
 
-test "the last check finds a load that's lost, repeated or unknown" {
+test "the check of a plan's loads finds one that's lost, repeated or unknown" {
   depot = Depot.read(example)
   relay = rate(:relay(Relay { outbound: 0, inbound: 2, yard: 0 }), 0)
   expect moves_each_load_once(depot, [relay, rate(:alone(1), 0)], 3)
@@ -132,7 +132,7 @@ test "the last check finds a load that's lost, repeated or unknown" {
   expect not moves_each_load_once(depot, [relay, rate(:alone(each(0, 2, 3)), 0)], 3)
 }
 
-test "it also finds a load that's sent out at two times" {
+test "the check of a plan's loads finds one that's sent out at two times" {
   depot = Depot.read(with_windows)
   plan = [rate(:alone(0), 0), rate(:alone(depot.departures_of(1)[0]), 0)]
   expect moves_each_load_once(depot, plan, 2)

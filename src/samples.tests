@@ -1,10 +1,12 @@
-// Small, awkward depots for other modules' tests. Limits are tight and jams are frequent, and times
-// come in a few sizes, so that a driver often meets a limit to the minute.
+// Depots for other modules' tests. They come in three kinds:
+//  - The awkward ones, such as `any_depot`, are small, with tight limits and frequent jams.
+//  - The busy ones put many loads on the example's roads.
+//  - A corridor is one long road with no jams, for hauls of any length.
 import random { Rng }
 import ./clock { Time }
 import ./depot { Depot }
 import ./depot_file {
-  DepotFile, JamEntry, Limits, LoadEntry, Penalty, Percent, RoadEntry, YardEntry,
+  DepotFile, JamEntry, Limits, LoadEntry, Penalties, Penalty, Percent, RoadEntry, YardEntry,
 }
 import ./trip { Relay, Trip }
 
@@ -124,6 +126,56 @@ fn any_load(edit rng: Rng, name: Str, place_count: Int, unit: Int) -> LoadEntry 
     due: Time { minute: rng.between(leaves + 1, 20) * unit },
     home_by: Time { minute: rng.between(leaves + 1, 20) * unit },
   }
+}
+
+const example: [u8] = embed "../examples/tomei.json"
+
+// The example's roads and jams, with other loads. They leave on the hour, so some are twins and
+// tie.
+pub fn busy_file(
+  seed: u64,
+  outbound: Size,
+  inbound: Size,
+  penalties: Penalties = Penalties {},
+) -> DepotFile {
+  file = depot_file.parse(example)
+  var rng = random.new(seed)
+  DepotFile {
+    ..file,
+    outbound: List.filled_by(outbound, i => load_like(file.outbound, "out{i}", edit rng)),
+    inbound: List.filled_by(inbound, i => load_like(file.inbound, "in{i}", edit rng)),
+    penalties,
+  }
+}
+
+fn load_like(models: [LoadEntry], name: Str, edit rng: Rng) -> LoadEntry {
+  model = models[rng.below(models.size)]
+  leaves = Time { minute: model.leaves.minute + 60 * rng.between(-1, 1) }
+  LoadEntry { ..model, load: name, driver: name, to: models[rng.below(models.size)].to, leaves }
+}
+
+// Each load has up to `most_steps` choices on either side of its usual time.
+pub fn busy_file_with_windows(
+  seed: u64,
+  outbound: Size,
+  inbound: Size,
+  moved: Int,
+  most_steps: Size,
+) -> DepotFile {
+  file = busy_file(seed, outbound, inbound, Penalties { moved })
+  var rng = random.new(~seed)
+  DepotFile {
+    ..file,
+    outbound: file.outbound.map(entry => with_window(entry, most_steps, edit rng)),
+    inbound: file.inbound.map(entry => with_window(entry, most_steps, edit rng)),
+    window_step: 30,
+  }
+}
+
+fn with_window(entry: LoadEntry, most_steps: Size, edit rng: Rng) -> LoadEntry {
+  first = Time { minute: entry.leaves.minute - 30 * rng.between(0, most_steps) }
+  last = Time { minute: entry.leaves.minute + 30 * rng.between(0, most_steps) }
+  LoadEntry { ..entry, window: (first, last) }
 }
 
 // A row of 20 roads with no jams, which each take `minutes` and up to 2 more. The loads go from

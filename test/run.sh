@@ -24,6 +24,9 @@ depot=$here/../examples/tomei.json
 expect_exit 0 "$PROGRAM" replay "$depot" medicine parcels Hamamatsu --night 7
 diff "$here/expected/replay.txt" out
 
+expect_exit 0 "$PROGRAM" plan "$depot" --seed 2 --nights 3000 --plain
+diff "$here/expected/plan_seed_2.txt" out
+
 expect_exit 2 "$PROGRAM" replay missing tea
 expect_text err 'no such file or folder'
 

@@ -23,6 +23,45 @@ test "compare lists yards that tie in the depot's order" with scenarios {
   expect lines[3].words().last() == lines[6].words().last()
 }
 
+// Hamamatsu and Shimizu are as good as each other, and Nagoya is where the rice is bound.
+const three_yards = "\{" + limits + `
+  "roads": [
+    { "from": "Tokyo", "to": "Shimizu", "minutes": 120 },
+    { "from": "Shimizu", "to": "Hamamatsu", "minutes": 60 },
+    { "from": "Hamamatsu", "to": "Nagoya", "minutes": 120 }
+  ],
+  "yards": [
+    { "place": "Nagoya", "swap": 10 },
+    { "place": "Hamamatsu", "swap": 15 },
+    { "place": "Shimizu", "swap": 15 }
+  ],
+  "outbound": [{ "load": "rice", "driver": "Sato", "from": "Tokyo", "to": "Nagoya",
+    "leaves": "20:00", "due": "04:00", "home_by": "06:00" }],
+  "inbound": [{ "load": "fish", "driver": "Ito", "from": "Nagoya", "to": "Tokyo",
+    "leaves": "20:00", "due": "04:00", "home_by": "06:00" }]
+  }
+  `
+
+test "compare lists both yards that tie, but not one where a load is bound" with scenarios {
+  expect run_on(three_yards, "compare depot fish rice -n 1") == CommandResult {
+    stdout: """
+      Yards from best to worst, and then going alone, on 1 night (seed 1)
+
+      Yard       Driver  Stranded  Home late  Avg home  Latest (night)  Load  Late  Avg arrival  Points
+      Hamamatsu  Sato          0%         0%     02:45  02:45 (1)       rice    0%        01:15     720
+                 Ito           0%         0%     01:15  01:15 (1)       fish    0%        02:45
+
+      Shimizu    Sato          0%         0%     01:15  01:15 (1)       rice    0%        02:45     720
+                 Ito           0%         0%     02:45  02:45 (1)       fish    0%        01:15
+
+      (alone)    Sato        100%       100%     40:00  40:00 (1)       rice    0%        01:30   14200
+
+      (alone)    Ito         100%       100%     40:00  40:00 (1)       fish    0%        01:30   14200
+
+      """,
+  }
+}
+
 // Sato can miss the queue on either side of it, and Kato misses it already.
 const free_moves = "\{" + limits + `
   "penalties": { "moved": 0 },

@@ -79,6 +79,14 @@ test "a file that's refused gets no warning" with scenarios {
   expect run_on(depot, "plan depot") == refusal(1, "Nara isn't on any road")
 }
 
+test "a warning is given even if the command line then names an unknown load" with scenarios {
+  depot = with_roads(halfway, `{ "from": "Tokyo", "to": "Simizu", "minutes": 120 }`)
+  expect run_on(depot, "compare depot rice tea") == CommandResult {
+    exit_code: 2,
+    stderr: dead_end_warning(`"Simizu"`) + "relay: there's no load named tea\n",
+  }
+}
+
 fn with_jam(depot: Str, jam: Str) -> Text {
   depot.replace(`"yards"`, "\"jams\": [{jam}], \"yards\"")
 }

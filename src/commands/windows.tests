@@ -1,7 +1,7 @@
 // How `plan` and `compare` choose when drivers leave.
 import server/scenarios { CommandResult }
 import ../main { refusal, run_on }
-import ./fixtures { late_partner, tokyo_to_osaka, with_windows }
+import ./fixtures { late_partner, limits, tokyo_to_osaka, with_windows }
 
 const plan_windows_report: Str = embed "../../test/expected/plan_windows.txt"
 const compare_windows_report: Str = embed "../../test/expected/compare_windows.txt"
@@ -81,4 +81,77 @@ test "a window with too many choices is refused" with scenarios {
     1,
     "the window of rice gives 26 choices, but the most is 25: narrow it, or raise `window_step`",
   )
+}
+
+// Most of these drivers have to rest away from home, whenever they leave.
+const long_haul = "\{" + limits + `
+  "window_step": 30,
+  "roads": [
+    { "from": "Sendai", "to": "Koriyama", "minutes": 85, "spread": 8 },
+    { "from": "Koriyama", "to": "Utsunomiya", "minutes": 80, "spread": 8 },
+    { "from": "Utsunomiya", "to": "Tokyo", "minutes": 90, "spread": 8 },
+    { "from": "Tokyo", "to": "Shimizu", "minutes": 105, "spread": 8 },
+    { "from": "Shimizu", "to": "Hamamatsu", "minutes": 60, "spread": 8 },
+    { "from": "Hamamatsu", "to": "Nagoya", "minutes": 75, "spread": 8 },
+    { "from": "Nagoya", "to": "Kyoto", "minutes": 90, "spread": 8 },
+    { "from": "Kyoto", "to": "Okayama", "minutes": 120, "spread": 8 },
+    { "from": "Okayama", "to": "Hiroshima", "minutes": 100, "spread": 8 }
+  ],
+  "yards": [
+    { "place": "Tokyo", "swap": 20 },
+    { "place": "Shimizu", "swap": 15 },
+    { "place": "Hamamatsu", "swap": 15 },
+    { "place": "Nagoya", "swap": 25 },
+    { "place": "Kyoto", "swap": 20 }
+  ],
+  "jams": [
+    { "name": "Crash", "along": ["Tokyo", "Shimizu"], "both_ways": true, "percent": 20,
+      "starts": ["22:00", "04:00"], "lasts": [60, 200], "delay": [30, 100] },
+    { "name": "Snow", "along": ["Kyoto", "Nagoya"], "both_ways": true, "percent": 10,
+      "starts": ["21:00", "02:00"], "lasts": [180, 420], "delay": [60, 420] }
+  ],
+  "outbound": [
+    { "load": "rice", "driver": "Sato", "from": "Sendai", "to": "Hiroshima",
+      "leaves": "20:00", "due": "45:00", "home_by": "46:00",
+      "window": ["19:30", "20:30"] },
+    { "load": "peaches", "driver": "Suzuki", "from": "Koriyama", "to": "Okayama",
+      "leaves": "21:00", "due": "42:00", "home_by": "44:00",
+      "window": ["20:30", "21:30"], "load_late": 4000 },
+    { "load": "paper", "driver": "Tanaka", "from": "Utsunomiya", "to": "Hiroshima",
+      "leaves": "22:00", "due": "46:00", "home_by": "47:00",
+      "window": ["21:30", "22:30"] }
+  ],
+  "inbound": [
+    { "load": "oysters", "driver": "Ito", "from": "Hiroshima", "to": "Sendai",
+      "leaves": "19:00", "due": "44:00", "home_by": "45:00",
+      "window": ["18:30", "19:30"] },
+    { "load": "denim", "driver": "Mori", "from": "Okayama", "to": "Sendai",
+      "leaves": "22:30", "due": "47:00", "home_by": "46:00",
+      "window": ["22:00", "23:00"] },
+    { "load": "engines", "driver": "Kato", "from": "Hiroshima", "to": "Utsunomiya",
+      "leaves": "20:30", "due": "43:00", "home_by": "45:00",
+      "window": ["20:00", "21:00"] }
+  ]
+  }
+  `
+
+test "plan chooses the times of a long haul" with scenarios {
+  expect run_on(long_haul, "plan depot -n 300") == CommandResult {
+    stdout: """
+      3 relays and 0 drivers alone, from 423 trips tried on 300 nights (seed 1)
+
+      Yard       Driver  Leaves       Stranded  Home late  Avg home  Latest (night)  Load     Late  Avg arrival  Points
+      Shimizu    Sato    19:30 (-30)      100%       2.0%     43:19  48:30 (83)      rice     8.3%        44:56   23518
+                 Ito     18:30 (-30)      100%       8.3%     44:56  58:08 (146)     oysters  8.0%        43:19
+
+      Nagoya     Suzuki  21:00            100%       100%     50:39  61:59 (300)     peaches  5.7%        09:53   17310
+                 Mori    22:00 (-30)      5.7%       0.3%     09:53  46:03 (300)     denim    100%        48:20
+
+      Hamamatsu  Tanaka  22:00           24.3%       0.3%     10:52  47:54 (300)     paper    5.0%        44:23   15043
+                 Kato    20:00 (-30)      100%       8.3%     44:23  50:55 (300)     engines  5.0%        10:52
+
+      55871 points in all, against 57683 at the usual times
+
+      """,
+  }
 }

@@ -1,5 +1,6 @@
 #!/bin/sh
 # Runs the built program at full size. An optimized build uses the real vector instructions here.
+# Run it by `stet test --thorough --scripts`, since a development build misses its time limits.
 set -eu
 here=$(dirname "$0")
 
